@@ -1,0 +1,52 @@
+// Positions in the tree of HDMI connections.
+
+// An HDMI physical address, with a hex digit for each cable on the way from the television. 0x2100
+// is input 1 of whatever is plugged into the television's input 2. The digits after the last cable
+// are 0.
+pub type Place = u16 where is_place(it)
+
+// The number of an HDMI input, from 1. The television's input 0 is its own tuner and apps.
+pub type Input = u8 where it <= 15
+
+pub const television: Place = 0
+
+pub fn is_place(number: u16) -> Bool {
+  (number / 0x1000 != 0 or number == 0)
+    and (number / 0x100 % 16 != 0 or number % 0x100 == 0)
+    and (number / 0x10 % 16 != 0 or number % 0x10 == 0)
+}
+
+// Returns how many consecutive numbers belong to this place and to those behind it.
+fn span(place: Place) -> Int {
+  if place == 0 { return 0x10000 }
+  if place % 0x1000 == 0 { return 0x1000 }
+  if place % 0x100 == 0 { return 0x100 }
+  if place % 0x10 == 0 { 0x10 } else { 1 }
+}
+
+// Returns whether a signal from `source` passes through `hub`, or starts there.
+pub fn carries(hub: Place, source: Place) -> Bool { hub <= source < hub + span(hub) }
+
+// Returns the input that `hub` has to select to get `source`, or none if that isn't behind it.
+pub fn input_toward(hub: Place, source: Place) -> Input? {
+  if hub == source or not carries(hub, source) { return none }
+  u8(Int(source) / (span(hub) / 16) % 16)
+}
+
+pub fn television_input(source: Place) -> Input { u8(source / 0x1000) }
+
+// Returns the places from the television's input out to `source`, nearest first.
+pub fn path_to(source: Place) -> List<Place> {
+  var path = List<Place>()
+  if source != 0 { path.push(source / 0x1000 * 0x1000) }
+  if source % 0x1000 != 0 { path.push(source / 0x100 * 0x100) }
+  if source % 0x100 != 0 { path.push(source / 0x10 * 0x10) }
+  if source % 0x10 != 0 { path.push(source) }
+  path
+}
+
+// Returns the place that this one is plugged into. The television is its own parent.
+pub fn parent(place: Place) -> Place {
+  path = path_to(place)
+  path.get(path.size - 2) else television
+}

@@ -1,0 +1,128 @@
+// What's known about one device's power, and how slow the device has turned out to be.
+
+// The four answers that a device can give about its power.
+pub type PowerStatus = on | standby | turning_on | turning_off
+
+// What the device was last known to be doing.
+pub type Belief = unknown | asleep | waking | awake
+
+// An answer is expected within this time, or never.
+pub const longest_reply = 10s
+
+// A device that isn't up after this long isn't going to be.
+pub const longest_wake = 90s
+
+// A device may go on saying that it's on for this long after it's told to sleep.
+const falling_asleep = 3s
+
+const poll_interval = 500ms
+
+pub const long_ago = MonotonicTime.distant_past()
+
+pub type Power {
+  pub readonly belief: Belief = :unknown,
+  pub readonly reply_time: Duration? = none,
+  pub readonly wake_time: Duration? = none,
+  // When the library last tried to wake the device.
+  pub readonly woken_at: MonotonicTime = long_ago,
+  // When each unanswered question was asked, oldest first. An answer doesn't say which question
+  // it's for, so it's taken to be as old as the oldest of them.
+  questions: List<MonotonicTime> = [],
+  asked_at: MonotonicTime = long_ago,
+  // An answer to a question from before this time is out of date.
+  changed_at: MonotonicTime = long_ago,
+  // The start of a wake that's being timed.
+  waking_since: MonotonicTime? = none,
+}
+
+pub fn Power.new() -> Power { Power {} }
+
+// Returns how long to wait for an answer before asking again.
+fn Power.patience(self) -> Duration { max((@reply_time else 0s) * 2, 1s) }
+
+// Returns how long the devices behind this one should wait for it to wake.
+pub fn Power.wake_allowance(self) -> Duration {
+  wake_time = @wake_time else return 15s
+  min(wake_time * 3 / 2 + @patience() + falling_asleep + 1s, longest_wake)
+}
+
+// Returns whether the device has left the latest question unanswered for longer than it usually
+// does.
+pub fn Power.is_silent(self, now: MonotonicTime) -> Bool {
+  not @questions.is_empty() and now >= @asked_at + @patience()
+}
+
+pub fn Power.is_question_due(self, now: MonotonicTime) -> Bool {
+  if @questions.is_empty() { now >= @asked_at + poll_interval } else { @is_silent(now) }
+}
+
+pub fn Power.note_question(edit self, now: MonotonicTime) {
+  // If nobody was watching, the device may have come up long before it's now seen to.
+  if now > max(@asked_at, @woken_at) + @patience() + longest_reply { @waking_since = none }
+
+  @write_off_questions(now)
+  @questions.push(now)
+  @asked_at = now
+}
+
+pub fn Power.note_power_on(edit self, now: MonotonicTime) {
+  is_retry = @waking_since is not none and now <= @woken_at + longest_reply
+  if not is_retry {
+    @waking_since = if @belief is :awake { none } else { now }
+  }
+
+  @belief = :unknown
+  @woken_at = now
+}
+
+pub fn Power.note_standby(edit self, now: MonotonicTime) {
+  @belief = :asleep
+  @changed_at = now + falling_asleep
+  @waking_since = none
+}
+
+// Takes in a report of the device's power, unless something has happened since it was asked for.
+pub fn Power.hear(edit self, status: PowerStatus, now: MonotonicTime) {
+  as_of = @match_question(now)
+  if as_of < @changed_at { return }
+
+  match status {
+    :on => @wake_up(now)
+    :turning_on => @belief = :waking
+    :standby | :turning_off => @belief = :asleep
+  }
+}
+
+// Records that the device did something that it can only do when it's on.
+pub fn Power.note_sign_of_life(edit self, now: MonotonicTime) {
+  @changed_at = now
+  @wake_up(now)
+}
+
+fn Power.wake_up(edit self, now: MonotonicTime) {
+  @belief = :awake
+  if @waking_since.take() is some(since) and now - since <= longest_wake {
+    @wake_time = learn(@wake_time, now - since)
+  }
+}
+
+// Returns the earliest time that a report which arrives now could describe.
+fn Power.match_question(edit self, now: MonotonicTime) -> MonotonicTime {
+  @write_off_questions(now)
+  if @questions.is_empty() { return now }
+  asked_at = @questions.remove(0)
+
+  // With more questions left, this may really answer a later one, so it says nothing about speed.
+  if @questions.is_empty() { @reply_time = learn(@reply_time, now - asked_at) }
+  asked_at
+}
+
+fn Power.write_off_questions(edit self, now: MonotonicTime) {
+  @questions.retain(asked_at => now - asked_at <= longest_reply)
+}
+
+// Giving up too early costs more than waiting, so an estimate rises at once and falls slowly.
+fn learn(estimate: Duration?, sample: Duration) -> Duration {
+  before = estimate else return sample
+  max(sample, (before * 3 + sample) / 4)
+}

@@ -1,0 +1,67 @@
+fn at(elapsed: Duration) -> MonotonicTime { long_ago + 1000h + elapsed }
+
+test learn {
+  none, 2s     => 2s
+  some(2s), 9s => 9s
+  some(9s), 1s => 7s
+}
+
+test "a device that answers late is given longer before it's asked again" {
+  var power = Power.new()
+  power.note_question(at(0s))
+  expect not power.is_question_due(at(999ms)) and power.is_question_due(at(1s))
+
+  power.hear(:standby, at(3s))
+  expect power.reply_time == 3s
+
+  power.note_question(at(4s))
+  expect not power.is_question_due(at(9s)) and power.is_question_due(at(10s))
+}
+
+test "a lost answer doesn't make a device look slow" {
+  var power = Power.new()
+  for second in 0..5 {
+    power.note_question(at(second * 1s))
+    if second > 0 { power.hear(:standby, at(second * 1s + 50ms)) }
+  }
+
+  expect power.reply_time is none
+
+  power.note_question(at(1m))
+  power.hear(:standby, at(1m + 50ms))
+  expect power.reply_time == 50ms
+}
+
+test "a wake is timed from the first try, and sets how long others wait" {
+  var power = Power.new()
+  expect power.wake_allowance() == 15s
+  power.note_power_on(at(0s))
+  power.note_power_on(at(3s))
+  power.hear(:on, at(20s))
+  expect power.wake_time == 20s and power.wake_allowance() == 35s
+}
+
+test "a wake that nobody watched isn't timed" {
+  var power = Power.new()
+  power.note_power_on(at(0s))
+  power.note_question(at(1m))
+  power.hear(:on, at(1m + 50ms))
+  expect power.belief == :awake and power.wake_time is none
+}
+
+test "a late answer doesn't undo newer news" {
+  var power = Power.new()
+  power.note_question(at(0s))
+  power.note_sign_of_life(at(1s))
+  power.hear(:standby, at(3s))
+  expect power.belief == :awake
+}
+
+test "a device that's falling asleep isn't believed when it says that it's on" {
+  var power = Power.new()
+  power.note_standby(at(0s))
+  power.hear(:on, at(1s))
+  expect power.belief == :asleep
+  power.hear(:on, at(3s))
+  expect power.belief == :awake
+}

@@ -10,8 +10,12 @@ pub type Input = u8 where it <= 15
 
 pub const television: Place = 0
 
+// A device gives this when it hasn't been able to read its own address.
+const no_place = 0xFFFF
+
 pub fn is_place(number: u16) -> Bool {
-  (number / 0x1000 != 0 or number == 0)
+  number != no_place
+    and (number / 0x1000 != 0 or number == 0)
     and (number / 0x100 % 16 != 0 or number % 0x100 == 0)
     and (number / 0x10 % 16 != 0 or number % 0x10 == 0)
 }

@@ -1,0 +1,36 @@
+// What the daemon and the library say to each other. The names in angle brackets are HDMI-CEC's.
+
+import ./power { PowerStatus }
+
+// The logical address of a device other than the television.
+pub type Address = u8 where 1 <= it <= 14
+
+// HDMI-CEC keeps this address for the audio system.
+export const sound_bar: u8 = 5
+
+// How a device is turned on: by a key that only turns it on, or by one that also turns it off.
+pub type PowerKey = discrete | toggle
+
+pub data Announcement { address: u8, place: u16, power_key: PowerKey }
+pub data PowerReport { address: u8, status: PowerStatus }
+
+// Something that the daemon saw. A u8 is a logical address and a u16 is a physical one, just as
+// they came off the wire.
+pub type Event =
+  // <Report Physical Address>
+  | announced(Announcement)
+  // The device no longer acknowledges messages.
+  | left(u8)
+  // <Report Power Status>, whether or not it was asked for.
+  | reported_power(PowerReport)
+
+// Why a call was refused. A refused call changes nothing.
+pub type Refusal =
+  // A logical address isn't from 1 to 14.
+  | bad_address
+  // A physical address can't exist, or a device gave the television's as its own.
+  | bad_place
+  // No device has announced itself with that address.
+  | unknown_device
+  // The time is earlier than an earlier call's.
+  | time_went_back

@@ -1,0 +1,52 @@
+// The devices that are connected, and where.
+
+import ./messages { Address, PowerKey }
+import ./place { Place }
+import ./power { Power }
+
+pub data Device { address: Address, place: Place, power_key: PowerKey, power: Power }
+
+// A device's logical address can change each time that it starts, so it's known by its place.
+pub type Tree {
+  // No two of these share an address or a place.
+  pub devices: List<Device> = [],
+  // Devices often drop off the wire as they wake or sleep, and mustn't come back as strangers.
+  absent: Map<Place, Power> = Map(),
+}
+
+pub fn Tree.new() -> Tree { Tree {} }
+
+pub fn Tree.find(self, address: u8) -> Size? {
+  @devices.find_where(device => device.address == address)
+}
+
+pub fn Tree.at(self, place: Place) -> read Device? {
+  @devices.first_where(device => device.place == place)
+}
+
+// Puts a device in the tree, in place of any that had its address or its place. Returns whether
+// that changed which device is there.
+pub fn Tree.add(edit self, address: Address, place: Place, power_key: PowerKey) -> Bool {
+  if @devices.find_where(device => device.place == place) is some(index) {
+    if @devices[index].address == address {
+      @devices[index].power_key = power_key
+      return false
+    }
+
+    // A sound bar with a player built in announces both, and the bar speaks for the whole box.
+    if @devices[index].address == messages.sound_bar { return false }
+    @remove(index)
+  }
+
+  if @find(address) is some(index) { @remove(index) }
+  power = @absent.swap_remove(place) else Power.new()
+  @devices.push(Device { address, place, power_key, power })
+  true
+}
+
+pub fn Tree.remove(edit self, index: Size) {
+  require index < @devices.size
+
+  device = @devices.remove(index)
+  @absent[device.place] = device.power
+}

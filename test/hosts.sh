@@ -1,0 +1,9 @@
+#!/bin/sh
+set -e
+# Builds the library for C++, and runs the C++ caller's tests.
+
+stet build --lib c director.stet -o dist/c
+compile="c++ -std=c++20 -O1 -Wall -Wextra -Werror -isystem dist/c"
+
+$compile hosts/cpp/tests.cpp dist/c/libdirector.a -pthread -o dist/tests
+dist/tests

@@ -23,6 +23,34 @@ pub type Event =
   | left(u8)
   // <Report Power Status>, whether or not it was asked for.
   | reported_power(PowerReport)
+  // The viewer chose the source at this physical address. 0 is the television's own tuner and apps.
+  | chose(u16)
+
+pub data InputSwitch { address: u8, input: u8 }
+
+// Something for the daemon to do at once. A u8 is a logical address, except in `show_input`.
+pub type Command =
+  // Turn the television's own screen on.
+  | television_on
+  // Show this HDMI input of the television, or with 0 its own tuner and apps.
+  | show_input(u8)
+  // <Give Device Power Status>
+  | ask_power(u8)
+  // The key "Power On Function".
+  | power_on(u8)
+  // The key "Select A/V Input Function".
+  | switch_input(InputSwitch)
+  // <Set Stream Path> to this physical address, or with 0 the television's own <Active Source>.
+  | route(u16)
+
+// How far the viewer's choice has got.
+pub type Status =
+  | off
+  | switching
+  // Each known device between the source and the screen is on, and was told which input to use.
+  | watching
+  // The device at this physical address hasn't come up in time, or has gone off.
+  | stalled(u16)
 
 // Why a call was refused. A refused call changes nothing.
 pub type Refusal =

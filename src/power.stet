@@ -48,13 +48,22 @@ pub fn Power.wake_allowance(self) -> Duration {
 
 // Returns whether the device has left the latest question unanswered for longer than it usually
 // does.
-pub fn Power.is_silent(self, now: MonotonicTime) -> Bool {
+fn Power.is_silent(self, now: MonotonicTime) -> Bool {
   not @questions.is_empty() and now >= @asked_at + @patience()
 }
 
 pub fn Power.is_question_due(self, now: MonotonicTime) -> Bool {
   if @questions.is_empty() { now >= @asked_at + poll_interval } else { @is_silent(now) }
 }
+
+// A key that only turns a device on is harmless, so it's also worth trying on one that won't
+// answer.
+pub fn Power.needs_power_on(self, now: MonotonicTime) -> Bool {
+  @belief is :asleep or (@belief is not :waking and @is_silent(now))
+}
+
+// Returns how long to wait before trying to wake the device again.
+pub fn Power.retry_interval(self) -> Duration { max(@wake_time else 0s, falling_asleep) }
 
 pub fn Power.note_question(edit self, now: MonotonicTime) {
   // If nobody was watching, the device may have come up long before it's now seen to.
@@ -71,7 +80,7 @@ pub fn Power.note_power_on(edit self, now: MonotonicTime) {
     @waking_since = if @belief is :awake { none } else { now }
   }
 
-  @belief = :unknown
+  if @belief is :asleep { @belief = :unknown }
   @woken_at = now
 }
 

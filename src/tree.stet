@@ -20,6 +20,11 @@ pub fn Tree.find(self, address: u8) -> Size? {
   @devices.find_where(device => device.address == address)
 }
 
+// Returns the device that a command was just made for.
+pub fn Tree.addressee(self, address: u8) -> edit Device {
+  @devices[@find(address) else panic("commands are only made for connected devices")]
+}
+
 pub fn Tree.at(self, place: Place) -> read Device? {
   @devices.first_where(device => device.place == place)
 }

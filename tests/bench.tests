@@ -1,7 +1,7 @@
 // Lets a test play the daemon's part by hand.
 
 import /director { Director }
-import /src/messages { Announcement, Event, PowerKey, PowerReport }
+import /src/messages { Announcement, Command, Event, InputSwitch, PowerKey, PowerReport }
 import /src/power { PowerStatus }
 
 pub const streamer: u8 = 4
@@ -34,3 +34,40 @@ pub fn Bench.announce(edit self, address: u8, place: u16, power_key: PowerKey = 
 pub fn Bench.answer(edit self, address: u8, status: PowerStatus) {
   @report(:reported_power(PowerReport { address, status }))
 }
+
+// Returns every command that's due now.
+pub fn Bench.commands(edit self) -> List<Command> {
+  var sent = List<Command>()
+  while @director.next_command(@now) is some(command) { sent.push(command) }
+  sent
+}
+
+// Lets time pass, and returns what's sent meanwhile, apart from questions.
+pub fn Bench.wait(edit self, duration: Duration) -> List<Command> {
+  end = @now + duration
+  var sent = @commands()
+  while @now < end {
+    @now = min(@now + 250ms, end)
+    sent.extend(@commands())
+  }
+
+  sent.filter(command => command is not :ask_power(_))
+}
+
+// Chooses a source, and has each device that's asked say at once that it's on.
+pub fn Bench.watch(edit self, source: u16) {
+  @report(:chose(source))
+  @settle()
+}
+
+pub fn Bench.settle(edit self) {
+  for _ in 0..8 {
+    for command in @commands() {
+      if command is :ask_power(address) { @answer(address, :on) }
+    }
+
+    @now += 500ms
+  }
+}
+
+pub fn bar_input(input: u8) -> Command { :switch_input(InputSwitch { address: bar, input }) }

@@ -1,0 +1,170 @@
+// Brings up the source that the viewer chose.
+//
+// There's no queue of commands. Each is worked out when the wire is free, from the plan and the
+// tree, and a new choice replaces the whole plan. So nothing can be left over from an earlier one.
+
+import ./messages { Command, InputSwitch, Status }
+import ./place { Place, input_toward, path_to }
+import ./power { Power }
+import ./tree { Device, Tree }
+
+// How many times one choice tries to wake a device.
+const wake_tries = 3
+
+type Attempt {
+  // From then on, the devices behind this one stop waiting for it.
+  overdue_at: MonotonicTime,
+  // From then on, nothing more is sent to it unless it turns up.
+  ends_at: MonotonicTime,
+  tries_left: Size,
+  next_try_at: MonotonicTime,
+}
+
+fn Attempt.new(device: Power, tries_left: Size, now: MonotonicTime) -> Attempt {
+  Attempt {
+    overdue_at: now + device.wake_allowance(),
+    ends_at: now + power.longest_wake,
+    tries_left,
+    next_try_at: now,
+  }
+}
+
+// How far one device has got.
+type Job =
+  | not_started
+  | waking(Attempt)
+  | awake
+  | switched
+  // It was up and then went off. Someone probably meant that, so it isn't woken again.
+  | dismissed
+
+pub type Plan {
+  pub readonly source: Place,
+  jobs: Map<Place, Job> = Map(),
+  is_input_shown: Bool = false,
+  is_routed: Bool = false,
+}
+
+pub fn Plan.new(source: Place) -> Plan { Plan { source } }
+
+fn Plan.job(self, location: Place) -> Job { @jobs.get(location) else :not_started }
+
+// Returns the command to send now, if there is one. Devices are woken from the television outward,
+// since a source that starts before its hub can't tell what picture and sound to send.
+pub fn Plan.next_command(self, tree: Tree, now: MonotonicTime) -> Command? {
+  if not @is_input_shown { return :show_input(place.television_input(@source)) }
+
+  for location in path_to(@source) {
+    if tree.at(location) is some(device) and @command_for(device, now) is some(command) {
+      return command
+    }
+
+    if @is_waiting_for(location, now) { return none }
+  }
+
+  if @is_routed { none } else { :route(@source) }
+}
+
+fn Plan.is_waiting_for(self, location: Place, now: MonotonicTime) -> Bool {
+  @job(location) is :waking(attempt) and now < attempt.overdue_at
+}
+
+fn Plan.command_for(self, device: Device, now: MonotonicTime) -> Command? {
+  match @job(device.place) {
+    :not_started => first_command(device)
+    :waking(attempt) => attempt.next_command(device, now)
+    :awake => {
+      input = try input_toward(device.place, @source)
+      :switch_input(InputSwitch { address: device.address, input })
+    }
+    :switched | :dismissed => none
+  }
+}
+
+// A device that was last seen on is still asked, since it may have been turned off without a word.
+fn first_command(device: Device) -> Command {
+  is_asleep = device.power.belief is :asleep
+  if is_asleep and device.power_key is :discrete { return :power_on(device.address) }
+  :ask_power(device.address)
+}
+
+fn Attempt.next_command(self, device: Device, now: MonotonicTime) -> Command? {
+  if now >= @ends_at { return none }
+  if @tries_left > 0 and now >= @next_try_at and wake_command(device, now) is some(command) {
+    return command
+  }
+
+  if device.power.is_question_due(now) { :ask_power(device.address) } else { none }
+}
+
+fn wake_command(device: Device, now: MonotonicTime) -> Command? {
+  match device.power_key {
+    :discrete => if device.power.needs_power_on(now) { :power_on(device.address) } else { none }
+    :toggle => none
+  }
+}
+
+pub fn Plan.note_input_shown(edit self) { @is_input_shown = true }
+pub fn Plan.note_routed(edit self) { @is_routed = true }
+
+pub fn Plan.note_question(edit self, device: Device, now: MonotonicTime) {
+  if @job(device.place) is :not_started {
+    @jobs[device.place] = :waking(Attempt.new(device.power, wake_tries, now))
+  }
+}
+
+pub fn Plan.note_wake(edit self, device: Device, now: MonotonicTime) {
+  var attempt = match @job(device.place) {
+    :waking(current) => current
+    else => Attempt.new(device.power, wake_tries, now)
+  }
+
+  if attempt.tries_left == 0 { panic("a device is only woken while it has tries left") }
+  attempt.tries_left -= 1
+  attempt.next_try_at = now + device.power.retry_interval()
+  @jobs[device.place] = :waking(attempt)
+}
+
+pub fn Plan.note_switched(edit self, location: Place) {
+  @jobs[location] = :switched
+  @is_routed = false
+}
+
+pub fn Plan.note_awake(edit self, location: Place) {
+  if not place.carries(location, @source) or @job(location) is :awake | :switched { return }
+  @jobs[location] = :awake
+
+  // If it's late, it slept through the route.
+  @is_routed = false
+}
+
+// Records that a device has gone to sleep or dropped off the wire.
+pub fn Plan.note_gone(edit self, location: Place) {
+  if @job(location) is :awake | :switched { @jobs[location] = :dismissed }
+}
+
+// Records that a device has joined the tree. If one was up at that place before, this may be the
+// same device in standby, so it's watched but not woken.
+pub fn Plan.note_arrival(edit self, device: Device, now: MonotonicTime) {
+  if @job(device.place) is :awake | :switched | :dismissed {
+    @jobs[device.place] = :waking(Attempt.new(device.power, 0, now))
+  }
+}
+
+pub fn Plan.status(self, tree: Tree, now: MonotonicTime) -> Status {
+  for location in path_to(@source) {
+    match @job(location) {
+      :not_started => if tree.at(location) is not none { return :switching }
+      :waking(attempt) => return if now < attempt.overdue_at {
+        :switching
+      } else {
+        :stalled(location)
+      }
+      :awake => if location != @source { return :switching }
+      :switched => {}
+      :dismissed => return :stalled(location)
+    }
+  }
+
+  if @is_input_shown and @is_routed { :watching } else { :switching }
+}

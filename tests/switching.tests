@@ -1,0 +1,98 @@
+import ./bench { Bench, bar, bar_input, bar_place, console, console_place, streamer_place }
+
+test "one button wakes and switches from the television outward" {
+  var room = Bench.new()
+  expect room.commands().is_empty() and room.director.status() == :off
+
+  room.report(:chose(console_place))
+  expect room.commands() == [:television_on, :show_input(2), :ask_power(bar)]
+  room.answer(bar, :standby)
+  expect room.commands() == [:power_on(bar)]
+  room.answer(bar, :on)
+  expect room.commands() == [bar_input(1), :ask_power(console)]
+  room.answer(console, :standby)
+  expect room.commands() == [:power_on(console)] and room.director.status() == :switching
+  room.answer(console, :on)
+  expect room.commands() == [:route(console_place)] and room.director.status() == :watching
+}
+
+test "a source that never announced itself can be chosen" {
+  var room = Bench.empty()
+  room.report(:chose(0x3000))
+  expect room.commands() == [:television_on, :show_input(3), :route(0x3000)]
+  expect room.report(:chose(0x0100)) fails :bad_place
+}
+
+test "a late answer to an earlier choice sets nothing off" {
+  var room = Bench.new()
+  room.watch(0)
+  room.report(:chose(console_place))
+  _ = room.commands()
+  room.answer(bar, :on)
+  expect room.commands() == [bar_input(1), :ask_power(console)]
+
+  room.watch(streamer_place)
+  room.answer(console, each(:standby, :on))
+  expect room.wait(2m).is_empty()
+}
+
+test "a silent hub is passed over, and is switched when it turns up" {
+  var room = Bench.new()
+  room.answer(console, :standby)
+  room.report(:chose(console_place))
+  expect room.wait(14s)[2..] == [:power_on(bar), :power_on(bar), :power_on(bar)]
+  expect room.wait(1s) == [:power_on(console)]
+  room.answer(console, :on)
+  expect room.wait(5s) == [:route(console_place)]
+  expect room.director.status() == :stalled(bar_place)
+
+  room.answer(bar, :on)
+  expect room.commands() == [bar_input(1), :route(console_place)]
+  expect room.director.status() == :watching
+}
+
+test "a hub that proved slow is waited for next time" {
+  var room = Bench.new()
+  room.answer(bar, :standby)
+  room.report(:chose(console_place))
+  expect room.wait(25s).has(:power_on(console))
+  room.answer(bar, :on)
+  room.settle()
+  room.now += 1m
+
+  for address in [bar, console] { room.answer(address, :standby) }
+  room.report(:chose(console_place))
+  expect not room.wait(25s).has(:power_on(console))
+}
+
+test "a dead device is left alone in the end" {
+  var room = Bench.new()
+  room.report(:chose(console_place))
+  _ = room.wait(2m)
+  room.now += 5s
+  expect room.commands().is_empty()
+}
+
+test "a source that's turned off by hand stays off, even if it announces itself again" {
+  var room = Bench.new()
+  room.watch(console_place)
+  room.answer(console, :standby)
+  expect room.wait(1m).is_empty() and room.director.status() == :stalled(console_place)
+
+  room.report(:left(console))
+  room.announce(console, console_place)
+  room.answer(console, :standby)
+  expect room.wait(2m).is_empty()
+}
+
+test "a hub that drops off the wire as it wakes is still waited for" {
+  var room = Bench.new()
+  room.report(:chose(console_place))
+  _ = room.commands()
+  room.report(:left(bar))
+  expect room.wait(5s).is_empty()
+
+  room.announce(bar, bar_place)
+  room.answer(bar, :on)
+  expect room.commands() == [bar_input(1), :ask_power(console)]
+}

@@ -136,6 +136,11 @@ fn Director.note_sent(edit self, command: Command) {
       device.power.note_power_on(@now)
       current.note_wake(device, @now)
     }
+    :toggle_power(address) => {
+      edit device = @tree.addressee(address)
+      device.power.note_toggle(@now)
+      current.note_wake(device, @now)
+    }
     :switch_input(switch) => current.note_switched(@tree.addressee(switch.address).place)
     :route(_) => current.note_routed()
   }

@@ -38,6 +38,8 @@ pub type Command =
   | ask_power(u8)
   // The key "Power On Function".
   | power_on(u8)
+  // The key "Power Toggle Function". Send it once, and never again by yourself.
+  | toggle_power(u8)
   // The key "Select A/V Input Function".
   | switch_input(InputSwitch)
   // <Set Stream Path> to this physical address, or with 0 the television's own <Active Source>.

@@ -100,7 +100,7 @@ fn Attempt.next_command(self, device: Device, now: MonotonicTime) -> Command? {
 fn wake_command(device: Device, now: MonotonicTime) -> Command? {
   match device.power_key {
     :discrete => if device.power.needs_power_on(now) { :power_on(device.address) } else { none }
-    :toggle => none
+    :toggle => if device.power.may_toggle(now) { :toggle_power(device.address) } else { none }
   }
 }
 

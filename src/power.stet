@@ -15,6 +15,13 @@ pub const longest_wake = 90s
 // A device may go on saying that it's on for this long after it's told to sleep.
 const falling_asleep = 3s
 
+// A device that's starting may go on saying that it's in standby, and a toggle would then turn it
+// off. So no such answer is acted on for at least this long after it may have begun to start.
+const shortest_toggle_hold = 20s
+
+// A device that was found in standby longer ago than this may have been turned on since.
+const check_lifetime = 2s
+
 const poll_interval = 500ms
 
 pub const long_ago = MonotonicTime.distant_past()
@@ -33,6 +40,10 @@ pub type Power {
   changed_at: MonotonicTime = long_ago,
   // The start of a wake that's being timed.
   waking_since: MonotonicTime? = none,
+  // When the device answered that it's in standby, if nothing has put that in doubt since.
+  pub readonly checked_at: MonotonicTime? = none,
+  // An answer to a question from before this time doesn't count as a check.
+  pub readonly toggle_hold_until: MonotonicTime = long_ago,
 }
 
 pub fn Power.new() -> Power { Power {} }
@@ -62,6 +73,10 @@ pub fn Power.needs_power_on(self, now: MonotonicTime) -> Bool {
   @belief is :asleep or (@belief is not :waking and @is_silent(now))
 }
 
+pub fn Power.may_toggle(self, now: MonotonicTime) -> Bool {
+  @checked_at is some(checked_at) and now - checked_at <= check_lifetime
+}
+
 // Returns how long to wait before trying to wake the device again.
 pub fn Power.retry_interval(self) -> Duration { max(@wake_time else 0s, falling_asleep) }
 
@@ -72,6 +87,7 @@ pub fn Power.note_question(edit self, now: MonotonicTime) {
   @write_off_questions(now)
   @questions.push(now)
   @asked_at = now
+  @checked_at = none
 }
 
 pub fn Power.note_power_on(edit self, now: MonotonicTime) {
@@ -84,6 +100,25 @@ pub fn Power.note_power_on(edit self, now: MonotonicTime) {
   @woken_at = now
 }
 
+pub fn Power.note_toggle(edit self, now: MonotonicTime) {
+  @note_possible_start(now)
+  @belief = :unknown
+  @woken_at = now
+  @waking_since = now
+}
+
+// Records that the device may have just begun to start, whatever it says for a while.
+pub fn Power.note_possible_start(edit self, now: MonotonicTime) {
+  usual_time = (@wake_time else 0s) + (@reply_time else 0s)
+  @hold_toggles(now + max(usual_time * 2, shortest_toggle_hold))
+  @changed_at = max(@changed_at, now)
+}
+
+pub fn Power.hold_toggles(edit self, until: MonotonicTime) {
+  @checked_at = none
+  @toggle_hold_until = max(@toggle_hold_until, until)
+}
+
 pub fn Power.note_standby(edit self, now: MonotonicTime) {
   @belief = :asleep
   @changed_at = now + falling_asleep
@@ -92,13 +127,18 @@ pub fn Power.note_standby(edit self, now: MonotonicTime) {
 
 // Takes in a report of the device's power, unless something has happened since it was asked for.
 pub fn Power.hear(edit self, status: PowerStatus, now: MonotonicTime) {
-  as_of = @match_question(now)
-  if as_of < @changed_at { return }
+  asked_at = @match_question(now)
+  @checked_at = none
+  if (asked_at else now) < @changed_at { return }
 
   match status {
     :on => @wake_up(now)
     :turning_on => @belief = :waking
-    :standby | :turning_off => @belief = :asleep
+    :turning_off => @belief = :asleep
+    :standby => {
+      @belief = :asleep
+      if asked_at is some(time) and time >= @toggle_hold_until { @checked_at = now }
+    }
   }
 }
 
@@ -110,15 +150,17 @@ pub fn Power.note_sign_of_life(edit self, now: MonotonicTime) {
 
 fn Power.wake_up(edit self, now: MonotonicTime) {
   @belief = :awake
+  @checked_at = none
+  @toggle_hold_until = long_ago
   if @waking_since.take() is some(since) and now - since <= longest_wake {
     @wake_time = learn(@wake_time, now - since)
   }
 }
 
-// Returns the earliest time that a report which arrives now could describe.
-fn Power.match_question(edit self, now: MonotonicTime) -> MonotonicTime {
+// Returns when the oldest question that a report could be answering was asked.
+fn Power.match_question(edit self, now: MonotonicTime) -> MonotonicTime? {
   @write_off_questions(now)
-  if @questions.is_empty() { return now }
+  if @questions.is_empty() { return none }
   asked_at = @questions.remove(0)
 
   // With more questions left, this may really answer a later one, so it says nothing about speed.

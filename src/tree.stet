@@ -12,6 +12,9 @@ pub type Tree {
   pub devices: List<Device> = [],
   // Devices often drop off the wire as they wake or sleep, and mustn't come back as strangers.
   absent: Map<Place, Power> = Map(),
+  // A device that leaves as it starts may come back with another address and another place, so each
+  // newcomer inherits the latest hold on toggles of those that left.
+  absent_toggle_hold: MonotonicTime = power.long_ago,
 }
 
 pub fn Tree.new() -> Tree { Tree {} }
@@ -44,8 +47,9 @@ pub fn Tree.add(edit self, address: Address, place: Place, power_key: PowerKey) 
   }
 
   if @find(address) is some(index) { @remove(index) }
-  power = @absent.swap_remove(place) else Power.new()
-  @devices.push(Device { address, place, power_key, power })
+  var remembered = @absent.swap_remove(place) else Power.new()
+  remembered.hold_toggles(@absent_toggle_hold)
+  @devices.push(Device { address, place, power_key, power: remembered })
   true
 }
 
@@ -53,5 +57,6 @@ pub fn Tree.remove(edit self, index: Size) {
   require index < @devices.size
 
   device = @devices.remove(index)
+  @absent_toggle_hold = max(@absent_toggle_hold, device.power.toggle_hold_until)
   @absent[device.place] = device.power
 }

@@ -5,6 +5,7 @@ import ./src/place { Place }
 import ./src/plan { Plan }
 import ./src/power { Belief, PowerStatus }
 import ./src/tree { Tree }
+import ./src/volume { Presses }
 
 // When the daemon's clock read 0. All that happened `long_ago` is well over by then.
 const clock_start = power.long_ago + 24h
@@ -14,6 +15,7 @@ pub type Director {
   tree: Tree,
   // This is none while the viewer wants the television off.
   plan: Plan? = none,
+  presses: Presses = Presses.new(),
   is_television_on: Bool = false,
   now: MonotonicTime = clock_start,
 }
@@ -40,7 +42,8 @@ export fn Director.report(edit self, event: Event, uptime: Duration) fails Refus
     :announced(announcement) => @connect(announcement, now)
     :left(address) => @disconnect(@index_of(address))
     :reported_power(report) => @hear_power(@index_of(report.address), report.status, now)
-    :chose(source) => @plan = Plan.new(checked_place(source))
+    :chose(source) => @choose(checked_place(source))
+    :pressed_volume(key) => @presses.add(key, now)
   }
 
   @now = now
@@ -50,7 +53,7 @@ export fn Director.report(edit self, event: Event, uptime: Duration) fails Refus
 // wire is free, and at least ten times a second. Don't queue what it returns.
 export fn Director.next_command(edit self, uptime: Duration) -> Command? fails Refusal {
   @now = @checked_time(uptime)
-  command = try @decide()
+  command = try (@presses.next_command(@tree, @is_television_on, @now) else @decide())
   @note_sent(command)
   command
 }
@@ -111,8 +114,13 @@ fn Director.hear_power(edit self, index: Size, status: PowerStatus, now: Monoton
   device.power.hear(status, now)
 
   edit current = @plan else return
-  if status is :on and device.power.belief is :awake { current.note_awake(device.place) }
+  if status is :on and device.power.belief is :awake { current.note_awake(device) }
   if device.power.belief is :asleep { current.note_gone(device.place) }
+}
+
+fn Director.choose(edit self, source: Place) {
+  @plan = Plan.new(source)
+  @presses = Presses.new()
 }
 
 fn Director.decide(self) -> Command? {
@@ -143,5 +151,7 @@ fn Director.note_sent(edit self, command: Command) {
     }
     :switch_input(switch) => current.note_switched(@tree.addressee(switch.address).place)
     :route(_) => current.note_routed()
+    :send_sound(_) => current.note_sound_sent()
+    :bar_volume(_) | :television_volume(_) => {}
   }
 }

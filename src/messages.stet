@@ -11,6 +11,8 @@ export const sound_bar: u8 = 5
 // How a device is turned on: by a key that only turns it on, or by one that also turns it off.
 pub type PowerKey = discrete | toggle
 
+pub type VolumeKey = up | down | mute
+
 pub data Announcement { address: u8, place: u16, power_key: PowerKey }
 pub data PowerReport { address: u8, status: PowerStatus }
 
@@ -25,6 +27,8 @@ pub type Event =
   | reported_power(PowerReport)
   // The viewer chose the source at this physical address. 0 is the television's own tuner and apps.
   | chose(u16)
+  // The viewer pressed a volume key.
+  | pressed_volume(VolumeKey)
 
 pub data InputSwitch { address: u8, input: u8 }
 
@@ -44,6 +48,12 @@ pub type Command =
   | switch_input(InputSwitch)
   // <Set Stream Path> to this physical address, or with 0 the television's own <Active Source>.
   | route(u16)
+  // <System Audio Mode Request> to the sound bar, for the source at this physical address.
+  | send_sound(u16)
+  // A volume key, for the sound bar.
+  | bar_volume(VolumeKey)
+  // A volume key, for the television's own speakers.
+  | television_volume(VolumeKey)
 
 // How far the viewer's choice has got.
 pub type Status =

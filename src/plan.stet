@@ -43,26 +43,48 @@ pub type Plan {
   jobs: Map<Place, Job> = Map(),
   is_input_shown: Bool = false,
   is_routed: Bool = false,
+  is_sound_sent: Bool = false,
 }
 
 pub fn Plan.new(source: Place) -> Plan { Plan { source } }
 
 fn Plan.job(self, location: Place) -> Job { @jobs.get(location) else :not_started }
 
-// Returns the command to send now, if there is one. Devices are woken from the television outward,
-// since a source that starts before its hub can't tell what picture and sound to send.
+// Returns the command to send now, if there is one. The picture doesn't wait for the sound, unless
+// it has to pass through the sound bar.
 pub fn Plan.next_command(self, tree: Tree, now: MonotonicTime) -> Command? {
   if not @is_input_shown { return :show_input(place.television_input(@source)) }
+  @picture_command(tree, now) else @sound_command(tree, now)
+}
 
-  for location in path_to(@source) {
+fn Plan.picture_command(self, tree: Tree, now: MonotonicTime) -> Command? {
+  match @walk_to(@source, tree, now) {
+    :send(command) => command
+    :wait => none
+    :arrived => if @is_routed { none } else { :route(@source) }
+  }
+}
+
+fn Plan.sound_command(self, tree: Tree, now: MonotonicTime) -> Command? {
+  bar = try tree.sound_bar()
+  if @job(bar.place) is :awake | :switched and not @is_sound_sent { return :send_sound(@source) }
+  if @walk_to(bar.place, tree, now) is :send(command) { command } else { none }
+}
+
+type Walk = send(Command) | wait | arrived
+
+// Finds the first thing to do on the way to `end`. Devices are woken from the television outward,
+// since a source that starts before its hub can't tell what picture and sound to send.
+fn Plan.walk_to(self, end: Place, tree: Tree, now: MonotonicTime) -> Walk {
+  for location in path_to(end) {
     if tree.at(location) is some(device) and @command_for(device, now) is some(command) {
-      return command
+      return :send(command)
     }
 
-    if @is_waiting_for(location, now) { return none }
+    if @is_waiting_for(location, now) { return :wait }
   }
 
-  if @is_routed { none } else { :route(@source) }
+  :arrived
 }
 
 fn Plan.is_waiting_for(self, location: Place, now: MonotonicTime) -> Bool {
@@ -106,6 +128,7 @@ fn wake_command(device: Device, now: MonotonicTime) -> Command? {
 
 pub fn Plan.note_input_shown(edit self) { @is_input_shown = true }
 pub fn Plan.note_routed(edit self) { @is_routed = true }
+pub fn Plan.note_sound_sent(edit self) { @is_sound_sent = true }
 
 pub fn Plan.note_question(edit self, device: Device, now: MonotonicTime) {
   if @job(device.place) is :not_started {
@@ -130,12 +153,15 @@ pub fn Plan.note_switched(edit self, location: Place) {
   @is_routed = false
 }
 
-pub fn Plan.note_awake(edit self, location: Place) {
-  if not place.carries(location, @source) or @job(location) is :awake | :switched { return }
-  @jobs[location] = :awake
+pub fn Plan.note_awake(edit self, device: Device) {
+  if @job(device.place) is :awake | :switched { return }
+  is_on_picture_path = place.carries(device.place, @source)
+  if not is_on_picture_path and @job(device.place) is :not_started { return }
+  @jobs[device.place] = :awake
 
-  // If it's late, it slept through the route.
-  @is_routed = false
+  // It may have slept through these.
+  if is_on_picture_path { @is_routed = false }
+  if device.address == messages.sound_bar { @is_sound_sent = false }
 }
 
 // Records that a device has gone to sleep or dropped off the wire.

@@ -1,7 +1,7 @@
 // The devices that are connected, and where.
 
 import ./messages { Address, PowerKey }
-import ./place { Place }
+import ./place { Place, carries }
 import ./power { Power }
 
 pub data Device { address: Address, place: Place, power_key: PowerKey, power: Power }
@@ -26,6 +26,15 @@ pub fn Tree.find(self, address: u8) -> Size? {
 // Returns the device that a command was just made for.
 pub fn Tree.addressee(self, address: u8) -> edit Device {
   @devices[@find(address) else panic("commands are only made for connected devices")]
+}
+
+pub fn Tree.sound_bar(self) -> read Device? {
+  @devices.first_where(device => device.address == messages.sound_bar)
+}
+
+// Returns whether `place` is the sound bar's, or lies between that and the television.
+pub fn Tree.is_on_sound_path(self, place: Place) -> Bool {
+  @sound_bar() is some(bar) and carries(place, bar.place)
 }
 
 pub fn Tree.at(self, place: Place) -> read Device? {

@@ -71,3 +71,6 @@ pub fn Bench.settle(edit self) {
 }
 
 pub fn bar_input(input: u8) -> Command { :switch_input(InputSwitch { address: bar, input }) }
+
+// What's sent on the way to the console, once the sound bar is on.
+pub const after_the_bar = [bar_input(1), :ask_power(console), :send_sound(console_place)]

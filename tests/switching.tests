@@ -1,4 +1,6 @@
-import ./bench { Bench, bar, bar_input, bar_place, console, console_place, streamer_place }
+import ./bench {
+  Bench, after_the_bar, bar, bar_input, bar_place, console, console_place, streamer_place,
+}
 
 test "one button wakes and switches from the television outward" {
   var room = Bench.new()
@@ -9,7 +11,7 @@ test "one button wakes and switches from the television outward" {
   room.answer(bar, :standby)
   expect room.commands() == [:power_on(bar)]
   room.answer(bar, :on)
-  expect room.commands() == [bar_input(1), :ask_power(console)]
+  expect room.commands() == after_the_bar
   room.answer(console, :standby)
   expect room.commands() == [:power_on(console)] and room.director.status() == :switching
   room.answer(console, :on)
@@ -29,7 +31,7 @@ test "a late answer to an earlier choice sets nothing off" {
   room.report(:chose(console_place))
   _ = room.commands()
   room.answer(bar, :on)
-  expect room.commands() == [bar_input(1), :ask_power(console)]
+  expect room.commands() == after_the_bar
 
   room.watch(streamer_place)
   room.answer(console, each(:standby, :on))
@@ -47,7 +49,7 @@ test "a silent hub is passed over, and is switched when it turns up" {
   expect room.director.status() == :stalled(bar_place)
 
   room.answer(bar, :on)
-  expect room.commands() == [bar_input(1), :route(console_place)]
+  expect room.commands() == [bar_input(1), :route(console_place), :send_sound(console_place)]
   expect room.director.status() == :watching
 }
 
@@ -94,5 +96,5 @@ test "a hub that drops off the wire as it wakes is still waited for" {
 
   room.announce(bar, bar_place)
   room.answer(bar, :on)
-  expect room.commands() == [bar_input(1), :ask_power(console)]
+  expect room.commands() == after_the_bar
 }

@@ -1,11 +1,11 @@
-import ./bench { Bench, bar, console, console_place, streamer_place }
+import ./bench { Bench, after_the_bar, bar, console, console_place, streamer_place }
 
 // Returns a room whose console has only a toggle, and has just been asked about its power.
 fn just_asked() -> Bench {
   var room = Bench.new(:toggle)
   room.report(:chose(console_place))
   room.answer(bar, :on)
-  expect room.commands().last() == :ask_power(console)
+  expect room.commands()[2..] == after_the_bar
   room
 }
 

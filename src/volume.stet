@@ -1,0 +1,40 @@
+// Presses of the volume keys that are waiting for the wire.
+
+import ./messages { Command, VolumeKey }
+import ./tree { Tree }
+
+// A key that's held can repeat faster than the wire carries it. Older presses are dropped, or the
+// volume would go on rising after the viewer let go.
+const press_lifetime = 1s
+
+type Press { key: VolumeKey, at: MonotonicTime }
+
+pub type Presses { waiting: Deque<Press> = Deque() }
+
+pub fn Presses.new() -> Presses { Presses {} }
+
+pub fn Presses.add(edit self, key: VolumeKey, now: MonotonicTime) {
+  @drop_stale(now)
+  @waiting.push_back(Press { key, at: now })
+}
+
+// Takes the oldest press, and addresses it to whatever is playing the sound now.
+pub fn Presses.next_command(
+  edit self,
+  tree: Tree,
+  is_television_on: Bool,
+  now: MonotonicTime,
+) -> Command? {
+  @drop_stale(now)
+  press = try @waiting.pop_front()
+  if tree.sound_bar() is some(bar) and bar.power.belief is :awake { return :bar_volume(press.key) }
+  if is_television_on { :television_volume(press.key) } else { none }
+}
+
+fn Presses.drop_stale(edit self, now: MonotonicTime) {
+  while @waiting.first() is some(press) and now - press.at > press_lifetime {
+    decreases @waiting.size
+
+    _ = @waiting.pop_front()
+  }
+}

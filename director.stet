@@ -1,9 +1,12 @@
 // Decides which devices behind a television to wake, switch and put to sleep.
 
+import ./src/goal { Goal }
+import ./src/idle
 import ./src/messages { Address, Announcement, Command, Event, Refusal, Status }
 import ./src/place { Place }
 import ./src/plan { Plan }
 import ./src/power { Belief, PowerStatus }
+import ./src/shutdown { Shutdown }
 import ./src/tree { Tree }
 import ./src/volume { Presses }
 
@@ -13,8 +16,7 @@ const clock_start = power.long_ago + 24h
 // One television and all that's plugged into it.
 pub type Director {
   tree: Tree,
-  // This is none while the viewer wants the television off.
-  plan: Plan? = none,
+  goal: Goal = :off(Shutdown.finished()),
   presses: Presses = Presses.new(),
   is_television_on: Bool = false,
   now: MonotonicTime = clock_start,
@@ -43,6 +45,7 @@ export fn Director.report(edit self, event: Event, uptime: Duration) fails Refus
     :left(address) => @disconnect(@index_of(address))
     :reported_power(report) => @hear_power(@index_of(report.address), report.status, now)
     :chose(source) => @choose(checked_place(source))
+    :turned_off => @pursue(:off(Shutdown.new(@tree, now)))
     :pressed_volume(key) => @presses.add(key, now)
   }
 
@@ -53,13 +56,17 @@ export fn Director.report(edit self, event: Event, uptime: Duration) fails Refus
 // wire is free, and at least ten times a second. Don't queue what it returns.
 export fn Director.next_command(edit self, uptime: Duration) -> Command? fails Refusal {
   @now = @checked_time(uptime)
-  command = try (@presses.next_command(@tree, @is_television_on, @now) else @decide())
+  idle.note_use(edit @tree, @goal, @now)
+
+  command = @presses.next_command(@tree, @is_television_on, @now)
+    else @goal.next_command(@tree, @is_television_on, @now)
+    else try idle.next_command(@goal, @tree, @now)
   @note_sent(command)
   command
 }
 
 // Says how far the viewer's choice had got at the latest call.
-export fn Director.status(self) -> Status { @plan?.status(@tree, @now) else :off }
+export fn Director.status(self) -> Status { @goal.status(@tree, @now) }
 
 // Lists the connected devices, each before those that are plugged into it.
 export fn Director.devices(self) -> List<DeviceSummary> {
@@ -98,60 +105,56 @@ fn Director.connect(edit self, announcement: Announcement, now: MonotonicTime) {
     @disconnect(index)
   }
 
-  if not @tree.add(address, location, announcement.power_key) { return }
-  if edit @plan is some(current) and @tree.at(location) is some(device) {
+  if not @tree.add(address, location, announcement.power_key, now) { return }
+  if edit @goal is :watch(current) and @tree.at(location) is some(device) {
     current.note_arrival(device, now)
   }
 }
 
 fn Director.disconnect(edit self, index: Size) {
-  if edit @plan is some(current) { current.note_gone(@tree.devices[index].place) }
+  if edit @goal is :watch(current) { current.note_gone(@tree.devices[index].place) }
   @tree.remove(index)
 }
 
 fn Director.hear_power(edit self, index: Size, status: PowerStatus, now: MonotonicTime) {
   edit device = @tree.devices[index]
+  was_asleep = device.power.belief is :asleep
   device.power.hear(status, now)
 
-  edit current = @plan else return
+  is_explained = device.power.was_just_woken(now) or @goal.is_on_picture_path(device)
+  if was_asleep and device.power.belief is not :asleep and not is_explained {
+    device.updating_until = now + idle.update_time
+  }
+
+  :watch(current) = edit @goal else return
   if status is :on and device.power.belief is :awake { current.note_awake(device) }
   if device.power.belief is :asleep { current.note_gone(device.place) }
 }
 
 fn Director.choose(edit self, source: Place) {
-  @plan = Plan.new(source)
+  @pursue(:watch(Plan.new(source)))
+  for edit device in @tree.devices {
+    if place.carries(device.place, source) { device.updating_until = power.long_ago }
+  }
+}
+
+// Drops all that was still to do for the earlier goal.
+fn Director.pursue(edit self, take new_goal: Goal) {
+  @goal = new_goal
   @presses = Presses.new()
 }
 
-fn Director.decide(self) -> Command? {
-  current = try @plan
-  if not @is_television_on { return :television_on }
-  current.next_command(@tree, @now)
-}
-
 fn Director.note_sent(edit self, command: Command) {
-  edit current = @plan else return
   match command {
     :television_on => @is_television_on = true
-    :show_input(_) => current.note_input_shown()
-    :ask_power(address) => {
-      edit device = @tree.addressee(address)
-      device.power.note_question(@now)
-      current.note_question(device, @now)
-    }
-    :power_on(address) => {
-      edit device = @tree.addressee(address)
-      device.power.note_power_on(@now)
-      current.note_wake(device, @now)
-    }
-    :toggle_power(address) => {
-      edit device = @tree.addressee(address)
-      device.power.note_toggle(@now)
-      current.note_wake(device, @now)
-    }
-    :switch_input(switch) => current.note_switched(@tree.addressee(switch.address).place)
-    :route(_) => current.note_routed()
-    :send_sound(_) => current.note_sound_sent()
+    :television_off => @is_television_on = false
+    :ask_power(address) => @tree.addressee(address).power.note_question(@now)
+    :power_on(address) => @tree.addressee(address).power.note_power_on(@now)
+    :toggle_power(address) => @tree.addressee(address).power.note_toggle(@now)
+    :standby(address) => @tree.addressee(address).power.note_standby(@now)
+    :show_input(_) | :switch_input(_) | :route(_) | :send_sound(_) => {}
     :bar_volume(_) | :television_volume(_) => {}
   }
+
+  @goal.note_sent(command, @tree, @now)
 }

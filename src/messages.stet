@@ -27,6 +27,8 @@ pub type Event =
   | reported_power(PowerReport)
   // The viewer chose the source at this physical address. 0 is the television's own tuner and apps.
   | chose(u16)
+  // The viewer turned the television off.
+  | turned_off
   // The viewer pressed a volume key.
   | pressed_volume(VolumeKey)
 
@@ -36,6 +38,7 @@ pub data InputSwitch { address: u8, input: u8 }
 pub type Command =
   // Turn the television's own screen on.
   | television_on
+  | television_off
   // Show this HDMI input of the television, or with 0 its own tuner and apps.
   | show_input(u8)
   // <Give Device Power Status>
@@ -44,6 +47,8 @@ pub type Command =
   | power_on(u8)
   // The key "Power Toggle Function". Send it once, and never again by yourself.
   | toggle_power(u8)
+  // <Standby>, to this device alone.
+  | standby(u8)
   // The key "Select A/V Input Function".
   | switch_input(InputSwitch)
   // <Set Stream Path> to this physical address, or with 0 the television's own <Active Source>.

@@ -43,7 +43,7 @@ pub type Plan {
   jobs: Map<Place, Job> = Map(),
   is_input_shown: Bool = false,
   is_routed: Bool = false,
-  is_sound_sent: Bool = false,
+  pub readonly is_sound_sent: Bool = false,
 }
 
 pub fn Plan.new(source: Place) -> Plan { Plan { source } }

@@ -77,6 +77,9 @@ pub fn Power.may_toggle(self, now: MonotonicTime) -> Bool {
   @checked_at is some(checked_at) and now - checked_at <= check_lifetime
 }
 
+// Returns whether the library's own command could explain the device's waking now.
+pub fn Power.was_just_woken(self, now: MonotonicTime) -> Bool { now <= @woken_at + longest_wake }
+
 // Returns how long to wait before trying to wake the device again.
 pub fn Power.retry_interval(self) -> Duration { max(@wake_time else 0s, falling_asleep) }
 

@@ -2,19 +2,28 @@
 
 import ./messages { Address, PowerKey }
 import ./place { Place, carries }
-import ./power { Power }
+import ./power { Power, long_ago }
 
-pub data Device { address: Address, place: Place, power_key: PowerKey, power: Power }
+pub data Device {
+  address: Address,
+  place: Place,
+  power_key: PowerKey,
+  power: Power = Power.new(),
+  // When it arrived, or was last in use.
+  used_at: MonotonicTime = long_ago,
+  // It woke by itself, and is left alone until this time.
+  updating_until: MonotonicTime = long_ago,
+}
 
 // A device's logical address can change each time that it starts, so it's known by its place.
 pub type Tree {
   // No two of these share an address or a place.
   pub devices: List<Device> = [],
   // Devices often drop off the wire as they wake or sleep, and mustn't come back as strangers.
-  absent: Map<Place, Power> = Map(),
+  absent: Map<Place, Device> = Map(),
   // A device that leaves as it starts may come back with another address and another place, so each
   // newcomer inherits the latest hold on toggles of those that left.
-  absent_toggle_hold: MonotonicTime = power.long_ago,
+  absent_toggle_hold: MonotonicTime = long_ago,
 }
 
 pub fn Tree.new() -> Tree { Tree {} }
@@ -43,7 +52,13 @@ pub fn Tree.at(self, place: Place) -> read Device? {
 
 // Puts a device in the tree, in place of any that had its address or its place. Returns whether
 // that changed which device is there.
-pub fn Tree.add(edit self, address: Address, place: Place, power_key: PowerKey) -> Bool {
+pub fn Tree.add(
+  edit self,
+  address: Address,
+  place: Place,
+  power_key: PowerKey,
+  now: MonotonicTime,
+) -> Bool {
   if @devices.find_where(device => device.place == place) is some(index) {
     if @devices[index].address == address {
       @devices[index].power_key = power_key
@@ -56,9 +71,10 @@ pub fn Tree.add(edit self, address: Address, place: Place, power_key: PowerKey) 
   }
 
   if @find(address) is some(index) { @remove(index) }
-  var remembered = @absent.swap_remove(place) else Power.new()
-  remembered.hold_toggles(@absent_toggle_hold)
-  @devices.push(Device { address, place, power_key, power: remembered })
+  remembered = @absent.swap_remove(place) else Device { address, place, power_key }
+  var arrival = Device { ..remembered, address, place, power_key, used_at: now }
+  arrival.power.hold_toggles(@absent_toggle_hold)
+  @devices.push(arrival)
   true
 }
 
@@ -67,5 +83,5 @@ pub fn Tree.remove(edit self, index: Size) {
 
   device = @devices.remove(index)
   @absent_toggle_hold = max(@absent_toggle_hold, device.power.toggle_hold_until)
-  @absent[device.place] = device.power
+  @absent[device.place] = device
 }

@@ -1,0 +1,49 @@
+// What the viewer last asked for, with all the work that's still to do for it.
+
+import ./messages { Command, Status }
+import ./place
+import ./plan { Plan }
+import ./shutdown { Shutdown }
+import ./tree { Device, Tree }
+
+pub type Goal = off(Shutdown) | watch(Plan)
+
+pub fn Goal.next_command(self, tree: Tree, is_television_on: Bool, now: MonotonicTime) -> Command? {
+  match self {
+    :off(rest) => if is_television_on { :television_off } else { rest.next_command(tree, now) }
+    :watch(current) => if is_television_on {
+      current.next_command(tree, now)
+    } else {
+      :television_on
+    }
+  }
+}
+
+pub fn Goal.status(self, tree: Tree, now: MonotonicTime) -> Status {
+  match self {
+    :off(_) => :off
+    :watch(current) => current.status(tree, now)
+  }
+}
+
+pub fn Goal.is_on_picture_path(self, device: Device) -> Bool {
+  self is :watch(current) and place.carries(device.place, current.source)
+}
+
+// Records that a command was sent. The device's own power has already been told.
+pub fn Goal.note_sent(edit self, command: Command, tree: Tree, now: MonotonicTime) {
+  if edit self is :off(rest) and command is :standby(address) {
+    rest.note_standby(tree.addressee(address).place, now)
+  }
+
+  :watch(current) = edit self else return
+  match command {
+    :show_input(_) => current.note_input_shown()
+    :ask_power(address) => current.note_question(tree.addressee(address), now)
+    :power_on(address) | :toggle_power(address) => current.note_wake(tree.addressee(address), now)
+    :switch_input(switch) => current.note_switched(tree.addressee(switch.address).place)
+    :route(_) => current.note_routed()
+    :send_sound(_) => current.note_sound_sent()
+    :television_on | :television_off | :standby(_) | :bar_volume(_) | :television_volume(_) => {}
+  }
+}

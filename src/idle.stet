@@ -1,0 +1,56 @@
+// Puts devices to sleep when nobody is using them.
+
+import ./goal { Goal }
+import ./messages { Command }
+import ./place { Place, carries, television }
+import ./tree { Tree }
+
+// How long a device that's out of use is left on, in case the viewer comes back to it.
+const idle_time = 10m
+
+// How long a device that woke by itself is left to finish its update.
+pub const update_time = 30m
+
+// Returns whether the device at `location` is, or may be, on the picture path or the sound path.
+fn is_in_use(location: Place, goal: Goal, tree: Tree, now: MonotonicTime) -> Bool {
+  if tree.is_on_sound_path(location) or may_feed_sound_bar(location, goal, tree) { return true }
+  :watch(current) = goal else return false
+
+  // Until a switch has gone through, any earlier source may still be on the screen.
+  if current.status(tree, now) is not :watching { return true }
+
+  // If the viewer chose a hub itself, there's no telling which of its inputs it's showing.
+  carries(location, current.source)
+    or (current.source != television and carries(current.source, location))
+}
+
+// Until a sound bar is told what to play, it may be playing any of its own inputs, even with the
+// television off.
+fn may_feed_sound_bar(location: Place, goal: Goal, tree: Tree) -> Bool {
+  bar = tree.sound_bar() else return false
+  is_told = goal is :watch(current) and current.is_sound_sent
+  carries(bar.place, location) and bar.power.belief is not :asleep and not is_told
+}
+
+// Restarts the idle time of each device that's in use.
+pub fn note_use(edit tree: Tree, goal: Goal, now: MonotonicTime) {
+  for index in 0..tree.devices.size {
+    if is_in_use(tree.devices[index].place, goal, tree, now) { tree.devices[index].used_at = now }
+  }
+}
+
+// Returns the command for the furthest device that's been idle for long enough.
+pub fn next_command(goal: Goal, tree: Tree, now: MonotonicTime) -> Command? {
+  var furthest: (Place, u8)? = none
+  for device in tree.devices {
+    is_due = now >= device.used_at + idle_time and now >= device.updating_until
+    if not is_due or device.power.belief is :asleep or is_in_use(device.place, goal, tree, now) {
+      continue
+    }
+
+    if furthest is some((location, _)) and location > device.place { continue }
+    furthest = (device.place, device.address)
+  }
+
+  :standby((try furthest).1)
+}

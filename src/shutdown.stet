@@ -1,0 +1,46 @@
+// Puts devices to sleep when the viewer turns the television off.
+
+import ./messages { Command }
+import ./place { Place }
+import ./power
+import ./tree { Tree }
+
+type Request { place: Place, due_at: MonotonicTime }
+
+pub type Shutdown { requests: List<Request> = [] }
+
+// Returns a shutdown with nothing left to do.
+pub fn Shutdown.finished() -> Shutdown { Shutdown {} }
+
+// Asks every device to sleep, even one that seemed to be asleep, but lets an update finish.
+pub fn Shutdown.new(tree: Tree, now: MonotonicTime) -> Shutdown {
+  var requests = List<Request>()
+  for device in tree.devices {
+    if now < device.updating_until and not tree.is_on_sound_path(device.place) { continue }
+    requests.push(Request { place: device.place, due_at: now })
+
+    // A device that's starting won't listen, so it's asked again when it should be up.
+    up_at = device.power.woken_at + device.power.wake_allowance()
+    if device.power.belief is not :awake and now < up_at {
+      requests.push(Request { place: device.place, due_at: up_at })
+    }
+  }
+
+  // The furthest go first, since a hub that's asleep may not pass messages on.
+  requests.sort_by(request => -Int(request.place))
+  Shutdown { requests }
+}
+
+pub fn Shutdown.next_command(self, tree: Tree, now: MonotonicTime) -> Command? {
+  for request in @requests {
+    // A device that's been off the wire for longer than it takes to start was turned on afresh.
+    is_due = request.due_at <= now <= request.due_at + power.longest_wake
+    if is_due and tree.at(request.place) is some(device) { return :standby(device.address) }
+  }
+
+  none
+}
+
+pub fn Shutdown.note_standby(edit self, place: Place, now: MonotonicTime) {
+  @requests.retain(request => request.place != place or request.due_at > now)
+}

@@ -1,0 +1,68 @@
+import ./bench { Bench, bar, bar_place, console, console_place, streamer, streamer_place }
+
+test "turning off puts everything to sleep, furthest first" {
+  var room = Bench.new()
+  room.watch(console_place)
+  room.report(:turned_off)
+  expect room.commands() == [:television_off, :standby(console), :standby(bar), :standby(streamer)]
+  expect room.wait(1h).is_empty() and room.director.status() == :off
+}
+
+test "choosing a source drops the rest of a shutdown" {
+  var room = Bench.new()
+  room.watch(console_place)
+  room.report(:turned_off)
+  expect room.director.next_command(room.now) == :television_off
+  room.report(:chose(console_place))
+  expect not room.wait(1m).any(command => command is :standby(_))
+}
+
+test "a device that was starting at the shutdown is asked again" {
+  var room = Bench.new()
+  room.answer(bar, :standby)
+  room.report(:chose(console_place))
+  expect room.commands()[2..] == [:power_on(bar), :ask_power(bar)]
+  room.report(:turned_off)
+  expect room.wait(14s).count(command => command == :standby(bar)) == 1
+  expect room.wait(1s) == [:standby(bar)]
+}
+
+test "a source sleeps ten minutes after the viewer leaves it, and the sound bar stays on" {
+  var room = Bench.new()
+  room.watch(console_place)
+  expect room.wait(1h) == [:standby(streamer)]
+
+  room.watch(streamer_place)
+  expect room.wait(9m).is_empty()
+  expect room.wait(1h) == [:standby(console)]
+}
+
+test "nothing sleeps while a switch is stuck, since the old source may still be showing" {
+  var room = Bench.new()
+  room.announce(11, 0x2200)
+  room.watch(console_place)
+  room.report(:chose(0x2200))
+  expect not room.wait(1h).any(command => command is :standby(_))
+}
+
+test "what's behind a chosen hub stays on" {
+  var room = Bench.new()
+  room.watch(bar_place)
+  expect room.wait(1h) == [:standby(streamer)]
+}
+
+test "music through the sound bar goes on with the television off" {
+  var room = Bench.new()
+  for address in [bar, console, streamer] { room.answer(address, :on) }
+  expect room.wait(1h) == [:standby(streamer)]
+}
+
+test "a box that wakes by itself gets half an hour, even if the viewer turns off" {
+  var room = Bench.new()
+  room.watch(console_place)
+  room.answer(streamer, :standby)
+  room.answer(streamer, :on)
+  room.report(:turned_off)
+  expect room.wait(29m) == [:television_off, :standby(console), :standby(bar)]
+  expect room.wait(1m) == [:standby(streamer)]
+}

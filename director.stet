@@ -2,7 +2,8 @@
 
 import ./src/goal { Goal }
 import ./src/idle
-import ./src/messages { Address, Announcement, Command, Event, Refusal, Status }
+import ./src/intent { Verdict }
+import ./src/messages { Address, Announcement, Command, Event, Refusal, Status, VolumeKey }
 import ./src/place { Place }
 import ./src/plan { Plan }
 import ./src/power { Belief, PowerStatus }
@@ -31,6 +32,10 @@ pub data DeviceSummary {
   power: Belief,
   reply_time: Duration?,
   wake_time: Duration?,
+  // Why it last took the screen without being chosen.
+  verdict: Verdict?,
+  // If not, it only gets the screen for itself with a press of one of its buttons.
+  is_trusted: Bool,
 }
 
 // Starts with the television off and no devices known.
@@ -44,9 +49,15 @@ export fn Director.report(edit self, event: Event, uptime: Duration) fails Refus
     :announced(announcement) => @connect(announcement, now)
     :left(address) => @disconnect(@index_of(address))
     :reported_power(report) => @hear_power(@index_of(report.address), report.status, now)
-    :chose(source) => @choose(checked_place(source))
-    :turned_off => @pursue(:off(Shutdown.new(@tree, now)))
-    :pressed_volume(key) => @presses.add(key, now)
+    :asked_for_television(address) => {
+      index = @index_of(address)
+      @tree.devices[index].record.note_request_for_television(now)
+    }
+    :claimed_screen(source) => @hear_claim(checked_place(source), now)
+    :pressed_on(address) => @hear_press(@index_of(address), now)
+    :chose(source) => @obey(:watch(Plan.new(checked_place(source), now)), now)
+    :turned_off => @obey(:off(Shutdown.new(@tree, now)), now)
+    :pressed_volume(key) => @hear_volume(key, now)
   }
 
   @now = now
@@ -77,6 +88,8 @@ export fn Director.devices(self) -> List<DeviceSummary> {
     power: device.power.belief,
     reply_time: device.power.reply_time,
     wake_time: device.power.wake_time,
+    verdict: device.record.verdict,
+    is_trusted: device.record.is_trusted,
   })
 
   summaries.sorted_by(summary => summary.place)
@@ -112,7 +125,7 @@ fn Director.connect(edit self, announcement: Announcement, now: MonotonicTime) {
 }
 
 fn Director.disconnect(edit self, index: Size) {
-  if edit @goal is :watch(current) { current.note_gone(@tree.devices[index].place) }
+  @goal.note_gone(@tree.devices[index])
   @tree.remove(index)
 }
 
@@ -121,20 +134,70 @@ fn Director.hear_power(edit self, index: Size, status: PowerStatus, now: Monoton
   was_asleep = device.power.belief is :asleep
   device.power.hear(status, now)
 
-  is_explained = device.power.was_just_woken(now) or @goal.is_on_picture_path(device)
-  if was_asleep and device.power.belief is not :asleep and not is_explained {
+  if device.power.belief is :asleep {
+    if not was_asleep { device.record.note_asleep(now) }
+    @goal.note_gone(device)
+    return
+  }
+
+  is_explained = device.power.was_just_woken(now)
+    or device.record.was_pressed(now)
+    or @goal.is_on_picture_path(device)
+  if was_asleep and not is_explained { device.updating_until = now + idle.update_time }
+  if status is :on and device.power.belief is :awake { @goal.note_awake(device, now) }
+}
+
+// Gives the screen to a box that a person turned on, and takes it back from any other.
+fn Director.hear_claim(edit self, source: Place, now: MonotonicTime) {
+  is_invited = @goal.may_show(source)
+  is_room_changing = @goal.is_room_changing(now)
+  index = @tree.find_at(source) else {
+    if not is_invited { @goal.restore() }
+    return
+  }
+
+  edit device = @tree.devices[index]
+  device.power.note_sign_of_life(now)
+  @goal.note_awake(device, now)
+  if is_invited { return }
+
+  verdict = device.record.judge_claim(device.power.was_just_woken(now), is_room_changing, now)
+  if verdict is :update and not @goal.is_on_picture_path(device) {
     device.updating_until = now + idle.update_time
   }
 
-  :watch(current) = edit @goal else return
-  if status is :on and device.power.belief is :awake { current.note_awake(device) }
-  if device.power.belief is :asleep { current.note_gone(device.place) }
+  if verdict.is_person() { @follow(index, now) } else { @goal.restore() }
 }
 
-fn Director.choose(edit self, source: Place) {
-  @pursue(:watch(Plan.new(source)))
+fn Director.hear_press(edit self, index: Size, now: MonotonicTime) {
+  edit device = @tree.devices[index]
+  device.power.note_possible_start(now)
+  device.record.note_press(now)
+  device.used_at = now
+  device.updating_until = power.long_ago
+
+  // The news of a press can come after the claim that it caused.
+  if device.record.was_just_denied(now) { @hear_claim(device.place, now) }
+}
+
+fn Director.hear_volume(edit self, key: VolumeKey, now: MonotonicTime) {
+  @presses.add(key, now)
+  for edit device in @tree.devices { device.record.note_viewer_present() }
+}
+
+// Does what the viewer asked for with the television's own remote.
+fn Director.obey(edit self, take new_goal: Goal, now: MonotonicTime) {
+  @pursue(new_goal)
+  for edit device in @tree.devices { device.record.note_choice(@goal.may_show(device.place), now) }
+}
+
+// Switches to a box that a person turned on.
+fn Director.follow(edit self, index: Size, now: MonotonicTime) {
+  source = @tree.devices[index].place
+  @pursue(:watch(Plan.new(source, now)))
+  @goal.note_awake(@tree.devices[index], now)
   for edit device in @tree.devices {
-    if place.carries(device.place, source) { device.updating_until = power.long_ago }
+    if device.place != source { device.record.note_superseded() }
   }
 }
 
@@ -142,6 +205,9 @@ fn Director.choose(edit self, source: Place) {
 fn Director.pursue(edit self, take new_goal: Goal) {
   @goal = new_goal
   @presses = Presses.new()
+  for edit device in @tree.devices {
+    if @goal.is_on_picture_path(device) { device.updating_until = power.long_ago }
+  }
 }
 
 fn Director.note_sent(edit self, command: Command) {

@@ -1,7 +1,7 @@
 // What the viewer last asked for, with all the work that's still to do for it.
 
 import ./messages { Command, Status }
-import ./place
+import ./place { Place }
 import ./plan { Plan }
 import ./shutdown { Shutdown }
 import ./tree { Device, Tree }
@@ -28,6 +28,30 @@ pub fn Goal.status(self, tree: Tree, now: MonotonicTime) -> Status {
 
 pub fn Goal.is_on_picture_path(self, device: Device) -> Bool {
   self is :watch(current) and place.carries(device.place, current.source)
+}
+
+pub fn Goal.may_show(self, source: Place) -> Bool {
+  self is :watch(current) and place.may_show(current.source, source)
+}
+
+// Returns whether devices are being turned on or off, or just were.
+pub fn Goal.is_room_changing(self, now: MonotonicTime) -> Bool {
+  match self {
+    :off(rest) => rest.is_room_changing(now)
+    :watch(current) => current.is_room_changing(now)
+  }
+}
+
+pub fn Goal.note_awake(edit self, device: Device, now: MonotonicTime) {
+  if edit self is :watch(current) { current.note_awake(device, now) }
+}
+
+pub fn Goal.note_gone(edit self, device: Device) {
+  if edit self is :watch(current) { current.note_gone(device.place) }
+}
+
+pub fn Goal.restore(edit self) {
+  if edit self is :watch(current) { current.restore() }
 }
 
 // Records that a command was sent. The device's own power has already been told.

@@ -2,7 +2,7 @@
 
 import ./goal { Goal }
 import ./messages { Command }
-import ./place { Place, carries, television }
+import ./place { Place, carries, may_show }
 import ./tree { Tree }
 
 // How long a device that's out of use is left on, in case the viewer comes back to it.
@@ -19,9 +19,7 @@ fn is_in_use(location: Place, goal: Goal, tree: Tree, now: MonotonicTime) -> Boo
   // Until a switch has gone through, any earlier source may still be on the screen.
   if current.status(tree, now) is not :watching { return true }
 
-  // If the viewer chose a hub itself, there's no telling which of its inputs it's showing.
-  carries(location, current.source)
-    or (current.source != television and carries(current.source, location))
+  carries(location, current.source) or may_show(current.source, location)
 }
 
 // Until a sound bar is told what to play, it may be playing any of its own inputs, even with the

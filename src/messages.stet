@@ -25,6 +25,12 @@ pub type Event =
   | left(u8)
   // <Report Power Status>, whether or not it was asked for.
   | reported_power(PowerReport)
+  // <Image View On> or <Text View On>. Don't turn the screen on for it.
+  | asked_for_television(u8)
+  // <Active Source>, with its physical address.
+  | claimed_screen(u16)
+  // Someone pressed a button on this device, or on its own remote or controller.
+  | pressed_on(u8)
   // The viewer chose the source at this physical address. 0 is the television's own tuner and apps.
   | chose(u16)
   // The viewer turned the television off.

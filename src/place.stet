@@ -31,6 +31,11 @@ fn span(place: Place) -> Int {
 // Returns whether a signal from `source` passes through `hub`, or starts there.
 pub fn carries(hub: Place, source: Place) -> Bool { hub <= source < hub + span(hub) }
 
+// Returns whether choosing `choice` may put `source` on the screen. A hub shows any of its inputs.
+pub fn may_show(choice: Place, source: Place) -> Bool {
+  choice == source or (choice != television and carries(choice, source))
+}
+
 // Returns the input that `hub` has to select to get `source`, or none if that isn't behind it.
 pub fn input_toward(hub: Place, source: Place) -> Input? {
   if hub == source or not carries(hub, source) { return none }

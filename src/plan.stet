@@ -3,6 +3,7 @@
 // There's no queue of commands. Each is worked out when the wire is free, from the plan and the
 // tree, and a new choice replaces the whole plan. So nothing can be left over from an earlier one.
 
+import ./intent { settling_time }
 import ./messages { Command, InputSwitch, Status }
 import ./place { Place, input_toward, path_to }
 import ./power { Power }
@@ -40,13 +41,15 @@ type Job =
 
 pub type Plan {
   pub readonly source: Place,
+  // When the choice was made, or a device last came up for it.
+  stirred_at: MonotonicTime,
   jobs: Map<Place, Job> = Map(),
   is_input_shown: Bool = false,
   is_routed: Bool = false,
   pub readonly is_sound_sent: Bool = false,
 }
 
-pub fn Plan.new(source: Place) -> Plan { Plan { source } }
+pub fn Plan.new(source: Place, now: MonotonicTime) -> Plan { Plan { source, stirred_at: now } }
 
 fn Plan.job(self, location: Place) -> Job { @jobs.get(location) else :not_started }
 
@@ -153,11 +156,12 @@ pub fn Plan.note_switched(edit self, location: Place) {
   @is_routed = false
 }
 
-pub fn Plan.note_awake(edit self, device: Device) {
+pub fn Plan.note_awake(edit self, device: Device, now: MonotonicTime) {
   if @job(device.place) is :awake | :switched { return }
   is_on_picture_path = place.carries(device.place, @source)
   if not is_on_picture_path and @job(device.place) is :not_started { return }
   @jobs[device.place] = :awake
+  @stirred_at = now
 
   // It may have slept through these.
   if is_on_picture_path { @is_routed = false }
@@ -175,6 +179,21 @@ pub fn Plan.note_arrival(edit self, device: Device, now: MonotonicTime) {
   if @job(device.place) is :awake | :switched | :dismissed {
     @jobs[device.place] = :waking(Attempt.new(device.power, 0, now))
   }
+}
+
+// Sets every input again, since hubs follow whichever box asks for the screen. Nothing is woken.
+pub fn Plan.restore(edit self) {
+  for location in path_to(@source) {
+    if @job(location) is :switched { @jobs[location] = :awake }
+  }
+
+  @is_input_shown = false
+  @is_routed = false
+  @is_sound_sent = false
+}
+
+pub fn Plan.is_room_changing(self, now: MonotonicTime) -> Bool {
+  now < @stirred_at + settling_time or @jobs.any((location, _) => @is_waiting_for(location, now))
 }
 
 pub fn Plan.status(self, tree: Tree, now: MonotonicTime) -> Status {

@@ -1,5 +1,6 @@
 // Puts devices to sleep when the viewer turns the television off.
 
+import ./intent { settling_time }
 import ./messages { Command }
 import ./place { Place }
 import ./power
@@ -7,10 +8,10 @@ import ./tree { Tree }
 
 type Request { place: Place, due_at: MonotonicTime }
 
-pub type Shutdown { requests: List<Request> = [] }
+pub type Shutdown { began_at: MonotonicTime, requests: List<Request> = [] }
 
 // Returns a shutdown with nothing left to do.
-pub fn Shutdown.finished() -> Shutdown { Shutdown {} }
+pub fn Shutdown.finished() -> Shutdown { Shutdown { began_at: power.long_ago } }
 
 // Asks every device to sleep, even one that seemed to be asleep, but lets an update finish.
 pub fn Shutdown.new(tree: Tree, now: MonotonicTime) -> Shutdown {
@@ -28,7 +29,7 @@ pub fn Shutdown.new(tree: Tree, now: MonotonicTime) -> Shutdown {
 
   // The furthest go first, since a hub that's asleep may not pass messages on.
   requests.sort_by(request => -Int(request.place))
-  Shutdown { requests }
+  Shutdown { began_at: now, requests }
 }
 
 pub fn Shutdown.next_command(self, tree: Tree, now: MonotonicTime) -> Command? {
@@ -43,4 +44,8 @@ pub fn Shutdown.next_command(self, tree: Tree, now: MonotonicTime) -> Command? {
 
 pub fn Shutdown.note_standby(edit self, place: Place, now: MonotonicTime) {
   @requests.retain(request => request.place != place or request.due_at > now)
+}
+
+pub fn Shutdown.is_room_changing(self, now: MonotonicTime) -> Bool {
+  now < @began_at + settling_time
 }

@@ -1,5 +1,6 @@
 // The devices that are connected, and where.
 
+import ./intent { Record }
 import ./messages { Address, PowerKey }
 import ./place { Place, carries }
 import ./power { Power, long_ago }
@@ -9,6 +10,7 @@ pub data Device {
   place: Place,
   power_key: PowerKey,
   power: Power = Power.new(),
+  record: Record = Record.new(),
   // When it arrived, or was last in use.
   used_at: MonotonicTime = long_ago,
   // It woke by itself, and is left alone until this time.
@@ -46,6 +48,10 @@ pub fn Tree.is_on_sound_path(self, place: Place) -> Bool {
   @sound_bar() is some(bar) and carries(place, bar.place)
 }
 
+pub fn Tree.find_at(self, place: Place) -> Size? {
+  @devices.find_where(device => device.place == place)
+}
+
 pub fn Tree.at(self, place: Place) -> read Device? {
   @devices.first_where(device => device.place == place)
 }
@@ -59,7 +65,7 @@ pub fn Tree.add(
   power_key: PowerKey,
   now: MonotonicTime,
 ) -> Bool {
-  if @devices.find_where(device => device.place == place) is some(index) {
+  if @find_at(place) is some(index) {
     if @devices[index].address == address {
       @devices[index].power_key = power_key
       return false

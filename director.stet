@@ -54,6 +54,8 @@ export fn Director.report(edit self, event: Event, uptime: Duration) fails Refus
       @tree.devices[index].record.note_request_for_television(now)
     }
     :claimed_screen(source) => @hear_claim(checked_place(source), now)
+    :rerouted(source) => @hear_reroute(checked_place(source), now)
+    :undelivered(command) => @hear_undelivered(command, now)
     :pressed_on(address) => @hear_press(@index_of(address), now)
     :chose(source) => @obey(:watch(Plan.new(checked_place(source), now)), now)
     :turned_off => @obey(:off(Shutdown.new(@tree, now)), now)
@@ -167,6 +169,42 @@ fn Director.hear_claim(edit self, source: Place, now: MonotonicTime) {
   }
 
   if verdict.is_person() { @follow(index, now) } else { @goal.restore() }
+}
+
+// Follows a hub that a person switched by hand. A hub also reports a change when it wakes on its
+// last input or follows an uninvited box, and that's undone.
+fn Director.hear_reroute(edit self, source: Place, now: MonotonicTime) {
+  :watch(current) = @goal else return
+  if place.carries(source, current.source) or @goal.may_show(source) { return }
+
+  is_echo = @tree.devices.any(
+    device => place.carries(source, device.place) and device.record.was_just_denied(now)
+  )
+  if current.is_up(place.parent(source)) and not current.is_room_changing(now) and not is_echo {
+    @obey(:watch(Plan.new(source, now)), now)
+  } else {
+    @goal.restore()
+  }
+}
+
+// The command itself is never sent again, since the viewer may have chosen something else by now.
+fn Director.hear_undelivered(edit self, command: Command, now: MonotonicTime) {
+  match command {
+    :show_input(_) | :switch_input(_) | :route(_) | :send_sound(_) => {
+      if edit @goal is :watch(current) { current.restore_later(now) }
+    }
+    :standby(address) => {
+      edit device = @tree.devices[@index_of(address)]
+      device.power.note_lost_standby()
+      device.used_at = now
+      if edit @goal is :off(rest) { rest.ask_again(device.place, now) }
+    }
+    // These are repeated anyway until the device is up. A toggle may have arrived though its
+    // acknowledgment didn't, so it still needs a check.
+    :ask_power(_) | :power_on(_) | :toggle_power(_) => {}
+    // The television's own power doesn't cross the wire, and a viewer presses a volume key again.
+    :television_on | :television_off | :bar_volume(_) | :television_volume(_) => {}
+  }
 }
 
 fn Director.hear_press(edit self, index: Size, now: MonotonicTime) {

@@ -8,6 +8,9 @@ pub type Address = u8 where 1 <= it <= 14
 // HDMI-CEC keeps this address for the audio system.
 export const sound_bar: u8 = 5
 
+// How long to leave the wire alone after a command wasn't acknowledged.
+pub const retry_pause = 1s
+
 // How a device is turned on: by a key that only turns it on, or by one that also turns it off.
 pub type PowerKey = discrete | toggle
 
@@ -29,8 +32,12 @@ pub type Event =
   | asked_for_television(u8)
   // <Active Source>, with its physical address.
   | claimed_screen(u16)
+  // <Routing Change>, with the physical address that a hub has switched to.
+  | rerouted(u16)
   // Someone pressed a button on this device, or on its own remote or controller.
   | pressed_on(u8)
+  // This command wasn't acknowledged. The library decides whether to send it again.
+  | undelivered(Command)
   // The viewer chose the source at this physical address. 0 is the television's own tuner and apps.
   | chose(u16)
   // The viewer turned the television off.

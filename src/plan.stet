@@ -4,7 +4,7 @@
 // tree, and a new choice replaces the whole plan. So nothing can be left over from an earlier one.
 
 import ./intent { settling_time }
-import ./messages { Command, InputSwitch, Status }
+import ./messages { Command, InputSwitch, Status, retry_pause }
 import ./place { Place, input_toward, path_to }
 import ./power { Power }
 import ./tree { Device, Tree }
@@ -43,6 +43,7 @@ pub type Plan {
   pub readonly source: Place,
   // When the choice was made, or a device last came up for it.
   stirred_at: MonotonicTime,
+  paused_until: MonotonicTime = power.long_ago,
   jobs: Map<Place, Job> = Map(),
   is_input_shown: Bool = false,
   is_routed: Bool = false,
@@ -56,6 +57,7 @@ fn Plan.job(self, location: Place) -> Job { @jobs.get(location) else :not_starte
 // Returns the command to send now, if there is one. The picture doesn't wait for the sound, unless
 // it has to pass through the sound bar.
 pub fn Plan.next_command(self, tree: Tree, now: MonotonicTime) -> Command? {
+  if now < @paused_until { return none }
   if not @is_input_shown { return :show_input(place.television_input(@source)) }
   @picture_command(tree, now) else @sound_command(tree, now)
 }
@@ -70,7 +72,7 @@ fn Plan.picture_command(self, tree: Tree, now: MonotonicTime) -> Command? {
 
 fn Plan.sound_command(self, tree: Tree, now: MonotonicTime) -> Command? {
   bar = try tree.sound_bar()
-  if @job(bar.place) is :awake | :switched and not @is_sound_sent { return :send_sound(@source) }
+  if @is_up(bar.place) and not @is_sound_sent { return :send_sound(@source) }
   if @walk_to(bar.place, tree, now) is :send(command) { command } else { none }
 }
 
@@ -157,7 +159,7 @@ pub fn Plan.note_switched(edit self, location: Place) {
 }
 
 pub fn Plan.note_awake(edit self, device: Device, now: MonotonicTime) {
-  if @job(device.place) is :awake | :switched { return }
+  if @is_up(device.place) { return }
   is_on_picture_path = place.carries(device.place, @source)
   if not is_on_picture_path and @job(device.place) is :not_started { return }
   @jobs[device.place] = :awake
@@ -170,7 +172,7 @@ pub fn Plan.note_awake(edit self, device: Device, now: MonotonicTime) {
 
 // Records that a device has gone to sleep or dropped off the wire.
 pub fn Plan.note_gone(edit self, location: Place) {
-  if @job(location) is :awake | :switched { @jobs[location] = :dismissed }
+  if @is_up(location) { @jobs[location] = :dismissed }
 }
 
 // Records that a device has joined the tree. If one was up at that place before, this may be the
@@ -191,6 +193,15 @@ pub fn Plan.restore(edit self) {
   @is_routed = false
   @is_sound_sent = false
 }
+
+// Sets every input again after a pause, so that a hub that keeps refusing doesn't fill the wire.
+pub fn Plan.restore_later(edit self, now: MonotonicTime) {
+  @restore()
+  @paused_until = now + retry_pause
+}
+
+// Returns whether the device at this place is in use for this choice, and has come up.
+pub fn Plan.is_up(self, location: Place) -> Bool { @job(location) is :awake | :switched }
 
 pub fn Plan.is_room_changing(self, now: MonotonicTime) -> Bool {
   now < @stirred_at + settling_time or @jobs.any((location, _) => @is_waiting_for(location, now))

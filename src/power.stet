@@ -128,6 +128,11 @@ pub fn Power.note_standby(edit self, now: MonotonicTime) {
   @waking_since = none
 }
 
+// Records that the device may not have heard its command to sleep.
+pub fn Power.note_lost_standby(edit self) {
+  if @belief is :asleep { @belief = :unknown }
+}
+
 // Takes in a report of the device's power, unless something has happened since it was asked for.
 pub fn Power.hear(edit self, status: PowerStatus, now: MonotonicTime) {
   asked_at = @match_question(now)

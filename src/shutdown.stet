@@ -1,7 +1,7 @@
 // Puts devices to sleep when the viewer turns the television off.
 
 import ./intent { settling_time }
-import ./messages { Command }
+import ./messages { Command, retry_pause }
 import ./place { Place }
 import ./power
 import ./tree { Tree }
@@ -48,4 +48,10 @@ pub fn Shutdown.note_standby(edit self, place: Place, now: MonotonicTime) {
 
 pub fn Shutdown.is_room_changing(self, now: MonotonicTime) -> Bool {
   now < @began_at + settling_time
+}
+
+// Repeats a request that didn't get through, for as long as the shutdown is recent.
+pub fn Shutdown.ask_again(edit self, place: Place, now: MonotonicTime) {
+  if now > @began_at + power.longest_wake { return }
+  @requests.push(Request { place, due_at: now + retry_pause })
 }

@@ -1,0 +1,72 @@
+import ./bench { Bench, bar, bar_input, console, console_place, streamer, streamer_place }
+
+const player: u8 = 11
+const player_place: u16 = 0x2200
+
+// Returns a room with a player on the sound bar's input 2, in which the console was just chosen.
+fn with_player() -> Bench {
+  var room = Bench.new()
+  room.announce(player, player_place)
+  room.watch(console_place)
+  room
+}
+
+test "a sound bar that's switched by hand is followed, and its new source stays on" {
+  var room = with_player()
+  _ = room.wait(1m)
+  room.report(:rerouted(player_place))
+  room.settle()
+  expect room.wait(1h) == [:standby(console), :standby(streamer)]
+}
+
+test "a sound bar that wakes on its last input is switched back" {
+  var room = with_player()
+  room.report(:rerouted(player_place))
+  expect room.commands()[1] == bar_input(1)
+}
+
+test "a sound bar that follows an uninvited box is switched back" {
+  var room = with_player()
+  _ = room.wait(1m)
+  room.report(:claimed_screen(player_place))
+  _ = room.wait(2s)
+  room.report(:rerouted(player_place))
+  expect room.commands()[1] == bar_input(1)
+}
+
+test "a sound bar that confirms the right input needs nothing" {
+  var room = with_player()
+  room.report(:rerouted(console_place))
+  expect room.commands().is_empty()
+}
+
+test "a switch that wasn't acknowledged is repeated after a pause" {
+  var room = with_player()
+  room.report(:undelivered(bar_input(1)))
+  expect room.wait(750ms).is_empty() and room.director.status() == :switching
+  expect room.wait(250ms).has(bar_input(1))
+}
+
+test "a lost command of an earlier choice isn't repeated" {
+  var room = with_player()
+  room.watch(streamer_place)
+  room.report(:undelivered(each(bar_input(1), :route(console_place), :power_on(console))))
+  for command in room.wait(1m) {
+    expect command is :show_input(1) | :route(0x1000) | :send_sound(0x1000)
+  }
+}
+
+test "a device that missed the shutdown is asked again" {
+  var room = with_player()
+  room.report(:turned_off)
+  expect room.commands().has(:standby(bar))
+  room.report(:undelivered(:standby(bar)))
+  expect room.wait(1s) == [:standby(bar)]
+}
+
+test "an idle device that missed its standby gets another ten minutes later" {
+  var room = with_player()
+  expect room.wait(11m).has(:standby(player))
+  room.report(:undelivered(:standby(player)))
+  expect room.wait(9m).is_empty() and room.wait(1m) == [:standby(player)]
+}

@@ -9,7 +9,7 @@ pub type Verdict =
   // It asked for the television as a box does when it's turned on, and has no record of false
   // alarms.
   | turned_on
-  // The library woke it for an earlier choice.
+  // The library or a person woke it, but something else has been chosen since.
   | late
   // Other devices were just being turned on or off, which sets some boxes off.
   | disturbed
@@ -49,6 +49,8 @@ pub type Record {
   pub readonly verdict: Verdict? = none,
   judged_at: MonotonicTime = long_ago,
   pressed_at: MonotonicTime = long_ago,
+  // Nothing else has been chosen since that press.
+  is_press_current: Bool = false,
   asked_for_television_at: MonotonicTime = long_ago,
   // It has the screen on trust, and nobody has pressed a key since.
   is_on_trial: Bool = false,
@@ -66,7 +68,13 @@ pub fn Record.judge_claim(
   now: MonotonicTime,
 ) -> Verdict {
   asked_for_television = now <= @asked_for_television_at + power.longest_reply
-  verdict = judge(@was_pressed(now), was_woken, is_room_changing, asked_for_television, @is_trusted)
+  verdict = judge(
+    @was_pressed(now) and @is_press_current,
+    @was_pressed(now) or was_woken,
+    is_room_changing,
+    asked_for_television,
+    @is_trusted,
+  )
   @asked_for_television_at = long_ago
   @verdict = verdict
   @judged_at = now
@@ -95,6 +103,7 @@ pub fn Record.note_request_for_television(edit self, now: MonotonicTime) {
 
 pub fn Record.note_press(edit self, now: MonotonicTime) {
   @pressed_at = now
+  @is_press_current = true
   @note_viewer_present()
 }
 
@@ -120,5 +129,5 @@ pub fn Record.note_choice(edit self, is_chosen: Bool, now: MonotonicTime) {
 pub fn Record.note_superseded(edit self) {
   @is_verdict_open = false
   @is_on_trial = false
-  @pressed_at = long_ago
+  @is_press_current = false
 }

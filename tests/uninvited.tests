@@ -76,12 +76,12 @@ test "a press wins, whether it's reported before the claim or just after" {
   expect room.wait(0s) == [:show_input(1), :route(streamer_place)]
 }
 
-test "a press from before the viewer's choice counts for nothing" {
+test "a press from before the viewer's choice doesn't win the screen" {
   var room = playing()
   room.report(:pressed_on(streamer))
   room.watch(console_place)
-  room.report(:claimed_screen(streamer_place))
-  expect room.commands() == back_to_console
+  _ = room.wait(each(0s, 30s))
+  expect one_touch_play(edit room) == :late and room.commands() == back_to_console
 }
 
 test "a box that the viewer overrules needs a press, until the viewer overrules that" {

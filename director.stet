@@ -47,7 +47,7 @@ export fn Director.report(edit self, event: Event, uptime: Duration) fails Refus
 
   match event {
     :announced(announcement) => @connect(announcement, now)
-    :left(address) => @disconnect(@index_of(address))
+    :left(address) => @disconnect(@index_of(address), now)
     :reported_power(report) => @hear_power(@index_of(report.address), report.status, now)
     :asked_for_television(address) => {
       index = @index_of(address)
@@ -71,8 +71,9 @@ export fn Director.next_command(edit self, uptime: Duration) -> Command? fails R
   @now = @checked_time(uptime)
   idle.note_use(edit @tree, @goal, @now)
 
-  command = @presses.next_command(@tree, @is_television_on, @now)
-    else @goal.next_command(@tree, @is_television_on, @now)
+  command = @goal.television_command(@is_television_on)
+    else @presses.next_command(@tree, @is_television_on, @now)
+    else @goal.next_command(@tree, @now)
     else try idle.next_command(@goal, @tree, @now)
   @note_sent(command)
   command
@@ -117,7 +118,7 @@ fn Director.connect(edit self, announcement: Announcement, now: MonotonicTime) {
 
   // If the device has moved, it's no longer where it was.
   if @tree.find(address) is some(index) and @tree.devices[index].place != location {
-    @disconnect(index)
+    @disconnect(index, now)
   }
 
   if not @tree.add(address, location, announcement.power_key, now) { return }
@@ -126,8 +127,8 @@ fn Director.connect(edit self, announcement: Announcement, now: MonotonicTime) {
   }
 }
 
-fn Director.disconnect(edit self, index: Size) {
-  @goal.note_gone(@tree.devices[index])
+fn Director.disconnect(edit self, index: Size, now: MonotonicTime) {
+  @goal.note_gone(@tree.devices[index], now)
   @tree.remove(index)
 }
 
@@ -136,9 +137,9 @@ fn Director.hear_power(edit self, index: Size, status: PowerStatus, now: Monoton
   was_asleep = device.power.belief is :asleep
   device.power.hear(status, now)
 
+  if device.power.belief is not :awake { @goal.note_gone(device, now) }
   if device.power.belief is :asleep {
     if not was_asleep { device.record.note_asleep(now) }
-    @goal.note_gone(device)
     return
   }
 
@@ -146,13 +147,12 @@ fn Director.hear_power(edit self, index: Size, status: PowerStatus, now: Monoton
     or device.record.was_pressed(now)
     or @goal.is_on_picture_path(device)
   if was_asleep and not is_explained { device.updating_until = now + idle.update_time }
-  if status is :on and device.power.belief is :awake { @goal.note_awake(device, now) }
+  if status is :on { @goal.note_awake(device, now) }
 }
 
 // Gives the screen to a box that a person turned on, and takes it back from any other.
 fn Director.hear_claim(edit self, source: Place, now: MonotonicTime) {
   is_invited = @goal.may_show(source)
-  is_room_changing = @goal.is_room_changing(now)
   index = @tree.find_at(source) else {
     if not is_invited { @goal.restore() }
     return
@@ -161,8 +161,12 @@ fn Director.hear_claim(edit self, source: Place, now: MonotonicTime) {
   edit device = @tree.devices[index]
   device.power.note_sign_of_life(now)
   @goal.note_awake(device, now)
-  if is_invited { return }
+  if not is_invited { @settle_claim(index, now) }
+}
 
+fn Director.settle_claim(edit self, index: Size, now: MonotonicTime) {
+  edit device = @tree.devices[index]
+  is_room_changing = @goal.is_room_changing(now)
   verdict = device.record.judge_claim(device.power.was_just_woken(now), is_room_changing, now)
   if verdict is :update and not @goal.is_on_picture_path(device) {
     device.updating_until = now + idle.update_time
@@ -215,7 +219,9 @@ fn Director.hear_press(edit self, index: Size, now: MonotonicTime) {
   device.updating_until = power.long_ago
 
   // The news of a press can come after the claim that it caused.
-  if device.record.was_just_denied(now) { @hear_claim(device.place, now) }
+  if device.power.belief is :awake and device.record.was_just_denied(now) {
+    @settle_claim(index, now)
+  }
 }
 
 fn Director.hear_volume(edit self, key: VolumeKey, now: MonotonicTime) {
@@ -232,8 +238,7 @@ fn Director.obey(edit self, take new_goal: Goal, now: MonotonicTime) {
 // Switches to a box that a person turned on.
 fn Director.follow(edit self, index: Size, now: MonotonicTime) {
   source = @tree.devices[index].place
-  @pursue(:watch(Plan.new(source, now)))
-  @goal.note_awake(@tree.devices[index], now)
+  @pursue(:watch(Plan.following(@tree.devices[index], now)))
   for edit device in @tree.devices {
     if device.place != source { device.record.note_superseded() }
   }

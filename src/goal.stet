@@ -8,14 +8,17 @@ import ./tree { Device, Tree }
 
 pub type Goal = off(Shutdown) | watch(Plan)
 
-pub fn Goal.next_command(self, tree: Tree, is_television_on: Bool, now: MonotonicTime) -> Command? {
+pub fn Goal.television_command(self, is_television_on: Bool) -> Command? {
   match self {
-    :off(rest) => if is_television_on { :television_off } else { rest.next_command(tree, now) }
-    :watch(current) => if is_television_on {
-      current.next_command(tree, now)
-    } else {
-      :television_on
-    }
+    :off(_) => if is_television_on { :television_off } else { none }
+    :watch(_) => if is_television_on { none } else { :television_on }
+  }
+}
+
+pub fn Goal.next_command(self, tree: Tree, now: MonotonicTime) -> Command? {
+  match self {
+    :off(rest) => rest.next_command(tree, now)
+    :watch(current) => current.next_command(tree, now)
   }
 }
 
@@ -46,8 +49,8 @@ pub fn Goal.note_awake(edit self, device: Device, now: MonotonicTime) {
   if edit self is :watch(current) { current.note_awake(device, now) }
 }
 
-pub fn Goal.note_gone(edit self, device: Device) {
-  if edit self is :watch(current) { current.note_gone(device.place) }
+pub fn Goal.note_gone(edit self, device: Device, now: MonotonicTime) {
+  if edit self is :watch(current) { current.note_gone(device, now) }
 }
 
 pub fn Goal.restore(edit self) {

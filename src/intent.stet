@@ -109,10 +109,10 @@ pub fn Record.note_press(edit self, now: MonotonicTime) {
 
 pub fn Record.note_viewer_present(edit self) { @is_on_trial = false }
 
+// A press still counts afterward, since the report may be older than the press.
 pub fn Record.note_asleep(edit self, now: MonotonicTime) {
   if @is_on_trial and now <= @judged_at + shortest_session { @is_trusted = false }
   @is_on_trial = false
-  @pressed_at = long_ago
 }
 
 // Learns from the viewer's next choice, which either includes this device or doesn't.

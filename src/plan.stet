@@ -43,6 +43,8 @@ pub type Plan {
   pub readonly source: Place,
   // When the choice was made, or a device last came up for it.
   stirred_at: MonotonicTime,
+  // Until then, a device that's reported off may have gone off before the viewer asked for it.
+  old_news_until: MonotonicTime = power.long_ago,
   paused_until: MonotonicTime = power.long_ago,
   jobs: Map<Place, Job> = Map(),
   is_input_shown: Bool = false,
@@ -50,7 +52,17 @@ pub type Plan {
   pub readonly is_sound_sent: Bool = false,
 }
 
-pub fn Plan.new(source: Place, now: MonotonicTime) -> Plan { Plan { source, stirred_at: now } }
+pub fn Plan.new(source: Place, now: MonotonicTime) -> Plan {
+  Plan { source, stirred_at: now, old_news_until: now + power.longest_reply }
+}
+
+// Makes a plan for a box that has just asked for the screen. If it goes off now, a person meant
+// that.
+pub fn Plan.following(device: Device, now: MonotonicTime) -> Plan {
+  var following = Plan { source: device.place, stirred_at: now }
+  following.note_awake(device, now)
+  following
+}
 
 fn Plan.job(self, location: Place) -> Job { @jobs.get(location) else :not_started }
 
@@ -159,7 +171,7 @@ pub fn Plan.note_switched(edit self, location: Place) {
 }
 
 pub fn Plan.note_awake(edit self, device: Device, now: MonotonicTime) {
-  if @is_up(device.place) { return }
+  if device.power.belief is not :awake or @is_up(device.place) { return }
   is_on_picture_path = place.carries(device.place, @source)
   if not is_on_picture_path and @job(device.place) is :not_started { return }
   @jobs[device.place] = :awake
@@ -170,9 +182,16 @@ pub fn Plan.note_awake(edit self, device: Device, now: MonotonicTime) {
   if device.address == messages.sound_bar { @is_sound_sent = false }
 }
 
-// Records that a device has gone to sleep or dropped off the wire.
-pub fn Plan.note_gone(edit self, location: Place) {
-  if @is_up(location) { @jobs[location] = :dismissed }
+// Records that a device has dropped off the wire, or no longer seems to be on.
+pub fn Plan.note_gone(edit self, device: Device, now: MonotonicTime) {
+  if not @is_up(device.place) { return }
+  @jobs[device.place] = if now < @old_news_until {
+    :waking(Attempt.new(device.power, wake_tries, now))
+  } else if device.power.belief is :unknown | :waking {
+    :waking(Attempt.new(device.power, 0, now))
+  } else {
+    :dismissed
+  }
 }
 
 // Records that a device has joined the tree. If one was up at that place before, this may be the

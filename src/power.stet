@@ -36,6 +36,8 @@ pub type Power {
   // it's for, so it's taken to be as old as the oldest of them.
   questions: List<MonotonicTime> = [],
   asked_at: MonotonicTime = long_ago,
+  // When it was last sent a command that may have turned it off.
+  maybe_turned_off_at: MonotonicTime = long_ago,
   // An answer to a question from before this time is out of date.
   changed_at: MonotonicTime = long_ago,
   // The start of a wake that's being timed.
@@ -107,6 +109,7 @@ pub fn Power.note_toggle(edit self, now: MonotonicTime) {
   @note_possible_start(now)
   @belief = :unknown
   @woken_at = now
+  @maybe_turned_off_at = now
   @waking_since = now
 }
 
@@ -124,6 +127,7 @@ pub fn Power.hold_toggles(edit self, until: MonotonicTime) {
 
 pub fn Power.note_standby(edit self, now: MonotonicTime) {
   @belief = :asleep
+  @maybe_turned_off_at = now
   @changed_at = now + falling_asleep
   @waking_since = none
 }
@@ -137,10 +141,19 @@ pub fn Power.note_lost_standby(edit self) {
 pub fn Power.hear(edit self, status: PowerStatus, now: MonotonicTime) {
   asked_at = @match_question(now)
   @checked_at = none
-  if (asked_at else now) < @changed_at { return }
+  if (asked_at else now) < @changed_at {
+    // It may not be out of date after all, if the question's real answer was lost.
+    if @belief is :awake and status is not :on { @belief = :unknown }
+    return
+  }
 
   match status {
-    :on => @wake_up(now)
+    :on => {
+      @wake_up(now)
+
+      // Only an answer shows that the start is over. Other news may be from before it began.
+      if asked_at is not none { @toggle_hold_until = long_ago }
+    }
     :turning_on => @belief = :waking
     :turning_off => @belief = :asleep
     :standby => {
@@ -152,6 +165,13 @@ pub fn Power.hear(edit self, status: PowerStatus, now: MonotonicTime) {
 
 // Records that the device did something that it can only do when it's on.
 pub fn Power.note_sign_of_life(edit self, now: MonotonicTime) {
+  // It may have done that just before a command turned it off.
+  if now < @maybe_turned_off_at + longest_reply and @belief is not :awake {
+    @belief = :unknown
+    @checked_at = none
+    return
+  }
+
   @changed_at = now
   @wake_up(now)
 }
@@ -159,7 +179,6 @@ pub fn Power.note_sign_of_life(edit self, now: MonotonicTime) {
 fn Power.wake_up(edit self, now: MonotonicTime) {
   @belief = :awake
   @checked_at = none
-  @toggle_hold_until = long_ago
   if @waking_since.take() is some(since) and now - since <= longest_wake {
     @wake_time = learn(@wake_time, now - since)
   }

@@ -49,12 +49,12 @@ test "a wake that nobody watched isn't timed" {
   expect power.belief == :awake and power.wake_time is none
 }
 
-test "a late answer doesn't undo newer news" {
+test "a late answer that contradicts newer news only leaves the power in doubt" {
   var power = Power.new()
   power.note_question(at(0s))
   power.note_sign_of_life(at(1s))
   power.hear(:standby, at(3s))
-  expect power.belief == :awake
+  expect power.belief == :unknown and not power.may_toggle(at(3s))
 }
 
 test "a device that's falling asleep isn't believed when it says that it's on" {
@@ -64,4 +64,16 @@ test "a device that's falling asleep isn't believed when it says that it's on" {
   expect power.belief == :asleep
   power.hear(:on, at(3s))
   expect power.belief == :awake
+}
+
+test "only an answer that it's on lets a device be toggled again early" {
+  var power = Power.new()
+  power.note_possible_start(at(0s))
+  is_answer = each(true, false)
+  if is_answer { power.note_question(at(1s)) }
+  if is_answer { power.hear(:on, at(2s)) } else { power.note_sign_of_life(at(2s)) }
+
+  power.note_question(at(5s))
+  power.hear(:standby, at(6s))
+  expect power.may_toggle(at(6s)) == is_answer
 }

@@ -32,6 +32,7 @@ test "volume goes to the sound bar while it's on, and otherwise to the televisio
   room.report(:pressed_volume(:mute))
   expect room.commands() == [:bar_volume(:down), :bar_volume(:mute)]
 
+  _ = room.wait(10s)
   if each(true, false) { room.answer(bar, :standby) } else { room.report(:left(bar)) }
   room.report(:pressed_volume(:up))
   expect room.wait(1m) == [:television_volume(:up)]
@@ -52,4 +53,12 @@ test "a press is dropped once it's stale, or the viewer chooses again" {
   room.report(:pressed_volume(:up))
   if each(true, false) { room.now += 1001ms } else { room.report(:chose(console_place)) }
   expect not room.wait(5s).has(:bar_volume(:up))
+}
+
+test "a press just after the viewer turns off isn't sent to the television" {
+  var room = Bench.empty()
+  room.watch(0)
+  room.report(:turned_off)
+  room.report(:pressed_volume(:up))
+  expect room.commands() == [:television_off]
 }

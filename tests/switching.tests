@@ -1,5 +1,5 @@
 import ./bench {
-  Bench, after_the_bar, bar, bar_input, bar_place, console, console_place, streamer_place,
+  Bench, after_the_bar, bar, bar_input, bar_place, console, console_place, streamer, streamer_place,
 }
 
 test "one button wakes and switches from the television outward" {
@@ -78,6 +78,7 @@ test "a dead device is left alone in the end" {
 test "a source that's turned off by hand stays off, even if it announces itself again" {
   var room = Bench.new()
   room.watch(console_place)
+  _ = room.wait(10s)
   room.answer(console, :standby)
   expect room.wait(1m).is_empty() and room.director.status() == :stalled(console_place)
 
@@ -97,4 +98,32 @@ test "a hub that drops off the wire as it wakes is still waited for" {
   room.announce(bar, bar_place)
   room.answer(bar, :on)
   expect room.commands() == after_the_bar
+}
+
+test "a source that was already going off when it was chosen is woken" {
+  var room = Bench.new()
+  room.watch(console_place)
+  room.answer(console, :standby)
+  expect room.wait(0s) == [:power_on(console)]
+}
+
+test "a claim that crossed a command to sleep doesn't show that the source is on" {
+  var room = Bench.empty()
+  room.announce(streamer, streamer_place)
+  room.report(:turned_off)
+  expect room.wait(4s) == [:standby(streamer)]
+  room.report(:chose(streamer_place))
+  room.report(:claimed_screen(streamer_place))
+  expect room.commands().last() == :ask_power(streamer)
+}
+
+test "a source that contradicts itself is asked again" {
+  var room = Bench.empty()
+  room.announce(streamer, streamer_place)
+  room.report(:chose(streamer_place))
+  _ = room.wait(250ms)
+  room.report(:claimed_screen(streamer_place))
+  _ = room.wait(1s)
+  room.answer(streamer, :standby)
+  expect room.commands() == [:ask_power(streamer)]
 }

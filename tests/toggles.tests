@@ -81,3 +81,9 @@ test "a console that comes back under another name as it starts isn't toggled ag
   expect toggles_within(edit room, 19s, address) == 0
   expect toggles_within(edit room, 3s, address) == 1
 }
+
+test "a console that woke by itself just as it was toggled is turned back on" {
+  var room = just_toggled()
+  room.report(:claimed_screen(console_place))
+  expect toggles_within(edit room, 22s) == 1
+}

@@ -121,3 +121,18 @@ test "a console that someone has just pressed isn't toggled as it starts" {
   room.answer(console, :standby)
   expect room.commands().is_empty()
 }
+
+test "a late report of standby doesn't cancel a press" {
+  var room = Bench.new()
+  room.report(:pressed_on(streamer))
+  room.answer(streamer, :standby)
+  expect one_touch_play(edit room) == :pressed
+}
+
+test "a press doesn't revive the claim of a box that has gone to sleep since" {
+  var room = Bench.new()
+  room.report(:claimed_screen(streamer_place))
+  room.answer(streamer, :standby)
+  room.report(:pressed_on(streamer))
+  expect room.commands().is_empty()
+}

@@ -1,0 +1,373 @@
+// Plays random evenings in a room of simulated boxes, and checks the rules in NOTES.md against what
+// the boxes really do. The room is written from SPEC.md, and uses nothing of the library's but its
+// interface.
+
+import arrays
+import random
+import /director { Director }
+import /src/messages { Announcement, Command, Event, PowerReport }
+import /src/power { PowerStatus }
+
+// The console and the player are behind the sound bar.
+table Name | address: u8 | place: u16 | television_input: u8 | bar_input: u8 {
+  streamer | 4           | 0x1000     | 1                    | 0
+  bar      | 5           | 0x2000     | 2                    | 0
+  console  | 8           | 0x2100     | 2                    | 1
+  player   | 11          | 0x2200     | 2                    | 2
+}
+
+type Source = streamer | console | player
+fn Source.box(self) -> Name { Name.from_name(@name) else panic("each source is a box") }
+
+type ReplyTenths = Int where 0 <= it <= 40
+type StartSeconds = Int where 0 <= it <= 15
+
+data Quirks {
+  reply_tenths: ReplyTenths,
+  start_seconds: StartSeconds,
+  has_only_toggle: Bool,
+  says_standby_while_starting: Bool,
+  grabs_screen_when_woken: Bool,
+}
+
+type Cause = library | person | update
+type State = asleep | starting(Duration) | on
+
+data Unit {
+  quirks: Quirks,
+  state: State = :asleep,
+  cause: Cause = :library,
+  // Whether it has been asked, and has said "standby", since its last toggle.
+  was_asked: Bool = false,
+  was_checked: Bool = false,
+  // Whether a person turned it on, and nobody has chosen anything since.
+  is_wanted: Bool = false,
+  // When it claimed the screen, unless a choice has come since.
+  claimed_at: Duration? = none,
+}
+
+type Choice = off | apps | source(Source)
+
+data Room {
+  director: Director,
+  units: List<Unit>,
+  now: Duration = 0s,
+  choice: Choice = :off,
+  is_television_on: Bool = false,
+  television_input: u8 = 0,
+  bar_input: u8 = 2,
+  in_flight: List<(Duration, Event)> = [],
+  history: List<Text> = [],
+  loses_command: Bool = false,
+  loses_answer: Bool = false,
+}
+
+fn Room.new(quirks: [Quirks; 4]) -> Room {
+  var room = Room { director: Director.new(), units: quirks.map(each => Unit { quirks: each }) }
+  for name in Name.all {
+    power_key = if quirks[Int(name)].has_only_toggle { messages.PowerKey.toggle } else { :discrete }
+    room.report(:announced(Announcement { address: name.address, place: name.place, power_key }))
+  }
+
+  room
+}
+
+fn Room.unit(self, name: Name) -> edit Unit { @units[Int(name)] }
+
+fn named(address: u8) -> Name {
+  Name.all.first_where(name => name.address == address) else panic("no such box")
+}
+
+fn Room.log(edit self, line: Str) { @history.push("{@now} {line}") }
+
+// Fails the test with what led up to it, unless the rule holds.
+fn Room.insist(self, rule: Str, holds: Bool) {
+  if not holds {
+    for line in @history.last_items(40) { Console.print(line) }
+  }
+
+  expect (rule, holds) == (rule, true)
+}
+
+fn Room.report(edit self, event: Event) {
+  @log("{event}")
+  @director.report(event, @now) catch refusal { panic("refused: {refusal}") }
+}
+
+fn Room.say(edit self, name: Name, event: Event) {
+  @in_flight.push((@now + @unit(name).quirks.reply_tenths * 100ms, event))
+}
+
+fn Room.chosen_box(self) -> Name? {
+  if @choice is :source(source) { source.box() } else { none }
+}
+
+fn Room.chosen_place(self) -> u16 { @chosen_box()?.place else 0 }
+
+fn Room.choose(edit self, choice: Choice) {
+  @choice = choice
+  for edit unit in @units { (unit.is_wanted, unit.claimed_at) = (false, none) }
+}
+
+// Returns the box whose picture really reaches the screen.
+fn Room.on_screen(self) -> Name? {
+  if not @is_television_on { return none }
+  Name.all.first_where(
+    name => name != :bar
+      and name.television_input == @television_input
+      and @unit(name).state == :on
+      and (name.bar_input == 0 or (name.bar_input == @bar_input and @unit(:bar).state == :on))
+  )
+}
+
+fn Room.is_for_the_choice(self, command: Command) -> Bool {
+  if @choice is :off {
+    return command is :television_off | :standby(_) | :bar_volume(_)
+  }
+
+  match command {
+    :television_off => false
+    :show_input(input) => input == (@chosen_box()?.television_input else 0)
+    :ask_power(to) | :power_on(to) | :toggle_power(to) => to == 5 or @chosen_box() == named(to)
+    :switch_input(switch) => switch.address == 5 and @chosen_box()?.bar_input == switch.input
+    :route(place) | :send_sound(place) => place == @chosen_place()
+    :television_on | :standby(_) | :bar_volume(_) | :television_volume(_) => true
+  }
+}
+
+fn Room.check(edit self, command: Command) {
+  @insist("each command is for the latest choice that a person made", @is_for_the_choice(command))
+
+  if command is :ask_power(address) { @unit(named(address)).was_asked = true }
+  if command is :toggle_power(address) {
+    unit = @unit(named(address))
+    @insist("each toggle follows its own check", unit.was_checked)
+
+    // Nobody can know of a box that began an update after it answered.
+    @insist("a toggle turns nothing off", unit.state == :asleep or unit.cause == :update)
+    @unit(named(address)).was_asked = false
+    @unit(named(address)).was_checked = false
+  }
+
+  if command is :standby(address) and @choice is not :off {
+    name = named(address)
+    @insist(
+      "nothing in use sleeps",
+      name != :bar and @on_screen() != name and @chosen_box() != name,
+    )
+  }
+}
+
+fn Room.start(edit self, name: Name, cause: Cause) {
+  edit unit = @unit(name)
+  if unit.state != :asleep { return }
+  unit.state = :starting(@now + unit.quirks.start_seconds * 1s)
+  unit.cause = cause
+}
+
+fn Room.answer(edit self, name: Name) {
+  unit = @unit(name)
+  status: PowerStatus = match unit.state {
+    :on => :on
+    :starting(_) if not unit.quirks.says_standby_while_starting => :turning_on
+    :starting(_) | :asleep => :standby
+  }
+
+  if replace(edit @loses_answer, false) { return }
+  @say(name, :reported_power(PowerReport { address: name.address, status }))
+}
+
+fn Room.carry_out(edit self, command: Command) {
+  match command {
+    :television_on => @is_television_on = true
+    :television_off => @is_television_on = false
+    :show_input(input) => @television_input = input
+    :television_volume(_) => expect @is_television_on
+    else => if replace(edit @loses_command, false) {
+      @report(:undelivered(command))
+    } else {
+      @deliver(command)
+    }
+  }
+}
+
+fn Room.deliver(edit self, command: Command) {
+  match command {
+    :ask_power(to) => @answer(named(to))
+    :power_on(to) => if not @unit(named(to)).quirks.has_only_toggle { @start(named(to), :library) }
+    :toggle_power(to) => {
+      if @unit(named(to)).state == :asleep {
+        @start(named(to), :library)
+      } else {
+        @unit(named(to)).state = :asleep
+      }
+    }
+    :standby(to) => if @unit(named(to)).state == :on { @unit(named(to)).state = :asleep }
+    :switch_input(switch) => if @unit(:bar).state == :on { @bar_input = switch.input }
+    else => {}
+  }
+}
+
+fn Room.finish_starting(edit self, name: Name) {
+  @unit(name).state = :on
+  cause = @unit(name).cause
+  if name == :bar or (cause == :library and not @unit(name).quirks.grabs_screen_when_woken) {
+    return
+  }
+
+  if cause != :update { @say(name, :asked_for_television(name.address)) }
+  @say(name, :claimed_screen(name.place))
+}
+
+fn Room.arrive(edit self, event: Event) {
+  if event is :reported_power(report) and report.status == :standby {
+    edit unit = @unit(named(report.address))
+    if unit.was_asked { unit.was_checked = true }
+  }
+
+  if event is :claimed_screen(place) {
+    source = Source.all.first_where(each => each.box().place == place) else panic("no such source")
+
+    @unit(source.box()).claimed_at = @now
+
+    // The sound bar follows whichever of its inputs asks.
+    if source.box().bar_input != 0 { @bar_input = source.box().bar_input }
+    if @unit(source.box()).is_wanted and @choice != :source(source) { @choose(:source(source)) }
+  }
+
+  @report(event)
+}
+
+// The wire carries one command in each tenth of a second. Time moves faster once all is quiet.
+fn Room.pass(edit self, duration: Duration) {
+  end = @now + duration
+  var busy_at = @now
+  while @now < end {
+    @now += if @now > busy_at + 10s { 5s } else { 100ms }
+    for name in Name.all {
+      if @unit(name).state is :starting(up_at) {
+        busy_at = @now
+        if up_at <= @now { @finish_starting(name) }
+      }
+    }
+
+    while @in_flight.find_where(((due, _)) => due <= @now) is some(index) {
+      @arrive(@in_flight.remove(index).1)
+    }
+
+    if @director.next_command(@now) is some(command) {
+      busy_at = @now
+      @log("  {command}")
+      @check(command)
+      @carry_out(command)
+    }
+  }
+}
+
+type Action =
+  | choose(Choice)
+  | turn_on_by_hand(Source)
+  | turn_off_by_hand(Name)
+  | wake_for_update(Source)
+  | press_volume
+  | lose_command
+  | lose_answer
+
+table Pause   | length: Duration {
+  none_at_all | 0s
+  instant     | 300ms
+  moment      | 2s
+  short       | 8s
+  medium      | 25s
+  long        | 12m
+}
+
+fn Room.turn_on_by_hand(edit self, source: Source) {
+  name = source.box()
+  @start(name, :person)
+  @unit(name).is_wanted = true
+  before = @director.devices()[Int(name)].verdict
+  @report(:pressed_on(name.address))
+
+  // The person wants this box, so it may get the screen at once if it has only just asked for it.
+  if before != :pressed and @director.devices()[Int(name)].verdict == :pressed {
+    @insist(
+      "a press only backs a recent claim",
+      @unit(name).claimed_at is some(time) and @now <= time + 10s,
+    )
+    @choose(:source(source))
+  }
+}
+
+fn Room.act(edit self, action: Action) {
+  @log("* {action}")
+  match action {
+    :choose(choice) => {
+      @choose(choice)
+      @report(if choice is :off { :turned_off } else { :chose(@chosen_place()) })
+    }
+    :turn_on_by_hand(source) => if @unit(source.box()).state == :asleep { @turn_on_by_hand(source) }
+    :turn_off_by_hand(name) => if @unit(name).state == :on {
+      @unit(name).state = :asleep
+      @say(name, :reported_power(PowerReport { address: name.address, status: :standby }))
+    }
+    :wake_for_update(source) => @start(source.box(), :update)
+    :press_volume => @report(:pressed_volume(:up))
+    :lose_command => @loses_command = true
+    :lose_answer => @loses_answer = true
+  }
+}
+
+type Evening = List<(Action, Pause)> where it.size <= 24
+
+fn play(quirks: [Quirks; 4], evening: [(Action, Pause)], last: Source) {
+  var room = Room.new(quirks)
+  for (action, pause) in evening {
+    room.act(action)
+    room.pass(pause.length)
+  }
+
+  room.act(:choose(:source(last)))
+  room.pass(3m)
+  is_up = room.on_screen() == last.box() and room.director.status() == :watching
+  room.insist("whatever came before, one button brings up the source", is_up)
+
+  room.act(:press_volume)
+  command = room.director.next_command(room.now)
+  room.insist("the sound bar plays", room.unit(:bar).state == :on and command == :bar_volume(:up))
+}
+
+test "the rules hold through any evening" (quirks: [Quirks; 4], evening: Evening, last: Source) {
+  play(quirks, evening, last)
+}
+
+// Generated lists are mostly short, so these are long ones.
+test "the rules hold through long evenings" (seed: u64) {
+  set_time_limit(120s)
+  var rng = random.new(seed)
+  quirks = arrays.map([0; 4], _ => Quirks {
+    reply_tenths: rng.below(41),
+    start_seconds: rng.below(16),
+    has_only_toggle: rng.below(2) == 0,
+    says_standby_while_starting: rng.below(2) == 0,
+    grabs_screen_when_woken: rng.below(2) == 0,
+  })
+
+  evening = List.filled_by(40, _ => (random_action(edit rng), Pause.all[rng.below(6)]))
+  play(quirks, evening, Source.all[rng.below(3)])
+}
+
+fn random_action(edit rng: random.Rng) -> Action {
+  source = Source.all[rng.below(3)]
+  match rng.below(12) {
+    0 => :choose(:off)
+    1 => :choose(:apps)
+    2..=5 => :choose(:source(source))
+    6 => :turn_on_by_hand(source)
+    7 => :turn_off_by_hand(Name.all[rng.below(4)])
+    8 => :wake_for_update(source)
+    9 => :press_volume
+    10 => :lose_command
+    else => :lose_answer
+  }
+}

@@ -1,5 +1,8 @@
 // Decides which devices behind a television to wake, switch and put to sleep.
 
+// A panic would end the daemon.
+must only panic explicitly
+
 import ./src/goal { Goal }
 import ./src/idle
 import ./src/intent { Verdict }
@@ -128,11 +131,15 @@ fn Director.connect(edit self, announcement: Announcement, now: MonotonicTime) {
 }
 
 fn Director.disconnect(edit self, index: Size, now: MonotonicTime) {
+  require index < @tree.devices.size
+
   @goal.note_gone(@tree.devices[index], now)
   @tree.remove(index)
 }
 
 fn Director.hear_power(edit self, index: Size, status: PowerStatus, now: MonotonicTime) {
+  require index < @tree.devices.size
+
   edit device = @tree.devices[index]
   was_asleep = device.power.belief is :asleep
   device.power.hear(status, now)
@@ -165,6 +172,8 @@ fn Director.hear_claim(edit self, source: Place, now: MonotonicTime) {
 }
 
 fn Director.settle_claim(edit self, index: Size, now: MonotonicTime) {
+  require index < @tree.devices.size
+
   edit device = @tree.devices[index]
   is_room_changing = @goal.is_room_changing(now)
   verdict = device.record.judge_claim(device.power.was_just_woken(now), is_room_changing, now)
@@ -212,6 +221,8 @@ fn Director.hear_undelivered(edit self, command: Command, now: MonotonicTime) {
 }
 
 fn Director.hear_press(edit self, index: Size, now: MonotonicTime) {
+  require index < @tree.devices.size
+
   edit device = @tree.devices[index]
   device.power.note_possible_start(now)
   device.record.note_press(now)
@@ -237,6 +248,8 @@ fn Director.obey(edit self, take new_goal: Goal, now: MonotonicTime) {
 
 // Switches to a box that a person turned on.
 fn Director.follow(edit self, index: Size, now: MonotonicTime) {
+  require index < @tree.devices.size
+
   source = @tree.devices[index].place
   @pursue(:watch(Plan.following(@tree.devices[index], now)))
   for edit device in @tree.devices {

@@ -20,6 +20,35 @@ pub fn is_place(number: u16) -> Bool {
     and (number / 0x10 % 16 != 0 or number % 0x10 == 0)
 }
 
+// Returns the input that the `cable`th cable from the television is plugged into, or 0 if the place
+// isn't that far out.
+pub spec fn digit(place: u16, cable: Int) -> Int {
+  match cable {
+    1 => place / 0x1000
+    2 => place / 0x100 % 16
+    3 => place / 0x10 % 16
+    else => place % 16
+  }
+}
+
+spec fn shares_cable(hub: u16, source: u16, cable: Int) -> Bool {
+  digit(hub, cable) == 0 or digit(hub, cable) == digit(source, cable)
+}
+
+// Each cable on the way to `hub` is also on the way to `source`.
+pub spec fn is_on_the_way(hub: u16, source: u16) -> Bool {
+  shares_cable(hub, source, 1)
+    and shares_cable(hub, source, 2)
+    and shares_cable(hub, source, 3)
+    and shares_cable(hub, source, 4)
+}
+
+// The cable that's plugged into `input` of `hub` is on the way to `source`.
+pub spec fn leads_to(hub: u16, input: u8, source: u16) -> Bool {
+  cables = [1, 2, 3, 4].count(cable => digit(hub, cable) != 0)
+  is_on_the_way(hub, source) and cables < 4 and input != 0 and input == digit(source, cables + 1)
+}
+
 // Returns how many consecutive numbers belong to this place and to those behind it.
 fn span(place: Place) -> Int {
   if place == 0 { return 0x10000 }
@@ -29,7 +58,11 @@ fn span(place: Place) -> Int {
 }
 
 // Returns whether a signal from `source` passes through `hub`, or starts there.
-pub fn carries(hub: Place, source: Place) -> Bool { hub <= source < hub + span(hub) }
+pub fn carries(hub: Place, source: Place) -> Bool {
+  claim result == is_on_the_way(hub, source)
+
+  hub <= source < hub + span(hub)
+}
 
 // Returns whether choosing `choice` may put `source` on the screen. A hub shows any of its inputs.
 pub fn may_show(choice: Place, source: Place) -> Bool {
@@ -38,6 +71,9 @@ pub fn may_show(choice: Place, source: Place) -> Bool {
 
 // Returns the input that `hub` has to select to get `source`, or none if that isn't behind it.
 pub fn input_toward(hub: Place, source: Place) -> Input? {
+  claim if result is some(input) { leads_to(hub, input, source) }
+  claim (result is none) == (hub == source or not is_on_the_way(hub, source))
+
   if hub == source or not carries(hub, source) { return none }
   u8(Int(source) / (span(hub) / 16) % 16)
 }
@@ -46,6 +82,8 @@ pub fn television_input(source: Place) -> Input { u8(source / 0x1000) }
 
 // Returns the places from the television's input out to `source`, nearest first.
 pub fn path_to(source: Place) -> List<Place> {
+  claim every hub in result { is_on_the_way(hub, source) }
+
   var path = List<Place>()
   if source != 0 { path.push(source / 0x1000 * 0x1000) }
   if source % 0x1000 != 0 { path.push(source / 0x100 * 0x100) }

@@ -31,6 +31,8 @@ pub type Tree {
 pub fn Tree.new() -> Tree { Tree {} }
 
 pub fn Tree.find(self, address: u8) -> Size? {
+  claim if result is some(index) { index < @devices.size }
+
   @devices.find_where(device => device.address == address)
 }
 

@@ -10,6 +10,7 @@ import ./src/messages { Address, Announcement, Command, Event, Refusal, Status, 
 import ./src/place { Place }
 import ./src/plan { Plan }
 import ./src/power { Belief, PowerStatus }
+import ./src/rules { suits }
 import ./src/shutdown { Shutdown }
 import ./src/tree { Tree }
 import ./src/volume { Presses }
@@ -46,6 +47,22 @@ export fn Director.new() -> Director { Director { tree: Tree.new() } }
 
 // Tells the director what happened. `uptime` is a reading of a monotonic clock.
 export fn Director.report(edit self, event: Event, uptime: Duration) fails Refusal {
+  claim if fails { identical(self, old self) }
+
+  // **No leftovers.** The viewer's choice takes effect at once, and only the viewer or a device's
+  // request for the screen can change it.
+  claim if event is :chose(source) and place.is_place(source) and clock_start + uptime >= old @now {
+    succeeds and @goal.choice() == source and @presses.is_empty()
+  }
+
+  claim if event is :turned_off and clock_start + uptime >= old @now {
+    succeeds and @goal.choice() is none and @presses.is_empty()
+  }
+
+  claim if @goal.choice() != (old @goal).choice() {
+    event is :chose(_) | :turned_off | :claimed_screen(_) | :rerouted(_) | :pressed_on(_)
+  }
+
   now = @checked_time(uptime)
 
   match event {
@@ -71,15 +88,24 @@ export fn Director.report(edit self, event: Event, uptime: Duration) fails Refus
 // Returns the command to send now, if there is one, and counts it as sent. Call it whenever the
 // wire is free, and at least ten times a second. Don't queue what it returns.
 export fn Director.next_command(edit self, uptime: Duration) -> Command? fails Refusal {
-  @now = @checked_time(uptime)
-  idle.note_use(edit @tree, @goal, @now)
+  // **No leftovers.** Whatever is sent suits the latest choice.
+  claim @goal.choice() == (old @goal).choice()
+  claim if succeeds and result is some(command) { suits(command, @goal.choice(), old @tree) }
+  claim if succeeds and result is some(:bar_volume(_) | :television_volume(_)) {
+    not (old @presses).is_empty()
+  }
 
-  command = @goal.television_command(@is_television_on)
+  claim if (old @presses).is_empty() { @presses.is_empty() }
+
+  @now = @checked_time(uptime)
+  next = @goal.television_command(@is_television_on)
     else @presses.next_command(@tree, @is_television_on, @now)
     else @goal.next_command(@tree, @now)
-    else try idle.next_command(@goal, @tree, @now)
-  @note_sent(command)
-  command
+    else idle.next_command(@goal, @tree, @now)
+
+  if next is some(command) { @note_sent(command) }
+  idle.note_use(edit @tree, @goal, @now)
+  next
 }
 
 // Says how far the viewer's choice had got at the latest call.

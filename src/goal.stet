@@ -8,6 +8,11 @@ import ./tree { Device, Tree }
 
 pub type Goal = off(Shutdown) | watch(Plan)
 
+// The source that the viewer wants, or none if they want the television off.
+pub spec fn Goal.choice(self) -> Place? {
+  if self is :watch(current) { current.source } else { none }
+}
+
 pub fn Goal.television_command(self, is_television_on: Bool) -> Command? {
   match self {
     :off(_) => if is_television_on { :television_off } else { none }
@@ -59,6 +64,8 @@ pub fn Goal.restore(edit self) {
 
 // Records that a command was sent. The device's own power has already been told.
 pub fn Goal.note_sent(edit self, command: Command, tree: Tree, now: MonotonicTime) {
+  claim @choice() == old @choice()
+
   if edit self is :off(rest) and command is :standby(address) {
     rest.note_standby(tree.addressee(address).place, now)
   }

@@ -7,6 +7,7 @@ import ./intent { settling_time }
 import ./messages { Command, InputSwitch, Status, retry_pause }
 import ./place { Place, input_toward, path_to }
 import ./power { Power }
+import ./rules { brings_up }
 import ./tree { Device, Tree }
 
 // How many times one choice tries to wake a device.
@@ -69,6 +70,8 @@ fn Plan.job(self, location: Place) -> Job { @jobs.get(location) else :not_starte
 // Returns the command to send now, if there is one. The picture doesn't wait for the sound, unless
 // it has to pass through the sound bar.
 pub fn Plan.next_command(self, tree: Tree, now: MonotonicTime) -> Command? {
+  claim if result is some(command) { brings_up(command, @source, tree) }
+
   if now < @paused_until { return none }
   if not @is_input_shown { return :show_input(place.television_input(@source)) }
   @picture_command(tree, now) else @sound_command(tree, now)

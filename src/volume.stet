@@ -13,6 +13,8 @@ pub type Presses { waiting: Deque<Press> = Deque() }
 
 pub fn Presses.new() -> Presses { Presses {} }
 
+pub spec fn Presses.is_empty(self) -> Bool { @waiting.is_empty() }
+
 pub fn Presses.add(edit self, key: VolumeKey, now: MonotonicTime) {
   @drop_stale(now)
   @waiting.push_back(Press { key, at: now })
@@ -25,6 +27,9 @@ pub fn Presses.next_command(
   is_television_on: Bool,
   now: MonotonicTime,
 ) -> Command? {
+  claim if result is some(command) { command is :bar_volume(_) | :television_volume(_) }
+  claim if old @is_empty() { result is none and @is_empty() }
+
   @drop_stale(now)
   press = try @waiting.pop_front()
   if tree.sound_bar() is some(bar) and bar.power.belief is :awake { return :bar_volume(press.key) }

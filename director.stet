@@ -10,7 +10,7 @@ import ./src/messages { Address, Announcement, Command, Event, Refusal, Status, 
 import ./src/place { Place }
 import ./src/plan { Plan }
 import ./src/power { Belief, PowerStatus }
-import ./src/rules { suits }
+import ./src/rules { is_spare, suits }
 import ./src/shutdown { Shutdown }
 import ./src/tree { Tree }
 import ./src/volume { Presses }
@@ -26,6 +26,7 @@ pub type Director {
   is_television_on: Bool = false,
   now: MonotonicTime = clock_start,
 }
+  claim @tree.has_no_twins()
 
 // A connected device, and what's been learned about it.
 pub data DeviceSummary {
@@ -96,6 +97,11 @@ export fn Director.next_command(edit self, uptime: Duration) -> Command? fails R
   }
 
   claim if (old @presses).is_empty() { @presses.is_empty() }
+
+  // **Nothing in use sleeps,** and nothing at all until the switch to the source has gone through.
+  claim if succeeds and result is some(:standby(address)) and @goal.choice() is some(source) {
+    is_spare(address, source, old @tree) and (old @goal).status(old @tree, @now) is :watching
+  }
 
   @now = @checked_time(uptime)
   next = @goal.television_command(@is_television_on)

@@ -39,8 +39,19 @@ pub fn note_use(edit tree: Tree, goal: Goal, now: MonotonicTime) {
 
 // Returns the command for the furthest device that's been idle for long enough.
 pub fn next_command(goal: Goal, tree: Tree, now: MonotonicTime) -> Command? {
+  claim if result is some(command) {
+    command is :standby(address) and any device in tree.devices {
+      device.address == address and not is_in_use(device.place, goal, tree, now)
+    }
+  }
+
   var furthest: (Place, u8)? = none
   for device in tree.devices {
+    invariant if furthest is some((location, address)) {
+      not is_in_use(location, goal, tree, now)
+        and any other in tree.devices { other.address == address and other.place == location }
+    }
+
     is_due = now >= device.used_at + idle_time and now >= device.updating_until
     if not is_due or device.power.belief is :asleep or is_in_use(device.place, goal, tree, now) {
       continue

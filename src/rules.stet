@@ -34,3 +34,13 @@ pub spec fn suits(command: Command, choice: Place?, tree: Tree) -> Bool {
   if command is :standby(_) | :bar_volume(_) | :television_volume(_) { return true }
   if choice is some(source) { brings_up(command, source, tree) } else { command is :television_off }
 }
+
+// The device with this address has no part in the picture from `source`, or in the sound.
+pub spec fn is_spare(address: u8, source: Place, tree: Tree) -> Bool {
+  every device in tree.devices {
+    if device.address == address {
+      not is_needed(device, source, tree)
+        and (source == place.television or not is_on_the_way(source, device.place))
+    }
+  }
+}

@@ -19,13 +19,21 @@ pub data Device {
 
 // A device's logical address can change each time that it starts, so it's known by its place.
 pub type Tree {
-  // No two of these share an address or a place.
   pub devices: List<Device> = [],
   // Devices often drop off the wire as they wake or sleep, and mustn't come back as strangers.
   absent: Map<Place, Device> = Map(),
   // A device that leaves as it starts may come back with another address and another place, so each
   // newcomer inherits the latest hold on toggles of those that left.
   absent_toggle_hold: MonotonicTime = long_ago,
+}
+
+// No two devices share an address or a place.
+pub spec fn Tree.has_no_twins(self) -> Bool {
+  every i in 0..@devices.size {
+    every j in 0..i {
+      @devices[i].address != @devices[j].address and @devices[i].place != @devices[j].place
+    }
+  }
 }
 
 pub fn Tree.new() -> Tree { Tree {} }
@@ -67,6 +75,8 @@ pub fn Tree.add(
   power_key: PowerKey,
   now: MonotonicTime,
 ) -> Bool {
+  claim if (old self).has_no_twins() { @has_no_twins() }
+
   if @find_at(place) is some(index) {
     if @devices[index].address == address {
       @devices[index].power_key = power_key
@@ -79,6 +89,10 @@ pub fn Tree.add(
   }
 
   if @find(address) is some(index) { @remove(index) }
+  prove if (old self).has_no_twins() {
+    every other in @devices { other.address != address and other.place != place }
+  }
+
   remembered = @absent.swap_remove(place) else Device { address, place, power_key }
   var arrival = Device { ..remembered, address, place, power_key, used_at: now }
   arrival.power.hold_toggles(@absent_toggle_hold)
@@ -88,6 +102,9 @@ pub fn Tree.add(
 
 pub fn Tree.remove(edit self, index: Size) {
   require index < @devices.size
+
+  claim identical(@devices, (old @devices)[..index] + (old @devices)[index + 1..])
+  claim if (old self).has_no_twins() { @has_no_twins() }
 
   device = @devices.remove(index)
   @absent_toggle_hold = max(@absent_toggle_hold, device.power.toggle_hold_until)

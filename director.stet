@@ -44,7 +44,11 @@ pub data DeviceSummary {
 }
 
 // Starts with the television off and no devices known.
-export fn Director.new() -> Director { Director { tree: Tree.new() } }
+export fn Director.new() -> Director {
+  claim result.tree.devices.is_empty() and result.goal.choice() is none
+
+  Director { tree: Tree.new() }
+}
 
 // Tells the director what happened. `uptime` is a reading of a monotonic clock.
 export fn Director.report(edit self, event: Event, uptime: Duration) fails Refusal {
@@ -62,6 +66,15 @@ export fn Director.report(edit self, event: Event, uptime: Duration) fails Refus
 
   claim if @goal.choice() != (old @goal).choice() {
     event is :chose(_) | :turned_off | :claimed_screen(_) | :rerouted(_) | :pressed_on(_)
+  }
+
+  // **No blind toggle.** Only a device's own report that it's in standby counts as a check.
+  claim every device in @tree.devices {
+    if device.power.checked_at is not none and not (old @tree).is_checked(device.address) {
+      event is :reported_power(report)
+        and report.address == device.address
+        and report.status is :standby
+    }
   }
 
   now = @checked_time(uptime)
@@ -97,6 +110,19 @@ export fn Director.next_command(edit self, uptime: Duration) -> Command? fails R
   }
 
   claim if (old @presses).is_empty() { @presses.is_empty() }
+
+  // **No blind toggle.** Each toggle needs a check, and uses it up.
+  claim @tree.has_no_new_checks(old @tree)
+  claim if succeeds and result is some(:toggle_power(address)) {
+    (old @tree).is_checked(address) and not @tree.is_checked(address)
+  }
+
+  // A device that was last known to be on, or starting, is never toggled.
+  claim if succeeds and result is some(:toggle_power(address)) {
+    every device in (old @tree).devices {
+      if device.address == address { device.power.belief is :asleep }
+    }
+  }
 
   // **Nothing in use sleeps,** and nothing at all until the switch to the source has gone through.
   claim if succeeds and result is some(:standby(address)) and @goal.choice() is some(source) {

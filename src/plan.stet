@@ -71,6 +71,7 @@ fn Plan.job(self, location: Place) -> Job { @jobs.get(location) else :not_starte
 // it has to pass through the sound bar.
 pub fn Plan.next_command(self, tree: Tree, now: MonotonicTime) -> Command? {
   claim if result is some(command) { brings_up(command, @source, tree) }
+  claim if result is some(:toggle_power(address)) { tree.is_checked(address) }
 
   if now < @paused_until { return none }
   if not @is_input_shown { return :show_input(place.television_input(@source)) }

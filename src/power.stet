@@ -47,6 +47,7 @@ pub type Power {
   // An answer to a question from before this time doesn't count as a check.
   pub readonly toggle_hold_until: MonotonicTime = long_ago,
 }
+  claim if @checked_at is not none { @belief is :asleep }
 
 pub fn Power.new() -> Power { Power {} }
 
@@ -102,6 +103,7 @@ pub fn Power.note_power_on(edit self, now: MonotonicTime) {
   }
 
   if @belief is :asleep { @belief = :unknown }
+  @checked_at = none
   @woken_at = now
 }
 
@@ -135,6 +137,7 @@ pub fn Power.note_standby(edit self, now: MonotonicTime) {
 // Records that the device may not have heard its command to sleep.
 pub fn Power.note_lost_standby(edit self) {
   if @belief is :asleep { @belief = :unknown }
+  @checked_at = none
 }
 
 // Takes in a report of the device's power, unless something has happened since it was asked for.

@@ -36,6 +36,20 @@ pub spec fn Tree.has_no_twins(self) -> Bool {
   }
 }
 
+// The device with this address has said that it's in standby, and no toggle has used that up.
+pub spec fn Tree.is_checked(self, address: u8) -> Bool {
+  any device in @devices {
+    device.address == address and device.power.checked_at is not none
+  }
+}
+
+// No device is checked here that wasn't in `before`.
+pub spec fn Tree.has_no_new_checks(self, before: Tree) -> Bool {
+  every device in @devices {
+    if device.power.checked_at is not none { before.is_checked(device.address) }
+  }
+}
+
 pub fn Tree.new() -> Tree { Tree {} }
 
 pub fn Tree.find(self, address: u8) -> Size? {
@@ -76,6 +90,7 @@ pub fn Tree.add(
   now: MonotonicTime,
 ) -> Bool {
   claim if (old self).has_no_twins() { @has_no_twins() }
+  claim @has_no_new_checks(old self)
 
   if @find_at(place) is some(index) {
     if @devices[index].address == address {

@@ -15,6 +15,7 @@ namespace living_room __attribute__((visibility("hidden"))) {
 
 using Time = std::chrono::microseconds;  // A reading of a monotonic clock.
 using Event = director_Event;
+using Command = director_Command;
 
 // Thrown by a call that was refused, and so changed nothing.
 struct Refused : std::runtime_error {
@@ -41,6 +42,28 @@ inline Event left(uint8_t address) { return {.kind = director_Event_left, .left 
 inline Event reported_power(uint8_t address, director_PowerStatus status) {
   return {.kind = director_Event_reported_power, .reported_power = {address, status}};
 }
+inline Event asked_for_television(uint8_t address) {
+  return {.kind = director_Event_asked_for_television, .asked_for_television = address};
+}
+inline Event claimed_screen(uint16_t place) {
+  return {.kind = director_Event_claimed_screen, .claimed_screen = place};
+}
+inline Event rerouted(uint16_t place) { return {.kind = director_Event_rerouted, .rerouted = place}; }
+inline Event pressed_on(uint8_t address) {
+  return {.kind = director_Event_pressed_on, .pressed_on = address};
+}
+inline Event undelivered(const Command &command) {
+  return {.kind = director_Event_undelivered, .undelivered = command};
+}
+inline Event chose(uint16_t place) { return {.kind = director_Event_chose, .chose = place}; }
+inline Event turned_off() {
+  Event event{};
+  event.kind = director_Event_turned_off;
+  return event;
+}
+inline Event pressed_volume(director_VolumeKey key) {
+  return {.kind = director_Event_pressed_volume, .pressed_volume = key};
+}
 
 // Use it from one thread at a time.
 class Director {
@@ -51,9 +74,18 @@ class Director {
   Director &operator=(const Director &) = delete;
 
   void report(const Event &event, Time now) {
-    auto result = director_Director_report(&handle_, &event, now.count());
+    auto result = director_Director_report(&handle_, &event, micros(now));
     if (result.kind == director_NothingOrRefusal_failed) throw Refused(result.failed);
   }
+
+  // Call this whenever the wire is free, and at least ten times a second. Send the command at once.
+  std::optional<Command> next_command(Time now) {
+    auto result = director_Director_next_command(&handle_, micros(now));
+    if (result.kind == director_CommandOrNoneOrRefusal_failed) throw Refused(result.failed);
+    return result.ok.is_some ? std::optional(result.ok.value) : std::nullopt;
+  }
+
+  director_Status status() const { return director_Director_status(&handle_); }
 
   std::vector<director_DeviceSummary> devices() const {
     auto list = director_Director_devices(&handle_);
@@ -63,6 +95,13 @@ class Director {
   }
 
  private:
+  // The library stops the process at a time that's outside its range of some 36,000 years.
+  static director_Duration micros(Time now) {
+    constexpr Time limit(int64_t{1} << 60);
+    if (now < -limit || now > limit) throw std::out_of_range("that isn't a clock's reading");
+    return now.count();
+  }
+
   director_Director handle_;
 };
 

@@ -1,8 +1,9 @@
 // Tests the built library through its C++ class.
 #include <cstdio>
 #include <cstdlib>
+#include <random>
 
-#include "living_room.hpp"
+#include "daemon.hpp"
 
 using namespace living_room;
 using namespace std::chrono_literals;
@@ -45,8 +46,98 @@ static void refuses_nonsense() {
   CHECK(refusal(director, left(4), 1s) == director_Refusal_time_went_back);
 }
 
+using Lines = std::vector<std::string>;
+
+static void one_button_brings_up_the_console() {
+  Daemon daemon;
+  daemon.report(chose(console_place));
+  CHECK(daemon.run_for(30s) ==
+        (Lines{"television on", "television to input 2", "power on the sound bar",
+               "power on the sound bar", "sound bar to input 1", "sound of 2100 to the sound bar",
+               "toggle the console", "route 2100"}));
+  CHECK(daemon.director.status().kind == director_Status_watching);
+
+  auto console = daemon.director.devices()[2];
+  CHECK(console.reply_time.is_some && Time(console.reply_time.value) == 1500ms);
+  CHECK(console.wake_time.is_some && Time(console.wake_time.value) >= 8s);
+
+  daemon.report(pressed_volume(director_VolumeKey_up));
+  CHECK(daemon.run_for(1s) == Lines{"sound bar volume up"});
+}
+
+static void a_change_of_mind_leaves_the_console_asleep() {
+  Daemon daemon;
+  daemon.report(chose(console_place));
+  daemon.run_for(2s);
+  daemon.report(chose(streamer_place));
+  daemon.run_for(1min);
+  CHECK(!daemon.is_on(console) && daemon.is_on(streamer));
+}
+
+static void an_update_does_not_keep_the_screen() {
+  Daemon daemon;
+  daemon.report(chose(console_place));
+  daemon.run_for(20min);
+  daemon.wake_for_update(streamer);
+  CHECK(daemon.run_for(1h) == (Lines{"television to input 2", "sound bar to input 1", "route 2100",
+                                     "sound of 2100 to the sound bar", "standby the streamer"}));
+  CHECK(daemon.is_on(console) && daemon.is_on(director_sound_bar));
+}
+
+// A faulty device could announce itself at every place there is, and send anything at all.
+static void survives_a_flood() {
+  Director director;
+  Time now{};
+  for (int place = 0; place <= 0xFFFF; ++place) refusal(director, announced(1 + place % 14, place), now);
+  CHECK(director.devices().size() == 14);
+
+  std::mt19937 random(1);
+  const uint16_t places[] = {0, 0x1000, 0x1100, 0x1110, 0x1111, 0x1200, 0x2000, 0x2100, 0x0101};
+  Command last{};
+  long sent = 0;
+  for (int step = 0; step < 2'000'000; ++step) {
+    now += 1ms * (random() % 1000 == 0 ? 700'000 : random() % 500);
+    uint8_t address = random() % 16;
+    uint16_t place = places[random() % std::size(places)];
+    const Event events[] = {
+        announced(address, place, random() % 2), left(address), asked_for_television(address),
+        reported_power(address, random() % 4), claimed_screen(place), rerouted(place),
+        pressed_on(address), undelivered(last), chose(place), turned_off(),
+        pressed_volume(random() % 3)};
+    if (random() % 4 == 0) refusal(director, events[random() % std::size(events)], now);
+    if (auto command = director.next_command(now)) {
+      last = *command;
+      ++sent;
+      if (last.kind == director_Command_ask_power && random() % 2) {
+        director.report(reported_power(last.ask_power, random() % 4), now);
+      }
+    }
+  }
+  CHECK(sent > 100'000);
+}
+
+static void survives_any_time() {
+  Director director;
+  for (Time impossible : {Time::min(), Time::max()}) {
+    try {
+      director.next_command(impossible);
+      CHECK(false);
+    } catch (const std::out_of_range &) {
+    }
+  }
+
+  Time latest(int64_t{1} << 60);
+  director.report(chose(0), latest);
+  CHECK(director.next_command(latest).value().kind == director_Command_television_on);
+}
+
 int main() {
   builds_the_tree();
   refuses_nonsense();
+  one_button_brings_up_the_console();
+  a_change_of_mind_leaves_the_console_asleep();
+  an_update_does_not_keep_the_screen();
+  survives_a_flood();
+  survives_any_time();
   std::puts("The C++ tests passed.");
 }

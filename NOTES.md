@@ -5,7 +5,13 @@
   television, and leaves the bytes of each frame to the daemon.
 - **What shows that a person turned a box on?** SPEC.md doesn't say, and a box can send the very
   same messages for a person as for an update. The library believes a button press, and otherwise
-  guesses from how the box asks and how its earlier requests turned out.
+  guesses from how the box asks and how its earlier requests turned out. So a box that imitates a
+  person exactly gets the screen until it has been caught out.
+- **Should the television go off again after such a false alarm?** It stays on, since rule 3 forbids
+  putting the picture path to sleep automatically.
+- **Can a toggle still turn a box off?** Yes, if the box starts with no sign just as it's checked, or
+  says "standby" for longer than the hold below while it starts. No daemon could tell.
+- **Should what's learned survive a restart?** SPEC.md doesn't ask, so nothing is saved.
 
 ## Rules that must always hold
 1. Once I choose another source, no leftover command from my earlier choice is sent.
@@ -16,3 +22,41 @@
 5. A box that wakes for an update doesn't turn on my television or keep my screen, and a box that I
    turn on gets both.
 6. The volume keys change whatever is playing the sound.
+
+## Other rules
+**The tree**
+- A device is known by its place, and what was learned there is kept while it's off the wire.
+- Logical address 5 is the sound bar. It's woken and used for every source. Another address that's
+  announced at its place is ignored.
+- The daemon says whether a device has only a toggle. A toggle is only ever used to wake.
+- A place where nothing has announced itself can be chosen, and is switched to without being woken.
+
+**Waking**
+- Each device waits for the hubs in front of it: 15 s for a hub that hasn't been timed, and otherwise
+  one and a half times its wake time plus at least 5 s. A hub that's later is switched when it turns up.
+- One choice tries to wake a device three times, and stops asking after 90 s.
+- A question is repeated after twice the device's reply time, and at least 1 s. An answer that's more
+  than 10 s late is taken for a new one. Learned times rise at once and fall slowly.
+- After a toggle, or a press on the device, no toggle is sent for 20 s or twice its wake and reply
+  times, whichever is longer, unless it has answered that it's on.
+- A device in use that goes off is left off, unless that's heard within 10 s of the viewer's choice.
+- An input or route that wasn't acknowledged is set again after 1 s.
+
+**Who gets the screen.** For a box that claims it without being chosen, the first of these applies.
+1. Its own button was pressed up to 90 s before or 10 s after, with no other choice since: it gets it.
+2. It was woken or pressed in the last 90 s, for an earlier choice: it doesn't.
+3. Devices are being turned on or off, or were in the last 10 s: it doesn't.
+4. It also asked for the television in the last 10 s, and is trusted: it gets it.
+5. Otherwise it's taken to be updating, and doesn't.
+
+- A box that got the screen by 4 loses its trust if the viewer chooses something else within 30 s, or
+  if it sleeps within 15 minutes with no key pressed. It regains it if the viewer chooses it within
+  30 s of a refusal by 5.
+- A hub in use that's switched by hand is followed, unless 3 applies or it's following a refused box.
+
+**Sleep and volume**
+- A device sleeps after 10 minutes out of use. One that woke by itself is left for 30 minutes, even if
+  the viewer turns the television off. Turning off puts all others to sleep, furthest first.
+- The sound bar never sleeps automatically. Nor do its sources while it may be playing one of them.
+- Volume goes to the sound bar if it's known to be on, and otherwise to the television if that is. A
+  press that has waited over 1 s for the wire is dropped.

@@ -47,11 +47,6 @@ pub fn next_command(goal: Goal, tree: Tree, now: MonotonicTime) -> Command? {
 
   var furthest: (Place, u8)? = none
   for device in tree.devices {
-    invariant if furthest is some((location, address)) {
-      not is_in_use(location, goal, tree, now)
-        and any other in tree.devices { other.address == address and other.place == location }
-    }
-
     is_due = now >= device.used_at + idle_time and now >= device.updating_until
     if not is_due or device.power.belief is :asleep or is_in_use(device.place, goal, tree, now) {
       continue

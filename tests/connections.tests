@@ -42,3 +42,10 @@ test "nonsense from the wire is refused" {
   room.now -= 1ms
   expect room.answer(bar, :on) fails :time_went_back
 }
+
+test "a device that repeats its announcement disturbs nothing" {
+  var room = Bench.new()
+  room.watch(console_place)
+  room.announce(console, console_place, each(:discrete, :toggle))
+  expect room.commands().is_empty() and room.director.status() == :watching
+}

@@ -70,3 +70,9 @@ test "an idle device that missed its standby gets another ten minutes later" {
   room.report(:undelivered(:standby(player)))
   expect room.wait(9m).is_empty() and room.wait(1m) == [:standby(player)]
 }
+
+test "a hub that's switched with the television off doesn't turn it on" {
+  var room = Bench.new()
+  room.report(:rerouted(console_place))
+  expect room.commands().is_empty()
+}

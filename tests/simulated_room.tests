@@ -2,7 +2,6 @@
 // the boxes really do. The room is written from SPEC.md, and uses nothing of the library's but its
 // interface.
 
-import arrays
 import random
 import /director { Director }
 import /src/messages { Announcement, Command, Event, PowerReport }
@@ -62,7 +61,7 @@ data Room {
   loses_answer: Bool = false,
 }
 
-fn Room.new(quirks: [Quirks; 4]) -> Room {
+fn Room.new(quirks: [Quirks]) -> Room {
   var room = Room { director: Director.new(), units: quirks.map(each => Unit { quirks: each }) }
   for name in Name.all {
     power_key = if quirks[Int(name)].has_only_toggle { messages.PowerKey.toggle } else { :discrete }
@@ -320,7 +319,7 @@ fn Room.act(edit self, action: Action) {
 
 type Evening = List<(Action, Pause)> where it.size <= 24
 
-fn play(quirks: [Quirks; 4], evening: [(Action, Pause)], last: Source) {
+fn play(quirks: [Quirks], evening: [(Action, Pause)], last: Source) {
   var room = Room.new(quirks)
   for (action, pause) in evening {
     room.act(action)
@@ -345,16 +344,19 @@ test "the rules hold through any evening" (quirks: [Quirks; 4], evening: Evening
 test "the rules hold through long evenings" (seed: u64) {
   set_time_limit(120s)
   var rng = random.new(seed)
-  quirks = arrays.map([0; 4], _ => Quirks {
+  quirks = List.filled_by(4, _ => random_quirks(edit rng))
+  evening = List.filled_by(40, _ => (random_action(edit rng), Pause.all[rng.below(6)]))
+  play(quirks, evening, Source.all[rng.below(3)])
+}
+
+fn random_quirks(edit rng: random.Rng) -> Quirks {
+  Quirks {
     reply_tenths: rng.below(41),
     start_seconds: rng.below(16),
     has_only_toggle: rng.below(2) == 0,
     says_standby_while_starting: rng.below(2) == 0,
     grabs_screen_when_woken: rng.below(2) == 0,
-  })
-
-  evening = List.filled_by(40, _ => (random_action(edit rng), Pause.all[rng.below(6)]))
-  play(quirks, evening, Source.all[rng.below(3)])
+  }
 }
 
 fn random_action(edit rng: random.Rng) -> Action {

@@ -28,7 +28,8 @@
 - A device is known by its place, and what was learned there is kept while it's off the wire.
 - Logical address 5 is the sound bar. It's woken and used for every source. Another address that's
   announced at its place is ignored.
-- The daemon says whether a device has only a toggle. A toggle is only ever used to wake.
+- The daemon says whether a device has only a toggle. A toggle is only ever used to wake, so such a
+  device can't be woken unless it answers in standby.
 - A place where nothing has announced itself can be chosen, and is switched to without being woken.
 
 **Waking**

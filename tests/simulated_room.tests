@@ -21,12 +21,15 @@ fn Source.box(self) -> Name { Name.from_name(@name) else panic("each source is a
 type ReplyTenths = Int where 0 <= it <= 40
 type StartSeconds = Int where 0 <= it <= 15
 
+type RouteAnswer = nothing | claims | asks_and_claims
+
 data Quirks {
   reply_tenths: ReplyTenths,
   start_seconds: StartSeconds,
   has_only_toggle: Bool,
   says_standby_while_starting: Bool,
   grabs_screen_when_woken: Bool,
+  route_answer: RouteAnswer,
 }
 
 type Cause = library | person | update
@@ -59,6 +62,7 @@ data Room {
   history: List<Text> = [],
   loses_command: Bool = false,
   loses_answer: Bool = false,
+  sent: List<Command> = [],
 }
 
 fn Room.new(quirks: [Quirks]) -> Room {
@@ -203,8 +207,18 @@ fn Room.deliver(edit self, command: Command) {
     }
     :standby(to) => if @unit(named(to)).state == :on { @unit(named(to)).state = :asleep }
     :switch_input(switch) => if @unit(:bar).state == :on { @bar_input = switch.input }
+    :route(place) => if Name.all.first_where(name => name.place == place) is some(name) {
+      @answer_route(name)
+    }
     else => {}
   }
+}
+
+fn Room.answer_route(edit self, name: Name) {
+  answer = @unit(name).quirks.route_answer
+  if @unit(name).state != :on or answer == :nothing { return }
+  if answer == :asks_and_claims { @say(name, :asked_for_television(name.address)) }
+  @say(name, :claimed_screen(name.place))
 }
 
 fn Room.finish_starting(edit self, name: Name) {
@@ -257,6 +271,7 @@ fn Room.pass(edit self, duration: Duration) {
     if @director.next_command(@now) is some(command) {
       busy_at = @now
       @log("  {command}")
+      @sent.push(command)
       @check(command)
       @carry_out(command)
     }
@@ -319,13 +334,18 @@ fn Room.act(edit self, action: Action) {
 
 type Evening = List<(Action, Pause)> where it.size <= 24
 
-fn play(quirks: [Quirks], evening: [(Action, Pause)], last: Source) {
+fn room_after(quirks: [Quirks], evening: [(Action, Pause)]) -> Room {
   var room = Room.new(quirks)
   for (action, pause) in evening {
     room.act(action)
     room.pass(pause.length)
   }
 
+  room
+}
+
+fn play(quirks: [Quirks], evening: [(Action, Pause)], last: Source) {
+  var room = room_after(quirks, evening)
   room.act(:choose(:source(last)))
   room.pass(3m)
   is_up = room.on_screen() == last.box() and room.director.status() == :watching
@@ -349,6 +369,79 @@ test "the rules hold through long evenings" (seed: u64) {
   play(quirks, evening, Source.all[rng.below(3)])
 }
 
+type GoingOff = reported | silent
+
+// The viewer leaves the room for a while, and comes back to turn a box on.
+data Return {
+  source: Source,
+  source_goes_off: GoingOff,
+  bar_goes_off: GoingOff?,
+  updates_first: Bool,
+  is_press_reported: Bool,
+}
+
+fn Room.go_off(edit self, name: Name, how: GoingOff) {
+  if how == :reported { @act(:turn_off_by_hand(name)) } else { @unit(name).state = :asleep }
+}
+
+// Lets three minutes pass, and returns what was sent in them.
+fn Room.leave_alone(edit self) -> List<Command> {
+  @sent.clear()
+  @pass(3m)
+  @sent
+}
+
+fn Room.come_back(edit self, visit: Return) {
+  name = visit.source.box()
+  _ = @leave_alone()
+  @go_off(name, visit.source_goes_off)
+  if visit.bar_goes_off is some(how) { @go_off(:bar, how) }
+  _ = @leave_alone()
+
+  if visit.updates_first {
+    @act(:wake_for_update(visit.source))
+    wakes =
+      @leave_alone().any(command => command is :power_on(_) | :toggle_power(_) | :television_on)
+    @insist("an update wakes nothing", not wakes)
+    @go_off(name, visit.source_goes_off)
+    _ = @leave_alone()
+  }
+
+  if visit.is_press_reported {
+    @turn_on_by_hand(visit.source)
+  } else {
+    @start(name, :person)
+    @unit(name).is_wanted = true
+  }
+
+  _ = @leave_alone()
+  is_up = @on_screen() == name and @director.status() == :watching
+  @insist("whatever was chosen last, a box that's turned on gets the screen", is_up)
+  @insist("the wire goes quiet", @leave_alone().all(command => command is :standby(_)))
+
+  // None of these boxes asks for the television when it wakes for an update.
+  @insist("no box loses its trust", @director.devices().all(device => device.is_trusted))
+}
+
+test "a box that's turned on after any evening gets the screen, and an update doesn't" (seed: u64) {
+  set_time_limit(120s)
+  var rng = random.new(seed)
+  quirks = List.filled_by(4, _ => random_quirks(edit rng))
+  evening = List.filled_by(rng.below(12), _ => (random_action(edit rng), Pause.all[rng.below(6)]))
+  var room = room_after(quirks, evening)
+  for _ in 0..3 { room.come_back(random_return(edit rng)) }
+}
+
+fn random_return(edit rng: random.Rng) -> Return {
+  Return {
+    source: Source.all[rng.below(3)],
+    source_goes_off: GoingOff.all[rng.below(2)],
+    bar_goes_off: GoingOff.all.get(rng.below(3)),
+    updates_first: rng.below(2) == 0,
+    is_press_reported: rng.below(2) == 0,
+  }
+}
+
 fn random_quirks(edit rng: random.Rng) -> Quirks {
   Quirks {
     reply_tenths: rng.below(41),
@@ -356,6 +449,7 @@ fn random_quirks(edit rng: random.Rng) -> Quirks {
     has_only_toggle: rng.below(2) == 0,
     says_standby_while_starting: rng.below(2) == 0,
     grabs_screen_when_woken: rng.below(2) == 0,
+    route_answer: RouteAnswer.all[rng.below(3)],
   }
 }
 

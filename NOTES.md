@@ -7,6 +7,9 @@
   same messages for a person as for an update. The library believes a button press, and otherwise
   guesses from how the box asks and how its earlier requests turned out. So a box that imitates a
   person exactly gets the screen until it has been caught out.
+- **Is the chosen box answering a route, or was it turned on?** The messages are the same. For 10 s
+  after a route I take them for an answer unless there's a press, so a box that's turned on just then
+  with no press reported wakes nothing. A slower answer that asks for the television can wake a hub.
 - **Should the television go off again after such a false alarm?** It stays on, since rule 3 forbids
   putting the picture path to sleep automatically.
 - **Can a toggle still turn a box off?** Yes, if the box starts with no sign just as it's checked, or
@@ -19,14 +22,16 @@
    off by the button that should turn it on.
 3. Nothing on the current picture or sound path is put to sleep automatically.
 4. One button brings up my source, and a box that's slow or silent doesn't stop the rest.
-5. A box that wakes for an update doesn't turn on my television or keep my screen, and a box that I
-   turn on gets both.
-6. The volume keys change whatever is playing the sound.
+5. A box that wakes for an update doesn't turn on my television, keep my screen or wake any other
+   device, even if it's the one that I chose last.
+6. A box that I turn on gets its picture to my screen, whatever I chose last.
+7. A box that answers a route with a claim never starts an endless exchange, or loses its trust by it.
+8. The volume keys change whatever is playing the sound.
 
 ## Other rules
 **The tree**
 - A device is known by its place, and what was learned there is kept while it's off the wire.
-- Logical address 5 is the sound bar. It's woken and used for every source. Another address that's
+- Logical address 5 is the sound bar. It's woken and used for every choice. Another address that's
   announced at its place is ignored.
 - The daemon says whether a device has only a toggle. A toggle is only ever used to wake, so such a
   device can't be woken unless it answers in standby.
@@ -40,20 +45,35 @@
   than 10 s late is taken for a new one. Learned times rise at once and fall slowly.
 - After a toggle, or a press on the device, no toggle is sent for 20 s or twice its wake and reply
   times, whichever is longer, unless it has answered that it's on.
-- A device in use that goes off is left off, unless that's heard within 10 s of the viewer's choice.
+- A device in use that goes off is left off until a source is brought up again, unless that's heard
+  within 10 s of the viewer's choice.
 - An input or route that wasn't acknowledged is set again after 1 s.
 
-**Who gets the screen.** For a box that claims it without being chosen, the first of these applies.
+**Who gets the screen.** For any box that claims it, chosen or not, the first of these applies.
 1. Its own button was pressed up to 90 s before or 10 s after, with no other choice since: it gets it.
 2. It was woken or pressed in the last 90 s, for an earlier choice: it doesn't.
-3. Devices are being turned on or off, or were in the last 10 s: it doesn't.
+3. Devices are being turned on or off, or were in the last 10 s: it doesn't. For the chosen box, its own
+   start doesn't count, but a route in the last 10 s does.
 4. It also asked for the television in the last 10 s, and is trusted: it gets it.
 5. Otherwise it's taken to be updating, and doesn't.
 
 - A box that got the screen by 4 loses its trust if the viewer chooses something else within 30 s, or
   if it sleeps within 15 minutes with no key pressed. It regains it if the viewer chooses it within
   30 s of a refusal by 5.
+- A box behind a chosen hub is judged as the chosen box is. If it gets the screen, it becomes the choice.
 - A hub in use that's switched by hand is followed, unless 3 applies or it's following a refused box.
+
+**A claim from the chosen box**
+- If it gets the screen, its hubs and the sound bar are checked, woken and set again. If not, it keeps
+  the screen, and nothing is woken.
+- A sound bar that isn't in front of it stays off if that was reported off, unless the box was off at
+  the time or has been since. Dropping off the wire counts as off.
+- One press brings it up once. If it has slept since, that press counts again only with a request for
+  the television.
+- It only overrules a slower box that was pressed before it.
+- For 90 s after a route, unless it goes off, a claim may be an answer. Such a claim has no effect on
+  trust, and if a second in a row gets the screen, everything but the route is sent.
+- If it goes off and then reports that it's on, with no press, its route waits up to 10 s for its claim.
 
 **Sleep and volume**
 - A device sleeps after 10 minutes out of use. One that woke by itself is left for 30 minutes, even if

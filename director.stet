@@ -37,7 +37,7 @@ pub data DeviceSummary {
   power: Belief,
   reply_time: Duration?,
   wake_time: Duration?,
-  // Why it last took the screen without being chosen.
+  // Why it last claimed the screen of its own accord.
   verdict: Verdict?,
   // If not, it only gets the screen for itself with a press of one of its buttons.
   is_trusted: Bool,
@@ -215,31 +215,37 @@ fn Director.hear_power(edit self, index: Size, status: PowerStatus, now: Monoton
   if status is :on { @goal.note_awake(device, now) }
 }
 
-// Gives the screen to a box that a person turned on, and takes it back from any other.
+// Brings up a box that a person turned on, and takes the screen back from any other that's
+// uninvited.
 fn Director.hear_claim(edit self, source: Place, now: MonotonicTime) {
-  is_invited = @goal.may_show(source)
   index = @tree.find_at(source) else {
-    if not is_invited { @goal.restore() }
+    if not @goal.may_show(source) { @goal.restore() }
     return
   }
 
   edit device = @tree.devices[index]
   device.power.note_sign_of_life(now)
   @goal.note_awake(device, now)
-  if not is_invited { @settle_claim(index, now) }
+  @goal.note_claim()
+  @settle_claim(index, now)
 }
 
 fn Director.settle_claim(edit self, index: Size, now: MonotonicTime) {
   require index < @tree.devices.size
 
   edit device = @tree.devices[index]
-  is_room_changing = @goal.is_room_changing(now)
-  verdict = device.record.judge_claim(device.power.was_just_woken(now), is_room_changing, now)
-  if verdict is :update and not @goal.is_on_picture_path(device) {
-    device.updating_until = now + idle.update_time
-  }
+  standing = @goal.standing(device.place, now)
+  was_set_off = @goal.may_have_set_off(device.place, now)
+  verdict = device.record.judge_claim(standing, device.power.was_just_woken(now), was_set_off, now)
+  if verdict.is_person() {
+    @follow(index, now)
+  } else if standing is :uninvited {
+    if verdict is :update and not @goal.is_on_picture_path(device) {
+      device.updating_until = now + idle.update_time
+    }
 
-  if verdict.is_person() { @follow(index, now) } else { @goal.restore() }
+    @goal.restore()
+  }
 }
 
 // Follows a hub that a person switched by hand. A hub also reports a change when it wakes on its
@@ -304,11 +310,21 @@ fn Director.obey(edit self, take new_goal: Goal, now: MonotonicTime) {
   for edit device in @tree.devices { device.record.note_choice(@goal.may_show(device.place), now) }
 }
 
-// Switches to a box that a person turned on.
+// Brings up a box that a person turned on.
 fn Director.follow(edit self, index: Size, now: MonotonicTime) {
   require index < @tree.devices.size
 
   source = @tree.devices[index].place
+  if @goal is :watch(current) and current.source == source {
+    @pursue(:watch(current.renewed(@tree.devices[index], @tree, now)))
+
+    // The choice hasn't changed, so a box that was pressed after this one still gets its turn.
+    record = @tree.devices[index].record
+    for edit device in @tree.devices { device.record.yield_to(record) }
+
+    return
+  }
+
   @pursue(:watch(Plan.following(@tree.devices[index], now)))
   for edit device in @tree.devices {
     if device.place != source { device.record.note_superseded() }

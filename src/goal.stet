@@ -1,5 +1,6 @@
 // What the viewer last asked for, with all the work that's still to do for it.
 
+import ./intent { Standing }
 import ./messages { Command, Status }
 import ./place { Place }
 import ./plan { Plan }
@@ -42,12 +43,21 @@ pub fn Goal.may_show(self, source: Place) -> Bool {
   self is :watch(current) and place.may_show(current.source, source)
 }
 
-// Returns whether devices are being turned on or off, or just were.
-pub fn Goal.is_room_changing(self, now: MonotonicTime) -> Bool {
+pub fn Goal.standing(self, source: Place, now: MonotonicTime) -> Standing {
+  if not @may_show(source) { return :uninvited }
+  if self is :watch(current) and current.route.may_be_answered(now) { :prompted } else { :invited }
+}
+
+// Returns whether other devices going on or off, or a route, could explain a claim from `source`.
+pub fn Goal.may_have_set_off(self, source: Place, now: MonotonicTime) -> Bool {
   match self {
     :off(rest) => rest.is_room_changing(now)
-    :watch(current) => current.is_room_changing(now)
+    :watch(current) => current.may_have_set_off(source, now)
   }
+}
+
+pub fn Goal.note_claim(edit self) {
+  if edit self is :watch(current) { current.note_claim() }
 }
 
 pub fn Goal.note_awake(edit self, device: Device, now: MonotonicTime) {
@@ -76,7 +86,7 @@ pub fn Goal.note_sent(edit self, command: Command, tree: Tree, now: MonotonicTim
     :ask_power(address) => current.note_question(tree.addressee(address), now)
     :power_on(address) | :toggle_power(address) => current.note_wake(tree.addressee(address), now)
     :switch_input(switch) => current.note_switched(tree.addressee(switch.address).place)
-    :route(_) => current.note_routed()
+    :route(_) => current.note_routed(now)
     :send_sound(_) => current.note_sound_sent()
     :television_on | :television_off | :standby(_) | :bar_volume(_) | :television_volume(_) => {}
   }

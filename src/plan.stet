@@ -7,6 +7,7 @@ import ./intent { settling_time }
 import ./messages { Command, InputSwitch, Status, retry_pause }
 import ./place { Place, input_toward, path_to }
 import ./power { Power }
+import ./route { Route }
 import ./rules { brings_up }
 import ./tree { Device, Tree }
 
@@ -42,14 +43,17 @@ type Job =
 
 pub type Plan {
   pub readonly source: Place,
-  // When the choice was made, or a device last came up for it.
+  // When the choice was made, or a device other than the source last came up for it.
   stirred_at: MonotonicTime,
+  source_up_at: MonotonicTime = power.long_ago,
+  // The source has been seen off. That's forgotten if the sound bar goes off while it's up.
+  was_source_off: Bool = false,
   // Until then, a device that's reported off may have gone off before the viewer asked for it.
   old_news_until: MonotonicTime = power.long_ago,
   paused_until: MonotonicTime = power.long_ago,
   jobs: Map<Place, Job> = Map(),
   is_input_shown: Bool = false,
-  is_routed: Bool = false,
+  pub readonly route: Route = Route.new(),
   pub readonly is_sound_sent: Bool = false,
 }
 
@@ -63,6 +67,20 @@ pub fn Plan.following(device: Device, now: MonotonicTime) -> Plan {
   var following = Plan { source: device.place, stirred_at: now }
   following.note_awake(device, now)
   following
+}
+
+// Makes a plan that checks everything again, for a source that's asked for the screen once more.
+pub fn Plan.renewed(self, device: Device, tree: Tree, now: MonotonicTime) -> Plan {
+  var renewed = Plan { ..Plan.following(device, now), route: @route.renewed(now) }
+
+  // A viewer who turned only the sound bar off may want the television's speakers.
+  may_bar_be_on = tree.sound_bar() is some(bar) and bar.power.belief is not :asleep
+  if may_bar_be_on or @was_source_off { return renewed }
+  for location, job in @jobs {
+    if not place.carries(location, @source) { renewed.jobs[location] = job }
+  }
+
+  renewed
 }
 
 fn Plan.job(self, location: Place) -> Job { @jobs.get(location) else :not_started }
@@ -82,7 +100,7 @@ fn Plan.picture_command(self, tree: Tree, now: MonotonicTime) -> Command? {
   match @walk_to(@source, tree, now) {
     :send(command) => command
     :wait => none
-    :arrived => if @is_routed { none } else { :route(@source) }
+    :arrived => if @route.is_due(now) { :route(@source) } else { none }
   }
 }
 
@@ -148,7 +166,8 @@ fn wake_command(device: Device, now: MonotonicTime) -> Command? {
 }
 
 pub fn Plan.note_input_shown(edit self) { @is_input_shown = true }
-pub fn Plan.note_routed(edit self) { @is_routed = true }
+pub fn Plan.note_routed(edit self, now: MonotonicTime) { @route.note_sent(now) }
+pub fn Plan.note_claim(edit self) { @route.release() }
 pub fn Plan.note_sound_sent(edit self) { @is_sound_sent = true }
 
 pub fn Plan.note_question(edit self, device: Device, now: MonotonicTime) {
@@ -171,7 +190,7 @@ pub fn Plan.note_wake(edit self, device: Device, now: MonotonicTime) {
 
 pub fn Plan.note_switched(edit self, location: Place) {
   @jobs[location] = :switched
-  @is_routed = false
+  @route.repeat()
 }
 
 pub fn Plan.note_awake(edit self, device: Device, now: MonotonicTime) {
@@ -179,16 +198,32 @@ pub fn Plan.note_awake(edit self, device: Device, now: MonotonicTime) {
   is_on_picture_path = place.carries(device.place, @source)
   if not is_on_picture_path and @job(device.place) is :not_started { return }
   @jobs[device.place] = :awake
-  @stirred_at = now
+  if device.place == @source {
+    @source_up_at = now
+
+    // Its claim will say why it's back, and mustn't look like the answer to a route.
+    is_explained = device.power.was_just_woken(now) or device.record.was_pressed(now)
+    if @was_source_off and not is_explained { @route.hold_repeat(now) }
+  } else {
+    @stirred_at = now
+  }
 
   // It may have slept through these.
-  if is_on_picture_path { @is_routed = false }
+  if is_on_picture_path { @route.repeat() }
   if device.address == messages.sound_bar { @is_sound_sent = false }
 }
 
 // Records that a device has dropped off the wire, or no longer seems to be on.
 pub fn Plan.note_gone(edit self, device: Device, now: MonotonicTime) {
+  if device.place == @source { @was_source_off = true }
   if not @is_up(device.place) { return }
+  if device.place == @source {
+    @route.forget()
+  } else if device.address == messages.sound_bar and @is_up(@source) {
+    @was_source_off = false
+  }
+
+  if place.carries(device.place, @source) { @route.reopen() }
   @jobs[device.place] = if now < @old_news_until {
     :waking(Attempt.new(device.power, wake_tries, now))
   } else if device.power.belief is :unknown | :waking {
@@ -213,7 +248,7 @@ pub fn Plan.restore(edit self) {
   }
 
   @is_input_shown = false
-  @is_routed = false
+  @route.restore()
   @is_sound_sent = false
 }
 
@@ -227,7 +262,18 @@ pub fn Plan.restore_later(edit self, now: MonotonicTime) {
 pub fn Plan.is_up(self, location: Place) -> Bool { @job(location) is :awake | :switched }
 
 pub fn Plan.is_room_changing(self, now: MonotonicTime) -> Bool {
-  now < @stirred_at + settling_time or @jobs.any((location, _) => @is_waiting_for(location, now))
+  now < @source_up_at + settling_time or @is_waiting_for(@source, now) or @are_others_changing(now)
+}
+
+fn Plan.are_others_changing(self, now: MonotonicTime) -> Bool {
+  now < @stirred_at + settling_time
+    or @jobs.any((location, _) => location != @source and @is_waiting_for(location, now))
+}
+
+// Returns whether something other than its own start could explain a claim from this place.
+pub fn Plan.may_have_set_off(self, location: Place, now: MonotonicTime) -> Bool {
+  if place.may_show(@source, location) and @route.was_just_sent(now) { return true }
+  if location == @source { @are_others_changing(now) } else { @is_room_changing(now) }
 }
 
 pub fn Plan.status(self, tree: Tree, now: MonotonicTime) -> Status {
@@ -245,5 +291,5 @@ pub fn Plan.status(self, tree: Tree, now: MonotonicTime) -> Status {
     }
   }
 
-  if @is_input_shown and @is_routed { :watching } else { :switching }
+  if @is_input_shown and @route.is_done() { :watching } else { :switching }
 }

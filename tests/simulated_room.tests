@@ -44,6 +44,7 @@ data Unit {
   was_checked: Bool = false,
   // Whether a person turned it on, and nobody has chosen anything since.
   is_wanted: Bool = false,
+  pressed_at: Duration = 0s,
   // When it claimed the screen, unless a choice has come since.
   claimed_at: Duration? = none,
 }
@@ -110,6 +111,21 @@ fn Room.chosen_place(self) -> u16 { @chosen_box()?.place else 0 }
 fn Room.choose(edit self, choice: Choice) {
   @choice = choice
   for edit unit in @units { (unit.is_wanted, unit.claimed_at) = (false, none) }
+}
+
+// A box that was already the choice only overrules those that were turned on before it.
+fn Room.give_screen(edit self, source: Source) {
+  if @choice != :source(source) {
+    @choose(:source(source))
+    return
+  }
+
+  @unit(source.box()).is_wanted = false
+  @unit(source.box()).claimed_at = none
+  pressed_at = @unit(source.box()).pressed_at
+  for edit unit in @units {
+    if unit.pressed_at < pressed_at { unit.is_wanted = false }
+  }
 }
 
 // Returns the box whose picture really reaches the screen.
@@ -245,7 +261,7 @@ fn Room.arrive(edit self, event: Event) {
 
     // The sound bar follows whichever of its inputs asks.
     if source.box().bar_input != 0 { @bar_input = source.box().bar_input }
-    if @unit(source.box()).is_wanted and @choice != :source(source) { @choose(:source(source)) }
+    if @unit(source.box()).is_wanted { @give_screen(source) }
   }
 
   @report(event)
@@ -300,16 +316,18 @@ fn Room.turn_on_by_hand(edit self, source: Source) {
   name = source.box()
   @start(name, :person)
   @unit(name).is_wanted = true
+  @unit(name).pressed_at = @now
   before = @director.devices()[Int(name)].verdict
   @report(:pressed_on(name.address))
 
   // The person wants this box, so it may get the screen at once if it has only just asked for it.
-  if before != :pressed and @director.devices()[Int(name)].verdict == :pressed {
-    @insist(
-      "a press only backs a recent claim",
-      @unit(name).claimed_at is some(time) and @now <= time + 10s,
-    )
-    @choose(:source(source))
+  after = @director.devices()[Int(name)]
+  has_just_claimed = @unit(name).claimed_at is some(time) and @now <= time + 10s
+  if before != :pressed and after.verdict == :pressed {
+    @insist("a press only backs a recent claim", has_just_claimed)
+    @give_screen(source)
+  } else if @choice == :source(source) and has_just_claimed and after.power == :awake {
+    @give_screen(source)
   }
 }
 
@@ -418,6 +436,9 @@ fn Room.come_back(edit self, visit: Return) {
   is_up = @on_screen() == name and @director.status() == :watching
   @insist("whatever was chosen last, a box that's turned on gets the screen", is_up)
   @insist("the wire goes quiet", @leave_alone().all(command => command is :standby(_)))
+
+  // A box that got the screen on trust alone would rightly lose it if nobody seemed to be watching.
+  if not visit.is_press_reported { @act(:press_volume) }
 
   // None of these boxes asks for the television when it wakes for an update.
   @insist("no box loses its trust", @director.devices().all(device => device.is_trusted))

@@ -231,3 +231,43 @@ test "an answer to a route doesn't cancel the press of another box" {
   room.report(:pressed_on(streamer))
   expect room.wait(0s) == [:show_input(1), :route(streamer_place)]
 }
+
+test "of the chosen console and a slower box, the one that was pressed last keeps the screen" {
+  var room = gone_dark()
+  presses = each([console, streamer], [streamer, console])
+  gap = each(0s, 1s)
+  for address in presses {
+    room.report(:pressed_on(address))
+    _ = room.wait(gap)
+  }
+
+  ask_and_claim(edit room)
+  _ = run(edit room, 12s)
+  ask_and_claim(edit room, streamer, streamer_place)
+  expect room.commands()[0] == :show_input(if presses[1] == streamer or gap == 0s { 1 } else { 2 })
+}
+
+test "a press that has won the screen doesn't back an update after the console has slept again" {
+  var room = gone_dark()
+  room.report(:pressed_on(console))
+  ask_and_claim(edit room)
+  _ = run(edit room, 20s)
+  for address in [console, bar] { room.answer(address, :standby) }
+  _ = room.wait(20s)
+
+  is_person = each(true, false)
+  if is_person { room.report(:asked_for_television(console)) }
+  room.report(:claimed_screen(console_place))
+  expect run(edit room, 1m).has(:power_on(bar)) == is_person
+}
+
+test "a chosen console that's restarted doesn't take the screen back from a later choice" {
+  var room = watching(console_place)
+  room.report(:claimed_screen(console_place))
+  room.report(:pressed_on(console))
+  room.answer(console, :standby)
+  room.watch(streamer_place)
+  _ = room.wait(20s)
+  ask_and_claim(edit room)
+  expect room.commands()[0] == :show_input(1)
+}

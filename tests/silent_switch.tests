@@ -81,3 +81,62 @@ test "the streamer stays the choice when the switch beside it changes" {
   room.report(:rerouted(0x3200))
   expect room.wait(1m) == back_to(streamer_place)
 }
+
+type Manner = unannounced | silent | answering
+type Digit = u16 where 1 <= it <= 15
+type Depth = Int where 2 <= it <= 4
+type Hub = Int where 0 <= it <= 2
+
+// Returns the place that's reached through these inputs, from the television's outward.
+fn place_of(inputs: [Digit]) -> u16 {
+  var place: u16 = 0
+  for cable in 0..4 { place = place * 16 + (inputs.get(cable) else 0) }
+  place
+}
+
+// Lets three minutes pass, in which these devices say that they're on, and returns what's sent.
+fn run(edit room: Bench, answering: [u8]) -> List<Command> {
+  var sent = List<Command>()
+  for _ in 0..360 {
+    for command in room.commands() {
+      sent.push(command)
+      if command is :ask_power(address) and answering.has(address) { room.answer(address, :on) }
+    }
+
+    room.now += 500ms
+  }
+
+  sent
+}
+
+test "any hub on the way stays where it's put, unless it's following an update" (
+  inputs: [Digit; 4],
+  depth: Depth,
+  manners: [Manner; 3],
+  hub: Hub,
+  new_input: Digit,
+  is_new_box_announced: Bool,
+  is_update: Bool,
+) {
+  switched = hub % (depth - 1)
+  source = place_of(inputs[..depth])
+  target = place_of(inputs[..=switched] + [new_input])
+  if new_input == inputs[switched + 1] { return }
+
+  var room = Bench.empty(), answering: List<u8> = [first, second]
+  room.announce(first, source)
+  if is_new_box_announced { room.announce(second, target) }
+  for at in 0..depth - 1 {
+    if manners[at] != :unannounced { room.announce(u8(at + 1), place_of(inputs[..=at])) }
+    if manners[at] == :answering { answering.push(u8(at + 1)) }
+  }
+
+  room.report(:chose(source))
+  _ = run(edit room, answering)
+  if is_update { room.report(:claimed_screen(target)) }
+  _ = room.wait(1s)
+  room.report(:rerouted(target))
+
+  routes = run(edit room, answering).filter(command => command is :route(_))
+  expect routes == [:route(if is_update { source } else { target })]
+}

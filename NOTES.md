@@ -26,7 +26,9 @@
    device, even if it's the one that I chose last.
 6. A box that I turn on gets its picture to my screen, whatever I chose last.
 7. A box that answers a route with a claim never starts an endless exchange, or loses its trust by it.
-8. The volume keys change whatever is playing the sound.
+8. A hub on the way to my source that I switch by hand stays where I put it, whether or not it
+   announces itself.
+9. The volume keys change whatever is playing the sound.
 
 ## Other rules
 **The tree**
@@ -61,7 +63,10 @@
   if it sleeps within 15 minutes with no key pressed. It regains it if the viewer chooses it within
   30 s of a refusal by 5.
 - A box behind a chosen hub is judged as the chosen box is. If it gets the screen, it becomes the choice.
-- A hub in use that's switched by hand is followed, unless 3 applies or it's following a refused box.
+- A hub in use that's switched by hand is followed, unless 3 applies or it's following a box that was
+  refused in the last 10 s. A box that hasn't announced itself is always refused.
+- A switch between the television and the source is in use even if it never announces itself. One that
+  announces itself but doesn't answer is in use after its 90 s to wake, since it may be starting.
 
 **A claim from the chosen box**
 - If it gets the screen, its hubs and the sound bar are checked, woken and set again. If not, it keeps

@@ -219,7 +219,10 @@ fn Director.hear_power(edit self, index: Size, status: PowerStatus, now: Monoton
 // uninvited.
 fn Director.hear_claim(edit self, source: Place, now: MonotonicTime) {
   index = @tree.find_at(source) else {
-    if not @goal.may_show(source) { @goal.restore() }
+    if not @goal.may_show(source) and edit @goal is :watch(current) {
+      current.refuse_stranger(source, now)
+    }
+
     return
   }
 
@@ -254,10 +257,12 @@ fn Director.hear_reroute(edit self, source: Place, now: MonotonicTime) {
   :watch(current) = @goal else return
   if place.carries(source, current.source) or @goal.may_show(source) { return }
 
-  is_echo = @tree.devices.any(
-    device => place.carries(source, device.place) and device.record.was_just_denied(now)
-  )
-  if current.is_up(place.parent(source)) and not current.is_room_changing(now) and not is_echo {
+  is_echo = current.has_just_refused_stranger(source, now)
+    or @tree.devices.any(
+      device => place.carries(source, device.place) and device.record.was_just_denied(now)
+    )
+  is_in_use = current.is_hub_in_use(place.parent(source), @tree, now)
+  if is_in_use and not current.is_room_changing(now) and not is_echo {
     @obey(:watch(Plan.new(source, now)), now)
   } else {
     @goal.restore()

@@ -52,6 +52,8 @@ pub type Plan {
   old_news_until: MonotonicTime = power.long_ago,
   paused_until: MonotonicTime = power.long_ago,
   jobs: Map<Place, Job> = Map(),
+  // Where unannounced boxes have claimed the screen, and until when a hub may be following each.
+  strangers: Map<Place, MonotonicTime> = Map(),
   is_input_shown: Bool = false,
   pub readonly route: Route = Route.new(),
   pub readonly is_sound_sent: Bool = false,
@@ -252,6 +254,13 @@ pub fn Plan.restore(edit self) {
   @is_sound_sent = false
 }
 
+// Takes the screen back from a box that hasn't announced itself.
+pub fn Plan.refuse_stranger(edit self, location: Place, now: MonotonicTime) {
+  @strangers.retain((_, until) => now <= until)
+  @strangers[location] = now + power.longest_reply
+  @restore()
+}
+
 // Sets every input again after a pause, so that a hub that keeps refusing doesn't fill the wire.
 pub fn Plan.restore_later(edit self, now: MonotonicTime) {
   @restore()
@@ -259,7 +268,21 @@ pub fn Plan.restore_later(edit self, now: MonotonicTime) {
 }
 
 // Returns whether the device at this place is in use for this choice, and has come up.
-pub fn Plan.is_up(self, location: Place) -> Bool { @job(location) is :awake | :switched }
+fn Plan.is_up(self, location: Place) -> Bool { @job(location) is :awake | :switched }
+
+// Returns whether the hub at this place is in use, and is on as far as anyone can tell. One that
+// never announces itself, or never answers, is never seen to come up.
+pub fn Plan.is_hub_in_use(self, hub: Place, tree: Tree, now: MonotonicTime) -> Bool {
+  if @is_up(hub) { return true }
+  if not path_to(@source).has(hub) { return false }
+  device = tree.at(hub) else return @job(hub) is :not_started
+  @job(hub) is :waking(attempt) and now >= attempt.ends_at and device.power.belief is not :asleep
+}
+
+// Returns whether a box that hasn't announced itself just claimed the screen from this input.
+pub fn Plan.has_just_refused_stranger(self, input: Place, now: MonotonicTime) -> Bool {
+  @strangers.any((location, until) => now <= until and place.carries(input, location))
+}
 
 pub fn Plan.is_room_changing(self, now: MonotonicTime) -> Bool {
   now < @source_up_at + settling_time or @is_waiting_for(@source, now) or @are_others_changing(now)

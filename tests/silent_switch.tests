@@ -121,7 +121,7 @@ test "any hub on the way stays where it's put, unless it's following an update" 
   switched = hub % (depth - 1)
   source = place_of(inputs[..depth])
   target = place_of(inputs[..=switched] + [new_input])
-  if new_input == inputs[switched + 1] { return }
+  if new_input == inputs[switched + 1] or source == 0xFFFF or target == 0xFFFF { return }
 
   var room = Bench.empty(), answering: List<u8> = [first, second]
   room.announce(first, source)

@@ -387,6 +387,36 @@ test "the rules hold through long evenings" (seed: u64) {
   play(quirks, evening, Source.all[rng.below(3)])
 }
 
+test "a box that's toggled off as it updates comes up, even if it once seemed very slow" {
+  quick = Quirks {
+    reply_tenths: 0,
+    start_seconds: 0,
+    has_only_toggle: false,
+    says_standby_while_starting: false,
+    grabs_screen_when_woken: false,
+    route_answer: :nothing,
+  }
+
+  streamer = Quirks {
+    ..quick,
+    start_seconds: 1,
+    has_only_toggle: true,
+    says_standby_while_starting: true,
+  }
+
+  evening: List<(Action, Pause)> = [
+    (:choose(:source(:streamer)), :instant),
+    (:wake_for_update(:streamer), :short),
+    (:choose(:source(:player)), :instant),
+    (:press_volume, :medium),
+    (:press_volume, :medium),
+    (:wake_for_update(:streamer), :short),
+    (:turn_off_by_hand(:streamer), :medium),
+    (:wake_for_update(:streamer), :instant),
+  ]
+  play([streamer, quick, quick, quick], evening, :streamer)
+}
+
 type GoingOff = reported | silent
 
 // The viewer leaves the room for a while, and comes back to turn a box on.

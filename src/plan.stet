@@ -26,7 +26,7 @@ type Attempt {
 fn Attempt.new(device: Power, tries_left: Size, now: MonotonicTime) -> Attempt {
   Attempt {
     overdue_at: now + device.wake_allowance(),
-    ends_at: now + power.longest_wake,
+    ends_at: max(now + power.longest_wake, device.next_check_by()),
     tries_left,
     next_try_at: now,
   }
@@ -187,6 +187,7 @@ pub fn Plan.note_wake(edit self, device: Device, now: MonotonicTime) {
   if attempt.tries_left == 0 { panic("a device is only woken while it has tries left") }
   attempt.tries_left -= 1
   attempt.next_try_at = now + device.power.retry_interval()
+  attempt.ends_at = max(attempt.ends_at, device.power.next_check_by())
   @jobs[device.place] = :waking(attempt)
 }
 

@@ -80,6 +80,9 @@ pub fn Power.may_toggle(self, now: MonotonicTime) -> Bool {
   @checked_at is some(checked_at) and now - checked_at <= check_lifetime
 }
 
+// Returns the time by which toggles are no longer held, and a check has had time to come back.
+pub fn Power.next_check_by(self) -> MonotonicTime { @toggle_hold_until + longest_reply * 2 }
+
 // Returns whether the library's own command could explain the device's waking now.
 pub fn Power.was_just_woken(self, now: MonotonicTime) -> Bool { now <= @woken_at + longest_wake }
 

@@ -7,11 +7,11 @@
   same messages for a person as for an update. The library believes a button press, and otherwise
   guesses from how the box asks and how its earlier requests turned out. So a box that imitates a
   person exactly gets the screen until it has been caught out.
+- **Should the television go off again after such a false alarm?** It stays on, since rule 3 forbids
+  putting the picture path to sleep automatically.
 - **Is the chosen box answering a route, or was it turned on?** The messages are the same. For 10 s
   after a route I take them for an answer unless there's a press, so a box that's turned on just then
   with no press reported wakes nothing. A slower answer that asks for the television can wake a hub.
-- **Should the television go off again after such a false alarm?** It stays on, since rule 3 forbids
-  putting the picture path to sleep automatically.
 - **Can a toggle still turn a box off?** Yes, if the box starts with no sign just as it's checked, or
   says "standby" for longer than the hold below while it starts. No daemon could tell.
 - **Should what's learned survive a restart?** SPEC.md doesn't ask, so nothing is saved.
@@ -65,7 +65,7 @@
   30 s of a refusal by 5.
 - A box behind a chosen hub is judged as the chosen box is. If it gets the screen, it becomes the choice.
 - A hub in use that's switched by hand is followed, unless 3 applies or it's following a box that was
-  refused in the last 10 s. A box that hasn't announced itself is always refused.
+  refused in the last 10 s. That includes an uninvited box that hasn't announced itself.
 - A switch between the television and the source is in use even if it never announces itself. One that
   announces itself but doesn't answer is in use after its 90 s to wake, since it may be starting.
 

@@ -346,6 +346,8 @@ fn Director.pursue(edit self, take new_goal: Goal) {
 }
 
 fn Director.note_sent(edit self, command: Command) {
+  claim if command is :toggle_power(address) { not @tree.is_checked(address) }
+
   match command {
     :television_on => @is_television_on = true
     :television_off => @is_television_on = false

@@ -60,6 +60,9 @@ pub fn Route.release(edit self) { @held_until = long_ago }
 pub fn Route.forget(edit self) { @sent_at = long_ago }
 
 // Records that the picture has really been lost, so that the next route isn't part of an exchange.
-pub fn Route.reopen(edit self) { @exchange = :open }
+pub fn Route.reopen(edit self) {
+  @is_sent = @is_done()
+  @exchange = :open
+}
 
 pub fn Route.restore(edit self) { self = Route { sent_at: @sent_at } }

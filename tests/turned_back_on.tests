@@ -174,6 +174,10 @@ test "a console that answers each route starts no endless exchange" {
   habits = Habits { answers_after: each(0s, 4s, 12s, 80s), is_played: each(true, false) }
   expect 1 <= run(edit room, 5m, habits).count(command => command is :route(_)) <= 2
   expect room.director.status() == :watching and is_console_trusted(room)
+
+  // A route that was left out isn't owed, or its answer would wake the sound bar again.
+  room.answer(bar, :standby)
+  expect run(edit room, 1m, habits).is_empty()
 }
 
 test "an answer to a route doesn't cost a console its trust" {

@@ -1,7 +1,7 @@
 // A hub whose input button is pressed several times.
 
 import ./bench { bar, bar_input }
-import ./hub_room { Echo, Hub, HubRoom, Player, address_at }
+import ./hub_room { Echo, Hub, HubRoom, Input, Player, address_at }
 
 const slow_and_quick = [Player { input: 2, start_time: 8s }, Player { input: 3 }]
 
@@ -78,5 +78,56 @@ test "a sound bar that reports each input that it's told to switch to stays on t
   room.step_to(2, 1s)
   room.step_to(3, 59s)
   expect room.shows(3) and room.has_only_served(3)
+  expect room.stays_quiet()
+}
+
+table Gap | length: Duration {
+  at_once | 0s
+  instant | 100ms
+  quick   | 500ms
+  second  | 1s
+  moment  | 3s
+  short   | 8s
+  medium  | 25s
+}
+
+type Steps = List<(Input, Gap)> where it.size <= 12
+type StartSeconds = Int where 0 <= it <= 12
+type Socket = empty | discrete(StartSeconds) | toggle(StartSeconds)
+
+// Returns a room with these things on the hub's inputs 2 to 4.
+fn room_with(hub: Hub, sockets: [Socket; 3]) -> HubRoom {
+  var players = List<Player>()
+  for at, socket in sockets {
+    input = u8(at + 2)
+    match socket {
+      :empty => {}
+      :discrete(seconds) => players.push(Player { input, start_time: seconds * 1s })
+      :toggle(seconds) =>
+        players.push(Player { input, power_key: :toggle, start_time: seconds * 1s })
+    }
+  }
+
+  HubRoom.new(hub, players)
+}
+
+test "however a hub is stepped, only its latest input is served, and the last one comes up" (
+  hub: Hub,
+  sockets: [Socket; 3],
+  steps: Steps,
+  reports_switches: Bool,
+) {
+  var room = room_with(hub, sockets), last: Input = 1, has_stepped = false
+  room.echo = Echo { of_switches: reports_switches }
+  for (input, gap) in steps {
+    if input == last { continue }
+    room.step_to(input, gap.length)
+    expect room.has_only_served(input)
+    (last, has_stepped) = (input, true)
+  }
+
+  if not has_stepped { return }
+  room.pass(1m)
+  expect room.shows(last) and room.has_only_served(last)
   expect room.stays_quiet()
 }

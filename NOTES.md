@@ -27,7 +27,8 @@
 6. A box that I turn on gets its picture to my screen, whatever I chose last.
 7. A box that answers a route with a claim never starts an endless exchange, or loses its trust by it.
 8. A hub on the way to my source that I switch by hand stays where I put it, whether or not it
-   announces itself.
+   announces itself. However quickly I step through its inputs, it stays on the last one, and that
+   source is brought up. Nothing more is sent to bring up an input that I've stepped past.
 9. The volume keys change whatever is playing the sound.
 
 ## Other rules
@@ -66,6 +67,10 @@
 - A box behind a chosen hub is judged as the chosen box is. If it gets the screen, it becomes the choice.
 - A hub in use that's switched by hand is followed, unless 3 applies or it's following a box that was
   refused in the last 10 s. That includes an uninvited box that hasn't announced itself.
+- Once a hub's change has been followed, 3 doesn't apply to its later ones, and each is a new choice.
+  That ends with any other choice, with turning off, or when the hub goes off or leaves the wire. The
+  chosen box's own claim ends it if it gets the screen, unless it has no press and may be an answer.
+- A hub that's followed isn't told to switch to the input that it has just reported. It gets the route.
 - A switch between the television and the source is in use even if it never announces itself. One that
   announces itself but doesn't answer is in use after its 90 s to wake, since it may be starting.
 

@@ -261,9 +261,11 @@ fn Director.hear_reroute(edit self, source: Place, now: MonotonicTime) {
     or @tree.devices.any(
       device => place.carries(source, device.place) and device.record.was_just_denied(now)
     )
-  is_in_use = current.is_hub_in_use(place.parent(source), @tree, now)
-  if is_in_use and not current.is_room_changing(now) and not is_echo {
-    @obey(:watch(Plan.new(source, now)), now)
+  hub = place.parent(source)
+  is_by_hand = current.is_stepping(hub)
+    or (current.is_hub_in_use(hub, @tree, now) and not current.is_room_changing(now))
+  if is_by_hand and not is_echo {
+    @obey(:watch(current.stepped(source, now)), now)
   } else {
     @goal.restore()
   }

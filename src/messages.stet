@@ -77,7 +77,7 @@ pub type Command =
 pub type Status =
   | off
   | switching
-  // Each known device between the source and the screen is on, and was told which input to use.
+  // Each known device between the source and the screen is on, and has been put on its input.
   | watching
   // The device at this physical address hasn't come up in time, or has gone off.
   | stalled(u16)

@@ -54,6 +54,9 @@ pub type Plan {
   jobs: Map<Place, Job> = Map(),
   // Where unannounced boxes have claimed the screen, and until when a hub may be following each.
   strangers: Map<Place, MonotonicTime> = Map(),
+  // The viewer chose the source with the button of the hub that it's plugged into, and that hub
+  // hasn't gone off since.
+  is_by_hand: Bool = false,
   is_input_shown: Bool = false,
   pub readonly route: Route = Route.new(),
   pub readonly is_sound_sent: Bool = false,
@@ -71,9 +74,25 @@ pub fn Plan.following(device: Device, now: MonotonicTime) -> Plan {
   following
 }
 
+// Makes a plan for the input that a hub says it was switched to by hand.
+pub fn Plan.stepped(self, input: Place, now: MonotonicTime) -> Plan {
+  claim result.source == input
+
+  var stepped = Plan { ..Plan.new(input, now), is_by_hand: true }
+
+  // It's there already. If it were told so, it might report that after the viewer's next press.
+  hub = place.parent(input)
+  if @is_up(hub) { stepped.jobs[hub] = @job(hub) }
+  stepped
+}
+
 // Makes a plan that checks everything again, for a source that's asked for the screen once more.
 pub fn Plan.renewed(self, device: Device, tree: Tree, now: MonotonicTime) -> Plan {
   var renewed = Plan { ..Plan.following(device, now), route: @route.renewed(now) }
+
+  // A claim that may only be an answer isn't another way of choosing.
+  renewed.is_by_hand =
+    @is_by_hand and @route.may_be_answered(now) and not device.record.was_pressed(now)
 
   // A viewer who turned only the sound bar off may want the television's speakers.
   may_bar_be_on = tree.sound_bar() is some(bar) and bar.power.belief is not :asleep
@@ -219,6 +238,7 @@ pub fn Plan.note_awake(edit self, device: Device, now: MonotonicTime) {
 // Records that a device has dropped off the wire, or no longer seems to be on.
 pub fn Plan.note_gone(edit self, device: Device, now: MonotonicTime) {
   if device.place == @source { @was_source_off = true }
+  if @is_stepping(device.place) { @is_by_hand = false }
   if not @is_up(device.place) { return }
   if device.place == @source {
     @route.forget()
@@ -239,6 +259,7 @@ pub fn Plan.note_gone(edit self, device: Device, now: MonotonicTime) {
 // Records that a device has joined the tree. If one was up at that place before, this may be the
 // same device in standby, so it's watched but not woken.
 pub fn Plan.note_arrival(edit self, device: Device, now: MonotonicTime) {
+  if @is_stepping(device.place) and @job(device.place) is not :not_started { @is_by_hand = false }
   if @job(device.place) is :awake | :switched | :dismissed {
     @jobs[device.place] = :waking(Attempt.new(device.power, 0, now))
   }
@@ -270,6 +291,9 @@ pub fn Plan.restore_later(edit self, now: MonotonicTime) {
 
 // Returns whether the device at this place is in use for this choice, and has come up.
 fn Plan.is_up(self, location: Place) -> Bool { @job(location) is :awake | :switched }
+
+// Returns whether each change that this hub reports is taken for another press of its button.
+pub fn Plan.is_stepping(self, hub: Place) -> Bool { @is_by_hand and hub == place.parent(@source) }
 
 // Returns whether the hub at this place is in use, and is on as far as anyone can tell. One that
 // never announces itself, or never answers, is never seen to come up.

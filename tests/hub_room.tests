@@ -88,7 +88,7 @@ fn HubRoom.carry_out(edit self, command: Command) {
   now = @bench.now
   match command {
     :ask_power(address) => {
-      is_on = address == bar or @is_on(address - 7)
+      is_on = address < address_at(1) or @is_on(address - 7)  // Hubs are always on.
       report = PowerReport { address, status: if is_on { :on } else { :standby } }
       @in_flight.push((now, :reported_power(report)))
     }

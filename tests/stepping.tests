@@ -81,6 +81,78 @@ test "a sound bar that reports each input that it's told to switch to stays on t
   expect room.stays_quiet()
 }
 
+type Ending = turned_off | box_turned_on | chosen_box_turned_on | left | moved
+
+test "once the viewer chooses in another way, or the hub leaves, a quick change is undone" {
+  var room = HubRoom.new(:sound_bar, slow_and_quick), chosen: Input = 2
+  room.step_to(2, 20s)
+  match each(Ending.all) {
+    :turned_off => {
+      room.bench.report(:turned_off)
+      room.step_to(3, 1m)
+      expect room.bench.director.status() == :off
+      return
+    }
+    :box_turned_on => {
+      chosen = 1
+      room.bench.report(:pressed_on(address_at(1)))
+      room.bench.report(:claimed_screen(0x2100))
+    }
+    :chosen_box_turned_on => {
+      room.bench.report(:pressed_on(address_at(2)))
+      room.bench.report(:claimed_screen(0x2200))
+    }
+    :left => {
+      room.bench.report(:left(bar))
+      room.bench.announce(bar, 0x2000)
+    }
+    :moved => {
+      room.bench.announce(bar, 0x1000)
+      room.bench.announce(bar, 0x2000)
+    }
+  }
+
+  room.pass(1s)
+  room.step_to(3, 1m)
+  expect room.shows(chosen) and room.has_only_served(chosen)
+}
+
+test "a switch that comes back with another address is no longer being stepped" {
+  var room = HubRoom.new(:plain_switch, slow_and_quick)
+  room.step_to(4, 1s)
+
+  // Its first announcement doesn't show that it was away.
+  room.bench.announce(1, 0x3000)
+  room.bench.answer(1, :on)
+  room.step_to(2, 1s)
+  room.bench.announce(2, 0x3000)
+  room.bench.answer(2, :on)
+  room.step_to(3, 1m)
+  expect room.shows(2) and not room.sent.has(:power_on(address_at(3)))
+}
+
+test "a player's answer to its route doesn't stop the next press from counting" {
+  var room = HubRoom.new(:plain_switch, slow_and_quick)
+  room.step_to(2, 3m)
+  room.step_to(1, 5s)
+  room.step_to(2, each(1s, 15s))
+  room.bench.report(:asked_for_television(address_at(2)))
+  room.bench.report(:claimed_screen(0x3200))
+  room.pass(1s)
+  room.step_to(3, 1m)
+  expect room.shows(3)
+}
+
+test "while one hub is being stepped, another's quick change is undone" {
+  var room = HubRoom.new(:plain_switch, slow_and_quick)
+  room.step_to(2, 1s)
+  room.bench.report(:rerouted(each(0x2100, 0x1000)))
+  room.pass(1s)
+  expect room.has_only_served(2)
+  room.step_to(3, 1m)
+  expect room.shows(3)
+}
+
 table Gap | length: Duration {
   at_once | 0s
   instant | 100ms

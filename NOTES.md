@@ -66,7 +66,8 @@
   30 s of a refusal by 5.
 - A box behind a chosen hub is judged as the chosen box is. If it gets the screen, it becomes the choice.
 - A hub in use that's switched by hand is followed, unless 3 applies or it's following a box that was
-  refused in the last 10 s. That includes an uninvited box that hasn't announced itself.
+  refused in the last 10 s. That includes an uninvited box that hasn't announced itself. A press of the
+  hub's button in between doesn't end those 10 s, unless the hub has already followed that box.
 - Once a hub's change has been followed, 3 doesn't apply to its later ones, and each is a new choice.
   That ends with any other choice, with turning off, or when the hub goes off or leaves the wire. The
   chosen box's own claim ends it if it gets the screen, unless it has no press and may be an answer.

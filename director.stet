@@ -219,10 +219,7 @@ fn Director.hear_power(edit self, index: Size, status: PowerStatus, now: Monoton
 // uninvited.
 fn Director.hear_claim(edit self, source: Place, now: MonotonicTime) {
   index = @tree.find_at(source) else {
-    if not @goal.may_show(source) and edit @goal is :watch(current) {
-      current.refuse_stranger(source, now)
-    }
-
+    if not @goal.may_show(source) { @goal.refuse(source, now) }
     return
   }
 
@@ -247,27 +244,24 @@ fn Director.settle_claim(edit self, index: Size, now: MonotonicTime) {
       device.updating_until = now + idle.update_time
     }
 
-    @goal.restore()
+    @goal.refuse(device.place, now)
   }
 }
 
 // Follows a hub that a person switched by hand. A hub also reports a change when it wakes on its
 // last input or follows an uninvited box, and that's undone.
 fn Director.hear_reroute(edit self, source: Place, now: MonotonicTime) {
-  :watch(current) = @goal else return
-  if place.carries(source, current.source) or @goal.may_show(source) { return }
+  :watch(current) = edit @goal else return
+  if place.carries(source, current.source) or place.may_show(current.source, source) { return }
 
-  is_echo = current.has_just_refused_stranger(source, now)
-    or @tree.devices.any(
-      device => place.carries(source, device.place) and device.record.was_just_denied(now)
-    )
+  is_following_box = current.blame_refused_box(source, now)
   hub = place.parent(source)
   is_by_hand = current.is_stepping(hub)
     or (current.is_hub_in_use(hub, @tree, now) and not current.is_room_changing(now))
-  if is_by_hand and not is_echo {
+  if is_by_hand and not is_following_box {
     @obey(:watch(current.stepped(source, now)), now)
   } else {
-    @goal.restore()
+    current.restore()
   }
 }
 

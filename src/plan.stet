@@ -41,6 +41,9 @@ type Job =
   // It was up and then went off. Someone probably meant that, so it isn't woken again.
   | dismissed
 
+// A claim that was refused, and that a hub may be following.
+type Rebuff { until: MonotonicTime, was_followed: Bool = false }
+
 pub type Plan {
   pub readonly source: Place,
   // When the choice was made, or a device other than the source last came up for it.
@@ -52,8 +55,8 @@ pub type Plan {
   old_news_until: MonotonicTime = power.long_ago,
   paused_until: MonotonicTime = power.long_ago,
   jobs: Map<Place, Job> = Map(),
-  // Where unannounced boxes have claimed the screen, and until when a hub may be following each.
-  strangers: Map<Place, MonotonicTime> = Map(),
+  // Where uninvited boxes have claimed the screen, whether or not they've announced themselves.
+  rebuffs: Map<Place, Rebuff> = Map(),
   // The viewer chose the source with the button of the hub that it's plugged into, and that hub
   // hasn't gone off since.
   is_by_hand: Bool = false,
@@ -78,7 +81,10 @@ pub fn Plan.following(device: Device, now: MonotonicTime) -> Plan {
 pub fn Plan.stepped(self, input: Place, now: MonotonicTime) -> Plan {
   claim result.source == input
 
-  var stepped = Plan { ..Plan.new(input, now), is_by_hand: true }
+  var stepped = Plan { ..Plan.new(input, now), is_by_hand: true, rebuffs: @rebuffs }
+
+  // If the hub has already followed a box, it's the viewer who steps on and comes back to it.
+  stepped.rebuffs.retain((_, rebuff) => not rebuff.was_followed)
 
   // It's there already. If it were told so, it might report that after the viewer's next press.
   hub = place.parent(input)
@@ -88,7 +94,11 @@ pub fn Plan.stepped(self, input: Place, now: MonotonicTime) -> Plan {
 
 // Makes a plan that checks everything again, for a source that's asked for the screen once more.
 pub fn Plan.renewed(self, device: Device, tree: Tree, now: MonotonicTime) -> Plan {
-  var renewed = Plan { ..Plan.following(device, now), route: @route.renewed(now) }
+  var renewed = Plan {
+    ..Plan.following(device, now),
+    route: @route.renewed(now),
+    rebuffs: @rebuffs,
+  }
 
   // A claim that may only be an answer isn't another way of choosing.
   renewed.is_by_hand =
@@ -276,10 +286,10 @@ pub fn Plan.restore(edit self) {
   @is_sound_sent = false
 }
 
-// Takes the screen back from a box that hasn't announced itself.
-pub fn Plan.refuse_stranger(edit self, location: Place, now: MonotonicTime) {
-  @strangers.retain((_, until) => now <= until)
-  @strangers[location] = now + power.longest_reply
+// Takes the screen back from an uninvited box.
+pub fn Plan.refuse(edit self, location: Place, now: MonotonicTime) {
+  @rebuffs.retain((_, rebuff) => now <= rebuff.until)
+  @rebuffs[location] = Rebuff { until: now + power.longest_reply }
   @restore()
 }
 
@@ -304,9 +314,17 @@ pub fn Plan.is_hub_in_use(self, hub: Place, tree: Tree, now: MonotonicTime) -> B
   @job(hub) is :waking(attempt) and now >= attempt.ends_at and device.power.belief is not :asleep
 }
 
-// Returns whether a box that hasn't announced itself just claimed the screen from this input.
-pub fn Plan.has_just_refused_stranger(self, input: Place, now: MonotonicTime) -> Bool {
-  @strangers.any((location, until) => now <= until and place.carries(input, location))
+// Returns whether a hub that reports this input is following a box that was just refused, and
+// records it if so.
+pub fn Plan.blame_refused_box(edit self, input: Place, now: MonotonicTime) -> Bool {
+  var is_following = false
+  for location, edit rebuff in @rebuffs {
+    if now > rebuff.until or not place.carries(input, location) { continue }
+    rebuff.was_followed = true
+    is_following = true
+  }
+
+  is_following
 }
 
 pub fn Plan.is_room_changing(self, now: MonotonicTime) -> Bool {

@@ -81,6 +81,37 @@ test "a sound bar that reports each input that it's told to switch to stays on t
   expect room.stays_quiet()
 }
 
+test "a hub that follows a refused box is switched back, even with a press in between" {
+  // With nothing announced on input 2, the box there is a stranger.
+  var room = HubRoom.new(each(Hub.all), slow_and_quick[each(0, 1)..])
+  room.step_to(2, 3s)
+  room.step_to(3, 5s)
+  room.bench.report(:claimed_screen(room.place_of(2)))
+  room.pass(500ms)
+  room.step_to(4, 500ms)
+  room.step_to(2, 1m)
+  expect room.shows(4) and room.has_only_served(4)
+}
+
+test "once a hub has followed a refused box and been switched back, I can step round to that box" {
+  var room = HubRoom.new(each(Hub.all), slow_and_quick)
+  room.step_to(2, 3s)
+  room.step_to(3, 5s)
+  room.bench.report(:claimed_screen(room.place_of(2)))
+  for input in [u8(2), 4, 1] { room.step_to(input, 1s) }
+  room.step_to(2, 1m)
+  expect room.shows(2) and room.has_only_served(2)
+}
+
+test "a box that claimed the screen while it was the choice can be stepped back to" {
+  var room = HubRoom.new(each(Hub.all), slow_and_quick)
+  room.step_to(2, 9s)
+  room.bench.report(:claimed_screen(room.place_of(2)))
+  room.step_to(3, 1s)
+  room.step_to(2, 1m)
+  expect room.shows(2) and room.has_only_served(2)
+}
+
 type Ending = turned_off | box_turned_on | chosen_box_turned_on | left | moved
 
 test "once the viewer chooses in another way, or the hub leaves, a quick change is undone" {

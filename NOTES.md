@@ -26,6 +26,7 @@
    device, even if it's the one that I chose last.
 6. A box that I turn on gets its picture to my screen, whatever I chose last.
 7. A box that answers a route with a claim never starts an endless exchange, or loses its trust by it.
+   Nor does a hub that reports the changes that it was told to make start one.
 8. A hub on the way to my source that I switch by hand stays where I put it, whether or not it
    announces itself. However quickly I step through its inputs, it stays on the last one, and that
    source is brought up. Nothing more is sent to bring up an input that I've stepped past.
@@ -71,9 +72,17 @@
 - Once a hub's change has been followed, 3 doesn't apply to its later ones, and each is a new choice.
   That ends with any other choice, with turning off, or when the hub goes off or leaves the wire. The
   chosen box's own claim ends it if it gets the screen, unless it has no press and may be an answer.
-- A hub that's followed isn't told to switch to the input that it has just reported. It gets the route.
 - A switch between the television and the source is in use even if it never announces itself. One that
   announces itself but doesn't answer is in use after its 90 s to wake, since it may be starting.
+
+**A hub that may be reporting what it was told**
+- A hub that's followed gets the route, but isn't told to switch to the input that it has just reported,
+  unless it may still be reporting a switch from the last 90 s.
+- A report of an input that it was told in the last 90 s may be an echo, once for each command. It's
+  followed, but after a pause. That's nothing at first, and then 1 s, 2 s, 4 s and so on, for as long as
+  each such report is served and leads to another. A report that can't be an echo resets it.
+- If that command is under 10 s old and the hub has been told another input since, the pause lasts at
+  least until 1 s after that one's echo would be due.
 
 **A claim from the chosen box**
 - If it gets the screen, its hubs and the sound bar are checked, woken and set again. If not, it keeps

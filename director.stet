@@ -252,14 +252,15 @@ fn Director.settle_claim(edit self, index: Size, now: MonotonicTime) {
 // last input or follows an uninvited box, and that's undone.
 fn Director.hear_reroute(edit self, source: Place, now: MonotonicTime) {
   :watch(current) = edit @goal else return
+  hub = place.parent(source)
+  order = current.echoes.match_order(source, now)
   if place.carries(source, current.source) or place.may_show(current.source, source) { return }
 
   is_following_box = current.blame_refused_box(source, now)
-  hub = place.parent(source)
   is_by_hand = current.is_stepping(hub)
     or (current.is_hub_in_use(hub, @tree, now) and not current.is_room_changing(now))
   if is_by_hand and not is_following_box {
-    @obey(:watch(current.stepped(source, now)), now)
+    @obey(:watch(current.stepped(source, order, now)), now)
   } else {
     current.restore()
   }

@@ -85,7 +85,7 @@ pub fn Goal.note_sent(edit self, command: Command, tree: Tree, now: MonotonicTim
     :show_input(_) => current.note_input_shown()
     :ask_power(address) => current.note_question(tree.addressee(address), now)
     :power_on(address) | :toggle_power(address) => current.note_wake(tree.addressee(address), now)
-    :switch_input(switch) => current.note_switched(tree.addressee(switch.address).place)
+    :switch_input(switch) => current.note_switched(tree.addressee(switch.address).place, now)
     :route(_) => current.note_routed(now)
     :send_sound(_) => current.note_sound_sent()
     :television_on | :television_off | :standby(_) | :bar_volume(_) | :television_volume(_) => {}

@@ -3,6 +3,7 @@
 // There's no queue of commands. Each is worked out when the wire is free, from the plan and the
 // tree, and a new choice replaces the whole plan. So nothing can be left over from an earlier one.
 
+import ./echoes { Echoes, Order }
 import ./intent { settling_time }
 import ./messages { Command, InputSwitch, Status, retry_pause }
 import ./place { Place, input_toward, path_to }
@@ -60,6 +61,7 @@ pub type Plan {
   // The viewer chose the source with the button of the hub that it's plugged into, and that hub
   // hasn't gone off since.
   is_by_hand: Bool = false,
+  pub echoes: Echoes = Echoes.new(),
   is_input_shown: Bool = false,
   pub readonly route: Route = Route.new(),
   pub readonly is_sound_sent: Bool = false,
@@ -77,18 +79,35 @@ pub fn Plan.following(device: Device, now: MonotonicTime) -> Plan {
   following
 }
 
-// Makes a plan for the input that a hub says it was switched to by hand.
-pub fn Plan.stepped(self, input: Place, now: MonotonicTime) -> Plan {
+// Makes a plan for the input that a hub seems to have been switched to by hand. Its report may only
+// be the echo of `order`.
+pub fn Plan.stepped(self, input: Place, order: Order?, now: MonotonicTime) -> Plan {
   claim result.source == input
 
-  var stepped = Plan { ..Plan.new(input, now), is_by_hand: true, rebuffs: @rebuffs }
+  var stepped = Plan {
+    ..Plan.new(input, now),
+    is_by_hand: true,
+    rebuffs: @rebuffs,
+    echoes: @echoes,
+  }
 
   // If the hub has already followed a box, it's the viewer who steps on and comes back to it.
   stepped.rebuffs.retain((_, rebuff) => not rebuff.was_followed)
 
-  // It's there already. If it were told so, it might report that after the viewer's next press.
   hub = place.parent(input)
-  if @is_up(hub) { stepped.jobs[hub] = @job(hub) }
+  if order is some(echoed) and @is_stepping(hub) {
+    stepped.paused_until = now + stepped.echoes.note_doubt(echoed, now)
+  } else {
+    stepped.echoes.note_press()
+  }
+
+  // It's there already. If it were told so, it might report that after the viewer's next press. But
+  // if it may be echoing an earlier switch, it's told at once, so that its last report is right.
+  is_told = (order?.is_switch else false) or @echoes.may_echo_switch(hub)
+  if @is_up(hub) {
+    stepped.jobs[hub] = if is_told { :awake } else { @job(hub) }
+  }
+
   stepped
 }
 
@@ -98,6 +117,7 @@ pub fn Plan.renewed(self, device: Device, tree: Tree, now: MonotonicTime) -> Pla
     ..Plan.following(device, now),
     route: @route.renewed(now),
     rebuffs: @rebuffs,
+    echoes: @echoes,
   }
 
   // A claim that may only be an answer isn't another way of choosing.
@@ -197,7 +217,6 @@ fn wake_command(device: Device, now: MonotonicTime) -> Command? {
 }
 
 pub fn Plan.note_input_shown(edit self) { @is_input_shown = true }
-pub fn Plan.note_routed(edit self, now: MonotonicTime) { @route.note_sent(now) }
 pub fn Plan.note_claim(edit self) { @route.release() }
 pub fn Plan.note_sound_sent(edit self) { @is_sound_sent = true }
 
@@ -220,9 +239,15 @@ pub fn Plan.note_wake(edit self, device: Device, now: MonotonicTime) {
   @jobs[device.place] = :waking(attempt)
 }
 
-pub fn Plan.note_switched(edit self, location: Place) {
+pub fn Plan.note_switched(edit self, location: Place, now: MonotonicTime) {
   @jobs[location] = :switched
   @route.repeat()
+  @echoes.note_order(@source, location, now)
+}
+
+pub fn Plan.note_routed(edit self, now: MonotonicTime) {
+  @route.note_sent(now)
+  @echoes.note_order(@source, none, now)
 }
 
 pub fn Plan.note_awake(edit self, device: Device, now: MonotonicTime) {
@@ -296,7 +321,7 @@ pub fn Plan.refuse(edit self, location: Place, now: MonotonicTime) {
 // Sets every input again after a pause, so that a hub that keeps refusing doesn't fill the wire.
 pub fn Plan.restore_later(edit self, now: MonotonicTime) {
   @restore()
-  @paused_until = now + retry_pause
+  @paused_until = max(@paused_until, now + retry_pause)
 }
 
 // Returns whether the device at this place is in use for this choice, and has come up.

@@ -184,6 +184,32 @@ test "while one hub is being stepped, another's quick change is undone" {
   expect room.shows(3)
 }
 
+test "a hub that reports its routes isn't sent back to an input that was stepped past" {
+  var room = HubRoom.new(each(Hub.all), [])
+  room.echo = Echo { of_switches: each(true, false), of_routes: true, delay: each(2s, 5s, 9s) }
+  room.step_to(2, each(500ms, 1500ms))
+  room.step_to(3, 1m)
+  expect room.shows(3) and room.has_only_served(3) and room.stays_quiet()
+}
+
+test "a sound bar that's stepped before it has reported being switched back stays on that step" {
+  var room = HubRoom.new(:sound_bar, slow_and_quick)
+  room.echo = Echo { of_switches: true, delay: each(2s, 5s, 9s) }
+  if each(true, false) { room.step_to(4, 20s) }
+  room.bench.report(:claimed_screen(0x1000))
+  room.pass(1s)
+  room.step_to(3, 1m)
+  expect room.shows(3) and room.has_only_served(3) and room.stays_quiet()
+}
+
+test "going back to an input a while after leaving it isn't held up" {
+  var room = HubRoom.new(each(Hub.all), [])
+  room.step_to(2, 5s)
+  room.step_to(3, 6s)
+  room.step_to(2, 500ms)
+  expect room.shows(2)
+}
+
 table Gap | length: Duration {
   at_once | 0s
   instant | 100ms
@@ -233,4 +259,28 @@ test "however a hub is stepped, only its latest input is served, and the last on
   room.pass(1m)
   expect room.shows(last) and room.has_only_served(last)
   expect room.stays_quiet()
+}
+
+type EchoTenths = Int where 0 <= it <= 890
+
+test "a hub that reports what it's told, however late, starts no endless exchange" (
+  hub: Hub,
+  sockets: [Socket; 3],
+  steps: Steps,
+  of_switches: Bool,
+  of_routes: Bool,
+  tenths: EchoTenths,
+  is_screen_grabbed: Bool,
+) {
+  var room = room_with(hub, sockets)
+  room.echo = Echo { of_switches, of_routes, delay: tenths * 100ms }
+  for (input, gap) in steps {
+    if is_screen_grabbed { room.bench.report(:claimed_screen(0x1000)) }
+    room.pass(gap.length)
+    if input != room.input { room.step_to(input, 0s) }
+  }
+
+  // That allows for fourteen rounds, and for doubling pauses that add up to four more.
+  room.pass(1m + room.echo.delay * 18)
+  expect room.in_flight.is_empty() and room.stays_quiet()
 }

@@ -12,6 +12,11 @@
 - **Is the chosen box answering a route, or was it turned on?** The messages are the same. For 10 s
   after a route I take them for an answer unless there's a press, so a box that's turned on just then
   with no press reported wakes nothing. A slower answer that asks for the television can wake a hub.
+- **Is a hub's report my press, or its echo of a command?** The messages are the same, and I take it for
+  a press. A hub that echoes can therefore be sent back to an input that was stepped past, until its
+  next echo gives it away. It can end on the wrong input if it's stepped again while an echo is due, and
+  either the viewer has come back to that echo's input or the hub was just switched back. So can one that
+  echoes only some routes, or repeats an input unasked just after the viewer has gone back to it.
 - **Can a toggle still turn a box off?** Yes, if the box starts with no sign just as it's checked, or
   says "standby" for longer than the hold below while it starts. No daemon could tell.
 - **Should what's learned survive a restart?** SPEC.md doesn't ask, so nothing is saved.
@@ -81,8 +86,10 @@
 - A report of an input that it was told in the last 90 s may be an echo, once for each command. It's
   followed, but after a pause. That's nothing at first, and then 1 s, 2 s, 4 s and so on, for as long as
   each such report is served and leads to another. A report that can't be an echo resets it.
-- If that command is under 10 s old and the hub has been told another input since, the pause lasts at
-  least until 1 s after that one's echo would be due.
+- If that command is under 10 s old, the pause is at least 2 s, plus the time from that command to the
+  hub's latest one.
+- If it then reports the same input again, and has reported every command of the last 90 s, the choice
+  goes back to its last report that can't have been an echo.
 
 **A claim from the chosen box**
 - If it gets the screen, its hubs and the sound bar are checked, woken and set again. If not, it keeps

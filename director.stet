@@ -254,6 +254,14 @@ fn Director.hear_reroute(edit self, source: Place, now: MonotonicTime) {
   :watch(current) = edit @goal else return
   hub = place.parent(source)
   order = current.echoes.match_order(source, now)
+
+  // A hub that repeats itself is echoing, so its report before may not have been a press either.
+  if source == current.source and current.is_stepping(hub) {
+    pressed = current.echoes.hear_repeat(source, order) else return
+    @obey(:watch(current.stepped(pressed, none, now)), now)
+    return
+  }
+
   if place.carries(source, current.source) or place.may_show(current.source, source) { return }
 
   is_following_box = current.blame_refused_box(source, now)

@@ -5,12 +5,17 @@
 import ./place { Place, parent, path_to }
 import ./power { longest_reply, longest_wake }
 
+// A viewer who's still stepping presses again within this time.
+const lull = 2s
+
 // A command that put a hub on an input. It's a route unless it was for that hub alone.
 pub type Order { input: Place, pub readonly is_switch: Bool, sent_at: MonotonicTime }
 
 pub type Echoes {
   // The orders that a hub may yet report, oldest first.
   orders: List<Order> = [],
+  // The latest input that was followed and can't have been an echo.
+  pressed: Place = place.television,
   // When a report that may be an echo was last followed, unless there's been a sure press since.
   doubted_at: MonotonicTime? = none,
   // This doubles each time that such a report leads to a command, until the next report arrives
@@ -42,25 +47,34 @@ fn Echoes.write_off_orders(edit self, now: MonotonicTime) {
   @orders.retain(order => now <= order.sent_at + longest_wake)
 }
 
-pub fn Echoes.note_press(edit self) {
+pub fn Echoes.note_press(edit self, input: Place) {
+  @pressed = input
   @doubted_at = none
   @least_pause = 0s
 }
 
 // Records that a report is followed though it may be this order's echo, and returns how long to
-// send nothing. If it's an echo, those of any later orders are on their way.
+// send nothing. If it's an echo, those of any later orders are on their way, and the viewer may not
+// have finished.
 pub fn Echoes.note_doubt(edit self, order: Order, now: MonotonicTime) -> Duration {
   latest = @orders.last_where(other => parent(other.input) == parent(order.input)) else order
-  if @doubted_at is some(time) and max(order.sent_at, latest.sent_at) >= time {
-    @least_pause = max(@least_pause * 2, 1s)
-  }
+  last_sent_at = max(order.sent_at, latest.sent_at)
+  if @doubted_at is some(time) and last_sent_at >= time { @least_pause = max(@least_pause * 2, 1s) }
 
   @doubted_at = now
-  is_overtaken = latest.input != order.input and latest.sent_at >= order.sent_at
-  if not is_overtaken or now > order.sent_at + longest_reply { return @least_pause }
-  max(@least_pause, latest.sent_at - order.sent_at + 1s)
+  if now > order.sent_at + longest_reply { return @least_pause }
+  max(@least_pause, last_sent_at - order.sent_at + lull)
 }
 
 pub fn Echoes.may_echo_switch(self, hub: Place) -> Bool {
   @orders.any(order => order.is_switch and parent(order.input) == hub)
+}
+
+// Takes in a report of the input that the hub was already on, which no press gives. If the hub has
+// now echoed every order, returns the input of the viewer's last press, unless that's this one.
+pub fn Echoes.hear_repeat(edit self, input: Place, order: Order?) -> Place? {
+  // With more reports than orders, the one before was a press after all.
+  if order is none { @note_press(input) }
+  if @pressed == input or @orders.any(other => parent(other.input) == parent(input)) { return none }
+  @pressed
 }

@@ -98,7 +98,7 @@ pub fn Plan.stepped(self, input: Place, order: Order?, now: MonotonicTime) -> Pl
   if order is some(echoed) and @is_stepping(hub) {
     stepped.paused_until = now + stepped.echoes.note_doubt(echoed, now)
   } else {
-    stepped.echoes.note_press()
+    stepped.echoes.note_press(input)
   }
 
   // It's there already. If it were told so, it might report that after the viewer's next press. But

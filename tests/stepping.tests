@@ -192,6 +192,36 @@ test "a hub that reports its routes isn't sent back to an input that was stepped
   expect room.shows(3) and room.has_only_served(3) and room.stays_quiet()
 }
 
+test "a switch that reports its route to an empty input after my next press ends on that press" {
+  var room = HubRoom.new(:plain_switch, [Player { input: 3, start_time: 8s }])
+  room.echo = Echo { of_routes: true, delay: each(2s, 9s, 20s) }
+  room.step_to(2, 1s)
+  room.step_to(3, 10s + room.echo.delay * 18)
+  expect room.shows(3) and room.stays_quiet()
+}
+
+test "a hub that reports its routes can be stepped round and round" {
+  var room = HubRoom.new(each(Hub.all), slow_and_quick)
+  room.echo = Echo { of_switches: each(true, false), of_routes: true }
+
+  // A press can be mistaken for an echo that's still due. That's put right if it's the last press.
+  gap = each(300ms, 500ms, 1s, 3s)
+  presses = each(1..if gap * 3 > room.echo.delay { 10 } else { 5 })
+  for press in 1..=presses { room.step_to(u8(press % 3 + 1), gap) }
+  room.pass(1m)
+  expect room.shows(u8(presses % 3 + 1)) and room.stays_quiet()
+}
+
+test "a switch that left a route unreported isn't taken to echo when it repeats itself" {
+  var room = HubRoom.new(:plain_switch, [])
+  room.step_to(2, 1s)
+  room.step_to(3, 1s)
+  room.step_to(2, 15s)
+  room.bench.report(:rerouted(0x3200))
+  room.pass(1m)
+  expect room.shows(2) and room.has_only_served(2)
+}
+
 test "a sound bar that's stepped before it has reported being switched back stays on that step" {
   var room = HubRoom.new(:sound_bar, slow_and_quick)
   room.echo = Echo { of_switches: true, delay: each(2s, 5s, 9s) }
@@ -282,5 +312,28 @@ test "a hub that reports what it's told, however late, starts no endless exchang
 
   // That allows for fourteen rounds, and for doubling pauses that add up to four more.
   room.pass(1m + room.echo.delay * 18)
+  expect room.in_flight.is_empty() and room.stays_quiet()
+}
+
+test "a hub that reports its routes, however late, ends on the last press" (
+  hub: Hub,
+  sockets: [Socket; 3],
+  steps: Steps,
+  of_switches: Bool,
+  tenths: EchoTenths,
+) {
+  var room = room_with(hub, sockets), last: Input? = none
+  room.echo = Echo { of_switches, of_routes: true, delay: tenths * 100ms }
+  for (input, gap) in steps {
+    // If another press followed this one, their order wouldn't show which report was the echo.
+    is_echo_due = room.in_flight.any(((_, event)) => event == :rerouted(room.place_of(input)))
+    if input == room.input or is_echo_due { continue }
+    room.step_to(input, gap.length)
+    last = input
+  }
+
+  pressed = last else return
+  room.pass(1m + room.echo.delay * 18)
+  expect room.input == pressed and room.bench.director.status() == :watching
   expect room.in_flight.is_empty() and room.stays_quiet()
 }

@@ -68,6 +68,13 @@ export fn Director.report(edit self, event: Event, uptime: Duration) fails Refus
     event is :chose(_) | :turned_off | :claimed_screen(_) | :rerouted(_) | :pressed_on(_)
   }
 
+  // **A hub stays where it's stepped to,** however soon, and whatever is starting.
+  claim if succeeds and event is :rerouted(input) and place.is_place(input) {
+    if old @goal is :watch(before) and before.is_next_step(input, clock_start + uptime) {
+      @goal is :watch(after) and after.source == input and after.is_stepping(place.parent(input))
+    }
+  }
+
   // **No blind toggle.** Only a device's own report that it's in standby counts as a check.
   claim every device in @tree.devices {
     if device.power.checked_at is not none and not (old @tree).is_checked(device.address) {

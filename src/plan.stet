@@ -330,6 +330,18 @@ fn Plan.is_up(self, location: Place) -> Bool { @job(location) is :awake | :switc
 // Returns whether each change that this hub reports is taken for another press of its button.
 pub fn Plan.is_stepping(self, hub: Place) -> Bool { @is_by_hand and hub == place.parent(@source) }
 
+// This is another input of the hub that's being stepped, and no box there was just refused.
+pub spec fn Plan.is_next_step(self, input: Place, now: MonotonicTime) -> Bool {
+  input != @source
+    and input != place.television
+    and @is_stepping(place.parent(input))
+    and not @has_just_refused(input, now)
+}
+
+spec fn Plan.has_just_refused(self, input: Place, now: MonotonicTime) -> Bool {
+  any location, rebuff in @rebuffs { now <= rebuff.until and place.is_on_the_way(input, location) }
+}
+
 // Returns whether the hub at this place is in use, and is on as far as anyone can tell. One that
 // never announces itself, or never answers, is never seen to come up.
 pub fn Plan.is_hub_in_use(self, hub: Place, tree: Tree, now: MonotonicTime) -> Bool {
@@ -342,6 +354,8 @@ pub fn Plan.is_hub_in_use(self, hub: Place, tree: Tree, now: MonotonicTime) -> B
 // Returns whether a hub that reports this input is following a box that was just refused, and
 // records it if so.
 pub fn Plan.blame_refused_box(edit self, input: Place, now: MonotonicTime) -> Bool {
+  claim if result { (old self).has_just_refused(input, now) }
+
   var is_following = false
   for location, edit rebuff in @rebuffs {
     if now > rebuff.until or not place.carries(input, location) { continue }

@@ -1,25 +1,13 @@
 # Notes
 
 ## Open questions
-- **Which wire?** SPEC.md doesn't name it. The library assumes HDMI-CEC's addresses, runs as the
-  television, and leaves the bytes of each frame to the daemon.
-- **What shows that a person turned a box on?** SPEC.md doesn't say, and a box can send the very
-  same messages for a person as for an update. The library believes a button press, and otherwise
-  guesses from how the box asks and how its earlier requests turned out. So a box that imitates a
-  person exactly gets the screen until it has been caught out.
-- **Should the television go off again after such a false alarm?** It stays on, since rule 3 forbids
-  putting the picture path to sleep automatically.
-- **Is the chosen box answering a route, or was it turned on?** The messages are the same. For 10 s
-  after a route I take them for an answer unless there's a press, so a box that's turned on just then
-  with no press reported wakes nothing. A slower answer that asks for the television can wake a hub.
 - **Is a hub's report my press, or its echo of a command?** The messages are the same, and I take it for
-  a press. A hub that echoes can therefore be sent back to an input that was stepped past, until its
-  next echo gives it away. It can end on the wrong input if it's stepped again while an echo is due, and
-  either the viewer has come back to that echo's input or the hub was just switched back. So can one that
-  echoes only some routes, or repeats an input unasked just after the viewer has gone back to it.
-- **Can a toggle still turn a box off?** Yes, if the box starts with no sign just as it's checked, or
-  says "standby" for longer than the hold below while it starts. No daemon could tell.
-- **Should what's learned survive a restart?** SPEC.md doesn't ask, so nothing is saved.
+  a press. So a hub that echoes can be sent back to an input that was stepped past, until its next echo
+  gives it away. It can end on the wrong input if, while an echo is due, it's stepped to that input and
+  on again, or stepped just after being switched back. So can one that echoes only some routes, or that
+  repeats an input unasked just after the viewer has gone back to it.
+- **Is turning on the chosen box another way of choosing?** I take it to be, so it ends a run of presses
+  on a hub, unless the claim has no press and may be the answer to a route.
 
 ## Rules that must always hold
 1. Once I choose another source, no leftover command from my earlier choice is sent.
@@ -39,6 +27,8 @@
 
 ## Other rules
 **The tree**
+- The library uses HDMI-CEC's addresses, runs as the television, and leaves the bytes of each frame to
+  the daemon. Nothing that it learns survives a restart.
 - A device is known by its place, and what was learned there is kept while it's off the wire.
 - Logical address 5 is the sound bar. It's woken and used for every choice. Another address that's
   announced at its place is ignored.
@@ -55,6 +45,8 @@
   than 10 s late is taken for a new one. Learned times rise at once and fall slowly.
 - After a toggle, or a press on the device, no toggle is sent for 20 s or twice its wake and reply
   times, whichever is longer, unless it has answered that it's on.
+- A toggle can still turn off a box that starts with no sign just as it's checked, or that says "standby"
+  for longer than that hold while it starts.
 - A device in use that goes off is left off until a source is brought up again, unless that's heard
   within 10 s of the viewer's choice.
 - An input or route that wasn't acknowledged is set again after 1 s.
@@ -67,6 +59,7 @@
 4. It also asked for the television in the last 10 s, and is trusted: it gets it.
 5. Otherwise it's taken to be updating, and doesn't.
 
+- A box that imitates a person exactly gets the screen until it's caught out, and the television stays on.
 - A box that got the screen by 4 loses its trust if the viewer chooses something else within 30 s, or
   if it sleeps within 15 minutes with no key pressed. It regains it if the viewer chooses it within
   30 s of a refusal by 5.
@@ -75,8 +68,7 @@
   refused in the last 10 s. That includes an uninvited box that hasn't announced itself. A press of the
   hub's button in between doesn't end those 10 s, unless the hub has already followed that box.
 - Once a hub's change has been followed, 3 doesn't apply to its later ones, and each is a new choice.
-  That ends with any other choice, with turning off, or when the hub goes off or leaves the wire. The
-  chosen box's own claim ends it if it gets the screen, unless it has no press and may be an answer.
+  That ends with any other choice, with turning off, or when the hub goes off or leaves the wire.
 - A switch between the television and the source is in use even if it never announces itself. One that
   announces itself but doesn't answer is in use after its 90 s to wake, since it may be starting.
 
@@ -99,6 +91,8 @@
 - One press brings it up once. If it has slept since, that press counts again only with a request for
   the television.
 - It only overrules a slower box that was pressed before it.
+- For 10 s after a route, a claim with no press is taken for an answer, so a box that's turned on just
+  then wakes nothing. A slower answer that asks for the television can wake a hub.
 - For 90 s after a route, unless it goes off, a claim may be an answer. Such a claim has no effect on
   trust, and if a second in a row gets the screen, everything but the route is sent.
 - If it goes off and then reports that it's on, with no press, its route waits up to 10 s for its claim.

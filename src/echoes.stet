@@ -37,10 +37,15 @@ pub fn Echoes.note_order(edit self, source: Place, hub: Place?, now: MonotonicTi
 // Returns the order that a report of this input may be the echo of. Each explains only one report.
 pub fn Echoes.match_order(edit self, input: Place, now: MonotonicTime) -> Order? {
   @write_off_orders(now)
-  index = @orders.find_where(order => order.input == input and order.is_switch)
-    else @orders.find_where(order => order.input == input)
+  oldest = @orders.remove(try @orders.find_where(order => order.input == input))
+  if oldest.is_switch { return oldest }
 
-  @orders.remove(try index)
+  // A hub may echo its switches and not its routes. But it's always the oldest order that goes, or
+  // one that's left could be written off before its echo comes.
+  edit switch =
+    @orders.first_where(order => order.input == input and order.is_switch) else return oldest
+  switch.is_switch = false
+  Order { ..switch, is_switch: true }
 }
 
 fn Echoes.write_off_orders(edit self, now: MonotonicTime) {

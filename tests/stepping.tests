@@ -232,6 +232,18 @@ test "a sound bar that's stepped before it has reported being switched back stay
   expect room.shows(3) and room.has_only_served(3) and room.stays_quiet()
 }
 
+test "a sound bar that reports both its switches and its routes a minute late goes quiet" {
+  var room = HubRoom.new(:sound_bar, [Player { input: 2, start_time: 0s }])
+  room.echo = Echo { of_switches: true, of_routes: true, delay: 62900ms }
+  for pause in [8s, 25s] {
+    room.bench.report(:claimed_screen(0x1000))
+    room.pass(pause)
+  }
+
+  room.step_to(2, 20m)
+  expect room.in_flight.is_empty() and room.stays_quiet() and room.shows(2)
+}
+
 test "going back to an input a while after leaving it isn't held up" {
   var room = HubRoom.new(each(Hub.all), [])
   room.step_to(2, 5s)

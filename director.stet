@@ -28,6 +28,11 @@ pub type Director {
 }
   claim @tree.has_no_twins()
 
+  // **The tree is as reported.** Only an announcement or a departure changes it.
+  claim every method except [report, connect, disconnect] {
+    rules.has_same_wiring(@tree, old @tree)
+  }
+
 // A connected device, and what's been learned about it.
 pub data DeviceSummary {
   address: u8,
@@ -52,7 +57,17 @@ export fn Director.new() -> Director {
 
 // Tells the director what happened. `uptime` is a reading of a monotonic clock.
 export fn Director.report(edit self, event: Event, uptime: Duration) fails Refusal {
-  claim if fails { identical(self, old self) }
+  claim succeeds == (clock_start + uptime >= old @now and rules.makes_sense(event, old @tree))
+  claim if fails { identical(self, old self) } else { @now == clock_start + uptime }
+
+  // **The tree is as reported.**
+  claim if succeeds {
+    match event {
+      :announced(news) => rules.shows_arrival(@tree, old @tree, news)
+      :left(address) => rules.shows_departure(@tree, old @tree, address)
+      else => rules.has_same_wiring(@tree, old @tree)
+    }
+  }
 
   // **No leftovers.** The viewer's choice takes effect at once, and only the viewer or a device's
   // request for the screen can change it.
@@ -109,6 +124,9 @@ export fn Director.report(edit self, event: Event, uptime: Duration) fails Refus
 // Returns the command to send now, if there is one, and counts it as sent. Call it whenever the
 // wire is free, and at least ten times a second. Don't queue what it returns.
 export fn Director.next_command(edit self, uptime: Duration) -> Command? fails Refusal {
+  claim succeeds == (clock_start + uptime >= old @now)
+  claim if fails { identical(self, old self) } else { @now == clock_start + uptime }
+
   // **No leftovers.** Whatever is sent suits the latest choice.
   claim @goal.choice() == (old @goal).choice()
   claim if succeeds and result is some(command) { suits(command, @goal.choice(), old @tree) }
@@ -152,6 +170,15 @@ export fn Director.status(self) -> Status { @goal.status(@tree, @now) }
 
 // Lists the connected devices, each before those that are plugged into it.
 export fn Director.devices(self) -> List<DeviceSummary> {
+  claim result.size == @tree.devices.size
+  claim every device in @tree.devices {
+    any summary in result {
+      summary.address == device.address
+        and summary.place == device.place
+        and summary.power == device.power.belief
+    }
+  }
+
   summaries = @tree.devices.map(device => DeviceSummary {
     address: device.address,
     place: device.place,
@@ -180,6 +207,8 @@ fn Director.index_of(self, address: u8) -> Size {
 }
 
 fn Director.connect(edit self, announcement: Announcement, now: MonotonicTime) {
+  claim if succeeds { rules.shows_arrival(@tree, old @tree, announcement) }
+
   address = checked_address(announcement.address)
   location = checked_place(announcement.place)
   if location == place.television { fail Refusal.bad_place }
@@ -197,6 +226,8 @@ fn Director.connect(edit self, announcement: Announcement, now: MonotonicTime) {
 
 fn Director.disconnect(edit self, index: Size, now: MonotonicTime) {
   require index < @tree.devices.size
+
+  claim rules.shows_departure(@tree, old @tree, (old @tree).devices[index].address)
 
   @goal.note_gone(@tree.devices[index], now)
   @tree.remove(index)
@@ -258,6 +289,10 @@ fn Director.settle_claim(edit self, index: Size, now: MonotonicTime) {
 // Follows a hub that a person switched by hand. A hub also reports a change when it wakes on its
 // last input or follows an uninvited box, and that's undone.
 fn Director.hear_reroute(edit self, source: Place, now: MonotonicTime) {
+  claim if old @goal is :watch(before) and before.is_next_step(source, now) {
+    @goal is :watch(after) and after.source == source and after.is_stepping(place.parent(source))
+  }
+
   :watch(current) = edit @goal else return
   hub = place.parent(source)
   order = current.echoes.match_order(source, now)
@@ -323,6 +358,8 @@ fn Director.hear_volume(edit self, key: VolumeKey, now: MonotonicTime) {
 
 // Does what the viewer asked for with the television's own remote.
 fn Director.obey(edit self, take new_goal: Goal, now: MonotonicTime) {
+  claim identical(@goal, old new_goal) and @presses.is_empty()
+
   @pursue(new_goal)
   for edit device in @tree.devices { device.record.note_choice(@goal.may_show(device.place), now) }
 }

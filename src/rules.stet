@@ -1,7 +1,7 @@
 // The terms in which the library's main promises are claimed. Nothing here is ever built.
 
-import ./messages { Command }
-import ./place { Place, digit, is_on_the_way, leads_to }
+import ./messages { Announcement, Command, Event }
+import ./place { Place, digit, is_on_the_way, is_place, leads_to }
 import ./tree { Device, Tree }
 
 // The device carries the picture from `source`, or the sound to the sound bar.
@@ -42,5 +42,60 @@ pub spec fn is_spare(address: u8, source: Place, tree: Tree) -> Bool {
       not is_needed(device, source, tree)
         and (source == place.television or not is_on_the_way(source, device.place))
     }
+  }
+}
+
+// The event's addresses can exist, and any device that it's from has announced itself.
+pub spec fn makes_sense(event: Event, tree: Tree) -> Bool {
+  match event {
+    :announced(news) => 1 <= news.address <= 14 and is_place(news.place) and news.place != 0
+    :left(address) | :asked_for_television(address) | :pressed_on(address) => tree.has(address)
+    :reported_power(report) => tree.has(report.address)
+    :undelivered(:standby(address)) => tree.has(address)
+    :claimed_screen(source) | :rerouted(source) | :chose(source) => is_place(source)
+    :undelivered(_) | :turned_off | :pressed_volume(_) => true
+  }
+}
+
+// The device is where it said, in place of any that had its address or its place, and the others
+// are untouched. Only the sound bar keeps its place against another address.
+pub spec fn shows_arrival(after: Tree, before: Tree, news: Announcement) -> Bool {
+  is_ignored = news.address != messages.sound_bar and any bar in before.devices {
+    bar.address == messages.sound_bar and bar.place == news.place
+  }
+
+  are_others_kept = every device in before.devices {
+    if device.address != news.address and (device.place != news.place or is_ignored) {
+      after.devices.has(device)
+    }
+  }
+
+  is_nothing_made_up = every device in after.devices {
+    if device.address == news.address {
+      device.place == news.place and device.power_key == news.power_key
+    } else {
+      before.devices.has(device)
+    }
+  }
+
+  after.has(news.address) == not is_ignored and are_others_kept and is_nothing_made_up
+}
+
+// The device with this address is gone, and the others are untouched.
+pub spec fn shows_departure(after: Tree, before: Tree, address: u8) -> Bool {
+  are_others_kept = every device in before.devices {
+    if device.address != address { after.devices.has(device) }
+  }
+
+  are_others_kept
+    and every device in after.devices { device.address != address and before.devices.has(device) }
+}
+
+// The same devices are connected in the same way.
+pub spec fn has_same_wiring(after: Tree, before: Tree) -> Bool {
+  after.devices.size == before.devices.size and every i in 0..after.devices.size {
+    after.devices[i].address == before.devices[i].address
+      and after.devices[i].place == before.devices[i].place
+      and after.devices[i].power_key == before.devices[i].power_key
   }
 }

@@ -36,6 +36,10 @@ pub spec fn Tree.has_no_twins(self) -> Bool {
   }
 }
 
+pub spec fn Tree.has(self, address: u8) -> Bool {
+  any device in @devices { device.address == address }
+}
+
 // The device with this address has said that it's in standby, and no toggle has used that up.
 pub spec fn Tree.is_checked(self, address: u8) -> Bool {
   any device in @devices {

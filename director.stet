@@ -105,10 +105,7 @@ export fn Director.report(edit self, event: Event, uptime: Duration) fails Refus
     :announced(announcement) => @connect(announcement, now)
     :left(address) => @disconnect(@index_of(address), now)
     :reported_power(report) => @hear_power(@index_of(report.address), report.status, now)
-    :asked_for_television(address) => {
-      index = @index_of(address)
-      @tree.devices[index].record.note_request_for_television(now)
-    }
+    :asked_for_television(address) => @hear_request(@index_of(address), now)
     :claimed_screen(source) => @hear_claim(checked_place(source), now)
     :rerouted(source) => @hear_reroute(checked_place(source), now)
     :undelivered(command) => @hear_undelivered(command, now)
@@ -251,6 +248,16 @@ fn Director.hear_power(edit self, index: Size, status: PowerStatus, now: Monoton
     or @goal.is_on_picture_path(device)
   if was_asleep and not is_explained { device.updating_until = now + idle.update_time }
   if status is :on { @goal.note_awake(device, now) }
+}
+
+fn Director.hear_request(edit self, index: Size, now: MonotonicTime) {
+  require index < @tree.devices.size
+
+  edit device = @tree.devices[index]
+  device.record.note_request_for_television(now)
+
+  // A box in standby doesn't ask, so this one is starting, whatever it answers for a while.
+  if device.power.belief is not :awake { device.power.note_possible_start(now) }
 }
 
 // Brings up a box that a person turned on, and takes the screen back from any other that's

@@ -87,3 +87,22 @@ test "a console that woke by itself just as it was toggled is turned back on" {
   room.report(:claimed_screen(console_place))
   expect toggles_within(edit room, 22s) == 1
 }
+
+test "a console that asks for the television just as it's checked isn't toggled as it starts" {
+  var room = just_asked()
+  is_request_first = each(true, false)
+  if is_request_first { room.report(:asked_for_television(console)) }
+  room.answer(console, :standby)
+  if not is_request_first { room.report(:asked_for_television(console)) }
+  expect toggles_within(edit room, 19s) == 0
+  expect toggles_within(edit room, 3s) == 1
+}
+
+test "a console that asks for the television while it's on can soon be toggled back on" {
+  var room = Bench.new(:toggle)
+  room.watch(console_place)
+  room.report(:asked_for_television(console))
+  room.answer(console, :standby)
+  room.report(:chose(console_place))
+  expect toggles_within(edit room, 2s) == 1
+}

@@ -6,10 +6,13 @@ must only panic explicitly
 import ./src/goal { Goal }
 import ./src/idle
 import ./src/intent { Verdict }
-import ./src/messages { Address, Announcement, Command, Event, Refusal, Status, VolumeKey }
+import ./src/messages {
+  Address, Announcement, Command, Event, PowerReport, Refusal, Status, VolumeKey,
+}
 import ./src/place { Place }
 import ./src/plan { Plan }
 import ./src/power { Belief, PowerStatus }
+import ./src/power_rules { follows_command, follows_event, has_same_power }
 import ./src/rules { is_spare, suits }
 import ./src/shutdown { Shutdown }
 import ./src/tree { Tree }
@@ -69,6 +72,13 @@ export fn Director.report(edit self, event: Event, uptime: Duration) fails Refus
     }
   }
 
+  // **Power is as reported.**
+  claim if event is :announced(_) | :left(_) {
+    rules.remembers(@tree, old @tree)
+  } else if succeeds {
+    follows_event(@tree, old @tree, event, @now)
+  }
+
   // **No leftovers.** The viewer's choice takes effect at once, and only the viewer or a device's
   // request for the screen can change it.
   claim if event is :chose(source) and place.is_place(source) and clock_start + uptime >= old @now {
@@ -124,6 +134,9 @@ export fn Director.next_command(edit self, uptime: Duration) -> Command? fails R
   claim succeeds == (clock_start + uptime >= old @now)
   claim if fails { identical(self, old self) } else { @now == clock_start + uptime }
 
+  // **Power is as reported,** or as a command has left it.
+  claim if succeeds { follows_command(@tree, old @tree, result, @now) }
+
   // **No leftovers.** Whatever is sent suits the latest choice.
   claim @goal.choice() == (old @goal).choice()
   claim if succeeds and result is some(command) { suits(command, @goal.choice(), old @tree) }
@@ -139,10 +152,12 @@ export fn Director.next_command(edit self, uptime: Duration) -> Command? fails R
     (old @tree).is_checked(address) and not @tree.is_checked(address)
   }
 
-  // A device that was last known to be on, or starting, is never toggled.
+  // A device that was last known to be on, or starting, is never toggled, and a check lasts 2 s.
   claim if succeeds and result is some(:toggle_power(address)) {
     every device in (old @tree).devices {
-      if device.address == address { device.power.belief is :asleep }
+      if device.address == address {
+        device.power.belief is :asleep and device.power.checked_at is some(at) and @now <= at + 2s
+      }
     }
   }
 
@@ -204,6 +219,7 @@ fn Director.index_of(self, address: u8) -> Size {
 }
 
 fn Director.connect(edit self, announcement: Announcement, now: MonotonicTime) {
+  claim rules.remembers(@tree, old @tree)
   claim if succeeds { rules.shows_arrival(@tree, old @tree, announcement) }
 
   address = checked_address(announcement.address)
@@ -224,6 +240,7 @@ fn Director.connect(edit self, announcement: Announcement, now: MonotonicTime) {
 fn Director.disconnect(edit self, index: Size, now: MonotonicTime) {
   require index < @tree.devices.size
 
+  claim rules.remembers(@tree, old @tree)
   claim rules.shows_departure(@tree, old @tree, (old @tree).devices[index].address)
 
   @goal.note_gone(@tree.devices[index], now)
@@ -232,6 +249,13 @@ fn Director.disconnect(edit self, index: Size, now: MonotonicTime) {
 
 fn Director.hear_power(edit self, index: Size, status: PowerStatus, now: MonotonicTime) {
   require index < @tree.devices.size
+
+  claim follows_event(
+    @tree,
+    old @tree,
+    :reported_power(PowerReport { address: @tree.devices[index].address, status }),
+    now,
+  )
 
   edit device = @tree.devices[index]
   was_asleep = device.power.belief is :asleep
@@ -253,6 +277,8 @@ fn Director.hear_power(edit self, index: Size, status: PowerStatus, now: Monoton
 fn Director.hear_request(edit self, index: Size, now: MonotonicTime) {
   require index < @tree.devices.size
 
+  claim follows_event(@tree, old @tree, :asked_for_television(@tree.devices[index].address), now)
+
   edit device = @tree.devices[index]
   device.record.note_request_for_television(now)
 
@@ -263,6 +289,8 @@ fn Director.hear_request(edit self, index: Size, now: MonotonicTime) {
 // Brings up a box that a person turned on, and takes the screen back from any other that's
 // uninvited.
 fn Director.hear_claim(edit self, source: Place, now: MonotonicTime) {
+  claim follows_event(@tree, old @tree, :claimed_screen(source), now)
+
   index = @tree.find_at(source) else {
     if not @goal.may_show(source) { @goal.refuse(source, now) }
     return
@@ -277,6 +305,8 @@ fn Director.hear_claim(edit self, source: Place, now: MonotonicTime) {
 
 fn Director.settle_claim(edit self, index: Size, now: MonotonicTime) {
   require index < @tree.devices.size
+
+  claim has_same_power(@tree, old @tree)
 
   edit device = @tree.devices[index]
   standing = @goal.standing(device.place, now)
@@ -296,6 +326,7 @@ fn Director.settle_claim(edit self, index: Size, now: MonotonicTime) {
 // Follows a hub that a person switched by hand. A hub also reports a change when it wakes on its
 // last input or follows an uninvited box, and that's undone.
 fn Director.hear_reroute(edit self, source: Place, now: MonotonicTime) {
+  claim has_same_power(@tree, old @tree)
   claim if old @goal is :watch(before) and before.is_next_step(source, now) {
     @goal is :watch(after) and after.source == source and after.is_stepping(place.parent(source))
   }
@@ -325,6 +356,8 @@ fn Director.hear_reroute(edit self, source: Place, now: MonotonicTime) {
 
 // The command itself is never sent again, since the viewer may have chosen something else by now.
 fn Director.hear_undelivered(edit self, command: Command, now: MonotonicTime) {
+  claim if succeeds { follows_event(@tree, old @tree, :undelivered(command), now) }
+
   match command {
     :show_input(_) | :switch_input(_) | :route(_) | :send_sound(_) => {
       if edit @goal is :watch(current) { current.restore_later(now) }
@@ -346,6 +379,8 @@ fn Director.hear_undelivered(edit self, command: Command, now: MonotonicTime) {
 fn Director.hear_press(edit self, index: Size, now: MonotonicTime) {
   require index < @tree.devices.size
 
+  claim follows_event(@tree, old @tree, :pressed_on(@tree.devices[index].address), now)
+
   edit device = @tree.devices[index]
   device.power.note_possible_start(now)
   device.record.note_press(now)
@@ -359,12 +394,15 @@ fn Director.hear_press(edit self, index: Size, now: MonotonicTime) {
 }
 
 fn Director.hear_volume(edit self, key: VolumeKey, now: MonotonicTime) {
+  claim has_same_power(@tree, old @tree)
+
   @presses.add(key, now)
   for edit device in @tree.devices { device.record.note_viewer_present() }
 }
 
 // Does what the viewer asked for with the television's own remote.
 fn Director.obey(edit self, take new_goal: Goal, now: MonotonicTime) {
+  claim has_same_power(@tree, old @tree)
   claim identical(@goal, old new_goal) and @presses.is_empty()
 
   @pursue(new_goal)
@@ -374,6 +412,8 @@ fn Director.obey(edit self, take new_goal: Goal, now: MonotonicTime) {
 // Brings up a box that a person turned on.
 fn Director.follow(edit self, index: Size, now: MonotonicTime) {
   require index < @tree.devices.size
+
+  claim has_same_power(@tree, old @tree)
 
   source = @tree.devices[index].place
   if @goal is :watch(current) and current.source == source {
@@ -394,6 +434,8 @@ fn Director.follow(edit self, index: Size, now: MonotonicTime) {
 
 // Drops all that was still to do for the earlier goal.
 fn Director.pursue(edit self, take new_goal: Goal) {
+  claim has_same_power(@tree, old @tree)
+
   @goal = new_goal
   @presses = Presses.new()
   for edit device in @tree.devices {
@@ -402,6 +444,7 @@ fn Director.pursue(edit self, take new_goal: Goal) {
 }
 
 fn Director.note_sent(edit self, command: Command) {
+  claim follows_command(@tree, old @tree, command, @now)
   claim if command is :toggle_power(address) { not @tree.is_checked(address) }
 
   match command {

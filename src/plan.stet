@@ -140,7 +140,11 @@ fn Plan.job(self, location: Place) -> Job { @jobs.get(location) else :not_starte
 // it has to pass through the sound bar.
 pub fn Plan.next_command(self, tree: Tree, now: MonotonicTime) -> Command? {
   claim if result is some(command) { brings_up(command, @source, tree) }
-  claim if result is some(:toggle_power(address)) { tree.is_checked(address) }
+  claim if result is some(:toggle_power(address)) {
+    any device in tree.devices {
+      device.address == address and device.power.checked_at is some(at) and now <= at + 2s
+    }
+  }
 
   if now < @paused_until { return none }
   if not @is_input_shown { return :show_input(place.television_input(@source)) }

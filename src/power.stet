@@ -1,5 +1,7 @@
 // What's known about one device's power, and how slow the device has turned out to be.
 
+import ./power_rules
+
 // The four answers that a device can give about its power.
 pub type PowerStatus = on | standby | turning_on | turning_off
 
@@ -34,12 +36,12 @@ pub type Power {
   pub readonly woken_at: MonotonicTime = long_ago,
   // When each unanswered question was asked, oldest first. An answer doesn't say which question
   // it's for, so it's taken to be as old as the oldest of them.
-  questions: List<MonotonicTime> = [],
+  pub readonly questions: List<MonotonicTime> = [],
   asked_at: MonotonicTime = long_ago,
   // When it was last sent a command that may have turned it off.
-  maybe_turned_off_at: MonotonicTime = long_ago,
+  pub readonly maybe_turned_off_at: MonotonicTime = long_ago,
   // An answer to a question from before this time is out of date.
-  changed_at: MonotonicTime = long_ago,
+  pub readonly changed_at: MonotonicTime = long_ago,
   // The start of a wake that's being timed.
   waking_since: MonotonicTime? = none,
   // When the device answered that it's in standby, if nothing has put that in doubt since.
@@ -145,6 +147,8 @@ pub fn Power.note_lost_standby(edit self) {
 
 // Takes in a report of the device's power, unless something has happened since it was asked for.
 pub fn Power.hear(edit self, status: PowerStatus, now: MonotonicTime) {
+  claim power_rules.follows_report(self, old self, status, now)
+
   asked_at = @match_question(now)
   @checked_at = none
   if (asked_at else now) < @changed_at {

@@ -1,7 +1,9 @@
 // The terms in which the library's main promises are claimed. Nothing here is ever built.
 
+import ./intent { Record }
 import ./messages { Announcement, Command, Event }
 import ./place { Place, digit, is_on_the_way, is_place, leads_to }
+import ./power { Belief }
 import ./tree { Device, Tree }
 
 // The device carries the picture from `source`, or the sound to the sound bar.
@@ -91,11 +93,26 @@ pub spec fn shows_departure(after: Tree, before: Tree, address: u8) -> Bool {
     and every device in after.devices { device.address != address and before.devices.has(device) }
 }
 
-// The same devices are connected in the same way.
+// The same devices are connected in the same way, and those that have left are untouched.
 pub spec fn has_same_wiring(after: Tree, before: Tree) -> Bool {
-  after.devices.size == before.devices.size and every i in 0..after.devices.size {
-    after.devices[i].address == before.devices[i].address
-      and after.devices[i].place == before.devices[i].place
-      and after.devices[i].power_key == before.devices[i].power_key
-  }
+  identical(after.absent, before.absent)
+    and after.absent_toggle_hold == before.absent_toggle_hold
+    and after.devices.size == before.devices.size
+    and every i in 0..after.devices.size {
+      after.devices[i].address == before.devices[i].address
+        and after.devices[i].place == before.devices[i].place
+        and after.devices[i].power_key == before.devices[i].power_key
+    }
+}
+
+// What's believed of the device at each place, and what it has done, is the same whether it's on
+// the wire or not.
+pub spec fn remembers(after: Tree, before: Tree) -> Bool {
+  every location: Place { memory(after, location) == memory(before, location) }
+}
+
+pub spec fn memory(tree: Tree, location: Place) -> (Belief, Record) {
+  if tree.at(location) is some(device) { return (device.power.belief, device.record) }
+  if tree.absent.get(location) is some(device) { return (device.power.belief, device.record) }
+  (:unknown, Record.new())
 }

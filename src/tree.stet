@@ -4,6 +4,7 @@ import ./intent { Record }
 import ./messages { Address, PowerKey }
 import ./place { Place, carries }
 import ./power { Power, long_ago }
+import ./rules
 
 pub data Device {
   address: Address,
@@ -21,10 +22,10 @@ pub data Device {
 pub type Tree {
   pub devices: List<Device> = [],
   // Devices often drop off the wire as they wake or sleep, and mustn't come back as strangers.
-  absent: Map<Place, Device> = Map(),
+  pub readonly absent: Map<Place, Device> = Map(),
   // A device that leaves as it starts may come back with another address and another place, so each
   // newcomer inherits the latest hold on toggles of those that left.
-  absent_toggle_hold: MonotonicTime = long_ago,
+  pub readonly absent_toggle_hold: MonotonicTime = long_ago,
 }
 
 // No two devices share an address or a place.
@@ -95,6 +96,7 @@ pub fn Tree.add(
 ) -> Bool {
   claim if (old self).has_no_twins() { @has_no_twins() }
   claim @has_no_new_checks(old self)
+  claim if (old self).has_no_twins() { rules.remembers(self, old self) }
 
   if @find_at(place) is some(index) {
     if @devices[index].address == address {
@@ -112,10 +114,21 @@ pub fn Tree.add(
     every other in @devices { other.address != address and other.place != place }
   }
 
+  prove if (old self).has_no_twins() { rules.remembers(self, old self) }
+  spec cleared = self
   remembered = @absent.swap_remove(place) else Device { address, place, power_key }
   var arrival = Device { ..remembered, address, place, power_key, used_at: now }
   arrival.power.hold_toggles(@absent_toggle_hold)
   @devices.push(arrival)
+  prove if (old self).has_no_twins() { rules.memory(self, place) == rules.memory(cleared, place) }
+  prove every other: Place {
+    if other != place { identical(@at(other), cleared.at(other)) }
+  }
+
+  prove every other: Place {
+    if other != place { identical(@absent.get(other), cleared.absent.get(other)) }
+  }
+
   true
 }
 
@@ -123,7 +136,7 @@ pub fn Tree.remove(edit self, index: Size) {
   require index < @devices.size
 
   claim identical(@devices, (old @devices)[..index] + (old @devices)[index + 1..])
-  claim if (old self).has_no_twins() { @has_no_twins() }
+  claim if (old self).has_no_twins() { @has_no_twins() and rules.remembers(self, old self) }
 
   device = @devices.remove(index)
   @absent_toggle_hold = max(@absent_toggle_hold, device.power.toggle_hold_until)

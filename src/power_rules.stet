@@ -1,0 +1,136 @@
+// What each event and command must do to what's known of a device's power. The times are
+// NOTES.md's, and are written out so that a slip in the code's constants is noticed. Nothing here
+// is ever built.
+
+import ./messages { Command, Event }
+import ./power { Belief, Power, PowerStatus }
+import ./tree { Device, Tree }
+
+pub spec fn follows_event(after: Tree, before: Tree, event: Event, now: MonotonicTime) -> Bool {
+  after.devices.size == before.devices.size and every i in 0..before.devices.size {
+    has_heard(after.devices[i].power, before.devices[i], event, now)
+  }
+}
+
+spec fn has_heard(after: Power, device: Device, event: Event, now: MonotonicTime) -> Bool {
+  before = device.power
+  match event {
+    :reported_power(report) if report.address == device.address => {
+      follows_report(after, before, report.status, now)
+    }
+    :claimed_screen(source) if source == device.place => follows_claim(after, before, now)
+    :pressed_on(address) if address == device.address => may_be_starting(after, before, now)
+    :asked_for_television(address) if address == device.address and before.belief is not :awake => {
+      may_be_starting(after, before, now)
+    }
+    :undelivered(:standby(address)) if address == device.address => {
+      after.belief == doubted(before.belief) and has_no_new_times(after, before, now)
+    }
+    else => identical(after, before)
+  }
+}
+
+// A report is believed unless it may be out of date. Even then, any but "standby" ends a check, and
+// any but "on" ends the belief that the device is on.
+pub spec fn follows_report(
+  after: Power,
+  before: Power,
+  status: PowerStatus,
+  now: MonotonicTime,
+) -> Bool {
+  reported: Belief = match status {
+    :on => :awake
+    :turning_on => :waking
+    :standby | :turning_off => :asleep
+  }
+
+  is_believed = after.belief == reported
+    or (may_be_out_of_date(before, now)
+      and after.belief == if before.belief is :awake { :unknown } else { before.belief })
+
+  is_check = status is :standby and any asked_at in before.questions {
+    asked_at >= before.toggle_hold_until and now <= asked_at + 10s
+  }
+
+  is_believed
+    and (after.checked_at is none or (is_check and after.checked_at == now))
+    and (status is :on or after.toggle_hold_until == before.toggle_hold_until)
+    and after.changed_at == before.changed_at
+    and after.maybe_turned_off_at == before.maybe_turned_off_at
+    and every asked_at in after.questions { before.questions.has(asked_at) }
+}
+
+// The device's latest change isn't over, or a question from before it may still be answered.
+spec fn may_be_out_of_date(device: Power, now: MonotonicTime) -> Bool {
+  now < device.changed_at
+    or any asked_at in device.questions { asked_at < device.changed_at and now <= asked_at + 10s }
+}
+
+// A device that claims the screen is on, unless a command may have turned it off since.
+pub spec fn follows_claim(after: Power, before: Power, now: MonotonicTime) -> Bool {
+  may_be_off = now < before.maybe_turned_off_at + 10s and before.belief is not :awake
+  after.belief == (if may_be_off { Belief.unknown } else { :awake })
+    and has_no_new_times(after, before, now)
+}
+
+pub spec fn may_be_starting(after: Power, before: Power, now: MonotonicTime) -> Bool {
+  after.belief == before.belief
+    and after.checked_at is none
+    and after.toggle_hold_until >= now + 20s
+    and has_no_new_times(after, before, now)
+}
+
+// No later report is doubted for longer than a change now would explain, and no hold is cut short.
+spec fn has_no_new_times(after: Power, before: Power, now: MonotonicTime) -> Bool {
+  after.changed_at <= max(before.changed_at, now)
+    and after.maybe_turned_off_at == before.maybe_turned_off_at
+    and after.toggle_hold_until >= before.toggle_hold_until
+    and after.questions == before.questions
+}
+
+spec fn doubted(belief: Belief) -> Belief {
+  if belief is :asleep { :unknown } else { belief }
+}
+
+pub spec fn follows_command(after: Tree, before: Tree, sent: Command?, now: MonotonicTime) -> Bool {
+  after.devices.size == before.devices.size and every i in 0..before.devices.size {
+    was_sent(after.devices[i].power, before.devices[i], sent, now)
+  }
+}
+
+spec fn was_sent(after: Power, device: Device, sent: Command?, now: MonotonicTime) -> Bool {
+  before = device.power
+  match sent {
+    some(:ask_power(address)) if address == device.address => {
+      after.belief == before.belief
+        and after.changed_at == before.changed_at
+        and after.maybe_turned_off_at == before.maybe_turned_off_at
+        and after.toggle_hold_until == before.toggle_hold_until
+        and every asked_at in after.questions { asked_at == now or before.questions.has(asked_at) }
+    }
+    some(:power_on(address)) if address == device.address => {
+      after.belief == doubted(before.belief) and has_no_new_times(after, before, now)
+    }
+    some(:toggle_power(address)) if address == device.address => {
+      after.belief is :unknown
+        and after.changed_at <= max(before.changed_at, now)
+        and after.maybe_turned_off_at == now
+        and after.toggle_hold_until >= max(before.toggle_hold_until, now + 20s)
+        and after.questions == before.questions
+    }
+    some(:standby(address)) if address == device.address => {
+      after.belief is :asleep
+        and after.changed_at == now + 3s
+        and after.maybe_turned_off_at == now
+        and after.toggle_hold_until == before.toggle_hold_until
+        and after.questions == before.questions
+    }
+    else => identical(after, before)
+  }
+}
+
+pub spec fn has_same_power(after: Tree, before: Tree) -> Bool {
+  after.devices.size == before.devices.size and every i in 0..before.devices.size {
+    identical(after.devices[i].power, before.devices[i].power)
+  }
+}

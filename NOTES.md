@@ -101,6 +101,8 @@
 **Sleep and volume**
 - A device sleeps after 10 minutes out of use. One that woke by itself is left for 30 minutes, even if
   the viewer turns the television off. Turning off puts all others to sleep, furthest first.
+- A device that was starting then, or didn't acknowledge, is asked again, unless someone presses one of
+  its buttons first. Nothing is sent for a shutdown more than 181 s after it.
 - The sound bar never sleeps automatically. Nor do its sources while it may be playing one of them.
 - Volume goes to the sound bar if it's known to be on, and otherwise to the television if that is. A
   press that has waited over 1 s for the wire is dropped.

@@ -386,6 +386,7 @@ fn Director.hear_press(edit self, index: Size, now: MonotonicTime) {
   device.record.note_press(now)
   device.used_at = now
   device.updating_until = power.long_ago
+  if edit @goal is :off(rest) { rest.note_press(device.place) }
 
   // The news of a press can come after the claim that it caused.
   if device.power.belief is :awake and device.record.was_just_denied(now) {

@@ -55,3 +55,9 @@ pub fn Shutdown.ask_again(edit self, place: Place, now: MonotonicTime) {
   if now > @began_at + power.longest_wake { return }
   @requests.push(Request { place, due_at: now + retry_pause })
 }
+
+// Stops repeating the request to a device that someone has pressed, and may have turned on again.
+pub fn Shutdown.note_press(edit self, place: Place) {
+  began_at = @began_at
+  @requests.retain(request => request.place != place or request.due_at <= began_at)
+}

@@ -27,6 +27,28 @@ test "a device that was starting at the shutdown is asked again" {
   expect room.wait(1s) == [:standby(bar)]
 }
 
+test "a sound bar that someone turns on after the shutdown isn't asked to sleep again" {
+  var room = Bench.new()
+  room.answer(bar, :standby)
+  room.report(:chose(console_place))
+  _ = room.commands()
+  room.report(:turned_off)
+  expect room.commands().has(:standby(bar))
+  if each(true, false) { room.report(:undelivered(:standby(bar))) }
+
+  pressed = each(bar, streamer)
+  room.report(:pressed_on(pressed))
+  expect room.wait(5m).has(:standby(bar)) == (pressed != bar)
+}
+
+test "a console whose keys are still being pressed as the viewer turns off is put to sleep" {
+  var room = Bench.new()
+  room.watch(console_place)
+  room.report(:turned_off)
+  room.report(:pressed_on(console))
+  expect room.commands().has(:standby(console))
+}
+
 test "a source sleeps ten minutes after the viewer leaves it, and the sound bar stays on" {
   var room = Bench.new()
   room.watch(console_place)

@@ -88,6 +88,7 @@ pub fn Goal.note_sent(edit self, command: Command, tree: Tree, now: MonotonicTim
     :switch_input(switch) => current.note_switched(tree.addressee(switch.address).place, now)
     :route(_) => current.note_routed(now)
     :send_sound(_) => current.note_sound_sent()
-    :television_on | :television_off | :standby(_) | :bar_volume(_) | :television_volume(_) => {}
+    :standby(address) => current.note_standby(tree.addressee(address).place)
+    :television_on | :television_off | :bar_volume(_) | :television_volume(_) => {}
   }
 }

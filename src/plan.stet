@@ -243,6 +243,9 @@ pub fn Plan.note_wake(edit self, device: Device, now: MonotonicTime) {
   @jobs[device.place] = :waking(attempt)
 }
 
+// A device that's put to sleep for being out of use is woken again if it's needed.
+pub fn Plan.note_standby(edit self, location: Place) { _ = @jobs.swap_remove(location) }
+
 pub fn Plan.note_switched(edit self, location: Place, now: MonotonicTime) {
   @jobs[location] = :switched
   @route.repeat()

@@ -20,6 +20,17 @@ test "a switch in front of the sound bar is woken first" {
   expect room.commands() == [:ask_power(bar)]
 }
 
+test "a switch that slept while the sound bar behind it was away is woken when that comes back" {
+  var room = Bench.empty()
+  room.announce(bar, 0x2100)
+  room.announce(3, 0x2000)
+  room.watch(0)
+  room.report(:left(bar))
+  expect room.wait(11m) == [:standby(3)]
+  room.announce(bar, 0x2100)
+  expect room.commands().first() == :power_on(3)
+}
+
 test "volume goes to the sound bar while it's on, and otherwise to the television" {
   var room = Bench.new()
   room.report(:chose(streamer_place))

@@ -15,6 +15,7 @@ import ./src/power { Belief, PowerStatus }
 import ./src/power_rules { follows_command, follows_event, has_same_power }
 import ./src/rules { is_spare, suits }
 import ./src/shutdown { Shutdown }
+import ./src/status_rules { agrees_with_power, is_showing }
 import ./src/tree { Tree }
 import ./src/volume { Presses }
 
@@ -30,6 +31,8 @@ pub type Director {
   now: MonotonicTime = clock_start,
 }
   claim @tree.has_no_twins()
+  claim agrees_with_power(@goal, @tree)
+  claim if @goal is :watch(current) and current.is_input_shown { @is_television_on }
 
   // **The tree is as reported.** Only an announcement or a departure changes it.
   claim every method except [report, connect, disconnect] {
@@ -163,7 +166,9 @@ export fn Director.next_command(edit self, uptime: Duration) -> Command? fails R
 
   // **Nothing in use sleeps,** and nothing at all until the switch to the source has gone through.
   claim if succeeds and result is some(:standby(address)) and @goal.choice() is some(source) {
-    is_spare(address, source, old @tree) and (old @goal).status(old @tree, @now) is :watching
+    is_spare(address, source, old @tree)
+      and (old @goal).status(old @tree, @now) is :watching
+      and is_showing(old @goal, old @tree, old @is_television_on)
   }
 
   @now = @checked_time(uptime)
@@ -178,7 +183,12 @@ export fn Director.next_command(edit self, uptime: Duration) -> Command? fails R
 }
 
 // Says how far the viewer's choice had got at the latest call.
-export fn Director.status(self) -> Status { @goal.status(@tree, @now) }
+export fn Director.status(self) -> Status {
+  claim (result is :off) == (@goal.choice() is none)
+  claim if result is :watching { is_showing(@goal, @tree, @is_television_on) }
+
+  @goal.status(@tree, @now)
+}
 
 // Lists the connected devices, each before those that are plugged into it.
 export fn Director.devices(self) -> List<DeviceSummary> {
@@ -403,6 +413,8 @@ fn Director.hear_volume(edit self, key: VolumeKey, now: MonotonicTime) {
 
 // Does what the viewer asked for with the television's own remote.
 fn Director.obey(edit self, take new_goal: Goal, now: MonotonicTime) {
+  proved require status_rules.is_fresh(new_goal) and agrees_with_power(new_goal, @tree)
+
   claim has_same_power(@tree, old @tree)
   claim identical(@goal, old new_goal) and @presses.is_empty()
 
@@ -435,6 +447,8 @@ fn Director.follow(edit self, index: Size, now: MonotonicTime) {
 
 // Drops all that was still to do for the earlier goal.
 fn Director.pursue(edit self, take new_goal: Goal) {
+  proved require status_rules.is_fresh(new_goal) and agrees_with_power(new_goal, @tree)
+
   claim has_same_power(@tree, old @tree)
 
   @goal = new_goal
@@ -445,6 +459,8 @@ fn Director.pursue(edit self, take new_goal: Goal) {
 }
 
 fn Director.note_sent(edit self, command: Command) {
+  proved require status_rules.fits(command, @goal, @tree, @is_television_on)
+
   claim follows_command(@tree, old @tree, command, @now)
   claim if command is :toggle_power(address) { not @tree.is_checked(address) }
 

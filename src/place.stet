@@ -82,7 +82,9 @@ pub fn television_input(source: Place) -> Input { u8(source / 0x1000) }
 
 // Returns the places from the television's input out to `source`, nearest first.
 pub fn path_to(source: Place) -> List<Place> {
-  claim every hub in result { is_on_the_way(hub, source) }
+  claim every hub: Place {
+    result.has(hub) == (hub != television and is_on_the_way(hub, source))
+  }
 
   var path = List<Place>()
   if source != 0 { path.push(source / 0x1000 * 0x1000) }

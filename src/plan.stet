@@ -10,6 +10,7 @@ import ./place { Place, input_toward, path_to }
 import ./power { Power }
 import ./route { Route }
 import ./rules { brings_up }
+import ./status_rules
 import ./tree { Device, Tree }
 
 // How many times one choice tries to wake a device.
@@ -62,7 +63,7 @@ pub type Plan {
   // hasn't gone off since.
   is_by_hand: Bool = false,
   pub echoes: Echoes = Echoes.new(),
-  is_input_shown: Bool = false,
+  pub readonly is_input_shown: Bool = false,
   pub readonly route: Route = Route.new(),
   pub readonly is_sound_sent: Bool = false,
 }
@@ -139,6 +140,10 @@ fn Plan.job(self, location: Place) -> Job { @jobs.get(location) else :not_starte
 // Returns the command to send now, if there is one. The picture doesn't wait for the sound, unless
 // it has to pass through the sound bar.
 pub fn Plan.next_command(self, tree: Tree, now: MonotonicTime) -> Command? {
+  claim if result is some(:switch_input(switch)) {
+    any device in tree.devices { device.address == switch.address and @is_up(device.place) }
+  }
+
   claim if result is some(command) { brings_up(command, @source, tree) }
   claim if result is some(:toggle_power(address)) {
     any device in tree.devices {
@@ -332,7 +337,9 @@ pub fn Plan.restore_later(edit self, now: MonotonicTime) {
 }
 
 // Returns whether the device at this place is in use for this choice, and has come up.
-fn Plan.is_up(self, location: Place) -> Bool { @job(location) is :awake | :switched }
+pub fn Plan.is_up(self, location: Place) -> Bool { @job(location) is :awake | :switched }
+
+pub spec fn Plan.is_switched(self, hub: Place) -> Bool { @job(hub) is :switched }
 
 // Returns whether each change that this hub reports is taken for another press of its button.
 pub fn Plan.is_stepping(self, hub: Place) -> Bool { @is_by_hand and hub == place.parent(@source) }
@@ -389,7 +396,17 @@ pub fn Plan.may_have_set_off(self, location: Place, now: MonotonicTime) -> Bool 
 }
 
 pub fn Plan.status(self, tree: Tree, now: MonotonicTime) -> Status {
-  for location in path_to(@source) {
+  claim result is not :off
+  claim if result is :watching { status_rules.is_finished(self, tree) }
+
+  path = path_to(@source)
+  for at, location in path {
+    invariant every device in tree.devices {
+      if path[..at].has(device.place) {
+        @is_up(device.place) and (device.place == @source or @is_switched(device.place))
+      }
+    }
+
     match @job(location) {
       :not_started => if tree.at(location) is not none { return :switching }
       :waking(attempt) => return if now < attempt.overdue_at {

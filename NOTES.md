@@ -82,7 +82,7 @@
 - If that command is under 10 s old, the pause is at least 2 s, plus the time from that command to the
   hub's latest one.
 - If it then reports the same input again, and has reported every command of the last 90 s, the choice
-  goes back to its last report that can't have been an echo.
+  goes back to its last report that can't have been an echo. The route alone takes it there.
 
 **A claim from the chosen box**
 - If it gets the screen, its hubs and the sound bar are checked, woken and set again. If not, it keeps

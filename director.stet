@@ -15,7 +15,7 @@ import ./src/power { Belief, PowerStatus }
 import ./src/power_rules { follows_command, follows_event, has_same_power }
 import ./src/rules { is_spare, suits }
 import ./src/shutdown { Shutdown }
-import ./src/status_rules { agrees_with_power, is_showing }
+import ./src/status_rules { agrees_with_power, has_done_nothing, has_only_done, is_showing }
 import ./src/tree { Tree }
 import ./src/volume { Presses }
 
@@ -38,6 +38,8 @@ pub type Director {
   claim every method except [report, connect, disconnect] {
     rules.has_same_wiring(@tree, old @tree)
   }
+
+  claim every method except [next_command, note_sent] { @is_television_on == old @is_television_on }
 
 // A connected device, and what's been learned about it.
 pub data DeviceSummary {
@@ -96,6 +98,14 @@ export fn Director.report(edit self, event: Event, uptime: Duration) fails Refus
     event is :chose(_) | :turned_off | :claimed_screen(_) | :rerouted(_) | :pressed_on(_)
   }
 
+  // **Watching is earned.** No event stands in for a command, apart from a hub's own report.
+  claim has_done_nothing(
+    @goal,
+    old @goal,
+    if event is :rerouted(input) { Place.of(input) } else { none },
+    @now,
+  )
+
   // **A hub stays where it's stepped to,** however soon, and whatever is starting.
   claim if succeeds and event is :rerouted(input) and place.is_place(input) {
     if old @goal is :watch(before) and before.is_next_step(input, clock_start + uptime) {
@@ -148,6 +158,14 @@ export fn Director.next_command(edit self, uptime: Duration) -> Command? fails R
   }
 
   claim if (old @presses).is_empty() { @presses.is_empty() }
+
+  // **Watching is earned.** A step only counts as done once its command has been returned.
+  claim if succeeds { has_only_done(result, @goal, old @goal, @tree) }
+  claim if succeeds {
+    @is_television_on
+      == (result is some(:television_on)
+        or (old @is_television_on and result is not some(:television_off)))
+  }
 
   // **No blind toggle.** Each toggle needs a check, and uses it up.
   claim @tree.has_no_new_checks(old @tree)
@@ -229,6 +247,7 @@ fn Director.index_of(self, address: u8) -> Size {
 }
 
 fn Director.connect(edit self, announcement: Announcement, now: MonotonicTime) {
+  claim has_done_nothing(@goal, old @goal, none, now)
   claim rules.remembers(@tree, old @tree)
   claim if succeeds { rules.shows_arrival(@tree, old @tree, announcement) }
 
@@ -250,6 +269,7 @@ fn Director.connect(edit self, announcement: Announcement, now: MonotonicTime) {
 fn Director.disconnect(edit self, index: Size, now: MonotonicTime) {
   require index < @tree.devices.size
 
+  claim has_done_nothing(@goal, old @goal, none, now)
   claim rules.remembers(@tree, old @tree)
   claim rules.shows_departure(@tree, old @tree, (old @tree).devices[index].address)
 
@@ -260,6 +280,7 @@ fn Director.disconnect(edit self, index: Size, now: MonotonicTime) {
 fn Director.hear_power(edit self, index: Size, status: PowerStatus, now: MonotonicTime) {
   require index < @tree.devices.size
 
+  claim has_done_nothing(@goal, old @goal, none, now)
   claim follows_event(
     @tree,
     old @tree,
@@ -299,6 +320,7 @@ fn Director.hear_request(edit self, index: Size, now: MonotonicTime) {
 // Brings up a box that a person turned on, and takes the screen back from any other that's
 // uninvited.
 fn Director.hear_claim(edit self, source: Place, now: MonotonicTime) {
+  claim has_done_nothing(@goal, old @goal, none, now)
   claim follows_event(@tree, old @tree, :claimed_screen(source), now)
 
   index = @tree.find_at(source) else {
@@ -316,6 +338,7 @@ fn Director.hear_claim(edit self, source: Place, now: MonotonicTime) {
 fn Director.settle_claim(edit self, index: Size, now: MonotonicTime) {
   require index < @tree.devices.size
 
+  claim has_done_nothing(@goal, old @goal, none, now)
   claim has_same_power(@tree, old @tree)
 
   edit device = @tree.devices[index]
@@ -336,6 +359,7 @@ fn Director.settle_claim(edit self, index: Size, now: MonotonicTime) {
 // Follows a hub that a person switched by hand. A hub also reports a change when it wakes on its
 // last input or follows an uninvited box, and that's undone.
 fn Director.hear_reroute(edit self, source: Place, now: MonotonicTime) {
+  claim has_done_nothing(@goal, old @goal, source, now)
   claim has_same_power(@tree, old @tree)
   claim if old @goal is :watch(before) and before.is_next_step(source, now) {
     @goal is :watch(after) and after.source == source and after.is_stepping(place.parent(source))
@@ -366,6 +390,7 @@ fn Director.hear_reroute(edit self, source: Place, now: MonotonicTime) {
 
 // The command itself is never sent again, since the viewer may have chosen something else by now.
 fn Director.hear_undelivered(edit self, command: Command, now: MonotonicTime) {
+  claim has_done_nothing(@goal, old @goal, none, now)
   claim if succeeds { follows_event(@tree, old @tree, :undelivered(command), now) }
 
   match command {
@@ -389,6 +414,7 @@ fn Director.hear_undelivered(edit self, command: Command, now: MonotonicTime) {
 fn Director.hear_press(edit self, index: Size, now: MonotonicTime) {
   require index < @tree.devices.size
 
+  claim has_done_nothing(@goal, old @goal, none, now)
   claim follows_event(@tree, old @tree, :pressed_on(@tree.devices[index].address), now)
 
   edit device = @tree.devices[index]
@@ -426,6 +452,7 @@ fn Director.obey(edit self, take new_goal: Goal, now: MonotonicTime) {
 fn Director.follow(edit self, index: Size, now: MonotonicTime) {
   require index < @tree.devices.size
 
+  claim has_done_nothing(@goal, old @goal, none, now)
   claim has_same_power(@tree, old @tree)
 
   source = @tree.devices[index].place
@@ -449,6 +476,7 @@ fn Director.follow(edit self, index: Size, now: MonotonicTime) {
 fn Director.pursue(edit self, take new_goal: Goal) {
   proved require status_rules.is_fresh(new_goal) and agrees_with_power(new_goal, @tree)
 
+  claim identical(@goal, old new_goal)
   claim has_same_power(@tree, old @tree)
 
   @goal = new_goal
@@ -461,6 +489,7 @@ fn Director.pursue(edit self, take new_goal: Goal) {
 fn Director.note_sent(edit self, command: Command) {
   proved require status_rules.fits(command, @goal, @tree, @is_television_on)
 
+  claim has_only_done(command, @goal, old @goal, @tree)
   claim follows_command(@tree, old @tree, command, @now)
   claim if command is :toggle_power(address) { not @tree.is_checked(address) }
 

@@ -16,7 +16,7 @@ type Exchange =
 pub type Route {
   is_sent: Bool = false,
   // When the source was last sent a route, unless it has gone off since.
-  sent_at: MonotonicTime = long_ago,
+  pub readonly sent_at: MonotonicTime = long_ago,
   held_until: MonotonicTime = long_ago,
   exchange: Exchange = :open,
 }

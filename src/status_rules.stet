@@ -4,6 +4,7 @@ import ./goal { Goal }
 import ./messages { Command, Event }
 import ./place { Place, is_on_the_way, parent, television }
 import ./plan { Plan }
+import ./power { long_ago }
 import ./tree { Tree }
 
 // The television has been put on its input and the route has gone out. Each device on the way is
@@ -50,4 +51,53 @@ pub spec fn fits(command: Command, goal: Goal, tree: Tree, is_television_on: Boo
     }
     else => true
   }
+}
+
+// No step counts as done that didn't before, unless it's the one that was just sent.
+pub spec fn has_only_done(sent: Command?, after: Goal, before: Goal, tree: Tree) -> Bool {
+  :watch(plan) = after else return true
+  :watch(earlier) = before else return false
+  is_route_kept = plan.route.sent_at == earlier.route.sent_at
+    and (earlier.route.is_done() or not plan.route.is_done())
+
+  (sent is some(:show_input(_)) or earlier.is_input_shown or not plan.is_input_shown)
+    and (sent is some(:send_sound(_)) or earlier.is_sound_sent or not plan.is_sound_sent)
+    and (sent is some(:route(_)) or is_route_kept)
+    and every hub: Place {
+      if plan.is_switched(hub) and not earlier.is_switched(hub) {
+        sent is some(:switch_input(switch)) and any device in tree.devices {
+          device.address == switch.address and device.place == hub
+        }
+      }
+    }
+}
+
+// No step counts as done unless it did before, for the same source. The exceptions are a route that
+// went out in the last 90 s, and a hub that has just reported its `input`.
+pub spec fn has_done_nothing(after: Goal, before: Goal, input: Place?, now: MonotonicTime) -> Bool {
+  :watch(plan) = after else return true
+
+  // A hub that has echoed all its commands is sent back to the last press by the route alone.
+  is_echo = before is :watch(stepped)
+    and input == stepped.source
+    and stepped.is_stepping(parent(stepped.source))
+  are_hubs_kept = every hub: Place {
+    if plan.is_switched(hub)
+        and not (hub == parent(plan.source) and (input == plan.source or is_echo)) {
+      before is :watch(other) and other.source == plan.source and other.is_switched(hub)
+    }
+  }
+
+  are_hubs_kept
+    and if before is :watch(earlier) and earlier.source == plan.source {
+      (earlier.is_input_shown or not plan.is_input_shown)
+        and (earlier.is_sound_sent or not plan.is_sound_sent)
+        and (earlier.route.is_done()
+          or now <= earlier.route.sent_at + 90s
+          or not plan.route.is_done())
+        and (plan.route.sent_at == earlier.route.sent_at or plan.route.sent_at == long_ago)
+    } else {
+      not (plan.is_input_shown or plan.is_sound_sent or plan.route.is_done())
+        and plan.route.sent_at == long_ago
+    }
 }

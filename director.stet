@@ -13,7 +13,7 @@ import ./src/place { Place }
 import ./src/plan { Plan }
 import ./src/power { Belief, PowerStatus }
 import ./src/power_rules { follows_command, follows_event, has_same_power }
-import ./src/rules { is_spare, suits }
+import ./src/rules { is_same_shutdown, is_spare, suits }
 import ./src/shutdown { Shutdown }
 import ./src/status_rules { agrees_with_power, has_done_nothing, has_only_done, is_showing }
 import ./src/tree { Tree }
@@ -31,6 +31,7 @@ pub type Director {
   now: MonotonicTime = clock_start,
 }
   claim @tree.has_no_twins()
+  claim @now >= clock_start and @tree.was_woken_by(@now)
   claim agrees_with_power(@goal, @tree)
   claim if @goal is :watch(current) and current.is_input_shown { @is_television_on }
 
@@ -105,6 +106,13 @@ export fn Director.report(edit self, event: Event, uptime: Duration) fails Refus
     if event is :rerouted(input) { Place.of(input) } else { none },
     @now,
   )
+
+  // **Nothing in use sleeps.** Only the viewer starts a shutdown.
+  claim if succeeds and event is :turned_off {
+    @goal is :off(rest) and rest.began_at == @now
+  } else {
+    is_same_shutdown(@goal, old @goal, event is :undelivered(:standby(_)))
+  }
 
   // **A hub stays where it's stepped to,** however soon, and whatever is starting.
   claim if succeeds and event is :rerouted(input) and place.is_place(input) {
@@ -189,6 +197,14 @@ export fn Director.next_command(edit self, uptime: Duration) -> Command? fails R
       and is_showing(old @goal, old @tree, old @is_television_on)
   }
 
+  // With the television on or off, only the viewer's turning off stops the sound.
+  claim if succeeds and result is some(:standby(address)) {
+    rules.has_no_part_in_sound(address, old @goal, old @tree)
+      or rules.is_part_of_shutdown(address, old @goal, old @tree, @now)
+  }
+
+  claim is_same_shutdown(@goal, old @goal, false)
+
   @now = @checked_time(uptime)
   next = @goal.television_command(@is_television_on)
     else @presses.next_command(@tree, @is_television_on, @now)
@@ -247,6 +263,7 @@ fn Director.index_of(self, address: u8) -> Size {
 }
 
 fn Director.connect(edit self, announcement: Announcement, now: MonotonicTime) {
+  claim is_same_shutdown(@goal, old @goal, false)
   claim has_done_nothing(@goal, old @goal, none, now)
   claim rules.remembers(@tree, old @tree)
   claim if succeeds { rules.shows_arrival(@tree, old @tree, announcement) }
@@ -269,6 +286,7 @@ fn Director.connect(edit self, announcement: Announcement, now: MonotonicTime) {
 fn Director.disconnect(edit self, index: Size, now: MonotonicTime) {
   require index < @tree.devices.size
 
+  claim is_same_shutdown(@goal, old @goal, false)
   claim has_done_nothing(@goal, old @goal, none, now)
   claim rules.remembers(@tree, old @tree)
   claim rules.shows_departure(@tree, old @tree, (old @tree).devices[index].address)
@@ -280,6 +298,7 @@ fn Director.disconnect(edit self, index: Size, now: MonotonicTime) {
 fn Director.hear_power(edit self, index: Size, status: PowerStatus, now: MonotonicTime) {
   require index < @tree.devices.size
 
+  claim is_same_shutdown(@goal, old @goal, false)
   claim has_done_nothing(@goal, old @goal, none, now)
   claim follows_event(
     @tree,
@@ -320,6 +339,7 @@ fn Director.hear_request(edit self, index: Size, now: MonotonicTime) {
 // Brings up a box that a person turned on, and takes the screen back from any other that's
 // uninvited.
 fn Director.hear_claim(edit self, source: Place, now: MonotonicTime) {
+  claim is_same_shutdown(@goal, old @goal, false)
   claim has_done_nothing(@goal, old @goal, none, now)
   claim follows_event(@tree, old @tree, :claimed_screen(source), now)
 
@@ -338,6 +358,7 @@ fn Director.hear_claim(edit self, source: Place, now: MonotonicTime) {
 fn Director.settle_claim(edit self, index: Size, now: MonotonicTime) {
   require index < @tree.devices.size
 
+  claim is_same_shutdown(@goal, old @goal, false)
   claim has_done_nothing(@goal, old @goal, none, now)
   claim has_same_power(@tree, old @tree)
 
@@ -359,6 +380,7 @@ fn Director.settle_claim(edit self, index: Size, now: MonotonicTime) {
 // Follows a hub that a person switched by hand. A hub also reports a change when it wakes on its
 // last input or follows an uninvited box, and that's undone.
 fn Director.hear_reroute(edit self, source: Place, now: MonotonicTime) {
+  claim is_same_shutdown(@goal, old @goal, false)
   claim has_done_nothing(@goal, old @goal, source, now)
   claim has_same_power(@tree, old @tree)
   claim if old @goal is :watch(before) and before.is_next_step(source, now) {
@@ -390,6 +412,7 @@ fn Director.hear_reroute(edit self, source: Place, now: MonotonicTime) {
 
 // The command itself is never sent again, since the viewer may have chosen something else by now.
 fn Director.hear_undelivered(edit self, command: Command, now: MonotonicTime) {
+  claim is_same_shutdown(@goal, old @goal, command is :standby(_))
   claim has_done_nothing(@goal, old @goal, none, now)
   claim if succeeds { follows_event(@tree, old @tree, :undelivered(command), now) }
 
@@ -414,6 +437,7 @@ fn Director.hear_undelivered(edit self, command: Command, now: MonotonicTime) {
 fn Director.hear_press(edit self, index: Size, now: MonotonicTime) {
   require index < @tree.devices.size
 
+  claim is_same_shutdown(@goal, old @goal, false)
   claim has_done_nothing(@goal, old @goal, none, now)
   claim follows_event(@tree, old @tree, :pressed_on(@tree.devices[index].address), now)
 
@@ -452,6 +476,7 @@ fn Director.obey(edit self, take new_goal: Goal, now: MonotonicTime) {
 fn Director.follow(edit self, index: Size, now: MonotonicTime) {
   require index < @tree.devices.size
 
+  claim is_same_shutdown(@goal, old @goal, false)
   claim has_done_nothing(@goal, old @goal, none, now)
   claim has_same_power(@tree, old @tree)
 
@@ -489,6 +514,7 @@ fn Director.pursue(edit self, take new_goal: Goal) {
 fn Director.note_sent(edit self, command: Command) {
   proved require status_rules.fits(command, @goal, @tree, @is_television_on)
 
+  claim is_same_shutdown(@goal, old @goal, false)
   claim has_only_done(command, @goal, old @goal, @tree)
   claim follows_command(@tree, old @tree, command, @now)
   claim if command is :toggle_power(address) { not @tree.is_checked(address) }

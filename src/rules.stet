@@ -1,5 +1,6 @@
 // The terms in which the library's main promises are claimed. Nothing here is ever built.
 
+import ./goal { Goal }
 import ./intent { Record }
 import ./messages { Announcement, Command, Event }
 import ./place { Place, digit, is_on_the_way, is_place, leads_to }
@@ -44,6 +45,36 @@ pub spec fn is_spare(address: u8, source: Place, tree: Tree) -> Bool {
       not is_needed(device, source, tree)
         and (source == place.television or not is_on_the_way(source, device.place))
     }
+  }
+}
+
+// The device with this address isn't the sound bar or in front of it. Nor is it behind it, unless
+// the bar is in standby or has been told what to play.
+pub spec fn has_no_part_in_sound(address: u8, goal: Goal, tree: Tree) -> Bool {
+  is_told = goal is :watch(plan) and plan.is_sound_sent
+  every device in tree.devices {
+    every bar in tree.devices {
+      if device.address == address and bar.address == messages.sound_bar {
+        not is_on_the_way(device.place, bar.place)
+          and (is_told or bar.power.belief is :asleep or not is_on_the_way(bar.place, device.place))
+      }
+    }
+  }
+}
+
+// The viewer turned the television off in the last 181 s, and this device is due a standby for
+// that.
+pub spec fn is_part_of_shutdown(address: u8, goal: Goal, tree: Tree, now: MonotonicTime) -> Bool {
+  goal is :off(rest)
+    and now <= rest.began_at + 181s
+    and any device in tree.devices { device.address == address and rest.is_asking(device.place) }
+}
+
+// The shutdown is the one that was under way, and has at most been given a standby to repeat.
+pub spec fn is_same_shutdown(after: Goal, before: Goal, may_repeat: Bool) -> Bool {
+  :off(rest) = after else return true
+  before is :off(earlier) and rest.began_at == earlier.began_at and every location: Place {
+    if rest.is_asking(location) { may_repeat or earlier.is_asking(location) }
   }
 }
 

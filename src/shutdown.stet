@@ -8,15 +8,26 @@ import ./tree { Tree }
 
 type Request { place: Place, due_at: MonotonicTime }
 
-pub type Shutdown { began_at: MonotonicTime, requests: List<Request> = [] }
+pub type Shutdown { pub readonly began_at: MonotonicTime, requests: List<Request> = [] }
+  claim every request in @requests { request.due_at <= @began_at + 91s }
+
+pub spec fn Shutdown.is_asking(self, place: Place) -> Bool {
+  any request in @requests { request.place == place }
+}
 
 // Returns a shutdown with nothing left to do.
 pub fn Shutdown.finished() -> Shutdown { Shutdown { began_at: power.long_ago } }
 
 // Asks every device to sleep, even one that seemed to be asleep, but lets an update finish.
 pub fn Shutdown.new(tree: Tree, now: MonotonicTime) -> Shutdown {
+  proved require tree.was_woken_by(now)
+
+  claim result.began_at == now
+
   var requests = List<Request>()
   for device in tree.devices {
+    invariant every request in requests { request.due_at <= now + 91s }
+
     if now < device.updating_until and not tree.is_on_sound_path(device.place) { continue }
     requests.push(Request { place: device.place, due_at: now })
 
@@ -33,6 +44,12 @@ pub fn Shutdown.new(tree: Tree, now: MonotonicTime) -> Shutdown {
 }
 
 pub fn Shutdown.next_command(self, tree: Tree, now: MonotonicTime) -> Command? {
+  claim if result is some(command) {
+    command is :standby(address)
+      and now <= @began_at + 181s
+      and any device in tree.devices { device.address == address and @is_asking(device.place) }
+  }
+
   for request in @requests {
     // A device that's been off the wire for longer than it takes to start was turned on afresh.
     is_due = request.due_at <= now <= request.due_at + power.longest_wake

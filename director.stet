@@ -14,6 +14,9 @@ import ./src/plan { Plan }
 import ./src/power { Belief, PowerStatus }
 import ./src/power_rules { follows_command, follows_event, has_same_power }
 import ./src/rules { is_same_shutdown, is_spare, suits }
+import ./src/screen_rules {
+  is_owed_screen, keeps_presses, records_signs, shows_person, takes_screen_back, wakes_no_other,
+}
 import ./src/shutdown { Shutdown }
 import ./src/status_rules { agrees_with_power, has_done_nothing, has_only_done, is_showing }
 import ./src/tree { Tree }
@@ -99,6 +102,42 @@ export fn Director.report(edit self, event: Event, uptime: Duration) fails Refus
     event is :chose(_) | :turned_off | :claimed_screen(_) | :rerouted(_) | :pressed_on(_)
   }
 
+  // **An update wakes nothing,** and leaves the choice alone.
+  claim if succeeds {
+    match event {
+      :claimed_screen(source) if not shows_person(source, old @tree, @now) => {
+        wakes_no_other(none, @goal, old @goal, old @tree)
+          and takes_screen_back(source, @goal)
+          and keeps_presses(@tree, old @tree)
+      }
+      :announced(Announcement { address, .. }) | :left(address) =>
+        wakes_no_other(address, @goal, old @goal, old @tree)
+      :reported_power(PowerReport { address, .. }) | :asked_for_television(address) => {
+        wakes_no_other(address, @goal, old @goal, old @tree) and keeps_presses(@tree, old @tree)
+      }
+      :rerouted(_) => (@goal.choice() is none) == ((old @goal).choice() is none)
+      else => true
+    }
+  }
+
+  claim if succeeds and event is not :announced(_) | :left(_) {
+    records_signs(@tree, old @tree, event, @now)
+  }
+
+  // **A box that's pressed gets the screen,** and no claim or press gives it to another box.
+  claim if succeeds and event is :claimed_screen(source) {
+    @goal.choice() == source
+      or (@goal.choice() == (old @goal).choice() and not is_owed_screen(source, old @tree, @now))
+  }
+
+  claim if succeeds and event is :pressed_on(address) {
+    any device in @tree.devices {
+      device.address == address
+        and (@goal.choice() == device.place
+          or (@goal.choice() == (old @goal).choice() and device.record.is_press_waiting()))
+    }
+  }
+
   // **Watching is earned.** No event stands in for a command, apart from a hub's own report.
   claim has_done_nothing(
     @goal,
@@ -166,6 +205,14 @@ export fn Director.next_command(edit self, uptime: Duration) -> Command? fails R
   }
 
   claim if (old @presses).is_empty() { @presses.is_empty() }
+
+  // **An update wakes nothing.** Only the plan for the viewer's choice does.
+  claim records_signs(@tree, old @tree, none, @now) and keeps_presses(@tree, old @tree)
+  claim if succeeds and result is some(:power_on(address) | :toggle_power(address)) {
+    old @goal is :watch(current) and any device in (old @tree).devices {
+      device.address == address and current.may_wake(device.place)
+    }
+  }
 
   // **Watching is earned.** A step only counts as done once its command has been returned.
   claim if succeeds { has_only_done(result, @goal, old @goal, @tree) }
@@ -263,6 +310,7 @@ fn Director.index_of(self, address: u8) -> Size {
 }
 
 fn Director.connect(edit self, announcement: Announcement, now: MonotonicTime) {
+  claim wakes_no_other(announcement.address, @goal, old @goal, old @tree)
   claim is_same_shutdown(@goal, old @goal, false)
   claim has_done_nothing(@goal, old @goal, none, now)
   claim rules.remembers(@tree, old @tree)
@@ -286,6 +334,7 @@ fn Director.connect(edit self, announcement: Announcement, now: MonotonicTime) {
 fn Director.disconnect(edit self, index: Size, now: MonotonicTime) {
   require index < @tree.devices.size
 
+  claim wakes_no_other((old @tree).devices[index].address, @goal, old @goal, old @tree)
   claim is_same_shutdown(@goal, old @goal, false)
   claim has_done_nothing(@goal, old @goal, none, now)
   claim rules.remembers(@tree, old @tree)
@@ -298,6 +347,8 @@ fn Director.disconnect(edit self, index: Size, now: MonotonicTime) {
 fn Director.hear_power(edit self, index: Size, status: PowerStatus, now: MonotonicTime) {
   require index < @tree.devices.size
 
+  claim wakes_no_other(@tree.devices[index].address, @goal, old @goal, old @tree)
+  claim records_signs(@tree, old @tree, none, now) and keeps_presses(@tree, old @tree)
   claim is_same_shutdown(@goal, old @goal, false)
   claim has_done_nothing(@goal, old @goal, none, now)
   claim follows_event(
@@ -327,6 +378,8 @@ fn Director.hear_power(edit self, index: Size, status: PowerStatus, now: Monoton
 fn Director.hear_request(edit self, index: Size, now: MonotonicTime) {
   require index < @tree.devices.size
 
+  claim records_signs(@tree, old @tree, :asked_for_television(@tree.devices[index].address), now)
+  claim keeps_presses(@tree, old @tree)
   claim follows_event(@tree, old @tree, :asked_for_television(@tree.devices[index].address), now)
 
   edit device = @tree.devices[index]
@@ -339,6 +392,15 @@ fn Director.hear_request(edit self, index: Size, now: MonotonicTime) {
 // Brings up a box that a person turned on, and takes the screen back from any other that's
 // uninvited.
 fn Director.hear_claim(edit self, source: Place, now: MonotonicTime) {
+  claim records_signs(@tree, old @tree, none, now)
+  claim @goal.choice() == source
+    or (@goal.choice() == (old @goal).choice() and not is_owed_screen(source, old @tree, now))
+  claim if not shows_person(source, old @tree, now) {
+    wakes_no_other(none, @goal, old @goal, old @tree)
+      and takes_screen_back(source, @goal)
+      and keeps_presses(@tree, old @tree)
+  }
+
   claim is_same_shutdown(@goal, old @goal, false)
   claim has_done_nothing(@goal, old @goal, none, now)
   claim follows_event(@tree, old @tree, :claimed_screen(source), now)
@@ -357,6 +419,17 @@ fn Director.hear_claim(edit self, source: Place, now: MonotonicTime) {
 
 fn Director.settle_claim(edit self, index: Size, now: MonotonicTime) {
   require index < @tree.devices.size
+
+  spec source = (old @tree).devices[index].place
+
+  claim records_signs(@tree, old @tree, none, now)
+  claim @goal.choice() == source
+    or (@goal.choice() == (old @goal).choice() and not is_owed_screen(source, old @tree, now))
+  claim if not shows_person(source, old @tree, now) {
+    wakes_no_other(none, @goal, old @goal, old @tree)
+      and takes_screen_back(source, @goal)
+      and keeps_presses(@tree, old @tree)
+  }
 
   claim is_same_shutdown(@goal, old @goal, false)
   claim has_done_nothing(@goal, old @goal, none, now)
@@ -380,6 +453,8 @@ fn Director.settle_claim(edit self, index: Size, now: MonotonicTime) {
 // Follows a hub that a person switched by hand. A hub also reports a change when it wakes on its
 // last input or follows an uninvited box, and that's undone.
 fn Director.hear_reroute(edit self, source: Place, now: MonotonicTime) {
+  claim (@goal.choice() is none) == ((old @goal).choice() is none)
+  claim records_signs(@tree, old @tree, none, now)
   claim is_same_shutdown(@goal, old @goal, false)
   claim has_done_nothing(@goal, old @goal, source, now)
   claim has_same_power(@tree, old @tree)
@@ -412,6 +487,8 @@ fn Director.hear_reroute(edit self, source: Place, now: MonotonicTime) {
 
 // The command itself is never sent again, since the viewer may have chosen something else by now.
 fn Director.hear_undelivered(edit self, command: Command, now: MonotonicTime) {
+  claim @goal.choice() == (old @goal).choice()
+  claim records_signs(@tree, old @tree, none, now)
   claim is_same_shutdown(@goal, old @goal, command is :standby(_))
   claim has_done_nothing(@goal, old @goal, none, now)
   claim if succeeds { follows_event(@tree, old @tree, :undelivered(command), now) }
@@ -437,6 +514,9 @@ fn Director.hear_undelivered(edit self, command: Command, now: MonotonicTime) {
 fn Director.hear_press(edit self, index: Size, now: MonotonicTime) {
   require index < @tree.devices.size
 
+  claim records_signs(@tree, old @tree, :pressed_on(@tree.devices[index].address), now)
+  claim @goal.choice() == @tree.devices[index].place
+    or (@goal.choice() == (old @goal).choice() and @tree.devices[index].record.is_press_waiting())
   claim is_same_shutdown(@goal, old @goal, false)
   claim has_done_nothing(@goal, old @goal, none, now)
   claim follows_event(@tree, old @tree, :pressed_on(@tree.devices[index].address), now)
@@ -455,6 +535,7 @@ fn Director.hear_press(edit self, index: Size, now: MonotonicTime) {
 }
 
 fn Director.hear_volume(edit self, key: VolumeKey, now: MonotonicTime) {
+  claim records_signs(@tree, old @tree, none, now)
   claim has_same_power(@tree, old @tree)
 
   @presses.add(key, now)
@@ -465,6 +546,7 @@ fn Director.hear_volume(edit self, key: VolumeKey, now: MonotonicTime) {
 fn Director.obey(edit self, take new_goal: Goal, now: MonotonicTime) {
   proved require status_rules.is_fresh(new_goal) and agrees_with_power(new_goal, @tree)
 
+  claim records_signs(@tree, old @tree, none, now)
   claim has_same_power(@tree, old @tree)
   claim identical(@goal, old new_goal) and @presses.is_empty()
 
@@ -476,6 +558,8 @@ fn Director.obey(edit self, take new_goal: Goal, now: MonotonicTime) {
 fn Director.follow(edit self, index: Size, now: MonotonicTime) {
   require index < @tree.devices.size
 
+  claim @goal.choice() == @tree.devices[index].place
+  claim records_signs(@tree, old @tree, none, now)
   claim is_same_shutdown(@goal, old @goal, false)
   claim has_done_nothing(@goal, old @goal, none, now)
   claim has_same_power(@tree, old @tree)
@@ -501,6 +585,7 @@ fn Director.follow(edit self, index: Size, now: MonotonicTime) {
 fn Director.pursue(edit self, take new_goal: Goal) {
   proved require status_rules.is_fresh(new_goal) and agrees_with_power(new_goal, @tree)
 
+  claim records_signs(@tree, old @tree, none, @now)
   claim identical(@goal, old new_goal)
   claim has_same_power(@tree, old @tree)
 
@@ -514,6 +599,7 @@ fn Director.pursue(edit self, take new_goal: Goal) {
 fn Director.note_sent(edit self, command: Command) {
   proved require status_rules.fits(command, @goal, @tree, @is_television_on)
 
+  claim records_signs(@tree, old @tree, none, @now) and keeps_presses(@tree, old @tree)
   claim is_same_shutdown(@goal, old @goal, false)
   claim has_only_done(command, @goal, old @goal, @tree)
   claim follows_command(@tree, old @tree, command, @now)

@@ -79,9 +79,9 @@ pub type Record {
   judged_at: MonotonicTime = long_ago,
   // When its latest claim wasn't put down to a person, unless there's been a choice since.
   denied_at: MonotonicTime = long_ago,
-  pressed_at: MonotonicTime = long_ago,
+  pub readonly pressed_at: MonotonicTime = long_ago,
   press: Press = :overruled,
-  asked_for_television_at: MonotonicTime = long_ago,
+  pub readonly asked_for_television_at: MonotonicTime = long_ago,
   // It has the screen on trust, and nobody has pressed a key since.
   is_on_trial: Bool = false,
   // The viewer hasn't made a choice since the verdict.
@@ -89,6 +89,9 @@ pub type Record {
 }
 
 pub fn Record.new() -> Record { Record {} }
+
+// Its latest press hasn't won the screen yet, and nothing has been chosen since.
+pub spec fn Record.is_press_waiting(self) -> Bool { @press is :current }
 
 // Judges a request for the screen, and remembers a verdict that's worth keeping.
 pub fn Record.judge_claim(

@@ -140,6 +140,10 @@ fn Plan.job(self, location: Place) -> Job { @jobs.get(location) else :not_starte
 // Returns the command to send now, if there is one. The picture doesn't wait for the sound, unless
 // it has to pass through the sound bar.
 pub fn Plan.next_command(self, tree: Tree, now: MonotonicTime) -> Command? {
+  claim if result is some(:power_on(address) | :toggle_power(address)) {
+    any device in tree.devices { device.address == address and @may_wake(device.place) }
+  }
+
   claim if result is some(:switch_input(switch)) {
     any device in tree.devices { device.address == switch.address and @is_up(device.place) }
   }
@@ -314,13 +318,26 @@ pub fn Plan.note_arrival(edit self, device: Device, now: MonotonicTime) {
 
 // Sets every input again, since hubs follow whichever box asks for the screen. Nothing is woken.
 pub fn Plan.restore(edit self) {
-  for location in path_to(@source) {
+  claim @is_reset_along(path_to(@source), old self)
+
+  path = path_to(@source)
+  for at, location in path {
+    invariant @is_reset_along(path[..at], old self)
+
     if @job(location) is :switched { @jobs[location] = :awake }
   }
 
   @is_input_shown = false
   @route.restore()
   @is_sound_sent = false
+}
+
+// Each of these hubs that was switched in `before` is only awake, and the other jobs are the same.
+spec fn Plan.is_reset_along(self, hubs: [Place], before: Plan) -> Bool {
+  every location: Place {
+    is_reset = hubs.has(location) and before.is_switched(location)
+    @job(location) == if is_reset { :awake } else { before.job(location) }
+  }
 }
 
 // Takes the screen back from an uninvited box.
@@ -338,6 +355,11 @@ pub fn Plan.restore_later(edit self, now: MonotonicTime) {
 
 // Returns whether the device at this place is in use for this choice, and has come up.
 pub fn Plan.is_up(self, location: Place) -> Bool { @job(location) is :awake | :switched }
+
+// The device at this place is woken if it's needed and isn't on.
+pub spec fn Plan.may_wake(self, location: Place) -> Bool {
+  @job(location) is :not_started or (@job(location) is :waking(attempt) and attempt.tries_left > 0)
+}
 
 pub spec fn Plan.is_switched(self, hub: Place) -> Bool { @job(hub) is :switched }
 

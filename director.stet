@@ -206,6 +206,16 @@ export fn Director.next_command(edit self, uptime: Duration) -> Command? fails R
 
   claim if (old @presses).is_empty() { @presses.is_empty() }
 
+  // **Volume goes to what's playing,** ahead of all but the television's own power.
+  claim if succeeds and result is not some(:television_on | :television_off) {
+    due = rules.volume_command((old @presses).next_key(@now), old @tree, @is_television_on)
+    if due is none {
+      result is not some(:bar_volume(_) | :television_volume(_))
+    } else {
+      result == due
+    }
+  }
+
   // **An update wakes nothing.** Only the plan for the viewer's choice does.
   claim records_signs(@tree, old @tree, none, @now) and keeps_presses(@tree, old @tree)
   claim if succeeds and result is some(:power_on(address) | :toggle_power(address)) {

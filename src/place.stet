@@ -14,6 +14,10 @@ pub const television: Place = 0
 const no_place = 0xFFFF
 
 pub fn is_place(number: u16) -> Bool {
+  claim result
+    == (number != 0xFFFF
+      and every cable in 1..4 { digit(number, cable) != 0 or digit(number, cable + 1) == 0 })
+
   number != no_place
     and (number / 0x1000 != 0 or number == 0)
     and (number / 0x100 % 16 != 0 or number % 0x100 == 0)
@@ -43,9 +47,11 @@ pub spec fn is_on_the_way(hub: u16, source: u16) -> Bool {
     and shares_cable(hub, source, 4)
 }
 
+spec fn cable_count(place: u16) -> Int { [1, 2, 3, 4].count(cable => digit(place, cable) != 0) }
+
 // The cable that's plugged into `input` of `hub` is on the way to `source`.
 pub spec fn leads_to(hub: u16, input: u8, source: u16) -> Bool {
-  cables = [1, 2, 3, 4].count(cable => digit(hub, cable) != 0)
+  cables = cable_count(hub)
   is_on_the_way(hub, source) and cables < 4 and input != 0 and input == digit(source, cables + 1)
 }
 
@@ -96,6 +102,8 @@ pub fn path_to(source: Place) -> List<Place> {
 
 // Returns the place that this one is plugged into. The television is its own parent.
 pub fn parent(place: Place) -> Place {
+  claim is_on_the_way(result, place) and cable_count(result) == max(cable_count(place) - 1, 0)
+
   path = path_to(place)
   path.get(path.size - 2) else television
 }

@@ -2,7 +2,7 @@
 
 import ./goal { Goal }
 import ./intent { Record }
-import ./messages { Announcement, Command, Event }
+import ./messages { Announcement, Command, Event, VolumeKey }
 import ./place { Place, digit, is_on_the_way, is_place, leads_to }
 import ./power { Belief }
 import ./tree { Device, Tree }
@@ -75,6 +75,22 @@ pub spec fn is_same_shutdown(after: Goal, before: Goal, may_repeat: Bool) -> Boo
   :off(rest) = after else return true
   before is :off(earlier) and rest.began_at == earlier.began_at and every location: Place {
     if rest.is_asking(location) { may_repeat or earlier.is_asking(location) }
+  }
+}
+
+// The command that gives this key to whatever is playing the sound, if anything is.
+pub spec fn volume_command(pressed: VolumeKey?, tree: Tree, is_television_on: Bool) -> Command? {
+  key = try pressed
+  is_bar_on = any bar in tree.devices {
+    bar.address == messages.sound_bar and bar.power.belief is :awake
+  }
+
+  if is_bar_on {
+    :bar_volume(key)
+  } else if is_television_on {
+    :television_volume(key)
+  } else {
+    none
   }
 }
 

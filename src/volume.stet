@@ -1,6 +1,7 @@
 // Presses of the volume keys that are waiting for the wire.
 
 import ./messages { Command, VolumeKey }
+import ./rules
 import ./tree { Tree }
 
 // A key that's held can repeat faster than the wire carries it. Older presses are dropped, or the
@@ -15,6 +16,11 @@ pub fn Presses.new() -> Presses { Presses {} }
 
 pub spec fn Presses.is_empty(self) -> Bool { @waiting.is_empty() }
 
+// The key of the oldest press that has waited no more than 1 s.
+pub spec fn Presses.next_key(self, now: MonotonicTime) -> VolumeKey? {
+  @waiting.items().first_where(press => now <= press.at + 1s)?.key
+}
+
 pub fn Presses.add(edit self, key: VolumeKey, now: MonotonicTime) {
   @drop_stale(now)
   @waiting.push_back(Press { key, at: now })
@@ -28,6 +34,10 @@ pub fn Presses.next_command(
   now: MonotonicTime,
 ) -> Command? {
   claim if result is some(command) { command is :bar_volume(_) | :television_volume(_) }
+  claim if tree.has_no_twins() {
+    result == rules.volume_command(old @next_key(now), tree, is_television_on)
+  }
+
   claim if old @is_empty() { result is none and @is_empty() }
 
   @drop_stale(now)
@@ -37,7 +47,10 @@ pub fn Presses.next_command(
 }
 
 fn Presses.drop_stale(edit self, now: MonotonicTime) {
+  claim @waiting.first()?.key == old @next_key(now)
+
   while @waiting.first() is some(press) and now - press.at > press_lifetime {
+    invariant @next_key(now) == old @next_key(now)
     decreases @waiting.size
 
     _ = @waiting.pop_front()

@@ -25,6 +25,11 @@ fn Box.input_for(self, place: u16) -> u8? {
   if other.first_items(own.size) == own { other.get(own.size) } else { none }
 }
 
+// Returns the place of whatever is plugged into this input of the box.
+pub fn Box.behind(self, input: u8) -> u16 {
+  @place + (u16(input) << (12 - 4 * inputs_to(@place).size))
+}
+
 pub fn Box.is_on_way_to(self, place: u16) -> Bool {
   @place == place or @input_for(place) is not none
 }
@@ -59,6 +64,10 @@ pub data Unit {
   // Whether a person turned it on, and nobody has chosen anything since.
   is_wanted: Bool = false,
   pressed_at: Duration = 0s,
+  // How many commands to wake it have been sent for the latest choice.
+  wakes: Int = 0,
+  // When the news arrives that it was turned off by hand.
+  seems_on_until: Duration = -1s,
   // When it claimed the screen, unless a choice has come since.
   claimed_at: Duration? = none,
 }
@@ -69,6 +78,8 @@ pub data Room {
   now: Duration = 0s,
   // The place that a person last chose, or none if they turned the television off.
   choice: u16? = none,
+  // Something on the way to the choice has been turned off by hand since.
+  is_cut_off: Bool = false,
   is_television_on: Bool = false,
   television_input: u8 = 0,
   in_flight: List<(Duration, Event)> = [],
@@ -125,12 +136,21 @@ fn Room.summary(self, box: Box) -> DeviceSummary {
   @director.devices().first_where(device => device.place == box.place) else panic("no such box")
 }
 
-pub fn Room.log(edit self, line: Str) { @history.push("{@now} {line}") }
+// Repeated questions and answers are left out, or they'd crowd out the rest.
+pub fn Room.log(edit self, line: Str) {
+  is_polling = line.contains("ask_power") or line.contains("reported_power")
+  if is_polling and @history.last_items(4).any(earlier => earlier.ends_with(line)) { return }
+  @history.push("{@now} {line}")
+}
 
 // Fails the test with what led up to it, unless the rule holds.
 pub fn Room.insist(self, rule: Str, holds: Bool) {
   if not holds {
-    for line in @history.last_items(40) { Console.print(line) }
+    for unit in @units {
+      Console.print("{unit.box} {unit.state} on input {unit.input}")
+    }
+
+    for line in @history.last_items(60) { Console.print(line) }
   }
 
   expect (rule, holds) == (rule, true)
@@ -147,16 +167,24 @@ fn Room.say(edit self, box: Box, event: Event) {
 
 fn Room.choose(edit self, choice: u16?) {
   @choice = choice
-  for edit unit in @units { (unit.is_wanted, unit.claimed_at) = (false, none) }
+  @is_cut_off = false
+  for edit unit in @units {
+    (unit.is_wanted, unit.claimed_at, unit.wakes) = (false, none, 0)
+  }
 }
 
 // A box that was already the choice only overrules those that were turned on before it.
 fn Room.give_screen(edit self, box: Box) {
+  // If the news that a box was turned off is still on its way, that's taken to come after the
+  // claim.
+  is_cut_off = @units.any(unit => unit.box.is_on_way_to(box.place) and @now <= unit.seems_on_until)
   if @choice != box.place {
     @choose(box.place)
+    @is_cut_off = is_cut_off
     return
   }
 
+  @is_cut_off = is_cut_off
   @unit(box).is_wanted = false
   @unit(box).claimed_at = none
   pressed_at = @unit(box).pressed_at
@@ -197,6 +225,7 @@ fn Room.check(edit self, command: Command) {
   @insist("each command is for the latest choice that a person made", @is_for_the_choice(command))
 
   if command is :ask_power(address) { @unit(@named(address)).was_asked = true }
+  if command is :power_on(address) | :toggle_power(address) { @unit(@named(address)).wakes += 1 }
   if command is :toggle_power(address) {
     unit = @unit(@named(address))
     @insist("each toggle follows its own check", unit.was_checked)
@@ -369,6 +398,8 @@ pub fn Room.turn_on_by_hand(edit self, box: Box) {
 pub fn Room.turn_off_by_hand(edit self, box: Box) {
   if @unit(box).state != :on { return }
   @unit(box).state = :asleep
+  @unit(box).seems_on_until = @now + @unit(box).quirks.reply_tenths * 100ms + 100ms
+  if @choice is some(choice) and box.is_on_way_to(choice) { @is_cut_off = true }
   @say(box, :reported_power(PowerReport { address: box.address, status: :standby }))
 }
 

@@ -2,7 +2,7 @@
 
 import random
 import /src/messages { Command }
-import ./room { Box, Pick, Quirks, Room, RouteAnswer }
+import ./room { Box, Kind, Pick, Quirks, Room, RouteAnswer }
 
 // A streamer, and a console and a player behind a sound bar.
 const usual_boxes = [
@@ -56,9 +56,33 @@ fn room_after(boxes: [Box], quirks: [Quirks], evening: [(Action, Pause)]) -> Roo
   for (action, pause) in evening {
     room.act(action)
     room.pass(pause.length)
+    if pause == :long { room.check_outcome() }
   }
 
   room
+}
+
+// Checks a room that has been left alone for a while.
+fn Room.check_outcome(edit self) {
+  @insist("the wire goes quiet", @leave_alone().all(command => command is :standby(_)))
+  status = @director.status()
+  choice = @choice else {
+    @insist("the television stays off", status == :off and not @is_television_on)
+    return
+  }
+
+  @insist(
+    "`watching` means that the choice is on the screen",
+    status != :watching or @shows(choice),
+  )
+
+  // Three tries can all be lost.
+  is_given_up =
+    @units.any(unit => unit.box.is_on_way_to(choice) and unit.state == :asleep and unit.wakes >= 3)
+  @insist(
+    "the choice comes up, unless someone turns it off",
+    status == :watching or @is_cut_off or is_given_up,
+  )
 }
 
 fn play(boxes: [Box], quirks: [Quirks], evening: [(Action, Pause)], last: Pick) {
@@ -89,6 +113,15 @@ test "the rules hold through long evenings" (seed: u64) {
   quirks = List.filled_by(4, _ => random_quirks(edit rng))
   evening = List.filled_by(40, _ => (random_action(edit rng), Pause.all[rng.below(6)]))
   play(usual_boxes, quirks, evening, rng.below(12))
+}
+
+test "the rules hold through evenings with any tree" (seed: u64) {
+  set_time_limit(120s)
+  var rng = random.new(seed)
+  boxes = random_boxes(edit rng)
+  quirks = List.filled_by(boxes.size, _ => random_quirks(edit rng))
+  evening = List.filled_by(rng.below(41), _ => (random_action(edit rng), Pause.all[rng.below(6)]))
+  play(boxes, quirks, evening, rng.below(12))
 }
 
 test "a box that's toggled off as it updates comes up, even if it once seemed very slow" {
@@ -182,9 +215,10 @@ fn Room.come_back(edit self, visit: Return) {
 test "a box that's turned on after any evening gets the screen, and an update doesn't" (seed: u64) {
   set_time_limit(120s)
   var rng = random.new(seed)
-  quirks = List.filled_by(4, _ => random_quirks(edit rng))
+  boxes = each(copy usual_boxes[..], random_boxes(edit rng))
+  quirks = List.filled_by(boxes.size, _ => random_quirks(edit rng))
   evening = List.filled_by(rng.below(12), _ => (random_action(edit rng), Pause.all[rng.below(6)]))
-  var room = room_after(usual_boxes, quirks, evening)
+  var room = room_after(boxes, quirks, evening)
   for _ in 0..3 { room.come_back(random_return(edit rng)) }
 }
 
@@ -196,6 +230,31 @@ fn random_return(edit rng: random.Rng) -> Return {
     updates_first: rng.below(2) == 0,
     is_press_reported: rng.below(2) == 0,
   }
+}
+
+// Plugs up to three hubs and four sources into the television and each other, so a source can be
+// as many as four cables away. Most rooms have a sound bar.
+fn random_boxes(edit rng: random.Rng) -> List<Box> {
+  var kinds =
+    List.filled_by(rng.below(4), _ => if rng.below(2) == 0 { Kind.switch } else { :plain_switch })
+  if not kinds.is_empty() and rng.below(4) > 0 { kinds[rng.below(kinds.size)] = :sound_bar }
+  kinds.grow_by(2 + rng.below(3), :source)
+
+  var boxes = List<Box>(), sockets: List<u16> = [0x1000, 0x2000, 0x3000]
+  for at, kind in kinds {
+    // Half of the boxes go into the latest hub, or few trees would be deep.
+    first = if rng.below(2) == 0 { max(sockets.size - 2, 0) } else { 0 }
+    place = sockets.remove(first + rng.below(sockets.size - first))
+    box = Box { kind, address: if kind == :sound_bar { 5 } else { u8(at + 6) }, place }
+    if kind != :source {
+      sockets.extend([box.behind(1), box.behind(2), box.behind(3)])
+    }
+
+    boxes.push(box)
+    if sockets.is_empty() { break }
+  }
+
+  boxes
 }
 
 fn random_quirks(edit rng: random.Rng) -> Quirks {

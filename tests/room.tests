@@ -18,11 +18,14 @@ fn inputs_to(place: u16) -> List<u8> {
     .map(digit => u8(digit))
 }
 
+fn is_at_or_behind(place: u16, hub: u16) -> Bool {
+  inputs_to(place).first_items(inputs_to(hub).size) == inputs_to(hub)
+}
+
 // Returns the input that this box has to be on to pass on the signal from `place`, if that's behind
 // it.
 fn Box.input_for(self, place: u16) -> u8? {
-  (own, other) = (inputs_to(@place), inputs_to(place))
-  if other.first_items(own.size) == own { other.get(own.size) } else { none }
+  if is_at_or_behind(place, @place) { inputs_to(place).get(inputs_to(@place).size) } else { none }
 }
 
 // Returns the place of whatever is plugged into this input of the box.
@@ -30,9 +33,7 @@ pub fn Box.behind(self, input: u8) -> u16 {
   @place + (u16(input) << (12 - 4 * inputs_to(@place).size))
 }
 
-pub fn Box.is_on_way_to(self, place: u16) -> Bool {
-  @place == place or @input_for(place) is not none
-}
+pub fn Box.is_on_way_to(self, place: u16) -> Bool { is_at_or_behind(place, @place) }
 
 pub type ReplyTenths = Int where 0 <= it <= 40
 pub type StartSeconds = Int where 0 <= it <= 15
@@ -46,6 +47,8 @@ pub data Quirks {
   says_standby_while_starting: Bool,
   grabs_screen_when_woken: Bool,
   route_answer: RouteAnswer,
+  // A hub says so when it follows a box that has claimed the screen.
+  reports_following: Bool = false,
 }
 
 pub type Cause = library | person | update
@@ -80,6 +83,13 @@ pub data Room {
   choice: u16? = none,
   // Something on the way to the choice has been turned off by hand since.
   is_cut_off: Bool = false,
+  // The hub whose button made the latest choice, unless it has gone off since.
+  stepped_hub: Box? = none,
+  // When the television's own remote made the latest choice, if it did.
+  remote_used_at: Duration? = none,
+  // When a box last claimed the screen, and when anything last crossed the wire.
+  claimed_at: Duration = -1m,
+  busy_at: Duration = -1m,
   is_television_on: Bool = false,
   television_input: u8 = 0,
   in_flight: List<(Duration, Event)> = [],
@@ -132,6 +142,11 @@ pub fn Room.announced_box(self, pick: Pick) -> Box {
   announced[pick % announced.size]
 }
 
+pub fn Room.hub(self, pick: Pick) -> Box? {
+  hubs = @boxes().filter(box => box.kind != :source)
+  if hubs.is_empty() { none } else { hubs[pick % hubs.size] }
+}
+
 fn Room.summary(self, box: Box) -> DeviceSummary {
   @director.devices().first_where(device => device.place == box.place) else panic("no such box")
 }
@@ -158,6 +173,7 @@ pub fn Room.insist(self, rule: Str, holds: Bool) {
 
 pub fn Room.report(edit self, event: Event) {
   @log("{event}")
+  @busy_at = @now
   @director.report(event, @now) catch refusal { panic("refused: {refusal}") }
 }
 
@@ -167,7 +183,7 @@ fn Room.say(edit self, box: Box, event: Event) {
 
 fn Room.choose(edit self, choice: u16?) {
   @choice = choice
-  @is_cut_off = false
+  (@is_cut_off, @stepped_hub, @remote_used_at) = (false, none, none)
   for edit unit in @units {
     (unit.is_wanted, unit.claimed_at, unit.wakes) = (false, none, 0)
   }
@@ -184,7 +200,7 @@ fn Room.give_screen(edit self, box: Box) {
     return
   }
 
-  @is_cut_off = is_cut_off
+  (@is_cut_off, @stepped_hub) = (is_cut_off, none)
   @unit(box).is_wanted = false
   @unit(box).claimed_at = none
   pressed_at = @unit(box).pressed_at
@@ -338,10 +354,15 @@ fn Room.arrive(edit self, event: Event) {
   if event is :claimed_screen(place) {
     box = @box_at(place) else panic("no such source")
     @unit(box).claimed_at = @now
+    @claimed_at = @now
 
     // Each hub follows whichever of its inputs asks.
-    for edit unit in @units {
-      if unit.box.input_for(place) is some(input) { unit.input = input }
+    for hub in @boxes() {
+      input = hub.input_for(place) else continue
+      edit unit = @unit(hub)
+      is_reported = unit.quirks.reports_following and unit.state == :on and unit.input != input
+      unit.input = input
+      if is_reported { @say(hub, :rerouted(hub.behind(input))) }
     }
 
     if @unit(box).is_wanted { @give_screen(box) }
@@ -369,6 +390,7 @@ pub fn Room.pass(edit self, duration: Duration) {
 
     if @director.next_command(@now) is some(command) {
       busy_at = @now
+      @busy_at = @now
       @log("  {command}")
       @sent.push(command)
       @check(command)
@@ -399,11 +421,49 @@ pub fn Room.turn_off_by_hand(edit self, box: Box) {
   if @unit(box).state != :on { return }
   @unit(box).state = :asleep
   @unit(box).seems_on_until = @now + @unit(box).quirks.reply_tenths * 100ms + 100ms
+  if @stepped_hub == box { @stepped_hub = none }
   if @choice is some(choice) and box.is_on_way_to(choice) { @is_cut_off = true }
   @say(box, :reported_power(PowerReport { address: box.address, status: :standby }))
 }
 
 pub fn Room.use_remote(edit self, choice: u16?) {
   @choose(choice)
+  @remote_used_at = @now
   @report(if choice is some(place) { :chose(place) } else { :turned_off })
+}
+
+// Presses a hub's input button. NOTES.md has three cases in which the outcome doesn't depend on
+// what the library is still waiting for, so in any other, the viewer first waits for the room to
+// settle.
+pub fn Room.step_hub(edit self, hub: Box, input: u8) {
+  is_just_chosen = @remote_used_at is some(time) and @now < time + 10s
+  is_stepping = @stepped_hub == hub and @now > @claimed_at + 10s
+  if not is_just_chosen and not is_stepping { @settle() }
+  if @unit(hub).state != :on or @unit(hub).input == input { return }
+
+  @unit(hub).input = input
+  target = hub.behind(input)
+
+  // A hub that last said that it's off is taken to be waking on its last input.
+  seems_off = hub.kind != :plain_switch and @summary(hub).power == :asleep
+  if @choice is some(choice) and not is_just_chosen and not seems_off {
+    is_in_use =
+      hub.input_for(choice) is not none or (@is_on_sound_path(hub) and hub.kind != :plain_switch)
+    is_already_chosen =
+      hub.input_for(choice) == input or (choice != 0 and is_at_or_behind(target, choice))
+    if is_in_use and not is_already_chosen {
+      @choose(target)
+      @stepped_hub = hub
+    }
+  }
+
+  @report(:rerouted(target))
+}
+
+fn Room.settle(edit self) {
+  deadline = @now + 5m
+  while @now < @busy_at + 20s or @units.any(unit => unit.state is :starting(_)) {
+    @insist("the room settles", @now < deadline)
+    @pass(5s)
+  }
 }

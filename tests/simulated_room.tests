@@ -12,13 +12,15 @@ const usual_boxes = [
   Box { kind: :source, address: 11, place: 0x2200 },
 ]
 
-type Choice = off | apps | source(Pick)
+type Choice = off | apps | source(Pick) | hub(Pick)
+type Input = u8 where 1 <= it <= 3
 
 type Action =
   | choose(Choice)
   | turn_on_by_hand(Pick)
   | turn_off_by_hand(Pick)
   | wake_for_update(Pick)
+  | step_hub(Pick, Input)
   | press_volume
   | lose_command
   | lose_answer
@@ -38,6 +40,8 @@ fn Room.act(edit self, action: Action) {
     :choose(:off) => @use_remote(none)
     :choose(:apps) => @use_remote(0)
     :choose(:source(pick)) => @use_remote(@source(pick).place)
+    :choose(:hub(pick)) => if @hub(pick) is some(hub) { @use_remote(hub.place) }
+    :step_hub(pick, input) => if @hub(pick) is some(hub) { @step_hub(hub, input) }
     :turn_on_by_hand(pick) => if @unit(@source(pick)).state == :asleep {
       @turn_on_by_hand(@source(pick))
     }
@@ -265,12 +269,13 @@ fn random_quirks(edit rng: random.Rng) -> Quirks {
     says_standby_while_starting: rng.below(2) == 0,
     grabs_screen_when_woken: rng.below(2) == 0,
     route_answer: RouteAnswer.all[rng.below(3)],
+    reports_following: rng.below(2) == 0,
   }
 }
 
 fn random_action(edit rng: random.Rng) -> Action {
   source = rng.below(12)
-  match rng.below(12) {
+  match rng.below(16) {
     0 => :choose(:off)
     1 => :choose(:apps)
     2..=5 => :choose(:source(source))
@@ -279,6 +284,8 @@ fn random_action(edit rng: random.Rng) -> Action {
     8 => :wake_for_update(source)
     9 => :press_volume
     10 => :lose_command
-    else => :lose_answer
+    11 => :lose_answer
+    12 => :choose(:hub(rng.below(12)))
+    else => :step_hub(rng.below(12), u8(1 + rng.below(3)))
   }
 }

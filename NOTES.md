@@ -6,6 +6,11 @@
   gives it away. It can end on the wrong input if, while an echo is due, it's stepped to that input and
   on again, or stepped just after being switched back. So can one that echoes only some routes, or that
   repeats an input unasked just after the viewer has gone back to it.
+- **Is a hub's report my press, or is it following a box?** Those look alike too. So a step to a box that
+  was refused in the last 10 s is undone, against rule 8. And if I press just after the hub has followed
+  the chosen box, and it only reports that afterward, I'm taken to have stepped back.
+- **Should stepping a chosen hub wake what's on its new input?** If the choice is the hub itself, as it is
+  after I step an outer hub to it, the hub is left where I put it, and nothing behind it is woken.
 - **Is turning on the chosen box another way of choosing?** I take it to be, so it ends a run of presses
   on a hub, unless the claim has no press and may be the answer to a route.
 
@@ -78,11 +83,13 @@
   unless it may still be reporting a switch from the last 90 s.
 - A report of an input that it was told in the last 90 s may be an echo, once for each command. It's
   followed, but after a pause. That's nothing at first, and then 1 s, 2 s, 4 s and so on, for as long as
-  each such report is served and leads to another. A report that can't be an echo resets it.
+  each such report is served and leads to another. A report that can't be an echo resets it. One that's
+  put down to a refused box doesn't count as that command's echo.
 - If that command is under 10 s old, the pause is at least 2 s, plus the time from that command to the
   hub's latest one.
 - If it then reports the same input again, and has reported every command of the last 90 s, the choice
-  goes back to its last report that can't have been an echo. The route alone takes it there.
+  goes back to its last report that can't have been an echo. The route alone takes it there. That doesn't
+  apply for 10 s after a box behind it is refused, since it may have followed that box and come back.
 
 **A claim from the chosen box**
 - If it gets the screen, its hubs and the sound bar are checked, woken and set again. If not, it keeps

@@ -474,21 +474,28 @@ fn Director.hear_reroute(edit self, source: Place, now: MonotonicTime) {
 
   :watch(current) = edit @goal else return
   hub = place.parent(source)
+  is_choice = place.carries(source, current.source) or place.may_show(current.source, source)
+
+  // Such a report mustn't use up an order, or that order's real echo would look like a sure press.
+  if not is_choice and current.blame_refused_box(source, now) {
+    current.restore()
+    return
+  }
+
   order = current.echoes.match_order(source, now)
 
   // A hub that repeats itself is echoing, so its report before may not have been a press either.
   if source == current.source and current.is_stepping(hub) {
+    if current.may_have_strayed(hub, now) { return }
     pressed = current.echoes.hear_repeat(source, order) else return
     @obey(:watch(current.stepped(pressed, none, now)), now)
     return
   }
 
-  if place.carries(source, current.source) or place.may_show(current.source, source) { return }
-
-  is_following_box = current.blame_refused_box(source, now)
+  if is_choice { return }
   is_by_hand = current.is_stepping(hub)
     or (current.is_hub_in_use(hub, @tree, now) and not current.is_room_changing(now))
-  if is_by_hand and not is_following_box {
+  if is_by_hand {
     @obey(:watch(current.stepped(source, order, now)), now)
   } else {
     current.restore()

@@ -402,6 +402,12 @@ pub fn Plan.blame_refused_box(edit self, input: Place, now: MonotonicTime) -> Bo
   is_following
 }
 
+// Returns whether this hub may have left its input to follow a box that was just refused. If it
+// reports that input, it may then have come back to it, and not be repeating itself.
+pub fn Plan.may_have_strayed(self, hub: Place, now: MonotonicTime) -> Bool {
+  @rebuffs.any((location, rebuff) => now <= rebuff.until and place.carries(hub, location))
+}
+
 pub fn Plan.is_room_changing(self, now: MonotonicTime) -> Bool {
   now < @source_up_at + settling_time or @is_waiting_for(@source, now) or @are_others_changing(now)
 }

@@ -18,7 +18,19 @@ pub data Player {
   power_key: PowerKey = :discrete,
   start_time: Duration = 2s,
   on_from: Duration? = none,
+  manners: Manners = Manners {},
+  // When it last claimed the screen while the hub's button was on another input.
+  intruded_at: Duration = -1m,
 }
+
+pub type Tenths = Int where 0 <= it <= 40
+pub type Grab = nothing | claims | asks_and_claims
+
+// How late a player's messages are, and what it does once it has started or is sent a route.
+pub data Manners { reply_tenths: Tenths = 0, on_start: Grab = :nothing, on_route: Grab = :nothing }
+
+// What the hub does when a player behind it claims the screen.
+pub type Following = stays | follows | reports(Tenths)
 
 pub fn address_at(input: Input) -> u8 { 7 + input }
 
@@ -31,9 +43,12 @@ pub data HubRoom {
   players: List<Player>,
   // The input that the hub is really on.
   input: u8 = 1,
+  // The input that its button was last pressed for.
+  pressed: u8 = 1,
   echo: Echo = Echo {},
+  following: Following = :stays,
   in_flight: List<(Duration, Event)> = [],
-  // What's been sent since the hub's button was last pressed.
+  // What's been sent since the hub's button was last pressed for another input.
   sent: List<Command> = [],
 }
 
@@ -58,8 +73,8 @@ pub fn HubRoom.place_of(self, input: u8) -> u16 { @hub.place + u16(input) * 0x10
 
 // Puts the hub on this input, has it say so, and lets time pass.
 pub fn HubRoom.step_to(edit self, input: Input, pause: Duration) {
-  @input = input
-  @sent.clear()
+  if input != @pressed { @sent.clear() }
+  (@input, @pressed) = (input, input)
   @bench.report(:rerouted(@place_of(input)))
   @pass(pause)
 }
@@ -70,7 +85,7 @@ pub fn HubRoom.pass(edit self, duration: Duration) {
   var busy_at = @bench.now
   while @bench.now < end {
     while @in_flight.find_where(((due, _)) => due <= @bench.now) is some(index) {
-      @bench.report(@in_flight.remove(index).1)
+      @arrive(@in_flight.remove(index).1)
       busy_at = @bench.now
     }
 
@@ -84,21 +99,60 @@ pub fn HubRoom.pass(edit self, duration: Duration) {
   }
 }
 
+fn HubRoom.arrive(edit self, event: Event) {
+  @bench.report(event)
+  :claimed_screen(place) = event else return
+  input = u8(place / 0x100 % 16)
+  for edit player in @players {
+    if player.input == input and input != @pressed { player.intruded_at = @bench.now }
+  }
+
+  if input == @input or @following == :stays { return }
+  @input = input
+  if @following is :reports(tenths) {
+    @in_flight.push((@bench.now + tenths * 100ms, :rerouted(place)))
+  }
+}
+
+fn HubRoom.grab_screen(edit self, player: Player, grab: Grab, at: Duration) {
+  due = at + player.manners.reply_tenths * 100ms
+  if grab == :asks_and_claims {
+    @in_flight.push((due, :asked_for_television(address_at(player.input))))
+  }
+
+  if grab != :nothing {
+    @in_flight.push((due, :claimed_screen(@place_of(player.input))))
+  }
+}
+
+fn HubRoom.player_with(self, address: u8) -> edit Player? {
+  @players.first_where(player => address_at(player.input) == address)
+}
+
 fn HubRoom.carry_out(edit self, command: Command) {
   now = @bench.now
   match command {
     :ask_power(address) => {
       is_on = address < address_at(1) or @is_on(address - 7)  // Hubs are always on.
       report = PowerReport { address, status: if is_on { :on } else { :standby } }
-      @in_flight.push((now, :reported_power(report)))
+      tenths = @player_with(address)?.manners.reply_tenths else 0
+      @in_flight.push((now + tenths * 100ms, :reported_power(report)))
     }
-    :power_on(address) | :toggle_power(address) => for edit player in @players {
-      if address_at(player.input) != address { continue }
+    :power_on(address) | :toggle_power(address) => if edit @player_with(address) is some(player) {
       expect command is :power_on(_) or player.on_from is none
-      if player.on_from is none { player.on_from = now + player.start_time }
+      if player.on_from is not none { return }
+      player.on_from = now + player.start_time
+      started = player
+      @grab_screen(started, started.manners.on_start, now + started.start_time)
     }
     :switch_input(switch) => @obey(switch.input, @echo.of_switches)
-    :route(place) => @obey(u8(place / 0x100 % 16), @echo.of_routes)
+    :route(place) => {
+      input = u8(place / 0x100 % 16)
+      @obey(input, @echo.of_routes)
+      if @player_with(address_at(input)) is some(player) and @is_on(input) {
+        @grab_screen(player, player.manners.on_route, now)
+      }
+    }
     else => {}
   }
 }
@@ -112,6 +166,11 @@ fn HubRoom.obey(edit self, input: u8, is_echoed: Bool) {
 
 fn HubRoom.is_on(self, input: u8) -> Bool {
   @players.any(player => player.input == input and player.on_from is some(at) and at <= @bench.now)
+}
+
+// Returns whether a step to this input would look like the hub following a refused box.
+pub fn HubRoom.has_just_refused(self, input: Input) -> Bool {
+  @players.any(player => player.input == input and @bench.now <= player.intruded_at + 10s)
 }
 
 // Returns whether the hub is on this input, any player there is on, and the library has finished

@@ -1,7 +1,7 @@
 // A hub whose input button is pressed several times.
 
 import ./bench { bar, bar_input }
-import ./hub_room { Echo, Hub, HubRoom, Input, Player, address_at }
+import ./hub_room { Echo, Following, Hub, HubRoom, Input, Manners, Player, address_at }
 
 const slow_and_quick = [Player { input: 2, start_time: 8s }, Player { input: 3 }]
 
@@ -110,6 +110,21 @@ test "a box that claimed the screen while it was the choice can be stepped back 
   room.step_to(3, 1s)
   room.step_to(2, 1m)
   expect room.shows(2) and room.has_only_served(2)
+}
+
+test "a hub that comes back from following a refused box isn't taken to be echoing" {
+  var room = HubRoom.new(each(Hub.all), slow_and_quick)
+
+  // Each route is to an input that's stepped to again, so the hub seems to have echoed them all.
+  for input in [u8(4), 1, 4, 2] {
+    room.step_to(input, if input == 2 { 8s } else { 1500ms })
+  }
+
+  room.step_to(1, 3s)
+  room.bench.report(:claimed_screen(room.place_of(2)))
+  if each(true, false) { room.bench.report(:rerouted(room.place_of(2))) }
+  room.step_to(1, 1m)
+  expect room.shows(1) and room.has_only_served(1)
 }
 
 type Ending = turned_off | box_turned_on | chosen_box_turned_on | left | moved
@@ -347,5 +362,96 @@ test "a hub that reports its routes, however late, ends on the last press" (
   pressed = last else return
   room.pass(1m + room.echo.delay * 18)
   expect room.input == pressed and room.bench.director.status() == :watching
+  expect room.in_flight.is_empty() and room.stays_quiet()
+}
+
+// Returns a room whose players answer late and grab the screen.
+fn rowdy_room(
+  hub: Hub,
+  sockets: [Socket; 3],
+  manners: [Manners; 4],
+  following: Following,
+) -> HubRoom {
+  var room = room_with(hub, sockets)
+  for edit player in room.players { player.manners = manners[player.input - 1] }
+  room.following = following
+  room
+}
+
+test "a hub ends on the last press, though its players answer late and grab the screen" (
+  hub: Hub,
+  sockets: [Socket; 3],
+  manners: [Manners; 4],
+  following: Following,
+  steps: Steps,
+) {
+  var room = rowdy_room(hub, sockets, manners, following), last: Input? = none
+  for (input, gap) in steps {
+    // NOTES.md has such a step undone, since it looks just like the hub following that box.
+    if input == room.input or room.has_just_refused(input) { continue }
+
+    // A report that the hub has followed the chosen box would come next, and look like a step back.
+    if room.in_flight.any(((_, event)) => event == :rerouted(room.place_of(room.pressed))) {
+      continue
+    }
+
+    room.step_to(input, gap.length)
+    expect room.has_only_served(input)
+    last = input
+  }
+
+  pressed = last else return
+  room.pass(2m)
+  expect room.shows(pressed) and room.has_only_served(pressed) and room.stays_quiet()
+  expect room.bench.director.devices().all(device => device.is_trusted)
+}
+
+test "players that grab the screen and a hub that reports what it's told start no endless exchange" (
+  hub: Hub,
+  sockets: [Socket; 3],
+  manners: [Manners; 4],
+  following: Following,
+  steps: Steps,
+  of_switches: Bool,
+  of_routes: Bool,
+  tenths: EchoTenths,
+) {
+  var room = rowdy_room(hub, sockets, manners, following)
+  room.echo = Echo { of_switches, of_routes, delay: tenths * 100ms }
+  for (input, gap) in steps {
+    if input != room.input { room.step_to(input, gap.length) }
+  }
+
+  room.pass(2m + room.echo.delay * 18)
+  expect room.in_flight.is_empty() and room.stays_quiet()
+  expect room.bench.director.status() == :watching
+}
+
+test "a sound bar that follows refused boxes, and reports what it's told 89 s late, goes quiet" {
+  answering = Manners { on_start: :claims, on_route: :asks_and_claims }
+  manners = [
+    Manners { ..answering, reply_tenths: 4 },
+    Manners { ..answering, reply_tenths: 2 },
+    Manners {},
+    Manners { ..answering, reply_tenths: 12, on_start: :nothing },
+  ]
+
+  var room = rowdy_room(:sound_bar, [:toggle(0), :empty, :discrete(4)], manners, :reports(5))
+  room.echo = Echo { of_switches: true, of_routes: true, delay: 88900ms }
+  steps: List<(Input, Duration)> = [
+    (4, 8s),
+    (2, 1s),
+    (1, 100ms),
+    (3, 25s),
+    (4, 1s),
+    (2, 500ms),
+    (4, 500ms),
+    (1, 100ms),
+  ]
+  for (input, pause) in steps {
+    if input != room.input { room.step_to(input, pause) }
+  }
+
+  room.pass(2m + room.echo.delay * 18)
   expect room.in_flight.is_empty() and room.stays_quiet()
 }

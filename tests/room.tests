@@ -108,12 +108,22 @@ pub fn Room.new(boxes: [Box], quirks: [Quirks]) -> Room {
       state: if box.kind == :plain_switch { :on } else { :asleep },
     })
 
-    if box.kind == :plain_switch { continue }
-    power_key = if quirks[at].has_only_toggle { messages.PowerKey.toggle } else { :discrete }
-    room.report(:announced(Announcement { address: box.address, place: box.place, power_key }))
+    if box.kind != :plain_switch { room.announce(box) }
   }
 
   room
+}
+
+fn Room.announce(edit self, box: Box) {
+  power_key = if @unit(box).quirks.has_only_toggle { messages.PowerKey.toggle } else { :discrete }
+  @report(:announced(Announcement { address: box.address, place: box.place, power_key }))
+}
+
+// Has a box drop off the wire for an instant.
+pub fn Room.reconnect(edit self, box: Box) {
+  if @stepped_hub == box { @stepped_hub = none }
+  @report(:left(box.address))
+  @announce(box)
 }
 
 pub fn Room.unit(self, box: Box) -> edit Unit {

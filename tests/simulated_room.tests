@@ -21,6 +21,7 @@ type Action =
   | turn_off_by_hand(Pick)
   | wake_for_update(Pick)
   | step_hub(Pick, Input)
+  | reconnect(Pick)
   | press_volume
   | lose_command
   | lose_answer
@@ -47,6 +48,7 @@ fn Room.act(edit self, action: Action) {
     }
     :turn_off_by_hand(pick) => @turn_off_by_hand(@announced_box(pick))
     :wake_for_update(pick) => @start(@source(pick), :update)
+    :reconnect(pick) => @reconnect(@announced_box(pick))
     :press_volume => @report(:pressed_volume(:up))
     :lose_command => @loses_command = true
     :lose_answer => @loses_answer = true
@@ -275,7 +277,7 @@ fn random_quirks(edit rng: random.Rng) -> Quirks {
 
 fn random_action(edit rng: random.Rng) -> Action {
   source = rng.below(12)
-  match rng.below(16) {
+  match rng.below(17) {
     0 => :choose(:off)
     1 => :choose(:apps)
     2..=5 => :choose(:source(source))
@@ -286,6 +288,7 @@ fn random_action(edit rng: random.Rng) -> Action {
     10 => :lose_command
     11 => :lose_answer
     12 => :choose(:hub(rng.below(12)))
+    13 => :reconnect(rng.below(12))
     else => :step_hub(rng.below(12), u8(1 + rng.below(3)))
   }
 }

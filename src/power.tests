@@ -77,3 +77,12 @@ test "only an answer that it's on lets a device be toggled again early" {
   power.hear(:standby, at(6s))
   expect power.may_toggle(at(6s)) == is_answer
 }
+
+test "a slow device's toggles are held for twice its wake and reply times" {
+  var power = Power.new()
+  power.note_toggle(at(0s))
+  power.note_question(at(9s))
+  power.hear(:on, at(12s))
+  power.note_toggle(at(1m))
+  expect power.toggle_hold_until == at(1m + (12s + 3s) * 2)
+}

@@ -88,3 +88,42 @@ test "a box that wakes by itself gets half an hour, even if the viewer turns off
   expect room.wait(29m) == [:television_off, :standby(console), :standby(bar)]
   expect room.wait(1m) == [:standby(streamer)]
 }
+
+test "a box that a person or a choice woke isn't left to update when the viewer turns off" {
+  var room = Bench.new()
+  room.answer(streamer, :standby)
+  how = each("pressed first", "pressed after", "chosen first", "chosen after")
+  if how == "pressed first" { room.report(:pressed_on(streamer)) }
+  if how == "chosen first" { room.report(:chose(streamer_place)) }
+  room.answer(streamer, :on)
+  if how == "pressed after" { room.report(:pressed_on(streamer)) }
+  if how == "chosen after" { room.report(:chose(streamer_place)) }
+  room.report(:turned_off)
+  expect room.commands().has(:standby(streamer))
+}
+
+test "a sound bar that woke by itself is put to sleep when the viewer turns off" {
+  var room = Bench.new()
+  room.answer(bar, :standby)
+  room.answer(bar, :on)
+  room.report(:turned_off)
+  expect room.commands().has(:standby(bar))
+}
+
+test "a press on a box that's out of use gives it another ten minutes" {
+  var room = Bench.new()
+  room.watch(console_place)
+  _ = room.wait(9m)
+  room.report(:pressed_on(streamer))
+  expect room.wait(599s).is_empty() and room.wait(1s) == [:standby(streamer)]
+}
+
+test "a device that keeps missing the shutdown is asked for 90 s" {
+  var room = Bench.new()
+  room.report(:turned_off)
+  expect room.commands().has(:standby(bar))
+  for second in 0..=91 {
+    room.report(:undelivered(:standby(bar)))
+    expect room.wait(1s).has(:standby(bar)) == (second <= 90)
+  }
+}

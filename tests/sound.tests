@@ -73,3 +73,12 @@ test "a press just after the viewer turns off isn't sent to the television" {
   room.report(:pressed_volume(:up))
   expect room.commands() == [:television_off]
 }
+
+test "a sound bar that goes off and comes back on is told again what to play" {
+  var room = Bench.new()
+  room.watch(streamer_place)
+  _ = room.wait(1m)
+  room.answer(bar, :standby)
+  room.answer(bar, :on)
+  expect room.commands() == [:send_sound(streamer_place)]
+}

@@ -210,6 +210,14 @@ test "a hub that reports its routes isn't sent back to an input that was stepped
 test "a switch that reports its route to an empty input after my next press ends on that press" {
   var room = HubRoom.new(:plain_switch, [Player { input: 3, start_time: 8s }])
   room.echo = Echo { of_routes: true, delay: each(2s, 9s, 20s) }
+
+  // A box that was refused a while ago makes no difference.
+  if each(false, true) {
+    room.step_to(4, 1m)
+    room.bench.report(:claimed_screen(room.place_of(3)))
+    room.pass(1m)
+  }
+
   room.step_to(2, 1s)
   room.step_to(3, 10s + room.echo.delay * 18)
   expect room.shows(3) and room.stays_quiet()

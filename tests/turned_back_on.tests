@@ -180,6 +180,16 @@ test "a console that answers each route starts no endless exchange" {
   expect run(edit room, 1m, habits).is_empty()
 }
 
+test "a route that was left out is sent once the sound bar has gone off and come back" {
+  var room = gone_dark()
+  ask_and_claim(edit room)
+  habits = Habits { answers_after: 12s }
+  expect run(edit room, 5m, habits).count(command => command is :route(_)) == 2
+  room.answer(bar, :standby)
+  room.answer(bar, :on)
+  expect room.commands().has(:route(console_place))
+}
+
 test "an answer to a route doesn't cost a console its trust" {
   var room = watching(console_place)
   if each(true, false) {

@@ -102,6 +102,9 @@ export fn Director.report(edit self, event: Event, uptime: Duration) fails Refus
     event is :chose(_) | :turned_off | :claimed_screen(_) | :rerouted(_) | :pressed_on(_)
   }
 
+  // **Volume goes to what's playing.** Each press joins those that are waiting.
+  claim if succeeds and event is :pressed_volume(key) { @presses.has_last(key, @now) }
+
   // **An update wakes nothing,** and leaves the choice alone.
   claim if succeeds {
     match event {
@@ -552,6 +555,7 @@ fn Director.hear_press(edit self, index: Size, now: MonotonicTime) {
 }
 
 fn Director.hear_volume(edit self, key: VolumeKey, now: MonotonicTime) {
+  claim @presses.has_last(key, now)
   claim records_signs(@tree, old @tree, none, now)
   claim has_same_power(@tree, old @tree)
 

@@ -67,13 +67,13 @@ spec fn may_be_out_of_date(device: Power, now: MonotonicTime) -> Bool {
 }
 
 // A device that claims the screen is on, unless a command may have turned it off since.
-pub spec fn follows_claim(after: Power, before: Power, now: MonotonicTime) -> Bool {
+spec fn follows_claim(after: Power, before: Power, now: MonotonicTime) -> Bool {
   may_be_off = now < before.maybe_turned_off_at + 10s and before.belief is not :awake
   after.belief == (if may_be_off { Belief.unknown } else { :awake })
     and has_no_new_times(after, before, now)
 }
 
-pub spec fn may_be_starting(after: Power, before: Power, now: MonotonicTime) -> Bool {
+spec fn may_be_starting(after: Power, before: Power, now: MonotonicTime) -> Bool {
   after.belief == before.belief
     and after.checked_at is none
     and after.toggle_hold_until >= now + 20s

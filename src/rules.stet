@@ -107,7 +107,8 @@ pub spec fn makes_sense(event: Event, tree: Tree) -> Bool {
 }
 
 // The device is where it said, in place of any that had its address or its place, and the others
-// are untouched. Only the sound bar keeps its place against another address.
+// are untouched. So is its power, if it was already there. Only the sound bar keeps its place
+// against another address.
 pub spec fn shows_arrival(after: Tree, before: Tree, news: Announcement) -> Bool {
   is_ignored = news.address != messages.sound_bar and any bar in before.devices {
     bar.address == messages.sound_bar and bar.place == news.place
@@ -121,7 +122,13 @@ pub spec fn shows_arrival(after: Tree, before: Tree, news: Announcement) -> Bool
 
   is_nothing_made_up = every device in after.devices {
     if device.address == news.address {
-      device.place == news.place and device.power_key == news.power_key
+      device.place == news.place
+        and device.power_key == news.power_key
+        and every earlier in before.devices {
+          if earlier.address == news.address and earlier.place == news.place {
+            identical(earlier.power, device.power)
+          }
+        }
     } else {
       before.devices.has(device)
     }

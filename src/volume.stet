@@ -21,7 +21,13 @@ pub spec fn Presses.next_key(self, now: MonotonicTime) -> VolumeKey? {
   @waiting.items().first_where(press => now <= press.at + 1s)?.key
 }
 
+pub spec fn Presses.has_last(self, key: VolumeKey, now: MonotonicTime) -> Bool {
+  @waiting.items().last() == Press { key, at: now }
+}
+
 pub fn Presses.add(edit self, key: VolumeKey, now: MonotonicTime) {
+  claim @has_last(key, now)
+
   @drop_stale(now)
   @waiting.push_back(Press { key, at: now })
 }

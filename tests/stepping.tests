@@ -414,7 +414,7 @@ test "a hub ends on the last press, though its players answer late and grab the 
   expect room.bench.director.devices().all(device => device.is_trusted)
 }
 
-test "players that grab the screen and a hub that reports what it's told start no endless exchange" (
+test "players that grab the screen and a hub that echoes start no endless exchange" (
   hub: Hub,
   sockets: [Socket; 3],
   manners: [Manners; 4],

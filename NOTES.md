@@ -76,7 +76,8 @@
 - Once a hub's change has been followed, 3 doesn't apply to its later ones, and each is a new choice.
   That ends with any other choice, with turning off, or when the hub goes off or leaves the wire.
 - A switch between the television and the source is in use even if it never announces itself. One that
-  announces itself but doesn't answer is in use after its 90 s to wake, since it may be starting.
+  announces itself but doesn't answer is in use after its 90 s to wake, since it may be starting. One
+  that's only in front of the sound bar is in use once it has come up, so a plain switch there never is.
 
 **A hub that may be reporting what it was told**
 - A hub that's followed gets the route, but isn't told to switch to the input that it has just reported,

@@ -4,7 +4,7 @@ import ./goal { Goal }
 import ./intent { Record }
 import ./messages { Announcement, Command, Event, VolumeKey }
 import ./place { Place, digit, is_on_the_way, is_place, leads_to }
-import ./power { Belief }
+import ./power { Belief, Power, long_ago }
 import ./tree { Device, Tree }
 
 // The device carries the picture from `source`, or the sound to the sound bar.
@@ -165,8 +165,19 @@ pub spec fn remembers(after: Tree, before: Tree) -> Bool {
   every location: Place { memory(after, location) == memory(before, location) }
 }
 
-pub spec fn memory(tree: Tree, location: Place) -> (Belief, Record) {
-  if tree.at(location) is some(device) { return (device.power.belief, device.record) }
-  if tree.absent.get(location) is some(device) { return (device.power.belief, device.record) }
-  (:unknown, Record.new())
+pub spec data Memory {
+  belief: Belief,
+  changed_at: MonotonicTime,
+  questions: List<MonotonicTime>,
+  record: Record,
+}
+
+pub spec fn memory(tree: Tree, location: Place) -> Memory {
+  if tree.at(location) is some(device) { return memory_of(device.power, device.record) }
+  if tree.absent.get(location) is some(device) { return memory_of(device.power, device.record) }
+  Memory { belief: :unknown, changed_at: long_ago, questions: [], record: Record.new() }
+}
+
+spec fn memory_of(known: Power, record: Record) -> Memory {
+  Memory { belief: known.belief, changed_at: known.changed_at, questions: known.questions, record }
 }

@@ -72,7 +72,8 @@
 - A box behind a chosen hub is judged as the chosen box is. If it gets the screen, it becomes the choice.
 - A hub in use that's switched by hand is followed, unless 3 applies or it's following a box that was
   refused in the last 10 s. That includes an uninvited box that hasn't announced itself. A press of the
-  hub's button in between doesn't end those 10 s, unless the hub has already followed that box.
+  hub's button in between doesn't end those 10 s, unless the hub has already followed that box. If the
+  box claimed again after the hub was switched away, it has to have followed each of those claims.
 - Once a hub's change has been followed, 3 doesn't apply to its later ones, and each is a new choice.
   That ends with any other choice, with turning off, or when the hub goes off or leaves the wire.
 - A switch between the television and the source is in use even if it never announces itself. One that

@@ -44,7 +44,13 @@ type Job =
   | dismissed
 
 // A claim that was refused, and that a hub may be following.
-type Rebuff { until: MonotonicTime, was_followed: Bool = false }
+type Rebuff {
+  until: MonotonicTime,
+  // How many times a hub may yet report that it has followed this box.
+  reports_due: Size = 1,
+  // A hub has been put on another input since, so it can follow the box again.
+  is_undone: Bool = false,
+}
 
 pub type Plan {
   pub readonly source: Place,
@@ -93,7 +99,8 @@ pub fn Plan.stepped(self, input: Place, order: Order?, now: MonotonicTime) -> Pl
   }
 
   // If the hub has already followed a box, it's the viewer who steps on and comes back to it.
-  stepped.rebuffs.retain((_, rebuff) => not rebuff.was_followed)
+  stepped.rebuffs.retain((_, rebuff) => rebuff.reports_due > 0)
+  stepped.note_hub_moved()
 
   hub = place.parent(input)
   if order is some(echoed) and @is_stepping(hub) {
@@ -258,12 +265,18 @@ pub fn Plan.note_standby(edit self, location: Place) { _ = @jobs.swap_remove(loc
 pub fn Plan.note_switched(edit self, location: Place, now: MonotonicTime) {
   @jobs[location] = :switched
   @route.repeat()
+  @note_hub_moved()
   @echoes.note_order(@source, location, now)
 }
 
 pub fn Plan.note_routed(edit self, now: MonotonicTime) {
   @route.note_sent(now)
+  @note_hub_moved()
   @echoes.note_order(@source, none, now)
+}
+
+fn Plan.note_hub_moved(edit self) {
+  for _, edit rebuff in @rebuffs { rebuff.is_undone = true }
 }
 
 pub fn Plan.note_awake(edit self, device: Device, now: MonotonicTime) {
@@ -342,8 +355,14 @@ spec fn Plan.is_reset_along(self, hubs: [Place], before: Plan) -> Bool {
 
 // Takes the screen back from an uninvited box.
 pub fn Plan.refuse(edit self, location: Place, now: MonotonicTime) {
-  @rebuffs.retain((_, rebuff) => now <= rebuff.until)
-  @rebuffs[location] = Rebuff { until: now + power.longest_reply }
+  @rebuffs.retain((_, other) => now <= other.until)
+  var rebuff = Rebuff { until: now + power.longest_reply }
+  if @rebuffs.get(location) is some(earlier) {
+    rebuff.reports_due = max(earlier.reports_due, 1)
+    if earlier.is_undone and earlier.reports_due > 0 { rebuff.reports_due += 1 }
+  }
+
+  @rebuffs[location] = rebuff
   @restore()
 }
 
@@ -395,7 +414,7 @@ pub fn Plan.blame_refused_box(edit self, input: Place, now: MonotonicTime) -> Bo
   var is_following = false
   for location, edit rebuff in @rebuffs {
     if now > rebuff.until or not place.carries(input, location) { continue }
-    rebuff.was_followed = true
+    if rebuff.reports_due > 0 { rebuff.reports_due -= 1 }
     is_following = true
   }
 

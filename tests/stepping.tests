@@ -112,6 +112,24 @@ test "a box that claimed the screen while it was the choice can be stepped back 
   expect room.shows(2) and room.has_only_served(2)
 }
 
+test "a hub that follows a refused box twice is switched back, even with a press in between" {
+  var room = HubRoom.new(each(Hub.all), slow_and_quick)
+  room.step_to(2, 3s)
+  room.step_to(3, 5s)
+  is_switched_back = each(true, false)
+  for _ in 0..2 {
+    room.bench.report(:claimed_screen(room.place_of(2)))
+    if is_switched_back { room.pass(500ms) }
+  }
+
+  room.bench.report(:rerouted(room.place_of(2)))
+  room.step_to(4, 500ms)
+
+  // If the hub was on that box all along, it has nothing more to report, so this is my press.
+  room.step_to(2, 1m)
+  expect room.shows(if is_switched_back { 4 } else { 2 })
+}
+
 test "a hub that comes back from following a refused box isn't taken to be echoing" {
   var room = HubRoom.new(each(Hub.all), slow_and_quick)
 

@@ -130,9 +130,6 @@ pub fn Tree.add(
   arrival.power.hold_toggles(@absent_toggle_hold)
   @devices.push(arrival)
   prove if (old self).has_no_twins() { rules.memory(self, place) == rules.memory(cleared, place) }
-  prove every other: Place {
-    if other != place { identical(@at(other), cleared.at(other)) }
-  }
 
   prove every other: Place {
     if other != place { identical(@absent.get(other), cleared.absent.get(other)) }

@@ -136,3 +136,22 @@ test "a press doesn't revive the claim of a box that has gone to sleep since" {
   room.report(:pressed_on(streamer))
   expect room.commands().is_empty()
 }
+
+test "a press is overruled even while its box is off the wire" {
+  var room = playing()
+  room.report(:pressed_on(streamer))
+  room.report(:left(streamer))
+  room.now += 1s
+  match each("chose", "turned off", "turned the console on") {
+    "chose" => room.report(:chose(console_place))
+    "turned off" => room.report(:turned_off)
+    else => {
+      room.report(:pressed_on(console))
+      room.report(:claimed_screen(console_place))
+    }
+  }
+
+  room.settle()
+  room.announce(streamer, streamer_place)
+  expect one_touch_play(edit room) == :late and not room.wait(1m).has(:show_input(1))
+}

@@ -49,6 +49,7 @@ pub data Quirks {
   route_answer: RouteAnswer,
   // A hub says so when it follows a box that has claimed the screen.
   reports_following: Bool = false,
+  leaves_wire_while_starting: Bool = false,
 }
 
 pub type Cause = library | person | update
@@ -58,6 +59,7 @@ pub data Unit {
   box: Box,
   quirks: Quirks,
   state: State = :asleep,
+  is_off_wire: Bool = false,
   cause: Cause = :library,
   // The input that a hub is really on.
   input: u8 = 2,
@@ -121,6 +123,7 @@ fn Room.announce(edit self, box: Box) {
 
 // Has a box drop off the wire for an instant.
 pub fn Room.reconnect(edit self, box: Box) {
+  if @unit(box).is_off_wire { return }
   if @stepped_hub == box { @stepped_hub = none }
   @report(:left(box.address))
   @announce(box)
@@ -344,8 +347,24 @@ fn Room.answer_route(edit self, box: Box) {
   @say(box, :claimed_screen(box.place))
 }
 
+// A box doesn't leave the wire until all that it has said has arrived.
+fn Room.go_on_starting(edit self, box: Box) {
+  unit = @unit(box)
+  is_talking = @in_flight.any(((_, event)) => match event {
+    :reported_power(report) => report.address == box.address
+    :asked_for_television(address) => address == box.address
+    :claimed_screen(place) => place == box.place
+    else => false
+  })
+
+  if unit.is_off_wire or is_talking or not unit.quirks.leaves_wire_while_starting { return }
+  @unit(box).is_off_wire = true
+  @report(:left(box.address))
+}
+
 fn Room.finish_starting(edit self, box: Box) {
   @unit(box).state = :on
+  if replace(edit @unit(box).is_off_wire, false) { @announce(box) }
   cause = @unit(box).cause
   if box.kind != :source or (cause == :library and not @unit(box).quirks.grabs_screen_when_woken) {
     return
@@ -390,7 +409,8 @@ pub fn Room.pass(edit self, duration: Duration) {
     for at in 0..@units.size {
       if @units[at].state is :starting(up_at) {
         busy_at = @now
-        if up_at <= @now { @finish_starting(@units[at].box) }
+        box = @units[at].box
+        if up_at <= @now { @finish_starting(box) } else { @go_on_starting(box) }
       }
     }
 

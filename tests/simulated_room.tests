@@ -272,6 +272,7 @@ fn random_quirks(edit rng: random.Rng) -> Quirks {
     grabs_screen_when_woken: rng.below(2) == 0,
     route_answer: RouteAnswer.all[rng.below(3)],
     reports_following: rng.below(2) == 0,
+    leaves_wire_while_starting: rng.below(2) == 0,
   }
 }
 

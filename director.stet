@@ -560,7 +560,7 @@ fn Director.hear_volume(edit self, key: VolumeKey, now: MonotonicTime) {
   claim has_same_power(@tree, old @tree)
 
   @presses.add(key, now)
-  for edit device in @tree.devices { device.record.note_viewer_present() }
+  @tree.tell_all((edit device) => device.record.note_viewer_present())
 }
 
 // Does what the viewer asked for with the television's own remote.
@@ -572,7 +572,7 @@ fn Director.obey(edit self, take new_goal: Goal, now: MonotonicTime) {
   claim identical(@goal, old new_goal) and @presses.is_empty()
 
   @pursue(new_goal)
-  for edit device in @tree.devices { device.record.note_choice(@goal.may_show(device.place), now) }
+  @tree.tell_all((edit device) => device.record.note_choice(@goal.may_show(device.place), now))
 }
 
 // Brings up a box that a person turned on.
@@ -591,15 +591,15 @@ fn Director.follow(edit self, index: Size, now: MonotonicTime) {
 
     // The choice hasn't changed, so a box that was pressed after this one still gets its turn.
     record = @tree.devices[index].record
-    for edit device in @tree.devices { device.record.yield_to(record) }
+    @tree.tell_all((edit device) => device.record.yield_to(record))
 
     return
   }
 
   @pursue(:watch(Plan.following(@tree.devices[index], now)))
-  for edit device in @tree.devices {
+  @tree.tell_all((edit device) => {
     if device.place != source { device.record.note_superseded() }
-  }
+  })
 }
 
 // Drops all that was still to do for the earlier goal.
@@ -612,9 +612,9 @@ fn Director.pursue(edit self, take new_goal: Goal) {
 
   @goal = new_goal
   @presses = Presses.new()
-  for edit device in @tree.devices {
+  @tree.tell_all((edit device) => {
     if @goal.is_on_picture_path(device) { device.updating_until = power.long_ago }
-  }
+  })
 }
 
 fn Director.note_sent(edit self, command: Command) {

@@ -147,9 +147,10 @@ pub spec fn shows_departure(after: Tree, before: Tree, address: u8) -> Bool {
     and every device in after.devices { device.address != address and before.devices.has(device) }
 }
 
-// The same devices are connected in the same way, and those that have left are untouched.
+// The same devices are connected in the same way. Those that have left keep what's known of their
+// power, and when they were pressed.
 pub spec fn has_same_wiring(after: Tree, before: Tree) -> Bool {
-  identical(after.absent, before.absent)
+  keeps_absent(after, before)
     and after.absent_toggle_hold == before.absent_toggle_hold
     and after.devices.size == before.devices.size
     and every i in 0..after.devices.size {
@@ -157,6 +158,14 @@ pub spec fn has_same_wiring(after: Tree, before: Tree) -> Bool {
         and after.devices[i].place == before.devices[i].place
         and after.devices[i].power_key == before.devices[i].power_key
     }
+}
+
+pub spec fn keeps_absent(after: Tree, before: Tree) -> Bool {
+  every location: Place {
+    identical(after.absent.get(location)?.power, before.absent.get(location)?.power)
+      and after.absent.get(location)?.record.pressed_at
+        == before.absent.get(location)?.record.pressed_at
+  }
 }
 
 // What's believed of the device at each place, and what it has done, is the same whether it's on

@@ -18,11 +18,17 @@ pub data Device {
   updating_until: MonotonicTime = long_ago,
 }
 
+// The wire has logical addresses for no more devices than this.
+const most_devices = 14
+
 // A device's logical address can change each time that it starts, so it's known by its place.
 pub type Tree {
   pub devices: List<Device> = [],
   // Devices often drop off the wire as they wake or sleep, and mustn't come back as strangers.
   pub readonly absent: Map<Place, Device> = Map(),
+  // The places of the latest few to leave, oldest first. A faulty device can leave thousands behind
+  // it, and those mustn't slow each choice down.
+  expected: List<Place> = [],
   // A device that leaves as it starts may come back with another address and another place, so each
   // newcomer inherits the latest hold on toggles of those that left.
   pub readonly absent_toggle_hold: MonotonicTime = long_ago,
@@ -149,5 +155,16 @@ pub fn Tree.remove(edit self, index: Size) {
 
   device = @devices.remove(index)
   @absent_toggle_hold = max(@absent_toggle_hold, device.power.toggle_hold_until)
+  @expected.retain(other => other != device.place)
+  if @expected.size >= most_devices { _ = @expected.remove(0) }
+  @expected.push(device.place)
   @absent[device.place] = device
+}
+
+// Tells each device what the viewer has done, even one that's off the wire for the moment.
+pub inline fn Tree.tell_all(edit self, tell: fn(edit Device)) {
+  for edit device in @devices { tell(edit device) }
+  for location in @expected {
+    if edit @absent.get(location) is some(device) { tell(edit device) }
+  }
 }

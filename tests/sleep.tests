@@ -127,3 +127,21 @@ test "a device that keeps missing the shutdown is asked for 90 s" {
     expect room.wait(1s).has(:standby(bar)) == (second <= 90)
   }
 }
+
+test "a sound bar that's starting at the shutdown sleeps, though it's off the wire or was pressed" {
+  var room = Bench.new()
+  room.answer(bar, :standby)
+  is_off_the_wire = each(true, false)
+  match each("chosen", "pressed", "said so") {
+    "chosen" => room.report(:chose(console_place))
+    "pressed" => room.report(:pressed_on(bar))
+    else => room.answer(bar, :turning_on)
+  }
+
+  _ = room.wait(1s)
+  if is_off_the_wire { room.report(:left(bar)) }
+  room.report(:turned_off)
+  _ = room.wait(5s)
+  room.announce(bar, bar_place)
+  expect room.wait(1m).has(:standby(bar))
+}

@@ -74,6 +74,11 @@ fn Room.check_outcome(edit self) {
   status = @director.status()
   choice = @choice else {
     @insist("the television stays off", status == :off and not @is_television_on)
+    @insist(
+      "turning off leaves no hub on",
+      @units.all(unit => unit.box.kind is :source | :plain_switch or unit.state == :asleep),
+    )
+
     return
   }
 

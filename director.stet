@@ -34,7 +34,7 @@ pub type Director {
   now: MonotonicTime = clock_start,
 }
   claim @tree.has_no_twins()
-  claim @now >= clock_start and @tree.was_woken_by(@now)
+  claim @now >= clock_start
   claim agrees_with_power(@goal, @tree)
   claim if @goal is :watch(current) and current.is_input_shown { @is_television_on }
 

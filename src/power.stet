@@ -34,6 +34,8 @@ pub type Power {
   pub readonly wake_time: Duration? = none,
   // When the library last tried to wake the device.
   pub readonly woken_at: MonotonicTime = long_ago,
+  // When it may last have begun to start, unless it has been seen on since.
+  started_at: MonotonicTime = long_ago,
   // When each unanswered question was asked, oldest first. An answer doesn't say which question
   // it's for, so it's taken to be as old as the oldest of them.
   pub readonly questions: List<MonotonicTime> = [],
@@ -60,6 +62,12 @@ fn Power.patience(self) -> Duration { max((@reply_time else 0s) * 2, 1s) }
 pub fn Power.wake_allowance(self) -> Duration {
   wake_time = @wake_time else return 15s
   min(wake_time * 3 / 2 + @patience() + falling_asleep + 1s, longest_wake)
+}
+
+// Returns when the device should be up, if it may have begun to start and hasn't been seen on.
+pub fn Power.up_by(self, now: MonotonicTime) -> MonotonicTime? {
+  if @belief is :awake or @started_at == long_ago { return none }
+  min(@started_at, now) + @wake_allowance()
 }
 
 // Returns whether the device has left the latest question unanswered for longer than it usually
@@ -110,6 +118,7 @@ pub fn Power.note_power_on(edit self, now: MonotonicTime) {
   if @belief is :asleep { @belief = :unknown }
   @checked_at = none
   @woken_at = now
+  @started_at = now
 }
 
 pub fn Power.note_toggle(edit self, now: MonotonicTime) {
@@ -125,6 +134,7 @@ pub fn Power.note_possible_start(edit self, now: MonotonicTime) {
   usual_time = (@wake_time else 0s) + (@reply_time else 0s)
   @hold_toggles(now + max(usual_time * 2, shortest_toggle_hold))
   @changed_at = max(@changed_at, now)
+  if @belief is not :awake { @started_at = now }
 }
 
 pub fn Power.hold_toggles(edit self, until: MonotonicTime) {
@@ -164,7 +174,10 @@ pub fn Power.hear(edit self, status: PowerStatus, now: MonotonicTime) {
       // Only an answer shows that the start is over. Other news may be from before it began.
       if asked_at is not none { @toggle_hold_until = long_ago }
     }
-    :turning_on => @belief = :waking
+    :turning_on => {
+      @belief = :waking
+      @started_at = now
+    }
     :turning_off => @belief = :asleep
     :standby => {
       @belief = :asleep
@@ -189,6 +202,7 @@ pub fn Power.note_sign_of_life(edit self, now: MonotonicTime) {
 fn Power.wake_up(edit self, now: MonotonicTime) {
   @belief = :awake
   @checked_at = none
+  @started_at = long_ago
   if @waking_since.take() is some(since) and now - since <= longest_wake {
     @wake_time = learn(@wake_time, now - since)
   }

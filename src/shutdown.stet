@@ -20,8 +20,6 @@ pub fn Shutdown.finished() -> Shutdown { Shutdown { began_at: power.long_ago } }
 
 // Asks every device to sleep, even one that seemed to be asleep, but lets an update finish.
 pub fn Shutdown.new(tree: Tree, now: MonotonicTime) -> Shutdown {
-  proved require tree.was_woken_by(now)
-
   claim result.began_at == now
 
   var requests = List<Request>()
@@ -32,9 +30,18 @@ pub fn Shutdown.new(tree: Tree, now: MonotonicTime) -> Shutdown {
     requests.push(Request { place: device.place, due_at: now })
 
     // A device that's starting won't listen, so it's asked again when it should be up.
-    up_at = device.power.woken_at + device.power.wake_allowance()
-    if device.power.belief is not :awake and now < up_at {
-      requests.push(Request { place: device.place, due_at: up_at })
+    if device.power.up_by(now) is some(due_at) and now < due_at {
+      requests.push(Request { place: device.place, due_at })
+    }
+  }
+
+  // One that has dropped off the wire as it starts is asked once it's back.
+  for location in tree.expected {
+    invariant every request in requests { request.due_at <= now + 91s }
+
+    device = tree.absent.get(location) else continue
+    if device.power.up_by(now) is some(due_at) {
+      requests.push(Request { place: location, due_at })
     }
   }
 

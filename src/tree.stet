@@ -28,7 +28,7 @@ pub type Tree {
   pub readonly absent: Map<Place, Device> = Map(),
   // The places of the latest few to leave, oldest first. A faulty device can leave thousands behind
   // it, and those mustn't slow each choice down.
-  expected: List<Place> = [],
+  pub readonly expected: List<Place> = [],
   // A device that leaves as it starts may come back with another address and another place, so each
   // newcomer inherits the latest hold on toggles of those that left.
   pub readonly absent_toggle_hold: MonotonicTime = long_ago,
@@ -45,12 +45,6 @@ pub spec fn Tree.has_no_twins(self) -> Bool {
 
 pub spec fn Tree.has(self, address: u8) -> Bool {
   any device in @devices { device.address == address }
-}
-
-// No device's latest wake is later than this.
-pub spec fn Tree.was_woken_by(self, now: MonotonicTime) -> Bool {
-  (every device in @devices { device.power.woken_at <= now })
-    and every _, device in @absent { device.power.woken_at <= now }
 }
 
 // The device with this address has said that it's in standby, and no toggle has used that up.
@@ -109,9 +103,6 @@ pub fn Tree.add(
   claim if (old self).has_no_twins() { @has_no_twins() }
   claim @has_no_new_checks(old self)
   claim if (old self).has_no_twins() { rules.remembers(self, old self) }
-  claim every time: MonotonicTime {
-    if time >= long_ago and (old self).was_woken_by(time) { @was_woken_by(time) }
-  }
 
   if @find_at(place) is some(index) {
     if @devices[index].address == address {
@@ -149,9 +140,6 @@ pub fn Tree.remove(edit self, index: Size) {
 
   claim identical(@devices, (old @devices)[..index] + (old @devices)[index + 1..])
   claim if (old self).has_no_twins() { @has_no_twins() and rules.remembers(self, old self) }
-  claim every time: MonotonicTime {
-    if (old self).was_woken_by(time) { @was_woken_by(time) }
-  }
 
   device = @devices.remove(index)
   @absent_toggle_hold = max(@absent_toggle_hold, device.power.toggle_hold_until)

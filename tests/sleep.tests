@@ -145,3 +145,24 @@ test "a sound bar that's starting at the shutdown sleeps, though it's off the wi
   room.announce(bar, bar_place)
   expect room.wait(1m).has(:standby(bar))
 }
+
+test "music goes on through a sound bar that's turned on by hand, and never reports its power" {
+  var room = Bench.new()
+  room.watch(streamer_place)
+  _ = room.wait(1m)
+  if each(true, false) { room.report(:turned_off) } else { room.answer(bar, :standby) }
+  _ = room.wait(1h)
+
+  room.report(each(:pressed_on(bar), :rerouted(console_place), :asked_for_television(bar)))
+  room.answer(console, :on)
+  expect not room.wait(2h).has(:standby(console))
+}
+
+test "a box behind a sound bar that was turned off by hand sleeps after its update" {
+  var room = Bench.new()
+  room.answer(bar, :on)
+  room.report(:pressed_on(bar))
+  for address in [bar, console] { room.answer(address, :standby) }
+  room.answer(console, :on)
+  expect room.wait(30m).has(:standby(console))
+}

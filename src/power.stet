@@ -35,7 +35,7 @@ pub type Power {
   // When the library last tried to wake the device.
   pub readonly woken_at: MonotonicTime = long_ago,
   // When it may last have begun to start, unless it has been seen on since.
-  started_at: MonotonicTime = long_ago,
+  pub readonly started_at: MonotonicTime? = none,
   // When each unanswered question was asked, oldest first. An answer doesn't say which question
   // it's for, so it's taken to be as old as the oldest of them.
   pub readonly questions: List<MonotonicTime> = [],
@@ -66,8 +66,8 @@ pub fn Power.wake_allowance(self) -> Duration {
 
 // Returns when the device should be up, if it may have begun to start and hasn't been seen on.
 pub fn Power.up_by(self, now: MonotonicTime) -> MonotonicTime? {
-  if @belief is :awake or @started_at == long_ago { return none }
-  min(@started_at, now) + @wake_allowance()
+  if @belief is :awake { return none }
+  min(try @started_at, now) + @wake_allowance()
 }
 
 // Returns whether the device has left the latest question unanswered for longer than it usually
@@ -158,6 +158,7 @@ pub fn Power.note_lost_standby(edit self) {
 // Takes in a report of the device's power, unless something has happened since it was asked for.
 pub fn Power.hear(edit self, status: PowerStatus, now: MonotonicTime) {
   claim power_rules.follows_report(self, old self, status, now)
+  claim power_rules.keeps_start(self, old self)
 
   asked_at = @match_question(now)
   @checked_at = none
@@ -202,7 +203,7 @@ pub fn Power.note_sign_of_life(edit self, now: MonotonicTime) {
 fn Power.wake_up(edit self, now: MonotonicTime) {
   @belief = :awake
   @checked_at = none
-  @started_at = long_ago
+  @started_at = none
   if @waking_since.take() is some(since) and now - since <= longest_wake {
     @wake_time = learn(@wake_time, now - since)
   }

@@ -3,13 +3,20 @@
 // is ever built.
 
 import ./messages { Command, Event }
+import ./place { is_place, parent }
 import ./power { Belief, Power, PowerStatus }
 import ./tree { Device, Tree }
 
 pub spec fn follows_event(after: Tree, before: Tree, event: Event, now: MonotonicTime) -> Bool {
   after.devices.size == before.devices.size and every i in 0..before.devices.size {
     has_heard(after.devices[i].power, before.devices[i], event, now)
+      and keeps_start(after.devices[i].power, before.devices[i].power)
   }
+}
+
+// A sign that a device has started is only forgotten once it's seen to be on.
+pub spec fn keeps_start(after: Power, before: Power) -> Bool {
+  before.started_at is none or after.started_at is not none or after.belief is :awake
 }
 
 spec fn has_heard(after: Power, device: Device, event: Event, now: MonotonicTime) -> Bool {
@@ -22,6 +29,12 @@ spec fn has_heard(after: Power, device: Device, event: Event, now: MonotonicTime
     :pressed_on(address) if address == device.address => may_be_starting(after, before, now)
     :asked_for_television(address) if address == device.address and before.belief is not :awake => {
       may_be_starting(after, before, now)
+    }
+    :rerouted(input) if is_place(input) and parent(input) == device.place => {
+      started_at = if before.belief is :awake { before.started_at } else { now }
+      after.started_at == started_at
+        and after.belief == before.belief
+        and has_no_new_times(after, before, now)
     }
     :undelivered(:standby(address)) if address == device.address => {
       after.belief == doubted(before.belief) and has_no_new_times(after, before, now)
@@ -75,6 +88,7 @@ spec fn follows_claim(after: Power, before: Power, now: MonotonicTime) -> Bool {
 
 spec fn may_be_starting(after: Power, before: Power, now: MonotonicTime) -> Bool {
   after.belief == before.belief
+    and (before.belief is :awake or after.started_at == now)
     and after.checked_at is none
     and after.toggle_hold_until >= now + 20s
     and has_no_new_times(after, before, now)
@@ -95,6 +109,7 @@ spec fn doubted(belief: Belief) -> Belief {
 pub spec fn follows_command(after: Tree, before: Tree, sent: Command?, now: MonotonicTime) -> Bool {
   after.devices.size == before.devices.size and every i in 0..before.devices.size {
     was_sent(after.devices[i].power, before.devices[i], sent, now)
+      and keeps_start(after.devices[i].power, before.devices[i].power)
   }
 }
 

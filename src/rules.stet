@@ -49,14 +49,16 @@ pub spec fn is_spare(address: u8, source: Place, tree: Tree) -> Bool {
 }
 
 // The device with this address isn't the sound bar or in front of it. Nor is it behind it, unless
-// the bar is in standby or has been told what to play.
+// the bar is on and has been told what to play, or is in standby with no sign of having started.
 pub spec fn has_no_part_in_sound(address: u8, goal: Goal, tree: Tree) -> Bool {
   is_told = goal is :watch(plan) and plan.is_sound_sent
   every device in tree.devices {
     every bar in tree.devices {
       if device.address == address and bar.address == messages.sound_bar {
+        is_bar_elsewhere = (is_told and bar.power.belief is :awake)
+          or (bar.power.belief is :asleep and bar.power.started_at is none)
         not is_on_the_way(device.place, bar.place)
-          and (is_told or bar.power.belief is :asleep or not is_on_the_way(bar.place, device.place))
+          and (is_bar_elsewhere or not is_on_the_way(bar.place, device.place))
       }
     }
   }
@@ -176,6 +178,7 @@ pub spec fn remembers(after: Tree, before: Tree) -> Bool {
 
 pub spec data Memory {
   belief: Belief,
+  started_at: MonotonicTime?,
   changed_at: MonotonicTime,
   questions: List<MonotonicTime>,
   record: Record,
@@ -184,9 +187,21 @@ pub spec data Memory {
 pub spec fn memory(tree: Tree, location: Place) -> Memory {
   if tree.at(location) is some(device) { return memory_of(device.power, device.record) }
   if tree.absent.get(location) is some(device) { return memory_of(device.power, device.record) }
-  Memory { belief: :unknown, changed_at: long_ago, questions: [], record: Record.new() }
+  Memory {
+    belief: :unknown,
+    started_at: none,
+    changed_at: long_ago,
+    questions: [],
+    record: Record.new(),
+  }
 }
 
 spec fn memory_of(known: Power, record: Record) -> Memory {
-  Memory { belief: known.belief, changed_at: known.changed_at, questions: known.questions, record }
+  Memory {
+    belief: known.belief,
+    started_at: known.started_at,
+    changed_at: known.changed_at,
+    questions: known.questions,
+    record,
+  }
 }

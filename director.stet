@@ -180,7 +180,11 @@ export fn Director.report(edit self, event: Event, uptime: Duration) fails Refus
     :reported_power(report) => @hear_power(@index_of(report.address), report.status, now)
     :asked_for_television(address) => @hear_request(@index_of(address), now)
     :claimed_screen(source) => @hear_claim(checked_place(source), now)
-    :rerouted(source) => @hear_reroute(checked_place(source), now)
+    :rerouted(source) => {
+      input = checked_place(source)
+      @hear_from_hub(place.parent(input), now)
+      @hear_reroute(input, now)
+    }
     :undelivered(command) => @hear_undelivered(command, now)
     :pressed_on(address) => @hear_press(@index_of(address), now)
     :chose(source) => @obey(:watch(Plan.new(checked_place(source), now)), now)
@@ -461,6 +465,12 @@ fn Director.settle_claim(edit self, index: Size, now: MonotonicTime) {
 
     @goal.refuse(device.place, now)
   }
+}
+
+// A hub that changes its input may have been turned on, with no word about its power.
+fn Director.hear_from_hub(edit self, hub: Place, now: MonotonicTime) {
+  index = @tree.find_at(hub) else return
+  @tree.devices[index].power.note_stirring(now)
 }
 
 // Follows a hub that a person switched by hand. A hub also reports a change when it wakes on its

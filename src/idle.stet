@@ -23,11 +23,11 @@ fn is_in_use(location: Place, goal: Goal, tree: Tree, now: MonotonicTime) -> Boo
 }
 
 // Until a sound bar is told what to play, it may be playing any of its own inputs, even with the
-// television off.
+// television off. It forgets what it was told when it goes off.
 fn may_feed_sound_bar(location: Place, goal: Goal, tree: Tree) -> Bool {
   bar = tree.sound_bar() else return false
-  is_told = goal is :watch(current) and current.is_sound_sent
-  carries(bar.place, location) and bar.power.belief is not :asleep and not is_told
+  is_told = goal is :watch(current) and current.is_sound_sent and bar.power.belief is :awake
+  carries(bar.place, location) and bar.power.may_be_on() and not is_told
 }
 
 // Restarts the idle time of each device that's in use.

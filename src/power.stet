@@ -64,6 +64,8 @@ pub fn Power.wake_allowance(self) -> Duration {
   min(wake_time * 3 / 2 + @patience() + falling_asleep + 1s, longest_wake)
 }
 
+pub fn Power.may_be_on(self) -> Bool { @belief is not :asleep or @started_at is not none }
+
 // Returns when the device should be up, if it may have begun to start and hasn't been seen on.
 pub fn Power.up_by(self, now: MonotonicTime) -> MonotonicTime? {
   if @belief is :awake { return none }
@@ -134,6 +136,11 @@ pub fn Power.note_possible_start(edit self, now: MonotonicTime) {
   usual_time = (@wake_time else 0s) + (@reply_time else 0s)
   @hold_toggles(now + max(usual_time * 2, shortest_toggle_hold))
   @changed_at = max(@changed_at, now)
+  @note_stirring(now)
+}
+
+// Records something that a device may do as it starts, and may also do in standby.
+pub fn Power.note_stirring(edit self, now: MonotonicTime) {
   if @belief is not :awake { @started_at = now }
 }
 

@@ -106,3 +106,14 @@ test "a console that asks for the television while it's on can soon be toggled b
   room.report(:chose(console_place))
   expect toggles_within(edit room, 2s) == 1
 }
+
+test "a console that went off without a word isn't toggled as it starts again" {
+  var room = Bench.new(:toggle)
+  room.watch(console_place)
+  room.watch(streamer_place)
+  _ = room.wait(2m)
+  room.report(:asked_for_television(console))
+  room.report(:chose(console_place))
+  expect toggles_within(edit room, 19s) == 0
+  expect toggles_within(edit room, 3s) == 1
+}

@@ -233,6 +233,33 @@ test "a box that's turned on after any evening gets the screen, and an update do
   for _ in 0..3 { room.come_back(random_return(edit rng)) }
 }
 
+// The room fails the test if a toggle turns anything off.
+test "after any evening, my button brings up a box that I've just begun to start" (seed: u64) {
+  set_time_limit(120s)
+  var rng = random.new(seed), room = random_room(edit rng)
+  box = room.source(rng.below(12))
+  if each(true, false) { room.use_remote(box.place) }
+  _ = room.leave_alone()
+  room.go_off(box, GoingOff.all[rng.below(2)])
+  _ = room.leave_alone()
+
+  room.start(box, :person)
+  room.unit(box).is_wanted = true
+  room.report(each(:pressed_on(box.address), :asked_for_television(box.address)))
+  room.pass(rng.below(50) * 100ms)
+  room.use_remote(box.place)
+  _ = room.leave_alone()
+  room.insist("the box comes up", room.shows(box.place))
+}
+
+// Returns a room with any tree, after a short evening.
+fn random_room(edit rng: random.Rng) -> Room {
+  boxes = random_boxes(edit rng)
+  quirks = List.filled_by(boxes.size, _ => random_quirks(edit rng))
+  evening = List.filled_by(rng.below(12), _ => (random_action(edit rng), Pause.all[rng.below(6)]))
+  room_after(boxes, quirks, evening)
+}
+
 fn random_return(edit rng: random.Rng) -> Return {
   Return {
     source: rng.below(12),

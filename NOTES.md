@@ -50,7 +50,7 @@
   than 10 s late is taken for a new one. Learned times rise at once and fall slowly.
 - After a toggle, or a press on the device, no toggle is sent for 20 s or twice its wake and reply
   times, whichever is longer, unless it has answered that it's on. The same goes for a request for the
-  television from a box that isn't known to be on.
+  television.
 - A toggle can still turn off a box that starts with no sign just as it's checked, or that says "standby"
   for longer than that hold while it starts.
 - A device in use that goes off is left off until a source is brought up again, unless that's heard

@@ -402,8 +402,9 @@ fn Director.hear_request(edit self, index: Size, now: MonotonicTime) {
   edit device = @tree.devices[index]
   device.record.note_request_for_television(now)
 
-  // A box in standby doesn't ask, so this one is starting, whatever it answers for a while.
-  if device.power.belief is not :awake { device.power.note_possible_start(now) }
+  // A box in standby doesn't ask, so this one may be starting, whatever it answers for a while. If
+  // it's believed to be on, it may have gone off without a word.
+  device.power.note_possible_start(now)
 }
 
 // Brings up a box that a person turned on, and takes the screen back from any other that's

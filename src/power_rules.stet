@@ -26,8 +26,7 @@ spec fn has_heard(after: Power, device: Device, event: Event, now: MonotonicTime
       follows_report(after, before, report.status, now)
     }
     :claimed_screen(source) if source == device.place => follows_claim(after, before, now)
-    :pressed_on(address) if address == device.address => may_be_starting(after, before, now)
-    :asked_for_television(address) if address == device.address and before.belief is not :awake => {
+    :pressed_on(address) | :asked_for_television(address) if address == device.address => {
       may_be_starting(after, before, now)
     }
     :rerouted(input) if is_place(input) and parent(input) == device.place => {

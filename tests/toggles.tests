@@ -98,10 +98,11 @@ test "a console that asks for the television just as it's checked isn't toggled 
   expect toggles_within(edit room, 3s) == 1
 }
 
-test "a console that asks for the television while it's on can soon be toggled back on" {
+test "a console that asks for the television and then says it's on can soon be toggled back on" {
   var room = Bench.new(:toggle)
   room.watch(console_place)
   room.report(:asked_for_television(console))
+  room.watch(console_place)
   room.answer(console, :standby)
   room.report(:chose(console_place))
   expect toggles_within(edit room, 2s) == 1

@@ -127,3 +127,14 @@ test "a source that contradicts itself is asked again" {
   room.answer(streamer, :standby)
   expect room.commands() == [:ask_power(streamer)]
 }
+
+test "a console whose controller is in use as it starts is seen to come up" {
+  var room = Bench.new()
+  room.report(:chose(console_place))
+  room.answer(bar, :on)
+  expect room.commands().has(:ask_power(console))
+  room.now += 200ms
+  room.report(:pressed_on(console))
+  room.answer(console, :on)
+  expect room.commands() == [:route(console_place)] and room.director.status() == :watching
+}

@@ -57,7 +57,7 @@ pub spec fn follows_report(
   }
 
   is_believed = after.belief == reported
-    or (may_be_out_of_date(before, now)
+    or (may_be_out_of_date(before, status, now)
       and after.belief == if before.belief is :awake { :unknown } else { before.belief })
 
   is_check = status is :standby and any asked_at in before.questions {
@@ -72,10 +72,15 @@ pub spec fn follows_report(
     and every asked_at in after.questions { before.questions.has(asked_at) }
 }
 
-// The device's latest change isn't over, or a question from before it may still be answered.
-spec fn may_be_out_of_date(device: Power, now: MonotonicTime) -> Bool {
-  now < device.changed_at
-    or any asked_at in device.questions { asked_at < device.changed_at and now <= asked_at + 10s }
+// Only a command that may have turned a device off puts its "on" in doubt.
+spec fn may_be_out_of_date(device: Power, status: PowerStatus, now: MonotonicTime) -> Bool {
+  may_be_older(device, device.changed_at, now)
+    and (status is not :on or may_be_older(device, device.maybe_turned_off_at + 3s, now))
+}
+
+// This time hasn't come yet, or a question from before it may still be answered.
+spec fn may_be_older(device: Power, time: MonotonicTime, now: MonotonicTime) -> Bool {
+  now < time or any asked_at in device.questions { asked_at < time and now <= asked_at + 10s }
 }
 
 // A device that claims the screen is on, unless a command may have turned it off since.

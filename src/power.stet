@@ -169,7 +169,11 @@ pub fn Power.hear(edit self, status: PowerStatus, now: MonotonicTime) {
 
   asked_at = @match_question(now)
   @checked_at = none
-  if (asked_at else now) < @changed_at {
+  as_of = asked_at else now
+  if as_of < @changed_at {
+    // A press is no reason to doubt that it's on, though it may still be starting afresh.
+    if status is :on and as_of >= @maybe_turned_off_at + falling_asleep { @wake_up(now) }
+
     // It may not be out of date after all, if the question's real answer was lost.
     if @belief is :awake and status is not :on { @belief = :unknown }
     return

@@ -155,3 +155,14 @@ test "a press is overruled even while its box is off the wire" {
   room.announce(streamer, streamer_place)
   expect one_touch_play(edit room) == :late and not room.wait(1m).has(:show_input(1))
 }
+
+test "a box that's turned on just after the shutdown gets the screen, if its press is heard late" {
+  var room = playing()
+  _ = room.wait(each(0s, 1h))
+  room.report(:turned_off)
+  _ = room.wait(6s)
+  room.report(:claimed_screen(streamer_place))
+  expect room.wait(1s).is_empty()
+  room.report(:pressed_on(streamer))
+  expect room.wait(0s).first_items(2) == [:television_on, :show_input(1)]
+}

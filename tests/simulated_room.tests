@@ -2,6 +2,7 @@
 
 import random
 import /src/messages { Command }
+import ./bench { Bench }
 import ./room { Box, Kind, Pick, Quirks, Room, RouteAnswer }
 
 // A streamer, and a console and a player behind a sound bar.
@@ -250,6 +251,24 @@ test "after any evening, my button brings up a box that I've just begun to start
   room.use_remote(box.place)
   _ = room.leave_alone()
   room.insist("the box comes up", room.shows(box.place))
+}
+
+test "after any evening, a claim gets the screen if its press is heard within 10 s" (seed: u64) {
+  set_time_limit(120s)
+  var rng = random.new(seed)
+  room = random_room(edit rng)
+  box = room.source(rng.below(12))
+
+  // From here on, the other boxes are silent.
+  var bench = Bench { director: room.director, now: room.now }
+  bench.announce(box.address, box.place)
+  if each(true, false) { bench.report(:turned_off) }
+  _ = bench.wait(rng.below(150) * 100ms)
+  bench.report(:claimed_screen(box.place))
+  var sent = bench.wait(rng.below(101) * 100ms)
+  bench.report(:pressed_on(box.address))
+  sent.extend(bench.wait(3m))
+  expect sent.last_where(command => command is :route(_)) == :route(box.place)
 }
 
 // Returns a room with any tree, after a short evening.

@@ -430,6 +430,7 @@ fn Director.hear_claim(edit self, source: Place, now: MonotonicTime) {
 
   edit device = @tree.devices[index]
   device.power.note_sign_of_life(now)
+  device.used_at = now
   @goal.note_awake(device, now)
   @goal.note_claim()
   @settle_claim(index, now)
@@ -560,9 +561,7 @@ fn Director.hear_press(edit self, index: Size, now: MonotonicTime) {
   if edit @goal is :off(rest) { rest.note_press(device.place) }
 
   // The news of a press can come after the claim that it caused.
-  if device.power.belief is :awake and device.record.was_just_denied(now) {
-    @settle_claim(index, now)
-  }
+  if device.record.was_just_denied(now) { @settle_claim(index, now) }
 }
 
 fn Director.hear_volume(edit self, key: VolumeKey, now: MonotonicTime) {

@@ -77,7 +77,8 @@ pub type Record {
   pub readonly is_trusted: Bool = true,
   pub readonly verdict: Verdict? = none,
   judged_at: MonotonicTime = long_ago,
-  // When its latest claim wasn't put down to a person, unless there's been a choice since.
+  // When its latest claim wasn't put down to a person, unless it has slept or there's been a choice
+  // since.
   denied_at: MonotonicTime = long_ago,
   pub readonly pressed_at: MonotonicTime = long_ago,
   press: Press = :overruled,
@@ -126,8 +127,7 @@ pub fn Record.was_pressed(self, now: MonotonicTime) -> Bool {
   now <= @pressed_at + power.longest_wake
 }
 
-// Returns whether the device was denied the screen a moment ago, and the viewer hasn't chosen
-// since.
+// Returns whether the device was denied the screen a moment ago, and may still be owed it.
 pub fn Record.was_just_denied(self, now: MonotonicTime) -> Bool {
   now <= @denied_at + power.longest_reply
 }
@@ -148,6 +148,7 @@ pub fn Record.note_viewer_present(edit self) { @is_on_trial = false }
 pub fn Record.note_asleep(edit self, now: MonotonicTime) {
   if @is_on_trial and now <= @judged_at + shortest_session { @is_trusted = false }
   @is_on_trial = false
+  @denied_at = long_ago
   if @press is :spent { @press = :outlived }
 }
 

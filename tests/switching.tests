@@ -138,3 +138,23 @@ test "a console whose controller is in use as it starts is seen to come up" {
   room.answer(console, :on)
   expect room.commands() == [:route(console_place)] and room.director.status() == :watching
 }
+
+test "a console that's chosen as it slowly turns off is woken once it's in standby" {
+  var room = Bench.new()
+  room.watch(console_place)
+  room.report(:turned_off)
+  _ = room.wait(1s)
+  room.report(:chose(console_place))
+  for _ in 0..24 {
+    for command in room.commands() {
+      if command == :ask_power(bar) { room.answer(bar, :on) }
+      if command == :ask_power(console) { room.answer(console, :turning_off) }
+    }
+
+    room.now += 500ms
+  }
+
+  expect room.commands() == [:ask_power(console)]
+  room.answer(console, :standby)
+  expect room.wait(3s) == [:power_on(console)]
+}

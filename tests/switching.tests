@@ -1,3 +1,4 @@
+import /src/messages { PowerKey }
 import ./bench {
   Bench, after_the_bar, bar, bar_input, bar_place, console, console_place, streamer, streamer_place,
 }
@@ -157,4 +158,37 @@ test "a console that's chosen as it slowly turns off is woken once it's in stand
   expect room.commands() == [:ask_power(console)]
   room.answer(console, :standby)
   expect room.wait(3s) == [:power_on(console)]
+}
+
+type Deafness = says_turning_off | silent | behind_starting_hub
+type DeafSeconds = Int where 0 <= it <= 60
+
+test "a console that can't be woken for a while comes up once it can" (
+  why: Deafness,
+  seconds: DeafSeconds,
+  key: PowerKey,
+  is_believed_asleep: Bool,
+) {
+  var room = Bench.new(key), is_on = false
+  if is_believed_asleep { room.answer(console, :standby) }
+  room.report(:chose(console_place))
+  while room.now < 2m {
+    is_deaf = room.now < seconds * 1s
+    for command in room.commands() {
+      match command {
+        :ask_power(to) if to == bar => {
+          room.answer(bar, if is_deaf and why == :behind_starting_hub { :turning_on } else { :on })
+        }
+        :ask_power(_) if not is_deaf => room.answer(console, if is_on { :on } else { :standby })
+        :ask_power(_) if why == :says_turning_off => room.answer(console, :turning_off)
+        :power_on(to) if to == console and not is_deaf => is_on = true
+        :toggle_power(_) if not is_deaf => is_on = not is_on
+        else => {}
+      }
+    }
+
+    room.now += 250ms
+  }
+
+  expect is_on and room.director.status() == :watching
 }

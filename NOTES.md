@@ -44,8 +44,9 @@
 **Waking**
 - Each device waits for the hubs in front of it: 15 s for a hub that hasn't been timed, and otherwise
   one and a half times its wake time plus at least 5 s. A hub that's later is switched when it turns up.
-- One choice tries to wake a device three times, and stops asking after 90 s, or if that's later, 20 s
-  after the hold on toggles below has ended.
+- One choice tries to wake a device three times. One with a "power on" key gets a fourth, which waits
+  until it says that it's in standby. The questions stop after 90 s, or if that's later, 20 s after the
+  hold on toggles below has ended.
 - A question is repeated after twice the device's reply time, and at least 1 s. An answer that's more
   than 10 s late is taken for a new one. Learned times rise at once and fall slowly.
 - After a toggle, or a press on the device, no toggle is sent for 20 s or twice its wake and reply

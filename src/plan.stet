@@ -5,7 +5,7 @@
 
 import ./echoes { Echoes, Order }
 import ./intent { settling_time }
-import ./messages { Command, InputSwitch, Status, retry_pause }
+import ./messages { Command, InputSwitch, PowerKey, Status, retry_pause }
 import ./place { Place, input_toward, path_to }
 import ./power { Power }
 import ./route { Route }
@@ -13,8 +13,13 @@ import ./rules { brings_up }
 import ./status_rules
 import ./tree { Device, Tree }
 
-// How many times one choice tries to wake a device.
-const wake_tries = 3
+// How many times one choice tries to wake a device. Up to three "power on" keys are sent unchecked,
+// and a device that's turning off or is behind a slow hub may miss them all. So there's a fourth,
+// which waits until it says that it's in standby, as each toggle does.
+table wake_tries(power_key: PowerKey) -> Size {
+  :discrete => 4
+  :toggle   => 3
+}
 
 type Attempt {
   // From then on, the devices behind this one stop waiting for it.
@@ -222,17 +227,21 @@ fn first_command(device: Device) -> Command {
 
 fn Attempt.next_command(self, device: Device, now: MonotonicTime) -> Command? {
   if now >= @ends_at { return none }
-  if @tries_left > 0 and now >= @next_try_at and wake_command(device, now) is some(command) {
+  if @tries_left > 0 and now >= @next_try_at and @wake_command(device, now) is some(command) {
     return command
   }
 
   if device.power.is_question_due(now) { :ask_power(device.address) } else { none }
 }
 
-fn wake_command(device: Device, now: MonotonicTime) -> Command? {
+fn Attempt.wake_command(self, device: Device, now: MonotonicTime) -> Command? {
+  is_checked = device.power.is_checked(now)
   match device.power_key {
-    :discrete => if device.power.needs_power_on(now) { :power_on(device.address) } else { none }
-    :toggle => if device.power.may_toggle(now) { :toggle_power(device.address) } else { none }
+    :discrete => {
+      is_due = if @tries_left == 1 { is_checked } else { device.power.needs_power_on(now) }
+      if is_due { :power_on(device.address) } else { none }
+    }
+    :toggle => if is_checked { :toggle_power(device.address) } else { none }
   }
 }
 
@@ -242,14 +251,14 @@ pub fn Plan.note_sound_sent(edit self) { @is_sound_sent = true }
 
 pub fn Plan.note_question(edit self, device: Device, now: MonotonicTime) {
   if @job(device.place) is :not_started {
-    @jobs[device.place] = :waking(Attempt.new(device.power, wake_tries, now))
+    @jobs[device.place] = :waking(Attempt.new(device.power, wake_tries(device.power_key), now))
   }
 }
 
 pub fn Plan.note_wake(edit self, device: Device, now: MonotonicTime) {
   var attempt = match @job(device.place) {
     :waking(current) => current
-    else => Attempt.new(device.power, wake_tries, now)
+    else => Attempt.new(device.power, wake_tries(device.power_key), now)
   }
 
   if attempt.tries_left == 0 { panic("a device is only woken while it has tries left") }
@@ -312,7 +321,7 @@ pub fn Plan.note_gone(edit self, device: Device, now: MonotonicTime) {
 
   if place.carries(device.place, @source) { @route.reopen() }
   @jobs[device.place] = if now < @old_news_until {
-    :waking(Attempt.new(device.power, wake_tries, now))
+    :waking(Attempt.new(device.power, wake_tries(device.power_key), now))
   } else if device.power.belief is :unknown | :waking {
     :waking(Attempt.new(device.power, 0, now))
   } else {

@@ -88,7 +88,8 @@ pub fn Power.needs_power_on(self, now: MonotonicTime) -> Bool {
   @belief is :asleep or (@belief is not :waking and @is_silent(now))
 }
 
-pub fn Power.may_toggle(self, now: MonotonicTime) -> Bool {
+// Returns whether the device has only just answered that it's in standby, and can't be starting.
+pub fn Power.is_checked(self, now: MonotonicTime) -> Bool {
   @checked_at is some(checked_at) and now - checked_at <= check_lifetime
 }
 

@@ -54,7 +54,7 @@ test "a late answer that contradicts newer news only leaves the power in doubt" 
   power.note_question(at(0s))
   power.note_sign_of_life(at(1s))
   power.hear(:standby, at(3s))
-  expect power.belief == :unknown and not power.may_toggle(at(3s))
+  expect power.belief == :unknown and not power.is_checked(at(3s))
 }
 
 test "a device that's falling asleep isn't believed when it says that it's on" {
@@ -75,7 +75,7 @@ test "only an answer that it's on lets a device be toggled again early" {
 
   power.note_question(at(5s))
   power.hear(:standby, at(6s))
-  expect power.may_toggle(at(6s)) == is_answer
+  expect power.is_checked(at(6s)) == is_answer
 }
 
 test "a slow device's toggles are held for twice its wake and reply times" {

@@ -192,3 +192,15 @@ test "a console that can't be woken for a while comes up once it can" (
 
   expect is_on and room.director.status() == :watching
 }
+
+test "a hub that was unplugged when it was needed is switched when it's plugged in again" {
+  var room = Bench.new()
+  room.report(:chose(console_place))
+  _ = room.wait(2s)
+  room.report(:left(bar))
+  _ = room.wait(3m)
+  room.answer(console, :on)
+  room.announce(bar, bar_place)
+  room.settle()
+  expect room.director.status() == :watching
+}

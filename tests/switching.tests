@@ -204,3 +204,38 @@ test "a hub that was unplugged when it was needed is switched when it's plugged 
   room.settle()
   expect room.director.status() == :watching
 }
+
+type Seconds = Int where 0 <= it <= 150
+type Absences = List<(Seconds, Seconds)> where 1 <= it.size <= 3
+type StartSeconds = Int where 0 <= it <= 15
+
+test "a device that's away for any time is set up again if it comes back and starts" (
+  is_hub: Bool,
+  absences: Absences,
+  start_seconds: StartSeconds,
+) {
+  (address, place) = if is_hub { (bar, bar_place) } else { (console, console_place) }
+  var room = Bench.new()
+  room.report(:chose(console_place))
+  for (stays, is_away) in absences {
+    pass_while_starting(edit room, stays * 1s, address, start_seconds * 1s)
+    room.report(:left(address))
+    pass_while_starting(edit room, is_away * 1s, address, 0s)
+    room.announce(address, place)
+  }
+
+  pass_while_starting(edit room, 1m, address, start_seconds * 1s)
+  expect room.director.status() == :watching
+}
+
+// Lets time pass, in which each device says that it's on, but this one is silent at first.
+fn pass_while_starting(edit room: Bench, duration: Duration, address: u8, start_time: Duration) {
+  (up_at, end) = (room.now + start_time, room.now + duration)
+  while room.now < end {
+    for command in room.commands() {
+      if command is :ask_power(to) and (to != address or room.now >= up_at) { room.answer(to, :on) }
+    }
+
+    room.now += 500ms
+  }
+}

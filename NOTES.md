@@ -47,6 +47,8 @@
 - One choice tries to wake a device three times. One with a "power on" key gets a fourth, which waits
   until it says that it's in standby. The questions stop after 90 s, or if that's later, 20 s after the
   hold on toggles below has ended.
+- A device that comes back on the wire is asked for another 90 s. If it had come up or been given up on,
+  it isn't woken.
 - A question is repeated after twice the device's reply time, and at least 1 s. An answer that's more
   than 10 s late is taken for a new one. Learned times rise at once and fall slowly.
 - After a toggle, or a press on the device, no toggle is sent for 20 s or twice its wake and reply

@@ -329,13 +329,19 @@ pub fn Plan.note_gone(edit self, device: Device, now: MonotonicTime) {
   }
 }
 
-// Records that a device has joined the tree. If one was up at that place before, this may be the
-// same device in standby, so it's watched but not woken.
+// Records that a device has joined the tree, and may be starting. If the one at that place had come
+// up or been given up on, this may be the same device in standby, so it's watched but not woken.
 pub fn Plan.note_arrival(edit self, device: Device, now: MonotonicTime) {
   if @is_stepping(device.place) and @job(device.place) is not :not_started { @is_by_hand = false }
-  if @job(device.place) is :awake | :switched | :dismissed {
-    @jobs[device.place] = :waking(Attempt.new(device.power, 0, now))
+  attempt = match @job(device.place) {
+    :not_started => return
+    :waking(current) if now < current.ends_at => {
+      Attempt { ..current, ends_at: max(current.ends_at, now + power.longest_wake) }
+    }
+    else => Attempt.new(device.power, 0, now)
   }
+
+  @jobs[device.place] = :waking(attempt)
 }
 
 // Sets every input again, since hubs follow whichever box asks for the screen. Nothing is woken.

@@ -239,3 +239,40 @@ fn pass_while_starting(edit room: Bench, duration: Duration, address: u8, start_
     room.now += 500ms
   }
 }
+
+// Wakes the sound bar, which says "standby" or is off the wire until it's up, and turns it off
+// again.
+fn time_the_bar(edit room: Bench, start_time: Duration, leaves_wire: Bool) -> Duration? {
+  room.answer(bar, :standby)
+  room.report(:chose(0))
+  up_at = room.now + start_time
+  expect room.commands().has(:power_on(bar))
+  if leaves_wire {
+    room.report(:left(bar))
+    _ = room.wait(start_time)
+    room.announce(bar, bar_place)
+  } else {
+    room.answer(bar, :standby)
+  }
+
+  while room.now < up_at + 5s {
+    room.now += 250ms
+    for command in room.commands() {
+      if command == :ask_power(bar) {
+        room.answer(bar, if room.now < up_at { :standby } else { :on })
+      }
+    }
+  }
+
+  room.report(:turned_off)
+  _ = room.wait(2m)
+  room.director.devices()[1].wake_time
+}
+
+test "a slow sound bar that gets slower, or starts off the wire, isn't taken to be quick" {
+  var room = Bench.new()
+  leaves_wire = each(false, true)
+  for start_time in [12s, 14s] {
+    expect time_the_bar(edit room, start_time, leaves_wire) is some(time) and time >= start_time
+  }
+}

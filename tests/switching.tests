@@ -276,3 +276,15 @@ test "a slow sound bar that gets slower, or starts off the wire, isn't taken to 
     expect time_the_bar(edit room, start_time, leaves_wire) is some(time) and time >= start_time
   }
 }
+
+type WakeSeconds = Int where 1 <= it <= 60
+type Wakes = List<(WakeSeconds, Bool)> where it.size <= 4
+
+test "a learned wake time is at least the latest wake's, and at most the slowest's" (wakes: Wakes) {
+  var room = Bench.new(), slowest = 0s
+  for (seconds, leaves_wire) in wakes {
+    slowest = max(slowest, seconds * 1s)
+    learned = time_the_bar(edit room, seconds * 1s, leaves_wire)
+    expect learned is some(time) and seconds * 1s <= time <= slowest + 1s
+  }
+}

@@ -46,6 +46,8 @@ pub type Power {
   pub readonly changed_at: MonotonicTime = long_ago,
   // The start of a wake that's being timed.
   waking_since: MonotonicTime? = none,
+  // When it last came back on the wire. It can't have been up for long before that.
+  returned_at: MonotonicTime = long_ago,
   // When the device answered that it's in standby, if nothing has put that in doubt since.
   pub readonly checked_at: MonotonicTime? = none,
   // An answer to a question from before this time doesn't count as a check.
@@ -104,7 +106,8 @@ pub fn Power.retry_interval(self) -> Duration { max(@wake_time else 0s, falling_
 
 pub fn Power.note_question(edit self, now: MonotonicTime) {
   // If nobody was watching, the device may have come up long before it's now seen to.
-  if now > max(@asked_at, @woken_at) + @patience() + longest_reply { @waking_since = none }
+  watched_at = max(max(@asked_at, @woken_at), @returned_at)
+  if now > watched_at + @patience() + longest_reply { @waking_since = none }
 
   @write_off_questions(now)
   @questions.push(now)
@@ -113,7 +116,8 @@ pub fn Power.note_question(edit self, now: MonotonicTime) {
 }
 
 pub fn Power.note_power_on(edit self, now: MonotonicTime) {
-  is_retry = @waking_since is not none and now <= @woken_at + longest_reply
+  retry_due_at = max(@woken_at + @retry_interval(), @returned_at)
+  is_retry = @waking_since is not none and now <= retry_due_at + longest_reply
   if not is_retry {
     @waking_since = if @belief is :awake { none } else { now }
   }
@@ -144,6 +148,8 @@ pub fn Power.note_possible_start(edit self, now: MonotonicTime) {
 pub fn Power.note_stirring(edit self, now: MonotonicTime) {
   if @belief is not :awake { @started_at = now }
 }
+
+pub fn Power.note_return(edit self, now: MonotonicTime) { @returned_at = now }
 
 pub fn Power.hold_toggles(edit self, until: MonotonicTime) {
   @checked_at = none
@@ -191,7 +197,10 @@ pub fn Power.hear(edit self, status: PowerStatus, now: MonotonicTime) {
       @belief = :waking
       @started_at = now
     }
-    :turning_off => @belief = :asleep
+    :turning_off => {
+      @belief = :asleep
+      @waking_since = none
+    }
     :standby => {
       @belief = :asleep
       if asked_at is some(time) and time >= @toggle_hold_until { @checked_at = now }

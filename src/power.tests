@@ -86,3 +86,12 @@ test "a slow device's toggles are held for twice its wake and reply times" {
   power.note_toggle(at(1m))
   expect power.toggle_hold_until == at(1m + (12s + 3s) * 2)
 }
+
+test "the time that a device spends turning off isn't part of its wake" {
+  var power = Power.new()
+  power.note_power_on(at(0s))
+  power.hear(:turning_off, at(7s))
+  power.note_power_on(at(8s))
+  power.hear(:on, at(10s))
+  expect power.wake_time == 2s
+}

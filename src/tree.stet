@@ -124,6 +124,7 @@ pub fn Tree.add(
   spec cleared = self
   remembered = @absent.swap_remove(place) else Device { address, place, power_key }
   var arrival = Device { ..remembered, address, place, power_key, used_at: now }
+  arrival.power.note_return(now)
   arrival.power.hold_toggles(@absent_toggle_hold)
   @devices.push(arrival)
   prove if (old self).has_no_twins() { rules.memory(self, place) == rules.memory(cleared, place) }

@@ -146,7 +146,7 @@ fn HubRoom.carry_out(edit self, command: Command) {
       @grab_screen(started, started.manners.on_start, now + started.start_time)
     }
     :switch_input(switch) => @obey(switch.input, @echo.of_switches)
-    :route(place) => {
+    :route(place) if place / 0x1000 == @hub.place / 0x1000 => {
       input = u8(place / 0x100 % 16)
       @obey(input, @echo.of_routes)
       if @player_with(address_at(input)) is some(player) and @is_on(input) {

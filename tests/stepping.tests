@@ -81,6 +81,16 @@ test "a sound bar that reports each input that it's told to switch to stays on t
   expect room.stays_quiet()
 }
 
+test "a sound bar that only played the sound isn't told to switch to what it's stepped to" {
+  var room = HubRoom.new(:sound_bar, [])
+  room.bench.report(:chose(0))
+  room.pass(2m)
+  room.echo = Echo { of_switches: true }
+  for input in [u8(2), 3] { room.step_to(input, 1s) }
+  room.step_to(1, 1m)
+  expect room.shows(1) and room.has_only_served(1) and not room.sent.has(bar_input(1))
+}
+
 test "a hub that follows a refused box is switched back, even with a press in between" {
   // With nothing announced on input 2, the box there is a stranger.
   var room = HubRoom.new(each(Hub.all), slow_and_quick[each(0, 1)..])

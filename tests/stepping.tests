@@ -338,8 +338,14 @@ test "however a hub is stepped, only its latest input is served, and the last on
   sockets: [Socket; 3],
   steps: Steps,
   reports_switches: Bool,
+  is_for_sound_only: Bool,
 ) {
   var room = room_with(hub, sockets), last: Input = 1, has_stepped = false
+  if is_for_sound_only and hub == :sound_bar {
+    room.bench.report(:chose(0))
+    room.pass(2m)
+  }
+
   room.echo = Echo { of_switches: reports_switches }
   for (input, gap) in steps {
     if input == last { continue }

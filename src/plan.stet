@@ -116,9 +116,10 @@ pub fn Plan.stepped(self, input: Place, order: Order?, now: MonotonicTime) -> Pl
 
   // It's there already. If it were told so, it might report that after the viewer's next press. But
   // if it may be echoing an earlier switch, it's told at once, so that its last report is right.
-  is_told = (order?.is_switch else false) or @echoes.may_echo_switch(hub)
+  is_switch_owed = @job(hub) is :awake and place.carries(hub, @source)
+  is_told = is_switch_owed or (order?.is_switch else false) or @echoes.may_echo_switch(hub)
   if @is_up(hub) {
-    stepped.jobs[hub] = if is_told { :awake } else { @job(hub) }
+    stepped.jobs[hub] = if is_told { :awake } else { :switched }
   }
 
   stepped

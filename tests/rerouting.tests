@@ -1,3 +1,4 @@
+import /src/messages { Command }
 import ./bench { Bench, bar, bar_input, console, console_place, streamer, streamer_place }
 
 const player: u8 = 11
@@ -75,4 +76,30 @@ test "a hub that's switched with the television off doesn't turn it on" {
   var room = Bench.new()
   room.report(:rerouted(console_place))
   expect room.commands().is_empty()
+}
+
+// Lets a minute pass in which this command is never acknowledged, and returns what's sent. Each
+// device says that it's on.
+fn run_without(edit room: Bench, lost: Command) -> List<Command> {
+  var sent = List<Command>()
+  for _ in 0..600 {
+    room.now += 100ms
+    command = room.director.next_command(room.now) else continue
+    sent.push(command)
+    if command == lost {
+      room.report(:undelivered(command))
+    } else if command is :ask_power(address) {
+      room.answer(address, :on)
+    }
+  }
+
+  sent
+}
+
+test "a route that's never acknowledged doesn't keep the sound away" {
+  var room = Bench.new()
+  room.report(:chose(streamer_place))
+  sent = run_without(edit room, :route(streamer_place))
+  expect sent.has(:send_sound(streamer_place)) and room.director.status() == :switching
+  expect 50 <= sent.count(command => command is :route(_)) <= 60
 }

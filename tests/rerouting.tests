@@ -103,3 +103,18 @@ test "a route that's never acknowledged doesn't keep the sound away" {
   expect sent.has(:send_sound(streamer_place)) and room.director.status() == :switching
   expect 50 <= sent.count(command => command is :route(_)) <= 60
 }
+
+test "a command that's never acknowledged only holds up the devices behind its own" {
+  source = each(u16(0), streamer_place, bench.bar_place, console_place)
+  var clear = Bench.new(), room = Bench.new()
+  clear.report(:chose(source))
+  room.report(:chose(source))
+  needed = run_without(edit clear, :television_off)
+  lost = needed[each(2..needed.size)]
+
+  // The daemon reports a hub that acknowledges nothing as having left.
+  if source == console_place and lost is :ask_power(5) | :switch_input(_) { return }
+  sent = run_without(edit room, lost)
+  is_bar_silent = lost == :ask_power(bar)
+  expect needed.all(command => sent.has(command) or (is_bar_silent and command is :send_sound(_)))
+}

@@ -526,9 +526,10 @@ fn Director.hear_undelivered(edit self, command: Command, now: MonotonicTime) {
   claim if succeeds { follows_event(@tree, old @tree, :undelivered(command), now) }
 
   match command {
-    :show_input(_) | :switch_input(_) | :route(_) | :send_sound(_) => {
+    :show_input(_) | :switch_input(_) | :send_sound(_) => {
       if edit @goal is :watch(current) { current.restore_later(now) }
     }
+    :route(_) => if edit @goal is :watch(current) { current.reroute_later(now) }
     :standby(address) => {
       edit device = @tree.devices[@index_of(address)]
       device.power.note_lost_standby()

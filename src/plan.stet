@@ -388,6 +388,9 @@ pub fn Plan.restore_later(edit self, now: MonotonicTime) {
   @paused_until = max(@paused_until, now + retry_pause)
 }
 
+// Any box can reject a route, and may go on doing so. So the sound doesn't wait for the next one.
+pub fn Plan.reroute_later(edit self, now: MonotonicTime) { @route.restore_at(now + retry_pause) }
+
 // Returns whether the device at this place is in use for this choice, and has come up.
 pub fn Plan.is_up(self, location: Place) -> Bool { @job(location) is :awake | :switched }
 

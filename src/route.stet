@@ -66,3 +66,7 @@ pub fn Route.reopen(edit self) {
 }
 
 pub fn Route.restore(edit self) { self = Route { sent_at: @sent_at } }
+
+pub fn Route.restore_at(edit self, time: MonotonicTime) {
+  self = Route { sent_at: @sent_at, held_until: time }
+}

@@ -46,6 +46,22 @@ static void refuses_nonsense() {
   CHECK(refusal(director, left(4), 1s) == director_Refusal_time_went_back);
 }
 
+static bool is_invalid(Director &director, const Event &event) {
+  try {
+    refusal(director, event, 0s);
+    return false;
+  } catch (const std::invalid_argument &) {
+    return true;
+  }
+}
+
+static void survives_an_unknown_power_status() {
+  Director director;
+  director.report(announced(8, 0x2100), 0s);
+  CHECK(is_invalid(director, reported_power(8, 4)));
+  CHECK(director.devices()[0].power == director_Belief_unknown);
+}
+
 using Lines = std::vector<std::string>;
 
 static void one_button_brings_up_the_console() {
@@ -134,6 +150,7 @@ static void survives_any_time() {
 int main() {
   builds_the_tree();
   refuses_nonsense();
+  survives_an_unknown_power_status();
   one_button_brings_up_the_console();
   a_change_of_mind_leaves_the_console_asleep();
   an_update_does_not_keep_the_screen();

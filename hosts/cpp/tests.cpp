@@ -1,7 +1,9 @@
 // Tests the built library through its C++ class.
+#include <bit>
 #include <cstdio>
 #include <cstdlib>
 #include <random>
+#include <set>
 
 #include "daemon.hpp"
 
@@ -132,6 +134,20 @@ static void survives_a_flood() {
   CHECK(sent > 100'000);
 }
 
+// An event is a few bytes, and none of them may end the process.
+static void survives_any_bytes() {
+  Director director;
+  std::mt19937 random(1);
+  std::set<int> valid_kinds;
+  for (int step = 0; step < 200'000; ++step) {
+    uint8_t bytes[sizeof(Event)];
+    for (uint8_t &byte : bytes) byte = random() % (random() % 8 == 0 ? 256 : 16);
+    auto event = std::bit_cast<Event>(bytes);
+    if (!is_invalid(director, event)) valid_kinds.insert(event.kind);
+  }
+  CHECK(valid_kinds.size() == director_Event_pressed_volume + 1);
+}
+
 static void survives_any_time() {
   Director director;
   for (Time impossible : {Time::min(), Time::max()}) {
@@ -155,6 +171,7 @@ int main() {
   a_change_of_mind_leaves_the_console_asleep();
   an_update_does_not_keep_the_screen();
   survives_a_flood();
+  survives_any_bytes();
   survives_any_time();
   std::puts("The C++ tests passed.");
 }

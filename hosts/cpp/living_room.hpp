@@ -74,6 +74,7 @@ class Director {
   Director &operator=(const Director &) = delete;
 
   void report(const Event &event, Time now) {
+    if (!is_well_formed(event)) throw std::invalid_argument("that isn't a kind, a status or a key");
     auto result = director_Director_report(&handle_, &event, micros(now));
     if (result.kind == director_NothingOrRefusal_failed) throw Refused(result.failed);
   }
@@ -95,6 +96,27 @@ class Director {
   }
 
  private:
+  // The library stops the process at a byte that's none of its type's cases.
+  static bool is_well_formed(const Event &event) {
+    switch (event.kind) {
+      case director_Event_announced: return event.announced.power_key <= director_PowerKey_toggle;
+      case director_Event_reported_power:
+        return event.reported_power.status <= director_PowerStatus_turning_off;
+      case director_Event_undelivered: return is_well_formed(event.undelivered);
+      case director_Event_pressed_volume: return event.pressed_volume <= director_VolumeKey_mute;
+      default: return event.kind <= director_Event_pressed_volume;
+    }
+  }
+
+  static bool is_well_formed(const Command &command) {
+    switch (command.kind) {
+      case director_Command_bar_volume: return command.bar_volume <= director_VolumeKey_mute;
+      case director_Command_television_volume:
+        return command.television_volume <= director_VolumeKey_mute;
+      default: return command.kind <= director_Command_television_volume;
+    }
+  }
+
   // The library stops the process at a time that's outside its range of some 36,000 years.
   static director_Duration micros(Time now) {
     constexpr Time limit(int64_t{1} << 60);

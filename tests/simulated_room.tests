@@ -262,13 +262,20 @@ test "after any evening, a claim gets the screen if its press is heard within 10
   // From here on, the other boxes are silent.
   var bench = Bench { director: room.director, now: room.now }
   bench.announce(box.address, box.place)
-  if each(true, false) { bench.report(:turned_off) }
+  is_turned_off = each(true, false)
+  if is_turned_off { bench.report(:turned_off) }
   _ = bench.wait(rng.below(150) * 100ms)
   bench.report(:claimed_screen(box.place))
   var sent = bench.wait(rng.below(101) * 100ms)
   bench.report(:pressed_on(box.address))
   sent.extend(bench.wait(3m))
-  expect sent.last_where(command => command is :route(_)) == :route(box.place)
+  expect sent.last_where(command => command is :show_input(_))
+    == :show_input(u8(box.place / 0x1000))
+
+  // NOTES.md leaves the route out for a chosen box whose claims may be answers to it.
+  route = sent.last_where(command => command is :route(_))
+  expect route == :route(box.place)
+    or (route is none and room.choice == box.place and not is_turned_off)
 }
 
 // Returns a room with any tree, after a short evening.

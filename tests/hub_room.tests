@@ -99,7 +99,7 @@ pub fn HubRoom.pass(edit self, duration: Duration) {
   }
 }
 
-fn HubRoom.arrive(edit self, event: Event) {
+pub fn HubRoom.arrive(edit self, event: Event) {
   @bench.report(event)
   :claimed_screen(place) = event else return
   input = u8(place / 0x100 % 16)

@@ -140,6 +140,20 @@ test "a hub that follows a refused box twice is switched back, even with a press
   expect room.shows(if is_switched_back { 4 } else { 2 })
 }
 
+test "a hub that I step back between two follows of a refused box ends on my last press" {
+  var room = HubRoom.new(:plain_switch, slow_and_quick)
+  room.following = :reports(10)
+  room.step_to(2, 1s)
+  room.arrive(:claimed_screen(room.place_of(3)))
+  room.step_to(2, 600ms)
+  room.arrive(:claimed_screen(room.place_of(3)))
+
+  // The hub reports the first of those before this press, and the second after it.
+  room.pass(600ms)
+  room.step_to(1, 1m)
+  expect room.shows(1) and room.has_only_served(1)
+}
+
 test "a hub that comes back from following a refused box isn't taken to be echoing" {
   var room = HubRoom.new(each(Hub.all), slow_and_quick)
 

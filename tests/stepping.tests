@@ -462,6 +462,25 @@ test "a hub ends on the last press, though its players answer late and grab the 
   expect room.bench.director.devices().all(device => device.is_trusted)
 }
 
+type Move = box_claims | step_back | step_on | wait
+
+test "however my presses and one box's claims are mixed, the hub ends on my last press" {
+  var room = HubRoom.new(:plain_switch, slow_and_quick)
+  room.following = :reports(10)
+  room.step_to(2, 1s)
+  for _ in 0..5 {
+    match each(Move.all) {
+      :box_claims => room.arrive(:claimed_screen(room.place_of(3)))
+      :step_back => if room.input != room.pressed { room.step_to(room.pressed, 600ms) }
+      :step_on => room.step_to(if room.pressed == 1 { 4 } else { 1 }, 600ms)
+      :wait => room.pass(600ms)
+    }
+  }
+
+  room.pass(1m)
+  expect room.shows(room.pressed)
+}
+
 test "players that grab the screen and a hub that echoes start no endless exchange" (
   hub: Hub,
   sockets: [Socket; 3],

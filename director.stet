@@ -497,6 +497,7 @@ fn Director.hear_reroute(edit self, source: Place, now: MonotonicTime) {
     return
   }
 
+  current.note_hub_moved()
   order = current.echoes.match_order(source, now)
 
   // A hub that repeats itself is echoing, so its report before may not have been a press either.

@@ -105,7 +105,6 @@ pub fn Plan.stepped(self, input: Place, order: Order?, now: MonotonicTime) -> Pl
 
   // If the hub has already followed a box, it's the viewer who steps on and comes back to it.
   stepped.rebuffs.retain((_, rebuff) => rebuff.reports_due > 0)
-  stepped.note_hub_moved()
 
   hub = place.parent(input)
   if order is some(echoed) and @is_stepping(hub) {
@@ -285,7 +284,7 @@ pub fn Plan.note_routed(edit self, now: MonotonicTime) {
   @echoes.note_order(@source, none, now)
 }
 
-fn Plan.note_hub_moved(edit self) {
+pub fn Plan.note_hub_moved(edit self) {
   for _, edit rebuff in @rebuffs { rebuff.is_undone = true }
 }
 

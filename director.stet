@@ -102,8 +102,17 @@ export fn Director.report(edit self, event: Event, uptime: Duration) fails Refus
     event is :chose(_) | :turned_off | :claimed_screen(_) | :rerouted(_) | :pressed_on(_)
   }
 
-  // **Volume goes to what's playing.** Each press joins those that are waiting.
-  claim if succeeds and event is :pressed_volume(key) { @presses.has_last(key, @now) }
+  // **Volume goes to what's playing.** Each press waits its turn, and only a choice drops it.
+  claim if succeeds {
+    match event {
+      :pressed_volume(key) => {
+        @presses.has_last(key, @now)
+          and @presses.next_key(@now) == ((old @presses).next_key(@now) else key)
+      }
+      :chose(_) | :turned_off | :claimed_screen(_) | :rerouted(_) | :pressed_on(_) => true
+      else => identical(@presses, old @presses)
+    }
+  }
 
   // **An update wakes nothing,** and leaves the choice alone.
   claim if succeeds {
@@ -221,6 +230,11 @@ export fn Director.next_command(edit self, uptime: Duration) -> Command? fails R
     } else {
       result == due
     }
+  }
+
+  // One press changes the volume only once.
+  claim if succeeds and result is some(:bar_volume(_) | :television_volume(_)) {
+    @presses.count() < (old @presses).count()
   }
 
   // **An update wakes nothing.** Only the plan for the viewer's choice does.
@@ -568,6 +582,7 @@ fn Director.hear_press(edit self, index: Size, now: MonotonicTime) {
 
 fn Director.hear_volume(edit self, key: VolumeKey, now: MonotonicTime) {
   claim @presses.has_last(key, now)
+  claim @presses.next_key(now) == ((old @presses).next_key(now) else key)
   claim records_signs(@tree, old @tree, none, now)
   claim has_same_power(@tree, old @tree)
 

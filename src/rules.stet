@@ -150,7 +150,7 @@ pub spec fn shows_departure(after: Tree, before: Tree, address: u8) -> Bool {
 }
 
 // The same devices are connected in the same way. Those that have left keep what's known of their
-// power, and when they were pressed.
+// power, and when they were pressed or asked for the television.
 pub spec fn has_same_wiring(after: Tree, before: Tree) -> Bool {
   keeps_absent(after, before)
     and after.absent_toggle_hold == before.absent_toggle_hold
@@ -167,6 +167,8 @@ pub spec fn keeps_absent(after: Tree, before: Tree) -> Bool {
     identical(after.absent.get(location)?.power, before.absent.get(location)?.power)
       and after.absent.get(location)?.record.pressed_at
         == before.absent.get(location)?.record.pressed_at
+      and after.absent.get(location)?.record.asked_for_television_at
+        == before.absent.get(location)?.record.asked_for_television_at
   }
 }
 

@@ -68,9 +68,11 @@ spec fn has_noted(after: Record, device: Device, event: Event?, now: MonotonicTi
     }
 }
 
-// Each box that was owed the screen for a press still is.
+// Each box that was owed the screen for a press still is, on the wire or off it.
 pub spec fn keeps_presses(after: Tree, before: Tree) -> Bool {
-  after.devices.size == before.devices.size and every i in 0..before.devices.size {
-    if before.devices[i].record.is_press_waiting() { after.devices[i].record.is_press_waiting() }
-  }
+  identical(after.absent, before.absent)
+    and after.devices.size == before.devices.size
+    and every i in 0..before.devices.size {
+      if before.devices[i].record.is_press_waiting() { after.devices[i].record.is_press_waiting() }
+    }
 }

@@ -15,6 +15,7 @@ pub type Presses { waiting: Deque<Press> = Deque() }
 pub fn Presses.new() -> Presses { Presses {} }
 
 pub spec fn Presses.is_empty(self) -> Bool { @waiting.is_empty() }
+pub spec fn Presses.count(self) -> Size { @waiting.size }
 
 // The key of the oldest press that has waited no more than 1 s.
 pub spec fn Presses.next_key(self, now: MonotonicTime) -> VolumeKey? {
@@ -27,6 +28,7 @@ pub spec fn Presses.has_last(self, key: VolumeKey, now: MonotonicTime) -> Bool {
 
 pub fn Presses.add(edit self, key: VolumeKey, now: MonotonicTime) {
   claim @has_last(key, now)
+  claim @next_key(now) == (old @next_key(now) else key)
 
   @drop_stale(now)
   @waiting.push_back(Press { key, at: now })
@@ -40,6 +42,7 @@ pub fn Presses.next_command(
   now: MonotonicTime,
 ) -> Command? {
   claim if result is some(command) { command is :bar_volume(_) | :television_volume(_) }
+  claim if result is not none { @count() < old @count() }
   claim if tree.has_no_twins() {
     result == rules.volume_command(old @next_key(now), tree, is_television_on)
   }
@@ -53,7 +56,8 @@ pub fn Presses.next_command(
 }
 
 fn Presses.drop_stale(edit self, now: MonotonicTime) {
-  claim @waiting.first()?.key == old @next_key(now)
+  claim @waiting.first()?.key == old @next_key(now) and @next_key(now) == old @next_key(now)
+  claim @count() <= old @count()
 
   while @waiting.first() is some(press) and now - press.at > press_lifetime {
     invariant @next_key(now) == old @next_key(now)

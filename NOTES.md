@@ -1,16 +1,29 @@
 # Notes
 
 ## Open questions
+- **How long may a toggle-only console take to start?** One that says "standby" for over 20 s of a start
+  is toggled off again, against rule 2, unless it's known to be that slow. So is one that starts with no
+  press or request for the television, and says "standby" when it's checked. Holding an untimed console
+  for 90 s would stop the first, but a lost toggle would then cost 90 s.
+- **What if a box that I didn't choose claims the screen after every route?** I take the screen back each
+  time, for ever, so rule 5 wins over rule 7. I could instead give up after a few, or put it to sleep.
 - **Is a hub's report my press, or its echo of a command?** The messages are the same, and I take it for
   a press. So a hub that echoes can be sent back to an input that was stepped past, until its next echo
   gives it away. It can end on the wrong input if, while an echo is due, it's stepped to that input and
   on again, or stepped just after being switched back. So can one that echoes only some routes, or that
-  repeats an input unasked just after the viewer has gone back to it.
+  repeats an input unasked just after the viewer has gone back to it. One whose echo comes over 10 s after
+  my next choice with the remote ends on the earlier choice. The doubt also costs a hub that never echoes:
+  if I flip between two inputs every 30 s, the sound is 16 s late by the eighth flip. If the daemon said
+  which hubs echo, the others could be followed at once. Can it?
 - **Is a hub's report my press, or is it following a box?** Those look alike too. So a step to a box that
   was refused in the last 10 s is undone, against rule 8. And if I press just after the hub has followed
   the chosen box, and it only reports that afterward, I'm taken to have stepped back.
 - **Should stepping a chosen hub wake what's on its new input?** If the choice is the hub itself, as it is
-  after I step an outer hub to it, the hub is left where I put it, and nothing behind it is woken.
+  after I step an outer hub to it, the hub is left where I put it, and nothing behind it is woken. A box
+  behind it that updates then keeps the screen, against rule 5. Taking the step for a choice would mend both.
+- **Do some boxes have two addresses, or claim the screen before they announce themselves?** A place has one
+  address, so a press or a request from a player that's built into the sound bar is refused. A claim from a
+  box that's off the wire is a stranger's, even after a press. Both are against rule 6.
 - **Is turning on the chosen box another way of choosing?** I take it to be, so it ends a run of presses
   on a hub, unless the claim has no press and may be the answer to a route.
 
@@ -34,7 +47,8 @@
 **The tree**
 - The library uses HDMI-CEC's addresses, runs as the television, and leaves the bytes of each frame to
   the daemon. Nothing that it learns survives a restart.
-- A device is known by its place, and what was learned there is kept while it's off the wire.
+- A device is known by its place, and what was learned there is kept while it's off the wire. A choice
+  made meanwhile counts for it too, if it's one of the last 14 to leave.
 - Logical address 5 is the sound bar. It's woken and used for every choice. Another address that's
   announced at its place is ignored.
 - The daemon says whether a device has only a toggle. A toggle is only ever used to wake, so such a
@@ -50,18 +64,18 @@
 - A device that comes back on the wire is asked for another 90 s. If it had come up or been given up on,
   it isn't woken.
 - A question is repeated after twice the device's reply time, and at least 1 s. An answer that's more
-  than 10 s late is taken for a new one. Learned times rise at once and fall slowly.
+  than 10 s late is taken for a new one. Learned times rise at once and fall slowly. A wake is timed from
+  its first try, even if the device spends it off the wire.
 - After a toggle, or a press on the device, no toggle is sent for 20 s or twice its wake and reply
   times, whichever is longer, unless it has answered that it's on. The same goes for a request for the
   television.
-- A toggle can still turn off a box that starts with no sign just as it's checked, or that says "standby"
-  for longer than that hold while it starts.
 - A device in use that goes off is left off until a source is brought up again, unless that's heard
   within 10 s of the viewer's choice.
-- An input or route that wasn't acknowledged is set again after 1 s.
+- An input or route that wasn't acknowledged is set again after 1 s. The sound doesn't wait for a route.
 
 **Who gets the screen.** For any box that claims it, chosen or not, the first of these applies.
 1. Its own button was pressed up to 90 s before or 10 s after, with no other choice since: it gets it.
+   A later press doesn't count if the box has said in between that it's off.
 2. It was woken or pressed in the last 90 s, for an earlier choice: it doesn't.
 3. Devices are being turned on or off, or were in the last 10 s: it doesn't. For the chosen box, its own
    start doesn't count, but a route in the last 10 s does.
@@ -111,10 +125,14 @@
 - If it goes off and then reports that it's on, with no press, its route waits up to 10 s for its claim.
 
 **Sleep and volume**
-- A device sleeps after 10 minutes out of use. One that woke by itself is left for 30 minutes, even if
-  the viewer turns the television off. Turning off puts all others to sleep, furthest first.
+- A device sleeps after 10 minutes out of use, with no press or claim. One that woke by itself is left for
+  30 minutes, even if the viewer turns the television off. Turning off puts all others to sleep, furthest
+  first.
 - A device that was starting then, or didn't acknowledge, is asked again, unless someone presses one of
-  its buttons first. Nothing is sent for a shutdown more than 181 s after it.
-- The sound bar never sleeps automatically. Nor do its sources while it may be playing one of them.
+  its buttons first. That's when it should be up, or is back on the wire, so one that's slower than
+  expected can stay on. Nothing is sent for a shutdown more than 181 s after it.
+- The sound bar never sleeps automatically. Nor do its sources while it may be playing one of them. A bar
+  in standby may be, from when it's woken, is pressed, asks for the television or changes its input, until
+  it's next seen on.
 - Volume goes to the sound bar if it's known to be on, and otherwise to the television if that is. A
   press that has waited over 1 s for the wire is dropped.

@@ -58,6 +58,8 @@ pub type State = asleep | starting(Duration) | on
 pub data Unit {
   box: Box,
   quirks: Quirks,
+  // This begins as the quirks say, and a test may make it longer.
+  start_time: Duration,
   state: State = :asleep,
   is_off_wire: Bool = false,
   cause: Cause = :library,
@@ -66,6 +68,9 @@ pub data Unit {
   // Whether it has been asked, and has said "standby", since its last toggle.
   was_asked: Bool = false,
   was_checked: Bool = false,
+  toggled_at: List<Duration> = [],
+  // How many of its next toggles it acknowledges and then ignores.
+  toggles_to_miss: Size = 0,
   // Whether a person turned it on, and nobody has chosen anything since.
   is_wanted: Bool = false,
   pressed_at: Duration = 0s,
@@ -107,6 +112,7 @@ pub fn Room.new(boxes: [Box], quirks: [Quirks]) -> Room {
     room.units.push(Unit {
       box,
       quirks: quirks[at],
+      start_time: quirks[at].start_seconds * 1s,
       state: if box.kind == :plain_switch { :on } else { :asleep },
     })
 
@@ -279,7 +285,7 @@ fn Room.check(edit self, command: Command) {
 pub fn Room.start(edit self, box: Box, cause: Cause) {
   edit unit = @unit(box)
   if unit.state != :asleep { return }
-  unit.state = :starting(@now + unit.quirks.start_seconds * 1s)
+  unit.state = :starting(@now + unit.start_time)
   unit.cause = cause
 }
 
@@ -316,7 +322,10 @@ fn Room.deliver(edit self, command: Command) {
       @start(@named(to), :library)
     }
     :toggle_power(to) => {
-      if @unit(@named(to)).state == :asleep {
+      @unit(@named(to)).toggled_at.push(@now)
+      if @unit(@named(to)).toggles_to_miss > 0 {
+        @unit(@named(to)).toggles_to_miss -= 1
+      } else if @unit(@named(to)).state == :asleep {
         @start(@named(to), :library)
       } else {
         @unit(@named(to)).state = :asleep

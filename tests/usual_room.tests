@@ -1,0 +1,24 @@
+// The simulated room that most examples begin with.
+
+import ./room { Box, Quirks, Room }
+
+pub const streamer = Box { kind: :source, address: 4, place: 0x1000 }
+pub const bar = Box { kind: :sound_bar, address: 5, place: 0x2000 }
+pub const console = Box { kind: :source, address: 8, place: 0x2100 }
+
+const plain = Quirks {
+  reply_tenths: 0,
+  start_seconds: 2,
+  has_only_toggle: false,
+  says_standby_while_starting: true,
+  grabs_screen_when_woken: false,
+  route_answer: :nothing,
+}
+
+// Returns a room with those three boxes and these. Each answers at once, begins in standby and has
+// never been timed. The console has only a toggle.
+pub fn with_boxes(others: [Box]) -> Room {
+  var boxes: List<Box> = [streamer, bar, console]
+  boxes.extend(others)
+  Room.new(boxes, boxes.map(box => Quirks { ..plain, has_only_toggle: box == console }))
+}

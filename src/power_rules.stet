@@ -27,7 +27,7 @@ spec fn has_heard(after: Power, device: Device, event: Event, now: MonotonicTime
     }
     :claimed_screen(source) if source == device.place => follows_claim(after, before, now)
     :pressed_on(address) | :asked_for_television(address) if address == device.address => {
-      may_be_starting(after, before, now)
+      may_be_starting(after, device, now)
     }
     :rerouted(input) if is_place(input) and parent(input) == device.place => {
       started_at = if before.belief is :awake { before.started_at } else { now }
@@ -90,11 +90,17 @@ spec fn follows_claim(after: Power, before: Power, now: MonotonicTime) -> Bool {
     and has_no_new_times(after, before, now)
 }
 
-spec fn may_be_starting(after: Power, before: Power, now: MonotonicTime) -> Bool {
+// A device that's never been timed may take as long to start as any does.
+spec fn least_hold(device: Device) -> Duration {
+  if device.power_key is :toggle and device.power.wake_time is none { 90s } else { 20s }
+}
+
+spec fn may_be_starting(after: Power, device: Device, now: MonotonicTime) -> Bool {
+  before = device.power
   after.belief == before.belief
     and (before.belief is :awake or after.started_at == now)
     and after.checked_at is none
-    and after.toggle_hold_until >= now + 20s
+    and after.toggle_hold_until >= now + least_hold(device)
     and has_no_new_times(after, before, now)
 }
 
@@ -134,7 +140,7 @@ spec fn was_sent(after: Power, device: Device, sent: Command?, now: MonotonicTim
       after.belief is :unknown
         and after.changed_at <= max(before.changed_at, now)
         and after.maybe_turned_off_at == now
-        and after.toggle_hold_until >= max(before.toggle_hold_until, now + 20s)
+        and after.toggle_hold_until >= max(before.toggle_hold_until, now + least_hold(device))
         and after.questions == before.questions
     }
     some(:standby(address)) if address == device.address => {

@@ -1,8 +1,8 @@
 // A console that has only a toggle, and says "standby" for as long as it takes to start. The room
 // fails any test in which a toggle turns it off.
 
-import ./room { Room }
-import ./usual_room { console }
+import ./room { Quirks, Room }
+import ./usual_room { console, streamer }
 
 fn with_console(start_time: Duration) -> Room {
   var room = usual_room.with_boxes([])
@@ -43,4 +43,55 @@ test "a missed toggle is repeated after 90 s, and after 20 s once the console ha
     room.use_remote(none)
     room.pass(10m)
   }
+}
+
+type Seconds = Int where 0 <= it <= 90
+type Move = choose | choose_streamer | turn_on_by_hand | reconnect
+type Moves = List<(Move, Seconds)> where it.size <= 6
+
+fn with_any_console(quirks: Quirks, seconds: Seconds) -> Room {
+  var room = with_console(seconds * 1s)
+  room.unit(console).quirks = Quirks { ..quirks, has_only_toggle: true }
+  room
+}
+
+test "however it's chosen and pressed, a console that starts within 90 s is never toggled off" (
+  quirks: Quirks,
+  start_seconds: Seconds,
+  moves: Moves,
+) {
+  var room = with_any_console(quirks, start_seconds)
+  for (move, pause) in moves {
+    match move {
+      :choose => room.use_remote(console.place)
+      :choose_streamer => room.use_remote(streamer.place)
+      :turn_on_by_hand => if room.unit(console).state == :asleep { room.turn_on_by_hand(console) }
+      :reconnect => room.reconnect(console)
+    }
+
+    room.pass(pause * 1s)
+  }
+
+  room.use_remote(console.place)
+  room.pass(3m)
+  expect room.is_console_up() and room.unit(console).toggled_at.size <= 1
+}
+
+type Misses = Int where 0 <= it <= 2
+
+test "one choice brings up a console that misses two toggles, whenever its keys are pressed" (
+  quirks: Quirks,
+  start_seconds: Seconds,
+  misses: Misses,
+  pressed_after: Seconds,
+) {
+  var room = with_any_console(quirks, start_seconds)
+  room.unit(console).toggles_to_miss = misses
+  room.use_remote(console.place)
+  room.pass(pressed_after * 1s)
+
+  // This key doesn't turn it on, but the library can't know that.
+  room.report(:pressed_on(console.address))
+  room.pass(8m)
+  expect room.is_console_up() and room.unit(console).toggled_at.size == misses + 1
 }

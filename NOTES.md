@@ -1,10 +1,6 @@
 # Notes
 
 ## Open questions
-- **How long may a toggle-only console take to start?** One that says "standby" for over 20 s of a start
-  is toggled off again, against rule 2, unless it's known to be that slow. So is one that starts with no
-  press or request for the television, and says "standby" when it's checked. Holding an untimed console
-  for 90 s would stop the first, but a lost toggle would then cost 90 s.
 - **What if a box that I didn't choose claims the screen after every route?** I take the screen back each
   time, for ever, so rule 5 wins over rule 7. I could instead give up after a few, or put it to sleep.
 - **Is a hub's report my press, or its echo of a command?** The messages are the same, and I take it for
@@ -30,7 +26,8 @@
 ## Rules that must always hold
 1. Once I choose another source, no leftover command from my earlier choice is sent.
 2. A power toggle is never repeated without checking the device's state, so my console isn't turned
-   off by the button that should turn it on.
+   off by the button that should turn it on. An untimed console that I choose or press isn't toggled
+   off, if it starts within 90 s.
 3. Nothing on the current picture or sound path is put to sleep automatically.
 4. One button brings up my source, and a box that's slow or silent doesn't stop the rest.
 5. A box that wakes for an update doesn't turn on my television, keep my screen or wake any other
@@ -66,9 +63,11 @@
 - A question is repeated after twice the device's reply time, and at least 1 s. An answer that's more
   than 10 s late is taken for a new one. Learned times rise at once and fall slowly. A wake is timed from
   its first try, even if the device spends it off the wire.
-- After a toggle, or a press on the device, no toggle is sent for 20 s or twice its wake and reply
-  times, whichever is longer, unless it has answered that it's on. The same goes for a request for the
-  television.
+- After a toggle, a press on the device or its request for the television, its toggles are held until it
+  answers that it's on, or for 90 s. Once its wake has been timed, that's 20 s or twice its wake and reply
+  times, whichever is longer. The fourth "power on" waits for that shorter hold, timed or not.
+- A device that joins the wire takes on the latest hold of any that left, since it may be the same box.
+  If it's back with both its addresses and has been timed, that's for no longer than its own hold.
 - A device in use that goes off is left off until a source is brought up again, unless that's heard
   within 10 s of the viewer's choice.
 - An input or route that wasn't acknowledged is set again after 1 s. The sound doesn't wait for a route.

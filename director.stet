@@ -418,7 +418,7 @@ fn Director.hear_request(edit self, index: Size, now: MonotonicTime) {
 
   // A box in standby doesn't ask, so this one may be starting, whatever it answers for a while. If
   // it's believed to be on, it may have gone off without a word.
-  device.power.note_possible_start(now)
+  device.power.note_possible_start(device.power_key, now)
 }
 
 // Brings up a box that a person turned on, and takes the screen back from any other that's
@@ -570,7 +570,7 @@ fn Director.hear_press(edit self, index: Size, now: MonotonicTime) {
   claim follows_event(@tree, old @tree, :pressed_on(@tree.devices[index].address), now)
 
   edit device = @tree.devices[index]
-  device.power.note_possible_start(now)
+  device.power.note_possible_start(device.power_key, now)
   device.record.note_press(now)
   device.used_at = now
   device.updating_until = power.long_ago

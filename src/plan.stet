@@ -253,6 +253,12 @@ pub fn Plan.note_question(edit self, device: Device, now: MonotonicTime) {
   if @job(device.place) is :not_started {
     @jobs[device.place] = :waking(Attempt.new(device.power, wake_tries(device.power_key), now))
   }
+
+  // A hold that has begun since mustn't outlast the attempt, or its next toggle would never come.
+  if device.power_key is :toggle and @job(device.place) is :waking(attempt) {
+    ends_at = max(attempt.ends_at, device.power.next_check_by())
+    @jobs[device.place] = :waking(Attempt { ..attempt, ends_at })
+  }
 }
 
 pub fn Plan.note_wake(edit self, device: Device, now: MonotonicTime) {

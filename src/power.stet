@@ -1,5 +1,6 @@
 // What's known about one device's power, and how slow the device has turned out to be.
 
+import ./messages { PowerKey }
 import ./power_rules
 
 // The four answers that a device can give about its power.
@@ -129,17 +130,24 @@ pub fn Power.note_power_on(edit self, now: MonotonicTime) {
 }
 
 pub fn Power.note_toggle(edit self, now: MonotonicTime) {
-  @note_possible_start(now)
+  @note_possible_start(:toggle, now)
   @belief = :unknown
   @woken_at = now
   @maybe_turned_off_at = now
   @waking_since = now
 }
 
-// Records that the device may have just begun to start, whatever it says for a while.
-pub fn Power.note_possible_start(edit self, now: MonotonicTime) {
+// Returns how long "standby" isn't acted on after the device may have begun to start. A "power on"
+// key is harmless, so it needn't wait for the slowest start that there could be.
+pub fn Power.toggle_hold(self, power_key: PowerKey) -> Duration {
+  if power_key is :toggle and @wake_time is none { return longest_wake }
   usual_time = (@wake_time else 0s) + (@reply_time else 0s)
-  @hold_toggles(now + max(usual_time * 2, shortest_toggle_hold))
+  max(usual_time * 2, shortest_toggle_hold)
+}
+
+// Records that the device may have just begun to start, whatever it says for a while.
+pub fn Power.note_possible_start(edit self, power_key: PowerKey, now: MonotonicTime) {
+  @hold_toggles(now + @toggle_hold(power_key))
   @changed_at = max(@changed_at, now)
   @note_stirring(now)
 }

@@ -68,7 +68,7 @@ test "a device that's falling asleep isn't believed when it says that it's on" {
 
 test "only an answer that it's on lets a device be toggled again early" {
   var power = Power.new()
-  power.note_possible_start(at(0s))
+  power.note_possible_start(:toggle, at(0s))
   is_answer = each(true, false)
   if is_answer { power.note_question(at(1s)) }
   if is_answer { power.hear(:on, at(2s)) } else { power.note_sign_of_life(at(2s)) }

@@ -125,7 +125,14 @@ pub fn Tree.add(
   remembered = @absent.swap_remove(place) else Device { address, place, power_key }
   var arrival = Device { ..remembered, address, place, power_key, used_at: now }
   arrival.power.note_return(now)
-  arrival.power.hold_toggles(@absent_toggle_hold)
+
+  // One that's back just as it was timed isn't held for another's slow start.
+  var held_until = @absent_toggle_hold
+  if remembered.address == address and arrival.power.wake_time is not none {
+    held_until = min(held_until, now + arrival.power.toggle_hold(power_key))
+  }
+
+  arrival.power.hold_toggles(held_until)
   @devices.push(arrival)
   prove if (old self).has_no_twins() { rules.memory(self, place) == rules.memory(cleared, place) }
 

@@ -61,10 +61,13 @@ test "however it's chosen and pressed, a console that starts within 90 s is neve
   moves: Moves,
 ) {
   var room = with_any_console(quirks, start_seconds)
+
+  // NOTES.md takes a claim that's heard over 90 s after a wake for a person's, and so for a choice.
+  can_be_left = start_seconds * 1s + quirks.reply_tenths * 100ms < 90s
   for (move, pause) in moves {
     match move {
       :choose => room.use_remote(console.place)
-      :choose_streamer => room.use_remote(streamer.place)
+      :choose_streamer => if can_be_left { room.use_remote(streamer.place) }
       :turn_on_by_hand => if room.unit(console).state == :asleep { room.turn_on_by_hand(console) }
       :reconnect => room.reconnect(console)
     }
@@ -91,7 +94,7 @@ test "one choice brings up a console that misses two toggles, whenever its keys 
   room.pass(pressed_after * 1s)
 
   // This key doesn't turn it on, but the library can't know that.
-  room.report(:pressed_on(console.address))
+  if not room.unit(console).is_off_wire { room.report(:pressed_on(console.address)) }
   room.pass(8m)
   expect room.is_console_up() and room.unit(console).toggled_at.size == misses + 1
 }

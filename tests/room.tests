@@ -4,6 +4,7 @@
 import /director { DeviceSummary, Director }
 import /src/messages { Announcement, Command, Event, PowerReport }
 import /src/power { PowerStatus }
+import ./hub_room { Echo }
 
 // A plain switch never announces itself, is always on, and obeys routes. The other hubs sleep, and
 // only obey a switch that's addressed to them.
@@ -65,6 +66,8 @@ pub data Unit {
   cause: Cause = :library,
   // The input that a hub is really on.
   input: u8 = 2,
+  // A hub that reports its routes also obeys them.
+  echo: Echo = Echo {},
   // Whether it has been asked, and has said "standby", since its last toggle.
   was_asked: Bool = false,
   was_checked: Bool = false,
@@ -333,19 +336,27 @@ fn Room.deliver(edit self, command: Command) {
     }
     :standby(to) => if @unit(@named(to)).state == :on { @unit(@named(to)).state = :asleep }
     :switch_input(switch) => {
-      edit hub = @unit(@named(switch.address))
-      if hub.state == :on { hub.input = switch.input }
+      hub = @named(switch.address)
+      @obey(hub, switch.input, @unit(hub).echo.of_switches)
     }
     :route(place) => {
-      for edit unit in @units {
-        if unit.box.kind == :plain_switch and unit.box.input_for(place) is some(input) {
-          unit.input = input
-        }
+      for hub in @boxes() {
+        input = hub.input_for(place) else continue
+        is_echoed = @unit(hub).echo.of_routes
+        if hub.kind == :plain_switch or is_echoed { @obey(hub, input, is_echoed) }
       }
 
       if @box_at(place) is some(box) and box.kind == :source { @answer_route(box) }
     }
     else => {}
+  }
+}
+
+fn Room.obey(edit self, hub: Box, input: u8, is_echoed: Bool) {
+  if @unit(hub).state != :on { return }
+  @unit(hub).input = input
+  if is_echoed {
+    @in_flight.push((@now + @unit(hub).echo.delay, :rerouted(hub.behind(input))))
   }
 }
 
@@ -469,6 +480,14 @@ pub fn Room.use_remote(edit self, choice: u16?) {
   @choose(choice)
   @remote_used_at = @now
   @report(if choice is some(place) { :chose(place) } else { :turned_off })
+}
+
+// Presses a hub's input button at once, and expects that to be taken for a choice.
+pub fn Room.choose_with(edit self, hub: Box, input: u8) {
+  @unit(hub).input = input
+  @choose(hub.behind(input))
+  @stepped_hub = hub
+  @report(:rerouted(hub.behind(input)))
 }
 
 // Presses a hub's input button. NOTES.md has three cases in which the outcome doesn't depend on

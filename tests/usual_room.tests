@@ -22,3 +22,12 @@ pub fn with_boxes(others: [Box]) -> Room {
   boxes.extend(others)
   Room.new(boxes, boxes.map(box => Quirks { ..plain, has_only_toggle: box == console }))
 }
+
+// Returns such a room, in which this place was chosen two minutes ago.
+pub fn watching(place: u16, others: [Box]) -> Room {
+  var room = with_boxes(others)
+  room.use_remote(place)
+  room.pass(130s)
+  room.sent.clear()
+  room
+}

@@ -165,10 +165,18 @@ export fn Director.report(edit self, event: Event, uptime: Duration) fails Refus
     is_same_shutdown(@goal, old @goal, event is :undelivered(:standby(_)))
   }
 
-  // **A hub stays where it's stepped to,** however soon, and whatever is starting.
+  // **A hub stays where it's stepped to,** even if it's the choice. After its first step, that's so
+  // however soon, and whatever is starting.
   claim if succeeds and event is :rerouted(input) and place.is_place(input) {
-    if old @goal is :watch(before) and before.is_next_step(input, clock_start + uptime) {
+    if old @goal is :watch(before) and before.is_step(input, old @tree, @now) {
       @goal is :watch(after) and after.source == input and after.is_stepping(place.parent(input))
+    }
+  }
+
+  // A chosen hub that may have moved by itself stays the choice.
+  claim if succeeds and event is :rerouted(input) and place.is_place(input) {
+    if old @goal is :watch(before) and before.is_stray_report(input, @now) {
+      @goal.choice() == before.source
     }
   }
 
@@ -497,8 +505,12 @@ fn Director.hear_reroute(edit self, source: Place, now: MonotonicTime) {
   claim is_same_shutdown(@goal, old @goal, false)
   claim has_done_nothing(@goal, old @goal, source, now)
   claim has_same_power(@tree, old @tree)
-  claim if old @goal is :watch(before) and before.is_next_step(source, now) {
+  claim if old @goal is :watch(before) and before.is_step(source, old @tree, now) {
     @goal is :watch(after) and after.source == source and after.is_stepping(place.parent(source))
+  }
+
+  claim if old @goal is :watch(before) and before.is_stray_report(source, now) {
+    @goal.choice() == before.source
   }
 
   :watch(current) = edit @goal else return

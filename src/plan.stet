@@ -409,12 +409,31 @@ pub spec fn Plan.is_switched(self, hub: Place) -> Bool { @job(hub) is :switched 
 // Returns whether each change that this hub reports is taken for another press of its button.
 pub fn Plan.is_stepping(self, hub: Place) -> Bool { @is_by_hand and hub == place.parent(@source) }
 
-// This is another input of the hub that's being stepped, and no box there was just refused.
-pub spec fn Plan.is_next_step(self, input: Place, now: MonotonicTime) -> Bool {
+// This is a new input of a hub, and only its button can explain that. The hub is being stepped, or
+// it's the choice or is on the way to it, and has come up or has never announced itself.
+pub spec fn Plan.is_step(self, input: Place, tree: Tree, now: MonotonicTime) -> Bool {
+  hub = place.parent(input)
+  is_first_step = hub != place.television
+    and place.is_on_the_way(hub, @source)
+    and not place.is_on_the_way(input, @source)
+    and (@is_up(hub) or (tree.at(hub) is none and @job(hub) is :not_started))
+    and not @could_have_moved(hub, now)
+
   input != @source
     and input != place.television
-    and @is_stepping(place.parent(input))
+    and (@is_stepping(hub) or is_first_step)
     and not @has_just_refused(input, now)
+}
+
+// This is behind the chosen hub, and something other than that hub's button could explain it.
+pub spec fn Plan.is_stray_report(self, input: Place, now: MonotonicTime) -> Bool {
+  @source != place.television
+    and place.parent(input) == @source
+    and (@could_have_moved(@source, now) or @has_just_refused(input, now))
+}
+
+spec fn Plan.could_have_moved(self, hub: Place, now: MonotonicTime) -> Bool {
+  @is_room_changing(now) or (hub == @source and now <= @route.sent_at + 10s)
 }
 
 spec fn Plan.has_just_refused(self, input: Place, now: MonotonicTime) -> Bool {

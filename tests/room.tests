@@ -505,11 +505,11 @@ pub fn Room.step_hub(edit self, hub: Box, input: u8) {
   // A hub that last said that it's off is taken to be waking on its last input.
   seems_off = hub.kind != :plain_switch and @summary(hub).power == :asleep
   if @choice is some(choice) and not is_just_chosen and not seems_off {
-    is_in_use =
-      hub.input_for(choice) is not none or (@is_on_sound_path(hub) and hub.kind != :plain_switch)
-    is_already_chosen =
-      hub.input_for(choice) == input or (choice != 0 and is_at_or_behind(target, choice))
-    if is_in_use and not is_already_chosen {
+    is_in_use = hub.is_on_way_to(choice) or (@is_on_sound_path(hub) and hub.kind != :plain_switch)
+
+    // Nobody knows whether a chosen hub is showing a hub that's behind it.
+    is_behind_choice = choice != 0 and hub.place != choice and is_at_or_behind(hub.place, choice)
+    if is_in_use and not is_behind_choice and hub.input_for(choice) != input {
       @choose(target)
       @stepped_hub = hub
     }

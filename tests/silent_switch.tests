@@ -117,6 +117,7 @@ test "any hub on the way stays where it's put, unless it's following an update" 
   new_input: Digit,
   is_new_box_announced: Bool,
   is_update: Bool,
+  is_hub_chosen: Bool,
 ) {
   switched = hub % (depth - 1)
   source = place_of(inputs[..depth])
@@ -131,12 +132,16 @@ test "any hub on the way stays where it's put, unless it's following an update" 
     if manners[at] == :answering { answering.push(u8(at + 1)) }
   }
 
-  room.report(:chose(source))
+  room.report(:chose(if is_hub_chosen { place_of(inputs[..=switched]) } else { source }))
   _ = run(edit room, answering)
   if is_update { room.report(:claimed_screen(target)) }
   _ = room.wait(1s)
   room.report(:rerouted(target))
 
   routes = run(edit room, answering).filter(command => command is :route(_))
-  expect routes == [:route(if is_update { source } else { target })]
+  if is_update and is_hub_chosen {
+    expect routes.is_empty()
+  } else {
+    expect routes == [:route(if is_update { source } else { target })]
+  }
 }

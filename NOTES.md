@@ -14,9 +14,8 @@
 - **Is a hub's report my press, or is it following a box?** Those look alike too. So a step to a box that
   was refused in the last 10 s is undone, against rule 8. And if I press just after the hub has followed
   the chosen box, and it only reports that afterward, I'm taken to have stepped back.
-- **Should stepping a chosen hub wake what's on its new input?** If the choice is the hub itself, as it is
-  after I step an outer hub to it, the hub is left where I put it, and nothing behind it is woken. A box
-  behind it that updates then keeps the screen, against rule 5. Taking the step for a choice would mend both.
+- **Should a hub behind the chosen one be followed too?** Nobody knows whether the chosen hub is showing
+  it, so I take it not to be in use, and its change sends nothing.
 - **Do some boxes have two addresses, or claim the screen before they announce themselves?** A place has one
   address, so a press or a request from a player that's built into the sound bar is refused. A claim from a
   box that's off the wire is a stranger's, even after a press. Both are against rule 6.
@@ -35,9 +34,9 @@
 6. A box that I turn on gets its picture to my screen, whatever I chose last.
 7. A box that answers a route with a claim never starts an endless exchange, or loses its trust by it.
    Nor does a hub that reports the changes that it was told to make start one.
-8. A hub on the way to my source that I switch by hand stays where I put it, whether or not it
-   announces itself. However quickly I step through its inputs, it stays on the last one, and that
-   source is brought up. Nothing more is sent to bring up an input that I've stepped past.
+8. A hub that I switch by hand stays where I put it, if it's on the way to my source or is itself my
+   choice, whether or not it announces itself. However quickly I step through its inputs, it stays on the
+   last one, and that source is brought up. Nothing more is sent to bring up an input that I've stepped past.
 9. The volume keys change whatever is playing the sound.
 
 ## Other rules
@@ -90,6 +89,8 @@
   refused in the last 10 s. That includes an uninvited box that hasn't announced itself. A press of the
   hub's button in between doesn't end those 10 s, unless the hub has already followed that box. If the
   box claimed again after the hub was switched away, it has to have followed each of those claims.
+- A chosen hub is in use too. Its change also isn't followed within 10 s after a route. One that isn't
+  followed sends nothing.
 - Once a hub's change has been followed, 3 doesn't apply to its later ones, and each is a new choice.
   That ends with any other choice, with turning off, or when the hub goes off or leaves the wire.
 - A switch between the television and the source is in use even if it never announces itself. One that

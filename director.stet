@@ -446,7 +446,7 @@ fn Director.hear_claim(edit self, source: Place, now: MonotonicTime) {
   claim follows_event(@tree, old @tree, :claimed_screen(source), now)
 
   index = @tree.find_at(source) else {
-    if not @goal.may_show(source) { @goal.refuse(source, now) }
+    @goal.refuse(source, now)
     return
   }
 
@@ -482,13 +482,14 @@ fn Director.settle_claim(edit self, index: Size, now: MonotonicTime) {
   verdict = device.record.judge_claim(standing, device.power.was_just_woken(now), was_set_off, now)
   if verdict.is_person() {
     @follow(index, now)
-  } else if standing is :uninvited {
-    if verdict is :update and not @goal.is_on_picture_path(device) {
-      device.updating_until = now + idle.update_time
-    }
-
-    @goal.refuse(device.place, now)
+    return
   }
+
+  if standing is :uninvited and verdict is :update and not @goal.is_on_picture_path(device) {
+    device.updating_until = now + idle.update_time
+  }
+
+  @goal.refuse(device.place, now)
 }
 
 // A hub that changes its input may have been turned on, with no word about its power.
@@ -498,7 +499,8 @@ fn Director.hear_from_hub(edit self, hub: Place, now: MonotonicTime) {
 }
 
 // Follows a hub that a person switched by hand. A hub also reports a change when it wakes on its
-// last input or follows an uninvited box, and that's undone.
+// last input or follows a refused box. That's undone, unless the hub itself is the choice, and so
+// has no input to go back to.
 fn Director.hear_reroute(edit self, source: Place, now: MonotonicTime) {
   claim (@goal.choice() is none) == ((old @goal).choice() is none)
   claim records_signs(@tree, old @tree, none, now)
@@ -515,11 +517,13 @@ fn Director.hear_reroute(edit self, source: Place, now: MonotonicTime) {
 
   :watch(current) = edit @goal else return
   hub = place.parent(source)
-  is_choice = place.carries(source, current.source) or place.may_show(current.source, source)
+  is_hub_chosen = current.is_chosen_hub(hub)
+  is_choice = place.carries(source, current.source)
+    or (place.may_show(current.source, source) and not is_hub_chosen)
 
   // Such a report mustn't use up an order, or that order's real echo would look like a sure press.
   if not is_choice and current.blame_refused_box(source, now) {
-    current.restore()
+    if not is_hub_chosen { current.restore() }
     return
   }
 
@@ -535,11 +539,15 @@ fn Director.hear_reroute(edit self, source: Place, now: MonotonicTime) {
   }
 
   if is_choice { return }
-  is_by_hand = current.is_stepping(hub)
-    or (current.is_hub_in_use(hub, @tree, now) and not current.is_room_changing(now))
+
+  // A chosen hub may answer a route with whichever input it's on.
+  was_set_off =
+    current.is_room_changing(now) or (is_hub_chosen and current.route.was_just_sent(now))
+  is_by_hand =
+    current.is_stepping(hub) or (current.is_hub_in_use(hub, @tree, now) and not was_set_off)
   if is_by_hand {
     @obey(:watch(current.stepped(source, order, now)), now)
-  } else {
+  } else if not is_hub_chosen {
     current.restore()
   }
 }

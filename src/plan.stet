@@ -68,7 +68,7 @@ pub type Plan {
   old_news_until: MonotonicTime = power.long_ago,
   paused_until: MonotonicTime = power.long_ago,
   jobs: Map<Place, Job> = Map(),
-  // Where uninvited boxes have claimed the screen, whether or not they've announced themselves.
+  // Where other boxes have been refused the screen, whether or not they've announced themselves.
   rebuffs: Map<Place, Rebuff> = Map(),
   // The viewer chose the source with the button of the hub that it's plugged into, and that hub
   // hasn't gone off since.
@@ -104,10 +104,13 @@ pub fn Plan.stepped(self, input: Place, order: Order?, now: MonotonicTime) -> Pl
   }
 
   // If the hub has already followed a box, it's the viewer who steps on and comes back to it.
-  stepped.rebuffs.retain((_, rebuff) => rebuff.reports_due > 0)
-
   hub = place.parent(input)
-  if order is some(echoed) and @is_stepping(hub) {
+  stepped.rebuffs.retain(
+    (location, rebuff) => rebuff.reports_due > 0 and @may_follow(hub, location)
+  )
+
+  // The run of presses may have begun on another hub, and two can pass their echoes back and forth.
+  if order is some(echoed) and @is_by_hand {
     stepped.paused_until = now + stepped.echoes.note_doubt(echoed, now)
   } else {
     stepped.echoes.note_press(input)
@@ -115,7 +118,7 @@ pub fn Plan.stepped(self, input: Place, order: Order?, now: MonotonicTime) -> Pl
 
   // It's there already. If it were told so, it might report that after the viewer's next press. But
   // if it may be echoing an earlier switch, it's told at once, so that its last report is right.
-  is_switch_owed = @job(hub) is :awake and place.carries(hub, @source)
+  is_switch_owed = @job(hub) is :awake and input_toward(hub, @source) is not none
   is_told = is_switch_owed or (order?.is_switch else false) or @echoes.may_echo_switch(hub)
   if @is_up(hub) {
     stepped.jobs[hub] = if is_told { :awake } else { :switched }
@@ -374,8 +377,9 @@ spec fn Plan.is_reset_along(self, hubs: [Place], before: Plan) -> Bool {
   }
 }
 
-// Takes the screen back from an uninvited box.
+// Records a claim that isn't a person's, and takes the screen back if the box is uninvited.
 pub fn Plan.refuse(edit self, location: Place, now: MonotonicTime) {
+  if location == @source { return }
   @rebuffs.retain((_, other) => now <= other.until)
   var rebuff = Rebuff { until: now + power.longest_reply }
   if @rebuffs.get(location) is some(earlier) {
@@ -384,7 +388,13 @@ pub fn Plan.refuse(edit self, location: Place, now: MonotonicTime) {
   }
 
   @rebuffs[location] = rebuff
-  @restore()
+  if not place.may_show(@source, location) { @restore() }
+}
+
+// Returns whether this hub may have been moved by the refused box at `location`. One that's in
+// front of a chosen hub was already on the right input for each box behind that.
+fn Plan.may_follow(self, hub: Place, location: Place) -> Bool {
+  @is_chosen_hub(hub) or not place.may_show(@source, location)
 }
 
 // Sets every input again after a pause, so that a hub that keeps refusing doesn't fill the wire.
@@ -405,6 +415,8 @@ pub spec fn Plan.may_wake(self, location: Place) -> Bool {
 }
 
 pub spec fn Plan.is_switched(self, hub: Place) -> Bool { @job(hub) is :switched }
+
+pub fn Plan.is_chosen_hub(self, hub: Place) -> Bool { hub == @source and hub != place.television }
 
 // Returns whether each change that this hub reports is taken for another press of its button.
 pub fn Plan.is_stepping(self, hub: Place) -> Bool { @is_by_hand and hub == place.parent(@source) }
@@ -467,7 +479,9 @@ pub fn Plan.blame_refused_box(edit self, input: Place, now: MonotonicTime) -> Bo
 // Returns whether this hub may have left its input to follow a box that was just refused. If it
 // reports that input, it may then have come back to it, and not be repeating itself.
 pub fn Plan.may_have_strayed(self, hub: Place, now: MonotonicTime) -> Bool {
-  @rebuffs.any((location, rebuff) => now <= rebuff.until and place.carries(hub, location))
+  @rebuffs.any((location, rebuff) => {
+    now <= rebuff.until and place.carries(hub, location) and @may_follow(hub, location)
+  })
 }
 
 pub fn Plan.is_room_changing(self, now: MonotonicTime) -> Bool {

@@ -1,6 +1,7 @@
 // A hub that's switched by hand while it's the choice itself. The room fails any test in which a
 // command isn't for the latest choice.
 
+import ./bench { Bench }
 import ./hub_room { Echo }
 import ./room { Box, Room }
 import ./usual_room { bar, console, watching }
@@ -64,4 +65,123 @@ test "a chosen hub that wakes on its last input stays the choice" {
   room.report(:rerouted(player.place))
   room.pass(2m)
   expect room.sent.is_empty() and room.director.status() == :watching
+}
+
+type Cause = bar_came_up | route | refused_box
+
+test "a chosen hub's report is mine once 10 s have passed since anything else could explain it" {
+  var room = Bench.new()
+  room.watch(plain_switch.place)
+  _ = room.wait(2m)
+  limit = match each(Cause.all) {
+    :bar_came_up => {
+      room.answer(bar.address, :standby)
+      room.answer(bar.address, :on)
+      9999ms
+    }
+    :route => {
+      room.report(:claimed_screen(0x1000))
+      expect room.commands().has(:route(plain_switch.place))
+      10s
+    }
+    :refused_box => {
+      room.report(:claimed_screen(switch_player.place))
+      10s
+    }
+  }
+
+  is_mine = each(true, false)
+  _ = room.wait(if is_mine { limit + 1ms } else { limit })
+  room.report(:rerouted(switch_player.place))
+  sent = room.wait(1m)
+  expect if is_mine { sent.has(:route(switch_player.place)) } else { sent.is_empty() }
+}
+
+test "a chosen hub that's stepped once can be stepped again at once" {
+  var room = watching(bar.place, [player])
+  room.choose_with(bar, 1)
+  room.pass(500ms)
+  room.choose_with(bar, 2)
+  room.pass(1m)
+  expect room.shows(player.place) and room.director.status() == :watching
+}
+
+test "a chosen hub that follows an update just after my press is switched back" {
+  var room = watching(bar.place, [player])
+  room.report(:claimed_screen(player.place))
+  room.choose_with(bar, 1)
+  room.pass(1s)
+  room.unit(bar).input = 2
+  room.report(:rerouted(player.place))
+  room.pass(1m)
+  expect room.shows(console.place)
+}
+
+test "an outer hub can be stepped back to an inner one whose box has just claimed the screen" {
+  var room = watching(console.place, [inner_switch, first, second])
+  room.choose_with(bar, 2)
+  room.pass(5s)
+  room.report(:claimed_screen(first.place))
+  for input in [u8(3), 2] {
+    room.choose_with(bar, input)
+    room.pass(1s)
+  }
+
+  room.pass(1m)
+  expect room.shows(inner_switch.place) and room.director.status() == :watching
+}
+
+test "a hub behind the chosen one, which may not be on the screen, changes nothing" {
+  var room = watching(bar.place, [inner_switch, first, second])
+  room.report(:rerouted(second.place))
+  room.pass(1m)
+  expect room.sent.is_empty()
+}
+
+type Input = u8 where 1 <= it <= 3
+type Seconds = Int where 0 <= it <= 40
+data Press { is_inner: Bool, input: Input, pause: Seconds }
+type Presses = List<Press> where it.size <= 8
+type EchoSeconds = Int where 0 <= it <= 85
+data Habit { of_switches: Bool, of_routes: Bool, delay: EchoSeconds }
+
+// Steps the sound bar and a switch behind it, and returns whether the wire then goes quiet.
+fn goes_quiet(habits: [Habit; 2], presses: [Press]) -> Bool {
+  var room = watching(console.place, [inner_switch, first, second])
+  room.is_choice_plain = false
+  for at, hub in [bar, inner_switch] {
+    Habit { of_switches, of_routes, delay } = habits[at]
+    room.unit(hub).echo = Echo { of_switches, of_routes, delay: delay * 1s }
+  }
+
+  for press in presses {
+    hub = if press.is_inner { inner_switch } else { bar }
+    if room.unit(hub).state == :on and room.unit(hub).input != press.input {
+      room.choose_with(hub, press.input)
+    }
+
+    room.pass(press.pause * 1s)
+  }
+
+  room.pass(40m)
+  room.sent.clear()
+  room.pass(5m)
+  room.sent.all(command => command is :standby(_))
+}
+
+test "two hubs that report what they're told, one behind the other, start no endless exchange" (
+  habits: [Habit; 2],
+  presses: Presses,
+) {
+  expect goes_quiet(habits, presses)
+}
+
+test "two hubs whose echoes take turns go quiet" {
+  habit = Habit { of_switches: false, of_routes: true, delay: 39 }
+  presses = [
+    Press { is_inner: false, input: 2, pause: 13 },
+    Press { is_inner: true, input: 1, pause: 14 },
+    Press { is_inner: false, input: 3, pause: 0 },
+  ]
+  expect goes_quiet([habit, Habit { ..habit, delay: 41 }], presses)
 }

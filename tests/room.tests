@@ -91,6 +91,9 @@ pub data Room {
   now: Duration = 0s,
   // The place that a person last chose, or none if they turned the television off.
   choice: u16? = none,
+  // If not, messages that look like a person's may be taken for a choice, so `choice` isn't
+  // checked.
+  is_choice_plain: Bool = true,
   // Something on the way to the choice has been turned off by hand since.
   is_cut_off: Bool = false,
   // The hub whose button made the latest choice, unless it has gone off since.
@@ -260,7 +263,9 @@ fn Room.is_for_the_choice(self, command: Command) -> Bool {
 }
 
 fn Room.check(edit self, command: Command) {
-  @insist("each command is for the latest choice that a person made", @is_for_the_choice(command))
+  if @is_choice_plain {
+    @insist("each command is for the latest choice that a person made", @is_for_the_choice(command))
+  }
 
   if command is :ask_power(address) { @unit(@named(address)).was_asked = true }
   if command is :power_on(address) | :toggle_power(address) { @unit(@named(address)).wakes += 1 }
@@ -274,7 +279,7 @@ fn Room.check(edit self, command: Command) {
     @unit(@named(address)).was_checked = false
   }
 
-  if command is :standby(address) and @choice is some(choice) {
+  if command is :standby(address) and @is_choice_plain and @choice is some(choice) {
     box = @named(address)
     is_showing = @boxes()
       .any(other => other.kind == :source and box.is_on_way_to(other.place) and @shows(other.place))

@@ -53,6 +53,9 @@ pub data Quirks {
   leaves_wire_while_starting: Bool = false,
 }
 
+// How a box answers every route, whoever it's for.
+pub data Retort { delay: Duration = 1s, asks_for_television: Bool = false }
+
 pub type Cause = library | person | update
 pub type State = asleep | starting(Duration) | on
 
@@ -68,6 +71,7 @@ pub data Unit {
   input: u8 = 2,
   // A hub that reports its routes also obeys them.
   echo: Echo = Echo {},
+  retort: Retort? = none,
   // Whether it has been asked, and has said "standby", since its last toggle.
   was_asked: Bool = false,
   was_checked: Bool = false,
@@ -352,6 +356,7 @@ fn Room.deliver(edit self, command: Command) {
       }
 
       if @box_at(place) is some(box) and box.kind == :source { @answer_route(box) }
+      for box in @boxes() { @retort(box) }
     }
     else => {}
   }
@@ -370,6 +375,14 @@ fn Room.answer_route(edit self, box: Box) {
   if @unit(box).state != :on or answer == :nothing { return }
   if answer == :asks_and_claims { @say(box, :asked_for_television(box.address)) }
   @say(box, :claimed_screen(box.place))
+}
+
+fn Room.retort(edit self, box: Box) {
+  retort = @unit(box).retort else return
+  if @unit(box).state != :on { return }
+  due = @now + retort.delay
+  if retort.asks_for_television { @in_flight.push((due, :asked_for_television(box.address))) }
+  @in_flight.push((due, :claimed_screen(box.place)))
 }
 
 // A box doesn't leave the wire until all that it has said has arrived.

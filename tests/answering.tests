@@ -2,8 +2,8 @@
 
 import /src/messages { Command }
 import ./bench { bar_input }
-import ./room { Box, Retort, Room }
-import ./usual_room { console, streamer, watching }
+import ./room { Box, Pick, ReplyTenths, Retort, Room }
+import ./usual_room { bar, console, streamer, watching }
 
 // Has this box wake for an update, and answer every route from then on.
 fn Room.set_off(edit self, box: Box) {
@@ -45,4 +45,68 @@ test "choosing again sends six more routes, and that box's own button still gets
   room.in_flight.push((room.now, :claimed_screen(streamer.place)))
   expect room.routes_within(2m) == [:route(streamer.place)]
   expect room.shows(streamer.place) and room.director.status() == :watching
+}
+
+const player = Box { kind: :source, address: 11, place: 0x2200 }
+const plain_switch = Box { kind: :plain_switch, address: 0, place: 0x3000 }
+const first = Box { kind: :source, address: 9, place: 0x3100 }
+const second = Box { kind: :source, address: 10, place: 0x3200 }
+
+const sources = [streamer, console, player, first, second]
+const boxes = sources[..] + [bar, plain_switch]
+
+type DelayTenths = Int where 0 <= it <= 100
+
+data Habits {
+  // How long each source takes to answer a route, if it does.
+  delays: [DelayTenths?; 5],
+  // How long the hubs take to say that they've followed a box, if they do.
+  hub_delay: ReplyTenths?,
+  is_chosen_box_asking: Bool,
+  // Someone presses the chosen box's keys all the while.
+  is_played: Bool,
+}
+
+// Returns a room whose sources are all on, and in which this box has just been chosen again.
+fn with_habits(chosen: Box, habits: Habits) -> Room {
+  var room = watching(chosen.place, [player, plain_switch, first, second])
+  for at, box in sources {
+    room.unit(box).state = :on
+    room.unit(box).retort = habits.delays[at].map(tenths => Retort {
+      delay: tenths * 100ms,
+      asks_for_television: box == chosen and habits.is_chosen_box_asking,
+    })
+  }
+
+  for hub in [bar, plain_switch] {
+    room.unit(hub).quirks.reports_following = habits.hub_delay is not none
+    room.unit(hub).quirks.reply_tenths = habits.hub_delay else 0
+  }
+
+  room.use_remote(chosen.place)
+  room
+}
+
+// Lets ten minutes pass, and returns whether only idle devices were sent anything in the last two.
+fn Room.goes_quiet(edit self, played: Box?) -> Bool {
+  for seconds in 0..600 by 5 {
+    if seconds == 480 { @sent.clear() }
+    if played is some(box) and box.kind == :source { @report(:pressed_on(box.address)) }
+    @pass(5s)
+  }
+
+  @sent.all(command => command is :standby(_))
+}
+
+test "whichever boxes answer routes within 10 s, the wire goes quiet and my choice stands" (
+  pick: Pick,
+  habits: Habits,
+) {
+  chosen = boxes[pick % boxes.size]
+  var room = with_habits(chosen, habits)
+  expect room.goes_quiet(if habits.is_played { chosen } else { none })
+  expect room.director.status() == :watching
+
+  // Only a route can move the plain switch.
+  expect room.shows(chosen.place) or plain_switch.is_on_way_to(chosen.place)
 }

@@ -1,8 +1,6 @@
 # Notes
 
 ## Open questions
-- **What if a box that I didn't choose claims the screen after every route?** I take the screen back each
-  time, for ever, so rule 5 wins over rule 7. I could instead give up after a few, or put it to sleep.
 - **Is a hub's report my press, or its echo of a command?** The messages are the same, and I take it for
   a press. So a hub that echoes can be sent back to an input that was stepped past, until its next echo
   gives it away. It can end on the wrong input if, while an echo is due, it's stepped to that input and
@@ -32,8 +30,9 @@
 5. A box that wakes for an update doesn't turn on my television, keep my screen or wake any other
    device, even if it's the one that I chose last.
 6. A box that I turn on gets its picture to my screen, whatever I chose last.
-7. A box that answers a route with a claim never starts an endless exchange, or loses its trust by it.
-   Nor does a hub that reports the changes that it was told to make start one.
+7. No box that answers routes within 10 s keeps the wire busy for ever, chosen or not. The chosen box's
+   answers don't even if they're slower, and never cost it its trust. Nor does a hub that reports the
+   changes that it was told to make start an endless exchange.
 8. A hub that I switch by hand stays where I put it, if it's on the way to my source or is itself my
    choice, whether or not it announces itself. However quickly I step through its inputs, it stays on the
    last one, and that source is brought up. Nothing more is sent to bring up an input that I've stepped past.
@@ -96,6 +95,17 @@
 - A switch between the television and the source is in use even if it never announces itself. One that
   announces itself but doesn't answer is in use after its 90 s to wake, since it may be starting. One
   that's only in front of the sound bar is in use once it has come up, so a plain switch there never is.
+
+**A box that answers routes**
+- If a box that I didn't choose claims within 10 s after a route and is refused, only its first five such
+  claims get a route. For later ones the inputs and the sound are set again with no route, also when a hub
+  reports that it followed that box. The status gets to `watching` without it, and the box isn't put to
+  sleep for this. A route that's due for another reason is still sent.
+- The count is for each box, announced or not. It starts again at each choice, and at a claim from that
+  box that comes over 10 s after any route.
+- Turning on the chosen box is a choice. But if its claim may be an answer, the count only starts again
+  with a press, and not if its last claim to get the screen may have been an answer too. That's forgotten
+  after 90 s with no route.
 
 **A hub that may be reporting what it was told**
 - A hub that's followed gets the route, but isn't told to switch to the input that it has just reported,

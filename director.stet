@@ -3,6 +3,7 @@
 // A panic would end the daemon.
 must only panic explicitly
 
+import ./src/answers { Answers }
 import ./src/goal { Goal }
 import ./src/idle
 import ./src/intent { Verdict }
@@ -30,6 +31,7 @@ pub type Director {
   tree: Tree,
   goal: Goal = :off(Shutdown.finished()),
   presses: Presses = Presses.new(),
+  answers: Answers = Answers.new(),
   is_television_on: Bool = false,
   now: MonotonicTime = clock_start,
 }
@@ -119,7 +121,7 @@ export fn Director.report(edit self, event: Event, uptime: Duration) fails Refus
     match event {
       :claimed_screen(source) if not shows_person(source, old @tree, @now) => {
         wakes_no_other(none, @goal, old @goal, old @tree)
-          and takes_screen_back(source, @goal)
+          and takes_screen_back(source, @goal, @answers)
           and keeps_presses(@tree, old @tree)
       }
       :announced(Announcement { address, .. }) | :left(address) =>
@@ -437,7 +439,7 @@ fn Director.hear_claim(edit self, source: Place, now: MonotonicTime) {
     or (@goal.choice() == (old @goal).choice() and not is_owed_screen(source, old @tree, now))
   claim if not shows_person(source, old @tree, now) {
     wakes_no_other(none, @goal, old @goal, old @tree)
-      and takes_screen_back(source, @goal)
+      and takes_screen_back(source, @goal, @answers)
       and keeps_presses(@tree, old @tree)
   }
 
@@ -445,8 +447,9 @@ fn Director.hear_claim(edit self, source: Place, now: MonotonicTime) {
   claim has_done_nothing(@goal, old @goal, none, now)
   claim follows_event(@tree, old @tree, :claimed_screen(source), now)
 
+  @answers.note_claim(source, now)
   index = @tree.find_at(source) else {
-    @goal.refuse(source, now)
+    @goal.refuse(source, @answers.needs_route(source), now)
     return
   }
 
@@ -468,7 +471,7 @@ fn Director.settle_claim(edit self, index: Size, now: MonotonicTime) {
     or (@goal.choice() == (old @goal).choice() and not is_owed_screen(source, old @tree, now))
   claim if not shows_person(source, old @tree, now) {
     wakes_no_other(none, @goal, old @goal, old @tree)
-      and takes_screen_back(source, @goal)
+      and takes_screen_back(source, @goal, @answers)
       and keeps_presses(@tree, old @tree)
   }
 
@@ -489,7 +492,7 @@ fn Director.settle_claim(edit self, index: Size, now: MonotonicTime) {
     device.updating_until = now + idle.update_time
   }
 
-  @goal.refuse(device.place, now)
+  @goal.refuse(device.place, @answers.needs_route(device.place), now)
 }
 
 // A hub that changes its input may have been turned on, with no word about its power.
@@ -523,7 +526,10 @@ fn Director.hear_reroute(edit self, source: Place, now: MonotonicTime) {
 
   // Such a report mustn't use up an order, or that order's real echo would look like a sure press.
   if not is_choice and current.blame_refused_box(source, now) {
-    if not is_hub_chosen { current.restore() }
+    if not is_hub_chosen {
+      current.restore(current.is_route_owed(source, @answers, now))
+    }
+
     return
   }
 
@@ -619,6 +625,7 @@ fn Director.obey(edit self, take new_goal: Goal, now: MonotonicTime) {
   claim identical(@goal, old new_goal) and @presses.is_empty()
 
   @pursue(new_goal)
+  @answers.note_choice()
   @tree.tell_all((edit device) => device.record.note_choice(@goal.may_show(device.place), now))
 }
 
@@ -634,16 +641,18 @@ fn Director.follow(edit self, index: Size, now: MonotonicTime) {
 
   source = @tree.devices[index].place
   if @goal is :watch(current) and current.source == source {
+    record = @tree.devices[index].record
+    @answers.note_renewal(current.route.may_be_answered(now), record.was_pressed(now))
     @pursue(:watch(current.renewed(@tree.devices[index], @tree, now)))
 
     // The choice hasn't changed, so a box that was pressed after this one still gets its turn.
-    record = @tree.devices[index].record
     @tree.tell_all((edit device) => device.record.yield_to(record))
 
     return
   }
 
   @pursue(:watch(Plan.following(@tree.devices[index], now)))
+  @answers.note_choice()
   @tree.tell_all((edit device) => {
     if device.place != source { device.record.note_superseded() }
   })
@@ -680,7 +689,8 @@ fn Director.note_sent(edit self, command: Command) {
     :power_on(address) => @tree.addressee(address).power.note_power_on(@now)
     :toggle_power(address) => @tree.addressee(address).power.note_toggle(@now)
     :standby(address) => @tree.addressee(address).power.note_standby(@now)
-    :show_input(_) | :switch_input(_) | :route(_) | :send_sound(_) => {}
+    :route(_) => @answers.note_route(@now)
+    :show_input(_) | :switch_input(_) | :send_sound(_) => {}
     :bar_volume(_) | :television_volume(_) => {}
   }
 

@@ -68,8 +68,8 @@ pub fn Goal.note_gone(edit self, device: Device, now: MonotonicTime) {
   if edit self is :watch(current) { current.note_gone(device, now) }
 }
 
-pub fn Goal.refuse(edit self, source: Place, now: MonotonicTime) {
-  if edit self is :watch(current) { current.refuse(source, now) }
+pub fn Goal.refuse(edit self, source: Place, needs_route: Bool, now: MonotonicTime) {
+  if edit self is :watch(current) { current.refuse(source, needs_route, now) }
 }
 
 // Records that a command was sent. The device's own power has already been told.

@@ -3,6 +3,7 @@
 // There's no queue of commands. Each is worked out when the wire is free, from the plan and the
 // tree, and a new choice replaces the whole plan. So nothing can be left over from an earlier one.
 
+import ./answers { Answers }
 import ./echoes { Echoes, Order }
 import ./intent { settling_time }
 import ./messages { Command, InputSwitch, PowerKey, Status, retry_pause }
@@ -282,7 +283,6 @@ pub fn Plan.note_standby(edit self, location: Place) { _ = @jobs.swap_remove(loc
 
 pub fn Plan.note_switched(edit self, location: Place, now: MonotonicTime) {
   @jobs[location] = :switched
-  @route.repeat()
   @note_hub_moved()
   @echoes.note_order(@source, location, now)
 }
@@ -354,7 +354,7 @@ pub fn Plan.note_arrival(edit self, device: Device, now: MonotonicTime) {
 }
 
 // Sets every input again, since hubs follow whichever box asks for the screen. Nothing is woken.
-pub fn Plan.restore(edit self) {
+pub fn Plan.restore(edit self, needs_route: Bool = true) {
   claim @is_reset_along(path_to(@source), old self)
 
   path = path_to(@source)
@@ -365,7 +365,7 @@ pub fn Plan.restore(edit self) {
   }
 
   @is_input_shown = false
-  @route.restore()
+  if needs_route { @route.restore() }
   @is_sound_sent = false
 }
 
@@ -378,7 +378,7 @@ spec fn Plan.is_reset_along(self, hubs: [Place], before: Plan) -> Bool {
 }
 
 // Records a claim that isn't a person's, and takes the screen back if the box is uninvited.
-pub fn Plan.refuse(edit self, location: Place, now: MonotonicTime) {
+pub fn Plan.refuse(edit self, location: Place, needs_route: Bool, now: MonotonicTime) {
   if location == @source { return }
   @rebuffs.retain((_, other) => now <= other.until)
   var rebuff = Rebuff { until: now + power.longest_reply }
@@ -388,7 +388,7 @@ pub fn Plan.refuse(edit self, location: Place, now: MonotonicTime) {
   }
 
   @rebuffs[location] = rebuff
-  if not place.may_show(@source, location) { @restore() }
+  if not place.may_show(@source, location) { @restore(needs_route) }
 }
 
 // Returns whether this hub may have been moved by the refused box at `location`. One that's in
@@ -474,6 +474,13 @@ pub fn Plan.blame_refused_box(edit self, input: Place, now: MonotonicTime) -> Bo
   }
 
   is_following
+}
+
+// Returns whether any box that a hub may have followed to this input still gets a route.
+pub fn Plan.is_route_owed(self, input: Place, answers: Answers, now: MonotonicTime) -> Bool {
+  @rebuffs.any((location, rebuff) => {
+    now <= rebuff.until and place.carries(input, location) and answers.needs_route(location)
+  })
 }
 
 // Returns whether this hub may have left its input to follow a box that was just refused. If it

@@ -1,5 +1,6 @@
 // Who gets the screen, and what a box that wakes by itself can't do. Nothing here is ever built.
 
+import ./answers { Answers }
 import ./goal { Goal }
 import ./intent { Record }
 import ./messages { Event }
@@ -36,13 +37,15 @@ pub spec fn wakes_no_other(address: u8?, after: Goal, before: Goal, tree: Tree) 
   }
 }
 
-// Unless this source is the choice or is behind it, the inputs and the route are to be set again.
-pub spec fn takes_screen_back(source: u16, goal: Goal) -> Bool {
+// Unless this source is the choice or is behind it, the inputs and the sound are to be set again.
+// So is the route, unless the source has answered more than five.
+pub spec fn takes_screen_back(source: Place, goal: Goal, answers: Answers) -> Bool {
   :watch(plan) = goal else return true
   is_invited =
     source == plan.source or (plan.source != television and is_on_the_way(plan.source, source))
   if is_invited { return true }
-  not (plan.is_input_shown or plan.route.is_done() or plan.is_sound_sent) and every hub: Place {
+  is_route_dropped = plan.route.is_done() and answers.count(source) <= 5
+  not (plan.is_input_shown or is_route_dropped or plan.is_sound_sent) and every hub: Place {
     if hub != television and is_on_the_way(hub, plan.source) { not plan.is_switched(hub) }
   }
 }

@@ -1,7 +1,7 @@
 // Boxes that claim the screen after every route, whoever it's for.
 
 import /src/messages { Command }
-import ./bench { bar_input }
+import ./bench { Bench, bar_input }
 import ./room { Box, Pick, ReplyTenths, Retort, Room }
 import ./usual_room { bar, console, streamer, watching }
 
@@ -54,6 +54,79 @@ const second = Box { kind: :source, address: 10, place: 0x3200 }
 
 const sources = [streamer, console, player, first, second]
 const boxes = sources[..] + [bar, plain_switch]
+
+test "a hub that follows a box past its five is switched back with no route" {
+  var room = watching(console.place, [player])
+  room.unit(bar).quirks.reports_following = true
+  room.set_off(player)
+  room.pass(2m)
+
+  // The one route is for another box's update.
+  room.report(:claimed_screen(streamer.place))
+  room.unit(bar).quirks.reply_tenths = 20
+  expect room.routes_within(1m) == to_console(1)
+  expect room.sent.count(command => command == bar_input(1)) == 3 and room.shows(console.place)
+}
+
+test "each box has five of its own, and a route that's owed to one isn't dropped for another" {
+  var room = watching(console.place, [player])
+  room.set_off(streamer)
+  room.pass(2m)
+  room.unit(player).retort = Retort {}
+  room.start(player, :update)
+  expect room.routes_within(2m) == to_console(6)
+}
+
+test "a claim that's over 10 s after any route starts that box's count again" {
+  var room = Bench.new()
+  room.watch(console.place)
+  _ = room.wait(2m)
+  for _ in 0..6 {
+    room.report(:claimed_screen(streamer.place))
+    expect room.commands().has(:route(console.place))
+  }
+
+  is_new = each(true, false)
+  room.now += if is_new { 10001ms } else { 10s }
+  for claims in 1..=7 {
+    room.report(:claimed_screen(streamer.place))
+    expect room.commands().has(:route(console.place)) == (is_new and claims <= 6)
+  }
+}
+
+test "switching a hub, or turning on any box, starts the count again" {
+  var room = watching(console.place, [player]), chosen = player
+  room.set_off(streamer)
+  room.pass(each(30s, 2m))
+  match each("hub", "another box", "the chosen box") {
+    "hub" => room.choose_with(bar, 2)
+    "another box" => room.turn_on_by_hand(player)
+    else => {
+      chosen = console
+      room.report(:pressed_on(console.address))
+      room.report(:claimed_screen(console.place))
+    }
+  }
+
+  expect room.routes_within(2m) == List.filled(6, Command.route(chosen.place))
+}
+
+test "a console that's slow to come up still gets its route, once a box has had its five" {
+  var room = usual_room.with_boxes([])
+  room.unit(console).start_time = 45s
+  room.unit(streamer).state = :on
+  room.unit(streamer).retort = Retort {}
+  room.use_remote(console.place)
+  expect room.routes_within(40s) == to_console(6)
+  expect room.routes_within(2m) == to_console(1) and room.director.status() == :watching
+}
+
+test "a chosen console that answers slowly doesn't keep starting the count again" {
+  var room = watching(console.place, [])
+  room.unit(console).retort = Retort { delay: each(12s, 80s), asks_for_television: true }
+  room.set_off(streamer)
+  expect room.goes_quiet(each(none, some(console)))
+}
 
 type DelayTenths = Int where 0 <= it <= 100
 

@@ -1,0 +1,45 @@
+// Some boxes claim the screen after every route, whoever it's for, and taking the screen back sends
+// another. This counts each box's answers, so that the two don't go on for ever.
+
+import ./place { Place }
+import ./power { long_ago, longest_reply, longest_wake }
+
+// How many of one box's answers get a route.
+const most_routed = 5
+
+pub type Answers {
+  // When the latest route was sent, for any choice.
+  pub readonly routed_at: MonotonicTime = long_ago,
+  // How many times in a row each box has claimed the screen just after a route, for this choice.
+  counts: Map<Place, Int> = Map(),
+  // In this run of routes, the screen was last won by a claim that may only have been an answer.
+  is_in_doubt: Bool = false,
+}
+
+pub fn Answers.new() -> Answers { Answers {} }
+
+pub fn Answers.count(self, location: Place) -> Int { @counts.get(location) else 0 }
+
+// Returns whether the latest claim from this place gets a route, if it's refused.
+pub fn Answers.needs_route(self, location: Place) -> Bool { @count(location) <= most_routed }
+
+pub fn Answers.is_expected(self, now: MonotonicTime) -> Bool { now <= @routed_at + longest_reply }
+
+pub fn Answers.note_route(edit self, now: MonotonicTime) {
+  if now > @routed_at + longest_wake { @is_in_doubt = false }
+  @routed_at = now
+}
+
+pub fn Answers.note_claim(edit self, location: Place, now: MonotonicTime) {
+  if @is_expected(now) { @counts.increment(location) } else { _ = @counts.swap_remove(location) }
+}
+
+pub fn Answers.note_choice(edit self) { self = Answers { routed_at: @routed_at } }
+
+// Records that the chosen box has won the screen again. If its claim may be an answer, that's only
+// a choice with a press, and then only once, since someone who's playing presses keys all the
+// while.
+pub fn Answers.note_renewal(edit self, may_be_answer: Bool, was_pressed: Bool) {
+  if not may_be_answer or (was_pressed and not @is_in_doubt) { @note_choice() }
+  @is_in_doubt = may_be_answer
+}

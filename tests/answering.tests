@@ -128,6 +128,26 @@ test "a chosen console that answers slowly doesn't keep starting the count again
   expect room.goes_quiet(each(none, some(console)))
 }
 
+test "two boxes that ask for the television after every route don't take turns for ever" {
+  var room = watching(console.place, [])
+  room.is_choice_plain = false
+  room.unit(streamer).state = :on
+  retort = Retort { delay: each(4s, 10s), asks_for_television: true }
+  for box in [streamer, console] { room.unit(box).retort = retort }
+  room.use_remote(console.place)
+  expect room.goes_quiet(none)
+}
+
+test "a chosen box that answers routes, and says that it's in standby, doesn't fill the wire" {
+  var room = usual_room.with_boxes([])
+  edit unit = room.unit(streamer)
+  unit.retort = Retort { delay: 2s, asks_for_television: each(false, true) }
+  unit.always_says = :standby
+  unit.quirks.reply_tenths = 10
+  room.use_remote(streamer.place)
+  expect room.goes_quiet(none)
+}
+
 type DelayTenths = Int where 0 <= it <= 100
 
 data Habits {

@@ -72,6 +72,8 @@ pub data Unit {
   // A hub that reports its routes also obeys them.
   echo: Echo = Echo {},
   retort: Retort? = none,
+  // Its answer about its power, if that's the same whatever it's doing.
+  always_says: PowerStatus? = none,
   // Whether it has been asked, and has said "standby", since its last toggle.
   was_asked: Bool = false,
   was_checked: Bool = false,
@@ -310,7 +312,7 @@ fn Room.answer(edit self, box: Box) {
   }
 
   if replace(edit @loses_answer, false) { return }
-  @say(box, :reported_power(PowerReport { address: box.address, status }))
+  @say(box, :reported_power(PowerReport { address: box.address, status: unit.always_says else status }))
 }
 
 fn Room.carry_out(edit self, command: Command) {

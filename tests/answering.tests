@@ -1,7 +1,9 @@
 // Boxes that claim the screen after every route, whoever it's for.
 
 import /src/messages { Command }
+import /src/power { PowerStatus }
 import ./bench { Bench, bar_input }
+import ./hub_room { Echo }
 import ./room { Box, Pick, ReplyTenths, Retort, Room }
 import ./usual_room { bar, console, streamer, watching }
 
@@ -202,4 +204,35 @@ test "whichever boxes answer routes within 10 s, the wire goes quiet and my choi
 
   // Only a route can move the plain switch.
   expect room.shows(chosen.place) or plain_switch.is_on_way_to(chosen.place)
+}
+
+data Vices { asks_for_television: Bool, always_says: PowerStatus?, reply_tenths: ReplyTenths }
+
+test "the wire goes quiet, even if those boxes imitate a person or misreport their power" (
+  pick: Pick,
+  habits: Habits,
+  vices: [Vices; 5],
+  echo_tenths: DelayTenths?,
+) {
+  chosen = boxes[pick % boxes.size]
+  var room = with_habits(chosen, habits)
+  room.is_choice_plain = false
+  for at, box in sources {
+    edit unit = room.unit(box)
+    if edit unit.retort is some(retort) {
+      retort.asks_for_television = vices[at].asks_for_television
+    }
+
+    unit.quirks.reply_tenths = vices[at].reply_tenths
+
+    // The console would be toggled off for saying "standby", and so would answer no more.
+    if box != console { unit.always_says = vices[at].always_says }
+  }
+
+  if echo_tenths is some(tenths) {
+    echo = Echo { of_switches: true, of_routes: true, delay: tenths * 100ms }
+    for hub in [bar, plain_switch] { room.unit(hub).echo = echo }
+  }
+
+  expect room.goes_quiet(none)
 }

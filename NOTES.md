@@ -104,8 +104,11 @@
 - The count is for each box, announced or not. It starts again at each choice, and at a claim from that
   box that comes over 10 s after any route.
 - Turning on the chosen box is a choice. But if its claim may be an answer, the count only starts again
-  with a press, and not if its last claim to get the screen may have been an answer too. That's forgotten
-  after 90 s with no route.
+  with a press, and not while the screen is in doubt.
+- The screen is in doubt if it was last won by a claim that may have been an answer, until there's another
+  choice or 90 s pass with no route. Meanwhile, any claim with no press within 10 s after a route is refused.
+- If a box on the way to my source is seen to come up by a claim that's past its first five, the route isn't
+  repeated for that either.
 
 **A hub that may be reporting what it was told**
 - A hub that's followed gets the route, but isn't told to switch to the input that it has just reported,

@@ -456,7 +456,7 @@ fn Director.hear_claim(edit self, source: Place, now: MonotonicTime) {
   edit device = @tree.devices[index]
   device.power.note_sign_of_life(now)
   device.used_at = now
-  @goal.note_awake(device, now)
+  @goal.note_awake(device, now, needs_route: @answers.needs_route(source))
   @goal.note_claim()
   @settle_claim(index, now)
 }
@@ -481,7 +481,7 @@ fn Director.settle_claim(edit self, index: Size, now: MonotonicTime) {
 
   edit device = @tree.devices[index]
   standing = @goal.standing(device.place, now)
-  was_set_off = @goal.may_have_set_off(device.place, now)
+  was_set_off = @goal.may_have_set_off(device.place, now) or @answers.explains_claim(now)
   verdict = device.record.judge_claim(standing, device.power.was_just_woken(now), was_set_off, now)
   if verdict.is_person() {
     @follow(index, now)
@@ -642,7 +642,8 @@ fn Director.follow(edit self, index: Size, now: MonotonicTime) {
   source = @tree.devices[index].place
   if @goal is :watch(current) and current.source == source {
     record = @tree.devices[index].record
-    @answers.note_renewal(current.route.may_be_answered(now), record.was_pressed(now))
+    may_be_answer = current.route.may_be_answered(now) or @answers.is_expected(now)
+    @answers.note_renewal(may_be_answer, record.was_pressed(now))
     @pursue(:watch(current.renewed(@tree.devices[index], @tree, now)))
 
     // The choice hasn't changed, so a box that was pressed after this one still gets its turn.
@@ -652,7 +653,7 @@ fn Director.follow(edit self, index: Size, now: MonotonicTime) {
   }
 
   @pursue(:watch(Plan.following(@tree.devices[index], now)))
-  @answers.note_choice()
+  @answers.note_win(now)
   @tree.tell_all((edit device) => {
     if device.place != source { device.record.note_superseded() }
   })

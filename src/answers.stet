@@ -20,10 +20,16 @@ pub fn Answers.new() -> Answers { Answers {} }
 
 pub fn Answers.count(self, location: Place) -> Int { @counts.get(location) else 0 }
 
-// Returns whether the latest claim from this place gets a route, if it's refused.
+// Returns whether the latest claim from this place may lead to a route.
 pub fn Answers.needs_route(self, location: Place) -> Bool { @count(location) <= most_routed }
 
 pub fn Answers.is_expected(self, now: MonotonicTime) -> Bool { now <= @routed_at + longest_reply }
+
+// Returns whether a claim now is taken for an answer, even if it looks like a box being turned on.
+// Otherwise two such boxes would take turns, and each win would start the counts again.
+pub fn Answers.explains_claim(self, now: MonotonicTime) -> Bool {
+  @is_in_doubt and @is_expected(now)
+}
 
 pub fn Answers.note_route(edit self, now: MonotonicTime) {
   if now > @routed_at + longest_wake { @is_in_doubt = false }
@@ -35,6 +41,12 @@ pub fn Answers.note_claim(edit self, location: Place, now: MonotonicTime) {
 }
 
 pub fn Answers.note_choice(edit self) { self = Answers { routed_at: @routed_at } }
+
+// Records that a box has won the screen from another.
+pub fn Answers.note_win(edit self, now: MonotonicTime) {
+  @note_choice()
+  @is_in_doubt = @is_expected(now)
+}
 
 // Records that the chosen box has won the screen again. If its claim may be an answer, that's only
 // a choice with a press, and then only once, since someone who's playing presses keys all the

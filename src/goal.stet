@@ -60,8 +60,8 @@ pub fn Goal.note_claim(edit self) {
   if edit self is :watch(current) { current.note_claim() }
 }
 
-pub fn Goal.note_awake(edit self, device: Device, now: MonotonicTime) {
-  if edit self is :watch(current) { current.note_awake(device, now) }
+pub fn Goal.note_awake(edit self, device: Device, now: MonotonicTime, needs_route: Bool = true) {
+  if edit self is :watch(current) { current.note_awake(device, now, needs_route) }
 }
 
 pub fn Goal.note_gone(edit self, device: Device, now: MonotonicTime) {

@@ -297,7 +297,7 @@ pub fn Plan.note_hub_moved(edit self) {
   for _, edit rebuff in @rebuffs { rebuff.is_undone = true }
 }
 
-pub fn Plan.note_awake(edit self, device: Device, now: MonotonicTime) {
+pub fn Plan.note_awake(edit self, device: Device, now: MonotonicTime, needs_route: Bool = true) {
   if device.power.belief is not :awake or @is_up(device.place) { return }
   is_on_picture_path = place.carries(device.place, @source)
   if not is_on_picture_path and @job(device.place) is :not_started { return }
@@ -313,7 +313,7 @@ pub fn Plan.note_awake(edit self, device: Device, now: MonotonicTime) {
   }
 
   // It may have slept through these.
-  if is_on_picture_path { @route.repeat() }
+  if is_on_picture_path and needs_route { @route.repeat() }
   if device.address == messages.sound_bar { @is_sound_sent = false }
 }
 

@@ -3,8 +3,8 @@
 
 import ./bench { Bench }
 import ./hub_room { Echo }
-import ./room { Box, Room }
-import ./usual_room { bar, console, watching }
+import ./room { Box, Retort, Room }
+import ./usual_room { bar, console, streamer, watching }
 
 const player = Box { kind: :source, address: 11, place: 0x2200 }
 
@@ -146,9 +146,14 @@ type EchoSeconds = Int where 0 <= it <= 85
 data Habit { of_switches: Bool, of_routes: Bool, delay: EchoSeconds }
 
 // Steps the sound bar and a switch behind it, and returns whether the wire then goes quiet.
-fn goes_quiet(habits: [Habit; 2], presses: [Press]) -> Bool {
+fn goes_quiet(habits: [Habit; 2], presses: [Press], is_answered: Bool = false) -> Bool {
   var room = watching(console.place, [inner_switch, first, second])
   room.is_choice_plain = false
+  if is_answered {
+    room.unit(streamer).state = :on
+    room.unit(streamer).retort = Retort {}
+  }
+
   for at, hub in [bar, inner_switch] {
     Habit { of_switches, of_routes, delay } = habits[at]
     room.unit(hub).echo = Echo { of_switches, of_routes, delay: delay * 1s }
@@ -172,8 +177,9 @@ fn goes_quiet(habits: [Habit; 2], presses: [Press]) -> Bool {
 test "two hubs that report what they're told, one behind the other, start no endless exchange" (
   habits: [Habit; 2],
   presses: Presses,
+  is_answered: Bool,
 ) {
-  expect goes_quiet(habits, presses)
+  expect goes_quiet(habits, presses, is_answered)
 }
 
 test "two hubs whose echoes take turns go quiet" {

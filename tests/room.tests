@@ -312,7 +312,10 @@ fn Room.answer(edit self, box: Box) {
   }
 
   if replace(edit @loses_answer, false) { return }
-  @say(box, :reported_power(PowerReport { address: box.address, status: unit.always_says else status }))
+  @say(box, :reported_power(PowerReport {
+    address: box.address,
+    status: unit.always_says else status,
+  }))
 }
 
 fn Room.carry_out(edit self, command: Command) {

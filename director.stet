@@ -16,7 +16,8 @@ import ./src/power { Belief, PowerStatus }
 import ./src/power_rules { follows_command, follows_event, has_same_power }
 import ./src/rules { is_same_shutdown, is_spare, suits }
 import ./src/screen_rules {
-  is_owed_screen, keeps_presses, records_signs, shows_person, takes_screen_back, wakes_no_other,
+  counts_claim, is_count_fresh, is_route_done, is_owed_screen, keeps_presses, records_signs,
+  shows_person, takes_screen_back, wakes_no_other,
 }
 import ./src/shutdown { Shutdown }
 import ./src/status_rules { agrees_with_power, has_done_nothing, has_only_done, is_showing }
@@ -45,7 +46,9 @@ pub type Director {
     rules.has_same_wiring(@tree, old @tree)
   }
 
-  claim every method except [next_command, note_sent] { @is_television_on == old @is_television_on }
+  claim every method except [next_command, note_sent] {
+    @is_television_on == old @is_television_on and @answers.routed_at == (old @answers).routed_at
+  }
 
 // A connected device, and what's been learned about it.
 pub data DeviceSummary {
@@ -132,6 +135,26 @@ export fn Director.report(edit self, event: Event, uptime: Duration) fails Refus
       :rerouted(_) => (@goal.choice() is none) == ((old @goal).choice() is none)
       else => true
     }
+  }
+
+  // **Five answers get a route.** A box's later ones don't, until its count starts again.
+  claim if succeeds
+      and event is :claimed_screen(source)
+      and not shows_person(source, old @tree, @now) {
+    counts_claim(source, @answers, old @answers, @now)
+      and if @answers.count(source) > 5 { is_route_done(@goal) == is_route_done(old @goal) }
+  }
+
+  claim if succeeds and (event is :chose(_) or @goal.choice() != (old @goal).choice()) {
+    is_count_fresh(@answers)
+  }
+
+  claim if event is not :chose(_)
+      | :turned_off
+      | :claimed_screen(_)
+      | :rerouted(_)
+      | :pressed_on(_) {
+    identical(@answers, old @answers)
   }
 
   claim if succeeds and event is not :announced(_) | :left(_) {
@@ -253,6 +276,16 @@ export fn Director.next_command(edit self, uptime: Duration) -> Command? fails R
     old @goal is :watch(current) and any device in (old @tree).devices {
       device.address == address and current.may_wake(device.place)
     }
+  }
+
+  // **Five answers get a route.** Each route is on record, and only an event makes another due.
+  claim every location: Place { @answers.count(location) == (old @answers).count(location) }
+  claim if succeeds {
+    @answers.routed_at == if result is some(:route(_)) { @now } else { (old @answers).routed_at }
+  }
+
+  claim if succeeds and is_route_done(old @goal) {
+    is_route_done(@goal) and result is not some(:route(_))
   }
 
   // **Watching is earned.** A step only counts as done once its command has been returned.
@@ -443,6 +476,12 @@ fn Director.hear_claim(edit self, source: Place, now: MonotonicTime) {
       and keeps_presses(@tree, old @tree)
   }
 
+  claim if not shows_person(source, old @tree, now) {
+    counts_claim(source, @answers, old @answers, now)
+      and if @answers.count(source) > 5 { is_route_done(@goal) == is_route_done(old @goal) }
+  }
+
+  claim @goal.choice() == (old @goal).choice() or is_count_fresh(@answers)
   claim is_same_shutdown(@goal, old @goal, false)
   claim has_done_nothing(@goal, old @goal, none, now)
   claim follows_event(@tree, old @tree, :claimed_screen(source), now)
@@ -473,8 +512,11 @@ fn Director.settle_claim(edit self, index: Size, now: MonotonicTime) {
     wakes_no_other(none, @goal, old @goal, old @tree)
       and takes_screen_back(source, @goal, @answers)
       and keeps_presses(@tree, old @tree)
+      and identical(@answers, old @answers)
+      and if @answers.count(source) > 5 { is_route_done(@goal) == is_route_done(old @goal) }
   }
 
+  claim @goal.choice() == (old @goal).choice() or is_count_fresh(@answers)
   claim is_same_shutdown(@goal, old @goal, false)
   claim has_done_nothing(@goal, old @goal, none, now)
   claim has_same_power(@tree, old @tree)
@@ -506,6 +548,7 @@ fn Director.hear_from_hub(edit self, hub: Place, now: MonotonicTime) {
 // has no input to go back to.
 fn Director.hear_reroute(edit self, source: Place, now: MonotonicTime) {
   claim (@goal.choice() is none) == ((old @goal).choice() is none)
+  claim @goal.choice() == (old @goal).choice() or is_count_fresh(@answers)
   claim records_signs(@tree, old @tree, none, now)
   claim is_same_shutdown(@goal, old @goal, false)
   claim has_done_nothing(@goal, old @goal, source, now)
@@ -521,6 +564,10 @@ fn Director.hear_reroute(edit self, source: Place, now: MonotonicTime) {
   :watch(current) = edit @goal else return
   hub = place.parent(source)
   is_hub_chosen = current.is_chosen_hub(hub)
+  prove if is_hub_chosen {
+    not current.is_stepping(hub) and not place.carries(source, hub)
+  }
+
   is_choice = place.carries(source, current.source)
     or (place.may_show(current.source, source) and not is_hub_chosen)
 
@@ -591,6 +638,7 @@ fn Director.hear_press(edit self, index: Size, now: MonotonicTime) {
   claim records_signs(@tree, old @tree, :pressed_on(@tree.devices[index].address), now)
   claim @goal.choice() == @tree.devices[index].place
     or (@goal.choice() == (old @goal).choice() and @tree.devices[index].record.is_press_waiting())
+  claim @goal.choice() == (old @goal).choice() or is_count_fresh(@answers)
   claim is_same_shutdown(@goal, old @goal, false)
   claim has_done_nothing(@goal, old @goal, none, now)
   claim follows_event(@tree, old @tree, :pressed_on(@tree.devices[index].address), now)
@@ -622,7 +670,7 @@ fn Director.obey(edit self, take new_goal: Goal, now: MonotonicTime) {
 
   claim records_signs(@tree, old @tree, none, now)
   claim has_same_power(@tree, old @tree)
-  claim identical(@goal, old new_goal) and @presses.is_empty()
+  claim identical(@goal, old new_goal) and @presses.is_empty() and is_count_fresh(@answers)
 
   @pursue(new_goal)
   @answers.note_choice()
@@ -634,6 +682,7 @@ fn Director.follow(edit self, index: Size, now: MonotonicTime) {
   require index < @tree.devices.size
 
   claim @goal.choice() == @tree.devices[index].place
+  claim @goal.choice() == (old @goal).choice() or is_count_fresh(@answers)
   claim records_signs(@tree, old @tree, none, now)
   claim is_same_shutdown(@goal, old @goal, false)
   claim has_done_nothing(@goal, old @goal, none, now)

@@ -7,18 +7,21 @@ import ./power { long_ago, longest_reply, longest_wake }
 // How many of one box's answers get a route.
 const most_routed = 5
 
+// Counting stops at the first answer that gets none.
+pub type Count = Int where 0 <= it <= most_routed + 1
+
 pub type Answers {
   // When the latest route was sent, for any choice.
   pub readonly routed_at: MonotonicTime = long_ago,
   // How many times in a row each box has claimed the screen just after a route, for this choice.
-  counts: Map<Place, Int> = Map(),
+  counts: Map<Place, Count> = Map(),
   // In this run of routes, the screen was last won by a claim that may only have been an answer.
   is_in_doubt: Bool = false,
 }
 
 pub fn Answers.new() -> Answers { Answers {} }
 
-pub fn Answers.count(self, location: Place) -> Int { @counts.get(location) else 0 }
+pub fn Answers.count(self, location: Place) -> Count { @counts.get(location) else 0 }
 
 // Returns whether the latest claim from this place may lead to a route.
 pub fn Answers.needs_route(self, location: Place) -> Bool { @count(location) <= most_routed }
@@ -37,7 +40,11 @@ pub fn Answers.note_route(edit self, now: MonotonicTime) {
 }
 
 pub fn Answers.note_claim(edit self, location: Place, now: MonotonicTime) {
-  if @is_expected(now) { @counts.increment(location) } else { _ = @counts.swap_remove(location) }
+  if not @is_expected(now) {
+    _ = @counts.swap_remove(location)
+  } else if @needs_route(location) {
+    @counts[location] = @count(location) + 1
+  }
 }
 
 pub fn Answers.note_choice(edit self) { self = Answers { routed_at: @routed_at } }

@@ -379,6 +379,8 @@ spec fn Plan.is_reset_along(self, hubs: [Place], before: Plan) -> Bool {
 
 // Records a claim that isn't a person's, and takes the screen back if the box is uninvited.
 pub fn Plan.refuse(edit self, location: Place, needs_route: Bool, now: MonotonicTime) {
+  claim needs_route or identical(@route, old @route)
+
   if location == @source { return }
   @rebuffs.retain((_, other) => now <= other.until)
   var rebuff = Rebuff { until: now + power.longest_reply }
@@ -464,7 +466,7 @@ pub fn Plan.is_hub_in_use(self, hub: Place, tree: Tree, now: MonotonicTime) -> B
 // Returns whether a hub that reports this input is following a box that was just refused, and
 // records it if so.
 pub fn Plan.blame_refused_box(edit self, input: Place, now: MonotonicTime) -> Bool {
-  claim if result { (old self).has_just_refused(input, now) }
+  claim result == (old self).has_just_refused(input, now)
 
   var is_following = false
   for location, edit rebuff in @rebuffs {

@@ -50,6 +50,26 @@ pub spec fn takes_screen_back(source: Place, goal: Goal, answers: Answers) -> Bo
   }
 }
 
+// This box's count goes up, as far as six, if it has claimed within 10 s after a route, and
+// otherwise starts again. The other counts stay.
+pub spec fn counts_claim(
+  source: Place,
+  after: Answers,
+  before: Answers,
+  now: MonotonicTime,
+) -> Bool {
+  count = if now <= before.routed_at + 10s { min(before.count(source) + 1, 6) } else { 0 }
+  every location: Place {
+    after.count(location) == if location == source { count } else { before.count(location) }
+  }
+}
+
+pub spec fn is_count_fresh(answers: Answers) -> Bool {
+  every location: Place { answers.count(location) == 0 }
+}
+
+pub spec fn is_route_done(goal: Goal) -> Bool { goal is :watch(plan) and plan.route.is_done() }
+
 // A press or a request for the television is on record for just the device that it came from.
 pub spec fn records_signs(after: Tree, before: Tree, event: Event?, now: MonotonicTime) -> Bool {
   after.devices.size == before.devices.size and every i in 0..before.devices.size {

@@ -1,26 +1,11 @@
 # Notes
 
 ## Open questions
-- **Is a hub's report my press, or its echo of a command?** The messages are the same, and I take it for
-  a press. So a hub that echoes can be sent back to an input that was stepped past, until its next echo
-  gives it away. It can end on the wrong input if, while an echo is due, it's stepped to that input and
-  on again, or stepped just after being switched back. So can one that echoes only some routes, or that
-  repeats an input unasked just after the viewer has gone back to it. One whose echo comes over 10 s after
-  my next choice with the remote ends on the earlier choice. The doubt also costs a hub that never echoes:
-  if I flip between two inputs every 30 s, the sound is 16 s late by the eighth flip. If the daemon said
-  which hubs echo, the others could be followed at once. Can it?
-- **Is a hub's report my press, or is it following a box?** Those look alike too. So a step to a box that
-  was refused in the last 10 s is undone, against rule 8. And if I press just after the hub has followed
-  the chosen box, and it only reports that afterward, I'm taken to have stepped back.
 - **Should a hub behind the chosen one be followed too?** Nobody knows whether the chosen hub is showing
   it, so I take it not to be in use, and its change sends nothing.
-- **Do some boxes have two addresses, or claim the screen before they announce themselves?** A place has one
-  address, so a press or a request from a player that's built into the sound bar is refused. A claim from a
-  box that's off the wire is a stranger's, even after a press. Both are against rule 6.
-- **Is turning on the chosen box another way of choosing?** I take it to be, so it ends a run of presses
-  on a hub, unless the claim has no press and may be the answer to a route.
 
 ## Rules that must always hold
+README.md's limits are the only exceptions.
 1. Once I choose another source, no leftover command from my earlier choice is sent.
 2. A power toggle is never repeated without checking the device's state, so my console isn't turned
    off by the button that should turn it on. An untimed console that I choose or press isn't toggled
@@ -30,9 +15,9 @@
 5. A box that wakes for an update doesn't turn on my television, keep my screen or wake any other
    device, even if it's the one that I chose last.
 6. A box that I turn on gets its picture to my screen, whatever I chose last.
-7. No box that answers routes within 10 s keeps the wire busy for ever, chosen or not. The chosen box's
-   answers don't even if they're slower, and never cost it its trust. Nor does a hub that reports the
-   changes that it was told to make start an endless exchange.
+7. No box that answers routes within 10 s keeps the wire busy for ever, chosen or not. Nor does the chosen
+   box if it's slower, or a hub that reports the changes that it was told to make. A box doesn't lose its
+   trust by answering a route.
 8. A hub that I switch by hand stays where I put it, if it's on the way to my source or is itself my
    choice, whether or not it announces itself. However quickly I step through its inputs, it stays on the
    last one, and that source is brought up. Nothing more is sent to bring up an input that I've stepped past.
@@ -103,8 +88,8 @@
   sleep for this. A route that's due for another reason is still sent.
 - The count is for each box, announced or not. It starts again at each choice, and at a claim from that
   box that comes over 10 s after any route.
-- Turning on the chosen box is a choice. But if its claim may be an answer, the count only starts again
-  with a press, and not while the screen is in doubt.
+- If the chosen box is turned on, and its claim may be an answer, the count only starts again with a
+  press, and not while the screen is in doubt.
 - The screen is in doubt if it was last won by a claim that may have been an answer, until there's another
   choice or 90 s pass with no route. Meanwhile, any claim with no press within 10 s after a route is refused.
 - If a box on the way to my source is seen to come up by a claim that's past its first five, the route isn't

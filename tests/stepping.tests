@@ -443,7 +443,7 @@ test "a hub ends on the last press, though its players answer late and grab the 
 ) {
   var room = rowdy_room(hub, sockets, manners, following), last: Input? = none
   for (input, gap) in steps {
-    // NOTES.md has such a step undone, since it looks just like the hub following that box.
+    // README.md has such a step undone, since it looks just like the hub following that box.
     if input == room.input or room.has_just_refused(input) { continue }
 
     // A report that the hub has followed the chosen box would come next, and look like a step back.

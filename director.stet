@@ -284,9 +284,8 @@ export fn Director.next_command(edit self, uptime: Duration) -> Command? fails R
     @answers.routed_at == if result is some(:route(_)) { @now } else { (old @answers).routed_at }
   }
 
-  claim if succeeds and is_route_done(old @goal) {
-    is_route_done(@goal) and result is not some(:route(_))
-  }
+  claim if is_route_done(old @goal) { is_route_done(@goal) }
+  claim if succeeds and result is some(:route(_)) { not is_route_done(old @goal) }
 
   // **Watching is earned.** A step only counts as done once its command has been returned.
   claim if succeeds { has_only_done(result, @goal, old @goal, @tree) }
@@ -512,7 +511,10 @@ fn Director.settle_claim(edit self, index: Size, now: MonotonicTime) {
     wakes_no_other(none, @goal, old @goal, old @tree)
       and takes_screen_back(source, @goal, @answers)
       and keeps_presses(@tree, old @tree)
-      and identical(@answers, old @answers)
+  }
+
+  claim if not shows_person(source, old @tree, now) {
+    identical(@answers, old @answers)
       and if @answers.count(source) > 5 { is_route_done(@goal) == is_route_done(old @goal) }
   }
 

@@ -165,6 +165,7 @@ pub fn Plan.next_command(self, tree: Tree, now: MonotonicTime) -> Command? {
   }
 
   claim if result is some(command) { brings_up(command, @source, tree) }
+  claim if result is some(:route(_)) { not @route.is_done() }
   claim if result is some(:toggle_power(address)) {
     any device in tree.devices {
       device.address == address and device.power.checked_at is some(at) and now <= at + 2s

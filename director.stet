@@ -16,7 +16,7 @@ import ./src/power { Belief, PowerStatus }
 import ./src/power_rules { follows_command, follows_event, has_same_power }
 import ./src/rules { is_same_shutdown, is_spare, suits }
 import ./src/screen_rules {
-  counts_claim, is_count_fresh, is_route_done, is_owed_screen, keeps_presses, records_signs,
+  counts_claim, is_count_fresh, is_owed_screen, is_route_done, keeps_presses, records_signs,
   shows_person, takes_screen_back, wakes_no_other,
 }
 import ./src/shutdown { Shutdown }

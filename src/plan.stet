@@ -355,6 +355,7 @@ pub fn Plan.note_arrival(edit self, device: Device, now: MonotonicTime) {
 }
 
 // Sets every input again, since hubs follow whichever box asks for the screen. Nothing is woken.
+// Without `needs_route`, the route is only sent if it was already due.
 pub fn Plan.restore(edit self, needs_route: Bool = true) {
   claim @is_reset_along(path_to(@source), old self)
 

@@ -1,8 +1,9 @@
 # Notes
 
 ## Open questions
-- **Should a hub behind the chosen one be followed too?** Nobody knows whether the chosen hub is showing
-  it, so I take it not to be in use, and its change sends nothing.
+- **Should the hubs of a bar that was never told to let go sleep, if it's in standby?** The ticket only takes
+  a bar off the sound path once it has been told, and one that's in standby when I choose the speakers isn't
+  told. So its hubs stay on, as they do with the bar chosen.
 
 ## Rules that must always hold
 README.md's limits are the only exceptions.
@@ -21,7 +22,10 @@ README.md's limits are the only exceptions.
 8. A hub that I switch by hand stays where I put it, if it's on the way to my source or is itself my
    choice, whether or not it announces itself. However quickly I step through its inputs, it stays on the
    last one, and that source is brought up. Nothing more is sent to bring up an input that I've stepped past.
-9. The volume keys change whatever is playing the sound.
+9. The volume keys change whatever is playing the sound, and that's never put to sleep automatically.
+10. While I've chosen the speakers, the bar is never given the sound, and nothing is woken for it. Only I
+    change the output.
+11. Changing the output never costs me my picture, or turns the television on.
 
 ## Other rules
 **The tree**
@@ -29,8 +33,8 @@ README.md's limits are the only exceptions.
   the daemon. Nothing that it learns survives a restart.
 - A device is known by its place, and what was learned there is kept while it's off the wire. A choice
   made meanwhile counts for it too, if it's one of the last 14 to leave.
-- Logical address 5 is the sound bar. It's woken and used for every choice. Another address that's
-  announced at its place is ignored.
+- Logical address 5 is the sound bar. While it's the output, it's woken and used for every source. Another
+  address that's announced at its place is ignored.
 - The daemon says whether a device has only a toggle. A toggle is only ever used to wake, so such a
   device can't be woken unless it answers in standby.
 - A place where nothing has announced itself can be chosen, and is switched to without being woken.
@@ -52,7 +56,7 @@ README.md's limits are the only exceptions.
 - A device that joins the wire takes on the latest hold of any that left, since it may be the same box.
   If it's back with both its addresses and has been timed, that's for no longer than its own hold.
 - A device in use that goes off is left off until a source is brought up again, unless that's heard
-  within 10 s of the viewer's choice.
+  within 10 s of the viewer's choice. For the bar and its hubs, choosing the bar counts as both.
 - An input or route that wasn't acknowledged is set again after 1 s. The sound doesn't wait for a route.
 
 **Who gets the screen.** For any box that claims it, chosen or not, the first of these applies.
@@ -80,6 +84,7 @@ README.md's limits are the only exceptions.
 - A switch between the television and the source is in use even if it never announces itself. One that
   announces itself but doesn't answer is in use after its 90 s to wake, since it may be starting. One
   that's only in front of the sound bar is in use once it has come up, so a plain switch there never is.
+  With the speakers chosen, the bar and its hubs are only in use for the picture.
 
 **A box that answers routes**
 - If a box that I didn't choose claims within 10 s after a route and is refused, only its first five such
@@ -109,8 +114,8 @@ README.md's limits are the only exceptions.
   apply for 10 s after a box behind it is refused, since it may have followed that box and come back.
 
 **A claim from the chosen box**
-- If it gets the screen, its hubs and the sound bar are checked, woken and set again. If not, it keeps
-  the screen, and nothing is woken.
+- If it gets the screen, its hubs are checked, woken and set again, and so is the sound bar if that's the
+  output. If not, it keeps the screen, and nothing is woken.
 - A sound bar that isn't in front of it stays off if that was reported off, unless the box was off at
   the time or has been since. Dropping off the wire counts as off.
 - One press brings it up once. If it has slept since, that press counts again only with a request for
@@ -122,6 +127,31 @@ README.md's limits are the only exceptions.
   trust, and if a second in a row gets the screen, everything but the route is sent.
 - If it goes off and then reports that it's on, with no press, its route waits up to 10 s for its claim.
 
+**The output**
+- It's the bar or the television's speakers. It begins as the bar, can be chosen at any time, even with no bar
+  connected, and lasts through every source and turning off. With the television off, choosing it sends nothing.
+- Choosing it drops waiting volume presses, but isn't a choice of source. Trust, counts of answers and a run of
+  presses on a hub all stay.
+- Choosing the bar wakes it and its hubs by the usual rules, even if I had turned it off, and gives it the sound.
+  No input or route is sent unless that wakes something on the picture's way, so if the sound isn't acknowledged,
+  it alone is repeated. One that's already up for the picture is only asked, for up to 10 s.
+- With the speakers chosen, the bar and its hubs are only woken or asked for the picture. While a source is
+  chosen, the bar is told to let go after each choice of source or output, and again when it comes up or joins
+  the wire, unless it's believed to be in standby. If that isn't acknowledged, it alone is repeated after 1 s,
+  if it's still wanted.
+- A choice of source is whatever starts the counts of answers again, so a box that's turned on and a hub that's
+  switched by hand count too.
+
+**What the bar says**
+- Its report that it has taken the sound or let go is refused if no bar is connected. It never changes the
+  source. With the television off, it sends nothing and leaves the output alone.
+- Letting go sends nothing, and never changes the output.
+- Taking the sound shows that it's on, as a claim does. With the bar chosen, one that comes up this way is given
+  the source's sound.
+- With the speakers chosen, taking it chooses the bar if its own button was pressed in the last 90 s, with no
+  choice of output since. Otherwise it's told to let go, for the first five such reports since the last choice of
+  source or output. After those it's left playing, until it lets go, goes off, leaves the wire or I choose again.
+
 **Sleep and volume**
 - A device sleeps after 10 minutes out of use, with no press or claim. One that woke by itself is left for
   30 minutes, even if the viewer turns the television off. Turning off puts all others to sleep, furthest
@@ -129,8 +159,13 @@ README.md's limits are the only exceptions.
 - A device that was starting then, or didn't acknowledge, is asked again, unless someone presses one of
   its buttons first. That's when it should be up, or is back on the wire, so one that's slower than
   expected can stay on. Nothing is sent for a shutdown more than 181 s after it.
-- The sound bar never sleeps automatically. Nor do its sources while it may be playing one of them. A bar
-  in standby may be, from when it's woken, is pressed, asks for the television or changes its input, until
-  it's next seen on.
-- Volume goes to the sound bar if it's known to be on, and otherwise to the television if that is. A
-  press that has waited over 1 s for the wire is dropped.
+- With the speakers chosen and the status `watching`, a bar that has been told to let go and isn't left playing
+  is off the sound path, unless it's due to be told again. It, its hubs and its sources then sleep like any
+  device. One that comes out of standby by taking the sound, with no press, woke by itself.
+- Otherwise the sound bar and its hubs never sleep automatically. Nor do its sources while it may be playing one
+  of them. A bar in standby may be, from when it's woken, is pressed, asks for the television or changes its
+  input, until it's next seen on.
+- With the speakers chosen and the television on, volume goes to the television, unless the bar is left playing.
+  Otherwise it goes to the bar if that's known to be on, and if not, to the television if that is. A bar that has
+  said that it let go is passed over until it's given the sound, takes it or comes up again.
+- The sound counts as playing wherever volume goes. A press that has waited over 1 s for the wire is dropped.

@@ -8,7 +8,7 @@ import ./src/goal { Goal }
 import ./src/idle
 import ./src/intent { Verdict }
 import ./src/messages {
-  Address, Announcement, Command, Event, PowerReport, Refusal, Status, VolumeKey,
+  Address, Announcement, Command, Event, Output, Playing, PowerReport, Refusal, Status, VolumeKey,
 }
 import ./src/place { Place }
 import ./src/plan { Plan }
@@ -20,6 +20,8 @@ import ./src/screen_rules {
   shows_person, takes_screen_back, wakes_no_other,
 }
 import ./src/shutdown { Shutdown }
+import ./src/sound { Sound }
+import ./src/sound_rules { where_playing }
 import ./src/status_rules { agrees_with_power, has_done_nothing, has_only_done, is_showing }
 import ./src/tree { Tree }
 import ./src/volume { Presses }
@@ -33,6 +35,7 @@ pub type Director {
   goal: Goal = :off(Shutdown.finished()),
   presses: Presses = Presses.new(),
   answers: Answers = Answers.new(),
+  sound: Sound = Sound.new(),
   is_television_on: Bool = false,
   now: MonotonicTime = clock_start,
 }
@@ -65,7 +68,7 @@ pub data DeviceSummary {
   is_trusted: Bool,
 }
 
-// Starts with the television off and no devices known.
+// Starts with the television off, no devices known, and the sound bar as the output.
 export fn Director.new() -> Director {
   claim result.tree.devices.is_empty() and result.goal.choice() is none
 
@@ -114,6 +117,7 @@ export fn Director.report(edit self, event: Event, uptime: Duration) fails Refus
         @presses.has_last(key, @now)
           and @presses.next_key(@now) == ((old @presses).next_key(@now) else key)
       }
+      :chose_output(_) => @presses.is_empty()
       :chose(_) | :turned_off | :claimed_screen(_) | :rerouted(_) | :pressed_on(_) => true
       else => identical(@presses, old @presses)
     }
@@ -215,6 +219,7 @@ export fn Director.report(edit self, event: Event, uptime: Duration) fails Refus
   }
 
   now = @checked_time(uptime)
+  bar_before = @tree.bar_power()
 
   match event {
     :announced(announcement) => @connect(announcement, now)
@@ -232,8 +237,10 @@ export fn Director.report(edit self, event: Event, uptime: Duration) fails Refus
     :chose(source) => @obey(:watch(Plan.new(checked_place(source), now)), now)
     :turned_off => @obey(:off(Shutdown.new(@tree, now)), now)
     :pressed_volume(key) => @hear_volume(key, now)
+    :chose_output(output) => @choose_output(output, now)
   }
 
+  @sound.note_bar_power(bar_before, @tree.bar_power(), now)
   @now = now
 }
 
@@ -257,7 +264,8 @@ export fn Director.next_command(edit self, uptime: Duration) -> Command? fails R
 
   // **Volume goes to what's playing,** ahead of all but the television's own power.
   claim if succeeds and result is not some(:television_on | :television_off) {
-    due = rules.volume_command((old @presses).next_key(@now), old @tree, @is_television_on)
+    playing = where_playing(old @sound, old @tree, @is_television_on)
+    due = rules.volume_command((old @presses).next_key(@now), playing)
     if due is none {
       result is not some(:bar_volume(_) | :television_volume(_))
     } else {
@@ -327,8 +335,9 @@ export fn Director.next_command(edit self, uptime: Duration) -> Command? fails R
 
   @now = @checked_time(uptime)
   next = @goal.television_command(@is_television_on)
-    else @presses.next_command(@tree, @is_television_on, @now)
-    else @goal.next_command(@tree, @now)
+    else @presses.next_command(@playing(), @now)
+    else @goal.next_command(@tree, @sound.output, @now)
+    else @sound.next_command(@goal, @tree.bar_power(), @now)
     else idle.next_command(@goal, @tree, @now)
 
   if next is some(command) { @note_sent(command) }
@@ -342,6 +351,16 @@ export fn Director.status(self) -> Status {
   claim if result is :watching { is_showing(@goal, @tree, @is_television_on) }
 
   @goal.status(@tree, @now)
+}
+
+// Says where the viewer wants the sound.
+export fn Director.output(self) -> Output { @sound.output }
+
+// Says where the sound is playing now. Mute the television's speakers unless it's there.
+export fn Director.playing(self) -> Playing {
+  claim result == where_playing(@sound, @tree, @is_television_on)
+
+  @sound.playing(@tree.bar_power(), @is_television_on)
 }
 
 // Lists the connected devices, each before those that are plugged into it.
@@ -399,6 +418,7 @@ fn Director.connect(edit self, announcement: Announcement, now: MonotonicTime) {
   }
 
   if not @tree.add(address, location, announcement.power_key, now) { return }
+  if address == messages.sound_bar { @sound.note_bar_arrival(now) }
   if edit @goal is :watch(current) and @tree.at(location) is some(device) {
     current.note_arrival(device, now)
   }
@@ -616,9 +636,11 @@ fn Director.hear_undelivered(edit self, command: Command, now: MonotonicTime) {
   claim if succeeds { follows_event(@tree, old @tree, :undelivered(command), now) }
 
   match command {
+    :send_sound(_) if @sound.output is :speakers => {}
     :show_input(_) | :switch_input(_) | :send_sound(_) => {
       if edit @goal is :watch(current) { current.restore_later(now) }
     }
+    :release_sound => @sound.note_lost_release(now)
     :route(_) => if edit @goal is :watch(current) { current.reroute_later(now) }
     :standby(address) => {
       edit device = @tree.devices[@index_of(address)]
@@ -666,6 +688,13 @@ fn Director.hear_volume(edit self, key: VolumeKey, now: MonotonicTime) {
   @tree.tell_all((edit device) => device.record.note_viewer_present())
 }
 
+// This isn't a choice of source, so the plan for the picture goes on.
+fn Director.choose_output(edit self, output: Output, now: MonotonicTime) {
+  @sound.choose(output, now)
+  @presses = Presses.new()
+  if edit @goal is :watch(current) { current.drop_sound(now) }
+}
+
 // Does what the viewer asked for with the television's own remote.
 fn Director.obey(edit self, take new_goal: Goal, now: MonotonicTime) {
   proved require status_rules.is_fresh(new_goal) and agrees_with_power(new_goal, @tree)
@@ -676,6 +705,7 @@ fn Director.obey(edit self, take new_goal: Goal, now: MonotonicTime) {
 
   @pursue(new_goal)
   @answers.note_choice()
+  @sound.note_choice(now)
   @tree.tell_all((edit device) => device.record.note_choice(@goal.may_show(device.place), now))
 }
 
@@ -694,7 +724,7 @@ fn Director.follow(edit self, index: Size, now: MonotonicTime) {
   if @goal is :watch(current) and current.source == source {
     record = @tree.devices[index].record
     may_be_answer = current.route.may_be_answered(now) or @answers.is_expected(now)
-    @answers.note_renewal(may_be_answer, record.was_pressed(now))
+    if @answers.note_renewal(may_be_answer, record.was_pressed(now)) { @sound.note_choice(now) }
     @pursue(:watch(current.renewed(@tree.devices[index], @tree, now)))
 
     // The choice hasn't changed, so a box that was pressed after this one still gets its turn.
@@ -705,6 +735,7 @@ fn Director.follow(edit self, index: Size, now: MonotonicTime) {
 
   @pursue(:watch(Plan.following(@tree.devices[index], now)))
   @answers.note_win(now)
+  @sound.note_choice(now)
   @tree.tell_all((edit device) => {
     if device.place != source { device.record.note_superseded() }
   })
@@ -742,6 +773,7 @@ fn Director.note_sent(edit self, command: Command) {
     :toggle_power(address) => @tree.addressee(address).power.note_toggle(@now)
     :standby(address) => @tree.addressee(address).power.note_standby(@now)
     :route(_) => @answers.note_route(@now)
+    :release_sound => @sound.note_released()
     :show_input(_) | :switch_input(_) | :send_sound(_) => {}
     :bar_volume(_) | :television_volume(_) => {}
   }

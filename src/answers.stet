@@ -57,8 +57,10 @@ pub fn Answers.note_win(edit self, now: MonotonicTime) {
 
 // Records that the chosen box has won the screen again. If its claim may be an answer, that's only
 // a choice with a press, and then only once, since someone who's playing presses keys all the
-// while.
-pub fn Answers.note_renewal(edit self, may_be_answer: Bool, was_pressed: Bool) {
-  if not may_be_answer or (was_pressed and not @is_in_doubt) { @note_choice() }
+// while. Returns whether it's a choice.
+pub fn Answers.note_renewal(edit self, may_be_answer: Bool, was_pressed: Bool) -> Bool {
+  is_choice = not may_be_answer or (was_pressed and not @is_in_doubt)
+  if is_choice { @note_choice() }
   @is_in_doubt = may_be_answer
+  is_choice
 }

@@ -1,7 +1,7 @@
 // What the viewer last asked for, with all the work that's still to do for it.
 
 import ./intent { Standing }
-import ./messages { Command, Status }
+import ./messages { Command, Output, Status }
 import ./place { Place }
 import ./plan { Plan }
 import ./shutdown { Shutdown }
@@ -21,10 +21,10 @@ pub fn Goal.television_command(self, is_television_on: Bool) -> Command? {
   }
 }
 
-pub fn Goal.next_command(self, tree: Tree, now: MonotonicTime) -> Command? {
+pub fn Goal.next_command(self, tree: Tree, output: Output, now: MonotonicTime) -> Command? {
   match self {
     :off(rest) => rest.next_command(tree, now)
-    :watch(current) => current.next_command(tree, now)
+    :watch(current) => current.next_command(tree, output, now)
   }
 }
 
@@ -89,6 +89,6 @@ pub fn Goal.note_sent(edit self, command: Command, tree: Tree, now: MonotonicTim
     :route(_) => current.note_routed(now)
     :send_sound(_) => current.note_sound_sent()
     :standby(address) => current.note_standby(tree.addressee(address).place)
-    :television_on | :television_off | :bar_volume(_) | :television_volume(_) => {}
+    :television_on | :television_off | :bar_volume(_) | :television_volume(_) | :release_sound => {}
   }
 }

@@ -16,6 +16,12 @@ pub type PowerKey = discrete | toggle
 
 pub type VolumeKey = up | down | mute
 
+// Where the viewer wants the sound: on the sound bar, or on the television's own speakers.
+pub type Output = bar | speakers
+
+// Where the sound really is, as far as anyone can tell. The volume keys go there.
+pub type Playing = bar | speakers | nowhere
+
 pub data Announcement { address: u8, place: u16, power_key: PowerKey }
 pub data PowerReport { address: u8, status: PowerStatus }
 
@@ -44,6 +50,8 @@ pub type Event =
   | turned_off
   // The viewer pressed a volume key.
   | pressed_volume(VolumeKey)
+  // The viewer chose where the sound should play.
+  | chose_output(Output)
 
 pub data InputSwitch { address: u8, input: u8 }
 
@@ -72,6 +80,8 @@ pub type Command =
   | bar_volume(VolumeKey)
   // A volume key, for the television's own speakers.
   | television_volume(VolumeKey)
+  // <System Audio Mode Request> with no address, which tells the sound bar to let go of the sound.
+  | release_sound
 
 // How far the viewer's choice has got.
 pub type Status =

@@ -6,7 +6,7 @@
 import ./answers { Answers }
 import ./echoes { Echoes, Order }
 import ./intent { settling_time }
-import ./messages { Command, InputSwitch, PowerKey, Status, retry_pause }
+import ./messages { Command, InputSwitch, Output, PowerKey, Status, retry_pause }
 import ./place { Place, input_toward, path_to }
 import ./power { Power }
 import ./route { Route }
@@ -155,7 +155,7 @@ fn Plan.job(self, location: Place) -> Job { @jobs.get(location) else :not_starte
 
 // Returns the command to send now, if there is one. The picture doesn't wait for the sound, unless
 // it has to pass through the sound bar.
-pub fn Plan.next_command(self, tree: Tree, now: MonotonicTime) -> Command? {
+pub fn Plan.next_command(self, tree: Tree, output: Output, now: MonotonicTime) -> Command? {
   claim if result is some(:power_on(address) | :toggle_power(address)) {
     any device in tree.devices { device.address == address and @may_wake(device.place) }
   }
@@ -174,7 +174,8 @@ pub fn Plan.next_command(self, tree: Tree, now: MonotonicTime) -> Command? {
 
   if now < @paused_until { return none }
   if not @is_input_shown { return :show_input(place.television_input(@source)) }
-  @picture_command(tree, now) else @sound_command(tree, now)
+  if @picture_command(tree, now) is some(command) { return command }
+  if output is :bar { @sound_command(tree, now) } else { none }
 }
 
 fn Plan.picture_command(self, tree: Tree, now: MonotonicTime) -> Command? {
@@ -352,6 +353,18 @@ pub fn Plan.note_arrival(edit self, device: Device, now: MonotonicTime) {
   }
 
   @jobs[device.place] = :waking(attempt)
+}
+
+// Drops all that was done or still to do for the sound alone, when the viewer chooses an output.
+pub fn Plan.drop_sound(edit self, now: MonotonicTime) {
+  source = @source
+  is_starting = @jobs.any((location, _) => {
+    not place.carries(location, source) and @is_waiting_for(location, now)
+  })
+
+  if is_starting { @stirred_at = now }
+  @jobs.retain((location, _) => place.carries(location, source))
+  @is_sound_sent = false
 }
 
 // Sets every input again, since hubs follow whichever box asks for the screen. Nothing is woken.

@@ -2,7 +2,7 @@
 
 import ./goal { Goal }
 import ./intent { Record }
-import ./messages { Announcement, Command, Event, VolumeKey }
+import ./messages { Announcement, Command, Event, Playing, VolumeKey }
 import ./place { Place, digit, is_on_the_way, is_place, leads_to }
 import ./power { Belief, Power, long_ago }
 import ./tree { Device, Tree }
@@ -28,6 +28,7 @@ pub spec fn brings_up(command: Command, source: Place, tree: Tree) -> Bool {
       device.address == switch.address and leads_to(device.place, switch.input, source)
     }
     :route(to) | :send_sound(to) => to == source
+    :release_sound => tree.has(messages.sound_bar)
     :television_off | :standby(_) | :bar_volume(_) | :television_volume(_) => false
   }
 }
@@ -81,18 +82,12 @@ pub spec fn is_same_shutdown(after: Goal, before: Goal, may_repeat: Bool) -> Boo
 }
 
 // The command that gives this key to whatever is playing the sound, if anything is.
-pub spec fn volume_command(pressed: VolumeKey?, tree: Tree, is_television_on: Bool) -> Command? {
+pub spec fn volume_command(pressed: VolumeKey?, playing: Playing) -> Command? {
   key = try pressed
-  is_bar_on = any bar in tree.devices {
-    bar.address == messages.sound_bar and bar.power.belief is :awake
-  }
-
-  if is_bar_on {
-    :bar_volume(key)
-  } else if is_television_on {
-    :television_volume(key)
-  } else {
-    none
+  match playing {
+    :bar => :bar_volume(key)
+    :speakers => :television_volume(key)
+    :nowhere => none
   }
 }
 
@@ -104,7 +99,7 @@ pub spec fn makes_sense(event: Event, tree: Tree) -> Bool {
     :reported_power(report) => tree.has(report.address)
     :undelivered(:standby(address)) => tree.has(address)
     :claimed_screen(source) | :rerouted(source) | :chose(source) => is_place(source)
-    :undelivered(_) | :turned_off | :pressed_volume(_) => true
+    :undelivered(_) | :turned_off | :pressed_volume(_) | :chose_output(_) => true
   }
 }
 

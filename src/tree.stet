@@ -3,7 +3,7 @@
 import ./intent { Record }
 import ./messages { Address, PowerKey }
 import ./place { Place, carries }
-import ./power { Power, long_ago }
+import ./power { Belief, Power, long_ago }
 import ./rules
 
 pub data Device {
@@ -77,6 +77,8 @@ pub fn Tree.addressee(self, address: u8) -> edit Device {
 pub fn Tree.sound_bar(self) -> read Device? {
   @devices.first_where(device => device.address == messages.sound_bar)
 }
+
+pub fn Tree.bar_power(self) -> Belief? { @sound_bar()?.power.belief }
 
 // Returns whether `place` is the sound bar's, or lies between that and the television.
 pub fn Tree.is_on_sound_path(self, place: Place) -> Bool {

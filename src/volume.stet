@@ -1,8 +1,7 @@
 // Presses of the volume keys that are waiting for the wire.
 
-import ./messages { Command, VolumeKey }
+import ./messages { Command, Playing, VolumeKey }
 import ./rules
-import ./tree { Tree }
 
 // A key that's held can repeat faster than the wire carries it. Older presses are dropped, or the
 // volume would go on rising after the viewer let go.
@@ -35,24 +34,19 @@ pub fn Presses.add(edit self, key: VolumeKey, now: MonotonicTime) {
 }
 
 // Takes the oldest press, and addresses it to whatever is playing the sound now.
-pub fn Presses.next_command(
-  edit self,
-  tree: Tree,
-  is_television_on: Bool,
-  now: MonotonicTime,
-) -> Command? {
+pub fn Presses.next_command(edit self, playing: Playing, now: MonotonicTime) -> Command? {
   claim if result is some(command) { command is :bar_volume(_) | :television_volume(_) }
   claim if result is not none { @count() < old @count() }
-  claim if tree.has_no_twins() {
-    result == rules.volume_command(old @next_key(now), tree, is_television_on)
-  }
-
+  claim result == rules.volume_command(old @next_key(now), playing)
   claim if old @is_empty() { result is none and @is_empty() }
 
   @drop_stale(now)
   press = try @waiting.pop_front()
-  if tree.sound_bar() is some(bar) and bar.power.belief is :awake { return :bar_volume(press.key) }
-  if is_television_on { :television_volume(press.key) } else { none }
+  match playing {
+    :bar => :bar_volume(press.key)
+    :speakers => :television_volume(press.key)
+    :nowhere => none
+  }
 }
 
 fn Presses.drop_stale(edit self, now: MonotonicTime) {

@@ -2,7 +2,7 @@
 // written from SPEC.md, and uses nothing of the library's but its interface.
 
 import /director { DeviceSummary, Director }
-import /src/messages { Announcement, Command, Event, PowerReport }
+import /src/messages { Announcement, Command, Event, Output, Playing, PowerReport }
 import /src/power { PowerStatus }
 import ./hub_room { Echo }
 
@@ -97,6 +97,8 @@ pub data Room {
   now: Duration = 0s,
   // The place that a person last chose, or none if they turned the television off.
   choice: u16? = none,
+  // Where a person last chose to have the sound.
+  output: Output = :bar,
   // If not, messages that look like a person's may be taken for a choice, so `choice` isn't
   // checked.
   is_choice_plain: Bool = true,
@@ -251,7 +253,7 @@ pub fn Room.shows(self, place: u16) -> Bool {
 }
 
 fn Room.is_on_sound_path(self, box: Box) -> Bool {
-  @bar() is some(bar) and box.is_on_way_to(bar.place)
+  @output == :bar and @bar() is some(bar) and box.is_on_way_to(bar.place)
 }
 
 fn Room.is_for_the_choice(self, command: Command) -> Bool {
@@ -263,7 +265,9 @@ fn Room.is_for_the_choice(self, command: Command) -> Bool {
       @is_on_sound_path(@named(to)) or @named(to).is_on_way_to(choice)
     }
     :switch_input(switch) => @named(switch.address).input_for(choice) == switch.input
-    :route(place) | :send_sound(place) => place == choice
+    :route(place) => place == choice
+    :send_sound(place) => place == choice and @output == :bar
+    :release_sound => @output == :speakers
     :television_on | :standby(_) | :bar_volume(_) | :television_volume(_) => true
   }
 }
@@ -472,6 +476,28 @@ pub fn Room.pass(edit self, duration: Duration) {
   }
 }
 
+// Lets time pass, and returns all that's sent in it.
+pub fn Room.sent_within(edit self, duration: Duration) -> List<Command> {
+  @sent.clear()
+  @pass(duration)
+  @sent
+}
+
+// The same, apart from questions.
+pub fn Room.orders_within(edit self, duration: Duration) -> List<Command> {
+  @sent_within(duration).filter(command => command is not :ask_power(_))
+}
+
+// Returns where a press of a volume key goes, which has to be where the sound is said to be.
+pub fn Room.volume_goes_to(edit self) -> Playing {
+  playing = @director.playing()
+  @report(:pressed_volume(:up))
+  sent = @sent_within(100ms)
+  expect sent.has(:bar_volume(:up)) == (playing == :bar)
+  expect sent.has(:television_volume(:up)) == (playing == :speakers)
+  playing
+}
+
 pub fn Room.turn_on_by_hand(edit self, box: Box) {
   @start(box, :person)
   @unit(box).is_wanted = true
@@ -503,6 +529,11 @@ pub fn Room.use_remote(edit self, choice: u16?) {
   @choose(choice)
   @remote_used_at = @now
   @report(if choice is some(place) { :chose(place) } else { :turned_off })
+}
+
+pub fn Room.choose_output(edit self, output: Output) {
+  @output = output
+  @report(:chose_output(output))
 }
 
 // Presses a hub's input button at once, and expects that to be taken for a choice.

@@ -119,6 +119,7 @@ class Daemon {
         return "sound of " + hex(command.send_sound) + " to the sound bar";
       case director_Command_bar_volume: return "sound bar " + keys[command.bar_volume];
       case director_Command_television_volume: return "television " + keys[command.television_volume];
+      case director_Command_release_sound: return "sound bar to let go of the sound";
     }
     throw std::logic_error("the library has a command that this daemon doesn't know");
   }

@@ -64,6 +64,9 @@ inline Event turned_off() {
 inline Event pressed_volume(director_VolumeKey key) {
   return {.kind = director_Event_pressed_volume, .pressed_volume = key};
 }
+inline Event chose_output(director_Output output) {
+  return {.kind = director_Event_chose_output, .chose_output = output};
+}
 
 // Use it from one thread at a time.
 class Director {
@@ -74,7 +77,7 @@ class Director {
   Director &operator=(const Director &) = delete;
 
   void report(const Event &event, Time now) {
-    if (!is_well_formed(event)) throw std::invalid_argument("that isn't a kind, a status or a key");
+    if (!is_well_formed(event)) throw std::invalid_argument("that kind or value doesn't exist");
     auto result = director_Director_report(&handle_, &event, micros(now));
     if (result.kind == director_NothingOrRefusal_failed) throw Refused(result.failed);
   }
@@ -87,6 +90,11 @@ class Director {
   }
 
   director_Status status() const { return director_Director_status(&handle_); }
+
+  director_Output output() const { return director_Director_output(&handle_); }
+
+  // Mute the television's speakers unless the sound is playing on them.
+  director_Playing playing() const { return director_Director_playing(&handle_); }
 
   std::vector<director_DeviceSummary> devices() const {
     auto list = director_Director_devices(&handle_);
@@ -104,7 +112,8 @@ class Director {
         return event.reported_power.status <= director_PowerStatus_turning_off;
       case director_Event_undelivered: return is_well_formed(event.undelivered);
       case director_Event_pressed_volume: return event.pressed_volume <= director_VolumeKey_mute;
-      default: return event.kind <= director_Event_pressed_volume;
+      case director_Event_chose_output: return event.chose_output <= director_Output_speakers;
+      default: return event.kind <= director_Event_chose_output;
     }
   }
 
@@ -113,7 +122,7 @@ class Director {
       case director_Command_bar_volume: return command.bar_volume <= director_VolumeKey_mute;
       case director_Command_television_volume:
         return command.television_volume <= director_VolumeKey_mute;
-      default: return command.kind <= director_Command_television_volume;
+      default: return command.kind <= director_Command_release_sound;
     }
   }
 

@@ -121,7 +121,7 @@ static void survives_a_flood() {
         announced(address, place, random() % 2), left(address), asked_for_television(address),
         reported_power(address, random() % 4), claimed_screen(place), rerouted(place),
         pressed_on(address), undelivered(last), chose(place), turned_off(),
-        pressed_volume(random() % 3)};
+        pressed_volume(random() % 3), chose_output(random() % 2)};
     if (random() % 4 == 0) refusal(director, events[random() % std::size(events)], now);
     if (auto command = director.next_command(now)) {
       last = *command;
@@ -145,7 +145,7 @@ static void survives_any_bytes() {
     auto event = std::bit_cast<Event>(bytes);
     if (!is_invalid(director, event)) valid_kinds.insert(event.kind);
   }
-  CHECK(valid_kinds.size() == director_Event_pressed_volume + 1);
+  CHECK(valid_kinds.size() == director_Event_chose_output + 1);
 }
 
 static void survives_any_time() {

@@ -1,0 +1,23 @@
+// Where the sound plays, and what choosing that can't do. Nothing here is ever built.
+
+import ./messages { Playing }
+import ./sound { Sound }
+import ./tree { Tree }
+
+pub spec fn is_bar_on(tree: Tree) -> Bool {
+  any bar in tree.devices {
+    bar.address == messages.sound_bar and bar.power.belief is :awake
+  }
+}
+
+pub spec fn where_playing(sound: Sound, tree: Tree, is_television_on: Bool) -> Playing {
+  if is_television_on and sound.output is :speakers {
+    :speakers
+  } else if is_bar_on(tree) {
+    :bar
+  } else if is_television_on {
+    :speakers
+  } else {
+    :nowhere
+  }
+}

@@ -1,0 +1,171 @@
+// Choosing the television's own speakers.
+
+import /src/messages { Command }
+import ./bench { Bench, bar_input }
+import ./room { Box }
+import ./usual_room { bar, console, streamer, watching, with_boxes }
+
+const hub = Box { kind: :switch, address: 3, place: 0x3000 }
+const first = Box { kind: :source, address: 9, place: 0x3100 }
+const second = Box { kind: :source, address: 10, place: 0x3200 }
+
+test "choosing the speakers only tells the bar to let go, and volume goes to the television" {
+  var room = watching(streamer.place, [])
+  expect room.director.output() == :bar and room.volume_goes_to() == :bar
+  room.choose_output(:speakers)
+  expect room.director.status() == :watching
+  expect room.sent_within(1m) == [:release_sound] and room.director.status() == :watching
+  expect room.director.output() == :speakers and room.volume_goes_to() == :speakers
+}
+
+// The room fails the test if the bar is ever given the sound.
+test "the speakers last through every source and turning off, and the bar only wakes for a picture" {
+  var room = with_boxes([])
+  room.choose_output(:speakers)
+  expect room.sent_within(1m).is_empty() and room.director.playing() == :nowhere
+
+  room.use_remote(streamer.place)
+  for_the_bar: List<Command> = [:ask_power(bar.address), :power_on(bar.address)]
+  expect not room.sent_within(1m).any(command => for_the_bar.has(command))
+  expect room.director.status() == :watching
+
+  room.use_remote(console.place)
+  expect room.orders_within(1m) == [
+    :show_input(2),
+    :power_on(bar.address),
+    bar_input(1),
+    :toggle_power(console.address),
+    :release_sound,
+    :route(console.place),
+  ]
+  expect room.volume_goes_to() == :speakers
+  room.pass(1h)
+  expect room.unit(bar).state == :on
+
+  room.use_remote(none)
+  room.pass(24h)
+  room.use_remote(streamer.place)
+  expect not room.sent_within(1m).has(:release_sound)
+  expect room.director.output() == :speakers and room.shows(streamer.place)
+}
+
+test "a command to let go that isn't acknowledged is repeated alone, and a restore gives no sound" {
+  var room = watching(console.place, [])
+  room.choose_output(:speakers)
+  room.loses_command = true
+  expect room.sent_within(1s) == [:release_sound]
+  expect room.sent_within(100ms) == [:release_sound]
+  expect room.sent_within(2m).is_empty()
+
+  room.report(:claimed_screen(streamer.place))
+  expect room.sent_within(1m) == [:show_input(2), bar_input(1), :route(console.place)]
+}
+
+test "it isn't repeated once it's no longer wanted" {
+  var room = watching(console.place, [])
+  room.choose_output(:speakers)
+  room.loses_command = true
+  expect room.sent_within(500ms) == [:release_sound]
+  match each("bar chosen", "turned off", "bar off", "bar gone") {
+    "bar chosen" => room.choose_output(:bar)
+    "turned off" => room.use_remote(none)
+    "bar off" => room.turn_off_by_hand(bar)
+    else => room.report(:left(bar.address))
+  }
+
+  expect not room.sent_within(2m).has(:release_sound)
+}
+
+test "sound that wasn't acknowledged is forgotten once the speakers are chosen" {
+  var room = watching(console.place, [])
+  room.choose_output(:speakers)
+  room.report(:undelivered(:send_sound(console.place)))
+  expect room.sent_within(1m) == [:release_sound]
+}
+
+test "the bar is told to let go after each way of choosing" {
+  var room = watching(first.place, [hub, first, second])
+  room.choose_output(:speakers)
+  room.pass(1m)
+  match each("output", "remote", "hub", "another box", "the chosen box") {
+    "output" => room.choose_output(:speakers)
+    "remote" => room.use_remote(each(0, first.place, streamer.place))
+    "hub" => room.choose_with(hub, 2)
+    "another box" => room.turn_on_by_hand(streamer)
+    else => {
+      room.report(:pressed_on(first.address))
+      room.report(:claimed_screen(first.place))
+    }
+  }
+
+  expect room.sent_within(1m).count(command => command is :release_sound) == 1
+}
+
+test "a bar in standby is told when it comes up, and one that's away when it's back" {
+  var room = Bench.new()
+  room.watch(streamer.place)
+  is_away = each(true, false)
+  if is_away { room.report(:left(bar.address)) } else { room.answer(bar.address, :standby) }
+  room.report(:chose_output(:speakers))
+  expect room.commands().is_empty() and room.wait(1m).is_empty()
+  if is_away { room.announce(bar.address, bar.place) } else { room.answer(bar.address, :on) }
+  expect room.commands() == [:release_sound]
+
+  room.answer(bar.address, :on)
+  room.announce(bar.address, bar.place)
+  expect room.commands().is_empty()
+  if is_away { room.report(:left(bar.address)) } else { room.answer(bar.address, :standby) }
+  room.announce(bar.address, bar.place)
+  room.answer(bar.address, :on)
+  expect room.commands() == [:release_sound]
+}
+
+test "with the television off, choosing sends nothing, and volume still goes to a bar that's on" {
+  var room = Bench.new()
+  room.answer(bar.address, :on)
+  room.report(:chose_output(each(:bar, :speakers)))
+  expect room.commands().is_empty() and room.director.playing() == :bar
+  room.report(:pressed_volume(:up))
+  expect room.wait(1m) == [:bar_volume(:up)] and room.director.status() == :off
+}
+
+test "choosing an output drops waiting volume presses" {
+  var room = Bench.new()
+  room.watch(streamer.place)
+  room.report(:pressed_volume(:up))
+  room.report(:chose_output(each(:bar, :speakers)))
+  expect not room.commands().any(command => command is :bar_volume(_) | :television_volume(_))
+}
+
+test "choosing an output isn't my opinion of a box that has just got the screen" {
+  var room = watching(console.place, [])
+  room.is_choice_plain = false
+  room.start(streamer, :person)
+  room.pass(5s)
+  room.choose_output(each(:bar, :speakers))
+  room.pass(5s)
+  expect room.shows(streamer.place) and room.director.devices()[0].is_trusted
+  room.use_remote(console.place)
+  expect not room.director.devices()[0].is_trusted
+}
+
+test "choosing an output doesn't start a box's count of answers again" {
+  var room = Bench.new()
+  room.watch(console.place)
+  for claims in 1..=8 {
+    room.report(:chose_output(each(:bar, :speakers)))
+    room.report(:claimed_screen(streamer.place))
+    expect room.commands().has(:route(console.place)) == (claims <= 5)
+  }
+}
+
+test "choosing an output doesn't end a run of presses on a hub" {
+  var room = watching(first.place, [hub, first, second])
+  room.choose_with(hub, 2)
+  room.pass(1s)
+  room.choose_output(each(:bar, :speakers))
+  room.pass(1s)
+  room.choose_with(hub, 1)
+  room.pass(1m)
+  expect room.shows(first.place) and room.director.status() == :watching
+}

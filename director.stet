@@ -636,9 +636,11 @@ fn Director.hear_undelivered(edit self, command: Command, now: MonotonicTime) {
   claim if succeeds { follows_event(@tree, old @tree, :undelivered(command), now) }
 
   match command {
-    :send_sound(_) if @sound.output is :speakers => {}
-    :show_input(_) | :switch_input(_) | :send_sound(_) => {
+    :show_input(_) | :switch_input(_) => {
       if edit @goal is :watch(current) { current.restore_later(now) }
+    }
+    :send_sound(_) => {
+      if @sound.output is :bar and edit @goal is :watch(current) { current.resend_sound_later(now) }
     }
     :release_sound => @sound.note_lost_release(now)
     :route(_) => if edit @goal is :watch(current) { current.reroute_later(now) }
@@ -692,7 +694,11 @@ fn Director.hear_volume(edit self, key: VolumeKey, now: MonotonicTime) {
 fn Director.choose_output(edit self, output: Output, now: MonotonicTime) {
   @sound.choose(output, now)
   @presses = Presses.new()
-  if edit @goal is :watch(current) { current.drop_sound(now) }
+  :watch(current) = edit @goal else return
+  match output {
+    :bar => current.call_bar(@tree, now)
+    :speakers => current.drop_sound(now)
+  }
 }
 
 // Does what the viewer asked for with the television's own remote.

@@ -68,6 +68,11 @@ pub type Plan {
   // Until then, a device that's reported off may have gone off before the viewer asked for it.
   old_news_until: MonotonicTime = power.long_ago,
   paused_until: MonotonicTime = power.long_ago,
+  // When the viewer last chose the sound bar as the output, if that was after this source, and
+  // where the bar then was.
+  bar_chosen_at: MonotonicTime? = none,
+  bar_place: Place? = none,
+  sound_held_until: MonotonicTime = power.long_ago,
   jobs: Map<Place, Job> = Map(),
   // Where other boxes have been refused the screen, whether or not they've announced themselves.
   rebuffs: Map<Place, Rebuff> = Map(),
@@ -188,7 +193,8 @@ fn Plan.picture_command(self, tree: Tree, now: MonotonicTime) -> Command? {
 
 fn Plan.sound_command(self, tree: Tree, now: MonotonicTime) -> Command? {
   bar = try tree.sound_bar()
-  if @is_up(bar.place) and not @is_sound_sent { return :send_sound(@source) }
+  is_due = not @is_sound_sent and now >= @sound_held_until
+  if @is_up(bar.place) and is_due { return :send_sound(@source) }
   if @walk_to(bar.place, tree, now) is :send(command) { command } else { none }
 }
 
@@ -217,11 +223,28 @@ fn Plan.command_for(self, device: Device, now: MonotonicTime) -> Command? {
     :not_started => first_command(device)
     :waking(attempt) => attempt.next_command(device, now)
     :awake => {
-      input = try input_toward(device.place, @source)
+      input = input_toward(device.place, @source) else return @second_look(device, now)
       :switch_input(InputSwitch { address: device.address, input })
     }
-    :switched | :dismissed => none
+    :switched => @second_look(device, now)
+    :dismissed => none
   }
+}
+
+// A device that's up for the picture may have been turned off without a word. So choosing the bar
+// has it asked again, but it stays up unless its answer says otherwise.
+fn Plan.second_look(self, device: Device, now: MonotonicTime) -> Command? {
+  chosen_at = try @bar_chosen_at
+  is_due = @was_just_called(device.place, now) and device.power.is_answer_owed(chosen_at, now)
+  if is_due { :ask_power(device.address) } else { none }
+}
+
+// Returns whether the viewer has only just chosen the bar, and this is the bar or one of its hubs.
+fn Plan.was_just_called(self, location: Place, now: MonotonicTime) -> Bool {
+  @bar_chosen_at is some(time)
+    and now < time + power.longest_reply
+    and @bar_place is some(bar)
+    and place.carries(location, bar)
 }
 
 // A device that was last seen on is still asked, since it may have been turned off without a word.
@@ -331,7 +354,7 @@ pub fn Plan.note_gone(edit self, device: Device, now: MonotonicTime) {
   }
 
   if place.carries(device.place, @source) { @route.reopen() }
-  @jobs[device.place] = if now < @old_news_until {
+  @jobs[device.place] = if now < @old_news_until or @was_just_called(device.place, now) {
     :waking(Attempt.new(device.power, wake_tries(device.power_key), now))
   } else if device.power.belief is :unknown | :waking {
     :waking(Attempt.new(device.power, 0, now))
@@ -365,6 +388,35 @@ pub fn Plan.drop_sound(edit self, now: MonotonicTime) {
   if is_starting { @stirred_at = now }
   @jobs.retain((location, _) => place.carries(location, source))
   @is_sound_sent = false
+  @bar_chosen_at = none
+}
+
+// Starts again on the sound bar and its hubs, when the viewer chooses the bar.
+pub fn Plan.call_bar(edit self, tree: Tree, now: MonotonicTime) {
+  @drop_sound(now)
+  @bar_chosen_at = now
+  @bar_place = tree.bar_place()
+  bar = @bar_place else return
+  for location in path_to(bar) { @try_again(location, tree, now) }
+}
+
+// Gives a device on the picture's way all its tries again, unless it's up. The picture only goes
+// back to waiting for one that's here and in standby.
+fn Plan.try_again(edit self, location: Place, tree: Tree, now: MonotonicTime) {
+  overdue_at = match @job(location) {
+    :not_started | :awake | :switched => return
+    :waking(attempt) => attempt.overdue_at
+    :dismissed => now
+  }
+
+  device = tree.at(location) else tree.absent.get(location) else return
+  if tree.at(location) is not none and device.power.belief is :asleep {
+    _ = @jobs.swap_remove(location)
+    return
+  }
+
+  fresh = Attempt.new(device.power, wake_tries(device.power_key), now)
+  @jobs[location] = :waking(Attempt { ..fresh, overdue_at })
 }
 
 // Sets every input again, since hubs follow whichever box asks for the screen. Nothing is woken.
@@ -418,6 +470,17 @@ fn Plan.may_follow(self, hub: Place, location: Place) -> Bool {
 pub fn Plan.restore_later(edit self, now: MonotonicTime) {
   @restore()
   @paused_until = max(@paused_until, now + retry_pause)
+}
+
+// A change of output sets no input, so after one, it's only the sound that's sent again.
+pub fn Plan.resend_sound_later(edit self, now: MonotonicTime) {
+  if @bar_chosen_at is none {
+    @restore_later(now)
+    return
+  }
+
+  @is_sound_sent = false
+  @sound_held_until = now + retry_pause
 }
 
 // Any box can reject a route, and may go on doing so. So the sound doesn't wait for the next one.

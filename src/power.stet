@@ -85,6 +85,11 @@ pub fn Power.is_question_due(self, now: MonotonicTime) -> Bool {
   if @questions.is_empty() { now >= @asked_at + poll_interval } else { @is_silent(now) }
 }
 
+// Returns whether to ask a device that has to answer just one question from this time on.
+pub fn Power.is_answer_owed(self, since: MonotonicTime, now: MonotonicTime) -> Bool {
+  if @questions.is_empty() { @asked_at < since } else { @is_silent(now) }
+}
+
 // A key that only turns a device on is harmless, so it's also worth trying on one that won't
 // answer.
 pub fn Power.needs_power_on(self, now: MonotonicTime) -> Bool {

@@ -80,6 +80,12 @@ pub fn Tree.sound_bar(self) -> read Device? {
 
 pub fn Tree.bar_power(self) -> Belief? { @sound_bar()?.power.belief }
 
+// Returns where the sound bar is, or where it was if it's off the wire for the moment.
+pub fn Tree.bar_place(self) -> Place? {
+  if @sound_bar() is some(bar) { return bar.place }
+  @expected.last_where(location => @absent.get(location)?.address == messages.sound_bar)
+}
+
 // Returns whether `place` is the sound bar's, or lies between that and the television.
 pub fn Tree.is_on_sound_path(self, place: Place) -> Bool {
   @sound_bar() is some(bar) and carries(place, bar.place)

@@ -118,6 +118,7 @@ export fn Director.report(edit self, event: Event, uptime: Duration) fails Refus
           and @presses.next_key(@now) == ((old @presses).next_key(@now) else key)
       }
       :chose_output(_) => @presses.is_empty()
+      :bar_took_sound if @sound.output != (old @sound).output => @presses.is_empty()
       :chose(_) | :turned_off | :claimed_screen(_) | :rerouted(_) | :pressed_on(_) => true
       else => identical(@presses, old @presses)
     }
@@ -238,6 +239,11 @@ export fn Director.report(edit self, event: Event, uptime: Duration) fails Refus
     :turned_off => @obey(:off(Shutdown.new(@tree, now)), now)
     :pressed_volume(key) => @hear_volume(key, now)
     :chose_output(output) => @choose_output(output, now)
+    :bar_took_sound => @hear_sound_taken(@index_of(messages.sound_bar), now)
+    :bar_let_go => {
+      _ = @index_of(messages.sound_bar)
+      @sound.note_let_go()
+    }
   }
 
   @sound.note_bar_power(bar_before, @tree.bar_power(), now)
@@ -640,6 +646,7 @@ fn Director.hear_undelivered(edit self, command: Command, now: MonotonicTime) {
       if edit @goal is :watch(current) { current.restore_later(now) }
     }
     :send_sound(_) => {
+      @sound.note_not_given()
       if @sound.output is :bar and edit @goal is :watch(current) { current.resend_sound_later(now) }
     }
     :release_sound => @sound.note_lost_release(now)
@@ -675,6 +682,7 @@ fn Director.hear_press(edit self, index: Size, now: MonotonicTime) {
   device.used_at = now
   device.updating_until = power.long_ago
   if edit @goal is :off(rest) { rest.note_press(device.place) }
+  if device.address == messages.sound_bar { @sound.note_press(now) }
 
   // The news of a press can come after the claim that it caused.
   if device.record.was_just_denied(now) { @settle_claim(index, now) }
@@ -688,6 +696,22 @@ fn Director.hear_volume(edit self, key: VolumeKey, now: MonotonicTime) {
 
   @presses.add(key, now)
   @tree.tell_all((edit device) => device.record.note_viewer_present())
+}
+
+fn Director.hear_sound_taken(edit self, index: Size, now: MonotonicTime) {
+  require index < @tree.devices.size
+
+  edit bar = @tree.devices[index]
+  bar.power.note_sign_of_life(now)
+  bar.used_at = now
+
+  if @goal is :watch(_) and @sound.is_bar_asked_for(now) { @choose_output(:bar, now) }
+  @sound.note_taken(now)
+  :watch(current) = edit @goal else return
+  match @sound.output {
+    :bar => current.note_up(@tree.devices[index], now)
+    :speakers => current.note_awake(@tree.devices[index], now)
+  }
 }
 
 // This isn't a choice of source, so the plan for the picture goes on.
@@ -780,7 +804,8 @@ fn Director.note_sent(edit self, command: Command) {
     :standby(address) => @tree.addressee(address).power.note_standby(@now)
     :route(_) => @answers.note_route(@now)
     :release_sound => @sound.note_released()
-    :show_input(_) | :switch_input(_) | :send_sound(_) => {}
+    :send_sound(_) => @sound.note_given()
+    :show_input(_) | :switch_input(_) => {}
     :bar_volume(_) | :television_volume(_) => {}
   }
 

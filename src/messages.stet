@@ -52,6 +52,10 @@ pub type Event =
   | pressed_volume(VolumeKey)
   // The viewer chose where the sound should play.
   | chose_output(Output)
+  // <Set System Audio Mode> from the sound bar, with "on".
+  | bar_took_sound
+  // The same, with "off".
+  | bar_let_go
 
 pub data InputSwitch { address: u8, input: u8 }
 
@@ -98,7 +102,7 @@ pub type Refusal =
   | bad_address
   // A physical address can't exist, or a device gave the television's as its own.
   | bad_place
-  // No device has announced itself with that address.
+  // No device has announced itself with that address, or there's no sound bar.
   | unknown_device
   // The time is earlier than an earlier call's.
   | time_went_back

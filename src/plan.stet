@@ -235,6 +235,7 @@ fn Plan.command_for(self, device: Device, now: MonotonicTime) -> Command? {
 // has it asked again, but it stays up unless its answer says otherwise.
 fn Plan.second_look(self, device: Device, now: MonotonicTime) -> Command? {
   chosen_at = try @bar_chosen_at
+  if not place.carries(device.place, @source) { return none }
   is_due = @was_just_called(device.place, now) and device.power.is_answer_owed(chosen_at, now)
   if is_due { :ask_power(device.address) } else { none }
 }
@@ -323,9 +324,13 @@ pub fn Plan.note_hub_moved(edit self) {
 }
 
 pub fn Plan.note_awake(edit self, device: Device, now: MonotonicTime, needs_route: Bool = true) {
+  is_wanted = place.carries(device.place, @source) or @job(device.place) is not :not_started
+  if is_wanted { @note_up(device, now, needs_route) }
+}
+
+// The same, for a device that's known to be wanted.
+pub fn Plan.note_up(edit self, device: Device, now: MonotonicTime, needs_route: Bool = true) {
   if device.power.belief is not :awake or @is_up(device.place) { return }
-  is_on_picture_path = place.carries(device.place, @source)
-  if not is_on_picture_path and @job(device.place) is :not_started { return }
   @jobs[device.place] = :awake
   if device.place == @source {
     @source_up_at = now
@@ -338,7 +343,7 @@ pub fn Plan.note_awake(edit self, device: Device, now: MonotonicTime, needs_rout
   }
 
   // It may have slept through these.
-  if is_on_picture_path and needs_route { @route.repeat() }
+  if place.carries(device.place, @source) and needs_route { @route.repeat() }
   if device.address == messages.sound_bar { @is_sound_sent = false }
 }
 

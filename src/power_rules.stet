@@ -26,6 +26,7 @@ spec fn has_heard(after: Power, device: Device, event: Event, now: MonotonicTime
       follows_report(after, before, report.status, now)
     }
     :claimed_screen(source) if source == device.place => follows_claim(after, before, now)
+    :bar_took_sound if device.address == messages.sound_bar => follows_claim(after, before, now)
     :pressed_on(address) | :asked_for_television(address) if address == device.address => {
       may_be_starting(after, device, now)
     }
@@ -83,7 +84,8 @@ spec fn may_be_older(device: Power, time: MonotonicTime, now: MonotonicTime) -> 
   now < time or any asked_at in device.questions { asked_at < time and now <= asked_at + 10s }
 }
 
-// A device that claims the screen is on, unless a command may have turned it off since.
+// A device that claims the screen or takes the sound is on, unless a command may have turned it off
+// since.
 spec fn follows_claim(after: Power, before: Power, now: MonotonicTime) -> Bool {
   may_be_off = now < before.maybe_turned_off_at + 10s and before.belief is not :awake
   after.belief == (if may_be_off { Belief.unknown } else { :awake })

@@ -98,6 +98,7 @@ pub spec fn makes_sense(event: Event, tree: Tree) -> Bool {
     :left(address) | :asked_for_television(address) | :pressed_on(address) => tree.has(address)
     :reported_power(report) => tree.has(report.address)
     :undelivered(:standby(address)) => tree.has(address)
+    :bar_took_sound | :bar_let_go => tree.has(messages.sound_bar)
     :claimed_screen(source) | :rerouted(source) | :chose(source) => is_place(source)
     :undelivered(_) | :turned_off | :pressed_volume(_) | :chose_output(_) => true
   }

@@ -3,21 +3,40 @@
 
 import ./goal { Goal }
 import ./messages { Command, Output, Playing, retry_pause }
-import ./power { Belief }
+import ./power { Belief, long_ago, longest_wake }
+
+// How many times a bar that takes the sound back is told to let go, before it's left playing.
+const most_retold = 5
+
+pub type Count = Int where 0 <= it <= most_retold
+
+// Whether the bar has the sound, by its own word.
+pub type Grip =
+  | may_have_it
+  | let_go
+  // It let go, and has been given the sound since.
+  | given_back
 
 pub type Sound {
   pub readonly output: Output = :bar,
+  pub readonly grip: Grip = :may_have_it,
+  // When a button on the bar was last pressed, unless an output has been chosen since.
+  pub readonly pressed_at: MonotonicTime = long_ago,
+  // How many times it has taken the sound and been told to let go, since the last choice.
+  pub readonly retold: Count = 0,
+  pub readonly is_left_playing: Bool = false,
   // From then on, the bar is to be told to let go.
   pub readonly release_at: MonotonicTime? = none,
 }
-  claim if @output is :bar { @release_at is none }
+  claim if @output is :bar { @release_at is none and not @is_left_playing }
+  claim if @is_left_playing { @release_at is none }
 
 pub fn Sound.new() -> Sound { Sound {} }
 
 // Returns where the sound is playing. `bar` is what's believed of the bar, if one is connected.
 pub fn Sound.playing(self, bar: Belief?, is_television_on: Bool) -> Playing {
-  if is_television_on and @output is :speakers { return :speakers }
-  if bar is some(:awake) { return :bar }
+  if is_television_on and @output is :speakers and not @is_left_playing { return :speakers }
+  if bar is some(:awake) and @grip is not :let_go { return :bar }
   if is_television_on { :speakers } else { :nowhere }
 }
 
@@ -27,21 +46,66 @@ pub fn Sound.next_command(self, goal: Goal, bar: Belief?, now: MonotonicTime) ->
 }
 
 pub fn Sound.choose(edit self, output: Output, now: MonotonicTime) {
-  self = Sound { output }
+  self = Sound { output, grip: @grip }
   @note_choice(now)
 }
 
 // Records a choice of source or output.
-pub fn Sound.note_choice(edit self, now: MonotonicTime) { @release_from(now) }
+pub fn Sound.note_choice(edit self, now: MonotonicTime) {
+  @retold = 0
+  @is_left_playing = false
+  @release_from(now)
+}
+
+pub fn Sound.note_press(edit self, now: MonotonicTime) { @pressed_at = now }
+
+// Returns whether the bar's taking the sound now is the viewer's way of choosing it.
+pub fn Sound.is_bar_asked_for(self, now: MonotonicTime) -> Bool {
+  @output is :speakers and now <= @pressed_at + longest_wake
+}
+
+// Some bars take the sound back whenever they're told to let go, so that's only tried a few times.
+pub fn Sound.note_taken(edit self, now: MonotonicTime) {
+  @grip = :may_have_it
+  if @output is :bar { return }
+  if @retold < most_retold {
+    @retold += 1
+    @release_from(now)
+  } else {
+    @release_at = none
+    @is_left_playing = true
+  }
+}
+
+pub fn Sound.note_let_go(edit self) {
+  @grip = :let_go
+  @is_left_playing = false
+}
 
 // Records what an event has done to the bar's power. That's none while it's off the wire.
 pub fn Sound.note_bar_power(edit self, before: Belief?, after: Belief?, now: MonotonicTime) {
-  if after is some(:awake) and before is not some(:awake) { @release_from(now) }
+  if after is none | some(:asleep | :waking) { @is_left_playing = false }
   if after is some(:asleep) { @release_at = none }
+  if after is some(:awake) and before is not some(:awake) {
+    @grip = :may_have_it
+    @release_from(now)
+  }
 }
 
 // A bar that joins the wire may have started afresh, or be another one.
-pub fn Sound.note_bar_arrival(edit self, now: MonotonicTime) { @release_from(now) }
+pub fn Sound.note_bar_arrival(edit self, now: MonotonicTime) {
+  @grip = :may_have_it
+  @is_left_playing = false
+  @release_from(now)
+}
+
+pub fn Sound.note_given(edit self) {
+  if @grip is :let_go { @grip = :given_back }
+}
+
+pub fn Sound.note_not_given(edit self) {
+  if @grip is :given_back { @grip = :let_go }
+}
 
 pub fn Sound.note_released(edit self) { @release_at = none }
 
@@ -50,5 +114,5 @@ pub fn Sound.note_lost_release(edit self, now: MonotonicTime) {
 }
 
 fn Sound.release_from(edit self, time: MonotonicTime) {
-  if @output is :speakers { @release_at = time }
+  if @output is :speakers and not @is_left_playing { @release_at = time }
 }

@@ -72,6 +72,8 @@ pub data Unit {
   // A hub that reports its routes also obeys them.
   echo: Echo = Echo {},
   retort: Retort? = none,
+  // How long after it's told to let go that a sound bar takes the sound back, if it does.
+  takes_back_after: Duration? = none,
   // Its answer about its power, if that's the same whatever it's doing.
   always_says: PowerStatus? = none,
   // Whether it has been asked, and has said "standby", since its last toggle.
@@ -136,7 +138,7 @@ pub fn Room.new(boxes: [Box], quirks: [Quirks]) -> Room {
   room
 }
 
-fn Room.announce(edit self, box: Box) {
+pub fn Room.announce(edit self, box: Box) {
   power_key = if @unit(box).quirks.has_only_toggle { messages.PowerKey.toggle } else { :discrete }
   @report(:announced(Announcement { address: box.address, place: box.place, power_key }))
 }
@@ -366,6 +368,12 @@ fn Room.deliver(edit self, command: Command) {
 
       if @box_at(place) is some(box) and box.kind == :source { @answer_route(box) }
       for box in @boxes() { @retort(box) }
+    }
+    :release_sound => {
+      bar = @unit(@named(messages.sound_bar))
+      if bar.state == :on and bar.takes_back_after is some(delay) {
+        @in_flight.push((@now + delay, :bar_took_sound))
+      }
     }
     else => {}
   }

@@ -56,17 +56,20 @@ inline Event undelivered(const Command &command) {
   return {.kind = director_Event_undelivered, .undelivered = command};
 }
 inline Event chose(uint16_t place) { return {.kind = director_Event_chose, .chose = place}; }
-inline Event turned_off() {
+inline Event bare_event(decltype(Event::kind) kind) {
   Event event{};
-  event.kind = director_Event_turned_off;
+  event.kind = kind;
   return event;
 }
+inline Event turned_off() { return bare_event(director_Event_turned_off); }
 inline Event pressed_volume(director_VolumeKey key) {
   return {.kind = director_Event_pressed_volume, .pressed_volume = key};
 }
 inline Event chose_output(director_Output output) {
   return {.kind = director_Event_chose_output, .chose_output = output};
 }
+inline Event bar_took_sound() { return bare_event(director_Event_bar_took_sound); }
+inline Event bar_let_go() { return bare_event(director_Event_bar_let_go); }
 
 // Use it from one thread at a time.
 class Director {
@@ -113,7 +116,7 @@ class Director {
       case director_Event_undelivered: return is_well_formed(event.undelivered);
       case director_Event_pressed_volume: return event.pressed_volume <= director_VolumeKey_mute;
       case director_Event_chose_output: return event.chose_output <= director_Output_speakers;
-      default: return event.kind <= director_Event_chose_output;
+      default: return event.kind <= director_Event_bar_let_go;
     }
   }
 

@@ -44,6 +44,7 @@ static void refuses_nonsense() {
   CHECK(refusal(director, announced(200, 0x1000), 5s) == director_Refusal_bad_address);
   CHECK(refusal(director, announced(4, 0xFFFF), 5s) == director_Refusal_bad_place);
   CHECK(refusal(director, left(4), 5s) == director_Refusal_unknown_device);
+  CHECK(refusal(director, bar_took_sound(), 5s) == director_Refusal_unknown_device);
   CHECK(!refusal(director, announced(4, 0x1000), 2s));
   CHECK(refusal(director, left(4), 1s) == director_Refusal_time_went_back);
 }
@@ -121,7 +122,7 @@ static void survives_a_flood() {
         announced(address, place, random() % 2), left(address), asked_for_television(address),
         reported_power(address, random() % 4), claimed_screen(place), rerouted(place),
         pressed_on(address), undelivered(last), chose(place), turned_off(),
-        pressed_volume(random() % 3), chose_output(random() % 2)};
+        pressed_volume(random() % 3), chose_output(random() % 2), bar_took_sound(), bar_let_go()};
     if (random() % 4 == 0) refusal(director, events[random() % std::size(events)], now);
     if (auto command = director.next_command(now)) {
       last = *command;
@@ -145,7 +146,7 @@ static void survives_any_bytes() {
     auto event = std::bit_cast<Event>(bytes);
     if (!is_invalid(director, event)) valid_kinds.insert(event.kind);
   }
-  CHECK(valid_kinds.size() == director_Event_chose_output + 1);
+  CHECK(valid_kinds.size() == director_Event_bar_let_go + 1);
 }
 
 static void survives_any_time() {

@@ -1,0 +1,184 @@
+// The sound bar's reports that it has taken the sound or let go.
+
+import /src/messages { Command, PowerReport }
+import ./bench { Bench, bar_input }
+import ./room { Room }
+import ./usual_room { bar, console, streamer, watching, with_boxes }
+
+fn Room.take_sound(edit self) {
+  @unit(bar).state = :on
+  @report(:bar_took_sound)
+}
+
+// Returns a room in which the streamer and the speakers are chosen, and the bar is in standby.
+fn on_the_speakers() -> Room {
+  var room = with_boxes([])
+  room.choose_output(:speakers)
+  room.report(:reported_power(PowerReport { address: bar.address, status: :standby }))
+  room.use_remote(streamer.place)
+  room.pass(130s)
+  room
+}
+
+// Returns a room in which the bar takes the sound back each time, and has been left playing.
+fn left_playing() -> Room {
+  var room = watching(streamer.place, [])
+  room.unit(bar).takes_back_after = 1s
+  room.choose_output(:speakers)
+  expect room.sent_within(1m) == releases(6)
+  room
+}
+
+fn releases(count: Size) -> List<Command> { List.filled(count, Command.release_sound) }
+
+test "a bar that takes the sound is told to let go, unless I've just pressed its button" {
+  var room = on_the_speakers()
+  room.take_sound()
+  expect room.sent_within(2m) == releases(1) and room.director.output() == :speakers
+
+  room.report(:pressed_on(bar.address))
+  room.pass(2s)
+  is_overruled = each(false, true)
+  if is_overruled { room.choose_output(:speakers) } else { room.output = :bar }
+  room.pass(2s)
+  room.take_sound()
+  expect room.director.output() == room.output
+  if is_overruled {
+    expect room.sent_within(1m) == releases(1) and room.volume_goes_to() == :speakers
+  } else {
+    expect room.sent_within(1m) == [:send_sound(streamer.place)] and room.volume_goes_to() == :bar
+  }
+}
+
+test "only the bar's own press counts, for 90 s, and a choice of source doesn't cancel it" {
+  var room = Bench.new()
+  room.report(:chose_output(:speakers))
+  pressed = each(bar, streamer)
+  room.report(:pressed_on(pressed.address))
+  room.report(:chose(streamer.place))
+  delay = each(90s, 90001ms)
+  room.now += delay
+  room.report(:pressed_volume(:up))
+  room.report(:bar_took_sound)
+  is_chosen = pressed == bar and delay == 90s
+  expect (room.director.output() == :bar) == is_chosen
+  expect room.commands().any(sent => sent is :bar_volume(_) | :television_volume(_)) != is_chosen
+}
+
+test "a press that's heard after the report doesn't choose the bar" {
+  var room = on_the_speakers()
+  room.take_sound()
+  room.report(:pressed_on(bar.address))
+  expect room.sent_within(2m) == releases(1) and room.director.output() == :speakers
+}
+
+test "a bar that keeps taking the sound back is told six times, and then left playing" {
+  var room = left_playing()
+  expect room.orders_within(1h).is_empty()
+  expect room.director.output() == :speakers and room.volume_goes_to() == :bar
+  if each(true, false) { room.choose_output(:speakers) } else { room.use_remote(streamer.place) }
+  expect room.director.playing() == :speakers
+  expect room.sent_within(1h).filter(command => command is :release_sound) == releases(6)
+}
+
+test "it's left playing until it lets go or goes off, and its count goes on" {
+  var room = left_playing()
+  match each("lets go", "goes off", "leaves") {
+    "lets go" => room.report(:bar_let_go)
+    "goes off" => room.turn_off_by_hand(bar)
+    else => room.report(:left(bar.address))
+  }
+
+  expect room.sent_within(1m).is_empty() and room.volume_goes_to() == :speakers
+  room.unit(bar).takes_back_after = none
+  if room.director.devices().size == 2 { room.announce(bar) }
+  room.take_sound()
+  expect room.sent_within(1m).is_empty() and room.volume_goes_to() == :bar
+}
+
+test "nothing but a choice has a bar that's left playing told again" {
+  var room = left_playing()
+  room.report(each(:undelivered(:release_sound), :bar_took_sound, :claimed_screen(console.place)))
+  expect not room.sent_within(1m).has(:release_sound) and room.volume_goes_to() == :bar
+}
+
+test "a bar that has let go is passed over, and is given the sound when it's turned on by hand" {
+  var room = watching(streamer.place, [])
+  room.report(:bar_let_go)
+  expect room.sent_within(1m).is_empty()
+  expect room.director.output() == :bar and room.volume_goes_to() == :speakers
+
+  room.turn_off_by_hand(bar)
+  expect room.sent_within(2m).is_empty()
+  if each(true, false) { room.report(:pressed_on(bar.address)) }
+  room.take_sound()
+  expect room.sent_within(1m) == [:send_sound(streamer.place)] and room.volume_goes_to() == :bar
+}
+
+test "it's passed over until it's given the sound, takes it or comes up again" {
+  var room = Bench.new()
+  room.answer(bar.address, :on)
+  room.report(:bar_let_go)
+  room.answer(bar.address, :on)
+  expect room.director.playing() == :nowhere
+  match each("given", "takes", "comes up") {
+    "given" => room.watch(streamer.place)
+    "takes" => room.report(:bar_took_sound)
+    else => {
+      room.answer(bar.address, :standby)
+      room.answer(bar.address, :on)
+    }
+  }
+
+  expect room.director.playing() == :bar
+}
+
+test "sound that wasn't acknowledged hasn't been given" {
+  var room = Bench.new()
+  room.watch(streamer.place)
+  has_let_go = each(true, false)
+  if has_let_go { room.report(:bar_let_go) }
+  room.watch(streamer.place)
+  room.report(:undelivered(:send_sound(streamer.place)))
+  expect (room.director.playing() == :speakers) == has_let_go
+  expect room.wait(1s).has(:send_sound(streamer.place)) and room.director.playing() == :bar
+}
+
+test "a bar that already has my sound gets nothing more for taking it" {
+  var room = watching(each(streamer.place, console.place), [])
+  room.take_sound()
+  expect room.sent_within(1m).is_empty()
+}
+
+test "a bar that carries my picture is switched when it comes up by taking the sound" {
+  var room = watching(console.place, [])
+  output: messages.Output = each(:bar, :speakers)
+  room.choose_output(output)
+  room.pass(1m)
+  room.turn_off_by_hand(bar)
+  room.pass(1m)
+  room.take_sound()
+  last: Command = if output == :bar { :send_sound(console.place) } else { :release_sound }
+  expect room.sent_within(1m) == [bar_input(1), :route(console.place), last]
+  expect room.director.status() == :watching
+}
+
+test "with the television off, what the bar says sends nothing and leaves the output alone" {
+  var room = Bench.new()
+  output: messages.Output = each(:bar, :speakers)
+  room.report(:chose_output(output))
+  room.report(:pressed_on(bar.address))
+  room.report(:bar_took_sound)
+  expect room.wait(1m).is_empty() and room.director.playing() == :bar
+  room.report(:bar_let_go)
+  expect room.commands().is_empty() and room.director.playing() == :nowhere
+  expect room.director.output() == output and room.director.status() == :off
+}
+
+test "what the bar says is refused if there's no bar, though an output can be chosen" {
+  var room = Bench.empty()
+  room.watch(0)
+  room.report(:chose_output(each(:bar, :speakers)))
+  expect room.report(each(:bar_took_sound, :bar_let_go)) fails :unknown_device
+  expect room.commands().is_empty() and room.director.playing() == :speakers
+}

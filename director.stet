@@ -344,10 +344,12 @@ export fn Director.next_command(edit self, uptime: Duration) -> Command? fails R
     else @presses.next_command(@playing(), @now)
     else @goal.next_command(@tree, @sound.output, @now)
     else @sound.next_command(@goal, @tree.bar_power(), @now)
-    else idle.next_command(@goal, @tree, @now)
+    else idle.next_command(@goal, @sound, @tree, @now)
 
+  // The bar is in use right up to this command.
+  if next is some(:release_sound) { idle.note_use(edit @tree, @goal, @sound, @now) }
   if next is some(command) { @note_sent(command) }
-  idle.note_use(edit @tree, @goal, @now)
+  idle.note_use(edit @tree, @goal, @sound, @now)
   next
 }
 
@@ -467,10 +469,7 @@ fn Director.hear_power(edit self, index: Size, status: PowerStatus, now: Monoton
     return
   }
 
-  is_explained = device.power.was_just_woken(now)
-    or device.record.was_pressed(now)
-    or @goal.is_on_picture_path(device)
-  if was_asleep and not is_explained { device.updating_until = now + idle.update_time }
+  if was_asleep { idle.note_waking(edit device, @goal, now) }
   if status is :on { @goal.note_awake(device, now) }
 }
 
@@ -702,6 +701,7 @@ fn Director.hear_sound_taken(edit self, index: Size, now: MonotonicTime) {
   require index < @tree.devices.size
 
   edit bar = @tree.devices[index]
+  if bar.power.belief is :asleep { idle.note_waking(edit bar, @goal, now) }
   bar.power.note_sign_of_life(now)
   bar.used_at = now
 
@@ -804,7 +804,10 @@ fn Director.note_sent(edit self, command: Command) {
     :standby(address) => @tree.addressee(address).power.note_standby(@now)
     :route(_) => @answers.note_route(@now)
     :release_sound => @sound.note_released()
-    :send_sound(_) => @sound.note_given()
+    :send_sound(_) => {
+      @sound.note_given()
+      @tree.addressee(messages.sound_bar).updating_until = power.long_ago
+    }
     :show_input(_) | :switch_input(_) => {}
     :bar_volume(_) | :television_volume(_) => {}
   }

@@ -3,7 +3,8 @@
 import ./goal { Goal }
 import ./messages { Command }
 import ./place { Place, carries, may_show }
-import ./tree { Tree }
+import ./sound { Sound }
+import ./tree { Device, Tree }
 
 // How long a device that's out of use is left on, in case the viewer comes back to it.
 const idle_time = 10m
@@ -12,8 +13,9 @@ const idle_time = 10m
 pub const update_time = 30m
 
 // Returns whether the device at `location` is, or may be, on the picture path or the sound path.
-fn is_in_use(location: Place, goal: Goal, tree: Tree, now: MonotonicTime) -> Bool {
-  if tree.is_on_sound_path(location) or may_feed_sound_bar(location, goal, tree) { return true }
+fn is_in_use(location: Place, goal: Goal, sound: Sound, tree: Tree, now: MonotonicTime) -> Bool {
+  is_for_sound = tree.is_on_sound_path(location) or may_feed_sound_bar(location, goal, tree)
+  if is_for_sound and not (goal is :watch(_) and sound.is_bar_released()) { return true }
   :watch(current) = goal else return false
 
   // Until a switch has gone through, any earlier source may still be on the screen.
@@ -30,25 +32,37 @@ fn may_feed_sound_bar(location: Place, goal: Goal, tree: Tree) -> Bool {
   carries(bar.place, location) and bar.power.may_be_on() and not is_told
 }
 
+// Records that a device has come out of standby. If nothing explains that, it may be updating.
+pub fn note_waking(edit device: Device, goal: Goal, now: MonotonicTime) {
+  is_explained = device.power.was_just_woken(now)
+    or device.record.was_pressed(now)
+    or goal.is_on_picture_path(device)
+  if not is_explained { device.updating_until = now + update_time }
+}
+
 // Restarts the idle time of each device that's in use.
-pub fn note_use(edit tree: Tree, goal: Goal, now: MonotonicTime) {
+pub fn note_use(edit tree: Tree, goal: Goal, sound: Sound, now: MonotonicTime) {
   for index in 0..tree.devices.size {
-    if is_in_use(tree.devices[index].place, goal, tree, now) { tree.devices[index].used_at = now }
+    if is_in_use(tree.devices[index].place, goal, sound, tree, now) {
+      tree.devices[index].used_at = now
+    }
   }
 }
 
 // Returns the command for the furthest device that's been idle for long enough.
-pub fn next_command(goal: Goal, tree: Tree, now: MonotonicTime) -> Command? {
+pub fn next_command(goal: Goal, sound: Sound, tree: Tree, now: MonotonicTime) -> Command? {
   claim if result is some(command) {
     command is :standby(address) and any device in tree.devices {
-      device.address == address and not is_in_use(device.place, goal, tree, now)
+      device.address == address and not is_in_use(device.place, goal, sound, tree, now)
     }
   }
 
   var furthest: (Place, u8)? = none
   for device in tree.devices {
     is_due = now >= device.used_at + idle_time and now >= device.updating_until
-    if not is_due or device.power.belief is :asleep or is_in_use(device.place, goal, tree, now) {
+    if not is_due
+        or device.power.belief is :asleep
+        or is_in_use(device.place, goal, sound, tree, now) {
       continue
     }
 

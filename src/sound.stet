@@ -27,8 +27,12 @@ pub type Sound {
   pub readonly is_left_playing: Bool = false,
   // From then on, the bar is to be told to let go.
   pub readonly release_at: MonotonicTime? = none,
+  // It has been told to let go, and hasn't been chosen since.
+  pub readonly is_told: Bool = false,
 }
-  claim if @output is :bar { @release_at is none and not @is_left_playing }
+  claim if @output is :bar {
+    @release_at is none and not @is_left_playing and not @is_told
+  }
   claim if @is_left_playing { @release_at is none }
 
 pub fn Sound.new() -> Sound { Sound {} }
@@ -40,13 +44,18 @@ pub fn Sound.playing(self, bar: Belief?, is_television_on: Bool) -> Playing {
   if is_television_on { :speakers } else { :nowhere }
 }
 
+// Returns whether the bar has been told to let go, and there's no sign that it's playing.
+pub fn Sound.is_bar_released(self) -> Bool {
+  @is_told and @release_at is none and not @is_left_playing
+}
+
 pub fn Sound.next_command(self, goal: Goal, bar: Belief?, now: MonotonicTime) -> Command? {
   is_due = @release_at is some(time) and now >= time
   if is_due and goal is :watch(_) and bar is not none { :release_sound } else { none }
 }
 
 pub fn Sound.choose(edit self, output: Output, now: MonotonicTime) {
-  self = Sound { output, grip: @grip }
+  self = Sound { output, grip: @grip, is_told: @is_told and output is :speakers }
   @note_choice(now)
 }
 
@@ -107,9 +116,13 @@ pub fn Sound.note_not_given(edit self) {
   if @grip is :given_back { @grip = :let_go }
 }
 
-pub fn Sound.note_released(edit self) { @release_at = none }
+pub fn Sound.note_released(edit self) {
+  @release_at = none
+  @is_told = @output is :speakers
+}
 
 pub fn Sound.note_lost_release(edit self, now: MonotonicTime) {
+  @is_told = false
   if @release_at is none { @release_from(now + retry_pause) }
 }
 

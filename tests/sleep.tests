@@ -1,3 +1,4 @@
+import /src/messages { Command }
 import ./bench { Bench, bar, bar_place, console, console_place, streamer, streamer_place }
 
 test "turning off puts everything to sleep, furthest first" {
@@ -165,4 +166,98 @@ test "a box behind a sound bar that was turned off by hand sleeps after its upda
   for address in [bar, console] { room.answer(address, :standby) }
   room.answer(console, :on)
   expect room.wait(30m).has(:standby(console))
+}
+
+// Returns a room in which the streamer is playing through a bar that's behind a switch, and the
+// console is behind the bar.
+fn behind_a_switch() -> Bench {
+  var room = Bench.empty()
+  room.announce(streamer, streamer_place)
+  room.announce(3, 0x2000)
+  room.announce(bar, 0x2100)
+  room.announce(console, 0x2110)
+  room.watch(streamer_place)
+  expect room.wait(2m).is_empty()
+  room
+}
+
+const bar_and_all_around_it: List<Command> = [:standby(console), :standby(bar), :standby(3)]
+
+test "the bar, its hub and its source sleep ten minutes after I choose the speakers" {
+  var room = behind_a_switch()
+  room.now += 100ms
+  room.report(:chose_output(:speakers))
+  expect room.wait(599999ms) == [:release_sound]
+  expect room.wait(1ms) == bar_and_all_around_it
+  expect room.wait(1h).is_empty() and room.director.status() == :watching
+}
+
+test "a bar that hasn't acknowledged, is left playing or is chosen again stays on, with its hub" {
+  var room = behind_a_switch()
+  room.report(:chose_output(:speakers))
+  _ = room.wait(9m)
+  how = each("unacknowledged", "left playing", "chosen")
+  if how == "chosen" { room.report(:chose_output(:bar)) }
+  if how == "left playing" {
+    for _ in 0..6 { room.report(:bar_took_sound) }
+  }
+
+  for _ in 0..1200 {
+    if how == "unacknowledged" { room.report(:undelivered(:release_sound)) }
+    expect not room.wait(1s).any(command => command is :standby(_))
+  }
+}
+
+test "a bar that takes the sound gets another ten minutes, and so does one that was left playing" {
+  var room = behind_a_switch()
+  room.report(:chose_output(:speakers))
+  _ = room.wait(9m)
+  is_left_playing = each(true, false)
+  for _ in 0..if is_left_playing { 6 } else { 1 } { room.report(:bar_took_sound) }
+  if is_left_playing {
+    expect room.wait(1h).is_empty()
+    room.report(:bar_let_go)
+  }
+
+  expect not room.wait(599s).any(command => command is :standby(_))
+  expect room.wait(1s) == bar_and_all_around_it
+}
+
+test "on the speakers, a bar that wakes by itself gets half an hour, unless it has had the sound" {
+  var room = Bench.new()
+  room.watch(streamer_place)
+  _ = room.wait(1h)
+  has_had_sound = each(true, false)
+  if not has_had_sound { room.report(:chose_output(:speakers)) }
+  room.answer(bar, :standby)
+  if each(true, false) { room.answer(bar, :on) } else { room.report(:bar_took_sound) }
+  _ = room.commands()
+  if has_had_sound { room.report(:chose_output(:speakers)) }
+  expect not room.wait(if has_had_sound { 599s } else { 1799s }).has(:standby(bar))
+  expect room.wait(1s) == [:standby(bar)]
+}
+
+test "on the speakers, the bar stays on while a switch is stuck, or with the television off" {
+  var room = Bench.new()
+  room.report(:chose_output(:speakers))
+  room.watch(streamer_place)
+  if each(true, false) {
+    room.report(:chose(streamer_place))
+  } else {
+    room.report(:turned_off)
+    _ = room.wait(5m)
+    room.report(:bar_took_sound)
+    room.answer(console, :on)
+  }
+
+  expect not room.wait(2h).any(command => command == :standby(bar) or command == :standby(console))
+}
+
+test "a hub that was woken for a picture sleeps afterward, if the bar behind it let go earlier" {
+  var room = behind_a_switch()
+  room.report(:chose_output(:speakers))
+  _ = room.wait(11m)
+  room.watch(0x2200)
+  room.watch(streamer_place)
+  expect room.wait(11m) == [:standby(3)]
 }

@@ -9,13 +9,19 @@ const hub = Box { kind: :switch, address: 3, place: 0x3000 }
 const first = Box { kind: :source, address: 9, place: 0x3100 }
 const second = Box { kind: :source, address: 10, place: 0x3200 }
 
-test "choosing the speakers only tells the bar to let go, and volume goes to the television" {
+test "choosing the speakers tells the bar to let go, takes its volume keys, and lets it sleep" {
   var room = watching(streamer.place, [])
   expect room.director.output() == :bar and room.volume_goes_to() == :bar
   room.choose_output(:speakers)
+  chosen_at = room.now
   expect room.director.status() == :watching
   expect room.sent_within(1m) == [:release_sound] and room.director.status() == :watching
   expect room.director.output() == :speakers and room.volume_goes_to() == :speakers
+
+  // This room's clock moves 5 s at a time while it's quiet.
+  expect room.sent_within(chosen_at + 595s - room.now).is_empty()
+  expect room.sent_within(1m).has(:standby(bar.address))
+  expect room.sent_within(2h).is_empty() and room.shows(streamer.place)
 }
 
 // The room fails the test if the bar is ever given the sound.

@@ -165,7 +165,7 @@ README.md's limits are the only exceptions.
 - Otherwise the sound bar and its hubs never sleep automatically. Nor do its sources while it may be playing one
   of them. A bar in standby may be, from when it's woken, is pressed, asks for the television or changes its
   input, until it's next seen on.
-- With the speakers chosen and the television on, volume goes to the television, unless the bar is left playing.
+- With the speakers chosen and the television on, volume goes to the television, or to a bar that's left playing.
   Otherwise it goes to the bar if that's known to be on, and if not, to the television if that is. A bar that has
   said that it let go is passed over until it's given the sound, takes it or comes up again.
 - The sound counts as playing wherever volume goes. A press that has waited over 1 s for the wire is dropped.

@@ -39,7 +39,11 @@ pub fn Sound.new() -> Sound { Sound {} }
 
 // Returns where the sound is playing. `bar` is what's believed of the bar, if one is connected.
 pub fn Sound.playing(self, bar: Belief?, is_television_on: Bool) -> Playing {
-  if is_television_on and @output is :speakers and not @is_left_playing { return :speakers }
+  // A bar that's left playing can't be asked, so its word counts even if its power is in doubt.
+  if is_television_on and @output is :speakers {
+    return if @is_left_playing { :bar } else { :speakers }
+  }
+
   if bar is some(:awake) and @grip is not :let_go { return :bar }
   if is_television_on { :speakers } else { :nowhere }
 }

@@ -11,8 +11,8 @@ pub spec fn is_bar_on(tree: Tree) -> Bool {
 }
 
 pub spec fn where_playing(sound: Sound, tree: Tree, is_television_on: Bool) -> Playing {
-  if is_television_on and sound.output is :speakers and not sound.is_left_playing {
-    :speakers
+  if is_television_on and sound.output is :speakers {
+    if sound.is_left_playing { :bar } else { :speakers }
   } else if is_bar_on(tree) and sound.grip is not :let_go {
     :bar
   } else if is_television_on {

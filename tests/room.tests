@@ -72,8 +72,14 @@ pub data Unit {
   // A hub that reports its routes also obeys them.
   echo: Echo = Echo {},
   retort: Retort? = none,
-  // How long after it's told to let go that a sound bar takes the sound back, if it does.
+  // A sound bar is really playing, if it's on.
+  has_sound: Bool = false,
+  // It says so when it's given the sound or is told to let go. It always does if it acts by itself.
+  confirms_sound: Bool = false,
+  takes_sound_when_woken: Bool = false,
+  // How long after it's told to let go that it takes the sound back, if it does, and when that is.
   takes_back_after: Duration? = none,
+  takes_at: Duration? = none,
   // Its answer about its power, if that's the same whatever it's doing.
   always_says: PowerStatus? = none,
   // Whether it has been asked, and has said "standby", since its last toggle.
@@ -84,7 +90,7 @@ pub data Unit {
   toggles_to_miss: Size = 0,
   // Whether a person turned it on, and nobody has chosen anything since.
   is_wanted: Bool = false,
-  pressed_at: Duration = 0s,
+  pressed_at: Duration = -1m,
   // How many commands to wake it have been sent for the latest choice.
   wakes: Int = 0,
   // When the news arrives that it was turned off by hand.
@@ -101,6 +107,8 @@ pub data Room {
   choice: u16? = none,
   // Where a person last chose to have the sound.
   output: Output = :bar,
+  // When the sound bar's button was pressed, unless an output has been chosen since.
+  bar_pressed_at: Duration? = none,
   // If not, messages that look like a person's may be taken for a choice, so `choice` isn't
   // checked.
   is_choice_plain: Bool = true,
@@ -210,6 +218,10 @@ pub fn Room.report(edit self, event: Event) {
   @log("{event}")
   @busy_at = @now
   @director.report(event, @now) catch refusal { panic("refused: {refusal}") }
+
+  if event == :pressed_on(messages.sound_bar) { @bar_pressed_at = @now }
+  is_pressed = @bar_pressed_at is some(time) and @now <= time + 90s
+  if event is :bar_took_sound and is_pressed and @choice is not none { @output = :bar }
 }
 
 fn Room.say(edit self, box: Box, event: Event) {
@@ -254,6 +266,22 @@ pub fn Room.shows(self, place: u16) -> Bool {
     )
 }
 
+// Returns where the sound really is.
+pub fn Room.playing(self) -> Playing {
+  if @units.any(unit => unit.state == :on and unit.has_sound) { return :bar }
+  if @is_television_on { :speakers } else { :nowhere }
+}
+
+// Has the sound bar take the sound or let go of it, if it's on.
+pub fn Room.set_sound(edit self, has_sound: Bool, says_so: Bool) {
+  bar = @bar() else return
+  if @unit(bar).state != :on { return }
+  @unit(bar).has_sound = has_sound
+  if says_so {
+    @say(bar, if has_sound { :bar_took_sound } else { :bar_let_go })
+  }
+}
+
 fn Room.is_on_sound_path(self, box: Box) -> Bool {
   @output == :bar and @bar() is some(bar) and box.is_on_way_to(bar.place)
 }
@@ -279,6 +307,7 @@ fn Room.check(edit self, command: Command) {
     @insist("each command is for the latest choice that a person made", @is_for_the_choice(command))
   }
 
+  @insist("only a person changes the output", @director.output() == @output)
   if command is :ask_power(address) { @unit(@named(address)).was_asked = true }
   if command is :power_on(address) | :toggle_power(address) { @unit(@named(address)).wakes += 1 }
   if command is :toggle_power(address) {
@@ -299,6 +328,11 @@ fn Room.check(edit self, command: Command) {
       "nothing in use sleeps",
       not (@is_on_sound_path(box) or is_showing or box.is_on_way_to(choice)),
     )
+
+    // Nobody can know that the bar is playing until its report arrives.
+    is_known = not @in_flight.any(((_, event)) => event is :bar_took_sound)
+    is_playing = @playing() == :bar and @bar() is some(bar) and box.is_on_way_to(bar.place)
+    @insist("what's playing doesn't sleep", not (is_playing and is_known))
   }
 }
 
@@ -369,11 +403,11 @@ fn Room.deliver(edit self, command: Command) {
       if @box_at(place) is some(box) and box.kind == :source { @answer_route(box) }
       for box in @boxes() { @retort(box) }
     }
+    :send_sound(_) => @set_sound(true, @unit(@named(messages.sound_bar)).confirms_sound)
     :release_sound => {
-      bar = @unit(@named(messages.sound_bar))
-      if bar.state == :on and bar.takes_back_after is some(delay) {
-        @in_flight.push((@now + delay, :bar_took_sound))
-      }
+      bar = @named(messages.sound_bar)
+      @set_sound(false, @unit(bar).confirms_sound)
+      if @unit(bar).takes_back_after is some(delay) { @unit(bar).takes_at = @now + delay }
     }
     else => {}
   }
@@ -409,6 +443,7 @@ fn Room.go_on_starting(edit self, box: Box) {
     :reported_power(report) => report.address == box.address
     :asked_for_television(address) => address == box.address
     :claimed_screen(place) => place == box.place
+    :bar_took_sound | :bar_let_go => box.kind == :sound_bar
     else => false
   })
 
@@ -421,6 +456,11 @@ fn Room.finish_starting(edit self, box: Box) {
   @unit(box).state = :on
   if replace(edit @unit(box).is_off_wire, false) { @announce(box) }
   cause = @unit(box).cause
+  if box.kind == :sound_bar {
+    takes_sound = cause == :person or @unit(box).takes_sound_when_woken
+    @set_sound(takes_sound, says_so: takes_sound)
+  }
+
   if box.kind != :source or (cause == :library and not @unit(box).quirks.grabs_screen_when_woken) {
     return
   }
@@ -466,6 +506,11 @@ pub fn Room.pass(edit self, duration: Duration) {
         busy_at = @now
         box = @units[at].box
         if up_at <= @now { @finish_starting(box) } else { @go_on_starting(box) }
+      }
+
+      if @units[at].takes_at is some(time) and time <= @now {
+        @units[at].takes_at = none
+        @set_sound(true, says_so: true)
       }
     }
 
@@ -540,7 +585,7 @@ pub fn Room.use_remote(edit self, choice: u16?) {
 }
 
 pub fn Room.choose_output(edit self, output: Output) {
-  @output = output
+  (@output, @bar_pressed_at) = (output, none)
   @report(:chose_output(output))
 }
 

@@ -1,7 +1,7 @@
 // Plays random evenings in a room of simulated boxes, and checks the rules in NOTES.md.
 
 import random
-import /src/messages { Command }
+import /src/messages { Command, Output }
 import ./bench { Bench }
 import ./room { Box, Kind, Pick, Quirks, Room, RouteAnswer }
 
@@ -75,10 +75,15 @@ fn Room.check_outcome(edit self) {
   status = @director.status()
   choice = @choice else {
     @insist("the television stays off", status == :off and not @is_television_on)
-    @insist(
-      "turning off leaves no hub on",
-      @units.all(unit => unit.box.kind is :source | :plain_switch or unit.state == :asleep),
-    )
+    off_at = @remote_used_at else 0s
+    for unit in @units {
+      if unit.box.kind is :source | :plain_switch { continue }
+      is_pressed = unit.pressed_at + unit.start_time >= off_at
+      @insist(
+        "turning off leaves no hub on, unless it was pressed since or was still starting from a press",
+        unit.state == :asleep or is_pressed,
+      )
+    }
 
     return
   }
@@ -276,6 +281,94 @@ test "after any evening, a claim gets the screen if its press is heard within 10
   route = sent.last_where(command => command is :route(_))
   expect route == :route(box.place)
     or (route is none and room.choice == box.place and not is_turned_off)
+}
+
+type SoundAction = choose(Output) | press_bar | bar_takes | bar_lets_go
+
+fn Room.act_on_sound(edit self, action: SoundAction) {
+  @log("* {action}")
+  match action {
+    :choose(output) => {
+      was_watching = @director.status() == :watching
+      @choose_output(output)
+      @insist("the picture stays", not was_watching or @director.status() == :watching)
+    }
+    :press_bar => if @bar() is some(bar) and not @unit(bar).is_off_wire {
+      @report(:pressed_on(bar.address))
+      @start(bar, :person)
+      @unit(bar).pressed_at = @now
+      @set_sound(true, says_so: true)
+    }
+    :bar_takes => @set_sound(true, says_so: true)
+    // If this crosses the command that gives it the sound, only its word can show that it's
+    // playing.
+    :bar_lets_go => if @bar() is some(bar) {
+      @unit(bar).confirms_sound = true
+      @set_sound(false, says_so: true)
+    }
+  }
+}
+
+// Checks the sound in a room that has been left alone for a while.
+fn Room.check_sound(edit self) {
+  if not @is_television_on { return }
+  @insist("the volume keys go to what's playing", @volume_goes_to() == @playing())
+}
+
+test "the rules hold through evenings in which the output changes, and the bar acts up" (
+  seed: u64,
+) {
+  set_time_limit(120s)
+  var rng = random.new(seed)
+  boxes = each(copy usual_boxes[..], random_boxes(edit rng))
+  var room = Room.new(boxes, List.filled_by(boxes.size, _ => random_quirks(edit rng)))
+  if room.bar() is some(bar) {
+    edit unit = room.unit(bar)
+    unit.confirms_sound = rng.below(2) == 0
+    unit.takes_sound_when_woken = rng.below(2) == 0
+    if rng.below(3) == 0 { unit.takes_back_after = rng.below(100) * 100ms }
+  }
+
+  sound_actions: List<SoundAction> = [
+    :choose(:speakers),
+    :choose(:speakers),
+    :choose(:bar),
+    :press_bar,
+    :bar_takes,
+    :bar_lets_go,
+  ]
+  for _ in 0..rng.below(31) {
+    if rng.below(5) < 2 {
+      room.act_on_sound(sound_actions[rng.below(6)])
+    } else {
+      room.act(random_action(edit rng))
+    }
+
+    pause = Pause.all[rng.below(6)]
+    room.pass(pause.length)
+    if pause == :long {
+      room.check_outcome()
+      room.check_sound()
+    }
+  }
+
+  last = room.source(rng.below(12))
+  room.use_remote(last.place)
+  room.pass(3m)
+  output = Output.all[rng.below(2)]
+  room.act_on_sound(:choose(output))
+  sent = room.sent_within(3m)
+  room.insist("the source is up", room.shows(last.place) and room.director.status() == :watching)
+  room.insist(
+    "a change of output sends no input or route",
+    not sent.any(command => command is :show_input(_) | :switch_input(_) | :route(_)),
+  )
+
+  is_stubborn = sent.has(:release_sound)
+    and room.units.any(unit => unit.state == :on and unit.takes_back_after is not none)
+  is_on_bar = room.bar() is not none and (output == :bar or is_stubborn)
+  room.insist("the sound is where I chose", (room.playing() == :bar) == is_on_bar)
+  room.check_sound()
 }
 
 // Returns a room with any tree, after a short evening.

@@ -39,10 +39,10 @@ test "a bar that takes the sound is told to let go, unless I've just pressed its
   room.report(:pressed_on(bar.address))
   room.pass(2s)
   is_overruled = each(false, true)
-  if is_overruled { room.choose_output(:speakers) } else { room.output = :bar }
+  if is_overruled { room.choose_output(:speakers) }
   room.pass(2s)
   room.take_sound()
-  expect room.director.output() == room.output
+  expect (room.director.output() == :speakers) == is_overruled
   if is_overruled {
     expect room.sent_within(1m) == releases(1) and room.volume_goes_to() == :speakers
   } else {
@@ -84,7 +84,7 @@ test "a bar that keeps taking the sound back is told six times, and then left pl
 test "it's left playing until it lets go or goes off, and its count goes on" {
   var room = left_playing()
   match each("lets go", "goes off", "leaves") {
-    "lets go" => room.report(:bar_let_go)
+    "lets go" => room.set_sound(false, says_so: true)
     "goes off" => room.turn_off_by_hand(bar)
     else => room.report(:left(bar.address))
   }
@@ -94,6 +94,19 @@ test "it's left playing until it lets go or goes off, and its count goes on" {
   if room.director.devices().size == 2 { room.announce(bar) }
   room.take_sound()
   expect room.sent_within(1m).is_empty() and room.volume_goes_to() == :bar
+}
+
+test "a bar that's left playing gets the volume keys, even if it was toggled a moment ago" {
+  var room = Bench.new()
+  room.announce(bar.address, bar.place, :toggle)
+  room.watch(streamer.place)
+  room.answer(bar.address, :standby)
+  _ = room.commands()
+  room.answer(bar.address, :standby)
+  expect room.commands().has(:toggle_power(bar.address))
+  room.report(:chose_output(:speakers))
+  for _ in 0..6 { room.report(:bar_took_sound) }
+  expect room.director.playing() == :bar
 }
 
 test "nothing but a choice has a bar that's left playing told again" {

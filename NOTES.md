@@ -148,6 +148,8 @@ README.md's limits are the only exceptions.
 - Letting go sends nothing, and never changes the output.
 - Taking the sound shows that it's on, as a claim does. With the bar chosen, one that comes up this way is given
   the source's sound.
+- A bar that comes up this way while it's being asked about its power only gets the route and the sound again
+  five times, until the next choice or until it leaves the wire. Rule 7 needs that of one that misreports its power.
 - With the speakers chosen, taking it chooses the bar if its own button was pressed in the last 90 s, with no
   choice of output since. Otherwise it's told to let go, for the first five such reports since the last choice of
   source or output. After those it's left playing, until it lets go, goes off, leaves the wire or I choose again.

@@ -707,10 +707,8 @@ fn Director.hear_sound_taken(edit self, index: Size, now: MonotonicTime) {
 
   if @goal is :watch(_) and @sound.is_bar_asked_for(now) { @choose_output(:bar, now) }
   @sound.note_taken(now)
-  :watch(current) = edit @goal else return
-  match @sound.output {
-    :bar => current.note_up(@tree.devices[index], now)
-    :speakers => current.note_awake(@tree.devices[index], now)
+  if edit @goal is :watch(current) {
+    current.note_sound_taken(@tree.devices[index], @sound.output, now)
   }
 }
 

@@ -22,6 +22,10 @@ table wake_tries(power_key: PowerKey) -> Size {
   :toggle   => 3
 }
 
+// A bar that answers a route or the sound by taking the sound, and says "standby" when it's asked,
+// seems to come up again and again. It's only sent those this many times.
+const most_comebacks = 5
+
 type Attempt {
   // From then on, the devices behind this one stop waiting for it.
   overdue_at: MonotonicTime,
@@ -73,6 +77,8 @@ pub type Plan {
   bar_chosen_at: MonotonicTime? = none,
   bar_place: Place? = none,
   sound_held_until: MonotonicTime = power.long_ago,
+  // How many times the bar has come up by taking the sound, while it was being asked.
+  bar_comebacks: Int = 0,
   jobs: Map<Place, Job> = Map(),
   // Where other boxes have been refused the screen, whether or not they've announced themselves.
   rebuffs: Map<Place, Rebuff> = Map(),
@@ -328,8 +334,21 @@ pub fn Plan.note_awake(edit self, device: Device, now: MonotonicTime, needs_rout
   if is_wanted { @note_up(device, now, needs_route) }
 }
 
-// The same, for a device that's known to be wanted.
-pub fn Plan.note_up(edit self, device: Device, now: MonotonicTime, needs_route: Bool = true) {
+pub fn Plan.note_sound_taken(edit self, bar: Device, output: Output, now: MonotonicTime) {
+  if output is :speakers and not place.carries(bar.place, @source) { return }
+  if @job(bar.place) is not :waking(_) {
+    @note_up(bar, now, needs_route: true)
+  } else if @bar_comebacks < most_comebacks {
+    @note_up(bar, now, needs_route: true)
+    if @is_up(bar.place) { @bar_comebacks += 1 }
+  } else {
+    was_sound_sent = @is_sound_sent
+    @note_up(bar, now, needs_route: false)
+    @is_sound_sent = was_sound_sent
+  }
+}
+
+fn Plan.note_up(edit self, device: Device, now: MonotonicTime, needs_route: Bool) {
   if device.power.belief is not :awake or @is_up(device.place) { return }
   @jobs[device.place] = :awake
   if device.place == @source {
@@ -372,6 +391,7 @@ pub fn Plan.note_gone(edit self, device: Device, now: MonotonicTime) {
 // up or been given up on, this may be the same device in standby, so it's watched but not woken.
 pub fn Plan.note_arrival(edit self, device: Device, now: MonotonicTime) {
   if @is_stepping(device.place) and @job(device.place) is not :not_started { @is_by_hand = false }
+  if device.address == messages.sound_bar { @bar_comebacks = 0 }
   attempt = match @job(device.place) {
     :not_started => return
     :waking(current) if now < current.ends_at => {
@@ -394,6 +414,7 @@ pub fn Plan.drop_sound(edit self, now: MonotonicTime) {
   @jobs.retain((location, _) => place.carries(location, source))
   @is_sound_sent = false
   @bar_chosen_at = none
+  @bar_comebacks = 0
 }
 
 // Starts again on the sound bar and its hubs, when the viewer chooses the bar.

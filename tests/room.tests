@@ -77,8 +77,10 @@ pub data Unit {
   // It says so when it's given the sound or is told to let go. It always does if it acts by itself.
   confirms_sound: Bool = false,
   takes_sound_when_woken: Bool = false,
-  // How long after it's told to let go that it takes the sound back, if it does, and when that is.
+  // How long after it's told to let go that it takes the sound back, if it does.
   takes_back_after: Duration? = none,
+  // How long after any route that it takes the sound, if it does.
+  takes_after_route: Duration? = none,
   takes_at: Duration? = none,
   // Its answer about its power, if that's the same whatever it's doing.
   always_says: PowerStatus? = none,
@@ -429,6 +431,7 @@ fn Room.answer_route(edit self, box: Box) {
 }
 
 fn Room.retort(edit self, box: Box) {
+  if @unit(box).takes_after_route is some(delay) { @unit(box).takes_at = @now + delay }
   retort = @unit(box).retort else return
   if @unit(box).state != :on { return }
   due = @now + retort.delay

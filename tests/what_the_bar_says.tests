@@ -1,8 +1,9 @@
 // The sound bar's reports that it has taken the sound or let go.
 
-import /src/messages { Command, PowerReport }
+import /src/messages { Command, Output, PowerReport }
+import /src/power { PowerStatus }
 import ./bench { Bench, bar_input }
-import ./room { Room }
+import ./room { ReplyTenths, Room }
 import ./usual_room { bar, console, streamer, watching, with_boxes }
 
 fn Room.take_sound(edit self) {
@@ -165,7 +166,7 @@ test "a bar that already has my sound gets nothing more for taking it" {
 
 test "a bar that carries my picture is switched when it comes up by taking the sound" {
   var room = watching(console.place, [])
-  output: messages.Output = each(:bar, :speakers)
+  output = each(Output.all)
   room.choose_output(output)
   room.pass(1m)
   room.turn_off_by_hand(bar)
@@ -178,7 +179,7 @@ test "a bar that carries my picture is switched when it comes up by taking the s
 
 test "with the television off, what the bar says sends nothing and leaves the output alone" {
   var room = Bench.new()
-  output: messages.Output = each(:bar, :speakers)
+  output = each(Output.all)
   room.report(:chose_output(output))
   room.report(:pressed_on(bar.address))
   room.report(:bar_took_sound)
@@ -194,4 +195,38 @@ test "what the bar says is refused if there's no bar, though an output can be ch
   room.report(:chose_output(each(:bar, :speakers)))
   expect room.report(each(:bar_took_sound, :bar_let_go)) fails :unknown_device
   expect room.commands().is_empty() and room.director.playing() == :speakers
+}
+
+test "a bar that's turned on by hand gets the sound every time, even if it leaves the wire" {
+  var room = watching(streamer.place, [])
+  room.unit(bar).quirks.leaves_wire_while_starting = each(true, false)
+  for _ in 0..10 {
+    room.turn_off_by_hand(bar)
+    room.pass(1s)
+    room.start(bar, :person)
+    expect room.orders_within(5s) == [:send_sound(streamer.place)]
+  }
+}
+
+type Tenths = Int where 0 <= it <= 99
+
+test "the wire goes quiet, though a bar takes the sound after each command and misreports its power" (
+  output: Output,
+  is_for_picture: Bool,
+  reply_tenths: ReplyTenths,
+  delay: Tenths,
+  always_says: PowerStatus,
+) {
+  var room = with_boxes([])
+  edit unit = room.unit(bar)
+  unit.quirks.reply_tenths = reply_tenths
+  unit.always_says = always_says
+  unit.confirms_sound = true
+  unit.takes_sound_when_woken = true
+  unit.takes_back_after = delay * 100ms
+  unit.takes_after_route = delay * 100ms
+  room.choose_output(output)
+  room.use_remote(if is_for_picture { console.place } else { streamer.place })
+  room.pass(10m)
+  room.insist("the wire goes quiet", room.sent_within(5m).all(command => command is :standby(_)))
 }

@@ -3,6 +3,11 @@
 
 using namespace living_room;
 
+static void print_sound(const Director &director) {
+  static const char *const places[] = {"on the sound bar", "on the speakers", "nowhere"};
+  std::printf("The sound is playing %s.\n", places[director.playing()]);
+}
+
 int main() {
   Daemon daemon;
   daemon.is_printing = true;
@@ -22,6 +27,17 @@ int main() {
   std::puts("Someone turns the streamer on.");
   daemon.turn_on_by_hand(streamer);
   daemon.run_for(20min);
+
+  std::puts("It's getting late, so the viewer chooses the speakers and turns it down.");
+  daemon.report(chose_output(director_Output_speakers));
+  daemon.report(pressed_volume(director_VolumeKey_down));
+  daemon.run_for(20min);
+  print_sound(daemon.director);
+
+  std::puts("The viewer chooses the sound bar again.");
+  daemon.report(chose_output(director_Output_bar));
+  daemon.run_for(1min);
+  print_sound(daemon.director);
 
   std::puts("The viewer turns the television off.");
   daemon.report(turned_off());

@@ -21,11 +21,20 @@ Someone turns the streamer on.
   3631.1 s  route 1000
   3631.4 s  sound of 1000 to the sound bar
   4231.3 s  standby the console
+It's getting late, so the viewer chooses the speakers and turns it down.
+  4830.0 s  television volume down
+  4830.1 s  sound bar to let go of the sound
+  5430.1 s  standby the sound bar
+The sound is playing on the speakers.
+The viewer chooses the sound bar again.
+  6030.0 s  power on the sound bar
+  6034.3 s  sound of 1000 to the sound bar
+The sound is playing on the sound bar.
 The viewer turns the television off.
-  4830.0 s  television off
-  4830.1 s  standby the console
-  4830.2 s  standby the sound bar
-  4830.3 s  standby the streamer
+  6090.0 s  television off
+  6090.1 s  standby the console
+  6090.2 s  standby the sound bar
+  6090.3 s  standby the streamer
 What the library has learned:
   1000 streamer
   2000 sound bar, answers in 0.2 s, wakes in 4.5 s

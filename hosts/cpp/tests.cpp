@@ -65,6 +65,12 @@ static void survives_an_unknown_power_status() {
   CHECK(director.devices()[0].power == director_Belief_unknown);
 }
 
+static void survives_an_unknown_output() {
+  Director director;
+  CHECK(is_invalid(director, chose_output(2)));
+  CHECK(director.output() == director_Output_bar && director.playing() == director_Playing_nowhere);
+}
+
 using Lines = std::vector<std::string>;
 
 static void one_button_brings_up_the_console() {
@@ -101,6 +107,27 @@ static void an_update_does_not_keep_the_screen() {
   CHECK(daemon.run_for(1h) == (Lines{"television to input 2", "sound bar to input 1", "route 2100",
                                      "sound of 2100 to the sound bar", "standby the streamer"}));
   CHECK(daemon.is_on(console) && daemon.is_on(director_sound_bar));
+}
+
+static void the_output_follows_the_viewer_and_not_the_bar() {
+  Daemon daemon;
+  daemon.report(chose(streamer_place));
+  daemon.run_for(2min);
+  daemon.report(chose_output(director_Output_speakers));
+  CHECK(daemon.run_for(1min) == Lines{"sound bar to let go of the sound"});
+  daemon.report(bar_took_sound());
+  CHECK(daemon.run_for(1min) == Lines{"sound bar to let go of the sound"});
+  CHECK(daemon.director.output() == director_Output_speakers);
+  CHECK(daemon.director.playing() == director_Playing_speakers);
+
+  daemon.report(pressed_on(director_sound_bar));
+  daemon.report(bar_took_sound());
+  CHECK(daemon.run_for(1min) == Lines{"sound of 1000 to the sound bar"});
+  CHECK(daemon.director.output() == director_Output_bar);
+  CHECK(daemon.director.playing() == director_Playing_bar);
+
+  daemon.report(bar_let_go());
+  CHECK(daemon.director.playing() == director_Playing_speakers);
 }
 
 // A faulty device could announce itself at every place there is, and send anything at all.
@@ -168,9 +195,11 @@ int main() {
   builds_the_tree();
   refuses_nonsense();
   survives_an_unknown_power_status();
+  survives_an_unknown_output();
   one_button_brings_up_the_console();
   a_change_of_mind_leaves_the_console_asleep();
   an_update_does_not_keep_the_screen();
+  the_output_follows_the_viewer_and_not_the_bar();
   survives_a_flood();
   survives_any_bytes();
   survives_any_time();

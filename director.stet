@@ -21,7 +21,10 @@ import ./src/screen_rules {
 }
 import ./src/shutdown { Shutdown }
 import ./src/sound { Sound }
-import ./src/sound_rules { where_playing }
+import ./src/sound_rules {
+  adds_nothing, carries_bar, chosen_output, counts_taking, is_off_sound_path, keeps_picture,
+  where_playing,
+}
 import ./src/status_rules { agrees_with_power, has_done_nothing, has_only_done, is_showing }
 import ./src/tree { Tree }
 import ./src/volume { Presses }
@@ -53,6 +56,23 @@ pub type Director {
     @is_television_on == old @is_television_on and @answers.routed_at == (old @answers).routed_at
   }
 
+  // **Only the viewer changes the output.**
+  claim every method except [report, choose_output, hear_sound_taken] {
+    @sound.output == (old @sound).output
+  }
+
+  claim every method except [report, choose_output, hear_sound_taken, hear_press] {
+    @sound.pressed_at == (old @sound).pressed_at
+  }
+
+  // **No blind toggle.**
+  claim every method except [report, hear_power] { @tree.has_no_new_checks(old @tree) }
+
+  // **The bar is told five more times.**
+  claim every method except [report, hear_sound_taken, next_command, note_sent] {
+    adds_nothing(@sound, old @sound)
+  }
+
 // A connected device, and what's been learned about it.
 pub data DeviceSummary {
   address: u8,
@@ -71,6 +91,7 @@ pub data DeviceSummary {
 // Starts with the television off, no devices known, and the sound bar as the output.
 export fn Director.new() -> Director {
   claim result.tree.devices.is_empty() and result.goal.choice() is none
+  claim result.sound.output is :bar
 
   Director { tree: Tree.new() }
 }
@@ -138,6 +159,9 @@ export fn Director.report(edit self, event: Event, uptime: Duration) fails Refus
         wakes_no_other(address, @goal, old @goal, old @tree) and keeps_presses(@tree, old @tree)
       }
       :rerouted(_) => (@goal.choice() is none) == ((old @goal).choice() is none)
+      :bar_took_sound if @sound.output == (old @sound).output => {
+        wakes_no_other(none, @goal, old @goal, old @tree)
+      }
       else => true
     }
   }
@@ -219,6 +243,42 @@ export fn Director.report(edit self, event: Event, uptime: Duration) fails Refus
     }
   }
 
+  // **Only the viewer changes the output,** with the remote or with the bar's own button.
+  claim if succeeds {
+    match chosen_output(event, old @sound, old @goal, @now) {
+      some(output) => @sound.output == output and @sound.pressed_at == power.long_ago
+      none => {
+        is_pressed = event is :pressed_on(address) and address == messages.sound_bar
+        @sound.output == (old @sound).output
+          and @sound.pressed_at == if is_pressed { @now } else { (old @sound).pressed_at }
+      }
+    }
+  }
+
+  // **A change of output keeps the picture.**
+  claim if event is :chose_output(_) and succeeds {
+    keeps_picture(@goal, old @goal) and identical(@tree, old @tree)
+  }
+
+  // **The bar is told five more times,** and only then left playing.
+  claim if succeeds and event is :bar_took_sound and @sound.output is :speakers {
+    counts_taking(@sound, old @sound, @now) and @sound.is_told == (old @sound).is_told
+  } else {
+    adds_nothing(@sound, old @sound)
+  }
+
+  claim if succeeds and (event is :chose_output(_) | :chose(_)) {
+    @sound.retold == 0 and not @sound.is_left_playing
+  }
+
+  claim if event is :undelivered(:release_sound) and succeeds { not @sound.is_told }
+
+  // **Volume goes to what's playing,** by the bar's own word. Letting go starts nothing.
+  claim if succeeds and event is :bar_took_sound { @sound.grip is not :let_go }
+  claim if succeeds and event is :bar_let_go {
+    @sound.grip is :let_go and not @sound.is_left_playing and identical(@goal, old @goal)
+  }
+
   now = @checked_time(uptime)
   bar_before = @tree.bar_power()
 
@@ -230,7 +290,7 @@ export fn Director.report(edit self, event: Event, uptime: Duration) fails Refus
     :claimed_screen(source) => @hear_claim(checked_place(source), now)
     :rerouted(source) => {
       input = checked_place(source)
-      @hear_from_hub(place.parent(input), now)
+      @hear_from_hub(input, now)
       @hear_reroute(input, now)
     }
     :undelivered(command) => @hear_undelivered(command, now)
@@ -261,7 +321,10 @@ export fn Director.next_command(edit self, uptime: Duration) -> Command? fails R
 
   // **No leftovers.** Whatever is sent suits the latest choice.
   claim @goal.choice() == (old @goal).choice()
-  claim if succeeds and result is some(command) { suits(command, @goal.choice(), old @tree) }
+  claim if succeeds and result is some(command) {
+    suits(command, @goal.choice(), @sound.output, old @tree)
+  }
+
   claim if succeeds and result is some(:bar_volume(_) | :television_volume(_)) {
     not (old @presses).is_empty()
   }
@@ -335,7 +398,24 @@ export fn Director.next_command(edit self, uptime: Duration) -> Command? fails R
   claim if succeeds and result is some(:standby(address)) {
     rules.has_no_part_in_sound(address, old @goal, old @tree)
       or rules.is_part_of_shutdown(address, old @goal, old @tree, @now)
+      or (old @goal is :watch(_) and is_off_sound_path(old @sound))
   }
+
+  // Whatever the rules for the sound path, a bar that gets the volume keys stays on with its hubs.
+  claim if succeeds and result is some(:standby(address)) and carries_bar(address, old @tree) {
+    where_playing(old @sound, old @tree, old @is_television_on) is :speakers
+      or rules.is_part_of_shutdown(address, old @goal, old @tree, @now)
+  }
+
+  // **The bar is told five more times.** Each command to let go was due, and only that tells it.
+  claim if succeeds and result is some(:release_sound) {
+    (old @sound).release_at is some(time) and time <= @now and @sound.release_at is none
+  } else {
+    @sound.release_at == (old @sound).release_at and @sound.is_told == (old @sound).is_told
+  }
+
+  claim @sound.retold == (old @sound).retold
+    and @sound.is_left_playing == (old @sound).is_left_playing
 
   claim is_same_shutdown(@goal, old @goal, false)
 
@@ -513,6 +593,7 @@ fn Director.hear_claim(edit self, source: Place, now: MonotonicTime) {
   @answers.note_claim(source, now)
   index = @tree.find_at(source) else {
     @goal.refuse(source, @answers.needs_route(source), now)
+    prove takes_screen_back(source, @goal, @answers)
     return
   }
 
@@ -521,7 +602,9 @@ fn Director.hear_claim(edit self, source: Place, now: MonotonicTime) {
   device.used_at = now
   @goal.note_awake(device, now, needs_route: @answers.needs_route(source))
   @goal.note_claim()
+  prove shows_person(source, @tree, now) == shows_person(source, old @tree, now)
   @settle_claim(index, now)
+  prove if not shows_person(source, old @tree, now) { takes_screen_back(source, @goal, @answers) }
 }
 
 fn Director.settle_claim(edit self, index: Size, now: MonotonicTime) {
@@ -565,8 +648,11 @@ fn Director.settle_claim(edit self, index: Size, now: MonotonicTime) {
 }
 
 // A hub that changes its input may have been turned on, with no word about its power.
-fn Director.hear_from_hub(edit self, hub: Place, now: MonotonicTime) {
-  index = @tree.find_at(hub) else return
+fn Director.hear_from_hub(edit self, input: Place, now: MonotonicTime) {
+  claim follows_event(@tree, old @tree, :rerouted(input), now)
+  claim records_signs(@tree, old @tree, none, now)
+
+  index = @tree.find_at(place.parent(input)) else return
   @tree.devices[index].power.note_stirring(now)
 }
 
@@ -667,7 +753,10 @@ fn Director.hear_undelivered(edit self, command: Command, now: MonotonicTime) {
 fn Director.hear_press(edit self, index: Size, now: MonotonicTime) {
   require index < @tree.devices.size
 
+  spec is_bar = (old @tree).devices[index].address == messages.sound_bar
+
   claim records_signs(@tree, old @tree, :pressed_on(@tree.devices[index].address), now)
+  claim @sound.pressed_at == if is_bar { now } else { (old @sound).pressed_at }
   claim @goal.choice() == @tree.devices[index].place
     or (@goal.choice() == (old @goal).choice() and @tree.devices[index].record.is_press_waiting())
   claim @goal.choice() == (old @goal).choice() or is_count_fresh(@answers)
@@ -697,8 +786,35 @@ fn Director.hear_volume(edit self, key: VolumeKey, now: MonotonicTime) {
   @tree.tell_all((edit device) => device.record.note_viewer_present())
 }
 
+// The bar is on. If the viewer has just pressed its button, they want the sound there.
 fn Director.hear_sound_taken(edit self, index: Size, now: MonotonicTime) {
   require index < @tree.devices.size
+
+  proved require @tree.devices[index].address == messages.sound_bar
+
+  claim records_signs(@tree, old @tree, none, now)
+  claim @goal.choice() == (old @goal).choice() and is_same_shutdown(@goal, old @goal, false)
+  claim has_done_nothing(@goal, old @goal, none, now)
+  claim follows_event(@tree, old @tree, :bar_took_sound, now)
+  claim @sound.grip is not :let_go
+  claim if chosen_output(:bar_took_sound, old @sound, old @goal, now) is some(output) {
+    @sound.output == output and @sound.pressed_at == power.long_ago and @presses.is_empty()
+  } else {
+    @sound.output == (old @sound).output
+      and @sound.pressed_at == (old @sound).pressed_at
+      and identical(@presses, old @presses)
+  }
+
+  claim if @sound.output is :speakers {
+    counts_taking(@sound, old @sound, now) and @sound.is_told == (old @sound).is_told
+  } else {
+    adds_nothing(@sound, old @sound)
+  }
+
+  claim @tree.bar_power() is some(:awake | :unknown)
+  claim if @sound.output == (old @sound).output {
+    wakes_no_other(none, @goal, old @goal, old @tree)
+  }
 
   edit bar = @tree.devices[index]
   if bar.power.belief is :asleep { idle.note_waking(edit bar, @goal, now) }
@@ -714,6 +830,8 @@ fn Director.hear_sound_taken(edit self, index: Size, now: MonotonicTime) {
 
 // This isn't a choice of source, so the plan for the picture goes on.
 fn Director.choose_output(edit self, output: Output, now: MonotonicTime) {
+  claim keeps_picture(@goal, old @goal) and has_done_nothing(@goal, old @goal, none, now)
+
   @sound.choose(output, now)
   @presses = Presses.new()
   :watch(current) = edit @goal else return
@@ -730,6 +848,7 @@ fn Director.obey(edit self, take new_goal: Goal, now: MonotonicTime) {
   claim records_signs(@tree, old @tree, none, now)
   claim has_same_power(@tree, old @tree)
   claim identical(@goal, old new_goal) and @presses.is_empty() and is_count_fresh(@answers)
+  claim @sound.retold == 0 and not @sound.is_left_playing
 
   @pursue(new_goal)
   @answers.note_choice()
@@ -792,6 +911,11 @@ fn Director.note_sent(edit self, command: Command) {
   claim has_only_done(command, @goal, old @goal, @tree)
   claim follows_command(@tree, old @tree, command, @now)
   claim if command is :toggle_power(address) { not @tree.is_checked(address) }
+  claim if command is :release_sound {
+    @sound.release_at is none
+  } else {
+    @sound.release_at == (old @sound).release_at and @sound.is_told == (old @sound).is_told
+  }
 
   match command {
     :television_on => @is_television_on = true

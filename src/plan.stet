@@ -175,8 +175,9 @@ pub fn Plan.next_command(self, tree: Tree, output: Output, now: MonotonicTime) -
     any device in tree.devices { device.address == switch.address and @is_up(device.place) }
   }
 
-  claim if result is some(command) { brings_up(command, @source, tree) }
+  claim if result is some(command) { brings_up(command, @source, output, tree) }
   claim if result is some(:route(_)) { not @route.is_done() }
+  claim result is not some(:release_sound)
   claim if result is some(:toggle_power(address)) {
     any device in tree.devices {
       device.address == address and device.power.checked_at is some(at) and now <= at + 2s
@@ -334,6 +335,8 @@ pub fn Plan.note_awake(edit self, device: Device, now: MonotonicTime, needs_rout
   if is_wanted { @note_up(device, now, needs_route) }
 }
 
+// Records that the bar has shown that it's on by taking the sound, even if it hasn't been asked
+// yet.
 pub fn Plan.note_sound_taken(edit self, bar: Device, output: Output, now: MonotonicTime) {
   if output is :speakers and not place.carries(bar.place, @source) { return }
   if @job(bar.place) is not :waking(_) {
@@ -405,6 +408,8 @@ pub fn Plan.note_arrival(edit self, device: Device, now: MonotonicTime) {
 
 // Drops all that was done or still to do for the sound alone, when the viewer chooses an output.
 pub fn Plan.drop_sound(edit self, now: MonotonicTime) {
+  claim @has_same_picture(old self)
+
   source = @source
   is_starting = @jobs.any((location, _) => {
     not place.carries(location, source) and @is_waiting_for(location, now)
@@ -419,11 +424,17 @@ pub fn Plan.drop_sound(edit self, now: MonotonicTime) {
 
 // Starts again on the sound bar and its hubs, when the viewer chooses the bar.
 pub fn Plan.call_bar(edit self, tree: Tree, now: MonotonicTime) {
+  claim @has_same_picture(old self) and not @is_sound_sent
+
   @drop_sound(now)
   @bar_chosen_at = now
   @bar_place = tree.bar_place()
   bar = @bar_place else return
-  for location in path_to(bar) { @try_again(location, tree, now) }
+  for location in path_to(bar) {
+    invariant @has_same_picture(old self) and not @is_sound_sent
+
+    @try_again(location, tree, now)
+  }
 }
 
 // Gives a device on the picture's way all its tries again, unless it's up. The picture only goes
@@ -521,6 +532,19 @@ pub spec fn Plan.may_wake(self, location: Place) -> Bool {
 }
 
 pub spec fn Plan.is_switched(self, hub: Place) -> Bool { @job(hub) is :switched }
+
+// All that was done for the picture in `before` still is, and nothing else counts as done.
+pub spec fn Plan.has_same_picture(self, before: Plan) -> Bool {
+  @source == before.source
+    and @is_input_shown == before.is_input_shown
+    and identical(@route, before.route)
+    and @is_by_hand == before.is_by_hand
+    and every location: Place {
+      is_on_way = place.is_on_the_way(location, @source)
+      @is_up(location) == (is_on_way and before.is_up(location))
+        and @is_switched(location) == (is_on_way and before.is_switched(location))
+    }
+}
 
 pub fn Plan.is_chosen_hub(self, hub: Place) -> Bool { hub == @source and hub != place.television }
 

@@ -2,48 +2,53 @@
 
 import ./goal { Goal }
 import ./intent { Record }
-import ./messages { Announcement, Command, Event, Playing, VolumeKey }
+import ./messages { Announcement, Command, Event, Output, Playing, VolumeKey }
 import ./place { Place, digit, is_on_the_way, is_place, leads_to }
 import ./power { Belief, Power, long_ago }
 import ./tree { Device, Tree }
 
-// The device carries the picture from `source`, or the sound to the sound bar.
-pub spec fn is_needed(device: Device, source: Place, tree: Tree) -> Bool {
+// The device carries the picture from `source`, or the sound to a sound bar that's the output.
+pub spec fn is_needed(device: Device, source: Place, output: Output, tree: Tree) -> Bool {
   is_on_the_way(device.place, source) or any bar in tree.devices {
-    bar.address == messages.sound_bar and is_on_the_way(device.place, bar.place)
+    output is :bar and bar.address == messages.sound_bar and is_on_the_way(device.place, bar.place)
   }
 }
 
-// The command is a step toward watching `source`.
-pub spec fn brings_up(command: Command, source: Place, tree: Tree) -> Bool {
+// The command is a step toward watching `source`, with its sound on `output`.
+pub spec fn brings_up(command: Command, source: Place, output: Output, tree: Tree) -> Bool {
   match command {
     :television_on => true
     :show_input(input) => input == digit(source, 1)
     :ask_power(address) | :power_on(address) | :toggle_power(address) => {
       any device in tree.devices {
-        device.address == address and is_needed(device, source, tree)
+        device.address == address and is_needed(device, source, output, tree)
       }
     }
     :switch_input(switch) => any device in tree.devices {
       device.address == switch.address and leads_to(device.place, switch.input, source)
     }
-    :route(to) | :send_sound(to) => to == source
-    :release_sound => tree.has(messages.sound_bar)
+    :route(to) => to == source
+    :send_sound(to) => to == source and output is :bar and tree.has(messages.sound_bar)
+    :release_sound => output is :speakers and tree.has(messages.sound_bar)
     :television_off | :standby(_) | :bar_volume(_) | :television_volume(_) => false
   }
 }
 
 // The command makes sense if the viewer wants `choice`, or with none, wants the television off.
-pub spec fn suits(command: Command, choice: Place?, tree: Tree) -> Bool {
+pub spec fn suits(command: Command, choice: Place?, output: Output, tree: Tree) -> Bool {
   if command is :standby(_) | :bar_volume(_) | :television_volume(_) { return true }
-  if choice is some(source) { brings_up(command, source, tree) } else { command is :television_off }
+  if choice is some(source) {
+    brings_up(command, source, output, tree)
+  } else {
+    command is :television_off
+  }
 }
 
-// The device with this address has no part in the picture from `source`, or in the sound.
+// The device with this address has no part in the picture from `source`.
 pub spec fn is_spare(address: u8, source: Place, tree: Tree) -> Bool {
   every device in tree.devices {
     if device.address == address {
-      not is_needed(device, source, tree)
+      not is_on_the_way(device.place, source)
         and (source == place.television or not is_on_the_way(source, device.place))
     }
   }

@@ -30,10 +30,8 @@ pub type Sound {
   // It has been told to let go, and hasn't been chosen since.
   pub readonly is_told: Bool = false,
 }
-  claim if @output is :bar {
-    @release_at is none and not @is_left_playing and not @is_told
-  }
-  claim if @is_left_playing { @release_at is none }
+  claim if @output is :bar { @release_at is none and not (@is_left_playing or @is_told) }
+  claim if @is_left_playing { @release_at is none and @retold == most_retold }
 
 pub fn Sound.new() -> Sound { Sound {} }
 
@@ -97,6 +95,10 @@ pub fn Sound.note_let_go(edit self) {
 
 // Records what an event has done to the bar's power. That's none while it's off the wire.
 pub fn Sound.note_bar_power(edit self, before: Belief?, after: Belief?, now: MonotonicTime) {
+  claim @output == old @output and @pressed_at == old @pressed_at
+  claim @retold == old @retold and @is_told == old @is_told
+  claim @is_left_playing == (old @is_left_playing and after is some(:awake | :unknown))
+
   if after is none | some(:asleep | :waking) { @is_left_playing = false }
   if after is some(:asleep) { @release_at = none }
   if after is some(:awake) and before is not some(:awake) {

@@ -1,6 +1,8 @@
 // Where the sound plays, and what choosing that can't do. Nothing here is ever built.
 
-import ./messages { Playing }
+import ./goal { Goal }
+import ./messages { Event, Output, Playing }
+import ./place { is_on_the_way }
 import ./sound { Sound }
 import ./tree { Tree }
 
@@ -20,4 +22,55 @@ pub spec fn where_playing(sound: Sound, tree: Tree, is_television_on: Bool) -> P
   } else {
     :nowhere
   }
+}
+
+// The speakers are chosen, and the bar has been told to let go, isn't due to be told again, and
+// isn't left playing.
+pub spec fn is_off_sound_path(sound: Sound) -> Bool {
+  sound.output is :speakers
+    and sound.is_told
+    and sound.release_at is none
+    and not sound.is_left_playing
+}
+
+// The device with this address is the sound bar, or is between that and the television.
+pub spec fn carries_bar(address: u8, tree: Tree) -> Bool {
+  any device in tree.devices {
+    device.address == address and any bar in tree.devices {
+      bar.address == messages.sound_bar and is_on_the_way(device.place, bar.place)
+    }
+  }
+}
+
+// The output that the viewer chooses by this event, with the remote or with the bar's own button.
+pub spec fn chosen_output(event: Event, sound: Sound, goal: Goal, now: MonotonicTime) -> Output? {
+  is_asked_for = sound.output is :speakers and goal is :watch(_) and now <= sound.pressed_at + 90s
+  match event {
+    :chose_output(output) => output
+    :bar_took_sound if is_asked_for => :bar
+    else => none
+  }
+}
+
+// Nothing that was done for the picture is undone, and a run of presses on a hub goes on.
+pub spec fn keeps_picture(after: Goal, before: Goal) -> Bool {
+  :watch(plan) = after else return identical(after, before)
+  before is :watch(earlier) and plan.has_same_picture(earlier)
+}
+
+// The bar's first five reports since a choice make a command to let go due, and the rest leave it
+// playing.
+pub spec fn counts_taking(after: Sound, before: Sound, now: MonotonicTime) -> Bool {
+  if before.retold < 5 {
+    after.retold == before.retold + 1 and after.release_at == now and not after.is_left_playing
+  } else {
+    after.retold == 5 and after.release_at is none and after.is_left_playing
+  }
+}
+
+// The bar is no nearer to being left playing, and no more counts as told, than it was.
+pub spec fn adds_nothing(after: Sound, before: Sound) -> Bool {
+  after.retold <= before.retold
+    and (before.is_left_playing or not after.is_left_playing)
+    and (before.is_told or not after.is_told)
 }

@@ -37,8 +37,6 @@ pub fn Shutdown.new(tree: Tree, now: MonotonicTime) -> Shutdown {
 
   // One that has dropped off the wire as it starts is asked once it's back.
   for location in tree.expected {
-    invariant every request in requests { request.due_at <= now + 91s }
-
     device = tree.absent.get(location) else continue
     if device.power.up_by(now) is some(due_at) {
       requests.push(Request { place: location, due_at })

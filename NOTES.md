@@ -138,7 +138,7 @@ README.md's limits are the only exceptions.
 - With the speakers chosen, the bar and its hubs are only woken or asked for the picture. While a source is
   chosen, the bar is told to let go after each choice of source or output, and again when it comes up or joins
   the wire, unless it's believed to be in standby. If that isn't acknowledged, it alone is repeated after 1 s,
-  if it's still wanted.
+  if it's still wanted. Taking the screen back from another box doesn't repeat it.
 - A choice of source is whatever starts the counts of answers again, so a box that's turned on and a hub that's
   switched by hand count too.
 
@@ -163,7 +163,8 @@ README.md's limits are the only exceptions.
   expected can stay on. Nothing is sent for a shutdown more than 181 s after it.
 - With the speakers chosen and the status `watching`, a bar that has been told to let go and isn't left playing
   is off the sound path, unless it's due to be told again. It, its hubs and its sources then sleep like any
-  device. One that comes out of standby by taking the sound, with no press, woke by itself.
+  device. One that comes out of standby by taking the sound, with no press, woke by itself. It's no
+  longer left to update once it has been given the sound.
 - Otherwise the sound bar and its hubs never sleep automatically. Nor do its sources while it may be playing one
   of them. A bar in standby may be, from when it's woken, is pressed, asks for the television or changes its
   input, until it's next seen on.

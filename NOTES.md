@@ -1,9 +1,10 @@
 # Notes
 
 ## Open questions
-- **Should the hubs of a bar that was never told to let go sleep, if it's in standby?** The ticket only takes
-  a bar off the sound path once it has been told, and one that's in standby when I choose the speakers isn't
-  told. So its hubs stay on, as they do with the bar chosen.
+- **Should a box sleep during a stall if it may still be on the screen?** The ticket says that it doesn't matter
+  why it stalled, but rule 3 outranks it. A hub that was on and has stopped answering can't be switched, and may
+  still be showing my earlier source. So what's behind it stays on, all night if need be. "Sleep and volume" has
+  the cases.
 
 ## Rules that must always hold
 README.md's limits are the only exceptions.
@@ -26,6 +27,8 @@ README.md's limits are the only exceptions.
 10. While I've chosen the speakers, the bar is never given the sound, and nothing is woken for it. Only I
     change the output.
 11. Changing the output never costs me my picture, or turns the television on.
+12. A source that has gone off, or never came up, doesn't keep devices that I'm not using awake all night.
+13. When I turn my source on again, I get its picture, whatever has slept meanwhile.
 
 ## Other rules
 **The tree**
@@ -161,10 +164,20 @@ README.md's limits are the only exceptions.
 - A device that was starting then, or didn't acknowledge, is asked again, unless someone presses one of
   its buttons first. That's when it should be up, or is back on the wire, so one that's slower than
   expected can stay on. Nothing is sent for a shutdown more than 181 s after it.
-- With the speakers chosen and the status `watching`, a bar that has been told to let go and isn't left playing
-  is off the sound path, unless it's due to be told again. It, its hubs and its sources then sleep like any
-  device. One that comes out of standby by taking the sound, with no press, woke by itself. It's no
-  longer left to update once it has been given the sound.
+- The 10 minutes run while the status is `watching` or `stalled`, and go on from one to the other. While it's
+  `switching`, nothing sleeps and they start again. My source, the hubs on its way and anything behind a chosen hub
+  are in use even if they're off. Sleeping sends only standbys, and leaves the choice and the status alone.
+- While it's `stalled`, a device that may still be on the screen is in use too. That's any device, until the
+  television has been put on its input. After that, it's one behind a hub on my source's way that hasn't been
+  switched, with no hub in standby in front of that, if the hub:
+  - was last seen on, or
+  - was last seen in standby, but has been pressed, asked for the television or changed its input since it was
+    last woken, or
+  - is off the wire, never announces itself or isn't known to be on or off, and the route hasn't gone through.
+- With the speakers and a source chosen, a bar that has been told to let go and isn't left playing is off the sound
+  path, unless it's due to be told again. So is one that's in standby, with no sign of starting. It, its hubs and its
+  sources then sleep like any device. One that comes out of standby by taking the sound, with no press, woke by
+  itself. It's no longer left to update once it has been given the sound.
 - Otherwise the sound bar and its hubs never sleep automatically. Nor do its sources while it may be playing one
   of them. A bar in standby may be, from when it's woken, is pressed, asks for the television or changes its
   input, until it's next seen on.

@@ -387,11 +387,13 @@ export fn Director.next_command(edit self, uptime: Duration) -> Command? fails R
     }
   }
 
-  // **Nothing in use sleeps,** and nothing at all until the switch to the source has gone through.
+  // **Nothing in use sleeps,** and nothing at all while the status is `switching`.
   claim if succeeds and result is some(:standby(address)) and @goal.choice() is some(source) {
-    is_spare(address, source, old @tree)
-      and (old @goal).status(old @tree, @now) is :watching
-      and is_showing(old @goal, old @tree, old @is_television_on)
+    is_spare(address, source, old @tree) and match (old @goal).status(old @tree, @now) {
+      :watching => is_showing(old @goal, old @tree, old @is_television_on)
+      :stalled(_) => true
+      :off | :switching => false
+    }
   }
 
   // With the television on or off, only the viewer's turning off stops the sound.

@@ -9,6 +9,10 @@ import ./tree { Device, Tree }
 // How long a device that's out of use is left on, in case the viewer comes back to it.
 const idle_time = 10m
 
+// Use is only noted at each call, so it may have gone on for a moment longer. A stall allows for
+// that, so that nothing sleeps in it before its time is up.
+const stall_margin = 1s
+
 // How long a device that woke by itself is left to finish its update.
 pub const update_time = 30m
 
@@ -19,7 +23,7 @@ fn is_in_use(location: Place, goal: Goal, sound: Sound, tree: Tree, now: Monoton
   :watch(current) = goal else return false
 
   // Until a switch has gone through, any earlier source may still be on the screen.
-  if current.status(tree, now) is not :watching { return true }
+  if current.status(tree, now) is :switching { return true }
 
   carries(location, current.source) or may_show(current.source, location)
 }
@@ -57,9 +61,10 @@ pub fn next_command(goal: Goal, sound: Sound, tree: Tree, now: MonotonicTime) ->
     }
   }
 
+  wait = if goal.status(tree, now) is :stalled(_) { idle_time + stall_margin } else { idle_time }
   var furthest: (Place, u8)? = none
   for device in tree.devices {
-    is_due = now >= device.used_at + idle_time and now >= device.updating_until
+    is_due = now >= device.used_at + wait and now >= device.updating_until
     if not is_due
         or device.power.belief is :asleep
         or is_in_use(device.place, goal, sound, tree, now) {

@@ -84,6 +84,9 @@ pub data Unit {
   takes_at: Duration? = none,
   // Its answer about its power, if that's the same whatever it's doing.
   always_says: PowerStatus? = none,
+  answers_questions: Bool = true,
+  // If not, only a person or an update starts it.
+  can_be_woken: Bool = true,
   // Whether it has been asked, and has said "standby", since its last toggle.
   was_asked: Bool = false,
   was_checked: Bool = false,
@@ -340,7 +343,7 @@ fn Room.check(edit self, command: Command) {
 
 pub fn Room.start(edit self, box: Box, cause: Cause) {
   edit unit = @unit(box)
-  if unit.state != :asleep { return }
+  if unit.state != :asleep or (cause == :library and not unit.can_be_woken) { return }
   unit.state = :starting(@now + unit.start_time)
   unit.cause = cause
 }
@@ -353,7 +356,7 @@ fn Room.answer(edit self, box: Box) {
     :starting(_) | :asleep => :standby
   }
 
-  if replace(edit @loses_answer, false) { return }
+  if not unit.answers_questions or replace(edit @loses_answer, false) { return }
   @say(box, :reported_power(PowerReport {
     address: box.address,
     status: unit.always_says else status,

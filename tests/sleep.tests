@@ -60,12 +60,22 @@ test "a source sleeps ten minutes after the viewer leaves it, and the sound bar 
   expect room.wait(1h) == [:standby(console)]
 }
 
-test "nothing sleeps while a switch is stuck, since the old source may still be showing" {
+test "the old source stays on while a switch is stuck at the bar, since it may still be showing" {
   var room = Bench.new()
   room.announce(11, 0x2200)
   room.watch(console_place)
   room.report(:chose(0x2200))
-  expect not room.wait(1h).any(command => command is :standby(_))
+  expect room.wait(1h).filter(command => command is :standby(_)) == [:standby(streamer)]
+}
+
+test "nothing sleeps for as long as the status is `switching`" {
+  var room = Bench.new()
+  room.watch(console_place)
+  for _ in 0..1200 {
+    room.report(:undelivered(:route(console_place)))
+    expect room.wait(500ms).is_empty() and room.director.status() == :switching
+    expect room.wait(500ms) == [:route(console_place)]
+  }
 }
 
 test "what's behind a chosen hub stays on" {
@@ -237,20 +247,24 @@ test "on the speakers, a bar that wakes by itself gets half an hour, unless it h
   expect room.wait(1s) == [:standby(bar)]
 }
 
-test "on the speakers, the bar stays on while a switch is stuck, or with the television off" {
+test "on the speakers, the bar stays on with the television off" {
   var room = Bench.new()
   room.report(:chose_output(:speakers))
   room.watch(streamer_place)
-  if each(true, false) {
-    room.report(:chose(streamer_place))
-  } else {
-    room.report(:turned_off)
-    _ = room.wait(5m)
-    room.report(:bar_took_sound)
-    room.answer(console, :on)
-  }
-
+  room.report(:turned_off)
+  _ = room.wait(5m)
+  room.report(:bar_took_sound)
+  room.answer(console, :on)
   expect not room.wait(2h).any(command => command == :standby(bar) or command == :standby(console))
+}
+
+test "on the speakers, the bar and its source sleep while a switch to another input is stuck" {
+  var room = Bench.new()
+  room.report(:chose_output(:speakers))
+  room.watch(streamer_place)
+  room.report(:chose(streamer_place))
+  expect not room.wait(10m).any(command => command is :standby(_))
+  expect room.wait(2h) == [:standby(console), :standby(bar)]
 }
 
 test "a hub that was woken for a picture sleeps afterward, if the bar behind it let go earlier" {

@@ -1,0 +1,164 @@
+// Devices that are out of use sleep while my source is off, or never came up.
+
+import /src/messages { Command, Status }
+import ./room { Box, Room }
+import ./usual_room { bar, console, streamer, watching }
+
+const hub = Box { kind: :switch, address: 3, place: 0x3000 }
+const first = Box { kind: :source, address: 9, place: 0x3100 }
+const second = Box { kind: :source, address: 10, place: 0x3200 }
+
+// Lets time pass until the status is this, and returns when that was.
+fn Room.reach(edit self, status: Status) -> Duration {
+  deadline = @now + 3m
+  while @director.status() != status {
+    @insist("the status gets to {status}", @now < deadline)
+    @pass(100ms)
+  }
+
+  @now
+}
+
+// Expects the next standbys to be for these boxes, in the minute from `time`. The clock moves as a
+// daemon's does, so one that's a tenth of a second early is noticed.
+fn Room.expect_sleep(edit self, boxes: [Box], time: Duration) {
+  var standbys = List<Command>()
+  while @now < time + 1m {
+    for command in @sent_within(100ms) {
+      if command is not :standby(_) { continue }
+      @insist("nothing sleeps early", @now >= time)
+      standbys.push(command)
+    }
+  }
+
+  expect standbys == boxes.map(box => Command.standby(box.address))
+}
+
+// Returns a room in which I went from the streamer to the console and have just turned that off,
+// four minutes later. Also returns when the status got to `watching`.
+fn console_turned_off() -> (Room, Duration) {
+  var room = watching(streamer.place, [])
+  room.use_remote(console.place)
+  watching_at = room.reach(:watching)
+  room.pass(4m)
+  room.turn_off_by_hand(console)
+  (room, watching_at)
+}
+
+test "the ten minutes run on when my source goes off" {
+  var (room, watching_at) = console_turned_off()
+  room.expect_sleep([streamer], watching_at + 10m)
+}
+
+test "nothing else is sent all night, and I can carry on in the morning" {
+  var (room, _) = console_turned_off()
+  expect room.sent_within(8h) == [:standby(streamer.address)]
+  expect room.director.status() == :stalled(console.place) and room.is_television_on
+
+  room.turn_on_by_hand(console)
+  sent = room.sent_within(3m)
+  expect room.director.status() == :watching and room.shows(console.place)
+  expect not sent.has(:ask_power(streamer.address)) and not sent.has(:power_on(streamer.address))
+}
+
+test "a press during a stall starts the ten minutes again" {
+  var (room, _) = console_turned_off()
+  expect room.sent_within(5m).is_empty()
+  room.report(:pressed_on(streamer.address))
+  room.expect_sleep([streamer], room.now + 10m)
+}
+
+test "so does a claim, for that box alone" {
+  var room = watching(first.place, [hub, first])
+  room.use_remote(streamer.place)
+  watching_at = room.reach(:watching)
+  room.pass(1m)
+  room.turn_off_by_hand(streamer)
+  room.pass(4m)
+
+  // The bar has just come up, so the claim isn't taken for an update.
+  room.turn_off_by_hand(bar)
+  room.pass(1s)
+  room.choose_output(:bar)
+  room.pass(5s)
+  room.report(:claimed_screen(first.place))
+  claimed_at = room.now
+  room.expect_sleep([hub], watching_at + 10m)
+  room.expect_sleep([first, console], claimed_at + 10m)
+}
+
+test "my earlier source sleeps if the one that I choose answers nothing" {
+  var room = watching(streamer.place, [])
+  room.unit(console).answers_questions = false
+  room.use_remote(console.place)
+  room.expect_sleep([streamer], room.reach(:stalled(console.place)) + 10m)
+  expect room.sent_within(8h).is_empty()
+}
+
+test "my earlier source sleeps if the one that I choose never wakes" {
+  var room = watching(console.place, [])
+  room.unit(streamer).can_be_woken = false
+  room.use_remote(streamer.place)
+  room.expect_sleep([console], room.reach(:stalled(streamer.place)) + 10m)
+  expect room.sent_within(8h).is_empty()
+}
+
+test "a box that wakes by itself during a stall gets half an hour" {
+  var room = watching(console.place, [])
+  room.pass(1h)
+  room.turn_off_by_hand(console)
+  room.pass(2m)
+  room.unit(streamer).state = :on
+  room.report(:claimed_screen(streamer.place))
+  room.expect_sleep([streamer], room.now + 30m)
+  expect room.director.status() == :stalled(console.place) and room.television_input == 2
+}
+
+test "on the speakers, a bar that has let go sleeps during a stall, with its source" {
+  var room = watching(streamer.place, [])
+  room.choose_output(:speakers)
+  chosen_at = room.now
+  room.pass(2m)
+  room.turn_off_by_hand(streamer)
+
+  // The console has never been asked, so it isn't known to be in standby.
+  room.expect_sleep([console, bar], chosen_at + 10m)
+  expect room.sent_within(8h).is_empty()
+  expect room.is_television_on and room.director.output() == :speakers
+}
+
+test "it doesn't matter whether my source or its hub went off or left the wire" {
+  var room = watching(second.place, [hub, first, second])
+  room.use_remote(first.place)
+  watching_at = room.reach(:watching)
+  room.pass(4m)
+  box = each(hub, first)
+  if each(true, false) { room.turn_off_by_hand(box) } else { room.report(:left(box.address)) }
+  room.expect_sleep([second, console, streamer], watching_at + 10m)
+  expect room.sent_within(8h).is_empty() and room.director.status() == :stalled(box.place)
+}
+
+test "nor does it matter if the hub never came up" {
+  var room = watching(streamer.place, [hub, first, second])
+  room.unit(hub).can_be_woken = false
+  room.unit(hub).answers_questions = each(true, false)
+  room.use_remote(first.place)
+  room.expect_sleep([second, console, streamer], room.reach(:stalled(hub.place)) + 10m)
+  expect room.sent_within(8h).is_empty() and room.director.status() == :stalled(hub.place)
+}
+
+test "what's behind a chosen hub stays on when that goes off" {
+  var room = watching(first.place, [hub, first, second])
+  room.use_remote(hub.place)
+  room.pass(1m)
+  room.turn_off_by_hand(hub)
+  expect room.sent_within(8h) == [:standby(console.address), :standby(streamer.address)]
+}
+
+test "trying my source again starts the ten minutes again" {
+  var (room, _) = console_turned_off()
+  room.pass(5m)
+  room.unit(console).can_be_woken = false
+  room.use_remote(console.place)
+  room.expect_sleep([streamer], room.reach(:stalled(console.place)) + 10m)
+}

@@ -171,8 +171,8 @@ README.md's limits are the only exceptions.
   television has been put on its input. After that, it's one behind a hub on my source's way that hasn't been
   switched, with no hub in standby in front of that, if the hub:
   - was last seen on, or
-  - was last seen in standby, but has been pressed, asked for the television or changed its input since it was
-    last woken, or
+  - was last seen in standby, but has been pressed, asked for the television, changed its input or said that it's
+    turning on since it was last woken, or
   - is off the wire, never announces itself or isn't known to be on or off, and the route hasn't gone through.
 - With the speakers and a source chosen, a bar that has been told to let go and isn't left playing is off the sound
   path, unless it's due to be told again. So is one that's in standby, with no sign of starting. It, its hubs and its

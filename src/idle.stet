@@ -22,10 +22,14 @@ fn is_in_use(location: Place, goal: Goal, sound: Sound, tree: Tree, now: Monoton
   if is_for_sound and not (goal is :watch(_) and sound.is_bar_released()) { return true }
   :watch(current) = goal else return false
 
-  // Until a switch has gone through, any earlier source may still be on the screen.
-  if current.status(tree, now) is :switching { return true }
+  if carries(location, current.source) or may_show(current.source, location) { return true }
 
-  carries(location, current.source) or may_show(current.source, location)
+  match current.status(tree, now) {
+    // Until a switch has gone through, any earlier source may still be on the screen.
+    :switching => true
+    :stalled(_) => current.may_still_show(location, tree)
+    :watching | :off => false
+  }
 }
 
 // Until a sound bar is told what to play, it may be playing any of its own inputs, even with the

@@ -636,6 +636,25 @@ pub fn Plan.may_have_set_off(self, location: Place, now: MonotonicTime) -> Bool 
   if location == @source { @are_others_changing(now) } else { @is_room_changing(now) }
 }
 
+// Returns whether the device at `location` may be on the screen in place of the source, because the
+// television or a hub hasn't been put on its input.
+pub fn Plan.may_still_show(self, location: Place, tree: Tree) -> Bool {
+  if not @is_input_shown { return true }
+  for hub in path_to(@source) {
+    if not place.carries(hub, location) { return false }
+    if @job(hub) is :switched { continue }
+    if tree.at(hub) is some(device) {
+      if device.power.belief is :awake { return true }
+      if device.power.belief is :asleep { return device.power.has_stirred() }
+    }
+
+    // As with a plain switch, there's only the route to go by.
+    if not @route.is_done() { return true }
+  }
+
+  false
+}
+
 pub fn Plan.status(self, tree: Tree, now: MonotonicTime) -> Status {
   claim result is not :off
   claim if result is :watching { status_rules.is_finished(self, tree) }

@@ -69,6 +69,9 @@ pub fn Power.wake_allowance(self) -> Duration {
 
 pub fn Power.may_be_on(self) -> Bool { @belief is not :asleep or @started_at is not none }
 
+// Returns whether the device has shown a sign of starting since the library last tried to wake it.
+pub fn Power.has_stirred(self) -> Bool { @started_at is some(time) and time > @woken_at }
+
 // Returns when the device should be up, if it may have begun to start and hasn't been seen on.
 pub fn Power.up_by(self, now: MonotonicTime) -> MonotonicTime? {
   if @belief is :awake { return none }

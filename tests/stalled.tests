@@ -1,6 +1,7 @@
 // Devices that are out of use sleep while my source is off, or never came up.
 
 import /src/messages { Command, Status }
+import ./bench { Bench }
 import ./room { Box, Room }
 import ./usual_room { bar, console, streamer, watching }
 
@@ -141,9 +142,13 @@ test "it doesn't matter whether my source or its hub went off or left the wire" 
 test "nor does it matter if the hub never came up" {
   var room = watching(streamer.place, [hub, first, second])
   room.unit(hub).can_be_woken = false
-  room.unit(hub).answers_questions = each(true, false)
+  is_silent = each(true, false)
+  room.unit(hub).answers_questions = not is_silent
   room.use_remote(first.place)
-  room.expect_sleep([second, console, streamer], room.reach(:stalled(hub.place)) + 10m)
+
+  // A hub that says nothing may be showing its other source until the route goes, 15 s later.
+  boxes = if is_silent { [console, streamer, second] } else { [second, console, streamer] }
+  room.expect_sleep(boxes, room.reach(:stalled(hub.place)) + 10m)
   expect room.sent_within(8h).is_empty() and room.director.status() == :stalled(hub.place)
 }
 
@@ -161,4 +166,69 @@ test "trying my source again starts the ten minutes again" {
   room.unit(console).can_be_woken = false
   room.use_remote(console.place)
   room.expect_sleep([streamer], room.reach(:stalled(console.place)) + 10m)
+}
+
+test "my earlier source stays on behind a hub that has stopped answering, until that goes off" {
+  var room = watching(first.place, [hub, first, second])
+  room.unit(hub).answers_questions = false
+  room.use_remote(second.place)
+  room.expect_sleep([console, streamer], room.reach(:stalled(hub.place)) + 10m)
+  expect room.sent_within(8h).is_empty() and room.shows(first.place)
+
+  room.turn_off_by_hand(hub)
+  room.expect_sleep([first], room.now + 10m)
+}
+
+test "on the speakers, so does one behind a bar that has stopped answering" {
+  var room = watching(console.place, [])
+  room.choose_output(:speakers)
+  room.unit(bar).answers_questions = false
+  room.use_remote(0x2200)
+  expect room.sent_within(8h).filter(command => command is :standby(_))
+    == [:standby(streamer.address)]
+  expect room.shows(console.place)
+}
+
+test "so does one that I step to on a hub that I've turned back on, which says nothing of its power" {
+  var room = watching(second.place, [hub, first, second])
+  room.use_remote(first.place)
+  room.pass(1m)
+  room.turn_off_by_hand(hub)
+  room.pass(1m)
+  room.unit(hub).state = :on
+  room.step_hub(hub, 2)
+  expect not room.sent_within(8h).has(:standby(second.address)) and room.shows(second.place)
+}
+
+test "nothing is on the screen behind a hub in standby, whatever the next hub was last doing" {
+  inner = Box { kind: :switch, address: 6, place: 0x3100 }
+  player = Box { kind: :source, address: 9, place: 0x3110 }
+  var room = watching(player.place, [hub, inner, player])
+  room.turn_off_by_hand(hub)
+  room.unit(hub).can_be_woken = false
+  room.unit(inner).answers_questions = false
+  room.use_remote(0x3120)
+
+  // The player goes last, since the hub's power is in doubt for a moment after its last try.
+  room.expect_sleep([console, streamer, player], room.reach(:stalled(hub.place)) + 10m)
+}
+
+test "my earlier source stays on for as long as the input or the route that leaves it is lost" {
+  var room = Bench.empty()
+  for box in [streamer, first, second] { room.announce(box.address, box.place) }
+  room.watch(first.place)
+  room.report(:chose(second.place))
+  _ = room.wait(2m)
+
+  is_route = each(true, false)
+  var sent = List<Command>()
+  for _ in 0..1200 {
+    room.report(:undelivered(if is_route { :route(second.place) } else { :show_input(3) }))
+    sent.extend(room.wait(1s))
+  }
+
+  // A route only moves the plain switch, so the streamer is off the screen without it.
+  expect room.director.status() == :stalled(second.place)
+  expect not sent.has(:standby(first.address)) and sent.has(:standby(streamer.address)) == is_route
+  expect room.wait(11m).has(:standby(first.address))
 }

@@ -22,8 +22,8 @@ import ./src/screen_rules {
 import ./src/shutdown { Shutdown }
 import ./src/sound { Sound }
 import ./src/sound_rules {
-  adds_nothing, carries_bar, chosen_output, counts_taking, is_off_sound_path, keeps_picture,
-  where_playing,
+  adds_nothing, carries_bar, chosen_output, counts_taking, has_same_devices, is_off_sound_path,
+  keeps_picture, where_playing,
 }
 import ./src/status_rules { agrees_with_power, has_done_nothing, has_only_done, is_showing }
 import ./src/tree { Tree }
@@ -257,7 +257,7 @@ export fn Director.report(edit self, event: Event, uptime: Duration) fails Refus
 
   // **A change of output keeps the picture.**
   claim if event is :chose_output(_) and succeeds {
-    keeps_picture(@goal, old @goal) and identical(@tree, old @tree)
+    keeps_picture(@goal, old @goal) and has_same_devices(@tree, old @tree)
   }
 
   // **The bar is told five more times,** and only then left playing.
@@ -298,7 +298,11 @@ export fn Director.report(edit self, event: Event, uptime: Duration) fails Refus
     :chose(source) => @obey(:watch(Plan.new(checked_place(source), now)), now)
     :turned_off => @obey(:off(Shutdown.new(@tree, now)), now)
     :pressed_volume(key) => @hear_volume(key, now)
-    :chose_output(output) => @choose_output(output, now)
+    :chose_output(output) => {
+      // The hubs of a bar in standby are in use right up to a choice of the speakers.
+      idle.note_use(edit @tree, @goal, @sound, now)
+      @choose_output(output, now)
+    }
     :bar_took_sound => @hear_sound_taken(@index_of(messages.sound_bar), now)
     :bar_let_go => {
       _ = @index_of(messages.sound_bar)
@@ -400,7 +404,7 @@ export fn Director.next_command(edit self, uptime: Duration) -> Command? fails R
   claim if succeeds and result is some(:standby(address)) {
     rules.has_no_part_in_sound(address, old @goal, old @tree)
       or rules.is_part_of_shutdown(address, old @goal, old @tree, @now)
-      or (old @goal is :watch(_) and is_off_sound_path(old @sound))
+      or (old @goal is :watch(_) and is_off_sound_path(old @sound, old @tree))
   }
 
   // Whatever the rules for the sound path, a bar that gets the volume keys stays on with its hubs.

@@ -4,7 +4,7 @@ import ./goal { Goal }
 import ./messages { Event, Output, Playing }
 import ./place { is_on_the_way }
 import ./sound { Sound }
-import ./tree { Tree }
+import ./tree { Device, Tree }
 
 pub spec fn is_bar_on(tree: Tree) -> Bool {
   any bar in tree.devices {
@@ -24,13 +24,17 @@ pub spec fn where_playing(sound: Sound, tree: Tree, is_television_on: Bool) -> P
   }
 }
 
-// The speakers are chosen, and the bar has been told to let go, isn't due to be told again, and
-// isn't left playing.
-pub spec fn is_off_sound_path(sound: Sound) -> Bool {
-  sound.output is :speakers
-    and sound.is_told
-    and sound.release_at is none
-    and not sound.is_left_playing
+// The speakers are chosen, and the bar is in standby with no sign of having started. Or it has been
+// told to let go, isn't due to be told again, and isn't left playing.
+pub spec fn is_off_sound_path(sound: Sound, tree: Tree) -> Bool {
+  is_in_standby = any bar in tree.devices {
+    bar.address == messages.sound_bar
+      and bar.power.belief is :asleep
+      and bar.power.started_at is none
+  }
+
+  has_let_go = sound.is_told and sound.release_at is none and not sound.is_left_playing
+  sound.output is :speakers and (is_in_standby or has_let_go)
 }
 
 // The device with this address is the sound bar, or is between that and the television.
@@ -56,6 +60,17 @@ pub spec fn chosen_output(event: Event, sound: Sound, goal: Goal, now: Monotonic
 pub spec fn keeps_picture(after: Goal, before: Goal) -> Bool {
   :watch(plan) = after else return identical(after, before)
   before is :watch(earlier) and plan.has_same_picture(earlier)
+}
+
+// All that's known of the devices is the same, apart from when each was last in use.
+pub spec fn has_same_devices(after: Tree, before: Tree) -> Bool {
+  identical(after.absent, before.absent)
+    and after.expected == before.expected
+    and after.absent_toggle_hold == before.absent_toggle_hold
+    and after.devices.size == before.devices.size
+    and every i in 0..before.devices.size {
+      identical(after.devices[i], Device { ..before.devices[i], used_at: after.devices[i].used_at })
+    }
 }
 
 // The bar's first five reports since a choice make a command to let go due, and the rest leave it

@@ -275,3 +275,62 @@ test "a hub that was woken for a picture sleeps afterward, if the bar behind it 
   room.watch(streamer_place)
   expect room.wait(11m) == [:standby(3)]
 }
+
+// Returns a room in which the streamer is chosen, and a bar behind a switch went off two minutes
+// ago.
+fn with_bar_turned_off() -> Bench {
+  var room = Bench.empty()
+  room.announce(streamer, streamer_place)
+  room.announce(3, 0x2000)
+  room.announce(bar, 0x2100)
+  room.watch(streamer_place)
+  _ = room.wait(2m)
+  room.answer(bar, :standby)
+  expect room.wait(2m).is_empty()
+  room
+}
+
+test "the hub of a bar that's in standby sleeps ten minutes after I choose the speakers" {
+  var room = with_bar_turned_off()
+  room.now += 100ms
+  room.report(:chose_output(:speakers))
+  room.now += 100ms
+  expect room.commands().is_empty() and room.wait(599899ms).is_empty()
+  expect room.wait(1ms) == [:standby(3)]
+  expect room.wait(8h).is_empty() and room.director.status() == :watching
+}
+
+test "it sleeps during a stall too" {
+  var room = with_bar_turned_off()
+  room.report(:chose_output(:speakers))
+  room.answer(streamer, :standby)
+  expect room.wait(599s).is_empty() and room.wait(1m) == [:standby(3)]
+}
+
+test "it stays on if that bar may be starting, is the output, or the television is off" {
+  var room = with_bar_turned_off()
+  room.report(:chose_output(:speakers))
+  _ = room.wait(9m)
+  match each("pressed", "asked", "switched", "turning on", "chosen", "television off") {
+    "pressed" => room.report(:pressed_on(bar))
+    "asked" => room.report(:asked_for_television(bar))
+    "switched" => room.report(:rerouted(0x2110))
+    "turning on" => room.answer(bar, :turning_on)
+    "chosen" => room.report(:chose_output(:bar))
+    else => {
+      room.report(:turned_off)
+      _ = room.wait(5m)
+      room.answer(3, :on)
+    }
+  }
+
+  expect not room.wait(2h).has(:standby(3))
+}
+
+test "a bar in standby is told to let go when it comes up, and its hub gets another ten minutes" {
+  var room = with_bar_turned_off()
+  room.report(:chose_output(:speakers))
+  _ = room.wait(9m)
+  room.answer(bar, :on)
+  expect room.wait(599s) == [:release_sound] and room.wait(1s) == [:standby(3)]
+}

@@ -195,7 +195,7 @@ pub fn Room.hub(self, pick: Pick) -> Box? {
   if hubs.is_empty() { none } else { hubs[pick % hubs.size] }
 }
 
-fn Room.summary(self, box: Box) -> DeviceSummary {
+pub fn Room.summary(self, box: Box) -> DeviceSummary {
   @director.devices().first_where(device => device.place == box.place) else panic("no such box")
 }
 

@@ -371,6 +371,98 @@ test "the rules hold through evenings in which the output changes, and the bar a
   room.check_sound()
 }
 
+type Stall = source_goes_off | source_leaves | hub_goes_off | never_wakes | never_answers
+
+// Chooses this source, and has that stall.
+fn Room.stall(edit self, source: Box, how: Stall, pick: Pick) {
+  @log("* {how}")
+  if how is :never_wakes | :never_answers {
+    @turn_off_by_hand(source)
+    _ = @leave_alone()
+    @unit(source).can_be_woken = false
+    @unit(source).answers_questions = how is :never_wakes
+  }
+
+  @use_remote(source.place)
+  _ = @leave_alone()
+  way = @units
+    .map(unit => unit.box)
+    .filter(box => box.kind != :plain_switch and box.is_on_way_to(source.place))
+  match how {
+    :source_goes_off => @turn_off_by_hand(source)
+    :source_leaves => {
+      @go_off(source, :silent)
+      @report(:left(source.address))
+    }
+    :hub_goes_off => @turn_off_by_hand(way[pick % way.size])
+    :never_wakes | :never_answers => {}
+  }
+
+  _ = @leave_alone()
+}
+
+test "after any evening, a stall keeps nothing else on, and my source comes back" (seed: u64) {
+  set_time_limit(120s)
+  var rng = random.new(seed), room = random_room(edit rng)
+
+  // A bar whose start was cut short may be playing until it's next seen on, stalled or not.
+  room.choose_output(:bar)
+  room.use_remote(room.source(rng.below(12)).place)
+  _ = room.leave_alone()
+  if rng.below(2) == 0 and room.bar() is some(bar) { room.turn_off_by_hand(bar) }
+  _ = room.leave_alone()
+  room.choose_output(Output.all[rng.below(2)])
+
+  source = room.source(rng.below(12))
+  room.stall(source, Stall.all[rng.below(5)], rng.below(12))
+  status = room.director.status()
+  room.insist("it stalls", status is :stalled(_))
+
+  // A box that said "standby" as it started, and nothing since, is never known to be on.
+  unheard = room.units
+    .filter(unit => unit.box.kind != :plain_switch and unit.state == :on)
+    .map(unit => unit.box)
+    .filter(box => room.summary(box).power == :asleep)
+
+  sent = room.sent_within(1h)
+  room.insist("only standbys are sent", sent.all(command => command is :standby(_)))
+  room.insist("the status stays", room.director.status() == status and room.is_television_on)
+  for unit in room.units {
+    if unheard.has(unit.box) { continue }
+    is_for_sound =
+      room.output == :bar and room.bar() is some(bar) and unit.box.is_on_way_to(bar.place)
+    is_used = is_for_sound or unit.box.is_on_way_to(source.place) or unit.box.kind == :plain_switch
+    room.insist("what I'm not using sleeps", is_used or unit.state == :asleep)
+  }
+
+  room.announce(source)
+  room.unit(source).answers_questions = true
+  room.turn_off_by_hand(source)
+  _ = room.leave_alone()
+  room.turn_on_by_hand(source)
+  _ = room.leave_alone()
+  room.insist("I get its picture", room.shows(source.place) and room.director.status() == :watching)
+}
+
+// The room fails the test if a box that's really on the screen is put to sleep.
+test "after any evening, a hub that stops answering doesn't cost me what's showing" (seed: u64) {
+  set_time_limit(120s)
+  var rng = random.new(seed), room = random_room(edit rng)
+  room.act_on_sound(:choose(Output.all[rng.below(2)]))
+  room.use_remote(room.source(rng.below(12)).place)
+  _ = room.leave_alone()
+
+  // One that's silent from standby can't be told from one that never came up.
+  for edit unit in room.units {
+    if unit.box.kind is :source | :plain_switch or rng.below(2) == 0 { continue }
+    unit.answers_questions =
+      not room.director.devices().any(seen => seen.place == unit.box.place and seen.power == :awake)
+  }
+
+  room.use_remote(room.source(rng.below(12)).place)
+  room.pass(1h)
+}
+
 // Returns a room with any tree, after a short evening.
 fn random_room(edit rng: random.Rng) -> Room {
   boxes = random_boxes(edit rng)

@@ -25,7 +25,9 @@ import ./src/sound_rules {
   adds_nothing, carries_bar, chosen_output, counts_taking, has_same_devices, is_off_sound_path,
   keeps_picture, where_playing,
 }
-import ./src/status_rules { agrees_with_power, has_done_nothing, has_only_done, is_showing }
+import ./src/status_rules {
+  agrees_with_power, has_done_nothing, has_only_done, is_showing, is_switched_away,
+}
 import ./src/tree { Tree }
 import ./src/volume { Presses }
 
@@ -395,7 +397,7 @@ export fn Director.next_command(edit self, uptime: Duration) -> Command? fails R
   claim if succeeds and result is some(:standby(address)) and @goal.choice() is some(source) {
     is_spare(address, source, old @tree) and match (old @goal).status(old @tree, @now) {
       :watching => is_showing(old @goal, old @tree, old @is_television_on)
-      :stalled(_) => true
+      :stalled(_) => old @is_television_on and is_switched_away(address, old @goal, old @tree)
       :off | :switching => false
     }
   }

@@ -19,7 +19,10 @@ pub const update_time = 30m
 // Returns whether the device at `location` is, or may be, on the picture path or the sound path.
 fn is_in_use(location: Place, goal: Goal, sound: Sound, tree: Tree, now: MonotonicTime) -> Bool {
   is_for_sound = tree.is_on_sound_path(location) or may_feed_sound_bar(location, goal, tree)
-  if is_for_sound and not (goal is :watch(_) and is_bar_spare(sound, tree)) { return true }
+  if is_for_sound and not (goal is :watch(_) and sound.is_bar_released(tree.is_bar_off())) {
+    return true
+  }
+
   :watch(current) = goal else return false
 
   if carries(location, current.source) or may_show(current.source, location) { return true }
@@ -30,12 +33,6 @@ fn is_in_use(location: Place, goal: Goal, sound: Sound, tree: Tree, now: Monoton
     :stalled(_) => current.may_still_show(location, tree)
     :watching | :off => false
   }
-}
-
-// With the speakers chosen, a bar in standby isn't told to let go, and counts as one that has been.
-fn is_bar_spare(sound: Sound, tree: Tree) -> Bool {
-  sound.is_bar_released()
-    or (sound.output is :speakers and tree.sound_bar() is some(bar) and not bar.power.may_be_on())
 }
 
 // Until a sound bar is told what to play, it may be playing any of its own inputs, even with the

@@ -639,6 +639,10 @@ pub fn Plan.may_have_set_off(self, location: Place, now: MonotonicTime) -> Bool 
 // Returns whether the device at `location` may be on the screen in place of the source, because the
 // television or a hub hasn't been put on its input.
 pub fn Plan.may_still_show(self, location: Place, tree: Tree) -> Bool {
+  claim if tree.has_no_twins() and not result {
+    @is_input_shown and status_rules.is_past_set_hubs(location, self, tree)
+  }
+
   if not @is_input_shown { return true }
   for hub in path_to(@source) {
     if not place.carries(hub, location) { return false }

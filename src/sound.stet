@@ -46,9 +46,11 @@ pub fn Sound.playing(self, bar: Belief?, is_television_on: Bool) -> Playing {
   if is_television_on { :speakers } else { :nowhere }
 }
 
-// Returns whether the bar has been told to let go, and there's no sign that it's playing.
-pub fn Sound.is_bar_released(self) -> Bool {
-  @is_told and @release_at is none and not @is_left_playing
+// Returns whether the bar has been told to let go, and there's no sign that it's playing. One
+// that's off isn't told, and counts as if it had been.
+pub fn Sound.is_bar_released(self, is_bar_off: Bool) -> Bool {
+  if @output is :bar or @is_left_playing { return false }
+  is_bar_off or (@is_told and @release_at is none)
 }
 
 pub fn Sound.next_command(self, goal: Goal, bar: Belief?, now: MonotonicTime) -> Command? {

@@ -24,8 +24,8 @@ pub spec fn where_playing(sound: Sound, tree: Tree, is_television_on: Bool) -> P
   }
 }
 
-// The speakers are chosen, and the bar is in standby with no sign of having started. Or it has been
-// told to let go, isn't due to be told again, and isn't left playing.
+// The speakers are chosen, and the bar isn't left playing. It's in standby with no sign of having
+// started, or it has been told to let go and isn't due to be told again.
 pub spec fn is_off_sound_path(sound: Sound, tree: Tree) -> Bool {
   is_in_standby = any bar in tree.devices {
     bar.address == messages.sound_bar
@@ -33,8 +33,8 @@ pub spec fn is_off_sound_path(sound: Sound, tree: Tree) -> Bool {
       and bar.power.started_at is none
   }
 
-  has_let_go = sound.is_told and sound.release_at is none and not sound.is_left_playing
-  sound.output is :speakers and (is_in_standby or has_let_go)
+  has_let_go = sound.is_told and sound.release_at is none
+  sound.output is :speakers and not sound.is_left_playing and (is_in_standby or has_let_go)
 }
 
 // The device with this address is the sound bar, or is between that and the television.

@@ -80,6 +80,9 @@ pub fn Tree.sound_bar(self) -> read Device? {
 
 pub fn Tree.bar_power(self) -> Belief? { @sound_bar()?.power.belief }
 
+// Returns whether the sound bar is in standby, with no sign of starting.
+pub fn Tree.is_bar_off(self) -> Bool { @sound_bar() is some(bar) and not bar.power.may_be_on() }
+
 // Returns where the sound bar is, or where it was if it's off the wire for the moment.
 pub fn Tree.bar_place(self) -> Place? {
   if @sound_bar() is some(bar) { return bar.place }

@@ -57,6 +57,11 @@ class Daemon {
     incoming_.emplace(box.on_from, claimed_screen(box.place));
   }
 
+  void turn_off_by_hand(uint8_t address) {
+    boxes_.at(address).on_from = never;
+    report(reported_power(address, director_PowerStatus_standby));
+  }
+
  private:
   static constexpr Time never = Time::max();
 

@@ -130,6 +130,21 @@ static void the_output_follows_the_viewer_and_not_the_bar() {
   CHECK(daemon.director.playing() == director_Playing_speakers);
 }
 
+static void the_streamer_sleeps_while_the_console_is_off() {
+  Daemon daemon;
+  daemon.report(chose(streamer_place));
+  daemon.run_for(2min);
+  daemon.report(chose(console_place));
+  daemon.run_for(4min);
+  daemon.turn_off_by_hand(console);
+  CHECK(daemon.run_for(8h) == Lines{"standby the streamer"});
+  CHECK(daemon.director.status().kind == director_Status_stalled);
+
+  daemon.turn_on_by_hand(console);
+  daemon.run_for(1min);
+  CHECK(daemon.director.status().kind == director_Status_watching && !daemon.is_on(streamer));
+}
+
 // A faulty device could announce itself at every place there is, and send anything at all.
 static void survives_a_flood() {
   Director director;
@@ -200,6 +215,7 @@ int main() {
   a_change_of_mind_leaves_the_console_asleep();
   an_update_does_not_keep_the_screen();
   the_output_follows_the_viewer_and_not_the_bar();
+  the_streamer_sleeps_while_the_console_is_off();
   survives_a_flood();
   survives_any_bytes();
   survives_any_time();

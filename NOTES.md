@@ -1,11 +1,7 @@
 # Notes
 
 ## Open questions
-- **Should a box sleep during a stall if it may still be on the screen?** The ticket says that it doesn't matter
-  why it stalled, but rule 3 outranks it. A hub that was on and has stopped answering can't be switched, and may
-  still be showing my earlier source. So what's behind it stays on, all night if need be. One that has left the wire or
-  was never seen to come up may be doing the same, but nothing suggests it, so there the ticket is followed.
-  "Sleep and volume" has the cases.
+None.
 
 ## Rules that must always hold
 README.md's limits are the only exceptions.

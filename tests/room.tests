@@ -2,7 +2,7 @@
 // written from SPEC.md, and uses nothing of the library's but its interface.
 
 import /director { DeviceSummary, Director }
-import /src/messages { Announcement, Command, Event, Output, Playing, PowerReport }
+import /src/messages { Announcement, Command, Event, Output, Playing, PowerReport, Status }
 import /src/power { PowerStatus }
 import ./hub_room { Echo }
 
@@ -85,6 +85,10 @@ pub data Unit {
   // Its answer about its power, if that's the same whatever it's doing.
   always_says: PowerStatus? = none,
   answers_questions: Bool = true,
+  // How much later than its other messages its answers to questions are.
+  answer_lag: Duration = 0s,
+  // It reports "on", unasked and at once, when it comes up.
+  reports_coming_up: Bool = false,
   // If not, only a person or an update starts it.
   can_be_woken: Bool = true,
   // Whether it has been asked, and has said "standby", since its last toggle.
@@ -229,6 +233,10 @@ pub fn Room.report(edit self, event: Event) {
   if event is :bar_took_sound and is_pressed and @choice is not none { @output = :bar }
 }
 
+pub fn power_report(box: Box, status: PowerStatus) -> Event {
+  :reported_power(PowerReport { address: box.address, status })
+}
+
 fn Room.say(edit self, box: Box, event: Event) {
   @in_flight.push((@now + @unit(box).quirks.reply_tenths * 100ms, event))
 }
@@ -357,10 +365,8 @@ fn Room.answer(edit self, box: Box) {
   }
 
   if not unit.answers_questions or replace(edit @loses_answer, false) { return }
-  @say(box, :reported_power(PowerReport {
-    address: box.address,
-    status: unit.always_says else status,
-  }))
+  due = @now + unit.quirks.reply_tenths * 100ms + unit.answer_lag
+  @in_flight.push((due, power_report(box, unit.always_says else status)))
 }
 
 fn Room.carry_out(edit self, command: Command) {
@@ -461,6 +467,7 @@ fn Room.go_on_starting(edit self, box: Box) {
 fn Room.finish_starting(edit self, box: Box) {
   @unit(box).state = :on
   if replace(edit @unit(box).is_off_wire, false) { @announce(box) }
+  if @unit(box).reports_coming_up { @in_flight.push((@now, power_report(box, :on))) }
   cause = @unit(box).cause
   if box.kind == :sound_bar {
     takes_sound = cause == :person or @unit(box).takes_sound_when_woken
@@ -547,6 +554,32 @@ pub fn Room.orders_within(edit self, duration: Duration) -> List<Command> {
   @sent_within(duration).filter(command => command is not :ask_power(_))
 }
 
+// Lets time pass until the status is this, and returns when that was.
+pub fn Room.reach(edit self, status: Status) -> Duration {
+  deadline = @now + 3m
+  while @director.status() != status {
+    @insist("the status gets to {status}", @now < deadline)
+    @pass(100ms)
+  }
+
+  @now
+}
+
+// Expects the next standbys to be for these boxes, in the minute from `time`. The clock moves as a
+// daemon's does, so one that's a tenth of a second early is noticed.
+pub fn Room.expect_sleep(edit self, boxes: [Box], time: Duration) {
+  var standbys = List<Command>()
+  while @now < time + 1m {
+    for command in @sent_within(100ms) {
+      if command is not :standby(_) { continue }
+      @insist("nothing sleeps early", @now >= time)
+      standbys.push(command)
+    }
+  }
+
+  expect standbys == boxes.map(box => Command.standby(box.address))
+}
+
 // Returns where a press of a volume key goes, which has to be where the sound is said to be.
 pub fn Room.volume_goes_to(edit self) -> Playing {
   playing = @director.playing()
@@ -581,7 +614,7 @@ pub fn Room.turn_off_by_hand(edit self, box: Box) {
   @unit(box).seems_on_until = @now + @unit(box).quirks.reply_tenths * 100ms + 100ms
   if @stepped_hub == box { @stepped_hub = none }
   if @choice is some(choice) and box.is_on_way_to(choice) { @is_cut_off = true }
-  @say(box, :reported_power(PowerReport { address: box.address, status: :standby }))
+  @say(box, power_report(box, :standby))
 }
 
 pub fn Room.use_remote(edit self, choice: u16?) {

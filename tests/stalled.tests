@@ -9,32 +9,6 @@ const hub = Box { kind: :switch, address: 3, place: 0x3000 }
 const first = Box { kind: :source, address: 9, place: 0x3100 }
 const second = Box { kind: :source, address: 10, place: 0x3200 }
 
-// Lets time pass until the status is this, and returns when that was.
-fn Room.reach(edit self, status: Status) -> Duration {
-  deadline = @now + 3m
-  while @director.status() != status {
-    @insist("the status gets to {status}", @now < deadline)
-    @pass(100ms)
-  }
-
-  @now
-}
-
-// Expects the next standbys to be for these boxes, in the minute from `time`. The clock moves as a
-// daemon's does, so one that's a tenth of a second early is noticed.
-fn Room.expect_sleep(edit self, boxes: [Box], time: Duration) {
-  var standbys = List<Command>()
-  while @now < time + 1m {
-    for command in @sent_within(100ms) {
-      if command is not :standby(_) { continue }
-      @insist("nothing sleeps early", @now >= time)
-      standbys.push(command)
-    }
-  }
-
-  expect standbys == boxes.map(box => Command.standby(box.address))
-}
-
 // Returns a room in which I went from the streamer to the console and have just turned that off,
 // four minutes later. Also returns when the status got to `watching`.
 fn console_turned_off() -> (Room, Duration) {

@@ -1,13 +1,15 @@
 // A box that reports "on" unasked, ahead of its answers to earlier questions. The room fails any
 // test in which a toggle turns it off.
 
-import ./room { Box, Room }
+import /src/messages { Output }
+import ./room { Box, Quirks, Room, power_report }
 import ./usual_room { bar, console, streamer }
 
 fn with_late(box: Box, answer_lag: Duration, start_time: Duration) -> Room {
   var room = usual_room.with_boxes([])
   edit unit = room.unit(box)
-  (unit.answer_lag, unit.start_time, unit.reports_coming_up) = (answer_lag, start_time, true)
+  (unit.answer_lag, unit.start_time) = (answer_lag, start_time)
+  unit.quirks.reports_coming_up = true
   room
 }
 
@@ -49,4 +51,97 @@ test "a bar whose late \"standby\" follows its \"on\" gets the volume keys" {
   room.use_remote(streamer.place)
   room.pass(5m)
   expect room.playing() == :bar and room.volume_goes_to() == :bar
+}
+
+test "a bar that's turned off and on again just after coming up is told again about the sound" {
+  var room = with_late(bar, 0s, 2s)
+  room.use_remote(streamer.place)
+  room.wait_for(bar)
+  room.pass(1s)
+  output = each(Output.all)
+  room.choose_output(output)
+  room.pass(1s)
+  room.turn_off_by_hand(bar)
+  room.pass(if output == :bar { 1s } else { 1m })
+  room.start(bar, :update)
+  expect room.sent_within(1m)
+    .has(if output == :bar { :send_sound(streamer.place) } else { :release_sound })
+}
+
+test "a console that starts with no sign as it's first asked isn't taken to be off for good" {
+  var room = with_late(console, each(3s, 10s), 3s)
+  room.start(console, :update)
+  room.use_remote(console.place)
+  room.pass(1m)
+  expect room.unit(console).toggled_at.is_empty() and room.director.status() == :watching
+}
+
+type Tenths = Int where 0 <= it <= 100
+type Starter = my_choice | its_button | itself
+
+// How a box starts, and what I do meanwhile.
+data Start {
+  is_bar: Bool,
+  quirks: Quirks,
+  // How late its answers are, and how late they are after my second press.
+  lags: [Tenths; 2],
+  starter: Starter,
+  second_press_after: Tenths?,
+  says_on_twice: Bool,
+}
+
+// Returns the box, in a room in which it has just been heard to be on.
+fn just_up(start: Start) -> (Room, Box) {
+  box = if start.is_bar { bar } else { console }
+  var room = with_late(box, start.lags[0] * 100ms, start.quirks.start_seconds * 1s)
+  room.unit(box).quirks = Quirks { ..start.quirks, reply_tenths: 0, reports_coming_up: true }
+  room.announce(box)
+  room.report(power_report(box, :standby))
+  if start.starter != :my_choice {
+    room.start(box, if start.starter == :itself { :update } else { :person })
+  }
+
+  if start.starter == :its_button { room.report(:pressed_on(box.address)) }
+  room.use_remote(console.place)
+  while room.unit(box).state != :on or room.summary(box).power != :awake {
+    room.insist("the box comes up", room.now < 5m)
+    if start.second_press_after is some(tenths) and room.now == tenths * 100ms {
+      room.unit(box).answer_lag = start.lags[1] * 100ms
+      room.use_remote(console.place)
+    }
+
+    room.pass(100ms)
+  }
+
+  if start.says_on_twice { room.report(power_report(box, :on)) }
+  (room, box)
+}
+
+test "whatever answers are still on their way, a box that has come up counts as on" (start: Start) {
+  var (room, box) = just_up(start)
+  for _ in 0..600 {
+    room.pass(100ms)
+    room.insist("it counts as on", room.summary(box).power == :awake)
+  }
+
+  expect room.director.status() == :watching and room.volume_goes_to() == :bar
+  expect room.sent_within(1h).all(command => command is :standby(_))
+}
+
+test "a box that really goes off just after coming up is noticed within 30 s" (
+  start: Start,
+  off_after: Tenths,
+  is_silent_in_standby: Bool,
+) {
+  var (room, box) = just_up(start)
+  room.pass(off_after * 100ms)
+  room.turn_off_by_hand(box)
+  room.unit(box).answers_questions = not is_silent_in_standby
+  wakes = room.unit(box).wakes
+  for _ in 0..300 { room.pass(100ms) }
+
+  // One that may have gone off before I chose it is woken again.
+  if room.unit(box).wakes > wakes { return }
+  room.insist("it no longer counts as on", room.summary(box).power != :awake)
+  room.insist("the status says so", room.director.status() != :watching)
 }

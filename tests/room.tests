@@ -51,6 +51,8 @@ pub data Quirks {
   // A hub says so when it follows a box that has claimed the screen.
   reports_following: Bool = false,
   leaves_wire_while_starting: Bool = false,
+  // It reports "on", unasked and at once, when it comes up.
+  reports_coming_up: Bool = false,
 }
 
 // How a box answers every route, whoever it's for.
@@ -87,8 +89,6 @@ pub data Unit {
   answers_questions: Bool = true,
   // How much later than its other messages its answers to questions are.
   answer_lag: Duration = 0s,
-  // It reports "on", unasked and at once, when it comes up.
-  reports_coming_up: Bool = false,
   // If not, only a person or an update starts it.
   can_be_woken: Bool = true,
   // Whether it has been asked, and has said "standby", since its last toggle.
@@ -467,7 +467,7 @@ fn Room.go_on_starting(edit self, box: Box) {
 fn Room.finish_starting(edit self, box: Box) {
   @unit(box).state = :on
   if replace(edit @unit(box).is_off_wire, false) { @announce(box) }
-  if @unit(box).reports_coming_up { @in_flight.push((@now, power_report(box, :on))) }
+  if @unit(box).quirks.reports_coming_up { @in_flight.push((@now, power_report(box, :on))) }
   cause = @unit(box).cause
   if box.kind == :sound_bar {
     takes_sound = cause == :person or @unit(box).takes_sound_when_woken

@@ -516,6 +516,7 @@ fn random_quirks(edit rng: random.Rng) -> Quirks {
     route_answer: RouteAnswer.all[rng.below(3)],
     reports_following: rng.below(2) == 0,
     leaves_wire_while_starting: rng.below(2) == 0,
+    reports_coming_up: rng.below(2) == 0,
   }
 }
 

@@ -57,6 +57,12 @@ README.md's limits are the only exceptions.
   If it's back with both its addresses and has been timed, that's for no longer than its own hold.
 - A device in use that goes off is left off until a source is brought up again, unless that's heard
   within 10 s of the viewer's choice. For the bar and its hubs, choosing the bar counts as both.
+- When a device that may have been starting says "on", no report undoes that for 10 s after the last question before it.
+  If it says that it's off meanwhile, and is in use, it's asked once no earlier answer can be on its way. It's off if it
+  then says so, or is silent for 10 s, and that counts as heard at its earlier report. A bar that's on after all is
+  told about the sound again.
+- Any other device that says that it's off is believed at once. If it's in use and was asked in the last 10 s, it's
+  asked for 10 s more. An "on" that may be a late answer to a question from before then is checked as above.
 - An input or route that wasn't acknowledged is set again after 1 s. The sound doesn't wait for a route.
 
 **Who gets the screen.** For any box that claims it, chosen or not, the first of these applies.

@@ -529,7 +529,8 @@ fn Director.disconnect(edit self, index: Size, now: MonotonicTime) {
   claim rules.remembers(@tree, old @tree)
   claim rules.shows_departure(@tree, old @tree, (old @tree).devices[index].address)
 
-  @goal.note_gone(@tree.devices[index], now)
+  device = @tree.devices[index]
+  @goal.note_gone(device, device.power.dispute?.heard_at else now, now)
   @tree.remove(index)
 }
 
@@ -549,9 +550,10 @@ fn Director.hear_power(edit self, index: Size, status: PowerStatus, now: Monoton
 
   edit device = @tree.devices[index]
   was_asleep = device.power.belief is :asleep
+  disputed_at = device.power.dispute?.heard_at
   device.power.hear(status, now)
 
-  if device.power.belief is not :awake { @goal.note_gone(device, now) }
+  if device.power.belief is not :awake { @goal.note_gone(device, disputed_at else now, now) }
   if device.power.belief is :asleep {
     if not was_asleep { device.record.note_asleep(now) }
     return
@@ -559,6 +561,13 @@ fn Director.hear_power(edit self, index: Size, status: PowerStatus, now: Monoton
 
   if was_asleep { idle.note_waking(edit device, @goal, now) }
   if status is :on { @goal.note_awake(device, now) }
+
+  // A bar that's on after all may have been off meanwhile, and forgotten what it was told.
+  is_settled = disputed_at is not none and device.power.dispute is none
+  if is_settled and device.address == messages.sound_bar {
+    @sound.note_bar_power(:asleep, device.power.belief, now)
+    if edit @goal is :watch(current) { current.resend_sound() }
+  }
 }
 
 fn Director.hear_request(edit self, index: Size, now: MonotonicTime) {

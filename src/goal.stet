@@ -64,8 +64,8 @@ pub fn Goal.note_awake(edit self, device: Device, now: MonotonicTime, needs_rout
   if edit self is :watch(current) { current.note_awake(device, now, needs_route) }
 }
 
-pub fn Goal.note_gone(edit self, device: Device, now: MonotonicTime) {
-  if edit self is :watch(current) { current.note_gone(device, now) }
+pub fn Goal.note_gone(edit self, device: Device, heard_at: MonotonicTime, now: MonotonicTime) {
+  if edit self is :watch(current) { current.note_gone(device, heard_at, now) }
 }
 
 pub fn Goal.refuse(edit self, source: Place, needs_route: Bool, now: MonotonicTime) {

@@ -44,6 +44,11 @@ fn Attempt.new(device: Power, tries_left: Size, now: MonotonicTime) -> Attempt {
   }
 }
 
+// Returns an attempt that only asks, and that nothing waits for.
+fn Attempt.watching(length: Duration, now: MonotonicTime) -> Attempt {
+  Attempt { overdue_at: now, ends_at: now + length, tries_left: 0, next_try_at: now }
+}
+
 // How far one device has got.
 type Job =
   | not_started
@@ -238,9 +243,11 @@ fn Plan.command_for(self, device: Device, now: MonotonicTime) -> Command? {
   }
 }
 
-// A device that's up for the picture may have been turned off without a word. So choosing the bar
-// has it asked again, but it stays up unless its answer says otherwise.
+// A device that's up may have gone off just after coming up. One that's up for the picture may also
+// have been turned off without a word, which matters when the viewer chooses the bar. So it's asked
+// again, but it stays up meanwhile.
 fn Plan.second_look(self, device: Device, now: MonotonicTime) -> Command? {
+  if device.power.is_recheck_due(now) { return :ask_power(device.address) }
   chosen_at = try @bar_chosen_at
   if not place.carries(device.place, @source) { return none }
   is_due = @was_just_called(device.place, now) and device.power.is_answer_owed(chosen_at, now)
@@ -285,8 +292,13 @@ fn Attempt.wake_command(self, device: Device, now: MonotonicTime) -> Command? {
 pub fn Plan.note_input_shown(edit self) { @is_input_shown = true }
 pub fn Plan.note_claim(edit self) { @route.release() }
 pub fn Plan.note_sound_sent(edit self) { @is_sound_sent = true }
+pub fn Plan.resend_sound(edit self) { @is_sound_sent = false }
 
 pub fn Plan.note_question(edit self, device: Device, now: MonotonicTime) {
+  if @is_up(device.place) and device.power.belief is not :awake {
+    @note_gone(device, device.power.dispute?.heard_at else now, now)
+  }
+
   if @job(device.place) is :not_started {
     @jobs[device.place] = :waking(Attempt.new(device.power, wake_tries(device.power_key), now))
   }
@@ -369,8 +381,9 @@ fn Plan.note_up(edit self, device: Device, now: MonotonicTime, needs_route: Bool
   if device.address == messages.sound_bar { @is_sound_sent = false }
 }
 
-// Records that a device has dropped off the wire, or no longer seems to be on.
-pub fn Plan.note_gone(edit self, device: Device, now: MonotonicTime) {
+// Records that a device has dropped off the wire, or no longer seems to be on. The first news of
+// that came at `heard_at`.
+pub fn Plan.note_gone(edit self, device: Device, heard_at: MonotonicTime, now: MonotonicTime) {
   if device.place == @source { @was_source_off = true }
   if @is_stepping(device.place) { @is_by_hand = false }
   if not @is_up(device.place) { return }
@@ -381,10 +394,14 @@ pub fn Plan.note_gone(edit self, device: Device, now: MonotonicTime) {
   }
 
   if place.carries(device.place, @source) { @route.reopen() }
-  @jobs[device.place] = if now < @old_news_until or @was_just_called(device.place, now) {
+  is_old_news = heard_at < @old_news_until or @was_just_called(device.place, heard_at)
+  @jobs[device.place] = if is_old_news {
     :waking(Attempt.new(device.power, wake_tries(device.power_key), now))
   } else if device.power.belief is :unknown | :waking {
     :waking(Attempt.new(device.power, 0, now))
+  } else if device.power.belief is :asleep and device.power.was_just_asked(now) {
+    // If it came up with no sign, this may be a late answer.
+    :waking(Attempt.watching(power.longest_reply, now))
   } else {
     :dismissed
   }

@@ -29,6 +29,10 @@ const poll_interval = 500ms
 
 pub const long_ago = MonotonicTime.distant_past()
 
+// A report that a device is off, while answers to questions may be on their way. Nobody knows
+// whether that or its "on" is the newer news, until it has been heard from after `until`.
+pub data Dispute { heard_at: MonotonicTime, until: MonotonicTime }
+
 pub type Power {
   pub readonly belief: Belief = :unknown,
   pub readonly reply_time: Duration? = none,
@@ -40,11 +44,14 @@ pub type Power {
   // When each unanswered question was asked, oldest first. An answer doesn't say which question
   // it's for, so it's taken to be as old as the oldest of them.
   pub readonly questions: List<MonotonicTime> = [],
-  asked_at: MonotonicTime = long_ago,
+  pub readonly asked_at: MonotonicTime = long_ago,
   // When it was last sent a command that may have turned it off.
   pub readonly maybe_turned_off_at: MonotonicTime = long_ago,
   // An answer to a question from before this time is out of date.
   pub readonly changed_at: MonotonicTime = long_ago,
+  // Until then, a report may answer a question from before the device said that it had come up.
+  pub readonly late_until: MonotonicTime = long_ago,
+  pub readonly dispute: Dispute? = none,
   // The start of a wake that's being timed.
   waking_since: MonotonicTime? = none,
   // When it last came back on the wire. It can't have been up for long before that.
@@ -88,9 +95,26 @@ pub fn Power.is_question_due(self, now: MonotonicTime) -> Bool {
   if @questions.is_empty() { now >= @asked_at + poll_interval } else { @is_silent(now) }
 }
 
+// Returns whether a report now could be the answer to a question.
+pub fn Power.was_just_asked(self, now: MonotonicTime) -> Bool { now <= @asked_at + longest_reply }
+
 // Returns whether to ask a device that has to answer just one question from this time on.
 pub fn Power.is_answer_owed(self, since: MonotonicTime, now: MonotonicTime) -> Bool {
   if @questions.is_empty() { @asked_at < since } else { @is_silent(now) }
+}
+
+// Returns whether to ask a device that may have gone off just after coming up. That waits until no
+// earlier answer can still be on its way.
+pub fn Power.is_recheck_due(self, now: MonotonicTime) -> Bool {
+  dispute = @dispute else return false
+  now > dispute.until
+    and (@asked_at <= dispute.until or @is_question_due(now) or @has_ignored_recheck(now))
+}
+
+fn Power.has_ignored_recheck(self, now: MonotonicTime) -> Bool {
+  @belief is :awake
+    and @dispute is some(dispute)
+    and @questions.any(asked_at => asked_at > dispute.until and now > asked_at + longest_reply)
 }
 
 // A key that only turns a device on is harmless, so it's also worth trying on one that won't
@@ -118,6 +142,9 @@ pub fn Power.note_question(edit self, now: MonotonicTime) {
   watched_at = max(max(@asked_at, @woken_at), @returned_at)
   if now > watched_at + @patience() + longest_reply { @waking_since = none }
 
+  // Some devices answer nothing in standby.
+  if @has_ignored_recheck(now) { @belief = :asleep }
+
   @write_off_questions(now)
   @questions.push(now)
   @asked_at = now
@@ -133,6 +160,7 @@ pub fn Power.note_power_on(edit self, now: MonotonicTime) {
 
   if @belief is :asleep { @belief = :unknown }
   @checked_at = none
+  @dispute = none
   @woken_at = now
   @started_at = now
 }
@@ -140,6 +168,7 @@ pub fn Power.note_power_on(edit self, now: MonotonicTime) {
 pub fn Power.note_toggle(edit self, now: MonotonicTime) {
   @note_possible_start(:toggle, now)
   @belief = :unknown
+  @dispute = none
   @woken_at = now
   @maybe_turned_off_at = now
   @waking_since = now
@@ -176,6 +205,7 @@ pub fn Power.note_standby(edit self, now: MonotonicTime) {
   @belief = :asleep
   @maybe_turned_off_at = now
   @changed_at = now + falling_asleep
+  @dispute = none
   @waking_since = none
 }
 
@@ -192,10 +222,21 @@ pub fn Power.hear(edit self, status: PowerStatus, now: MonotonicTime) {
 
   asked_at = @match_question(now)
   @checked_at = none
+  may_be_late = now <= @late_until
+  is_off = status is :standby | :turning_off
+  seemed_on = @belief is :awake or (@belief is :unknown and @started_at is none)
+  if is_off and seemed_on and @was_just_asked(now) {
+    @dispute = Dispute { heard_at: now, until: @asked_at + longest_reply }
+  }
+
+  if may_be_late and @belief is :awake and status is not :on { return }
+
   as_of = asked_at else now
   if as_of < @changed_at {
     // A press is no reason to doubt that it's on, though it may still be starting afresh.
-    if status is :on and as_of >= @maybe_turned_off_at + falling_asleep { @wake_up(now) }
+    is_believed = as_of >= @maybe_turned_off_at + falling_asleep
+    if status is :on and (is_believed or @started_at is not none) { @note_on(now) }
+    if status is :on and is_believed { @wake_up(now) }
 
     // It may not be out of date after all, if the question's real answer was lost.
     if @belief is :awake and status is not :on { @belief = :unknown }
@@ -204,6 +245,7 @@ pub fn Power.hear(edit self, status: PowerStatus, now: MonotonicTime) {
 
   match status {
     :on => {
+      @note_on(now)
       @wake_up(now)
 
       // Only an answer shows that the start is over. Other news may be from before it began.
@@ -219,9 +261,21 @@ pub fn Power.hear(edit self, status: PowerStatus, now: MonotonicTime) {
     }
     :standby => {
       @belief = :asleep
-      if asked_at is some(time) and time >= @toggle_hold_until { @checked_at = now }
+      is_past_hold = asked_at is some(time) and time >= @toggle_hold_until
+      if is_past_hold and not may_be_late { @checked_at = now }
     }
   }
+}
+
+// Records a report of "on", which the device may have sent unasked as it came up, ahead of its
+// answers to earlier questions.
+fn Power.note_on(edit self, now: MonotonicTime) {
+  @settle_dispute(now)
+
+  // One that has shown no sign of starting, and owes no other answer, was most likely on all along.
+  may_have_started =
+    @belief is :asleep or @started_at is not none or now <= @changed_at + longest_wake
+  if may_have_started or not @questions.is_empty() { @late_until = @asked_at + longest_reply }
 }
 
 // Records that the device did something that it can only do when it's on.
@@ -234,7 +288,12 @@ pub fn Power.note_sign_of_life(edit self, now: MonotonicTime) {
   }
 
   @changed_at = now
+  @settle_dispute(now)
   @wake_up(now)
+}
+
+fn Power.settle_dispute(edit self, now: MonotonicTime) {
+  if @dispute is some(dispute) and now > dispute.until { @dispute = none }
 }
 
 fn Power.wake_up(edit self, now: MonotonicTime) {

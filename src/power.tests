@@ -73,9 +73,9 @@ test "only an answer that it's on lets a device be toggled again early" {
   if is_answer { power.note_question(at(1s)) }
   if is_answer { power.hear(:on, at(2s)) } else { power.note_sign_of_life(at(2s)) }
 
-  power.note_question(at(5s))
-  power.hear(:standby, at(6s))
-  expect power.is_checked(at(6s)) == is_answer
+  power.note_question(at(11s))
+  power.hear(:standby, at(12s))
+  expect power.is_checked(at(12s)) == is_answer
 }
 
 test "a slow device's toggles are held for twice its wake and reply times" {

@@ -44,7 +44,8 @@ spec fn has_heard(after: Power, device: Device, event: Event, now: MonotonicTime
 }
 
 // A report is believed unless it may be out of date. Even then, any but "standby" ends a check, and
-// any but "on" ends the belief that the device is on.
+// any but "on" ends the belief that the device is on. But nothing undoes the "on" of a device that
+// was starting, or is a check, for 10 s after the last question before that "on".
 pub spec fn follows_report(
   after: Power,
   before: Power,
@@ -61,11 +62,19 @@ pub spec fn follows_report(
     or (may_be_out_of_date(before, status, now)
       and after.belief == if before.belief is :awake { :unknown } else { before.belief })
 
-  is_check = status is :standby and any asked_at in before.questions {
+  may_be_late = now <= before.late_until
+  is_check = status is :standby and not may_be_late and any asked_at in before.questions {
     asked_at >= before.toggle_hold_until and now <= asked_at + 10s
   }
 
-  is_believed
+  was_starting = before.belief is :asleep or before.started_at is not none
+  has_come_up = was_starting and before.belief is not :awake and after.belief is :awake
+  is_protected = after.late_until == before.asked_at + 10s
+
+  (if may_be_late and before.belief is :awake { after.belief is :awake } else { is_believed })
+    and (is_protected or (after.late_until == before.late_until and not has_come_up))
+    and (status is :on or after.late_until == before.late_until)
+    and after.asked_at == before.asked_at
     and (after.checked_at is none or (is_check and after.checked_at == now))
     and (status is :on or after.toggle_hold_until == before.toggle_hold_until)
     and after.changed_at == before.changed_at
@@ -111,7 +120,13 @@ spec fn has_no_new_times(after: Power, before: Power, now: MonotonicTime) -> Boo
   after.changed_at <= max(before.changed_at, now)
     and after.maybe_turned_off_at == before.maybe_turned_off_at
     and after.toggle_hold_until >= before.toggle_hold_until
-    and after.questions == before.questions
+    and has_same_questions(after, before)
+}
+
+spec fn has_same_questions(after: Power, before: Power) -> Bool {
+  after.questions == before.questions
+    and after.asked_at == before.asked_at
+    and after.late_until == before.late_until
 }
 
 spec fn doubted(belief: Belief) -> Belief {
@@ -129,7 +144,13 @@ spec fn was_sent(after: Power, device: Device, sent: Command?, now: MonotonicTim
   before = device.power
   match sent {
     some(:ask_power(address)) if address == device.address => {
-      after.belief == before.belief
+      // Its own report that it's off is believed in the end, if it then ignores a question.
+      has_gone_silent = before.dispute is not none
+        and any asked_at in before.questions { now > asked_at + 10s }
+
+      (after.belief == before.belief or (has_gone_silent and after.belief is :asleep))
+        and after.asked_at == now
+        and after.late_until == before.late_until
         and after.changed_at == before.changed_at
         and after.maybe_turned_off_at == before.maybe_turned_off_at
         and after.toggle_hold_until == before.toggle_hold_until
@@ -143,14 +164,14 @@ spec fn was_sent(after: Power, device: Device, sent: Command?, now: MonotonicTim
         and after.changed_at <= max(before.changed_at, now)
         and after.maybe_turned_off_at == now
         and after.toggle_hold_until >= max(before.toggle_hold_until, now + least_hold(device))
-        and after.questions == before.questions
+        and has_same_questions(after, before)
     }
     some(:standby(address)) if address == device.address => {
       after.belief is :asleep
         and after.changed_at == now + 3s
         and after.maybe_turned_off_at == now
         and after.toggle_hold_until == before.toggle_hold_until
-        and after.questions == before.questions
+        and has_same_questions(after, before)
     }
     else => identical(after, before)
   }

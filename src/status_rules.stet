@@ -76,7 +76,7 @@ pub spec fn fits(command: Command, goal: Goal, tree: Tree, is_television_on: Boo
 pub spec fn has_only_done(sent: Command?, after: Goal, before: Goal, tree: Tree) -> Bool {
   :watch(plan) = after else return true
   :watch(earlier) = before else return false
-  is_route_kept = plan.route.sent_at == earlier.route.sent_at
+  is_route_kept = (plan.route.sent_at == earlier.route.sent_at or plan.route.sent_at == long_ago)
     and (earlier.route.is_done() or not plan.route.is_done())
 
   (sent is some(:show_input(_)) or earlier.is_input_shown or not plan.is_input_shown)

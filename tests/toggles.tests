@@ -127,6 +127,9 @@ test "a console that asks for the television and then says it's on can soon be t
   room.watch(console_place)
   room.report(:asked_for_television(console))
   room.watch(console_place)
+
+  // Until then, "standby" could be the answer to the question that its "on" overtook.
+  _ = room.wait(7s)
   room.answer(console, :standby)
   room.report(:chose(console_place))
   expect toggles_within(edit room, 2s) == 1

@@ -112,6 +112,9 @@ export fn Director.report(edit self, event: Event, uptime: Duration) fails Refus
     }
   }
 
+  // **A box isn't given another's times.**
+  claim if succeeds and event is :announced(news) { rules.has_own_times(@tree, old @tree, news) }
+
   // **Power is as reported.**
   claim if event is :announced(_) | :left(_) {
     rules.remembers(@tree, old @tree)
@@ -503,6 +506,7 @@ fn Director.connect(edit self, announcement: Announcement, now: MonotonicTime) {
   claim has_done_nothing(@goal, old @goal, none, now)
   claim rules.remembers(@tree, old @tree)
   claim if succeeds { rules.shows_arrival(@tree, old @tree, announcement) }
+  claim if succeeds { rules.has_own_times(@tree, old @tree, announcement) }
 
   address = checked_address(announcement.address)
   location = checked_place(announcement.place)

@@ -140,6 +140,22 @@ pub spec fn shows_arrival(after: Tree, before: Tree, news: Announcement) -> Bool
   after.has(news.address) == not is_ignored and are_others_kept and is_nothing_made_up
 }
 
+// The device that was announced has the times of the last one at its place if it has the same
+// address and power key, and otherwise has none.
+pub spec fn has_own_times(after: Tree, before: Tree, news: Announcement) -> Bool {
+  every device in after.devices {
+    if device.address == news.address {
+      last = before.at(device.place) else before.absent.get(device.place)
+      if last is some(box) and box.address == news.address and box.power_key == news.power_key {
+        device.power.wake_time == box.power.wake_time
+          and device.power.reply_time == box.power.reply_time
+      } else {
+        device.power.wake_time is none and device.power.reply_time is none
+      }
+    }
+  }
+}
+
 // The device with this address is gone, and the others are untouched.
 pub spec fn shows_departure(after: Tree, before: Tree, address: u8) -> Bool {
   are_others_kept = every device in before.devices {

@@ -32,7 +32,8 @@ README.md's limits are the only exceptions.
 - The library uses HDMI-CEC's addresses, runs as the television, and leaves the bytes of each frame to
   the daemon. Nothing that it learns survives a restart.
 - A device is known by its place, and what was learned there is kept while it's off the wire. A choice
-  made meanwhile counts for it too, if it's one of the last 14 to leave.
+  made meanwhile counts for it too, if it's one of the last 14 to leave. But one that's announced with another
+  address or power key than the last at that place has no wake or reply time. A hold on its toggles stays as it was.
 - Logical address 5 is the sound bar. While it's the output, it's woken and used for every source. Another
   address that's announced at its place is ignored.
 - The daemon says whether a device has only a toggle. A toggle is only ever used to wake, so such a

@@ -517,7 +517,14 @@ fn Director.connect(edit self, announcement: Announcement, now: MonotonicTime) {
     @disconnect(index, now)
   }
 
-  if not @tree.add(address, location, announcement.power_key, now) { return }
+  prove identical(rules.last_at(@tree, location), rules.last_at(old @tree, location))
+  spec cleared = @tree
+  is_new = @tree.add(address, location, announcement.power_key, now)
+  prove rules.has_own_times(@tree, cleared, announcement)
+  prove rules.has_own_times(@tree, old @tree, announcement)
+  prove rules.shows_arrival(@tree, cleared, announcement)
+  prove rules.shows_arrival(@tree, old @tree, announcement)
+  if not is_new { return }
   if address == messages.sound_bar { @sound.note_bar_arrival(now) }
   if edit @goal is :watch(current) and @tree.at(location) is some(device) {
     current.note_arrival(device, now)

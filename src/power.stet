@@ -196,6 +196,11 @@ pub fn Power.note_stirring(edit self, now: MonotonicTime) {
 
 pub fn Power.note_return(edit self, now: MonotonicTime) { @returned_at = now }
 
+// Forgets how slow the device is, since it may be another one.
+pub fn Power.forget_times(edit self) {
+  (@reply_time, @wake_time, @waking_since) = (none, none, none)
+}
+
 pub fn Power.hold_toggles(edit self, until: MonotonicTime) {
   @checked_at = none
   @toggle_hold_until = max(@toggle_hold_until, until)

@@ -110,8 +110,8 @@ pub spec fn makes_sense(event: Event, tree: Tree) -> Bool {
 }
 
 // The device is where it said, in place of any that had its address or its place, and the others
-// are untouched. So is its power, if it was already there. Only the sound bar keeps its place
-// against another address.
+// are untouched. If it was already there, so is its hold on toggles, and with the same key, all
+// that's known of its power. Only the sound bar keeps its place against another address.
 pub spec fn shows_arrival(after: Tree, before: Tree, news: Announcement) -> Bool {
   is_ignored = news.address != messages.sound_bar and any bar in before.devices {
     bar.address == messages.sound_bar and bar.place == news.place
@@ -129,7 +129,8 @@ pub spec fn shows_arrival(after: Tree, before: Tree, news: Announcement) -> Bool
         and device.power_key == news.power_key
         and every earlier in before.devices {
           if earlier.address == news.address and earlier.place == news.place {
-            identical(earlier.power, device.power)
+            device.power.toggle_hold_until == earlier.power.toggle_hold_until
+              and (earlier.power_key != news.power_key or identical(earlier.power, device.power))
           }
         }
     } else {
@@ -145,7 +146,7 @@ pub spec fn shows_arrival(after: Tree, before: Tree, news: Announcement) -> Bool
 pub spec fn has_own_times(after: Tree, before: Tree, news: Announcement) -> Bool {
   every device in after.devices {
     if device.address == news.address {
-      last = before.at(device.place) else before.absent.get(device.place)
+      last = last_at(before, news.place)
       if last is some(box) and box.address == news.address and box.power_key == news.power_key {
         device.power.wake_time == box.power.wake_time
           and device.power.reply_time == box.power.reply_time
@@ -154,6 +155,12 @@ pub spec fn has_own_times(after: Tree, before: Tree, news: Announcement) -> Bool
       }
     }
   }
+}
+
+// The device that's at this place, or else the last one to leave it.
+pub spec fn last_at(tree: Tree, location: u16) -> Device? {
+  known = try Place.of(location)
+  tree.at(known) else tree.absent.get(known)
 }
 
 // The device with this address is gone, and the others are untouched.

@@ -1,7 +1,7 @@
 // The devices that are connected, and where.
 
 import ./intent { Record }
-import ./messages { Address, PowerKey }
+import ./messages { Address, Announcement, PowerKey }
 import ./place { Place, carries }
 import ./power { Belief, Power, long_ago }
 import ./rules
@@ -102,8 +102,8 @@ pub fn Tree.at(self, place: Place) -> read Device? {
   @devices.first_where(device => device.place == place)
 }
 
-// Puts a device in the tree, in place of any that had its address or its place. Returns whether
-// that changed which device is there.
+// Puts a device in the tree, in place of any that had its place. Returns whether that changed
+// which device is there.
 pub fn Tree.add(
   edit self,
   address: Address,
@@ -111,12 +111,22 @@ pub fn Tree.add(
   power_key: PowerKey,
   now: MonotonicTime,
 ) -> Bool {
+  proved require every device in @devices { device.address != address or device.place == place }
+
+  spec news = Announcement { address, place, power_key }
+
   claim if (old self).has_no_twins() { @has_no_twins() }
   claim @has_no_new_checks(old self)
   claim if (old self).has_no_twins() { rules.remembers(self, old self) }
+  claim if (old self).has_no_twins() { rules.shows_arrival(self, old self, news) }
+  claim if (old self).has_no_twins() { rules.has_own_times(self, old self, news) }
+  claim if result {
+    any device in @devices { device.address == address and device.place == place }
+  }
 
   if @find_at(place) is some(index) {
     if @devices[index].address == address {
+      if @devices[index].power_key != power_key { @devices[index].power.forget_times() }
       @devices[index].power_key = power_key
       return false
     }
@@ -126,7 +136,6 @@ pub fn Tree.add(
     @remove(index)
   }
 
-  if @find(address) is some(index) { @remove(index) }
   prove if (old self).has_no_twins() {
     every other in @devices { other.address != address and other.place != place }
   }
@@ -136,10 +145,13 @@ pub fn Tree.add(
   remembered = @absent.swap_remove(place) else Device { address, place, power_key }
   var arrival = Device { ..remembered, address, place, power_key, used_at: now }
   arrival.power.note_return(now)
+  if remembered.address != address or remembered.power_key != power_key {
+    arrival.power.forget_times()
+  }
 
   // One that's back just as it was timed isn't held for another's slow start.
   var held_until = @absent_toggle_hold
-  if remembered.address == address and arrival.power.wake_time is not none {
+  if arrival.power.wake_time is not none {
     held_until = min(held_until, now + arrival.power.toggle_hold(power_key))
   }
 
@@ -159,6 +171,11 @@ pub fn Tree.remove(edit self, index: Size) {
 
   claim identical(@devices, (old @devices)[..index] + (old @devices)[index + 1..])
   claim if (old self).has_no_twins() { @has_no_twins() and rules.remembers(self, old self) }
+  claim if (old self).has_no_twins() {
+    every location: Place {
+      identical(rules.last_at(self, location), rules.last_at(old self, location))
+    }
+  }
 
   device = @devices.remove(index)
   @absent_toggle_hold = max(@absent_toggle_hold, device.power.toggle_hold_until)

@@ -185,6 +185,9 @@ README.md's limits are the only exceptions.
 - Otherwise the sound bar and its hubs never sleep automatically. Nor do its sources while it may be playing one
   of them. A bar in standby may be, from when it's woken, is pressed, asks for the television or changes its
   input, until it's next seen on.
+- A bar that leaves the wire while it's on and is the output keeps the hubs in front of it awake, and any box that's
+  announced at its place. That lasts until it's back, the speakers are chosen or the television is next turned off. One
+  that has just reported standby doesn't, even if that may be a late answer.
 - With the speakers chosen and the television on, volume goes to the television, or to a bar that's left playing.
   Otherwise it goes to the bar if that's known to be on, and if not, to the television if that is. A bar that has
   said that it let go is passed over until it's given the sound, takes it or comes up again.

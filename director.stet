@@ -22,8 +22,8 @@ import ./src/screen_rules {
 import ./src/shutdown { Shutdown }
 import ./src/sound { Sound }
 import ./src/sound_rules {
-  adds_nothing, carries_bar, chosen_output, counts_taking, has_same_devices, is_off_sound_path,
-  keeps_picture, where_playing,
+  adds_nothing, carries_bar, chosen_output, counts_taking, follows_absent_bar, has_same_devices,
+  is_off_sound_path, keeps_picture, where_playing,
 }
 import ./src/status_rules {
   agrees_with_power, has_done_nothing, has_only_done, is_showing, is_switched_away,
@@ -65,6 +65,11 @@ pub type Director {
 
   claim every method except [report, choose_output, hear_sound_taken, hear_press] {
     @sound.pressed_at == (old @sound).pressed_at
+  }
+
+  // **Nothing in use sleeps.**
+  claim every method except [report, connect, disconnect, choose_output] {
+    @sound.playing_away_at == (old @sound).playing_away_at
   }
 
   // **No blind toggle.**
@@ -239,6 +244,9 @@ export fn Director.report(edit self, event: Event, uptime: Duration) fails Refus
     }
   }
 
+  // A bar that leaves while it's playing stays on the sound path.
+  claim if succeeds { follows_absent_bar(@sound, old @sound, old @tree, event) }
+
   // **No blind toggle.** Only a device's own report that it's in standby counts as a check.
   claim every device in @tree.devices {
     if device.power.checked_at is not none and not (old @tree).is_checked(device.address) {
@@ -301,7 +309,10 @@ export fn Director.report(edit self, event: Event, uptime: Duration) fails Refus
     :undelivered(command) => @hear_undelivered(command, now)
     :pressed_on(address) => @hear_press(@index_of(address), now)
     :chose(source) => @obey(:watch(Plan.new(checked_place(source), now)), now)
-    :turned_off => @obey(:off(Shutdown.new(@tree, now)), now)
+    :turned_off => {
+      @obey(:off(Shutdown.new(@tree, now)), now)
+      @sound.note_turned_off()
+    }
     :pressed_volume(key) => @hear_volume(key, now)
     :chose_output(output) => {
       // The hubs of a bar in standby are in use right up to a choice of the speakers.
@@ -412,6 +423,14 @@ export fn Director.next_command(edit self, uptime: Duration) -> Command? fails R
       or (old @goal is :watch(_) and is_off_sound_path(old @sound, old @tree))
   }
 
+  // That goes for the hubs of a bar that may be playing off the wire, too.
+  claim if succeeds and result is some(:standby(address)) and @sound.playing_away_at is some(bar) {
+    rules.is_part_of_shutdown(address, old @goal, old @tree, @now)
+      or every device in (old @tree).devices {
+        device.address != address or not place.is_on_the_way(device.place, bar)
+      }
+  }
+
   // Whatever the rules for the sound path, a bar that gets the volume keys stays on with its hubs.
   claim if succeeds and result is some(:standby(address)) and carries_bar(address, old @tree) {
     where_playing(old @sound, old @tree, old @is_television_on) is :speakers
@@ -507,6 +526,7 @@ fn Director.connect(edit self, announcement: Announcement, now: MonotonicTime) {
   claim rules.remembers(@tree, old @tree)
   claim if succeeds { rules.shows_arrival(@tree, old @tree, announcement) }
   claim if succeeds { rules.has_own_times(@tree, old @tree, announcement) }
+  claim follows_absent_bar(@sound, old @sound, old @tree, :announced(announcement))
 
   address = checked_address(announcement.address)
   location = checked_place(announcement.place)
@@ -539,9 +559,11 @@ fn Director.disconnect(edit self, index: Size, now: MonotonicTime) {
   claim has_done_nothing(@goal, old @goal, none, now)
   claim rules.remembers(@tree, old @tree)
   claim rules.shows_departure(@tree, old @tree, (old @tree).devices[index].address)
+  claim follows_absent_bar(@sound, old @sound, old @tree, :left((old @tree).devices[index].address))
 
   device = @tree.devices[index]
   @goal.note_gone(device, device.power.dispute?.heard_at else now, now)
+  if device.address == messages.sound_bar { @sound.note_bar_departure(device) }
   @tree.remove(index)
 }
 

@@ -10,14 +10,16 @@ import ./tree { Device, Tree }
 const idle_time = 10m
 
 // Use is only noted at each call, so it may have gone on for a moment longer. A stall allows for
-// that, so that nothing sleeps in it before its time is up.
-const stall_margin = 1s
+// that, and so does the bar's leaving, so that nothing sleeps for those before its time is up.
+const margin = 1s
 
 // How long a device that woke by itself is left to finish its update.
 pub const update_time = 30m
 
 // Returns whether the device at `location` is, or may be, on the picture path or the sound path.
 fn is_in_use(location: Place, goal: Goal, sound: Sound, tree: Tree, now: MonotonicTime) -> Bool {
+  if sound.playing_away_at is some(bar) and carries(location, bar) { return true }
+
   is_for_sound = tree.is_on_sound_path(location) or may_feed_sound_bar(location, goal, tree)
   if is_for_sound and not (goal is :watch(_) and sound.is_bar_released(tree.is_bar_off())) {
     return true
@@ -68,7 +70,9 @@ pub fn next_command(goal: Goal, sound: Sound, tree: Tree, now: MonotonicTime) ->
     }
   }
 
-  wait = if goal.status(tree, now) is :stalled(_) { idle_time + stall_margin } else { idle_time }
+  is_bar_away = tree.sound_bar() is none and tree.bar_place() is not none
+  has_margin = is_bar_away or goal.status(tree, now) is :stalled(_)
+  wait = if has_margin { idle_time + margin } else { idle_time }
   var furthest: (Place, u8)? = none
   for device in tree.devices {
     is_due = now >= device.used_at + wait and now >= device.updating_until

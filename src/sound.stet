@@ -3,7 +3,9 @@
 
 import ./goal { Goal }
 import ./messages { Command, Output, Playing, retry_pause }
+import ./place { Place }
 import ./power { Belief, long_ago, longest_wake }
+import ./tree { Device }
 
 // How many times a bar that takes the sound back is told to let go, before it's left playing.
 const most_retold = 5
@@ -29,6 +31,8 @@ pub type Sound {
   pub readonly release_at: MonotonicTime? = none,
   // It has been told to let go, and hasn't been chosen since.
   pub readonly is_told: Bool = false,
+  // Where it was if it dropped off the wire while it was on, since it may still be playing.
+  pub readonly playing_away_at: Place? = none,
 }
   claim if @output is :bar { @release_at is none and not (@is_left_playing or @is_told) }
   claim if @is_left_playing { @release_at is none and @retold == most_retold }
@@ -59,7 +63,13 @@ pub fn Sound.next_command(self, goal: Goal, bar: Belief?, now: MonotonicTime) ->
 }
 
 pub fn Sound.choose(edit self, output: Output, now: MonotonicTime) {
-  self = Sound { output, grip: @grip, is_told: @is_told and output is :speakers }
+  self = Sound {
+    output,
+    grip: @grip,
+    is_told: @is_told and output is :speakers,
+    playing_away_at: if output is :bar { @playing_away_at } else { none },
+  }
+
   @note_choice(now)
 }
 
@@ -109,10 +119,18 @@ pub fn Sound.note_bar_power(edit self, before: Belief?, after: Belief?, now: Mon
   }
 }
 
+pub fn Sound.note_bar_departure(edit self, bar: Device) {
+  is_on = bar.power.belief is :awake and bar.power.dispute is none
+  if is_on and @output is :bar { @playing_away_at = bar.place }
+}
+
+pub fn Sound.note_turned_off(edit self) { @playing_away_at = none }
+
 // A bar that joins the wire may have started afresh, or be another one.
 pub fn Sound.note_bar_arrival(edit self, now: MonotonicTime) {
   @grip = :may_have_it
   @is_left_playing = false
+  @playing_away_at = none
   @release_from(now)
 }
 

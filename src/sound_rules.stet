@@ -89,3 +89,18 @@ pub spec fn adds_nothing(after: Sound, before: Sound) -> Bool {
     and (before.is_left_playing or not after.is_left_playing)
     and (before.is_told or not after.is_told)
 }
+
+// A bar that leaves while it's the output, is on and hasn't just said otherwise may be playing,
+// until it's back, the speakers are chosen or the television is turned off.
+pub spec fn follows_absent_bar(after: Sound, before: Sound, tree: Tree, event: Event) -> Bool {
+  match event {
+    :left(address) if address == messages.sound_bar => every bar in tree.devices {
+      is_playing =
+        before.output is :bar and bar.power.belief is :awake and bar.power.dispute is none
+      if bar.address == address and is_playing { after.playing_away_at == bar.place }
+    }
+    :announced(news) if news.address == messages.sound_bar => true
+    :chose_output(:speakers) | :turned_off => after.playing_away_at is none
+    else => after.playing_away_at == before.playing_away_at
+  }
+}

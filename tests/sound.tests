@@ -25,6 +25,8 @@ test "a switch that slept while the sound bar behind it was away is woken when t
   room.announce(bar, 0x2100)
   room.announce(3, 0x2000)
   room.watch(0)
+  _ = room.wait(1m)
+  room.answer(bar, :standby)
   room.report(:left(bar))
   expect room.wait(11m) == [:standby(3)]
   room.announce(bar, 0x2100)

@@ -58,6 +58,9 @@ pub data Quirks {
 // How a box answers every route, whoever it's for.
 pub data Retort { delay: Duration = 1s, asks_for_television: Bool = false }
 
+// How a hub answers every route with one of its inputs, whoever it's for.
+pub data InputReport { input: u8, delay: Duration = 300ms }
+
 pub type Cause = library | person | update
 pub type State = asleep | starting(Duration) | on
 
@@ -74,6 +77,7 @@ pub data Unit {
   // A hub that reports its routes also obeys them.
   echo: Echo = Echo {},
   retort: Retort? = none,
+  input_report: InputReport? = none,
   // A sound bar is really playing, if it's on.
   has_sound: Bool = false,
   // It says so when it's given the sound or is told to let go. It always does if it acts by itself.
@@ -441,6 +445,10 @@ fn Room.answer_route(edit self, box: Box) {
 
 fn Room.retort(edit self, box: Box) {
   if @unit(box).takes_after_route is some(delay) { @unit(box).takes_at = @now + delay }
+  if @unit(box).input_report is some(report) and @unit(box).state == :on {
+    @in_flight.push((@now + report.delay, :rerouted(box.behind(report.input))))
+  }
+
   retort = @unit(box).retort else return
   if @unit(box).state != :on { return }
   due = @now + retort.delay

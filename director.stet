@@ -16,7 +16,7 @@ import ./src/power { Belief, PowerStatus }
 import ./src/power_rules { follows_command, follows_event, has_same_power }
 import ./src/rules { is_same_shutdown, is_spare, suits }
 import ./src/screen_rules {
-  counts_claim, is_count_fresh, is_owed_screen, is_route_done, keeps_presses, records_signs,
+  counts_claim, handles_side_report, is_count_fresh, is_owed_screen, is_route_done, keeps_presses, records_signs,
   shows_person, takes_screen_back, wakes_no_other,
 }
 import ./src/shutdown { Shutdown }
@@ -235,6 +235,11 @@ export fn Director.report(edit self, event: Event, uptime: Duration) fails Refus
     if old @goal is :watch(before) and before.is_step(input, old @tree, @now) {
       @goal is :watch(after) and after.source == input and after.is_stepping(place.parent(input))
     }
+  }
+
+  // **A hub's answer isn't followed,** and only five get a route.
+  claim if succeeds and event is :rerouted(input) and place.is_place(input) {
+    handles_side_report(place.parent(input), @goal, old @goal, @answers, old @answers, @now)
   }
 
   // A chosen hub that may have moved by itself stays the choice.
@@ -723,6 +728,8 @@ fn Director.hear_reroute(edit self, source: Place, now: MonotonicTime) {
   claim if old @goal is :watch(before) and before.is_stray_report(source, now) {
     @goal.choice() == before.source
   }
+
+  claim handles_side_report(place.parent(source), @goal, old @goal, @answers, old @answers, now)
 
   :watch(current) = edit @goal else return
   hub = place.parent(source)

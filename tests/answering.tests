@@ -4,7 +4,7 @@ import /src/messages { Command }
 import /src/power { PowerStatus }
 import ./bench { Bench, bar_input }
 import ./hub_room { Echo }
-import ./room { Box, Pick, ReplyTenths, Retort, Room }
+import ./room { Box, InputReport, Pick, ReplyTenths, Retort, Room }
 import ./usual_room { bar, console, streamer, watching }
 
 // Has this box wake for an update, and answer every route from then on.
@@ -235,4 +235,36 @@ test "the wire goes quiet, even if those boxes imitate a person or misreport the
   }
 
   expect room.goes_quiet(none)
+}
+
+const switch = Box { kind: :switch, address: 3, place: 0x4000 }
+const third = Box { kind: :source, address: 6, place: 0x4100 }
+
+// Input 0 stands for the hub's own place.
+type Input = u8 where it <= 2
+data HubHabit { input: Input, delay: DelayTenths, always_says: PowerStatus? }
+
+test "the wire goes quiet, whichever hubs answer routes with an input, on my source's way or not" (
+  pick: Pick,
+  habits: [HubHabit?; 3],
+  is_on_speakers: Bool,
+) {
+  all = boxes[..] + [switch, third]
+  chosen = all[pick % all.size]
+  var room = watching(chosen.place, [player, plain_switch, first, second, switch, third])
+  if is_on_speakers { room.choose_output(:speakers) }
+  for at, box in [bar, plain_switch, switch] {
+    habit = habits[at] else continue
+    edit unit = room.unit(box)
+    unit.state = :on
+    unit.input_report = InputReport { input: habit.input, delay: habit.delay * 100ms }
+    unit.always_says = habit.always_says
+
+    // One that's on the way looks as if it had been switched by hand.
+    if box.is_on_way_to(chosen.place) { room.is_choice_plain = false }
+  }
+
+  room.use_remote(chosen.place)
+  expect room.goes_quiet(none)
+  expect not room.is_choice_plain or room.director.status() == :watching
 }

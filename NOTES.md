@@ -14,9 +14,9 @@ README.md's limits are the only exceptions.
 5. A box that wakes for an update doesn't turn on my television, keep my screen or wake any other
    device, even if it's the one that I chose last.
 6. A box that I turn on gets its picture to my screen, whatever I chose last.
-7. No box that answers routes within 10 s keeps the wire busy for ever, chosen or not. Nor does the chosen
-   box if it's slower, or a hub that reports the changes that it was told to make. A box doesn't lose its
-   trust by answering a route.
+7. No box or hub that answers routes within 10 s keeps the wire busy for ever, chosen or not. Nor does the
+   chosen box if it's slower, or a hub that reports the changes that it was told to make. A box doesn't lose
+   its trust by answering a route.
 8. A hub that I switch by hand stays where I put it, if it's on the way to my source or is itself my
    choice, whether or not it announces itself. However quickly I step through its inputs, it stays on the
    last one, and that source is brought up. Nothing more is sent to bring up an input that I've stepped past.
@@ -106,6 +106,9 @@ README.md's limits are the only exceptions.
   choice or 90 s pass with no route. Meanwhile, any claim with no press within 10 s after a route is refused.
 - If a box on the way to my source is seen to come up by a claim that's past its first five, the route isn't
   repeated for that either.
+- If a hub that's neither my choice nor on its way reports an input within 10 s after a route, that's an answer. It
+  isn't followed, and is counted and undone as a box's is, in one count with that hub's own claims. Answers from a hub
+  that's on the way but not in use are counted too, and so are reports of one of the television's own inputs.
 
 **A hub that may be reporting what it was told**
 - A hub that's followed gets the route, but isn't told to switch to the input that it has just reported,

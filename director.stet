@@ -16,8 +16,8 @@ import ./src/power { Belief, PowerStatus }
 import ./src/power_rules { follows_command, follows_event, has_same_power }
 import ./src/rules { is_same_shutdown, is_spare, suits }
 import ./src/screen_rules {
-  counts_claim, handles_side_report, is_count_fresh, is_owed_screen, is_route_done, keeps_presses, records_signs,
-  shows_person, takes_screen_back, wakes_no_other,
+  counts_claim, handles_side_report, is_count_fresh, is_owed_screen, is_route_done, keeps_presses,
+  records_signs, shows_person, takes_screen_back, wakes_no_other,
 }
 import ./src/shutdown { Shutdown }
 import ./src/sound { Sound }
@@ -741,10 +741,18 @@ fn Director.hear_reroute(edit self, source: Place, now: MonotonicTime) {
   is_choice = place.carries(source, current.source)
     or (place.may_show(current.source, source) and not is_hub_chosen)
 
+  // A hub that's in use for the picture is followed once the room has settled. Any other could
+  // answer for ever, so its answers are counted as a box's are.
+  is_on_way = place.carries(hub, current.source)
+  is_in_use = current.is_hub_in_use(hub, @tree, now)
+  is_counted = not (is_choice or is_hub_chosen or (is_on_way and is_in_use))
+  if is_counted { @answers.note_claim(hub, now) }
+  needs_route = not is_counted or @answers.needs_route(hub)
+
   // Such a report mustn't use up an order, or that order's real echo would look like a sure press.
   if not is_choice and current.blame_refused_box(source, now) {
     if not is_hub_chosen {
-      current.restore(current.is_route_owed(source, @answers, now))
+      current.restore(needs_route and current.is_route_owed(source, @answers, now))
     }
 
     return
@@ -763,15 +771,19 @@ fn Director.hear_reroute(edit self, source: Place, now: MonotonicTime) {
 
   if is_choice { return }
 
-  // A chosen hub may answer a route with whichever input it's on.
-  was_set_off =
-    current.is_room_changing(now) or (is_hub_chosen and current.route.was_just_sent(now))
-  is_by_hand =
-    current.is_stepping(hub) or (current.is_hub_in_use(hub, @tree, now) and not was_set_off)
+  // A hub that the route gives no input may answer it with whichever it's on.
+  is_answer = if is_hub_chosen {
+    current.route.was_just_sent(now)
+  } else {
+    not is_on_way and @answers.is_expected(now)
+  }
+
+  was_set_off = current.is_room_changing(now) or is_answer
+  is_by_hand = current.is_stepping(hub) or (is_in_use and not was_set_off)
   if is_by_hand {
     @obey(:watch(current.stepped(source, order, now)), now)
   } else if not is_hub_chosen {
-    current.restore()
+    current.restore(needs_route)
   }
 }
 

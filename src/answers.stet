@@ -1,5 +1,6 @@
-// Some boxes claim the screen after every route, whoever it's for, and taking the screen back sends
-// another. This counts each box's answers, so that the two don't go on for ever.
+// Some boxes claim the screen after every route, whoever it's for, and some hubs report their
+// input. Taking the screen back sends another route. This counts each one's answers, so that the
+// two don't go on for ever.
 
 import ./place { Place }
 import ./power { long_ago, longest_reply, longest_wake }

@@ -64,8 +64,8 @@ pub spec fn counts_claim(
   }
 }
 
-// If this hub isn't the choice, on its way or behind it, its report within 10 s after a route leaves
-// the choice alone. It's counted as a box's answer is, and past five it makes no route due.
+// If this hub isn't the choice, on its way or behind it, its report within 10 s after a route
+// leaves the choice alone. It's counted as a box's answer is, and past five it makes no route due.
 pub spec fn handles_side_report(
   hub: Place,
   after: Goal,

@@ -1,15 +1,15 @@
 // A hub that's turned off and on by hand, and only says that it's on when it's asked. The room
 // fails any test in which a command isn't for the latest choice.
 
-import ./room { Box, Room }
-import ./usual_room { watching }
+import ./room { Box, Quirks, Room }
+import ./usual_room { bar, console, streamer }
 
 const hub = Box { kind: :switch, address: 3, place: 0x3000 }
 const first = Box { kind: :source, address: 9, place: 0x3100 }
 const second = Box { kind: :source, address: 10, place: 0x3200 }
 
 test "a hub that I turn off and on again is followed when I press its input button" {
-  var room = watching(each(first.place, hub.place), [hub, first, second])
+  var room = usual_room.watching(each(first.place, hub.place), [hub, first, second])
   room.unit(hub).input = 1
   room.turn_off_by_hand(hub)
   room.pass(1m)
@@ -20,4 +20,63 @@ test "a hub that I turn off and on again is followed when I press its input butt
   room.choose_with(hub, 2)
   room.pass(30s)
   expect room.shows(second.place) and room.director.status() == :watching
+}
+
+const player = Box { kind: :source, address: 11, place: 0x2200 }
+
+type Sign = press | request | input_change
+type Seconds = Int where 0 <= it <= 80
+type Pauses = List<Seconds> where it.size <= 2
+
+// How a hub came to be off, and how it's turned on.
+data Outage {
+  is_bar: Bool,
+  quirks: Quirks,
+  // If not, it's the hub's first source, or for the bar, maybe one that only gives it the sound.
+  is_chosen: Bool,
+  is_aside: Bool,
+  never_came_up: Bool,
+  // The pause after each press that doesn't turn it on.
+  vain_presses: Pauses,
+  start_seconds: Seconds,
+  sign: Sign,
+}
+
+test "however a hub came to be off, it's followed once it has come up with any sign" (
+  outage: Outage,
+) {
+  (box, old_source, source) = if outage.is_bar {
+    (bar, console, player)
+  } else {
+    (hub, first, second)
+  }
+
+  var room = usual_room.with_boxes([hub, first, second, player])
+  room.unit(box).quirks = outage.quirks
+  room.unit(box).can_be_woken = not outage.never_came_up
+  room.announce(box)
+  other = if outage.is_bar and outage.is_aside { streamer } else { old_source }
+  room.use_remote(if outage.is_chosen { box.place } else { other.place })
+  room.pass(6m)
+  room.turn_off_by_hand(box)
+  room.pass(1m)
+  for pause in outage.vain_presses {
+    room.report(:pressed_on(box.address))
+    room.pass(pause * 1s)
+  }
+
+  room.unit(box).start_time = outage.start_seconds * 1s
+  room.unit(box).input = 1
+  room.start(box, :update)
+  room.report(match outage.sign {
+    :press => :pressed_on(box.address)
+    :request => :asked_for_television(box.address)
+    :input_change => :rerouted(old_source.place)
+  })
+
+  room.pass(outage.start_seconds * 1s + 40s)
+  room.insist("it's seen to be up", room.director.status() == :watching)
+  room.choose_with(box, 2)
+  room.pass(30s)
+  room.insist("it's followed", room.shows(source.place) and room.director.status() == :watching)
 }

@@ -308,8 +308,8 @@ export fn Director.report(edit self, event: Event, uptime: Duration) fails Refus
     :claimed_screen(source) => @hear_claim(checked_place(source), now)
     :rerouted(source) => {
       input = checked_place(source)
-      @hear_from_hub(input, now)
       @hear_reroute(input, now)
+      @hear_from_hub(input, now)
     }
     :undelivered(command) => @hear_undelivered(command, now)
     :pressed_on(address) => @hear_press(@index_of(address), now)
@@ -621,6 +621,14 @@ fn Director.hear_request(edit self, index: Size, now: MonotonicTime) {
   // A box in standby doesn't ask, so this one may be starting, whatever it answers for a while. If
   // it's believed to be on, it may have gone off without a word.
   device.power.note_possible_start(device.power_key, now)
+  @watch_if_hub(index, now)
+}
+
+fn Director.watch_if_hub(edit self, index: Size, now: MonotonicTime) {
+  require index < @tree.devices.size
+
+  device = @tree.devices[index]
+  if @tree.is_hub(device) { @goal.note_stirring(device, has_switched: false, now) }
 }
 
 // Brings up a box that a person turned on, and takes the screen back from any other that's
@@ -705,10 +713,12 @@ fn Director.settle_claim(edit self, index: Size, now: MonotonicTime) {
 // A hub that changes its input may have been turned on, with no word about its power.
 fn Director.hear_from_hub(edit self, input: Place, now: MonotonicTime) {
   claim follows_event(@tree, old @tree, :rerouted(input), now)
+  claim status_rules.has_same_progress(@goal, old @goal)
   claim records_signs(@tree, old @tree, none, now)
 
   index = @tree.find_at(place.parent(input)) else return
   @tree.devices[index].power.note_stirring(now)
+  @goal.note_stirring(@tree.devices[index], has_switched: true, now)
 }
 
 // Follows a hub that a person switched by hand. A hub also reports a change when it wakes on its
@@ -840,9 +850,10 @@ fn Director.hear_press(edit self, index: Size, now: MonotonicTime) {
   device.updating_until = power.long_ago
   if edit @goal is :off(rest) { rest.note_press(device.place) }
   if device.address == messages.sound_bar { @sound.note_press(now) }
+  @watch_if_hub(index, now)
 
   // The news of a press can come after the claim that it caused.
-  if device.record.was_just_denied(now) { @settle_claim(index, now) }
+  if @tree.devices[index].record.was_just_denied(now) { @settle_claim(index, now) }
 }
 
 fn Director.hear_volume(edit self, key: VolumeKey, now: MonotonicTime) {

@@ -68,6 +68,10 @@ pub fn Goal.note_gone(edit self, device: Device, heard_at: MonotonicTime, now: M
   if edit self is :watch(current) { current.note_gone(device, heard_at, now) }
 }
 
+pub fn Goal.note_stirring(edit self, hub: Device, has_switched: Bool, now: MonotonicTime) {
+  if edit self is :watch(current) { current.note_stirring(hub, has_switched, now) }
+}
+
 pub fn Goal.refuse(edit self, source: Place, needs_route: Bool, now: MonotonicTime) {
   if edit self is :watch(current) { current.refuse(source, needs_route, now) }
 }

@@ -26,6 +26,10 @@ table wake_tries(power_key: PowerKey) -> Size {
 // seems to come up again and again. It's only sent those this many times.
 const most_comebacks = 5
 
+// Someone may press a device's keys all evening, and that mustn't keep the questions going. This is
+// enough for one press on the slowest.
+const most_spare_time = 4m
+
 type Attempt {
   // From then on, the devices behind this one stop waiting for it.
   overdue_at: MonotonicTime,
@@ -33,6 +37,8 @@ type Attempt {
   ends_at: MonotonicTime,
   tries_left: Size,
   next_try_at: MonotonicTime,
+  // How much longer presses on the device may still make it last.
+  spare_time: Duration = most_spare_time,
 }
 
 fn Attempt.new(device: Power, tries_left: Size, now: MonotonicTime) -> Attempt {
@@ -47,6 +53,19 @@ fn Attempt.new(device: Power, tries_left: Size, now: MonotonicTime) -> Attempt {
 // Returns an attempt that only asks, and that nothing waits for.
 fn Attempt.watching(length: Duration, now: MonotonicTime) -> Attempt {
   Attempt { overdue_at: now, ends_at: now + length, tries_left: 0, next_try_at: now }
+}
+
+// Returns this attempt, lasting until this time if it can spare that. One that had ended only asks.
+fn Attempt.prolonged(self, until: MonotonicTime, now: MonotonicTime) -> Attempt {
+  from = max(@ends_at, now)
+  if until <= from { return self }
+  extra = min(until - from, @spare_time)
+  Attempt {
+    ..self,
+    ends_at: from + extra,
+    tries_left: if now < @ends_at { @tries_left } else { 0 },
+    spare_time: @spare_time - extra,
+  }
 }
 
 // How far one device has got.
@@ -423,6 +442,20 @@ pub fn Plan.note_arrival(edit self, device: Device, now: MonotonicTime) {
   @jobs[device.place] = :waking(attempt)
 }
 
+// Records that a hub in standby has shown a sign of starting. It may never claim the screen or say
+// unasked that it's on, so it's watched, but isn't woken.
+pub fn Plan.note_stirring(edit self, hub: Device, has_switched: Bool, now: MonotonicTime) {
+  if hub.power.belief is not :asleep { return }
+  attempt = match @job(hub.place) {
+    :not_started | :awake | :switched => return
+    :waking(current) if has_switched => Attempt { ..current, spare_time: most_spare_time }
+    :waking(current) => current
+    :dismissed => Attempt.watching(power.longest_wake, now)
+  }
+
+  @jobs[hub.place] = :waking(attempt.prolonged(now + power.longest_wake, now))
+}
+
 // Drops all that was done or still to do for the sound alone, when the viewer chooses an output.
 pub fn Plan.drop_sound(edit self, now: MonotonicTime) {
   claim @has_same_picture(old self)
@@ -561,6 +594,13 @@ pub spec fn Plan.has_same_picture(self, before: Plan) -> Bool {
       @is_up(location) == (is_on_way and before.is_up(location))
         and @is_switched(location) == (is_on_way and before.is_switched(location))
     }
+}
+
+pub spec fn Plan.has_same_progress(self, before: Plan) -> Bool {
+  identical(self, Plan { ..before, jobs: @jobs }) and every location: Place {
+    @is_up(location) == before.is_up(location)
+      and @is_switched(location) == before.is_switched(location)
+  }
 }
 
 pub fn Plan.is_chosen_hub(self, hub: Place) -> Bool { hub == @source and hub != place.television }

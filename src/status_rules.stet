@@ -56,6 +56,12 @@ pub spec fn is_past_set_hubs(location: Place, plan: Plan, tree: Tree) -> Bool {
   }
 }
 
+// Nothing has changed, apart from which devices that aren't up are being asked.
+pub spec fn has_same_progress(after: Goal, before: Goal) -> Bool {
+  :watch(plan) = after else return identical(after, before)
+  before is :watch(earlier) and plan.has_same_progress(earlier)
+}
+
 // The television has still to be put on its input.
 pub spec fn is_fresh(goal: Goal) -> Bool { not (goal is :watch(plan) and plan.is_input_shown) }
 

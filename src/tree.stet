@@ -94,6 +94,12 @@ pub fn Tree.is_on_sound_path(self, place: Place) -> Bool {
   @sound_bar() is some(bar) and carries(place, bar.place)
 }
 
+// Returns whether this device is known to have inputs.
+pub fn Tree.is_hub(self, device: Device) -> Bool {
+  device.address == messages.sound_bar
+    or @devices.any(other => other.place != device.place and carries(device.place, other.place))
+}
+
 pub fn Tree.find_at(self, place: Place) -> Size? {
   @devices.find_where(device => device.place == place)
 }

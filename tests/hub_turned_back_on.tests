@@ -22,6 +22,35 @@ test "a hub that I turn off and on again is followed when I press its input butt
   expect room.shows(second.place) and room.director.status() == :watching
 }
 
+test "a hub whose first sign is a change of input is taken to be waking on it, and is switched back" {
+  var room = usual_room.watching(first.place, [hub, first, second])
+  room.turn_off_by_hand(hub)
+  room.pass(1m)
+  room.unit(hub).state = :on
+  room.step_hub(hub, 2)
+  room.pass(15s)
+  expect room.shows(first.place) and room.director.status() == :watching
+
+  room.choose_with(hub, 2)
+  room.pass(30s)
+  expect room.shows(second.place)
+}
+
+test "a hub that stays off is only asked, and only for a while, however long its keys are pressed" {
+  var room = usual_room.watching(first.place, [hub, first, second])
+  room.turn_off_by_hand(hub)
+  room.pass(1m)
+  room.sent.clear()
+  for _ in 0..720 {
+    room.report(:pressed_on(hub.address))
+    room.pass(5s)
+    expect room.director.status() == :stalled(hub.place)
+  }
+
+  expect room.sent.size <= 700
+  expect room.sent.all(command => command == :ask_power(hub.address) or command is :standby(_))
+}
+
 const player = Box { kind: :source, address: 11, place: 0x2200 }
 
 type Sign = press | request | input_change

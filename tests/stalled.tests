@@ -170,6 +170,7 @@ test "so does one that I step to on a hub that I've turned back on, which says n
   room.turn_off_by_hand(hub)
   room.pass(1m)
   room.unit(hub).state = :on
+  room.unit(hub).answers_questions = false
   room.step_hub(hub, 2)
   expect not room.sent_within(8h).has(:standby(second.address)) and room.shows(second.place)
 }

@@ -65,9 +65,10 @@ README.md's limits are the only exceptions.
 - Any other device that says that it's off is believed at once. If it's in use and was asked in the last 10 s, it's
   asked for 10 s more. An "on" that may be a late answer to a question from before then is checked as above.
 - A hub in use that has gone off or never came up, and last said "standby", is asked for 90 s after a press, a request
-  for the television or a change of input. It isn't woken, and the status stays until it's up. Further presses and
-  requests add at most 4 minutes of questions, until it comes up or changes its input. A chosen device only counts as a
-  hub if it's the sound bar, has a connected device behind it or reports an input.
+  for the television or a change of input. So is one that goes off within 10 s after those, since that may be older
+  news. It isn't woken, and the status stays until it's up. Further presses and requests add at most 4 minutes of
+  questions, until it comes up or changes its input. A chosen device only counts as a hub if it's the sound bar, has a
+  connected device behind it or reports an input.
 - An input or route that wasn't acknowledged is set again after 1 s. The sound doesn't wait for a route.
 
 **Who gets the screen.** For any box that claims it, chosen or not, the first of these applies.
@@ -175,6 +176,8 @@ README.md's limits are the only exceptions.
 - A device that was starting then, or didn't acknowledge, is asked again, unless someone presses one of
   its buttons first. That's when it should be up, or is back on the wire, so one that's slower than
   expected can stay on. Nothing is sent for a shutdown more than 181 s after it.
+- A device that was pressed, asked for the television or changed its input while it counted as on may be starting too, if
+  it then says that it's off. So it's asked again when it should be up, or up to 10 s later if that's when it's heard.
 - The 10 minutes run while the status is `watching` or `stalled`, and go on from one to the other. While it's
   `switching`, nothing sleeps and they start again. My source, the hubs on its way and anything behind a chosen hub
   are in use even if they're off. Sleeping sends only standbys, and leaves the choice and the status alone.

@@ -593,7 +593,12 @@ fn Director.hear_power(edit self, index: Size, status: PowerStatus, now: Monoton
 
   if device.power.belief is not :awake { @goal.note_gone(device, disputed_at else now, now) }
   if device.power.belief is :asleep {
-    if not was_asleep { device.record.note_asleep(now) }
+    if was_asleep { return }
+    device.record.note_asleep(now)
+
+    // The news may be older than a press that turned it on again.
+    may_be_restarting = (disputed_at else now) <= device.power.restarted_at + power.longest_reply
+    if may_be_restarting { @watch_if_hub(index, now) }
     return
   }
 

@@ -41,6 +41,10 @@ pub type Power {
   pub readonly woken_at: MonotonicTime = long_ago,
   // When it may last have begun to start, unless it has been seen on since.
   pub readonly started_at: MonotonicTime? = none,
+  // The same, for a sign that came while it counted as on. It may have gone off just before that.
+  pub readonly restarted_at: MonotonicTime = long_ago,
+  // When it last said that it's off, whether or not that was believed.
+  pub readonly said_off_at: MonotonicTime = long_ago,
   // When each unanswered question was asked, oldest first. An answer doesn't say which question
   // it's for, so it's taken to be as old as the oldest of them.
   pub readonly questions: List<MonotonicTime> = [],
@@ -191,7 +195,7 @@ pub fn Power.note_possible_start(edit self, power_key: PowerKey, now: MonotonicT
 
 // Records something that a device may do as it starts, and may also do in standby.
 pub fn Power.note_stirring(edit self, now: MonotonicTime) {
-  if @belief is not :awake { @started_at = now }
+  if @belief is :awake { @restarted_at = now } else { @started_at = now }
 }
 
 pub fn Power.note_return(edit self, now: MonotonicTime) { @returned_at = now }
@@ -229,6 +233,7 @@ pub fn Power.hear(edit self, status: PowerStatus, now: MonotonicTime) {
   @checked_at = none
   may_be_late = now <= @late_until
   is_off = status is :standby | :turning_off
+  if is_off { @said_off_at = now }
   seemed_on = @belief is :awake or (@belief is :unknown and @started_at is none)
   if is_off and seemed_on and @was_just_asked(now) {
     @dispute = Dispute { heard_at: now, until: @asked_at + longest_reply }

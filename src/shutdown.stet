@@ -4,9 +4,27 @@ import ./intent { settling_time }
 import ./messages { Command, retry_pause }
 import ./place { Place }
 import ./power
-import ./tree { Tree }
+import ./tree { Device, Tree }
 
-type Request { place: Place, due_at: MonotonicTime }
+type Request {
+  place: Place,
+  due_at: MonotonicTime,
+  // It's only for a device that has said that it's off since this time.
+  if_off_since: MonotonicTime? = none,
+}
+
+fn Request.is_due(self, device: Device, now: MonotonicTime) -> Bool {
+  // A device that's been off the wire for longer than it takes to start was turned on afresh.
+  since = @if_off_since else return @due_at <= now <= @due_at + power.longest_wake
+  device.power.said_off_at >= since and @due_at <= now <= @due_at + power.longest_reply
+}
+
+// A device that was pressed while it counted as on may be starting, if its "standby" was late.
+fn request_for_restart(device: Device, now: MonotonicTime) -> Request? {
+  since = min(device.power.restarted_at, now)
+  due_at = since + device.power.wake_allowance()
+  if now < due_at { Request { place: device.place, due_at, if_off_since: since } } else { none }
+}
 
 pub type Shutdown { pub readonly began_at: MonotonicTime, requests: List<Request> = [] }
   claim every request in @requests { request.due_at <= @began_at + 91s }
@@ -33,6 +51,8 @@ pub fn Shutdown.new(tree: Tree, now: MonotonicTime) -> Shutdown {
     if device.power.up_by(now) is some(due_at) and now < due_at {
       requests.push(Request { place: device.place, due_at })
     }
+
+    if request_for_restart(device, now) is some(request) { requests.push(request) }
   }
 
   // One that has dropped off the wire as it starts is asked once it's back.
@@ -41,6 +61,8 @@ pub fn Shutdown.new(tree: Tree, now: MonotonicTime) -> Shutdown {
     if device.power.up_by(now) is some(due_at) {
       requests.push(Request { place: location, due_at })
     }
+
+    if request_for_restart(device, now) is some(request) { requests.push(request) }
   }
 
   // The furthest go first, since a hub that's asleep may not pass messages on.
@@ -56,9 +78,9 @@ pub fn Shutdown.next_command(self, tree: Tree, now: MonotonicTime) -> Command? {
   }
 
   for request in @requests {
-    // A device that's been off the wire for longer than it takes to start was turned on afresh.
-    is_due = request.due_at <= now <= request.due_at + power.longest_wake
-    if is_due and tree.at(request.place) is some(device) { return :standby(device.address) }
+    if tree.at(request.place) is some(device) and request.is_due(device, now) {
+      return :standby(device.address)
+    }
   }
 
   none

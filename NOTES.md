@@ -45,7 +45,7 @@ README.md's limits are the only exceptions.
   one and a half times its wake time plus at least 5 s. A hub that's later is switched when it turns up.
 - One choice tries to wake a device three times. One with a "power on" key gets a fourth, which waits
   until it says that it's in standby. The questions stop after 90 s, or if that's later, 20 s after the
-  hold on toggles below has ended.
+  hold on toggles below has ended. Holds that begin during the questions add at most 4 minutes to them.
 - A device that comes back on the wire is asked for another 90 s. If it had come up or been given up on,
   it isn't woken.
 - A question is repeated after twice the device's reply time, and at least 1 s. An answer that's more
@@ -140,6 +140,9 @@ README.md's limits are the only exceptions.
   then wakes nothing. A slower answer that asks for the television can wake a hub.
 - For 90 s after a route, unless it goes off, a claim may be an answer. Such a claim has no effect on
   trust, and if a second in a row gets the screen, everything but the route is sent.
+- If it or one of its hubs seems to go off, the next claim isn't a second in a row. That's only so five times running,
+  until there's another choice or one goes off with no route due or sent in 90 s. Rule 7 needs that of a box that says
+  "standby" while it's played.
 - If it goes off and then reports that it's on, with no press, its route waits up to 10 s for its claim.
 
 **The output**

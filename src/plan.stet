@@ -9,7 +9,7 @@ import ./intent { settling_time }
 import ./messages { Command, InputSwitch, Output, PowerKey, Status, retry_pause }
 import ./place { Place, input_toward, path_to }
 import ./power { Power }
-import ./route { Route }
+import ./route { Relapses, Route }
 import ./rules { brings_up }
 import ./status_rules
 import ./tree { Device, Tree }
@@ -103,6 +103,7 @@ pub type Plan {
   sound_held_until: MonotonicTime = power.long_ago,
   // How many times the bar has come up by taking the sound, while it was being asked.
   bar_comebacks: Int = 0,
+  relapses: Relapses = Relapses.new(),
   jobs: Map<Place, Job> = Map(),
   // Where other boxes have been refused the screen, whether or not they've announced themselves.
   rebuffs: Map<Place, Rebuff> = Map(),
@@ -168,6 +169,7 @@ pub fn Plan.renewed(self, device: Device, tree: Tree, now: MonotonicTime) -> Pla
   var renewed = Plan {
     ..Plan.following(device, now),
     route: @route.renewed(now),
+    relapses: @relapses,
     rebuffs: @rebuffs,
     echoes: @echoes,
   }
@@ -322,10 +324,9 @@ pub fn Plan.note_question(edit self, device: Device, now: MonotonicTime) {
     @jobs[device.place] = :waking(Attempt.new(device.power, wake_tries(device.power_key), now))
   }
 
-  // A hold that has begun since mustn't outlast the attempt, or its next toggle would never come.
+  // A hold that has begun since shouldn't outlast the attempt, or its next toggle would never come.
   if device.power_key is :toggle and @job(device.place) is :waking(attempt) {
-    ends_at = max(attempt.ends_at, device.power.next_check_by())
-    @jobs[device.place] = :waking(Attempt { ..attempt, ends_at })
+    @jobs[device.place] = :waking(attempt.prolonged(device.power.next_check_by(), now))
   }
 }
 
@@ -353,6 +354,7 @@ pub fn Plan.note_switched(edit self, location: Place, now: MonotonicTime) {
 
 pub fn Plan.note_routed(edit self, now: MonotonicTime) {
   @route.note_sent(now)
+  @relapses.note_route(now)
   @note_hub_moved()
   @echoes.note_order(@source, none, now)
 }
@@ -406,13 +408,15 @@ pub fn Plan.note_gone(edit self, device: Device, heard_at: MonotonicTime, now: M
   if device.place == @source { @was_source_off = true }
   if @is_stepping(device.place) { @is_by_hand = false }
   if not @is_up(device.place) { return }
-  if device.place == @source {
-    @route.forget()
-  } else if device.address == messages.sound_bar and @is_up(@source) {
+  if device.address == messages.sound_bar and device.place != @source and @is_up(@source) {
     @was_source_off = false
   }
 
-  if place.carries(device.place, @source) { @route.reopen() }
+  if place.carries(device.place, @source) and @relapses.note_loss(@route, now) {
+    if device.place == @source { @route.forget() }
+    @route.reopen()
+  }
+
   is_old_news = heard_at < @old_news_until or @was_just_called(device.place, heard_at)
   @jobs[device.place] = if is_old_news {
     :waking(Attempt.new(device.power, wake_tries(device.power_key), now))

@@ -70,3 +70,28 @@ pub fn Route.restore(edit self) { self = Route { sent_at: @sent_at } }
 pub fn Route.restore_at(edit self, time: MonotonicTime) {
   self = Route { sent_at: @sent_at, held_until: time }
 }
+
+// How many losses of the picture in a row, with routes in between, start the exchange afresh.
+const most_relapses = 5
+
+// A device that answers each route, and says "standby" when it's asked, seems to come up and go off
+// again for ever. This counts how often it has.
+pub type Relapses { routed_at: MonotonicTime = long_ago, count: Int = 0 }
+
+pub fn Relapses.new() -> Relapses { Relapses {} }
+
+pub fn Relapses.note_route(edit self, now: MonotonicTime) { @routed_at = now }
+
+// Records that a device on the picture's way seems to have gone off, and returns whether to take
+// the picture to have really been lost.
+pub fn Relapses.note_loss(edit self, route: Route, now: MonotonicTime) -> Bool {
+  // The next route of an exchange can be a long time waiting for a slow hub.
+  if route.is_done() and now > @routed_at + longest_wake {
+    @count = 0
+    return true
+  }
+
+  if @count >= most_relapses { return false }
+  @count += 1
+  true
+}

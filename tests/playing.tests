@@ -45,14 +45,8 @@ data Vices {
   answers_route_after: Tenths?,
 }
 
-test "whatever the box that I play and the bar say, the wire goes quiet while I play" (
-  is_console: Bool,
-  vices: [Vices; 2],
-  asks_for_television: Bool,
-  interval: Interval,
-) {
-  set_time_limit(120s)
-  box = if is_console { console } else { streamer }
+// Plays this box for 45 minutes, and expects the wire to be quiet for the last five.
+fn expect_quiet(box: Box, vices: [Vices; 2], asks_for_television: Bool, interval: Interval) {
   var room = usual_room.with_boxes([])
   for at, each_box in [box, bar] {
     room.unit(each_box).start_time = vices[at].start_seconds * 1s
@@ -76,4 +70,26 @@ test "whatever the box that I play and the bar say, the wire goes quiet while I 
   _ = room.play(box, 40m, interval * 1s)
   is_quiet = room.play(box, 5m, interval * 1s).all(command => command is :standby(_))
   room.insist("the wire goes quiet", is_quiet and room.shows(box.place))
+}
+
+test "whatever the box that I play and the bar say, the wire goes quiet while I play" (
+  is_console: Bool,
+  vices: [Vices; 2],
+  asks_for_television: Bool,
+  interval: Interval,
+) {
+  set_time_limit(120s)
+  expect_quiet(if is_console { console } else { streamer }, vices, asks_for_television, interval)
+}
+
+test "that's so even if each route waits over 90 s for a slow bar" {
+  quick = Vices {
+    start_seconds: 0,
+    always_says: :turning_off,
+    answer_lag: 0,
+    answers_route_after: 0,
+  }
+
+  slow = Vices { ..quick, start_seconds: 38, always_says: :turning_on, answer_lag: 23 }
+  expect_quiet(console, [quick, slow], false, 2)
 }

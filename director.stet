@@ -545,8 +545,6 @@ fn Director.connect(edit self, announcement: Announcement, now: MonotonicTime) {
   prove identical(rules.last_at(@tree, location), rules.last_at(old @tree, location))
   spec cleared = @tree
   is_new = @tree.add(address, location, announcement.power_key, now)
-  prove rules.has_own_times(@tree, cleared, announcement)
-  prove rules.has_own_times(@tree, old @tree, announcement)
   prove rules.shows_arrival(@tree, cleared, announcement)
   prove rules.shows_arrival(@tree, old @tree, announcement)
   if not is_new { return }

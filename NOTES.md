@@ -66,9 +66,9 @@ README.md's limits are the only exceptions.
   asked for 10 s more. An "on" that may be a late answer to a question from before then is checked as above.
 - A hub in use that has gone off or never came up, and last said "standby", is asked for 90 s after a press, a request
   for the television or a change of input. So is one that goes off within 10 s after those, since that may be older
-  news. It isn't woken, and the status stays until it's up. Further presses and requests add at most 4 minutes of
-  questions, until it comes up or changes its input. A chosen device only counts as a hub if it's the sound bar, has a
-  connected device behind it or reports an input.
+  news. It isn't woken, and the status stays until it's up. A run of presses and requests, each within 90 s of the last,
+  adds at most 4 minutes of questions. A chosen device only counts as a hub if it's the sound bar, has a connected
+  device behind it or reports an input.
 - An input or route that wasn't acknowledged is set again after 1 s. The sound doesn't wait for a route.
 
 **Who gets the screen.** For any box that claims it, chosen or not, the first of these applies.

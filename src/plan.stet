@@ -39,6 +39,8 @@ type Attempt {
   next_try_at: MonotonicTime,
   // How much longer presses on the device may still make it last.
   spare_time: Duration = most_spare_time,
+  // When it last showed a sign of starting, if it's a hub.
+  stirred_at: MonotonicTime = power.long_ago,
 }
 
 fn Attempt.new(device: Power, tries_left: Size, now: MonotonicTime) -> Attempt {
@@ -452,12 +454,14 @@ pub fn Plan.note_stirring(edit self, hub: Device, has_switched: Bool, now: Monot
   if hub.power.belief is not :asleep { return }
   attempt = match @job(hub.place) {
     :not_started | :awake | :switched => return
-    :waking(current) if has_switched => Attempt { ..current, spare_time: most_spare_time }
     :waking(current) => current
-    :dismissed => Attempt.watching(power.longest_wake, now)
+    :dismissed => Attempt.watching(0s, now)
   }
 
-  @jobs[hub.place] = :waking(attempt.prolonged(now + power.longest_wake, now))
+  is_fresh = has_switched or now > attempt.stirred_at + power.longest_wake
+  spare_time = if is_fresh { power.longest_wake + most_spare_time } else { attempt.spare_time }
+  stirred = Attempt { ..attempt, spare_time, stirred_at: now }
+  @jobs[hub.place] = :waking(stirred.prolonged(now + power.longest_wake, now))
 }
 
 // Drops all that was done or still to do for the sound alone, when the viewer chooses an output.

@@ -51,6 +51,22 @@ test "a hub that stays off is only asked, and only for a while, however long its
   expect room.sent.all(command => command == :ask_power(hub.address) or command is :standby(_))
 }
 
+test "presses that didn't turn a hub on don't stop it from being seen to come up later" {
+  var room = usual_room.with_boxes([hub, first, second])
+  room.unit(hub).can_be_woken = false
+  room.use_remote(first.place)
+  room.pass(6m)
+  for pause in each([79s, 80s], List.filled(8, 5m)) {
+    room.report(:pressed_on(hub.address))
+    room.pass(pause)
+  }
+
+  room.unit(hub).start_time = 85s
+  room.turn_on_by_hand(hub)
+  room.pass(2m)
+  expect room.shows(first.place) and room.director.status() == :watching
+}
+
 const player = Box { kind: :source, address: 11, place: 0x2200 }
 
 type Sign = press | request | input_change

@@ -85,10 +85,10 @@ README.md's limits are the only exceptions.
   if it sleeps within 15 minutes with no key pressed. It regains it if the viewer chooses it within
   30 s of a refusal by 5.
 - A box behind a chosen hub is judged as the chosen box is. If it gets the screen, it becomes the choice.
-- A hub in use that's switched by hand is followed, unless 3 applies or it's following a box that was
-  refused in the last 10 s. That includes an uninvited box that hasn't announced itself. A press of the
-  hub's button in between doesn't end those 10 s, unless the hub has already followed that box. If the
-  box claimed again after the hub was switched away, it has to have followed each of those claims.
+- A hub in use that's switched by hand is followed, unless 3 applies, it's taken to be answering a route, or it's
+  following a box that was refused in the last 10 s. That includes an uninvited box that hasn't announced
+  itself. A press of the hub's button in between doesn't end those 10 s, unless the hub has already followed that box.
+  If the box claimed again after the hub was switched away, it has to have followed each of those claims.
 - A chosen hub is in use too. Its change also isn't followed within 10 s after a route. One that isn't
   followed sends nothing.
 - Once a hub's change has been followed, 3 doesn't apply to its later ones, and each is a new choice.

@@ -207,6 +207,8 @@ pub spec data Memory {
   started_at: MonotonicTime?,
   changed_at: MonotonicTime,
   questions: List<MonotonicTime>,
+  asked_at: MonotonicTime,
+  late_until: MonotonicTime,
   record: Record,
 }
 
@@ -218,6 +220,8 @@ pub spec fn memory(tree: Tree, location: Place) -> Memory {
     started_at: none,
     changed_at: long_ago,
     questions: [],
+    asked_at: long_ago,
+    late_until: long_ago,
     record: Record.new(),
   }
 }
@@ -228,6 +232,8 @@ spec fn memory_of(known: Power, record: Record) -> Memory {
     started_at: known.started_at,
     changed_at: known.changed_at,
     questions: known.questions,
+    asked_at: known.asked_at,
+    late_until: known.late_until,
     record,
   }
 }

@@ -1,7 +1,7 @@
 // A sound bar that drops off the wire, and may still be playing.
 
 import /src/messages { Output }
-import ./bench { Bench, bar, streamer, streamer_place }
+import ./helpers/bench { Bench, bar, streamer, streamer_place }
 
 const hub: u8 = 3
 const bar_place: u16 = 0x2100

@@ -2,10 +2,10 @@
 
 import /src/messages { Command }
 import /src/power { PowerStatus }
-import ./bench { Bench, bar_input }
-import ./hub_room { Echo }
-import ./room { Box, InputReport, Pick, ReplyTenths, Retort, Room }
-import ./usual_room { bar, console, streamer, watching }
+import ./helpers/bench { Bench, bar_input }
+import ./helpers/hub_room { Echo }
+import ./helpers/room { Box, InputReport, Pick, ReplyTenths, Retort, Room }
+import ./helpers/usual_room { bar, console, streamer, watching }
 
 // Has this box wake for an update, and answer every route from then on.
 fn Room.set_off(edit self, box: Box) {

@@ -2,8 +2,8 @@
 // command isn't for the latest choice.
 
 import /src/messages { Output }
-import ./room { Box, InputReport }
-import ./usual_room { bar, console, streamer, watching }
+import ./helpers/room { Box, InputReport }
+import ./helpers/usual_room { bar, console, streamer, watching }
 
 const hub = Box { kind: :switch, address: 3, place: 0x3000 }
 const first = Box { kind: :source, address: 9, place: 0x3100 }

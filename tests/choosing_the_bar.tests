@@ -1,9 +1,9 @@
 // Choosing the sound bar as the output, while a source is chosen.
 
 import /src/messages { Announcement, Command }
-import ./bench { Bench, bar_input }
-import ./room { Box }
-import ./usual_room { bar, console, streamer, watching, with_boxes }
+import ./helpers/bench { Bench, bar_input }
+import ./helpers/room { Box }
+import ./helpers/usual_room { bar, console, streamer, watching, with_boxes }
 
 test "going to the speakers and back takes two commands, and never disturbs the picture" {
   var room = watching(console.place, [])

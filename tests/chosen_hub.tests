@@ -1,10 +1,10 @@
 // A hub that's switched by hand while it's the choice itself. The room fails any test in which a
 // command isn't for the latest choice.
 
-import ./bench { Bench }
-import ./hub_room { Echo }
-import ./room { Box, Retort, Room }
-import ./usual_room { bar, console, streamer, watching }
+import ./helpers/bench { Bench }
+import ./helpers/hub_room { Echo }
+import ./helpers/room { Box, Retort, Room }
+import ./helpers/usual_room { bar, console, streamer, watching }
 
 const player = Box { kind: :source, address: 11, place: 0x2200 }
 

@@ -1,4 +1,4 @@
-import ./bench { Bench, bar, bar_place, console, console_place, streamer, streamer_place }
+import ./helpers/bench { Bench, bar, bar_place, console, console_place, streamer, streamer_place }
 
 fn layout(room: Bench) -> List<(u8, u16)> {
   room.director.devices().map(device => (device.address, device.place))

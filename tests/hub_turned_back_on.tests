@@ -1,8 +1,8 @@
 // A hub that's turned off and on by hand, and only says that it's on when it's asked. The room
 // fails any test in which a command isn't for the latest choice.
 
-import ./room { Box, Quirks, Room }
-import ./usual_room { bar, console, streamer }
+import ./helpers/room { Box, Quirks, Room }
+import ./helpers/usual_room { bar, console, streamer }
 
 const hub = Box { kind: :switch, address: 3, place: 0x3000 }
 const first = Box { kind: :source, address: 9, place: 0x3100 }

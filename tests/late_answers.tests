@@ -2,8 +2,8 @@
 // test in which a toggle turns it off.
 
 import /src/messages { Output }
-import ./room { Box, Quirks, Room, power_report }
-import ./usual_room { bar, console, streamer }
+import ./helpers/room { Box, Quirks, Room, power_report }
+import ./helpers/usual_room { bar, console, streamer }
 
 fn with_late(box: Box, answer_lag: Duration, start_time: Duration) -> Room {
   var room = usual_room.with_boxes([])

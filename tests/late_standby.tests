@@ -1,7 +1,7 @@
 // A box that's turned off and on again, and whose "standby" is heard after that.
 
-import ./room { Box, Quirks, Room, power_report }
-import ./usual_room { bar, console, streamer, watching }
+import ./helpers/room { Box, Quirks, Room, power_report }
+import ./helpers/usual_room { bar, console, streamer, watching }
 
 // Turns a box off, and has that heard this much later.
 fn Room.turn_off_unheard(edit self, box: Box, delay: Duration) {

@@ -1,8 +1,8 @@
 // Boxes that are plugged in where another used to be. The room fails any test in which a toggle
 // turns one off.
 
-import ./room { Box, Room }
-import ./usual_room { console, streamer, watching }
+import ./helpers/room { Box, Room }
+import ./helpers/usual_room { console, streamer, watching }
 
 // Moves a box that's off the wire to this place, and has it announce itself there.
 fn Room.plug_in(edit self, box: Box, place: u16) -> Box {

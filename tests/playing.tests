@@ -3,8 +3,8 @@
 
 import /src/messages { Command }
 import /src/power { PowerStatus }
-import ./room { Box, Retort, Room, power_report }
-import ./usual_room { bar, console, streamer, watching }
+import ./helpers/room { Box, Retort, Room, power_report }
+import ./helpers/usual_room { bar, console, streamer, watching }
 
 // Presses a key on this box at once and then at these intervals, and returns what's sent.
 fn Room.play(edit self, box: Box, duration: Duration, interval: Duration = 5s) -> List<Command> {

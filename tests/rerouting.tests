@@ -1,5 +1,5 @@
 import /src/messages { Command }
-import ./bench { Bench, bar, bar_input, console, console_place, streamer, streamer_place }
+import ./helpers/bench { Bench, bar, bar_input, console, console_place, streamer, streamer_place }
 
 const player: u8 = 11
 const player_place: u16 = 0x2200

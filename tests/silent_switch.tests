@@ -1,7 +1,7 @@
 // A plain switch, which never announces itself.
 
 import /src/messages { Command }
-import ./bench { Bench, streamer_place }
+import ./helpers/bench { Bench, streamer_place }
 
 const first: u8 = 9
 const second: u8 = 11

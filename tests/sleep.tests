@@ -1,5 +1,5 @@
 import /src/messages { Command }
-import ./bench { Bench, bar, bar_place, console, console_place, streamer, streamer_place }
+import ./helpers/bench { Bench, bar, bar_place, console, console_place, streamer, streamer_place }
 
 test "turning off puts everything to sleep, furthest first" {
   var room = Bench.new()

@@ -1,8 +1,8 @@
 // A console that has only a toggle, and says "standby" for as long as it takes to start. The room
 // fails any test in which a toggle turns it off.
 
-import ./room { Quirks, Room }
-import ./usual_room { console, streamer }
+import ./helpers/room { Quirks, Room }
+import ./helpers/usual_room { console, streamer }
 
 fn with_console(start_time: Duration) -> Room {
   var room = usual_room.with_boxes([])

@@ -1,4 +1,4 @@
-import ./bench { Bench, bar, console_place, streamer, streamer_place }
+import ./helpers/bench { Bench, bar, console_place, streamer, streamer_place }
 
 test "the picture doesn't wait for a sound bar that's on another input" {
   var room = Bench.new()

@@ -1,9 +1,9 @@
 // Choosing the television's own speakers.
 
 import /src/messages { Command }
-import ./bench { Bench, bar_input }
-import ./room { Box }
-import ./usual_room { bar, console, streamer, watching, with_boxes }
+import ./helpers/bench { Bench, bar_input }
+import ./helpers/room { Box }
+import ./helpers/usual_room { bar, console, streamer, watching, with_boxes }
 
 const hub = Box { kind: :switch, address: 3, place: 0x3000 }
 const first = Box { kind: :source, address: 9, place: 0x3100 }

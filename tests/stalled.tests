@@ -1,9 +1,9 @@
 // Devices that are out of use sleep while my source is off, or never came up.
 
 import /src/messages { Command, Status }
-import ./bench { Bench }
-import ./room { Box, Room }
-import ./usual_room { bar, console, streamer, watching }
+import ./helpers/bench { Bench }
+import ./helpers/room { Box, Room }
+import ./helpers/usual_room { bar, console, streamer, watching }
 
 const hub = Box { kind: :switch, address: 3, place: 0x3000 }
 const first = Box { kind: :source, address: 9, place: 0x3100 }

@@ -1,7 +1,7 @@
 // A hub whose input button is pressed several times.
 
-import ./bench { bar, bar_input }
-import ./hub_room { Echo, Following, Hub, HubRoom, Input, Manners, Player, address_at }
+import ./helpers/bench { bar, bar_input }
+import ./helpers/hub_room { Echo, Following, Hub, HubRoom, Input, Manners, Player, address_at }
 
 const slow_and_quick = [Player { input: 2, start_time: 8s }, Player { input: 3 }]
 

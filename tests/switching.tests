@@ -1,5 +1,5 @@
 import /src/messages { PowerKey }
-import ./bench {
+import ./helpers/bench {
   Bench, after_the_bar, bar, bar_input, bar_place, console, console_place, streamer, streamer_place,
 }
 

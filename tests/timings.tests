@@ -1,7 +1,7 @@
 // Each time that NOTES.md gives for who gets the screen, tried on both sides of its limit.
 
 import /src/intent { Verdict }
-import ./bench { Bench, bar, console, console_place, streamer, streamer_place }
+import ./helpers/bench { Bench, bar, console, console_place, streamer, streamer_place }
 
 // Lets this much time pass, and on a second run a little more. Returns whether it was the first.
 fn is_within(edit room: Bench, limit: Duration) -> Bool {

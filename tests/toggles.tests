@@ -1,4 +1,6 @@
-import ./bench { Bench, after_the_bar, bar, console, console_place, streamer, streamer_place }
+import ./helpers/bench {
+  Bench, after_the_bar, bar, console, console_place, streamer, streamer_place,
+}
 
 // Whether the console's wake has been timed, and how long its toggles are then held.
 table Timing | hold: Duration {

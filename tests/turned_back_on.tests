@@ -1,7 +1,7 @@
 // Claims from the box that's already chosen.
 
 import /src/messages { Command }
-import ./bench {
+import ./helpers/bench {
   Bench, bar, bar_input, bar_place, console, console_place, streamer, streamer_place,
 }
 

@@ -1,5 +1,5 @@
 import /src/intent { Verdict }
-import ./bench { Bench, bar_input, console, console_place, streamer, streamer_place }
+import ./helpers/bench { Bench, bar_input, console, console_place, streamer, streamer_place }
 
 const back_to_console = [
   :show_input(2),

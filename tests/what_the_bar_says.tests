@@ -2,9 +2,9 @@
 
 import /src/messages { Command, Output, PowerReport }
 import /src/power { PowerStatus }
-import ./bench { Bench, bar_input }
-import ./room { ReplyTenths, Room }
-import ./usual_room { bar, console, streamer, watching, with_boxes }
+import ./helpers/bench { Bench, bar_input }
+import ./helpers/room { ReplyTenths, Room }
+import ./helpers/usual_room { bar, console, streamer, watching, with_boxes }
 
 fn Room.take_sound(edit self) {
   @unit(bar).state = :on

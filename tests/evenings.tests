@@ -2,8 +2,8 @@
 
 import random
 import /src/messages { Command, Output }
-import ./bench { Bench }
-import ./room { Box, Kind, Pick, Quirks, Room, RouteAnswer }
+import ./helpers/bench { Bench }
+import ./helpers/room { Box, Kind, Pick, Quirks, Room, RouteAnswer }
 
 // A streamer, and a console and a player behind a sound bar.
 const usual_boxes = [

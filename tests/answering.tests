@@ -80,19 +80,19 @@ test "each box has five of its own, and a route that's owed to one isn't dropped
 }
 
 test "a claim that's over 10 s after any route starts that box's count again" {
-  var room = Bench.new()
-  room.watch(console.place)
-  _ = room.wait(2m)
+  var bench = Bench.new()
+  bench.watch(console.place)
+  _ = bench.wait(2m)
   for _ in 0..6 {
-    room.report(:claimed_screen(streamer.place))
-    expect room.commands().has(:route(console.place))
+    bench.report(:claimed_screen(streamer.place))
+    expect bench.commands().has(:route(console.place))
   }
 
   is_new = each(true, false)
-  room.now += if is_new { 10001ms } else { 10s }
+  bench.now += if is_new { 10001ms } else { 10s }
   for claims in 1..=7 {
-    room.report(:claimed_screen(streamer.place))
-    expect room.commands().has(:route(console.place)) == (is_new and claims <= 6)
+    bench.report(:claimed_screen(streamer.place))
+    expect bench.commands().has(:route(console.place)) == (is_new and claims <= 6)
   }
 }
 

@@ -68,64 +68,64 @@ test "choosing the bar doesn't wake a source that I turn off" {
 }
 
 test "a hub in front of the bar is woken first, and only while the bar is chosen" {
-  var room = Bench.empty()
-  room.announce(bar.address, 0x2100)
-  room.announce(3, 0x2000)
-  room.report(:chose_output(:speakers))
-  for address in [bar.address, 3] { room.answer(address, :standby) }
-  room.report(:chose(0))
-  expect room.commands() == [:television_on, :show_input(0), :route(0)]
+  var bench = Bench.empty()
+  bench.announce(bar.address, 0x2100)
+  bench.announce(3, 0x2000)
+  bench.report(:chose_output(:speakers))
+  for address in [bar.address, 3] { bench.answer(address, :standby) }
+  bench.report(:chose(0))
+  expect bench.commands() == [:television_on, :show_input(0), :route(0)]
 
-  room.report(:chose_output(:bar))
-  expect room.commands() == [:power_on(3), :ask_power(3)]
+  bench.report(:chose_output(:bar))
+  expect bench.commands() == [:power_on(3), :ask_power(3)]
   is_kept = each(true, false)
-  if not is_kept { room.report(:chose_output(:speakers)) }
-  room.answer(3, :on)
-  expect room.wait(1s) == if is_kept { [Command.power_on(bar.address)] } else { List<Command>() }
+  if not is_kept { bench.report(:chose_output(:speakers)) }
+  bench.answer(3, :on)
+  expect bench.wait(1s) == if is_kept { [Command.power_on(bar.address)] } else { List<Command>() }
 }
 
 test "a bar that's off the wire when I choose it is woken when it's back" {
-  var room = Bench.new()
-  room.watch(each(streamer.place, console.place))
-  _ = room.wait(1m)
-  if each(true, false) { room.answer(bar.address, :standby) }
-  room.report(:left(bar.address))
-  status = room.director.status()
-  room.report(:chose_output(:bar))
-  expect room.wait(30s).is_empty() and room.director.status() == status
+  var bench = Bench.new()
+  bench.watch(each(streamer.place, console.place))
+  _ = bench.wait(1m)
+  if each(true, false) { bench.answer(bar.address, :standby) }
+  bench.report(:left(bar.address))
+  status = bench.director.status()
+  bench.report(:chose_output(:bar))
+  expect bench.wait(30s).is_empty() and bench.director.status() == status
 
-  room.announce(bar.address, bar.place)
-  room.answer(bar.address, :standby)
-  expect room.wait(1s) == [:power_on(bar.address)]
+  bench.announce(bar.address, bar.place)
+  bench.answer(bar.address, :standby)
+  expect bench.wait(1s) == [:power_on(bar.address)]
 }
 
 test "a bar that carries my picture and has stopped answering is asked for 10 s, and stays up" {
-  var room = Bench.new()
-  room.watch(console.place)
-  room.report(:chose_output(:bar))
-  expect room.wait(10s) == [:send_sound(console.place)]
-  room.now += 5s
-  expect room.commands().is_empty() and room.director.status() == :watching
+  var bench = Bench.new()
+  bench.watch(console.place)
+  bench.report(:chose_output(:bar))
+  expect bench.wait(10s) == [:send_sound(console.place)]
+  bench.now += 5s
+  expect bench.commands().is_empty() and bench.director.status() == :watching
 }
 
 test "the picture waits no longer for a silent bar because I choose it" {
-  var room = Bench.new()
-  room.report(:chose(console.place))
-  _ = room.wait(14s)
-  room.report(:chose_output(:bar))
-  _ = room.wait(1s)
-  room.answer(console.address, :on)
-  expect room.commands().has(:route(console.place))
+  var bench = Bench.new()
+  bench.report(:chose(console.place))
+  _ = bench.wait(14s)
+  bench.report(:chose_output(:bar))
+  _ = bench.wait(1s)
+  bench.answer(console.address, :on)
+  expect bench.commands().has(:route(console.place))
 }
 
 test "if the sound isn't acknowledged after I choose the bar, it alone is repeated" {
-  var room = Bench.new()
-  room.watch(console.place)
-  room.report(:chose_output(:bar))
-  room.settle()
-  room.report(:undelivered(:send_sound(console.place)))
-  expect room.wait(999ms).is_empty() and room.director.status() == :watching
-  expect room.wait(1ms) == [:send_sound(console.place)] and room.wait(1m).is_empty()
+  var bench = Bench.new()
+  bench.watch(console.place)
+  bench.report(:chose_output(:bar))
+  bench.settle()
+  bench.report(:undelivered(:send_sound(console.place)))
+  expect bench.wait(999ms).is_empty() and bench.director.status() == :watching
+  expect bench.wait(1ms) == [:send_sound(console.place)] and bench.wait(1m).is_empty()
 }
 
 test "a bar that reports its last input as it wakes doesn't take my picture" {

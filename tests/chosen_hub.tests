@@ -70,30 +70,30 @@ test "a chosen hub that wakes on its last input stays the choice" {
 type Cause = bar_came_up | route | refused_box
 
 test "a chosen hub's report is mine once 10 s have passed since anything else could explain it" {
-  var room = Bench.new()
-  room.watch(plain_switch.place)
-  _ = room.wait(2m)
+  var bench = Bench.new()
+  bench.watch(plain_switch.place)
+  _ = bench.wait(2m)
   limit = match each(Cause.all) {
     :bar_came_up => {
-      room.answer(bar.address, :standby)
-      room.answer(bar.address, :on)
+      bench.answer(bar.address, :standby)
+      bench.answer(bar.address, :on)
       9999ms
     }
     :route => {
-      room.report(:claimed_screen(0x1000))
-      expect room.commands().has(:route(plain_switch.place))
+      bench.report(:claimed_screen(0x1000))
+      expect bench.commands().has(:route(plain_switch.place))
       10s
     }
     :refused_box => {
-      room.report(:claimed_screen(switch_player.place))
+      bench.report(:claimed_screen(switch_player.place))
       10s
     }
   }
 
   is_mine = each(true, false)
-  _ = room.wait(if is_mine { limit + 1ms } else { limit })
-  room.report(:rerouted(switch_player.place))
-  sent = room.wait(1m)
+  _ = bench.wait(if is_mine { limit + 1ms } else { limit })
+  bench.report(:rerouted(switch_player.place))
+  sent = bench.wait(1m)
   expect if is_mine { sent.has(:route(switch_player.place)) } else { sent.is_empty() }
 }
 

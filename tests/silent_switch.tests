@@ -1,20 +1,20 @@
 // A plain switch, which never announces itself.
 
 import /src/messages { Command }
-import ./helpers/bench { Bench, streamer_place }
+import ./helpers/bench { Bench, bar, streamer_place }
 
 const first: u8 = 9
 const second: u8 = 11
 
-// Returns a room with players on two inputs of a switch, two minutes after `source` was chosen.
+// Returns a bench with players on two inputs of a switch, two minutes after `source` was chosen.
 fn with_players(first_place: u16, second_place: u16, source: u16) -> Bench {
-  var room = Bench.new()
-  room.announce(first, first_place)
-  room.announce(second, second_place)
-  room.answer(second, :standby)
-  room.watch(source)
-  _ = room.wait(2m)
-  room
+  var bench = Bench.new()
+  bench.announce(first, first_place)
+  bench.announce(second, second_place)
+  bench.answer(second, :standby)
+  bench.watch(source)
+  _ = bench.wait(2m)
+  bench
 }
 
 fn back_to(source: u16) -> List<Command> {
@@ -23,63 +23,63 @@ fn back_to(source: u16) -> List<Command> {
 
 test "a switch that's switched by hand is followed" {
   (from, to) = each((0x3100, 0x3200), (0x2210, 0x2220), (0x3111, 0x3112), (0x3110, 0x3200))
-  var room = with_players(u16(from), u16(to), u16(from))
-  room.report(:rerouted(u16(to)))
-  room.answer(bench.bar, :on)
-  var sent = room.wait(1s)
+  var bench = with_players(u16(from), u16(to), u16(from))
+  bench.report(:rerouted(u16(to)))
+  bench.answer(bar, :on)
+  var sent = bench.wait(1s)
   expect sent.has(:power_on(second))
 
-  room.answer(second, :on)
-  room.answer(bench.bar, :on)
-  sent.extend(room.wait(1h))
+  bench.answer(second, :on)
+  bench.answer(bar, :on)
+  sent.extend(bench.wait(1h))
   expect sent.filter(command => command is :route(_)) == [:route(u16(to))]
   expect sent.filter(command => command is :send_sound(_)) == [:send_sound(u16(to))]
-  expect room.director.status() == :watching
+  expect bench.director.status() == :watching
 }
 
 test "a switch that announces itself but never answers is followed too" {
-  var room = with_players(0x3100, 0x3200, 0x3100)
-  room.announce(3, 0x3000)
-  _ = room.wait(2m)
-  room.report(:rerouted(0x3200))
-  expect room.wait(1m).filter(command => command is :route(_)) == [:route(0x3200)]
+  var bench = with_players(0x3100, 0x3200, 0x3100)
+  bench.announce(3, 0x3000)
+  _ = bench.wait(2m)
+  bench.report(:rerouted(0x3200))
+  expect bench.wait(1m).filter(command => command is :route(_)) == [:route(0x3200)]
 }
 
 test "a slow switch that wakes on its last input is switched back" {
-  var room = with_players(0x3100, 0x3200, 0x3100)
-  room.announce(3, 0x3000)
-  _ = room.wait(30s)
-  room.report(:rerouted(0x3200))
-  expect room.wait(1m) == back_to(0x3100)
+  var bench = with_players(0x3100, 0x3200, 0x3100)
+  bench.announce(3, 0x3000)
+  _ = bench.wait(30s)
+  bench.report(:rerouted(0x3200))
+  expect bench.wait(1m) == back_to(0x3100)
 }
 
 test "a switch that follows an update is switched back, even if that box is a stranger" {
-  var room = with_players(0x3100, 0x3200, 0x3100)
+  var bench = with_players(0x3100, 0x3200, 0x3100)
   updating = each(u16(0x3200), 0x3300)
-  room.report(:claimed_screen(updating))
-  _ = room.wait(1s)
-  room.report(:rerouted(updating))
-  expect room.wait(1m) == back_to(0x3100)
+  bench.report(:claimed_screen(updating))
+  _ = bench.wait(1s)
+  bench.report(:rerouted(updating))
+  expect bench.wait(1m) == back_to(0x3100)
 }
 
 test "a switch that changes just after the viewer's choice is switched back" {
-  var room = with_players(0x3100, 0x3200, streamer_place)
-  room.watch(0x3100)
-  room.report(:rerouted(0x3200))
-  expect room.wait(1m) == back_to(0x3100)
+  var bench = with_players(0x3100, 0x3200, streamer_place)
+  bench.watch(0x3100)
+  bench.report(:rerouted(0x3200))
+  expect bench.wait(1m) == back_to(0x3100)
 }
 
 test "a switch that isn't on the way to the source changes nothing" {
   source = each(streamer_place, 0, 0x3300)
-  var room = with_players(0x3110, 0x3120, source)
-  room.report(:rerouted(each(0x3120, 0x4100, 0x4000)))
-  expect room.wait(1m) == back_to(source)
+  var bench = with_players(0x3110, 0x3120, source)
+  bench.report(:rerouted(each(0x3120, 0x4100, 0x4000)))
+  expect bench.wait(1m) == back_to(source)
 }
 
 test "the streamer stays the choice when the switch beside it changes" {
-  var room = with_players(0x3100, 0x3200, streamer_place)
-  room.report(:rerouted(0x3200))
-  expect room.wait(1m) == back_to(streamer_place)
+  var bench = with_players(0x3100, 0x3200, streamer_place)
+  bench.report(:rerouted(0x3200))
+  expect bench.wait(1m) == back_to(streamer_place)
 }
 
 type Manner = unannounced | silent | answering
@@ -95,15 +95,15 @@ fn place_of(inputs: [Digit]) -> u16 {
 }
 
 // Lets three minutes pass, in which these devices say that they're on, and returns what's sent.
-fn run(edit room: Bench, answering: [u8]) -> List<Command> {
+fn run(edit bench: Bench, answering: [u8]) -> List<Command> {
   var sent = List<Command>()
   for _ in 0..360 {
-    for command in room.commands() {
+    for command in bench.commands() {
       sent.push(command)
-      if command is :ask_power(address) and answering.has(address) { room.answer(address, :on) }
+      if command is :ask_power(address) and answering.has(address) { bench.answer(address, :on) }
     }
 
-    room.now += 500ms
+    bench.now += 500ms
   }
 
   sent
@@ -124,21 +124,21 @@ test "any hub on the way stays where it's put, unless it's following an update" 
   target = place_of(inputs[..=switched] + [new_input])
   if new_input == inputs[switched + 1] or source == 0xFFFF or target == 0xFFFF { return }
 
-  var room = Bench.empty(), answering: List<u8> = [first, second]
-  room.announce(first, source)
-  if is_new_box_announced { room.announce(second, target) }
+  var bench = Bench.empty(), answering: List<u8> = [first, second]
+  bench.announce(first, source)
+  if is_new_box_announced { bench.announce(second, target) }
   for at in 0..depth - 1 {
-    if manners[at] != :unannounced { room.announce(u8(at + 1), place_of(inputs[..=at])) }
+    if manners[at] != :unannounced { bench.announce(u8(at + 1), place_of(inputs[..=at])) }
     if manners[at] == :answering { answering.push(u8(at + 1)) }
   }
 
-  room.report(:chose(if is_hub_chosen { place_of(inputs[..=switched]) } else { source }))
-  _ = run(edit room, answering)
-  if is_update { room.report(:claimed_screen(target)) }
-  _ = room.wait(1s)
-  room.report(:rerouted(target))
+  bench.report(:chose(if is_hub_chosen { place_of(inputs[..=switched]) } else { source }))
+  _ = run(edit bench, answering)
+  if is_update { bench.report(:claimed_screen(target)) }
+  _ = bench.wait(1s)
+  bench.report(:rerouted(target))
 
-  routes = run(edit room, answering).filter(command => command is :route(_))
+  routes = run(edit bench, answering).filter(command => command is :route(_))
   if is_update and is_hub_chosen {
     expect routes.is_empty()
   } else {

@@ -108,39 +108,39 @@ test "the bar is told to let go after each way of choosing" {
 }
 
 test "a bar in standby is told when it comes up, and one that's away when it's back" {
-  var room = Bench.new()
-  room.watch(streamer.place)
+  var bench = Bench.new()
+  bench.watch(streamer.place)
   is_away = each(true, false)
-  if is_away { room.report(:left(bar.address)) } else { room.answer(bar.address, :standby) }
-  room.report(:chose_output(:speakers))
-  expect room.commands().is_empty() and room.wait(1m).is_empty()
-  if is_away { room.announce(bar.address, bar.place) } else { room.answer(bar.address, :on) }
-  expect room.commands() == [:release_sound]
+  if is_away { bench.report(:left(bar.address)) } else { bench.answer(bar.address, :standby) }
+  bench.report(:chose_output(:speakers))
+  expect bench.commands().is_empty() and bench.wait(1m).is_empty()
+  if is_away { bench.announce(bar.address, bar.place) } else { bench.answer(bar.address, :on) }
+  expect bench.commands() == [:release_sound]
 
-  room.answer(bar.address, :on)
-  room.announce(bar.address, bar.place)
-  expect room.commands().is_empty()
-  if is_away { room.report(:left(bar.address)) } else { room.answer(bar.address, :standby) }
-  room.announce(bar.address, bar.place)
-  room.answer(bar.address, :on)
-  expect room.commands() == [:release_sound]
+  bench.answer(bar.address, :on)
+  bench.announce(bar.address, bar.place)
+  expect bench.commands().is_empty()
+  if is_away { bench.report(:left(bar.address)) } else { bench.answer(bar.address, :standby) }
+  bench.announce(bar.address, bar.place)
+  bench.answer(bar.address, :on)
+  expect bench.commands() == [:release_sound]
 }
 
 test "with the television off, choosing sends nothing, and volume still goes to a bar that's on" {
-  var room = Bench.new()
-  room.answer(bar.address, :on)
-  room.report(:chose_output(each(:bar, :speakers)))
-  expect room.commands().is_empty() and room.director.playing() == :bar
-  room.report(:pressed_volume(:up))
-  expect room.wait(1m) == [:bar_volume(:up)] and room.director.status() == :off
+  var bench = Bench.new()
+  bench.answer(bar.address, :on)
+  bench.report(:chose_output(each(:bar, :speakers)))
+  expect bench.commands().is_empty() and bench.director.playing() == :bar
+  bench.report(:pressed_volume(:up))
+  expect bench.wait(1m) == [:bar_volume(:up)] and bench.director.status() == :off
 }
 
 test "choosing an output drops waiting volume presses" {
-  var room = Bench.new()
-  room.watch(streamer.place)
-  room.report(:pressed_volume(:up))
-  room.report(:chose_output(each(:bar, :speakers)))
-  expect not room.commands().any(command => command is :bar_volume(_) | :television_volume(_))
+  var bench = Bench.new()
+  bench.watch(streamer.place)
+  bench.report(:pressed_volume(:up))
+  bench.report(:chose_output(each(:bar, :speakers)))
+  expect not bench.commands().any(command => command is :bar_volume(_) | :television_volume(_))
 }
 
 test "choosing an output isn't my opinion of a box that has just got the screen" {
@@ -156,12 +156,12 @@ test "choosing an output isn't my opinion of a box that has just got the screen"
 }
 
 test "choosing an output doesn't start a box's count of answers again" {
-  var room = Bench.new()
-  room.watch(console.place)
+  var bench = Bench.new()
+  bench.watch(console.place)
   for claims in 1..=8 {
-    room.report(:chose_output(each(:bar, :speakers)))
-    room.report(:claimed_screen(streamer.place))
-    expect room.commands().has(:route(console.place)) == (claims <= 5)
+    bench.report(:chose_output(each(:bar, :speakers)))
+    bench.report(:claimed_screen(streamer.place))
+    expect bench.commands().has(:route(console.place)) == (claims <= 5)
   }
 }
 

@@ -189,21 +189,21 @@ test "nothing is on the screen behind a hub in standby, whatever the next hub wa
 }
 
 test "my earlier source stays on for as long as the input or the route that leaves it is lost" {
-  var room = Bench.empty()
-  for box in [streamer, first, second] { room.announce(box.address, box.place) }
-  room.watch(first.place)
-  room.report(:chose(second.place))
-  _ = room.wait(2m)
+  var bench = Bench.empty()
+  for box in [streamer, first, second] { bench.announce(box.address, box.place) }
+  bench.watch(first.place)
+  bench.report(:chose(second.place))
+  _ = bench.wait(2m)
 
   is_route = each(true, false)
   var sent = List<Command>()
   for _ in 0..1200 {
-    room.report(:undelivered(if is_route { :route(second.place) } else { :show_input(3) }))
-    sent.extend(room.wait(1s))
+    bench.report(:undelivered(if is_route { :route(second.place) } else { :show_input(3) }))
+    sent.extend(bench.wait(1s))
   }
 
   // A route only moves the plain switch, so the streamer is off the screen without it.
-  expect room.director.status() == :stalled(second.place)
+  expect bench.director.status() == :stalled(second.place)
   expect not sent.has(:standby(first.address)) and sent.has(:standby(streamer.address)) == is_route
-  expect room.wait(11m).has(:standby(first.address))
+  expect bench.wait(11m).has(:standby(first.address))
 }

@@ -52,18 +52,18 @@ test "a bar that takes the sound is told to let go, unless I've just pressed its
 }
 
 test "only the bar's own press counts, for 90 s, and a choice of source doesn't cancel it" {
-  var room = Bench.new()
-  room.report(:chose_output(:speakers))
+  var bench = Bench.new()
+  bench.report(:chose_output(:speakers))
   pressed = each(bar, streamer)
-  room.report(:pressed_on(pressed.address))
-  room.report(:chose(streamer.place))
+  bench.report(:pressed_on(pressed.address))
+  bench.report(:chose(streamer.place))
   delay = each(90s, 90001ms)
-  room.now += delay
-  room.report(:pressed_volume(:up))
-  room.report(:bar_took_sound)
+  bench.now += delay
+  bench.report(:pressed_volume(:up))
+  bench.report(:bar_took_sound)
   is_chosen = pressed == bar and delay == 90s
-  expect (room.director.output() == :bar) == is_chosen
-  expect room.commands().any(sent => sent is :bar_volume(_) | :television_volume(_)) != is_chosen
+  expect (bench.director.output() == :bar) == is_chosen
+  expect bench.commands().any(sent => sent is :bar_volume(_) | :television_volume(_)) != is_chosen
 }
 
 test "a press that's heard after the report doesn't choose the bar" {
@@ -98,16 +98,16 @@ test "it's left playing until it lets go or goes off, and its count goes on" {
 }
 
 test "a bar that's left playing gets the volume keys, even if it was toggled a moment ago" {
-  var room = Bench.new()
-  room.announce(bar.address, bar.place, :toggle)
-  room.watch(streamer.place)
-  room.answer(bar.address, :standby)
-  _ = room.commands()
-  room.answer(bar.address, :standby)
-  expect room.commands().has(:toggle_power(bar.address))
-  room.report(:chose_output(:speakers))
-  for _ in 0..6 { room.report(:bar_took_sound) }
-  expect room.director.playing() == :bar
+  var bench = Bench.new()
+  bench.announce(bar.address, bar.place, :toggle)
+  bench.watch(streamer.place)
+  bench.answer(bar.address, :standby)
+  _ = bench.commands()
+  bench.answer(bar.address, :standby)
+  expect bench.commands().has(:toggle_power(bar.address))
+  bench.report(:chose_output(:speakers))
+  for _ in 0..6 { bench.report(:bar_took_sound) }
+  expect bench.director.playing() == :bar
 }
 
 test "nothing but a choice has a bar that's left playing told again" {
@@ -130,32 +130,32 @@ test "a bar that has let go is passed over, and is given the sound when it's tur
 }
 
 test "it's passed over until it's given the sound, takes it or comes up again" {
-  var room = Bench.new()
-  room.answer(bar.address, :on)
-  room.report(:bar_let_go)
-  room.answer(bar.address, :on)
-  expect room.director.playing() == :nowhere
+  var bench = Bench.new()
+  bench.answer(bar.address, :on)
+  bench.report(:bar_let_go)
+  bench.answer(bar.address, :on)
+  expect bench.director.playing() == :nowhere
   match each("given", "takes", "comes up") {
-    "given" => room.watch(streamer.place)
-    "takes" => room.report(:bar_took_sound)
+    "given" => bench.watch(streamer.place)
+    "takes" => bench.report(:bar_took_sound)
     else => {
-      room.answer(bar.address, :standby)
-      room.answer(bar.address, :on)
+      bench.answer(bar.address, :standby)
+      bench.answer(bar.address, :on)
     }
   }
 
-  expect room.director.playing() == :bar
+  expect bench.director.playing() == :bar
 }
 
 test "sound that wasn't acknowledged hasn't been given" {
-  var room = Bench.new()
-  room.watch(streamer.place)
+  var bench = Bench.new()
+  bench.watch(streamer.place)
   has_let_go = each(true, false)
-  if has_let_go { room.report(:bar_let_go) }
-  room.watch(streamer.place)
-  room.report(:undelivered(:send_sound(streamer.place)))
-  expect (room.director.playing() == :speakers) == has_let_go
-  expect room.wait(1s).has(:send_sound(streamer.place)) and room.director.playing() == :bar
+  if has_let_go { bench.report(:bar_let_go) }
+  bench.watch(streamer.place)
+  bench.report(:undelivered(:send_sound(streamer.place)))
+  expect (bench.director.playing() == :speakers) == has_let_go
+  expect bench.wait(1s).has(:send_sound(streamer.place)) and bench.director.playing() == :bar
 }
 
 test "a bar that already has my sound gets nothing more for taking it" {
@@ -178,23 +178,23 @@ test "a bar that carries my picture is switched when it comes up by taking the s
 }
 
 test "with the television off, what the bar says sends nothing and leaves the output alone" {
-  var room = Bench.new()
+  var bench = Bench.new()
   output = each(Output.all)
-  room.report(:chose_output(output))
-  room.report(:pressed_on(bar.address))
-  room.report(:bar_took_sound)
-  expect room.wait(1m).is_empty() and room.director.playing() == :bar
-  room.report(:bar_let_go)
-  expect room.commands().is_empty() and room.director.playing() == :nowhere
-  expect room.director.output() == output and room.director.status() == :off
+  bench.report(:chose_output(output))
+  bench.report(:pressed_on(bar.address))
+  bench.report(:bar_took_sound)
+  expect bench.wait(1m).is_empty() and bench.director.playing() == :bar
+  bench.report(:bar_let_go)
+  expect bench.commands().is_empty() and bench.director.playing() == :nowhere
+  expect bench.director.output() == output and bench.director.status() == :off
 }
 
 test "what the bar says is refused if there's no bar, though an output can be chosen" {
-  var room = Bench.empty()
-  room.watch(0)
-  room.report(:chose_output(each(:bar, :speakers)))
-  expect room.report(each(:bar_took_sound, :bar_let_go)) fails :unknown_device
-  expect room.commands().is_empty() and room.director.playing() == :speakers
+  var bench = Bench.empty()
+  bench.watch(0)
+  bench.report(:chose_output(each(:bar, :speakers)))
+  expect bench.report(each(:bar_took_sound, :bar_let_go)) fails :unknown_device
+  expect bench.commands().is_empty() and bench.director.playing() == :speakers
 }
 
 test "a bar that's turned on by hand gets the sound every time, even if it leaves the wire" {

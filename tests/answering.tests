@@ -3,9 +3,11 @@
 import /src/messages { Command }
 import /src/power { PowerStatus }
 import ./helpers/bench { Bench, bar_input }
-import ./helpers/hub_room { Echo }
-import ./helpers/room { Box, InputReport, Pick, ReplyTenths, Retort, Room }
-import ./helpers/usual_room { bar, console, streamer, watching }
+import ./helpers/boxes {
+  Box, Echo, bar, console, first, hub, plain_switch, player, second, streamer,
+}
+import ./helpers/room { InputReport, Pick, ReplyTenths, Retort, Room }
+import ./helpers/usual_room { watching }
 
 // Has this box wake for an update, and answer every route from then on.
 fn Room.set_off(edit self, box: Box) {
@@ -49,13 +51,8 @@ test "choosing again sends six more routes, and that box's own button still gets
   expect room.shows(streamer.place) and room.director.status() == :watching
 }
 
-const player = Box { kind: :source, address: 11, place: 0x2200 }
-const plain_switch = Box { kind: :plain_switch, address: 0, place: 0x3000 }
-const first = Box { kind: :source, address: 9, place: 0x3100 }
-const second = Box { kind: :source, address: 10, place: 0x3200 }
-
 const sources = [streamer, console, player, first, second]
-const boxes = sources[..] + [bar, plain_switch]
+const choices = sources[..] + [bar, plain_switch]
 
 test "a hub that follows a box past its five is switched back with no route" {
   var room = watching(console.place, [player])
@@ -173,9 +170,9 @@ fn with_habits(chosen: Box, habits: Habits) -> Room {
     })
   }
 
-  for hub in [bar, plain_switch] {
-    room.unit(hub).quirks.reports_following = habits.hub_delay is not none
-    room.unit(hub).quirks.reply_tenths = habits.hub_delay else 0
+  for box in [bar, plain_switch] {
+    room.unit(box).quirks.reports_following = habits.hub_delay is not none
+    room.unit(box).quirks.reply_tenths = habits.hub_delay else 0
   }
 
   room.use_remote(chosen.place)
@@ -197,7 +194,7 @@ test "whichever boxes answer routes within 10 s, the wire goes quiet and my choi
   pick: Pick,
   habits: Habits,
 ) {
-  chosen = boxes[pick % boxes.size]
+  chosen = choices[pick % choices.size]
   var room = with_habits(chosen, habits)
   expect room.goes_quiet(if habits.is_played { chosen } else { none })
   expect room.director.status() == :watching
@@ -214,7 +211,7 @@ test "the wire goes quiet, even if those boxes imitate a person or misreport the
   vices: [Vices; 5],
   echo_tenths: DelayTenths?,
 ) {
-  chosen = boxes[pick % boxes.size]
+  chosen = choices[pick % choices.size]
   var room = with_habits(chosen, habits)
   room.is_choice_plain = false
   for at, box in sources {
@@ -231,13 +228,13 @@ test "the wire goes quiet, even if those boxes imitate a person or misreport the
 
   if echo_tenths is some(tenths) {
     echo = Echo { of_switches: true, of_routes: true, delay: tenths * 100ms }
-    for hub in [bar, plain_switch] { room.unit(hub).echo = echo }
+    for box in [bar, plain_switch] { room.unit(box).echo = echo }
   }
 
   expect room.goes_quiet(none)
 }
 
-const switch = Box { kind: :switch, address: 3, place: 0x4000 }
+const switch = hub.at(0x4000)
 const third = Box { kind: :source, address: 6, place: 0x4100 }
 
 // Input 0 stands for the hub's own place.
@@ -249,7 +246,7 @@ test "the wire goes quiet, whichever hubs answer routes with an input, on my sou
   habits: [HubHabit?; 3],
   is_on_speakers: Bool,
 ) {
-  all = boxes[..] + [switch, third]
+  all = choices[..] + [switch, third]
   chosen = all[pick % all.size]
   var room = watching(chosen.place, [player, plain_switch, first, second, switch, third])
   if is_on_speakers { room.choose_output(:speakers) }

@@ -2,11 +2,9 @@
 // command isn't for the latest choice.
 
 import /src/messages { Output }
-import ./helpers/room { Box, InputReport }
-import ./helpers/usual_room { bar, console, streamer, watching }
-
-const hub = Box { kind: :switch, address: 3, place: 0x3000 }
-const first = Box { kind: :source, address: 9, place: 0x3100 }
+import ./helpers/boxes { Box, bar, console, first, hub, streamer }
+import ./helpers/room { InputReport }
+import ./helpers/usual_room { watching }
 
 test "a hub that answers every route with its input gets six, and doesn't take my screen" {
   box = each(hub, bar)

@@ -1,9 +1,9 @@
 // Choosing the sound bar as the output, while a source is chosen.
 
-import /src/messages { Announcement, Command }
+import /src/messages { Command }
 import ./helpers/bench { Bench, bar_input }
-import ./helpers/room { Box }
-import ./helpers/usual_room { bar, console, streamer, watching, with_boxes }
+import ./helpers/boxes { bar, bar_behind_hub, console, hub_of_bar, streamer }
+import ./helpers/usual_room { watching, with_boxes }
 
 test "going to the speakers and back takes two commands, and never disturbs the picture" {
   var room = watching(console.place, [])
@@ -23,7 +23,7 @@ test "a bar with only a toggle is toggled once, though I change my mind twice as
   var room = with_boxes([])
   room.unit(bar).quirks.has_only_toggle = true
   room.unit(bar).start_time = 8s
-  room.report(:announced(Announcement { address: 5, place: bar.place, power_key: :toggle }))
+  room.announce(bar)
   room.choose_output(:speakers)
   room.use_remote(streamer.place)
   room.pass(130s)
@@ -51,7 +51,8 @@ test "choosing the bar wakes it though I had turned it off, even without a word 
   }
 
   sent = room.orders_within(1m)
-  expect sent.filter(command => command is not :send_sound(_)) == [Command.power_on(5)] + picture
+  expect sent.filter(command => command is not :send_sound(_))
+    == [Command.power_on(bar.address)] + picture
   expect sent.last() == :send_sound(source.place)
   expect room.director.status() == :watching and room.volume_goes_to() == :bar
 }
@@ -69,18 +70,18 @@ test "choosing the bar doesn't wake a source that I turn off" {
 
 test "a hub in front of the bar is woken first, and only while the bar is chosen" {
   var bench = Bench.empty()
-  bench.announce(bar.address, 0x2100)
-  bench.announce(3, 0x2000)
+  bench.announce(bar_behind_hub)
+  bench.announce(hub_of_bar)
   bench.report(:chose_output(:speakers))
-  for address in [bar.address, 3] { bench.answer(address, :standby) }
+  for address in [bar.address, hub_of_bar.address] { bench.answer(address, :standby) }
   bench.report(:chose(0))
   expect bench.commands() == [:television_on, :show_input(0), :route(0)]
 
   bench.report(:chose_output(:bar))
-  expect bench.commands() == [:power_on(3), :ask_power(3)]
+  expect bench.commands() == [:power_on(hub_of_bar.address), :ask_power(hub_of_bar.address)]
   is_kept = each(true, false)
   if not is_kept { bench.report(:chose_output(:speakers)) }
-  bench.answer(3, :on)
+  bench.answer(hub_of_bar.address, :on)
   expect bench.wait(1s) == if is_kept { [Command.power_on(bar.address)] } else { List<Command>() }
 }
 
@@ -94,7 +95,7 @@ test "a bar that's off the wire when I choose it is woken when it's back" {
   bench.report(:chose_output(:bar))
   expect bench.wait(30s).is_empty() and bench.director.status() == status
 
-  bench.announce(bar.address, bar.place)
+  bench.announce(bar)
   bench.answer(bar.address, :standby)
   expect bench.wait(1s) == [:power_on(bar.address)]
 }

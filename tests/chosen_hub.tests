@@ -2,22 +2,16 @@
 // command isn't for the latest choice.
 
 import ./helpers/bench { Bench }
-import ./helpers/hub_room { Echo }
-import ./helpers/room { Box, Retort, Room }
-import ./helpers/usual_room { bar, console, streamer, watching }
-
-const player = Box { kind: :source, address: 11, place: 0x2200 }
-
-const plain_switch = Box { kind: :plain_switch, address: 0, place: 0x3000 }
-const switch_player = Box { kind: :source, address: 9, place: 0x3200 }
-
-const inner_switch = Box { kind: :switch, address: 3, place: 0x2200 }
-const first = Box { kind: :source, address: 9, place: 0x2210 }
-const second = Box { kind: :source, address: 11, place: 0x2220 }
+import ./helpers/boxes {
+  Box, Echo, bar, console, inner_first, inner_second, inner_switch, plain_switch, player, second,
+  streamer,
+}
+import ./helpers/room { Retort }
+import ./helpers/usual_room { watching }
 
 test "a chosen hub that's switched by hand brings up its new input" {
-  (hub, source) = each((bar, player), (plain_switch, switch_player))
-  var room = watching(hub.place, [player, plain_switch, switch_player])
+  (hub, source) = each((bar, player), (plain_switch, second))
+  var room = watching(hub.place, [player, plain_switch, second])
   room.choose_with(hub, 2)
   room.pass(1m)
   expect room.sent.has(:power_on(source.address)) and room.shows(source.place)
@@ -29,19 +23,19 @@ test "a chosen hub that's switched by hand brings up its new input" {
 }
 
 test "stepping an outer hub and then an inner one brings up a source, which an update can't take" {
-  var room = watching(console.place, [inner_switch, first, second])
+  var room = watching(console.place, [inner_switch, inner_first, inner_second])
   echo = Echo { of_switches: each(false, true), of_routes: each(false, true) }
   for hub in [bar, inner_switch] { room.unit(hub).echo = echo }
   room.choose_with(bar, 2)
   room.pass(25s)
   room.choose_with(inner_switch, 2)
   room.pass(3m)
-  expect room.sent.has(:power_on(second.address)) and room.shows(second.place)
-  expect room.sent.last_where(command => command is :route(_)) == :route(second.place)
+  expect room.sent.has(:power_on(inner_second.address)) and room.shows(inner_second.place)
+  expect room.sent.last_where(command => command is :route(_)) == :route(inner_second.place)
 
-  room.start(first, :update)
+  room.start(inner_first, :update)
   room.pass(1m)
-  expect room.unit(first).claimed_at is not none and room.shows(second.place)
+  expect room.unit(inner_first).claimed_at is not none and room.shows(inner_second.place)
   room.sent.clear()
   room.pass(10m)
   expect room.sent.all(command => command is :standby(_))
@@ -85,16 +79,16 @@ test "a chosen hub's report is mine once 10 s have passed since anything else co
       10s
     }
     :refused_box => {
-      bench.report(:claimed_screen(switch_player.place))
+      bench.report(:claimed_screen(second.place))
       10s
     }
   }
 
   is_mine = each(true, false)
   _ = bench.wait(if is_mine { limit + 1ms } else { limit })
-  bench.report(:rerouted(switch_player.place))
+  bench.report(:rerouted(second.place))
   sent = bench.wait(1m)
-  expect if is_mine { sent.has(:route(switch_player.place)) } else { sent.is_empty() }
+  expect if is_mine { sent.has(:route(second.place)) } else { sent.is_empty() }
 }
 
 test "a chosen hub that's stepped once can be stepped again at once" {
@@ -118,10 +112,10 @@ test "a chosen hub that follows an update just after my press is switched back" 
 }
 
 test "an outer hub can be stepped back to an inner one whose box has just claimed the screen" {
-  var room = watching(console.place, [inner_switch, first, second])
+  var room = watching(console.place, [inner_switch, inner_first, inner_second])
   room.choose_with(bar, 2)
   room.pass(5s)
-  room.report(:claimed_screen(first.place))
+  room.report(:claimed_screen(inner_first.place))
   for input in [u8(3), 2] {
     room.choose_with(bar, input)
     room.pass(1s)
@@ -132,8 +126,8 @@ test "an outer hub can be stepped back to an inner one whose box has just claime
 }
 
 test "a hub behind the chosen one, which may not be on the screen, changes nothing" {
-  var room = watching(bar.place, [inner_switch, first, second])
-  room.report(:rerouted(second.place))
+  var room = watching(bar.place, [inner_switch, inner_first, inner_second])
+  room.report(:rerouted(inner_second.place))
   room.pass(1m)
   expect room.sent.is_empty()
 }
@@ -147,7 +141,7 @@ data Habit { of_switches: Bool, of_routes: Bool, delay: EchoSeconds }
 
 // Steps the sound bar and a switch behind it, and returns whether the wire then goes quiet.
 fn goes_quiet(habits: [Habit; 2], presses: [Press], is_answered: Bool = false) -> Bool {
-  var room = watching(console.place, [inner_switch, first, second])
+  var room = watching(console.place, [inner_switch, inner_first, inner_second])
   room.is_choice_plain = false
   if is_answered {
     room.unit(streamer).state = :on

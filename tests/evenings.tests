@@ -3,15 +3,10 @@
 import random
 import /src/messages { Command, Output }
 import ./helpers/bench { Bench }
-import ./helpers/room { Box, Kind, Pick, Quirks, Room, RouteAnswer }
+import ./helpers/boxes { Box, Kind }
+import ./helpers/room { Pick, Quirks, Room, RouteAnswer }
 
-// A streamer, and a console and a player behind a sound bar.
-const usual_boxes = [
-  Box { kind: :source, address: 4, place: 0x1000 },
-  Box { kind: :sound_bar, address: 5, place: 0x2000 },
-  Box { kind: :source, address: 8, place: 0x2100 },
-  Box { kind: :source, address: 11, place: 0x2200 },
-]
+const usual_boxes = [boxes.streamer, boxes.bar, boxes.console, boxes.player]
 
 type Choice = off | apps | source(Pick) | hub(Pick)
 type Input = u8 where 1 <= it <= 3
@@ -158,18 +153,18 @@ test "a box that's toggled off as it updates comes up, even if it once seemed ve
     says_standby_while_starting: true,
   }
 
-  (streamer, player) = (0, 2)
+  (streamer_pick, player_pick) = (0, 2)
   evening: List<(Action, Pause)> = [
-    (:choose(:source(streamer)), :instant),
-    (:wake_for_update(streamer), :short),
-    (:choose(:source(player)), :instant),
+    (:choose(:source(streamer_pick)), :instant),
+    (:wake_for_update(streamer_pick), :short),
+    (:choose(:source(player_pick)), :instant),
     (:press_volume, :medium),
     (:press_volume, :medium),
-    (:wake_for_update(streamer), :short),
-    (:turn_off_by_hand(streamer), :medium),
-    (:wake_for_update(streamer), :instant),
+    (:wake_for_update(streamer_pick), :short),
+    (:turn_off_by_hand(streamer_pick), :medium),
+    (:wake_for_update(streamer_pick), :instant),
   ]
-  play(usual_boxes, [slow, quick, quick, quick], evening, streamer)
+  play(usual_boxes, [slow, quick, quick, quick], evening, streamer_pick)
 }
 
 type GoingOff = reported | silent
@@ -266,7 +261,7 @@ test "after any evening, a claim gets the screen if its press is heard within 10
 
   // From here on, the other boxes are silent.
   var bench = Bench { director: room.director, now: room.now }
-  bench.announce(box.address, box.place)
+  bench.announce(box)
   is_turned_off = each(true, false)
   if is_turned_off { bench.report(:turned_off) }
   _ = bench.wait(rng.below(150) * 100ms)

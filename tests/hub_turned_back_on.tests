@@ -1,12 +1,9 @@
 // A hub that's turned off and on by hand, and only says that it's on when it's asked. The room
 // fails any test in which a command isn't for the latest choice.
 
-import ./helpers/room { Box, Quirks, Room }
-import ./helpers/usual_room { bar, console, streamer }
-
-const hub = Box { kind: :switch, address: 3, place: 0x3000 }
-const first = Box { kind: :source, address: 9, place: 0x3100 }
-const second = Box { kind: :source, address: 10, place: 0x3200 }
+import ./helpers/boxes { bar, console, first, hub, player, second, streamer }
+import ./helpers/room { Quirks }
+import ./helpers/usual_room
 
 test "a hub that I turn off and on again is followed when I press its input button" {
   var room = usual_room.watching(each(first.place, hub.place), [hub, first, second])
@@ -66,8 +63,6 @@ test "presses that didn't turn a hub on don't stop it from being seen to come up
   room.pass(2m)
   expect room.shows(first.place) and room.director.status() == :watching
 }
-
-const player = Box { kind: :source, address: 11, place: 0x2200 }
 
 type Sign = press | request | input_change
 type Seconds = Int where 0 <= it <= 80

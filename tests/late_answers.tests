@@ -2,8 +2,9 @@
 // test in which a toggle turns it off.
 
 import /src/messages { Output }
-import ./helpers/room { Box, Quirks, Room, power_report }
-import ./helpers/usual_room { bar, console, streamer }
+import ./helpers/boxes { Box, bar, console, streamer }
+import ./helpers/room { Quirks, Room, power_report }
+import ./helpers/usual_room
 
 fn with_late(box: Box, answer_lag: Duration, start_time: Duration) -> Room {
   var room = usual_room.with_boxes([])

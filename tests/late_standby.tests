@@ -1,7 +1,8 @@
 // A box that's turned off and on again, and whose "standby" is heard after that.
 
-import ./helpers/room { Box, Quirks, Room, power_report }
-import ./helpers/usual_room { bar, console, streamer, watching }
+import ./helpers/boxes { Box, bar, console, streamer }
+import ./helpers/room { Quirks, Room, power_report }
+import ./helpers/usual_room { watching }
 
 // Turns a box off, and has that heard this much later.
 fn Room.turn_off_unheard(edit self, box: Box, delay: Duration) {

@@ -1,12 +1,13 @@
 // Boxes that are plugged in where another used to be. The room fails any test in which a toggle
 // turns one off.
 
-import ./helpers/room { Box, Room }
-import ./helpers/usual_room { console, streamer, watching }
+import ./helpers/boxes { Box, console, streamer }
+import ./helpers/room { Room }
+import ./helpers/usual_room { watching }
 
 // Moves a box that's off the wire to this place, and has it announce itself there.
 fn Room.plug_in(edit self, box: Box, place: u16) -> Box {
-  moved = Box { ..box, place }
+  moved = box.at(place)
   @unit(box).box = moved
   @announce(moved)
   moved

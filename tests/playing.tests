@@ -3,8 +3,9 @@
 
 import /src/messages { Command }
 import /src/power { PowerStatus }
-import ./helpers/room { Box, Retort, Room, power_report }
-import ./helpers/usual_room { bar, console, streamer, watching }
+import ./helpers/boxes { Box, bar, console, streamer }
+import ./helpers/room { Retort, Room }
+import ./helpers/usual_room { watching }
 
 // Presses a key on this box at once and then at these intervals, and returns what's sent.
 fn Room.play(edit self, box: Box, duration: Duration, interval: Duration = 5s) -> List<Command> {

@@ -1,45 +1,41 @@
 import /src/messages { Command }
-import ./helpers/bench {
-  Bench, bar, bar_input, bar_place, console, console_place, streamer, streamer_place,
-}
-
-const player: u8 = 11
-const player_place: u16 = 0x2200
+import ./helpers/bench { Bench, bar_input }
+import ./helpers/boxes { bar, console, player, streamer }
 
 // Returns a bench with a player on the sound bar's input 2, in which the console was just chosen.
 fn with_player() -> Bench {
   var bench = Bench.new()
-  bench.announce(player, player_place)
-  bench.watch(console_place)
+  bench.announce(player)
+  bench.watch(console.place)
   bench
 }
 
 test "a sound bar that's switched by hand is followed, and its new source stays on" {
   var bench = with_player()
   _ = bench.wait(1m)
-  bench.report(:rerouted(player_place))
+  bench.report(:rerouted(player.place))
   bench.settle()
-  expect bench.wait(1h) == [:standby(console), :standby(streamer)]
+  expect bench.wait(1h) == [:standby(console.address), :standby(streamer.address)]
 }
 
 test "a sound bar that wakes on its last input is switched back" {
   var bench = with_player()
-  bench.report(:rerouted(player_place))
+  bench.report(:rerouted(player.place))
   expect bench.commands()[1] == bar_input(1)
 }
 
 test "a sound bar that follows an uninvited box is switched back" {
   var bench = with_player()
   _ = bench.wait(1m)
-  bench.report(:claimed_screen(player_place))
+  bench.report(:claimed_screen(player.place))
   _ = bench.wait(2s)
-  bench.report(:rerouted(player_place))
+  bench.report(:rerouted(player.place))
   expect bench.commands()[1] == bar_input(1)
 }
 
 test "a sound bar that confirms the right input needs nothing" {
   var bench = with_player()
-  bench.report(:rerouted(console_place))
+  bench.report(:rerouted(console.place))
   expect bench.commands().is_empty()
 }
 
@@ -52,8 +48,8 @@ test "a switch that wasn't acknowledged is repeated after a pause" {
 
 test "a lost command of an earlier choice isn't repeated" {
   var bench = with_player()
-  bench.watch(streamer_place)
-  bench.report(:undelivered(each(bar_input(1), :route(console_place), :power_on(console))))
+  bench.watch(streamer.place)
+  bench.report(:undelivered(each(bar_input(1), :route(console.place), :power_on(console.address))))
   for command in bench.wait(1m) {
     expect command is :show_input(1) | :route(0x1000) | :send_sound(0x1000)
   }
@@ -62,21 +58,21 @@ test "a lost command of an earlier choice isn't repeated" {
 test "a device that missed the shutdown is asked again" {
   var bench = with_player()
   bench.report(:turned_off)
-  expect bench.commands().has(:standby(bar))
-  bench.report(:undelivered(:standby(bar)))
-  expect bench.wait(1s) == [:standby(bar)]
+  expect bench.commands().has(:standby(bar.address))
+  bench.report(:undelivered(:standby(bar.address)))
+  expect bench.wait(1s) == [:standby(bar.address)]
 }
 
 test "an idle device that missed its standby gets another ten minutes later" {
   var bench = with_player()
-  expect bench.wait(11m).has(:standby(player))
-  bench.report(:undelivered(:standby(player)))
-  expect bench.wait(9m).is_empty() and bench.wait(1m) == [:standby(player)]
+  expect bench.wait(11m).has(:standby(player.address))
+  bench.report(:undelivered(:standby(player.address)))
+  expect bench.wait(9m).is_empty() and bench.wait(1m) == [:standby(player.address)]
 }
 
 test "a hub that's switched with the television off doesn't turn it on" {
   var bench = Bench.new()
-  bench.report(:rerouted(console_place))
+  bench.report(:rerouted(console.place))
   expect bench.commands().is_empty()
 }
 
@@ -100,14 +96,14 @@ fn run_without(edit bench: Bench, lost: Command) -> List<Command> {
 
 test "a route that's never acknowledged doesn't keep the sound away" {
   var bench = Bench.new()
-  bench.report(:chose(streamer_place))
-  sent = run_without(edit bench, :route(streamer_place))
-  expect sent.has(:send_sound(streamer_place)) and bench.director.status() == :switching
+  bench.report(:chose(streamer.place))
+  sent = run_without(edit bench, :route(streamer.place))
+  expect sent.has(:send_sound(streamer.place)) and bench.director.status() == :switching
   expect 50 <= sent.count(command => command is :route(_)) <= 60
 }
 
 test "a command that's never acknowledged only holds up the devices behind its own" {
-  source = each(u16(0), streamer_place, bar_place, console_place)
+  source = each(u16(0), streamer.place, bar.place, console.place)
   var clear = Bench.new(), bench = Bench.new()
   clear.report(:chose(source))
   bench.report(:chose(source))
@@ -115,8 +111,8 @@ test "a command that's never acknowledged only holds up the devices behind its o
   lost = needed[each(2..needed.size)]
 
   // The daemon reports a hub that acknowledges nothing as having left.
-  if source == console_place and lost is :ask_power(5) | :switch_input(_) { return }
+  if source == console.place and lost is :ask_power(5) | :switch_input(_) { return }
   sent = run_without(edit bench, lost)
-  is_bar_silent = lost == :ask_power(bar)
+  is_bar_silent = lost == :ask_power(bar.address)
   expect needed.all(command => sent.has(command) or (is_bar_silent and command is :send_sound(_)))
 }

@@ -1,17 +1,15 @@
 // A plain switch, which never announces itself.
 
 import /src/messages { Command }
-import ./helpers/bench { Bench, bar, streamer_place }
-
-const first: u8 = 9
-const second: u8 = 11
+import ./helpers/bench { Bench }
+import ./helpers/boxes { Box, bar, first, hub, second, streamer }
 
 // Returns a bench with players on two inputs of a switch, two minutes after `source` was chosen.
 fn with_players(first_place: u16, second_place: u16, source: u16) -> Bench {
   var bench = Bench.new()
-  bench.announce(first, first_place)
-  bench.announce(second, second_place)
-  bench.answer(second, :standby)
+  bench.announce(first.at(first_place))
+  bench.announce(second.at(second_place))
+  bench.answer(second.address, :standby)
   bench.watch(source)
   _ = bench.wait(2m)
   bench
@@ -25,12 +23,12 @@ test "a switch that's switched by hand is followed" {
   (from, to) = each((0x3100, 0x3200), (0x2210, 0x2220), (0x3111, 0x3112), (0x3110, 0x3200))
   var bench = with_players(u16(from), u16(to), u16(from))
   bench.report(:rerouted(u16(to)))
-  bench.answer(bar, :on)
+  bench.answer(bar.address, :on)
   var sent = bench.wait(1s)
-  expect sent.has(:power_on(second))
+  expect sent.has(:power_on(second.address))
 
-  bench.answer(second, :on)
-  bench.answer(bar, :on)
+  bench.answer(second.address, :on)
+  bench.answer(bar.address, :on)
   sent.extend(bench.wait(1h))
   expect sent.filter(command => command is :route(_)) == [:route(u16(to))]
   expect sent.filter(command => command is :send_sound(_)) == [:send_sound(u16(to))]
@@ -39,7 +37,7 @@ test "a switch that's switched by hand is followed" {
 
 test "a switch that announces itself but never answers is followed too" {
   var bench = with_players(0x3100, 0x3200, 0x3100)
-  bench.announce(3, 0x3000)
+  bench.announce(hub)
   _ = bench.wait(2m)
   bench.report(:rerouted(0x3200))
   expect bench.wait(1m).filter(command => command is :route(_)) == [:route(0x3200)]
@@ -47,7 +45,7 @@ test "a switch that announces itself but never answers is followed too" {
 
 test "a slow switch that wakes on its last input is switched back" {
   var bench = with_players(0x3100, 0x3200, 0x3100)
-  bench.announce(3, 0x3000)
+  bench.announce(hub)
   _ = bench.wait(30s)
   bench.report(:rerouted(0x3200))
   expect bench.wait(1m) == back_to(0x3100)
@@ -63,29 +61,29 @@ test "a switch that follows an update is switched back, even if that box is a st
 }
 
 test "a switch that changes just after the viewer's choice is switched back" {
-  var bench = with_players(0x3100, 0x3200, streamer_place)
+  var bench = with_players(0x3100, 0x3200, streamer.place)
   bench.watch(0x3100)
   bench.report(:rerouted(0x3200))
   expect bench.wait(1m) == back_to(0x3100)
 }
 
 test "a switch that isn't on the way to the source changes nothing" {
-  source = each(streamer_place, 0, 0x3300)
+  source = each(streamer.place, 0, 0x3300)
   var bench = with_players(0x3110, 0x3120, source)
   bench.report(:rerouted(each(0x3120, 0x4100, 0x4000)))
   expect bench.wait(1m) == back_to(source)
 }
 
 test "the streamer stays the choice when the switch beside it changes" {
-  var bench = with_players(0x3100, 0x3200, streamer_place)
+  var bench = with_players(0x3100, 0x3200, streamer.place)
   bench.report(:rerouted(0x3200))
-  expect bench.wait(1m) == back_to(streamer_place)
+  expect bench.wait(1m) == back_to(streamer.place)
 }
 
 type Manner = unannounced | silent | answering
 type Digit = u16 where 1 <= it <= 15
 type Depth = Int where 2 <= it <= 4
-type Hub = Int where 0 <= it <= 2
+type HubPick = Int where 0 <= it <= 2
 
 // Returns the place that's reached through these inputs, from the television's outward.
 fn place_of(inputs: [Digit]) -> u16 {
@@ -113,22 +111,25 @@ test "any hub on the way stays where it's put, unless it's following an update" 
   inputs: [Digit; 4],
   depth: Depth,
   manners: [Manner; 3],
-  hub: Hub,
+  pick: HubPick,
   new_input: Digit,
   is_new_box_announced: Bool,
   is_update: Bool,
   is_hub_chosen: Bool,
 ) {
-  switched = hub % (depth - 1)
+  switched = pick % (depth - 1)
   source = place_of(inputs[..depth])
   target = place_of(inputs[..=switched] + [new_input])
   if new_input == inputs[switched + 1] or source == 0xFFFF or target == 0xFFFF { return }
 
-  var bench = Bench.empty(), answering: List<u8> = [first, second]
-  bench.announce(first, source)
-  if is_new_box_announced { bench.announce(second, target) }
+  var bench = Bench.empty(), answering: List<u8> = [first.address, second.address]
+  bench.announce(first.at(source))
+  if is_new_box_announced { bench.announce(second.at(target)) }
   for at in 0..depth - 1 {
-    if manners[at] != :unannounced { bench.announce(u8(at + 1), place_of(inputs[..=at])) }
+    if manners[at] != :unannounced {
+      bench.announce(Box { ..hub, address: u8(at + 1), place: place_of(inputs[..=at]) })
+    }
+
     if manners[at] == :answering { answering.push(u8(at + 1)) }
   }
 

@@ -1,8 +1,9 @@
 // A console that has only a toggle, and says "standby" for as long as it takes to start. The room
 // fails any test in which a toggle turns it off.
 
+import ./helpers/boxes { console, streamer }
 import ./helpers/room { Quirks, Room }
-import ./helpers/usual_room { console, streamer }
+import ./helpers/usual_room
 
 fn with_console(start_time: Duration) -> Room {
   var room = usual_room.with_boxes([])

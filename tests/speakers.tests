@@ -2,12 +2,8 @@
 
 import /src/messages { Command }
 import ./helpers/bench { Bench, bar_input }
-import ./helpers/room { Box }
-import ./helpers/usual_room { bar, console, streamer, watching, with_boxes }
-
-const hub = Box { kind: :switch, address: 3, place: 0x3000 }
-const first = Box { kind: :source, address: 9, place: 0x3100 }
-const second = Box { kind: :source, address: 10, place: 0x3200 }
+import ./helpers/boxes { bar, console, first, hub, second, streamer }
+import ./helpers/usual_room { watching, with_boxes }
 
 test "choosing the speakers tells the bar to let go, takes its volume keys, and lets it sleep" {
   var room = watching(streamer.place, [])
@@ -114,14 +110,14 @@ test "a bar in standby is told when it comes up, and one that's away when it's b
   if is_away { bench.report(:left(bar.address)) } else { bench.answer(bar.address, :standby) }
   bench.report(:chose_output(:speakers))
   expect bench.commands().is_empty() and bench.wait(1m).is_empty()
-  if is_away { bench.announce(bar.address, bar.place) } else { bench.answer(bar.address, :on) }
+  if is_away { bench.announce(bar) } else { bench.answer(bar.address, :on) }
   expect bench.commands() == [:release_sound]
 
   bench.answer(bar.address, :on)
-  bench.announce(bar.address, bar.place)
+  bench.announce(bar)
   expect bench.commands().is_empty()
   if is_away { bench.report(:left(bar.address)) } else { bench.answer(bar.address, :standby) }
-  bench.announce(bar.address, bar.place)
+  bench.announce(bar)
   bench.answer(bar.address, :on)
   expect bench.commands() == [:release_sound]
 }

@@ -1,13 +1,10 @@
 // Devices that are out of use sleep while my source is off, or never came up.
 
-import /src/messages { Command, Status }
+import /src/messages { Command }
 import ./helpers/bench { Bench }
-import ./helpers/room { Box, Room }
-import ./helpers/usual_room { bar, console, streamer, watching }
-
-const hub = Box { kind: :switch, address: 3, place: 0x3000 }
-const first = Box { kind: :source, address: 9, place: 0x3100 }
-const second = Box { kind: :source, address: 10, place: 0x3200 }
+import ./helpers/boxes { Box, bar, console, first, hub, player, second, streamer }
+import ./helpers/room { Room }
+import ./helpers/usual_room { watching }
 
 // Returns a room in which I went from the streamer to the console and have just turned that off,
 // four minutes later. Also returns when the status got to `watching`.
@@ -176,21 +173,21 @@ test "so does one that I step to on a hub that I've turned back on, which says n
 }
 
 test "nothing is on the screen behind a hub in standby, whatever the next hub was last doing" {
-  inner = Box { kind: :switch, address: 6, place: 0x3100 }
-  player = Box { kind: :source, address: 9, place: 0x3110 }
-  var room = watching(player.place, [hub, inner, player])
+  inner = Box { ..hub, address: 6, place: 0x3100 }
+  source = player.at(0x3110)
+  var room = watching(source.place, [hub, inner, source])
   room.turn_off_by_hand(hub)
   room.unit(hub).can_be_woken = false
   room.unit(inner).answers_questions = false
   room.use_remote(0x3120)
 
   // The player goes last, since the hub's power is in doubt for a moment after its last try.
-  room.expect_sleep([console, streamer, player], room.reach(:stalled(hub.place)) + 10m)
+  room.expect_sleep([console, streamer, source], room.reach(:stalled(hub.place)) + 10m)
 }
 
 test "my earlier source stays on for as long as the input or the route that leaves it is lost" {
   var bench = Bench.empty()
-  for box in [streamer, first, second] { bench.announce(box.address, box.place) }
+  for box in [streamer, first, second] { bench.announce(box) }
   bench.watch(first.place)
   bench.report(:chose(second.place))
   _ = bench.wait(2m)

@@ -1,7 +1,8 @@
 // A hub whose input button is pressed several times.
 
-import ./helpers/bench { bar, bar_input }
-import ./helpers/hub_room { Echo, Following, Hub, HubRoom, Input, Manners, Player, address_at }
+import ./helpers/bench { bar_input }
+import ./helpers/boxes { Box, Echo, bar }
+import ./helpers/hub_room { Following, Hub, HubRoom, Input, Manners, Player, address_at }
 
 const slow_and_quick = [Player { input: 2, start_time: 8s }, Player { input: 3 }]
 
@@ -64,9 +65,9 @@ test "after a choice with the remote, a quick change of the switch is undone" {
 test "a sound bar that was switched by hand, and then wakes on another input, is switched back" {
   var room = HubRoom.new(:sound_bar, slow_and_quick)
   room.step_to(2, 30s)
-  room.bench.answer(bar, :standby)
+  room.bench.answer(bar.address, :standby)
   room.pass(30s)
-  room.bench.answer(bar, :on)
+  room.bench.answer(bar.address, :on)
   room.pass(1s)
   room.step_to(1, 1m)
   expect room.sent.has(bar_input(2)) and room.shows(2) and room.has_only_served(2)
@@ -191,12 +192,12 @@ test "once the viewer chooses in another way, or the hub leaves, a quick change 
       room.bench.report(:claimed_screen(0x2200))
     }
     :left => {
-      room.bench.report(:left(bar))
-      room.bench.announce(bar, 0x2000)
+      room.bench.report(:left(bar.address))
+      room.bench.announce(bar.at(0x2000))
     }
     :moved => {
-      room.bench.announce(bar, 0x1000)
-      room.bench.announce(bar, 0x2000)
+      room.bench.announce(bar.at(0x1000))
+      room.bench.announce(bar.at(0x2000))
     }
   }
 
@@ -210,10 +211,10 @@ test "a switch that comes back with another address is no longer being stepped" 
   room.step_to(4, 1s)
 
   // Its first announcement doesn't show that it was away.
-  room.bench.announce(1, 0x3000)
+  room.bench.announce(Box { ..boxes.hub, address: 1 })
   room.bench.answer(1, :on)
   room.step_to(2, 1s)
-  room.bench.announce(2, 0x3000)
+  room.bench.announce(Box { ..boxes.hub, address: 2 })
   room.bench.answer(2, :on)
   room.step_to(3, 1m)
   expect room.shows(2) and not room.sent.has(:power_on(address_at(3)))

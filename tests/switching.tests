@@ -1,22 +1,21 @@
 import /src/messages { PowerKey }
-import ./helpers/bench {
-  Bench, after_the_bar, bar, bar_input, bar_place, console, console_place, streamer, streamer_place,
-}
+import ./helpers/bench { Bench, after_the_bar, bar_input }
+import ./helpers/boxes { bar, console, streamer }
 
 test "one button wakes and switches from the television outward" {
   var bench = Bench.new()
   expect bench.commands().is_empty() and bench.director.status() == :off
 
-  bench.report(:chose(console_place))
-  expect bench.commands() == [:television_on, :show_input(2), :ask_power(bar)]
-  bench.answer(bar, :standby)
-  expect bench.commands() == [:power_on(bar)]
-  bench.answer(bar, :on)
+  bench.report(:chose(console.place))
+  expect bench.commands() == [:television_on, :show_input(2), :ask_power(bar.address)]
+  bench.answer(bar.address, :standby)
+  expect bench.commands() == [:power_on(bar.address)]
+  bench.answer(bar.address, :on)
   expect bench.commands() == after_the_bar
-  bench.answer(console, :standby)
-  expect bench.commands() == [:power_on(console)] and bench.director.status() == :switching
-  bench.answer(console, :on)
-  expect bench.commands() == [:route(console_place)] and bench.director.status() == :watching
+  bench.answer(console.address, :standby)
+  expect bench.commands() == [:power_on(console.address)] and bench.director.status() == :switching
+  bench.answer(console.address, :on)
+  expect bench.commands() == [:route(console.place)] and bench.director.status() == :watching
 }
 
 test "a source that never announced itself can be chosen" {
@@ -29,48 +28,49 @@ test "a source that never announced itself can be chosen" {
 test "a late answer to an earlier choice sets nothing off" {
   var bench = Bench.new()
   bench.watch(0)
-  bench.report(:chose(console_place))
+  bench.report(:chose(console.place))
   _ = bench.commands()
-  bench.answer(bar, :on)
+  bench.answer(bar.address, :on)
   expect bench.commands() == after_the_bar
 
-  bench.watch(streamer_place)
-  bench.answer(console, each(:standby, :on))
+  bench.watch(streamer.place)
+  bench.answer(console.address, each(:standby, :on))
   expect bench.wait(2m).is_empty()
 }
 
 test "a silent hub is passed over, and is switched when it turns up" {
   var bench = Bench.new()
-  bench.answer(console, :standby)
-  bench.report(:chose(console_place))
-  expect bench.wait(14s)[2..] == [:power_on(bar), :power_on(bar), :power_on(bar)]
-  expect bench.wait(1s) == [:power_on(console)]
-  bench.answer(console, :on)
-  expect bench.wait(5s) == [:route(console_place)]
-  expect bench.director.status() == :stalled(bar_place)
+  bench.answer(console.address, :standby)
+  bench.report(:chose(console.place))
+  expect bench.wait(14s)[2..]
+    == [:power_on(bar.address), :power_on(bar.address), :power_on(bar.address)]
+  expect bench.wait(1s) == [:power_on(console.address)]
+  bench.answer(console.address, :on)
+  expect bench.wait(5s) == [:route(console.place)]
+  expect bench.director.status() == :stalled(bar.place)
 
-  bench.answer(bar, :on)
-  expect bench.commands() == [bar_input(1), :route(console_place), :send_sound(console_place)]
+  bench.answer(bar.address, :on)
+  expect bench.commands() == [bar_input(1), :route(console.place), :send_sound(console.place)]
   expect bench.director.status() == :watching
 }
 
 test "a hub that proved slow is waited for next time" {
   var bench = Bench.new()
-  bench.answer(bar, :standby)
-  bench.report(:chose(console_place))
-  expect bench.wait(25s).has(:power_on(console))
-  bench.answer(bar, :on)
+  bench.answer(bar.address, :standby)
+  bench.report(:chose(console.place))
+  expect bench.wait(25s).has(:power_on(console.address))
+  bench.answer(bar.address, :on)
   bench.settle()
   bench.now += 1m
 
-  for address in [bar, console] { bench.answer(address, :standby) }
-  bench.report(:chose(console_place))
-  expect not bench.wait(25s).has(:power_on(console))
+  for address in [bar.address, console.address] { bench.answer(address, :standby) }
+  bench.report(:chose(console.place))
+  expect not bench.wait(25s).has(:power_on(console.address))
 }
 
 test "a dead device is left alone in the end" {
   var bench = Bench.new()
-  bench.report(:chose(console_place))
+  bench.report(:chose(console.place))
   _ = bench.wait(2m)
   bench.now += 5s
   expect bench.commands().is_empty()
@@ -78,86 +78,86 @@ test "a dead device is left alone in the end" {
 
 test "a source that's turned off by hand stays off, even if it announces itself again" {
   var bench = Bench.new()
-  bench.watch(console_place)
+  bench.watch(console.place)
   _ = bench.wait(10s)
-  bench.answer(console, :standby)
-  expect bench.wait(1m).is_empty() and bench.director.status() == :stalled(console_place)
+  bench.answer(console.address, :standby)
+  expect bench.wait(1m).is_empty() and bench.director.status() == :stalled(console.place)
 
-  bench.report(:left(console))
-  bench.announce(console, console_place)
-  bench.answer(console, :standby)
+  bench.report(:left(console.address))
+  bench.announce(console)
+  bench.answer(console.address, :standby)
   expect bench.wait(2m).is_empty()
 }
 
 test "a hub that drops off the wire as it wakes is still waited for" {
   var bench = Bench.new()
-  bench.report(:chose(console_place))
+  bench.report(:chose(console.place))
   _ = bench.commands()
-  bench.report(:left(bar))
+  bench.report(:left(bar.address))
   expect bench.wait(5s).is_empty()
 
-  bench.announce(bar, bar_place)
-  bench.answer(bar, :on)
+  bench.announce(bar)
+  bench.answer(bar.address, :on)
   expect bench.commands() == after_the_bar
 }
 
 test "a source that was already going off when it was chosen is woken" {
   var bench = Bench.new()
-  bench.watch(console_place)
-  bench.answer(console, :standby)
-  expect bench.wait(0s) == [:power_on(console)]
+  bench.watch(console.place)
+  bench.answer(console.address, :standby)
+  expect bench.wait(0s) == [:power_on(console.address)]
 }
 
 test "a claim that crossed a command to sleep doesn't show that the source is on" {
   var bench = Bench.empty()
-  bench.announce(streamer, streamer_place)
+  bench.announce(streamer)
   bench.report(:turned_off)
-  expect bench.wait(4s) == [:standby(streamer)]
-  bench.report(:chose(streamer_place))
-  bench.report(:claimed_screen(streamer_place))
-  expect bench.commands().last() == :ask_power(streamer)
+  expect bench.wait(4s) == [:standby(streamer.address)]
+  bench.report(:chose(streamer.place))
+  bench.report(:claimed_screen(streamer.place))
+  expect bench.commands().last() == :ask_power(streamer.address)
 }
 
 test "a source that contradicts itself is asked again" {
   var bench = Bench.empty()
-  bench.announce(streamer, streamer_place)
-  bench.report(:chose(streamer_place))
+  bench.announce(streamer)
+  bench.report(:chose(streamer.place))
   _ = bench.wait(250ms)
-  bench.report(:claimed_screen(streamer_place))
+  bench.report(:claimed_screen(streamer.place))
   _ = bench.wait(1s)
-  bench.answer(streamer, :standby)
-  expect bench.commands() == [:ask_power(streamer)]
+  bench.answer(streamer.address, :standby)
+  expect bench.commands() == [:ask_power(streamer.address)]
 }
 
 test "a console whose controller is in use as it starts is seen to come up" {
   var bench = Bench.new()
-  bench.report(:chose(console_place))
-  bench.answer(bar, :on)
-  expect bench.commands().has(:ask_power(console))
+  bench.report(:chose(console.place))
+  bench.answer(bar.address, :on)
+  expect bench.commands().has(:ask_power(console.address))
   bench.now += 200ms
-  bench.report(:pressed_on(console))
-  bench.answer(console, :on)
-  expect bench.commands() == [:route(console_place)] and bench.director.status() == :watching
+  bench.report(:pressed_on(console.address))
+  bench.answer(console.address, :on)
+  expect bench.commands() == [:route(console.place)] and bench.director.status() == :watching
 }
 
 test "a console that's chosen as it slowly turns off is woken once it's in standby" {
   var bench = Bench.new()
-  bench.watch(console_place)
+  bench.watch(console.place)
   bench.report(:turned_off)
   _ = bench.wait(1s)
-  bench.report(:chose(console_place))
+  bench.report(:chose(console.place))
   for _ in 0..24 {
     for command in bench.commands() {
-      if command == :ask_power(bar) { bench.answer(bar, :on) }
-      if command == :ask_power(console) { bench.answer(console, :turning_off) }
+      if command == :ask_power(bar.address) { bench.answer(bar.address, :on) }
+      if command == :ask_power(console.address) { bench.answer(console.address, :turning_off) }
     }
 
     bench.now += 500ms
   }
 
-  expect bench.commands() == [:ask_power(console)]
-  bench.answer(console, :standby)
-  expect bench.wait(3s) == [:power_on(console)]
+  expect bench.commands() == [:ask_power(console.address)]
+  bench.answer(console.address, :standby)
+  expect bench.wait(3s) == [:power_on(console.address)]
 }
 
 type Deafness = says_turning_off | silent | behind_starting_hub
@@ -170,18 +170,22 @@ test "a console that can't be woken for a while comes up once it can" (
   is_believed_asleep: Bool,
 ) {
   var bench = Bench.new(key), is_on = false
-  if is_believed_asleep { bench.answer(console, :standby) }
-  bench.report(:chose(console_place))
+  if is_believed_asleep { bench.answer(console.address, :standby) }
+  bench.report(:chose(console.place))
   while bench.now < 2m {
     is_deaf = bench.now < seconds * 1s
     for command in bench.commands() {
       match command {
-        :ask_power(to) if to == bar => {
-          bench.answer(bar, if is_deaf and why == :behind_starting_hub { :turning_on } else { :on })
+        :ask_power(to) if to == bar.address => {
+          bench.answer(
+            bar.address,
+            if is_deaf and why == :behind_starting_hub { :turning_on } else { :on },
+          )
         }
-        :ask_power(_) if not is_deaf => bench.answer(console, if is_on { :on } else { :standby })
-        :ask_power(_) if why == :says_turning_off => bench.answer(console, :turning_off)
-        :power_on(to) if to == console and not is_deaf => is_on = true
+        :ask_power(_) if not is_deaf =>
+          bench.answer(console.address, if is_on { :on } else { :standby })
+        :ask_power(_) if why == :says_turning_off => bench.answer(console.address, :turning_off)
+        :power_on(to) if to == console.address and not is_deaf => is_on = true
         :toggle_power(_) if not is_deaf => is_on = not is_on
         else => {}
       }
@@ -195,12 +199,12 @@ test "a console that can't be woken for a while comes up once it can" (
 
 test "a hub that was unplugged when it was needed is switched when it's plugged in again" {
   var bench = Bench.new()
-  bench.report(:chose(console_place))
+  bench.report(:chose(console.place))
   _ = bench.wait(2s)
-  bench.report(:left(bar))
+  bench.report(:left(bar.address))
   _ = bench.wait(3m)
-  bench.answer(console, :on)
-  bench.announce(bar, bar_place)
+  bench.answer(console.address, :on)
+  bench.announce(bar)
   bench.settle()
   expect bench.director.status() == :watching
 }
@@ -214,17 +218,17 @@ test "a device that's away for any time is set up again if it comes back and sta
   absences: Absences,
   start_seconds: StartSeconds,
 ) {
-  (address, place) = if is_hub { (bar, bar_place) } else { (console, console_place) }
+  box = if is_hub { bar } else { console }
   var bench = Bench.new()
-  bench.report(:chose(console_place))
+  bench.report(:chose(console.place))
   for (stays, is_away) in absences {
-    pass_while_starting(edit bench, stays * 1s, address, start_seconds * 1s)
-    bench.report(:left(address))
-    pass_while_starting(edit bench, is_away * 1s, address, 0s)
-    bench.announce(address, place)
+    pass_while_starting(edit bench, stays * 1s, box.address, start_seconds * 1s)
+    bench.report(:left(box.address))
+    pass_while_starting(edit bench, is_away * 1s, box.address, 0s)
+    bench.announce(box)
   }
 
-  pass_while_starting(edit bench, 1m, address, start_seconds * 1s)
+  pass_while_starting(edit bench, 1m, box.address, start_seconds * 1s)
   expect bench.director.status() == :watching
 }
 
@@ -245,23 +249,23 @@ fn pass_while_starting(edit bench: Bench, duration: Duration, address: u8, start
 // Wakes the sound bar, which says "standby" or is off the wire until it's up, and turns it off
 // again.
 fn time_the_bar(edit bench: Bench, start_time: Duration, leaves_wire: Bool) -> Duration? {
-  bench.answer(bar, :standby)
+  bench.answer(bar.address, :standby)
   bench.report(:chose(0))
   up_at = bench.now + start_time
-  expect bench.commands().has(:power_on(bar))
+  expect bench.commands().has(:power_on(bar.address))
   if leaves_wire {
-    bench.report(:left(bar))
+    bench.report(:left(bar.address))
     _ = bench.wait(start_time)
-    bench.announce(bar, bar_place)
+    bench.announce(bar)
   } else {
-    bench.answer(bar, :standby)
+    bench.answer(bar.address, :standby)
   }
 
   while bench.now < up_at + 5s {
     bench.now += 250ms
     for command in bench.commands() {
-      if command == :ask_power(bar) {
-        bench.answer(bar, if bench.now < up_at { :standby } else { :on })
+      if command == :ask_power(bar.address) {
+        bench.answer(bar.address, if bench.now < up_at { :standby } else { :on })
       }
     }
   }

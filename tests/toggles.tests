@@ -1,6 +1,5 @@
-import ./helpers/bench {
-  Bench, after_the_bar, bar, console, console_place, streamer, streamer_place,
-}
+import ./helpers/bench { Bench, after_the_bar }
+import ./helpers/boxes { Box, bar, console, streamer }
 
 // Whether the console's wake has been timed, and how long its toggles are then held.
 table Timing | hold: Duration {
@@ -12,7 +11,7 @@ table Timing | hold: Duration {
 fn with_console(timing: Timing) -> Bench {
   var bench = Bench.new(:toggle)
   if timing == :untimed { return bench }
-  bench.report(:chose(console_place))
+  bench.report(:chose(console.place))
   expect toggles_within(edit bench, 2s) == 1
   bench.settle()
   bench.report(:turned_off)
@@ -23,27 +22,27 @@ fn with_console(timing: Timing) -> Bench {
 // Returns a bench whose console has just been asked about its power.
 fn just_asked(timing: Timing = :untimed) -> Bench {
   var bench = with_console(timing)
-  bench.report(:chose(console_place))
-  bench.answer(bar, :on)
+  bench.report(:chose(console.place))
+  bench.answer(bar.address, :on)
   expect bench.commands()[2..] == after_the_bar
   bench
 }
 
 fn just_toggled(timing: Timing = :untimed) -> Bench {
   var bench = just_asked(timing)
-  bench.answer(console, :standby)
-  expect bench.commands() == [:toggle_power(console)]
+  bench.answer(console.address, :standby)
+  expect bench.commands() == [:toggle_power(console.address)]
   bench
 }
 
 // Has the console at `address` answer each question with "standby", and counts its toggles.
-fn toggles_within(edit bench: Bench, duration: Duration, address: u8 = console) -> Int {
+fn toggles_within(edit bench: Bench, duration: Duration, address: u8 = console.address) -> Int {
   var toggles = 0
   for _ in 0..duration / 250ms {
     bench.now += 250ms
     for command in bench.commands() {
       if command == :ask_power(address) { bench.answer(address, :standby) }
-      if command == :ask_power(bar) { bench.answer(bar, :on) }
+      if command == :ask_power(bar.address) { bench.answer(bar.address, :on) }
       if command == :toggle_power(address) { toggles += 1 }
     }
   }
@@ -53,13 +52,16 @@ fn toggles_within(edit bench: Bench, duration: Duration, address: u8 = console) 
 
 test "a console is only toggled when it says that it's in standby" {
   var bench = just_asked()
-  if each(true, false) { bench.answer(console, each(:on, :turning_on, :turning_off)) }
-  expect not bench.wait(2m).has(:toggle_power(console))
+  if each(true, false) {
+    bench.answer(console.address, each(:on, :turning_on, :turning_off))
+  }
+
+  expect not bench.wait(2m).has(:toggle_power(console.address))
 }
 
 test "a console that goes silent isn't toggled again" {
   var bench = just_toggled()
-  expect not bench.wait(2m).has(:toggle_power(console))
+  expect not bench.wait(2m).has(:toggle_power(console.address))
 }
 
 test "a lost toggle is repeated once the console has had time to start, three times at most" {
@@ -73,9 +75,9 @@ test "a lost toggle is repeated once the console has had time to start, three ti
 test "pressing the button again doesn't toggle a console that's starting" {
   timing = each(Timing.all)
   var bench = just_toggled(timing)
-  bench.report(:chose(each(console_place, streamer_place)))
+  bench.report(:chose(each(console.place, streamer.place)))
   _ = bench.wait(1s)
-  bench.report(:chose(console_place))
+  bench.report(:chose(console.place))
   expect toggles_within(edit bench, timing.hold - 2s) == 0
 }
 
@@ -84,23 +86,23 @@ test "a late answer to a question from before the hold ended isn't a check" {
   var bench = just_toggled(timing)
   expect toggles_within(edit bench, timing.hold - 1s) == 0
   _ = bench.wait(4s)
-  bench.answer(console, :standby)
-  expect not bench.commands().has(:toggle_power(console))
+  bench.answer(console.address, :standby)
+  expect not bench.commands().has(:toggle_power(console.address))
 }
 
 test "an answer that waited too long for the wire isn't a check" {
   var bench = just_asked()
-  bench.answer(console, :standby)
+  bench.answer(console.address, :standby)
   bench.now += 3s
-  expect bench.commands() == [:ask_power(console)]
+  expect bench.commands() == [:ask_power(console.address)]
 }
 
 test "a console that comes back under another name as it starts isn't toggled again" {
   timing = each(Timing.all)
   var bench = just_toggled(timing)
-  (address, place) = (each(console, 11), each(console_place, 0x2200))
-  bench.report(:left(console))
-  bench.announce(address, place, :toggle)
+  (address, place) = (each(console.address, 11), each(console.place, 0x2200))
+  bench.report(:left(console.address))
+  bench.announce(Box { ..console, address, place }, :toggle)
   bench.report(:chose(place))
   expect toggles_within(edit bench, timing.hold - 1s, address) == 0
   expect toggles_within(edit bench, 3s, address) == 1
@@ -109,7 +111,7 @@ test "a console that comes back under another name as it starts isn't toggled ag
 test "a console that woke by itself just as it was toggled is turned back on" {
   timing = each(Timing.all)
   var bench = just_toggled(timing)
-  bench.report(:claimed_screen(console_place))
+  bench.report(:claimed_screen(console.place))
   expect toggles_within(edit bench, timing.hold + 2s) == 1
 }
 
@@ -117,64 +119,64 @@ test "a console that asks for the television just as it's checked isn't toggled 
   timing = each(Timing.all)
   var bench = just_asked(timing)
   is_request_first = each(true, false)
-  if is_request_first { bench.report(:asked_for_television(console)) }
-  bench.answer(console, :standby)
-  if not is_request_first { bench.report(:asked_for_television(console)) }
+  if is_request_first { bench.report(:asked_for_television(console.address)) }
+  bench.answer(console.address, :standby)
+  if not is_request_first { bench.report(:asked_for_television(console.address)) }
   expect toggles_within(edit bench, timing.hold - 1s) == 0
   expect toggles_within(edit bench, 3s) == 1
 }
 
 test "a console that asks for the television and then says it's on can soon be toggled back on" {
   var bench = Bench.new(:toggle)
-  bench.watch(console_place)
-  bench.report(:asked_for_television(console))
-  bench.watch(console_place)
+  bench.watch(console.place)
+  bench.report(:asked_for_television(console.address))
+  bench.watch(console.place)
 
   // Until then, "standby" could be the answer to the question that its "on" overtook.
   _ = bench.wait(7s)
-  bench.answer(console, :standby)
-  bench.report(:chose(console_place))
+  bench.answer(console.address, :standby)
+  bench.report(:chose(console.place))
   expect toggles_within(edit bench, 2s) == 1
 }
 
 test "a console that went off without a word isn't toggled as it starts again" {
   timing = each(Timing.all)
   var bench = with_console(timing)
-  bench.watch(console_place)
-  bench.watch(streamer_place)
+  bench.watch(console.place)
+  bench.watch(streamer.place)
   _ = bench.wait(2m)
-  bench.report(:asked_for_television(console))
-  bench.report(:chose(console_place))
+  bench.report(:asked_for_television(console.address))
+  bench.report(:chose(console.place))
   expect toggles_within(edit bench, timing.hold - 1s) == 0
   expect toggles_within(edit bench, 3s) == 1
 }
 
 test "a timed console that's back on the wire isn't held for an untimed box that left" {
   var bench = with_console(:timed)
-  bench.announce(streamer, streamer_place, :toggle)
-  bench.report(:pressed_on(streamer))
-  for address in [streamer, console] { bench.report(:left(address)) }
+  bench.announce(streamer, :toggle)
+  bench.report(:pressed_on(streamer.address))
+  for address in [streamer.address, console.address] { bench.report(:left(address)) }
 
   // With another address, it may be that box.
-  address = each(console, 11)
-  hold = if address == console { 20s } else { 90s }
-  bench.announce(address, console_place, :toggle)
-  bench.report(:chose(console_place))
+  address = each(console.address, 11)
+  hold = if address == console.address { 20s } else { 90s }
+  bench.announce(Box { ..console, address }, :toggle)
+  bench.report(:chose(console.place))
   expect toggles_within(edit bench, hold - 1s, address) == 0
   expect toggles_within(edit bench, 3s, address) == 1
 }
 
 test "the last \"power on\" for an untimed console only waits 20 s after a press" {
   var bench = Bench.new(:discrete), tries = 0
-  bench.report(:pressed_on(console))
-  bench.report(:chose(console_place))
+  bench.report(:pressed_on(console.address))
+  bench.report(:chose(console.place))
   while bench.now < 22s {
     for command in bench.commands() {
       if command is :ask_power(to) {
-        bench.answer(to, if to == bar { :on } else { :standby })
+        bench.answer(to, if to == bar.address { :on } else { :standby })
       }
 
-      if command == :power_on(console) { tries += 1 }
+      if command == :power_on(console.address) { tries += 1 }
     }
 
     if bench.now < 20s { expect tries <= 3 }

@@ -1,43 +1,44 @@
 import /src/intent { Verdict }
-import ./helpers/bench { Bench, bar, bar_input, console, console_place, streamer, streamer_place }
+import ./helpers/bench { Bench, bar_input }
+import ./helpers/boxes { bar, console, streamer }
 
 const back_to_console = [
   :show_input(2),
   bar_input(1),
-  :route(console_place),
-  :send_sound(console_place),
+  :route(console.place),
+  :send_sound(console.place),
 ]
 
 fn playing() -> Bench {
   var bench = Bench.new()
-  bench.watch(console_place)
+  bench.watch(console.place)
   _ = bench.wait(2m)
   bench
 }
 
 // Has the streamer do what a box does when its power button is pressed, and returns the verdict.
 fn one_touch_play(edit bench: Bench) -> Verdict? {
-  bench.report(:asked_for_television(streamer))
-  bench.report(:claimed_screen(streamer_place))
+  bench.report(:asked_for_television(streamer.address))
+  bench.report(:claimed_screen(streamer.place))
   bench.director.devices()[0].verdict
 }
 
 test "a box that only claims the screen loses it again, and sleeps after its update" {
   var bench = playing()
-  bench.report(:claimed_screen(streamer_place))
+  bench.report(:claimed_screen(streamer.place))
   expect bench.wait(29m) == back_to_console
-  expect bench.wait(1m) == [:standby(streamer)]
+  expect bench.wait(1m) == [:standby(streamer.address)]
 }
 
 test "a box that only claims the screen doesn't turn the television on" {
   var bench = Bench.new()
-  bench.report(:claimed_screen(streamer_place))
+  bench.report(:claimed_screen(streamer.place))
   expect bench.wait(9m).is_empty() and bench.director.status() == :off
 }
 
 test "a stranger's claim is undone, and the chosen source's own needs nothing" {
   var bench = playing()
-  bench.report(:claimed_screen(console_place))
+  bench.report(:claimed_screen(console.place))
   expect bench.commands().is_empty()
   bench.report(:claimed_screen(0x3000))
   expect bench.commands() == back_to_console
@@ -46,40 +47,40 @@ test "a stranger's claim is undone, and the chosen source's own needs nothing" {
 test "a box that's turned on gets the television" {
   var bench = Bench.new()
   expect one_touch_play(edit bench) == :turned_on
-  expect bench.wait(0s) == [:television_on, :show_input(1), :route(streamer_place)]
+  expect bench.wait(0s) == [:television_on, :show_input(1), :route(streamer.place)]
 }
 
 test "a box that's set off by the viewer's choice doesn't get the screen" {
   var bench = Bench.new()
-  if each(true, false) { bench.watch(console_place) } else { bench.report(:turned_off) }
+  if each(true, false) { bench.watch(console.place) } else { bench.report(:turned_off) }
   expect one_touch_play(edit bench) == :disturbed
   expect not bench.wait(1m).has(:show_input(1))
 }
 
 test "a slow box that was woken for an earlier choice doesn't get the screen" {
   var bench = Bench.new()
-  bench.answer(streamer, :standby)
-  bench.report(:chose(streamer_place))
-  expect bench.commands().has(:power_on(streamer))
-  bench.watch(console_place)
+  bench.answer(streamer.address, :standby)
+  bench.report(:chose(streamer.place))
+  expect bench.commands().has(:power_on(streamer.address))
+  bench.watch(console.place)
   _ = bench.wait(40s)
   expect one_touch_play(edit bench) == :late and bench.commands() == back_to_console
 }
 
 test "a press wins, whether it's reported before the claim or just after" {
   var bench = Bench.new()
-  bench.watch(console_place)
+  bench.watch(console.place)
   is_early = each(true, false)
-  if is_early { bench.report(:pressed_on(streamer)) }
-  bench.report(:claimed_screen(streamer_place))
-  if not is_early { bench.report(:pressed_on(streamer)) }
-  expect bench.wait(0s) == [:show_input(1), :route(streamer_place)]
+  if is_early { bench.report(:pressed_on(streamer.address)) }
+  bench.report(:claimed_screen(streamer.place))
+  if not is_early { bench.report(:pressed_on(streamer.address)) }
+  expect bench.wait(0s) == [:show_input(1), :route(streamer.place)]
 }
 
 test "a press from before the viewer's choice doesn't win the screen" {
   var bench = playing()
-  bench.report(:pressed_on(streamer))
-  bench.watch(console_place)
+  bench.report(:pressed_on(streamer.address))
+  bench.watch(console.place)
   _ = bench.wait(each(0s, 30s))
   expect one_touch_play(edit bench) == :late and bench.commands() == back_to_console
 }
@@ -88,12 +89,12 @@ test "a box that the viewer overrules needs a press, until the viewer overrules 
   var bench = playing()
   expect one_touch_play(edit bench) == :turned_on
   _ = bench.wait(5s)
-  bench.watch(console_place)
+  bench.watch(console.place)
   _ = bench.wait(1h)
   expect one_touch_play(edit bench) == :update
 
-  bench.watch(streamer_place)
-  bench.watch(console_place)
+  bench.watch(streamer.place)
+  bench.watch(console.place)
   _ = bench.wait(1h)
   expect one_touch_play(edit bench) == :turned_on
 }
@@ -104,7 +105,7 @@ test "a box that soon sleeps again with nobody there isn't believed the next nig
   expect one_touch_play(edit bench) == :turned_on
   if is_watched { bench.report(:pressed_volume(:up)) }
   _ = bench.wait(5m)
-  bench.answer(streamer, :standby)
+  bench.answer(streamer.address, :standby)
 
   bench.report(:turned_off)
   _ = bench.commands()
@@ -114,45 +115,45 @@ test "a box that soon sleeps again with nobody there isn't believed the next nig
 
 test "a console that someone has just pressed isn't toggled as it starts" {
   var bench = Bench.new(:toggle)
-  bench.report(:pressed_on(console))
-  bench.report(:chose(console_place))
-  bench.answer(bar, :on)
-  expect bench.commands().has(:ask_power(console))
-  bench.answer(console, :standby)
+  bench.report(:pressed_on(console.address))
+  bench.report(:chose(console.place))
+  bench.answer(bar.address, :on)
+  expect bench.commands().has(:ask_power(console.address))
+  bench.answer(console.address, :standby)
   expect bench.commands().is_empty()
 }
 
 test "a late report of standby doesn't cancel a press" {
   var bench = Bench.new()
-  bench.report(:pressed_on(streamer))
-  bench.answer(streamer, :standby)
+  bench.report(:pressed_on(streamer.address))
+  bench.answer(streamer.address, :standby)
   expect one_touch_play(edit bench) == :pressed
 }
 
 test "a press doesn't revive the claim of a box that has gone to sleep since" {
   var bench = Bench.new()
-  bench.report(:claimed_screen(streamer_place))
-  bench.answer(streamer, :standby)
-  bench.report(:pressed_on(streamer))
+  bench.report(:claimed_screen(streamer.place))
+  bench.answer(streamer.address, :standby)
+  bench.report(:pressed_on(streamer.address))
   expect bench.commands().is_empty()
 }
 
 test "a press is overruled even while its box is off the wire" {
   var bench = playing()
-  bench.report(:pressed_on(streamer))
-  bench.report(:left(streamer))
+  bench.report(:pressed_on(streamer.address))
+  bench.report(:left(streamer.address))
   bench.now += 1s
   match each("chose", "turned off", "turned the console on") {
-    "chose" => bench.report(:chose(console_place))
+    "chose" => bench.report(:chose(console.place))
     "turned off" => bench.report(:turned_off)
     else => {
-      bench.report(:pressed_on(console))
-      bench.report(:claimed_screen(console_place))
+      bench.report(:pressed_on(console.address))
+      bench.report(:claimed_screen(console.place))
     }
   }
 
   bench.settle()
-  bench.announce(streamer, streamer_place)
+  bench.announce(streamer)
   expect one_touch_play(edit bench) == :late and not bench.wait(1m).has(:show_input(1))
 }
 
@@ -161,8 +162,8 @@ test "a box that's turned on just after the shutdown gets the screen, if its pre
   _ = bench.wait(each(0s, 1h))
   bench.report(:turned_off)
   _ = bench.wait(6s)
-  bench.report(:claimed_screen(streamer_place))
+  bench.report(:claimed_screen(streamer.place))
   expect bench.wait(1s).is_empty()
-  bench.report(:pressed_on(streamer))
+  bench.report(:pressed_on(streamer.address))
   expect bench.wait(0s).first_items(2) == [:television_on, :show_input(1)]
 }

@@ -3,8 +3,9 @@
 import /src/messages { Command, Output, PowerReport }
 import /src/power { PowerStatus }
 import ./helpers/bench { Bench, bar_input }
+import ./helpers/boxes { bar, console, streamer }
 import ./helpers/room { ReplyTenths, Room }
-import ./helpers/usual_room { bar, console, streamer, watching, with_boxes }
+import ./helpers/usual_room { watching, with_boxes }
 
 fn Room.take_sound(edit self) {
   @unit(bar).state = :on
@@ -99,7 +100,7 @@ test "it's left playing until it lets go or goes off, and its count goes on" {
 
 test "a bar that's left playing gets the volume keys, even if it was toggled a moment ago" {
   var bench = Bench.new()
-  bench.announce(bar.address, bar.place, :toggle)
+  bench.announce(bar, :toggle)
   bench.watch(streamer.place)
   bench.answer(bar.address, :standby)
   _ = bench.commands()

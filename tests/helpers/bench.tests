@@ -3,14 +3,7 @@
 import /director { Director }
 import /src/messages { Announcement, Command, Event, InputSwitch, PowerKey, PowerReport }
 import /src/power { PowerStatus }
-
-pub const streamer: u8 = 4
-pub const bar: u8 = 5
-pub const console: u8 = 8
-
-pub const streamer_place: u16 = 0x1000
-pub const bar_place: u16 = 0x2000
-pub const console_place: u16 = 0x2100
+import ./boxes { Box, bar, console, streamer }
 
 pub data Bench { director: Director, now: Duration }
 
@@ -19,16 +12,16 @@ pub fn Bench.empty() -> Bench { Bench { director: Director.new(), now: 0s } }
 // A streamer on the television's input 1, and a console behind a sound bar on its input 2.
 pub fn Bench.new(console_key: PowerKey = :discrete) -> Bench {
   var bench = Bench.empty()
-  bench.announce(console, console_place, console_key)
-  bench.announce(bar, bar_place)
-  bench.announce(streamer, streamer_place)
+  bench.announce(console, console_key)
+  bench.announce(bar)
+  bench.announce(streamer)
   bench
 }
 
 pub fn Bench.report(edit self, event: Event) { @director.report(event, @now) }
 
-pub fn Bench.announce(edit self, address: u8, place: u16, power_key: PowerKey = :discrete) {
-  @report(:announced(Announcement { address, place, power_key }))
+pub fn Bench.announce(edit self, box: Box, power_key: PowerKey = :discrete) {
+  @report(:announced(Announcement { address: box.address, place: box.place, power_key }))
 }
 
 pub fn Bench.answer(edit self, address: u8, status: PowerStatus) {
@@ -70,7 +63,9 @@ pub fn Bench.settle(edit self) {
   }
 }
 
-pub fn bar_input(input: u8) -> Command { :switch_input(InputSwitch { address: bar, input }) }
+pub fn bar_input(input: u8) -> Command {
+  :switch_input(InputSwitch { address: bar.address, input })
+}
 
 // What's sent on the way to the console, once the sound bar is on.
-pub const after_the_bar = [bar_input(1), :ask_power(console), :send_sound(console_place)]
+pub const after_the_bar = [bar_input(1), :ask_power(console.address), :send_sound(console.place)]

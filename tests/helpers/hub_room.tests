@@ -2,7 +2,8 @@
 // the library's but its interface.
 
 import /src/messages { Command, Event, PowerKey, PowerReport }
-import ./bench { Bench, bar, bar_place }
+import ./bench { Bench }
+import ./boxes { Box, Echo, bar }
 
 // The switch never announces itself. The sound bar is there in either case.
 pub table Hub  | place: u16 {
@@ -34,9 +35,6 @@ pub type Following = stays | follows | reports(Tenths)
 
 pub fn address_at(input: Input) -> u8 { 7 + input }
 
-// Which commands the hub reports back, and how much later.
-pub data Echo { of_switches: Bool = false, of_routes: Bool = false, delay: Duration = 2s }
-
 pub data HubRoom {
   bench: Bench,
   hub: Hub,
@@ -57,10 +55,16 @@ pub data HubRoom {
 pub fn HubRoom.new(hub: Hub, others: [Player]) -> HubRoom {
   var room = HubRoom { bench: Bench.empty(), hub, players: [Player { input: 1 }] }
   room.players.extend(others)
-  room.bench.announce(bar, bar_place)
+  room.bench.announce(bar)
   for player in room.players {
-    room.bench.announce(address_at(player.input), room.place_of(player.input), player.power_key)
-    room.bench.answer(address_at(player.input), :standby)
+    box = Box {
+      kind: :source,
+      address: address_at(player.input),
+      place: room.place_of(player.input),
+    }
+
+    room.bench.announce(box, player.power_key)
+    room.bench.answer(box.address, :standby)
   }
 
   room.bench.report(:chose(room.place_of(1)))
@@ -186,7 +190,8 @@ pub fn HubRoom.shows(self, input: Input) -> Bool {
 // Returns whether all that's been sent since the last press is for this input, or the sound bar.
 pub fn HubRoom.has_only_served(self, input: Input) -> Bool {
   @sent.all(command => match command {
-    :ask_power(to) | :power_on(to) | :toggle_power(to) => to == bar or to == address_at(input)
+    :ask_power(to) | :power_on(to) | :toggle_power(to) =>
+      to == bar.address or to == address_at(input)
     :switch_input(switch) => switch.input == input
     :route(place) | :send_sound(place) => place == @place_of(input)
     else => true

@@ -4,37 +4,7 @@
 import /director { DeviceSummary, Director }
 import /src/messages { Announcement, Command, Event, Output, Playing, PowerReport, Status }
 import /src/power { PowerStatus }
-import ./hub_room { Echo }
-
-// A plain switch never announces itself, is always on, and obeys routes. The other hubs sleep, and
-// only obey a switch that's addressed to them.
-pub type Kind = source | sound_bar | switch | plain_switch
-
-pub data Box { kind: Kind, address: u8, place: u16 }
-
-// Returns the inputs that lead to this place, from the television's outward.
-fn inputs_to(place: u16) -> List<u8> {
-  [place / 0x1000, place / 0x100 % 16, place / 0x10 % 16, place % 16]
-    .filter(digit => digit != 0)
-    .map(digit => u8(digit))
-}
-
-fn is_at_or_behind(place: u16, hub: u16) -> Bool {
-  inputs_to(place).first_items(inputs_to(hub).size) == inputs_to(hub)
-}
-
-// Returns the input that this box has to be on to pass on the signal from `place`, if that's behind
-// it.
-fn Box.input_for(self, place: u16) -> u8? {
-  if is_at_or_behind(place, @place) { inputs_to(place).get(inputs_to(@place).size) } else { none }
-}
-
-// Returns the place of whatever is plugged into this input of the box.
-pub fn Box.behind(self, input: u8) -> u16 {
-  @place + (u16(input) << (12 - 4 * inputs_to(@place).size))
-}
-
-pub fn Box.is_on_way_to(self, place: u16) -> Bool { is_at_or_behind(place, @place) }
+import ./boxes { Box, Echo, is_at_or_behind }
 
 pub type ReplyTenths = Int where 0 <= it <= 40
 pub type StartSeconds = Int where 0 <= it <= 15

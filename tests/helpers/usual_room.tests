@@ -1,10 +1,7 @@
 // The simulated room that most examples begin with.
 
-import ./room { Box, Quirks, Room }
-
-pub const streamer = Box { kind: :source, address: 4, place: 0x1000 }
-pub const bar = Box { kind: :sound_bar, address: 5, place: 0x2000 }
-pub const console = Box { kind: :source, address: 8, place: 0x2100 }
+import ./boxes { Box, bar, console, streamer }
+import ./room { Quirks, Room }
 
 const plain = Quirks {
   reply_tenths: 0,

@@ -17,9 +17,7 @@ fn Room.set_off(edit self, box: Box) {
 
 // Lets time pass, and returns the routes that are sent in it.
 fn Room.routes_within(edit self, duration: Duration) -> List<Command> {
-  @sent.clear()
-  @pass(duration)
-  @sent.filter(command => command is :route(_))
+  @sent_within(duration).filter(command => command is :route(_))
 }
 
 fn to_console(count: Size) -> List<Command> { List.filled(count, Command.route(console.place)) }

@@ -1,7 +1,7 @@
 // Plays random evenings in a room of simulated boxes, and checks the rules in NOTES.md.
 
 import random
-import /src/messages { Command, Output }
+import /src/messages { Output }
 import ./helpers/bench { Bench }
 import ./helpers/boxes { Box, Kind }
 import ./helpers/room { Pick, Quirks, Room, RouteAnswer }
@@ -66,7 +66,7 @@ fn room_after(boxes: [Box], quirks: [Quirks], evening: [(Action, Pause)]) -> Roo
 
 // Checks a room that has been left alone for a while.
 fn Room.check_outcome(edit self) {
-  @insist("the wire goes quiet", @leave_alone().all(command => command is :standby(_)))
+  @insist("the wire goes quiet", @sent_within(3m).all(command => command is :standby(_)))
   status = @director.status()
   choice = @choice else {
     @insist("the television stays off", status == :off and not @is_television_on)
@@ -182,27 +182,20 @@ fn Room.go_off(edit self, box: Box, how: GoingOff) {
   if how == :reported { @turn_off_by_hand(box) } else { @unit(box).state = :asleep }
 }
 
-// Lets three minutes pass, and returns what was sent in them.
-fn Room.leave_alone(edit self) -> List<Command> {
-  @sent.clear()
-  @pass(3m)
-  @sent
-}
-
 fn Room.come_back(edit self, visit: Return) {
   box = @source(visit.source)
-  _ = @leave_alone()
+  @pass(3m)
   @go_off(box, visit.source_goes_off)
   if visit.bar_goes_off is some(how) and @bar() is some(bar) { @go_off(bar, how) }
-  _ = @leave_alone()
+  @pass(3m)
 
   if visit.updates_first {
     @act(:wake_for_update(visit.source))
     wakes =
-      @leave_alone().any(command => command is :power_on(_) | :toggle_power(_) | :television_on)
+      @sent_within(3m).any(command => command is :power_on(_) | :toggle_power(_) | :television_on)
     @insist("an update wakes nothing", not wakes)
     @go_off(box, visit.source_goes_off)
-    _ = @leave_alone()
+    @pass(3m)
   }
 
   if visit.is_press_reported {
@@ -212,10 +205,10 @@ fn Room.come_back(edit self, visit: Return) {
     @unit(box).is_wanted = true
   }
 
-  _ = @leave_alone()
+  @pass(3m)
   is_up = @shows(box.place) and @director.status() == :watching
   @insist("whatever was chosen last, a box that's turned on gets the screen", is_up)
-  @insist("the wire goes quiet", @leave_alone().all(command => command is :standby(_)))
+  @insist("the wire goes quiet", @sent_within(3m).all(command => command is :standby(_)))
 
   // A box that got the screen on trust alone would rightly lose it if nobody seemed to be watching.
   if not visit.is_press_reported { @act(:press_volume) }
@@ -240,16 +233,16 @@ test "after any evening, my button brings up a box that I've just begun to start
   var rng = random.new(seed), room = random_room(edit rng)
   box = room.source(rng.below(12))
   if each(true, false) { room.use_remote(box.place) }
-  _ = room.leave_alone()
+  room.pass(3m)
   room.go_off(box, GoingOff.all[rng.below(2)])
-  _ = room.leave_alone()
+  room.pass(3m)
 
   room.start(box, :person)
   room.unit(box).is_wanted = true
   room.report(each(:pressed_on(box.address), :asked_for_television(box.address)))
   room.pass(rng.below(50) * 100ms)
   room.use_remote(box.place)
-  _ = room.leave_alone()
+  room.pass(3m)
   room.insist("the box comes up", room.shows(box.place))
 }
 
@@ -373,13 +366,13 @@ fn Room.stall(edit self, source: Box, how: Stall, pick: Pick) {
   @log("* {how}")
   if how is :never_wakes | :never_answers {
     @turn_off_by_hand(source)
-    _ = @leave_alone()
+    @pass(3m)
     @unit(source).can_be_woken = false
     @unit(source).answers_questions = how is :never_wakes
   }
 
   @use_remote(source.place)
-  _ = @leave_alone()
+  @pass(3m)
   way = @units
     .map(unit => unit.box)
     .filter(box => box.kind != :plain_switch and box.is_on_way_to(source.place))
@@ -393,7 +386,7 @@ fn Room.stall(edit self, source: Box, how: Stall, pick: Pick) {
     :never_wakes | :never_answers => {}
   }
 
-  _ = @leave_alone()
+  @pass(3m)
 }
 
 test "after any evening, a stall keeps nothing else on, and my source comes back" (seed: u64) {
@@ -403,9 +396,9 @@ test "after any evening, a stall keeps nothing else on, and my source comes back
   // A bar whose start was cut short may be playing until it's next seen on, stalled or not.
   room.choose_output(:bar)
   room.use_remote(room.source(rng.below(12)).place)
-  _ = room.leave_alone()
+  room.pass(3m)
   if rng.below(2) == 0 and room.bar() is some(bar) { room.turn_off_by_hand(bar) }
-  _ = room.leave_alone()
+  room.pass(3m)
   room.choose_output(Output.all[rng.below(2)])
 
   source = room.source(rng.below(12))
@@ -433,9 +426,9 @@ test "after any evening, a stall keeps nothing else on, and my source comes back
   room.announce(source)
   room.unit(source).answers_questions = true
   room.turn_off_by_hand(source)
-  _ = room.leave_alone()
+  room.pass(3m)
   room.turn_on_by_hand(source)
-  _ = room.leave_alone()
+  room.pass(3m)
   room.insist("I get its picture", room.shows(source.place) and room.director.status() == :watching)
 }
 
@@ -445,7 +438,7 @@ test "after any evening, a hub that stops answering doesn't cost me what's showi
   var rng = random.new(seed), room = random_room(edit rng)
   room.act_on_sound(:choose(Output.all[rng.below(2)]))
   room.use_remote(room.source(rng.below(12)).place)
-  _ = room.leave_alone()
+  room.pass(3m)
 
   // One that's silent from standby can't be told from one that never came up.
   for edit unit in room.units {

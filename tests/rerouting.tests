@@ -1,5 +1,5 @@
 import /src/messages { Command }
-import ./helpers/bench { Bench, bar_input }
+import ./helpers/bench { Bench, bar_input, say_on }
 import ./helpers/boxes { bar, console, player, streamer }
 
 // Returns a bench with a player on the sound bar's input 2, in which the console was just chosen.
@@ -79,19 +79,13 @@ test "a hub that's switched with the television off doesn't turn it on" {
 // Lets a minute pass in which this command is never acknowledged, and returns what's sent. Each
 // device says that it's on.
 fn run_without(edit bench: Bench, lost: Command) -> List<Command> {
-  var sent = List<Command>()
-  for _ in 0..600 {
-    bench.now += 100ms
-    command = bench.director.next_command(bench.now) else continue
-    sent.push(command)
+  bench.run(1m, (edit running, command) => {
     if command == lost {
-      bench.report(:undelivered(command))
-    } else if command is :ask_power(address) {
-      bench.answer(address, :on)
+      running.report(:undelivered(command))
+    } else {
+      say_on(edit running, command)
     }
-  }
-
-  sent
+  }, :one_at_a_time)
 }
 
 test "a route that's never acknowledged doesn't keep the sound away" {

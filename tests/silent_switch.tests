@@ -93,18 +93,10 @@ fn place_of(inputs: [Digit]) -> u16 {
 }
 
 // Lets three minutes pass, in which these devices say that they're on, and returns what's sent.
-fn run(edit bench: Bench, answering: [u8]) -> List<Command> {
-  var sent = List<Command>()
-  for _ in 0..360 {
-    for command in bench.commands() {
-      sent.push(command)
-      if command is :ask_power(address) and answering.has(address) { bench.answer(address, :on) }
-    }
-
-    bench.now += 500ms
-  }
-
-  sent
+fn run_answering(edit bench: Bench, answering: [u8]) -> List<Command> {
+  bench.run(3m, (edit running, command) => {
+    if command is :ask_power(address) and answering.has(address) { running.answer(address, :on) }
+  }, :relaxed)
 }
 
 test "any hub on the way stays where it's put, unless it's following an update" (
@@ -134,12 +126,12 @@ test "any hub on the way stays where it's put, unless it's following an update" 
   }
 
   bench.report(:chose(if is_hub_chosen { place_of(inputs[..=switched]) } else { source }))
-  _ = run(edit bench, answering)
+  _ = run_answering(edit bench, answering)
   if is_update { bench.report(:claimed_screen(target)) }
   _ = bench.wait(1s)
   bench.report(:rerouted(target))
 
-  routes = run(edit bench, answering).filter(command => command is :route(_))
+  routes = run_answering(edit bench, answering).filter(command => command is :route(_))
   if is_update and is_hub_chosen {
     expect routes.is_empty()
   } else {

@@ -1,5 +1,5 @@
 import /src/messages { PowerKey }
-import ./helpers/bench { Bench, after_the_bar, bar_input }
+import ./helpers/bench { Bench, after_the_bar, bar_input, say_on }
 import ./helpers/boxes { bar, console, streamer }
 
 test "one button wakes and switches from the television outward" {
@@ -146,15 +146,12 @@ test "a console that's chosen as it slowly turns off is woken once it's in stand
   bench.report(:turned_off)
   _ = bench.wait(1s)
   bench.report(:chose(console.place))
-  for _ in 0..24 {
-    for command in bench.commands() {
-      if command == :ask_power(bar.address) { bench.answer(bar.address, :on) }
-      if command == :ask_power(console.address) { bench.answer(console.address, :turning_off) }
-    }
+  _ = bench.run(11500ms, (edit running, command) => {
+    if command == :ask_power(bar.address) { running.answer(bar.address, :on) }
+    if command == :ask_power(console.address) { running.answer(console.address, :turning_off) }
+  }, :relaxed)
 
-    bench.now += 500ms
-  }
-
+  bench.now += 500ms
   expect bench.commands() == [:ask_power(console.address)]
   bench.answer(console.address, :standby)
   expect bench.wait(3s) == [:power_on(console.address)]
@@ -172,27 +169,19 @@ test "a console that can't be woken for a while comes up once it can" (
   var bench = Bench.new(key), is_on = false
   if is_believed_asleep { bench.answer(console.address, :standby) }
   bench.report(:chose(console.place))
-  while bench.now < 2m {
-    is_deaf = bench.now < seconds * 1s
-    for command in bench.commands() {
-      match command {
-        :ask_power(to) if to == bar.address => {
-          bench.answer(
-            bar.address,
-            if is_deaf and why == :behind_starting_hub { :turning_on } else { :on },
-          )
-        }
-        :ask_power(_) if not is_deaf =>
-          bench.answer(console.address, if is_on { :on } else { :standby })
-        :ask_power(_) if why == :says_turning_off => bench.answer(console.address, :turning_off)
-        :power_on(to) if to == console.address and not is_deaf => is_on = true
-        :toggle_power(_) if not is_deaf => is_on = not is_on
-        else => {}
+  _ = bench.run(2m, (edit running, command) => {
+    is_deaf = running.now < seconds * 1s
+    match command {
+      :ask_power(to) if to == bar.address => {
+        running.answer(to, if is_deaf and why == :behind_starting_hub { :turning_on } else { :on })
       }
+      :ask_power(to) if not is_deaf => running.answer(to, if is_on { :on } else { :standby })
+      :ask_power(to) if why == :says_turning_off => running.answer(to, :turning_off)
+      :power_on(to) if to == console.address and not is_deaf => is_on = true
+      :toggle_power(_) if not is_deaf => is_on = not is_on
+      else => {}
     }
-
-    bench.now += 250ms
-  }
+  })
 
   expect is_on and bench.director.status() == :watching
 }
@@ -234,16 +223,11 @@ test "a device that's away for any time is set up again if it comes back and sta
 
 // Lets time pass, in which each device says that it's on, but this one is silent at first.
 fn pass_while_starting(edit bench: Bench, duration: Duration, address: u8, start_time: Duration) {
-  (up_at, end) = (bench.now + start_time, bench.now + duration)
-  while bench.now < end {
-    for command in bench.commands() {
-      if command is :ask_power(to) and (to != address or bench.now >= up_at) {
-        bench.answer(to, :on)
-      }
-    }
-
-    bench.now += 500ms
-  }
+  if duration == 0s { return }  // It can come and go with no command in between.
+  up_at = bench.now + start_time
+  _ = bench.run(duration, (edit running, command) => {
+    if command != :ask_power(address) or running.now >= up_at { say_on(edit running, command) }
+  }, :relaxed)
 }
 
 // Wakes the sound bar, which says "standby" or is off the wire until it's up, and turns it off
@@ -261,14 +245,11 @@ fn time_the_bar(edit bench: Bench, start_time: Duration, leaves_wire: Bool) -> D
     bench.answer(bar.address, :standby)
   }
 
-  while bench.now < up_at + 5s {
-    bench.now += 250ms
-    for command in bench.commands() {
-      if command == :ask_power(bar.address) {
-        bench.answer(bar.address, if bench.now < up_at { :standby } else { :on })
-      }
+  _ = bench.run(up_at + 5s - bench.now, (edit running, command) => {
+    if command == :ask_power(bar.address) {
+      running.answer(bar.address, if running.now < up_at { :standby } else { :on })
     }
-  }
+  })
 
   bench.report(:turned_off)
   _ = bench.wait(2m)

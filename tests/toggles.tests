@@ -37,17 +37,12 @@ fn just_toggled(timing: Timing = :untimed) -> Bench {
 
 // Has the console at `address` answer each question with "standby", and counts its toggles.
 fn toggles_within(edit bench: Bench, duration: Duration, address: u8 = console.address) -> Int {
-  var toggles = 0
-  for _ in 0..duration / 250ms {
-    bench.now += 250ms
-    for command in bench.commands() {
-      if command == :ask_power(address) { bench.answer(address, :standby) }
-      if command == :ask_power(bar.address) { bench.answer(bar.address, :on) }
-      if command == :toggle_power(address) { toggles += 1 }
-    }
-  }
+  sent = bench.run(duration, (edit running, command) => {
+    if command == :ask_power(address) { running.answer(address, :standby) }
+    if command == :ask_power(bar.address) { running.answer(bar.address, :on) }
+  })
 
-  toggles
+  sent.count(command => command == :toggle_power(address))
 }
 
 test "a console is only toggled when it says that it's in standby" {
@@ -170,18 +165,14 @@ test "the last \"power on\" for an untimed console only waits 20 s after a press
   var bench = Bench.new(:discrete), tries = 0
   bench.report(:pressed_on(console.address))
   bench.report(:chose(console.place))
-  while bench.now < 22s {
-    for command in bench.commands() {
-      if command is :ask_power(to) {
-        bench.answer(to, if to == bar.address { :on } else { :standby })
-      }
-
-      if command == :power_on(console.address) { tries += 1 }
+  _ = bench.run(21750ms, (edit running, command) => {
+    if command is :ask_power(to) {
+      running.answer(to, if to == bar.address { :on } else { :standby })
     }
 
-    if bench.now < 20s { expect tries <= 3 }
-    bench.now += 250ms
-  }
+    if command == :power_on(console.address) { tries += 1 }
+    if running.now < 20s { expect tries <= 3 }
+  })
 
   expect tries == 4
 }

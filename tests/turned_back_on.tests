@@ -1,8 +1,8 @@
 // Claims from the box that's already chosen.
 
 import /src/messages { Command }
-import ./helpers/bench { Bench, bar_input }
-import ./helpers/boxes { bar, console, streamer }
+import ./helpers/bench { Bench, bar_input, without_questions }
+import ./helpers/boxes { Box, bar, console, streamer }
 
 const console_brought_up = [
   :show_input(2),
@@ -30,9 +30,9 @@ fn gone_dark(source: u16 = console.place) -> Bench {
   bench
 }
 
-fn ask_and_claim(edit bench: Bench, address: u8 = console.address, place: u16 = console.place) {
-  bench.report(:asked_for_television(address))
-  bench.report(:claimed_screen(place))
+fn ask_and_claim(edit bench: Bench, box: Box = console) {
+  bench.report(:asked_for_television(box.address))
+  bench.report(:claimed_screen(box.place))
 }
 
 // How the devices behave. The console is on.
@@ -44,30 +44,34 @@ data Habits {
   is_played: Bool = false,
 }
 
-// Lets time pass, and returns what's sent meanwhile, apart from questions.
-fn run(edit bench: Bench, duration: Duration, habits: Habits = Habits {}) -> List<Command> {
-  var sent = List<Command>(), answers = List<Duration>(), is_bar_on = habits.is_bar_on
-  for _ in 0..duration / 250ms {
-    for command in bench.commands() {
-      if command is :ask_power(address) {
-        bench.answer(address, if address == bar.address and not is_bar_on { :standby } else { :on })
-        continue
-      }
-
-      sent.push(command)
-      if command == :power_on(bar.address) { is_bar_on = true }
-      if command is :route(_) and habits.answers_after is some(delay) {
-        answers.push(bench.now + delay)
-      }
+// Lets time pass, and returns what's sent meanwhile, apart from questions. An answer that's still
+// on its way at the end is lost.
+fn run_with_habits(
+  edit bench: Bench,
+  duration: Duration,
+  habits: Habits = Habits {},
+) -> List<Command> {
+  if habits.is_played {
+    for press in 1..=duration / 250ms {
+      bench.report_after(press * 250ms, :pressed_on(console.address))
     }
-
-    bench.now += 250ms
-    if habits.is_played { bench.report(:pressed_on(console.address)) }
-    if answers.any(due => due <= bench.now) { ask_and_claim(edit bench) }
-    answers.retain(due => due > bench.now)
   }
 
-  sent
+  var is_bar_on = habits.is_bar_on
+  sent = bench.run(duration, (edit running, command) => {
+    if command is :ask_power(address) {
+      running.answer(address, if address == bar.address and not is_bar_on { :standby } else { :on })
+    }
+
+    if command == :power_on(bar.address) { is_bar_on = true }
+    if command is :route(_) and habits.answers_after is some(delay) {
+      running.report_after(delay, :asked_for_television(console.address))
+      running.report_after(delay, :claimed_screen(console.place))
+    }
+  })
+
+  bench.in_flight.clear()
+  without_questions(sent)
 }
 
 fn is_console_trusted(bench: Bench) -> Bool { bench.director.devices()[2].is_trusted }
@@ -97,7 +101,8 @@ test "a console behind the chosen sound bar is brought up when it's turned on" {
   var bench = gone_dark(bar.place)
   if each(true, false) { bench.report(:pressed_on(console.address)) }
   ask_and_claim(edit bench)
-  expect run(edit bench, 1m) == console_brought_up and bench.director.status() == :watching
+  expect run_with_habits(edit bench, 1m) == console_brought_up
+    and bench.director.status() == :watching
 }
 
 test "the chosen console wakes nothing for an update, even if it answers the route" {
@@ -109,16 +114,16 @@ test "the chosen console wakes nothing for an update, even if it answers the rou
   }
 
   habits = Habits { answers_after: each(none, some(1s), some(10s)) }
-  expect run(edit bench, 5m, habits) == [:route(console.place)]
+  expect run_with_habits(edit bench, 5m, habits) == [:route(console.place)]
   expect bench.director.status() == :stalled(bar.place)
 }
 
 test "a press of the chosen console counts if it's reported just after the claim" {
   var bench = gone_dark()
   bench.report(:claimed_screen(console.place))
-  _ = run(edit bench, 3s, Habits { answers_after: each(none, some(1s)) })
+  _ = run_with_habits(edit bench, 3s, Habits { answers_after: each(none, some(1s)) })
   bench.report(:pressed_on(console.address))
-  expect run(edit bench, 1m) == console_brought_up
+  expect run_with_habits(edit bench, 1m) == console_brought_up
 }
 
 test "the chosen console isn't taken to be set off by its own start" {
@@ -130,9 +135,9 @@ test "the chosen console isn't taken to be set off by its own start" {
     bench.answer(console.address, :on)
   }
 
-  _ = run(edit bench, each(0s, 3s))
+  _ = run_with_habits(edit bench, each(0s, 3s))
   ask_and_claim(edit bench)
-  expect run(edit bench, 1m) == console_brought_up
+  expect run_with_habits(edit bench, 1m) == console_brought_up
 }
 
 test "a sound bar that's off stays off for a box that isn't behind it, unless that was off too" {
@@ -144,7 +149,7 @@ test "a sound bar that's off stays off for a box that isn't behind it, unless th
   _ = bench.wait(1m)
   if each(true, false) { bench.answer(streamer.address, :on) }
   bench.report(:pressed_on(streamer.address))
-  ask_and_claim(edit bench, streamer.address, streamer.place)
+  ask_and_claim(edit bench, streamer)
 
   sound = if off_at == "never" {
     List<Command>()
@@ -152,7 +157,7 @@ test "a sound bar that's off stays off for a box that isn't behind it, unless th
     [:power_on(bar.address), :send_sound(0x1000)]
   }
 
-  expect run(edit bench, 1m) == [:show_input(1), :route(streamer.place)] + sound
+  expect run_with_habits(edit bench, 1m) == [:show_input(1), :route(streamer.place)] + sound
   bench.report(:pressed_volume(:up))
   expect bench.commands()
     == [if off_at == "never" { :television_volume(:up) } else { :bar_volume(:up) }]
@@ -163,16 +168,16 @@ test "a sound bar that was left off stays off, though the box was asleep when it
   bench.report(:chose(streamer.place))
   _ = bench.commands()
   bench.answer(streamer.address, :standby)
-  _ = run(edit bench, 2m)
+  _ = run_with_habits(edit bench, 2m)
   bench.answer(bar.address, :standby)
   is_off_the_wire = each(true, false)
   if is_off_the_wire { bench.report(:left(bar.address)) }
 
   for _ in 0..2 {
     bench.report(:pressed_on(streamer.address))
-    ask_and_claim(edit bench, streamer.address, streamer.place)
+    ask_and_claim(edit bench, streamer)
     if is_off_the_wire { bench.announce(bar) }
-    expect run(edit bench, 2m) == [:show_input(1), :route(streamer.place)]
+    expect run_with_habits(edit bench, 2m) == [:show_input(1), :route(streamer.place)]
   }
 }
 
@@ -181,19 +186,19 @@ test "a console that answers each route starts no endless exchange" {
   if each(true, false) { bench.report(:pressed_on(console.address)) }
   ask_and_claim(edit bench)
   habits = Habits { answers_after: each(0s, 4s, 12s, 80s), is_played: each(true, false) }
-  expect 1 <= run(edit bench, 5m, habits).count(command => command is :route(_)) <= 2
+  expect 1 <= run_with_habits(edit bench, 5m, habits).count(command => command is :route(_)) <= 2
   expect bench.director.status() == :watching and is_console_trusted(bench)
 
   // A route that was left out isn't owed, or its answer would wake the sound bar again.
   bench.answer(bar.address, :standby)
-  expect run(edit bench, 1m, habits).is_empty()
+  expect run_with_habits(edit bench, 1m, habits).is_empty()
 }
 
 test "a route that was left out is sent once the sound bar has gone off and come back" {
   var bench = gone_dark()
   ask_and_claim(edit bench)
   habits = Habits { answers_after: 12s }
-  expect run(edit bench, 5m, habits).count(command => command is :route(_)) == 2
+  expect run_with_habits(edit bench, 5m, habits).count(command => command is :route(_)) == 2
   bench.answer(bar.address, :standby)
   bench.answer(bar.address, :on)
   expect bench.commands().has(:route(console.place))
@@ -207,7 +212,7 @@ test "an answer to a route doesn't cost a console its trust" {
     bench.report(:claimed_screen(0x1000))
   }
 
-  _ = run(edit bench, 25s, Habits { is_bar_on: true, answers_after: each(1s, 15s) })
+  _ = run_with_habits(edit bench, 25s, Habits { is_bar_on: true, answers_after: each(1s, 15s) })
   if each(true, false) { bench.answer(console.address, :standby) } else { bench.report(:chose(0)) }
   expect is_console_trusted(bench)
 }
@@ -216,7 +221,7 @@ test "the chosen console is caught out like any other, whatever it claims afterw
   var bench = gone_dark()
   ask_and_claim(edit bench)
   is_overruled = each(true, false)
-  _ = run(edit bench, if is_overruled { 20s } else { 5m }, Habits { answers_after: 1s })
+  _ = run_with_habits(edit bench, if is_overruled { 20s } else { 5m }, Habits { answers_after: 1s })
   bench.report(:claimed_screen(console.place))
   if is_overruled { bench.report(:chose(0)) } else { bench.answer(console.address, :standby) }
   expect not is_console_trusted(bench)
@@ -225,12 +230,12 @@ test "the chosen console is caught out like any other, whatever it claims afterw
 test "a chosen console that isn't trusted wakes nothing, until the viewer overrules that" {
   var bench = gone_dark()
   ask_and_claim(edit bench)
-  _ = run(edit bench, 5m)
+  _ = run_with_habits(edit bench, 5m)
   for address in [console.address, bar.address] { bench.answer(address, :standby) }
   _ = bench.wait(10m)
 
   ask_and_claim(edit bench)
-  expect run(edit bench, 20s, Habits { answers_after: 1s }) == [:route(console.place)]
+  expect run_with_habits(edit bench, 20s, Habits { answers_after: 1s }) == [:route(console.place)]
   bench.report(:chose(console.place))
   expect is_console_trusted(bench)
 }
@@ -240,7 +245,7 @@ test "a console that's turned off and on in quick succession gets its picture ea
   for _ in 0..4 {
     bench.report(:pressed_on(console.address))
     ask_and_claim(edit bench)
-    sent = run(edit bench, 20s)
+    sent = run_with_habits(edit bench, 20s)
     expect sent.has(:power_on(bar.address)) and sent.has(bar_input(1))
     expect bench.director.status() == :watching
   }
@@ -250,7 +255,7 @@ test "an answer to a route doesn't cancel the press of another box" {
   var bench = watching(console.place)
   bench.report(:pressed_on(console.address))
   bench.report(:claimed_screen(streamer.place))
-  _ = run(edit bench, 3s, Habits { is_bar_on: true, answers_after: 1s })
+  _ = run_with_habits(edit bench, 3s, Habits { is_bar_on: true, answers_after: 1s })
   bench.report(:pressed_on(streamer.address))
   expect bench.wait(0s) == [:show_input(1), :route(streamer.place)]
 }
@@ -265,8 +270,8 @@ test "of the chosen console and a slower box, the one that was pressed last keep
   }
 
   ask_and_claim(edit bench)
-  _ = run(edit bench, 12s)
-  ask_and_claim(edit bench, streamer.address, streamer.place)
+  _ = run_with_habits(edit bench, 12s)
+  ask_and_claim(edit bench, streamer)
   expect bench.commands()[0]
     == :show_input(if presses[1] == streamer.address or gap == 0s { 1 } else { 2 })
 }
@@ -275,14 +280,14 @@ test "a press that has won the screen doesn't back an update after the console h
   var bench = gone_dark()
   bench.report(:pressed_on(console.address))
   ask_and_claim(edit bench)
-  _ = run(edit bench, 20s)
+  _ = run_with_habits(edit bench, 20s)
   for address in [console.address, bar.address] { bench.answer(address, :standby) }
   _ = bench.wait(20s)
 
   is_person = each(true, false)
   if is_person { bench.report(:asked_for_television(console.address)) }
   bench.report(:claimed_screen(console.place))
-  expect run(edit bench, 1m).has(:power_on(bar.address)) == is_person
+  expect run_with_habits(edit bench, 1m).has(:power_on(bar.address)) == is_person
 }
 
 test "a chosen console that's restarted doesn't take the screen back from a later choice" {

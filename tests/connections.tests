@@ -1,3 +1,5 @@
+// Building the tree from what devices announce.
+
 import ./helpers/bench { Bench }
 import ./helpers/boxes { Box, bar, console, hub, streamer }
 

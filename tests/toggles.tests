@@ -1,5 +1,9 @@
+// Waking a box that has only a toggle, without turning it off.
+
 import ./helpers/bench { Bench, after_the_bar }
 import ./helpers/boxes { Box, bar, console, streamer }
+import ./helpers/room { Quirks, Room }
+import ./helpers/usual_room { watching }
 
 // Whether the console's wake has been timed, and how long its toggles are then held.
 table Timing | hold: Duration {
@@ -175,4 +179,139 @@ test "the last \"power on\" for an untimed console only waits 20 s after a press
   })
 
   expect tries == 4
+}
+
+test "a console that someone has just pressed isn't toggled as it starts" {
+  var bench = Bench.new(:toggle)
+  bench.report(:pressed_on(console.address))
+  bench.report(:chose(console.place))
+  bench.answer(bar.address, :on)
+  expect bench.commands().has(:ask_power(console.address))
+  bench.answer(console.address, :standby)
+  expect bench.commands().is_empty()
+}
+
+// Returns a room whose console says "standby" for as long as it takes to start. The room fails any
+// test in which a toggle turns it off.
+fn with_slow_console(start_time: Duration) -> Room {
+  var room = usual_room.with_boxes([])
+  room.unit(console).start_time = start_time
+  room
+}
+
+fn Room.is_console_up(self) -> Bool { @shows(console.place) and @director.status() == :watching }
+
+test "a console that takes 45 s to start is toggled once, and is timed" {
+  var room = with_slow_console(45s)
+  room.use_remote(console.place)
+  room.pass(5m)
+  expect room.unit(console).toggled_at.size == 1 and room.is_console_up()
+  expect room.director.devices()[2].wake_time is some(time) and time >= 45s
+}
+
+test "a console that takes 45 s to start isn't toggled if I pressed it and then chose it" {
+  var room = with_slow_console(45s)
+  room.turn_on_by_hand(console)
+  room.pass(2s)
+  room.use_remote(console.place)
+  room.pass(5m)
+  expect room.unit(console).toggled_at.is_empty() and room.is_console_up()
+}
+
+test "a missed toggle is repeated after 90 s, and after 20 s once the console has been timed" {
+  var room = with_slow_console(8s)
+  for hold in [90s, 20s] {
+    room.unit(console).toggles_to_miss = 1
+    room.unit(console).toggled_at.clear()
+    room.use_remote(console.place)
+    room.pass(3m)
+    times = room.unit(console).toggled_at
+    expect times.size == 2 and hold <= times[1] - times[0] <= hold + 5s
+    expect room.is_console_up()
+
+    room.use_remote(none)
+    room.pass(10m)
+  }
+}
+
+type Seconds = Int where 0 <= it <= 90
+type Move = choose | choose_streamer | turn_on_by_hand | reconnect
+type Moves = List<(Move, Seconds)> where it.size <= 6
+
+fn with_any_console(quirks: Quirks, seconds: Seconds) -> Room {
+  var room = with_slow_console(seconds * 1s)
+  room.unit(console).quirks = Quirks { ..quirks, has_only_toggle: true }
+  room
+}
+
+test "however it's chosen and pressed, a console that starts within 90 s is never toggled off" (
+  quirks: Quirks,
+  start_seconds: Seconds,
+  moves: Moves,
+) {
+  var room = with_any_console(quirks, start_seconds)
+
+  // NOTES.md takes a claim that's heard over 90 s after a wake for a person's, and so for a choice.
+  can_be_left = start_seconds * 1s + quirks.reply_tenths * 100ms < 90s
+  for (move, pause) in moves {
+    match move {
+      :choose => room.use_remote(console.place)
+      :choose_streamer => if can_be_left { room.use_remote(streamer.place) }
+      :turn_on_by_hand => if room.unit(console).state == :asleep { room.turn_on_by_hand(console) }
+      :reconnect => room.reconnect(console)
+    }
+
+    room.pass(pause * 1s)
+  }
+
+  room.use_remote(console.place)
+  room.pass(3m)
+  expect room.is_console_up() and room.unit(console).toggled_at.size <= 1
+}
+
+type Misses = Int where 0 <= it <= 2
+
+test "one choice brings up a console that misses two toggles, whenever its keys are pressed" (
+  quirks: Quirks,
+  start_seconds: Seconds,
+  misses: Misses,
+  pressed_after: Seconds,
+) {
+  var room = with_any_console(quirks, start_seconds)
+  room.unit(console).toggles_to_miss = misses
+  room.use_remote(console.place)
+  room.pass(pressed_after * 1s)
+
+  // This key doesn't turn it on, but the library can't know that.
+  if not room.unit(console).is_off_wire { room.report(:pressed_on(console.address)) }
+  room.pass(8m)
+  expect room.is_console_up() and room.unit(console).toggled_at.size == misses + 1
+}
+
+// Moves a box that's off the wire to this place, and has it announce itself there.
+fn Room.plug_in(edit self, box: Box, place: u16) -> Box {
+  moved = box.at(place)
+  @unit(box).box = moved
+  @announce(moved)
+  moved
+}
+
+test "a slow console is toggled once, though it's plugged in where a quicker box was" {
+  var room = watching(streamer.place, [])
+  room.unit(console).start_time = 45s
+  room.use_remote(none)
+  room.pass(5m)
+  for box in [streamer, console] { room.report(:left(box.address)) }
+  moved = room.plug_in(console, streamer.place)
+  is_swapped = each(true, false)
+  if is_swapped {
+    _ = room.plug_in(streamer, console.place)
+  } else {
+    room.units.retain(unit => unit.box != streamer)
+  }
+
+  room.pass(10m)
+  room.use_remote(moved.place)
+  room.pass(50s)
+  expect room.unit(moved).toggled_at.size == 1 and room.director.status() == :watching
 }

@@ -3,7 +3,7 @@
 import /director { Director }
 import /src/messages { Announcement, Command, Event, InputSwitch, PowerKey, PowerReport, Refusal }
 import /src/power { PowerStatus }
-import ./boxes { Box, bar, console, streamer }
+import ./boxes { Box, bar, console, player, streamer }
 
 pub data Bench {
   director: Director,
@@ -27,6 +27,14 @@ pub fn Bench.new(console_key: PowerKey = :discrete) -> Bench {
   bench.announce(console, console_key)
   bench.announce(bar)
   bench.announce(streamer)
+  bench
+}
+
+// Returns a bench with a player on the sound bar's input 2, in which the console was just chosen.
+pub fn Bench.with_player() -> Bench {
+  var bench = Bench.new()
+  bench.announce(player)
+  bench.watch(console.place)
   bench
 }
 

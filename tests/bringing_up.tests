@@ -1,3 +1,5 @@
+// Bringing up a source, and learning how slow its devices are.
+
 import /src/messages { PowerKey }
 import ./helpers/bench { Bench, after_the_bar, bar_input, say_on }
 import ./helpers/boxes { bar, console, streamer }

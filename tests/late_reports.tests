@@ -1,10 +1,11 @@
-// A box that reports "on" unasked, ahead of its answers to earlier questions. The room fails any
-// test in which a toggle turns it off.
+// Reports of a box's power that are heard out of order: an "on" that overtakes the answers to
+// earlier questions, and a "standby" that's heard after the box was turned on again. The room fails
+// any test in which a toggle turns a box off.
 
 import /src/messages { Output }
 import ./helpers/boxes { Box, bar, console, streamer }
 import ./helpers/room { Quirks, Room, power_report }
-import ./helpers/usual_room
+import ./helpers/usual_room { watching }
 
 fn with_late(box: Box, answer_lag: Duration, start_time: Duration) -> Room {
   var room = usual_room.with_boxes([])
@@ -145,4 +146,64 @@ test "a box that really goes off just after coming up is noticed within 30 s" (
   if room.unit(box).wakes > wakes { return }
   room.insist("it no longer counts as on", room.summary(box).power != :awake)
   room.insist("the status says so", room.director.status() != :watching)
+}
+
+// Turns a box off, and has that heard this much later.
+fn Room.turn_off_unheard(edit self, box: Box, delay: Duration) {
+  @unit(box).state = :asleep
+  @in_flight.push((@now + delay, power_report(box, :standby)))
+}
+
+test "a bar that's starting again as I turn off is put to sleep, though its standby is heard last" {
+  var room = watching(streamer.place, [])
+  room.turn_off_unheard(bar, each(0s, 1500ms))
+  room.pass(300ms)
+  room.turn_on_by_hand(bar)
+  room.pass(300ms)
+  room.use_remote(none)
+  sent = room.sent_within(3m)
+  expect room.unit(bar).state == :asleep
+  expect sent.all(command => command is :television_off | :standby(_))
+}
+
+data Restart { quirks: Quirks, heard_after: Tenths, on_after: Tenths, is_pressed: Bool }
+
+// Returns a room in which this box has been timed, and has just been turned off and on again.
+fn restarted(box: Box, restart: Restart) -> Room {
+  var room = usual_room.with_boxes([])
+  room.unit(box).quirks = restart.quirks
+  room.unit(box).start_time = restart.quirks.start_seconds * 1s
+  room.announce(box)
+  room.use_remote(console.place)
+  room.pass(3m)
+
+  room.turn_off_unheard(box, restart.heard_after * 100ms)
+  room.pass(restart.on_after * 100ms)
+  room.start(box, :library)
+  room.report(
+    if restart.is_pressed { :pressed_on(box.address) } else { :asked_for_television(box.address) }
+  )
+  room
+}
+
+test "whenever its standby is heard, a box that I've turned on again sleeps when I turn off" (
+  restart: Restart,
+  off_after: Tenths,
+) {
+  box = each(bar, console)
+  var room = restarted(box, restart)
+  room.is_choice_plain = false
+  room.unit(box).quirks.grabs_screen_when_woken = false
+  room.pass(off_after * 100ms)
+  room.use_remote(none)
+  room.pass(3m)
+  room.insist("it's asleep", room.unit(box).state == :asleep and not room.is_television_on)
+}
+
+test "whenever its standby is heard, a bar that I've turned on again is seen to be on" (
+  restart: Restart,
+) {
+  var room = restarted(bar, restart)
+  room.pass(1m)
+  room.insist("it's up", room.director.status() == :watching and room.volume_goes_to() == :bar)
 }

@@ -1,4 +1,4 @@
-// Claims from the box that's already chosen.
+// Claims from the box that's already chosen, as when it's turned back on.
 
 import /src/messages { Command }
 import ./helpers/bench { Bench, bar_input, without_questions }

@@ -1,53 +1,18 @@
+// Commands that aren't acknowledged.
+
 import /src/messages { Command }
 import ./helpers/bench { Bench, bar_input, say_on }
 import ./helpers/boxes { bar, console, player, streamer }
 
-// Returns a bench with a player on the sound bar's input 2, in which the console was just chosen.
-fn with_player() -> Bench {
-  var bench = Bench.new()
-  bench.announce(player)
-  bench.watch(console.place)
-  bench
-}
-
-test "a sound bar that's switched by hand is followed, and its new source stays on" {
-  var bench = with_player()
-  _ = bench.wait(1m)
-  bench.report(:rerouted(player.place))
-  bench.settle()
-  expect bench.wait(1h) == [:standby(console.address), :standby(streamer.address)]
-}
-
-test "a sound bar that wakes on its last input is switched back" {
-  var bench = with_player()
-  bench.report(:rerouted(player.place))
-  expect bench.commands()[1] == bar_input(1)
-}
-
-test "a sound bar that follows an uninvited box is switched back" {
-  var bench = with_player()
-  _ = bench.wait(1m)
-  bench.report(:claimed_screen(player.place))
-  _ = bench.wait(2s)
-  bench.report(:rerouted(player.place))
-  expect bench.commands()[1] == bar_input(1)
-}
-
-test "a sound bar that confirms the right input needs nothing" {
-  var bench = with_player()
-  bench.report(:rerouted(console.place))
-  expect bench.commands().is_empty()
-}
-
 test "a switch that wasn't acknowledged is repeated after a pause" {
-  var bench = with_player()
+  var bench = Bench.with_player()
   bench.report(:undelivered(bar_input(1)))
   expect bench.wait(750ms).is_empty() and bench.director.status() == :switching
   expect bench.wait(250ms).has(bar_input(1))
 }
 
 test "a lost command of an earlier choice isn't repeated" {
-  var bench = with_player()
+  var bench = Bench.with_player()
   bench.watch(streamer.place)
   bench.report(:undelivered(each(bar_input(1), :route(console.place), :power_on(console.address))))
   for command in bench.wait(1m) {
@@ -56,7 +21,7 @@ test "a lost command of an earlier choice isn't repeated" {
 }
 
 test "a device that missed the shutdown is asked again" {
-  var bench = with_player()
+  var bench = Bench.with_player()
   bench.report(:turned_off)
   expect bench.commands().has(:standby(bar.address))
   bench.report(:undelivered(:standby(bar.address)))
@@ -64,16 +29,10 @@ test "a device that missed the shutdown is asked again" {
 }
 
 test "an idle device that missed its standby gets another ten minutes later" {
-  var bench = with_player()
+  var bench = Bench.with_player()
   expect bench.wait(11m).has(:standby(player.address))
   bench.report(:undelivered(:standby(player.address)))
   expect bench.wait(9m).is_empty() and bench.wait(1m) == [:standby(player.address)]
-}
-
-test "a hub that's switched with the television off doesn't turn it on" {
-  var bench = Bench.new()
-  bench.report(:rerouted(console.place))
-  expect bench.commands().is_empty()
 }
 
 // Lets a minute pass in which this command is never acknowledged, and returns what's sent. Each

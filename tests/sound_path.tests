@@ -1,166 +1,13 @@
-import /src/messages { Command }
+// When the sound bar, its hubs and its sources may sleep, with the bar on the wire or off it.
+
+import /src/messages { Command, Output }
 import ./helpers/bench { Bench }
-import ./helpers/boxes { bar, bar_behind_hub, console, hub_of_bar, player, streamer }
-
-test "turning off puts everything to sleep, furthest first" {
-  var bench = Bench.new()
-  bench.watch(console.place)
-  bench.report(:turned_off)
-  expect bench.commands() == [
-    :television_off,
-    :standby(console.address),
-    :standby(bar.address),
-    :standby(streamer.address),
-  ]
-  expect bench.wait(1h).is_empty() and bench.director.status() == :off
-}
-
-test "choosing a source drops the rest of a shutdown" {
-  var bench = Bench.new()
-  bench.watch(console.place)
-  bench.report(:turned_off)
-  expect bench.director.next_command(bench.now) == :television_off
-  bench.report(:chose(console.place))
-  expect not bench.wait(1m).any(command => command is :standby(_))
-}
-
-test "a device that was starting at the shutdown is asked again" {
-  var bench = Bench.new()
-  bench.answer(bar.address, :standby)
-  bench.report(:chose(console.place))
-  expect bench.commands()[2..] == [:power_on(bar.address), :ask_power(bar.address)]
-  bench.report(:turned_off)
-  expect bench.wait(14s).count(command => command == :standby(bar.address)) == 1
-  expect bench.wait(1s) == [:standby(bar.address)]
-}
-
-test "a sound bar that someone turns on after the shutdown isn't asked to sleep again" {
-  var bench = Bench.new()
-  bench.answer(bar.address, :standby)
-  bench.report(:chose(console.place))
-  _ = bench.commands()
-  bench.report(:turned_off)
-  expect bench.commands().has(:standby(bar.address))
-  if each(true, false) { bench.report(:undelivered(:standby(bar.address))) }
-
-  pressed = each(bar.address, streamer.address)
-  bench.report(:pressed_on(pressed))
-  expect bench.wait(5m).has(:standby(bar.address)) == (pressed != bar.address)
-}
-
-test "a console whose keys are still being pressed as the viewer turns off is put to sleep" {
-  var bench = Bench.new()
-  bench.watch(console.place)
-  bench.report(:turned_off)
-  bench.report(:pressed_on(console.address))
-  expect bench.commands().has(:standby(console.address))
-}
-
-test "a source sleeps ten minutes after the viewer leaves it, and the sound bar stays on" {
-  var bench = Bench.new()
-  bench.watch(console.place)
-  expect bench.wait(1h) == [:standby(streamer.address)]
-
-  bench.watch(streamer.place)
-  expect bench.wait(9m).is_empty()
-  expect bench.wait(1h) == [:standby(console.address)]
-}
-
-test "the old source stays on while a switch is stuck at the bar, since it may still be showing" {
-  var bench = Bench.new()
-  bench.announce(player)
-  bench.watch(console.place)
-  bench.report(:chose(0x2200))
-  expect bench.wait(1h).filter(command => command is :standby(_)) == [:standby(streamer.address)]
-}
-
-test "nothing sleeps for as long as the status is `switching`" {
-  var bench = Bench.new()
-  bench.watch(console.place)
-  for _ in 0..1200 {
-    bench.report(:undelivered(:route(console.place)))
-    expect bench.wait(500ms).is_empty() and bench.director.status() == :switching
-    expect bench.wait(500ms) == [:route(console.place)]
-  }
-}
-
-test "what's behind a chosen hub stays on" {
-  var bench = Bench.new()
-  bench.watch(bar.place)
-  expect bench.wait(1h) == [:standby(streamer.address)]
-}
+import ./helpers/boxes { bar, bar_behind_hub, console, hub_of_bar, streamer }
 
 test "music through the sound bar goes on with the television off" {
   var bench = Bench.new()
   for address in [bar.address, console.address, streamer.address] { bench.answer(address, :on) }
   expect bench.wait(1h) == [:standby(streamer.address)]
-}
-
-test "a box that wakes by itself gets half an hour, even if the viewer turns off" {
-  var bench = Bench.new()
-  bench.watch(console.place)
-  bench.answer(streamer.address, :standby)
-  bench.answer(streamer.address, :on)
-  bench.report(:turned_off)
-  expect bench.wait(29m) == [:television_off, :standby(console.address), :standby(bar.address)]
-  expect bench.wait(1m) == [:standby(streamer.address)]
-}
-
-test "a box that a person or a choice woke isn't left to update when the viewer turns off" {
-  var bench = Bench.new()
-  bench.answer(streamer.address, :standby)
-  how = each("pressed first", "pressed after", "chosen first", "chosen after")
-  if how == "pressed first" { bench.report(:pressed_on(streamer.address)) }
-  if how == "chosen first" { bench.report(:chose(streamer.place)) }
-  bench.answer(streamer.address, :on)
-  if how == "pressed after" { bench.report(:pressed_on(streamer.address)) }
-  if how == "chosen after" { bench.report(:chose(streamer.place)) }
-  bench.report(:turned_off)
-  expect bench.commands().has(:standby(streamer.address))
-}
-
-test "a sound bar that woke by itself is put to sleep when the viewer turns off" {
-  var bench = Bench.new()
-  bench.answer(bar.address, :standby)
-  bench.answer(bar.address, :on)
-  bench.report(:turned_off)
-  expect bench.commands().has(:standby(bar.address))
-}
-
-test "a press on a box that's out of use gives it another ten minutes" {
-  var bench = Bench.new()
-  bench.watch(console.place)
-  _ = bench.wait(9m)
-  bench.report(:pressed_on(streamer.address))
-  expect bench.wait(599s).is_empty() and bench.wait(1s) == [:standby(streamer.address)]
-}
-
-test "a device that keeps missing the shutdown is asked for 90 s" {
-  var bench = Bench.new()
-  bench.report(:turned_off)
-  expect bench.commands().has(:standby(bar.address))
-  for second in 0..=91 {
-    bench.report(:undelivered(:standby(bar.address)))
-    expect bench.wait(1s).has(:standby(bar.address)) == (second <= 90)
-  }
-}
-
-test "a sound bar that's starting at the shutdown sleeps, though it's off the wire or was pressed" {
-  var bench = Bench.new()
-  bench.answer(bar.address, :standby)
-  is_off_the_wire = each(true, false)
-  match each("chosen", "pressed", "said so") {
-    "chosen" => bench.report(:chose(console.place))
-    "pressed" => bench.report(:pressed_on(bar.address))
-    else => bench.answer(bar.address, :turning_on)
-  }
-
-  _ = bench.wait(1s)
-  if is_off_the_wire { bench.report(:left(bar.address)) }
-  bench.report(:turned_off)
-  _ = bench.wait(5s)
-  bench.announce(bar)
-  expect bench.wait(1m).has(:standby(bar.address))
 }
 
 test "music goes on through a sound bar that's turned on by hand, and never reports its power" {
@@ -346,4 +193,74 @@ test "a bar in standby is told to let go when it comes up, and its hub gets anot
   _ = bench.wait(9m)
   bench.answer(bar.address, :on)
   expect bench.wait(599s) == [:release_sound] and bench.wait(1s) == [:standby(hub_of_bar.address)]
+}
+
+// Returns a bench in which the streamer was chosen two minutes ago, and the bar is behind a hub.
+fn behind_a_hub() -> Bench {
+  var bench = Bench.empty()
+  bench.announce(streamer)
+  bench.announce(hub_of_bar)
+  bench.announce(bar_behind_hub)
+  bench.watch(streamer.place)
+  _ = bench.wait(2m)
+  bench.now += 100ms
+  bench
+}
+
+test "the hub of a bar that leaves the wire stays on until I turn the television off" {
+  var bench = behind_a_hub()
+  bench.report(:left(bar.address))
+  expect bench.wait(8h).is_empty()
+  bench.report(:turned_off)
+  expect bench.commands().has(:standby(hub_of_bar.address))
+}
+
+test "it sleeps ten minutes later if the bar reported standby first" {
+  var bench = behind_a_hub()
+  bench.answer(bar.address, :standby)
+  bench.report(:left(bar.address))
+  expect bench.wait(599999ms).is_empty() and bench.wait(1m) == [:standby(hub_of_bar.address)]
+}
+
+type Step =
+  | leave
+  | come_back
+  | go_off
+  | come_on
+  | choose_source
+  | choose_output(Output)
+  | turn_off
+  | source_goes_off
+
+type Steps = List<(Step, Bool)> where it.size <= 12
+
+test "whatever else happens, a hub stays on for just as long as the bar behind it may be playing" (
+  steps: Steps,
+) {
+  var bench = behind_a_hub(), is_playing_away = false
+  for (step, is_long) in steps {
+    seen = bench.director.devices().first_where(device => device.address == bar.address)?.power
+    match step {
+      :leave => if seen is not none {
+        is_playing_away = seen == :awake and bench.director.output() == :bar
+        bench.report(:left(bar.address))
+      }
+      :come_back => bench.announce(bar_behind_hub)
+      :go_off => if seen is not none { bench.answer(bar.address, :standby) }
+      :come_on => if seen is not none { bench.answer(bar.address, :on) }
+      :choose_source => bench.watch(streamer.place)
+      :choose_output(output) => bench.report(:chose_output(output))
+      :turn_off => bench.report(:turned_off)
+      :source_goes_off => bench.answer(streamer.address, :standby)
+    }
+
+    if step is :come_back | :turn_off | :choose_output(:speakers) { is_playing_away = false }
+    bench.settle()
+    sent = bench.wait(if is_long { 12m } else { 20s })
+    expect not (is_playing_away and sent.has(:standby(hub_of_bar.address)))
+
+    devices = bench.director.devices()
+    is_spare = not is_playing_away and not devices.any(device => device.address == bar.address)
+    if is_spare and is_long { expect devices[1].power == :asleep }
+  }
 }

@@ -1,8 +1,52 @@
-// A plain switch, which never announces itself.
+// Whether a hub's report of a new input is followed or undone, for the sound bar and for a plain
+// switch, which never announces itself.
 
 import /src/messages { Command }
-import ./helpers/bench { Bench }
-import ./helpers/boxes { Box, bar, first, hub, second, streamer }
+import ./helpers/bench { Bench, bar_input }
+import ./helpers/boxes { Box, bar, console, first, hub, player, second, streamer }
+import ./helpers/usual_room { watching }
+
+test "a sound bar that's switched by hand is followed, and its new source stays on" {
+  var bench = Bench.with_player()
+  _ = bench.wait(1m)
+  bench.report(:rerouted(player.place))
+  bench.settle()
+  expect bench.wait(1h) == [:standby(console.address), :standby(streamer.address)]
+}
+
+test "a sound bar that wakes on its last input is switched back" {
+  var bench = Bench.with_player()
+  bench.report(:rerouted(player.place))
+  expect bench.commands()[1] == bar_input(1)
+}
+
+test "a sound bar that follows an uninvited box is switched back" {
+  var bench = Bench.with_player()
+  _ = bench.wait(1m)
+  bench.report(:claimed_screen(player.place))
+  _ = bench.wait(2s)
+  bench.report(:rerouted(player.place))
+  expect bench.commands()[1] == bar_input(1)
+}
+
+test "a sound bar that confirms the right input needs nothing" {
+  var bench = Bench.with_player()
+  bench.report(:rerouted(console.place))
+  expect bench.commands().is_empty()
+}
+
+test "a hub that's switched with the television off doesn't turn it on" {
+  var bench = Bench.new()
+  bench.report(:rerouted(console.place))
+  expect bench.commands().is_empty()
+}
+
+test "a bar that only has my sound is followed if I switch it over 10 s after a route" {
+  var room = watching(streamer.place, [])
+  room.choose_with(bar, 1)
+  room.pass(1m)
+  expect room.shows(console.place) and room.director.status() == :watching
+}
 
 // Returns a bench with players on two inputs of a switch, two minutes after `source` was chosen.
 fn with_players(first_place: u16, second_place: u16, source: u16) -> Bench {

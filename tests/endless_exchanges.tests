@@ -1,6 +1,8 @@
-// Boxes that claim the screen after every route, whoever it's for.
+// Boxes and hubs that answer every route, whoever it's for, or that misreport their power. The wire
+// has to go quiet all the same. The room fails any test in which a box that's in use is toggled off
+// or put to sleep.
 
-import /src/messages { Command }
+import /src/messages { Command, Output }
 import /src/power { PowerStatus }
 import ./helpers/bench { Bench, bar_input }
 import ./helpers/boxes {
@@ -232,6 +234,19 @@ test "the wire goes quiet, even if those boxes imitate a person or misreport the
   expect room.goes_quiet(none)
 }
 
+test "a hub that answers every route with its input gets six, and doesn't take my screen" {
+  box = each(hub, bar)
+  var room = usual_room.with_boxes(if box == hub { [hub, first] } else { List<Box>() })
+  room.choose_output(each(Output.all))
+  room.unit(box).state = :on
+  room.unit(box).input_report = InputReport { input: 1 }
+  room.use_remote(streamer.place)
+  expect room.sent_within(1m).count(command => command is :route(_)) == 6
+  expect room.director.status() == :watching and room.shows(streamer.place)
+  expect room.sent_within(1h).all(command => command is :standby(_))
+  expect room.unit(console).toggled_at.is_empty()
+}
+
 const switch = hub.at(0x4000)
 const third = Box { kind: :source, address: 6, place: 0x4100 }
 
@@ -262,4 +277,91 @@ test "the wire goes quiet, whichever hubs answer routes with an input, on my sou
   room.use_remote(chosen.place)
   expect room.goes_quiet(none)
   expect not room.is_choice_plain or room.director.status() == :watching
+}
+
+// Presses a key on this box at once and then at these intervals, and returns what's sent.
+fn Room.play(edit self, box: Box, duration: Duration, interval: Duration = 5s) -> List<Command> {
+  @sent.clear()
+  end = @now + duration
+  while @now < end {
+    @report(:pressed_on(box.address))
+    @pass(interval)
+  }
+
+  @sent
+}
+
+test "a console that says \"standby\" while I play it keeps the screen, and the wire goes quiet" {
+  var room = watching(console.place, [])
+  edit unit = room.unit(console)
+  unit.always_says = :standby
+  unit.quirks.reply_tenths = 5
+  unit.retort = each(some(Retort { delay: 500ms, asks_for_television: true }), none)
+  room.use_remote(console.place)
+  early = room.play(console, 5m)
+  late = room.play(console, 55m)
+  expect (early + late).count(command => command is :route(_)) <= 10
+  expect (early + late).count(command => command is :ask_power(_)) <= 1000
+  expect late.all(command => command is :ask_power(_) | :standby(_))
+  expect room.shows(console.place) and room.unit(console).toggled_at.size == 1
+}
+
+type StartSeconds = Int where 0 <= it <= 80
+type Interval = Int where 1 <= it <= 15
+
+data Flaws {
+  start_seconds: StartSeconds,
+  always_says: PowerStatus?,
+  answer_lag: DelayTenths,
+  // How long it takes to answer a route with a claim, or for the bar by taking the sound.
+  answers_route_after: DelayTenths?,
+}
+
+// Plays this box for 45 minutes, and expects the wire to be quiet for the last five.
+fn expect_quiet(box: Box, flaws: [Flaws; 2], asks_for_television: Bool, interval: Interval) {
+  var room = usual_room.with_boxes([])
+  for at, each_box in [box, bar] {
+    room.unit(each_box).start_time = flaws[at].start_seconds * 1s
+  }
+
+  room.use_remote(box.place)
+  room.pass(5m)
+
+  for at, each_box in [box, bar] {
+    room.unit(each_box).always_says = flaws[at].always_says
+    room.unit(each_box).answer_lag = flaws[at].answer_lag * 100ms
+  }
+
+  room.unit(bar).takes_after_route = flaws[1].answers_route_after.map(tenths => tenths * 100ms)
+  room.unit(box).retort = flaws[0].answers_route_after.map(tenths => Retort {
+    delay: tenths * 100ms,
+    asks_for_television,
+  })
+
+  room.use_remote(box.place)
+  _ = room.play(box, 40m, interval * 1s)
+  is_quiet = room.play(box, 5m, interval * 1s).all(command => command is :standby(_))
+  room.insist("the wire goes quiet", is_quiet and room.shows(box.place))
+}
+
+test "whatever the box that I play and the bar say, the wire goes quiet while I play" (
+  is_console: Bool,
+  flaws: [Flaws; 2],
+  asks_for_television: Bool,
+  interval: Interval,
+) {
+  set_time_limit(120s)
+  expect_quiet(if is_console { console } else { streamer }, flaws, asks_for_television, interval)
+}
+
+test "that's so even if each route waits over 90 s for a slow bar" {
+  quick = Flaws {
+    start_seconds: 0,
+    always_says: :turning_off,
+    answer_lag: 0,
+    answers_route_after: 0,
+  }
+
+  slow = Flaws { ..quick, start_seconds: 38, always_says: :turning_on, answer_lag: 23 }
+  expect_quiet(console, [quick, slow], false, 2)
 }

@@ -38,7 +38,7 @@ test "a box that answers every route gets six, and then the inputs and the sound
   expect room.director.status() == :watching
 }
 
-test "choosing again sends six more routes, and that box's own button still gets it the screen" {
+test "a box that answers routes gets six more when I choose again, and the screen if it's pressed" {
   var room = watching(console.place, [])
   room.set_off(streamer)
   expect room.routes_within(2m) == to_console(6)
@@ -54,7 +54,7 @@ test "choosing again sends six more routes, and that box's own button still gets
 const sources = [streamer, console, player, first, second]
 const choices = sources[..] + [bar, plain_switch]
 
-test "a hub that follows a box past its five is switched back with no route" {
+test "a hub that follows a box past its five answers is switched back with no route" {
   var room = watching(console.place, [player])
   room.unit(bar).quirks.reports_following = true
   room.set_off(player)
@@ -67,7 +67,7 @@ test "a hub that follows a box past its five is switched back with no route" {
   expect room.sent.count(command => command == bar_input(1)) == 3 and room.shows(console.place)
 }
 
-test "each box has five of its own, and a route that's owed to one isn't dropped for another" {
+test "each box's answers are counted apart, and a route owed to one isn't dropped for another" {
   var room = watching(console.place, [player])
   room.set_off(streamer)
   room.pass(2m)
@@ -93,7 +93,7 @@ test "a claim that's over 10 s after any route starts that box's count again" {
   }
 }
 
-test "switching a hub, or turning on any box, starts the count again" {
+test "switching a hub, or turning on any box, starts the counts of answers again" {
   var room = watching(console.place, [player]), chosen = player
   room.set_off(streamer)
   room.pass(each(30s, 2m))
@@ -110,7 +110,7 @@ test "switching a hub, or turning on any box, starts the count again" {
   expect room.routes_within(2m) == List.filled(6, Command.route(chosen.place))
 }
 
-test "a console that's slow to come up still gets its route, once a box has had its five" {
+test "a slow console still gets its route, once another box has answered five" {
   var room = usual_room.with_boxes([])
   room.unit(console).start_time = 45s
   room.unit(streamer).state = :on
@@ -120,7 +120,7 @@ test "a console that's slow to come up still gets its route, once a box has had 
   expect room.routes_within(2m) == to_console(1) and room.director.status() == :watching
 }
 
-test "a chosen console that answers slowly doesn't keep starting the count again" {
+test "a chosen console that answers slowly doesn't keep starting another box's count again" {
   var room = watching(console.place, [])
   room.unit(console).retort = Retort { delay: each(12s, 80s), asks_for_television: true }
   room.set_off(streamer)
@@ -205,7 +205,7 @@ test "whichever boxes answer routes within 10 s, the wire goes quiet and my choi
 
 data Vices { asks_for_television: Bool, always_says: PowerStatus?, reply_tenths: ReplyTenths }
 
-test "the wire goes quiet, even if those boxes imitate a person or misreport their power" (
+test "the wire goes quiet, though boxes that answer routes imitate a person or misreport power" (
   pick: Pick,
   habits: Habits,
   vices: [Vices; 5],
@@ -354,7 +354,7 @@ test "whatever the box that I play and the bar say, the wire goes quiet while I 
   expect_quiet(if is_console { console } else { streamer }, flaws, asks_for_television, interval)
 }
 
-test "that's so even if each route waits over 90 s for a slow bar" {
+test "the wire goes quiet while I play, even if each route waits over 90 s for a slow bar" {
   quick = Flaws {
     start_seconds: 0,
     always_says: :turning_off,

@@ -77,7 +77,7 @@ test "a bar that hasn't acknowledged, is left playing or is chosen again stays o
   }
 }
 
-test "a bar that takes the sound gets another ten minutes, and so does one that was left playing" {
+test "a bar gets another ten minutes after taking the sound, or after being left playing" {
   var bench = behind_a_switch()
   bench.report(:chose_output(:speakers))
   _ = bench.wait(9m)
@@ -160,14 +160,14 @@ test "the hub of a bar that's in standby sleeps ten minutes after I choose the s
   expect bench.wait(8h).is_empty() and bench.director.status() == :watching
 }
 
-test "it sleeps during a stall too" {
+test "on the speakers, the hub of a bar that's in standby sleeps during a stall" {
   var bench = with_bar_turned_off()
   bench.report(:chose_output(:speakers))
   bench.answer(streamer.address, :standby)
   expect bench.wait(599s).is_empty() and bench.wait(1m) == [:standby(hub_of_bar.address)]
 }
 
-test "it stays on if that bar may be starting, is the output, or the television is off" {
+test "a bar in standby keeps its hub on if it may be starting, is chosen, or the television is off" {
   var bench = with_bar_turned_off()
   bench.report(:chose_output(:speakers))
   _ = bench.wait(9m)
@@ -215,7 +215,7 @@ test "the hub of a bar that leaves the wire stays on until I turn the television
   expect bench.commands().has(:standby(hub_of_bar.address))
 }
 
-test "it sleeps ten minutes later if the bar reported standby first" {
+test "the hub of a bar that reports standby and then leaves the wire sleeps ten minutes later" {
   var bench = behind_a_hub()
   bench.answer(bar.address, :standby)
   bench.report(:left(bar.address))

@@ -63,7 +63,7 @@ test "a command to let go that isn't acknowledged is repeated alone, and a resto
   expect room.sent_within(1m) == [:show_input(2), bar_input(1), :route(console.place)]
 }
 
-test "it isn't repeated once it's no longer wanted" {
+test "a lost command to let go isn't repeated once it's no longer wanted" {
   var room = watching(console.place, [])
   room.choose_output(:speakers)
   room.loses_command = true

@@ -17,12 +17,12 @@ fn console_turned_off() -> (Room, Duration) {
   (room, watching_at)
 }
 
-test "the ten minutes run on when my source goes off" {
+test "an idle box's ten minutes run on when my source goes off" {
   var (room, watching_at) = console_turned_off()
   room.expect_sleep([streamer], watching_at + 10m)
 }
 
-test "nothing else is sent all night, and I can carry on in the morning" {
+test "a stall sends only a standby all night, and I can carry on in the morning" {
   var (room, _) = console_turned_off()
   expect room.sent_within(8h) == [:standby(streamer.address)]
   expect room.director.status() == :stalled(console.place) and room.is_television_on
@@ -33,14 +33,14 @@ test "nothing else is sent all night, and I can carry on in the morning" {
   expect not sent.has(:ask_power(streamer.address)) and not sent.has(:power_on(streamer.address))
 }
 
-test "a press during a stall starts the ten minutes again" {
+test "a press on an idle box during a stall starts its ten minutes again" {
   var (room, _) = console_turned_off()
   expect room.sent_within(5m).is_empty()
   room.report(:pressed_on(streamer.address))
   room.expect_sleep([streamer], room.now + 10m)
 }
 
-test "so does a claim, for that box alone" {
+test "a claim during a stall starts the ten minutes again for that box, and not for its hub" {
   var room = watching(first.place, [hub, first])
   room.use_remote(streamer.place)
   watching_at = room.reach(:watching)
@@ -99,7 +99,7 @@ test "on the speakers, a bar that has let go sleeps during a stall, with its sou
   expect room.is_television_on and room.director.output() == :speakers
 }
 
-test "it doesn't matter whether my source or its hub went off or left the wire" {
+test "idle boxes sleep when my source or its hub goes off or leaves the wire" {
   var room = watching(second.place, [hub, first, second])
   room.use_remote(first.place)
   watching_at = room.reach(:watching)
@@ -110,7 +110,7 @@ test "it doesn't matter whether my source or its hub went off or left the wire" 
   expect room.sent_within(8h).is_empty() and room.director.status() == :stalled(box.place)
 }
 
-test "nor does it matter if the hub never came up" {
+test "idle boxes sleep when my source's hub never comes up" {
   var room = watching(streamer.place, [hub, first, second])
   room.unit(hub).can_be_woken = false
   is_silent = each(true, false)
@@ -131,7 +131,7 @@ test "what's behind a chosen hub stays on when that goes off" {
   expect room.sent_within(8h) == [:standby(console.address), :standby(streamer.address)]
 }
 
-test "trying my source again starts the ten minutes again" {
+test "choosing my stalled source again starts an idle box's ten minutes again" {
   var (room, _) = console_turned_off()
   room.pass(5m)
   room.unit(console).can_be_woken = false
@@ -150,7 +150,7 @@ test "my earlier source stays on behind a hub that has stopped answering, until 
   room.expect_sleep([first], room.now + 10m)
 }
 
-test "on the speakers, so does one behind a bar that has stopped answering" {
+test "on the speakers, my earlier source stays on behind a bar that has stopped answering" {
   var room = watching(console.place, [])
   room.choose_output(:speakers)
   room.unit(bar).answers_questions = false
@@ -160,7 +160,7 @@ test "on the speakers, so does one behind a bar that has stopped answering" {
   expect room.shows(console.place)
 }
 
-test "so does one that I step to on a hub that I've turned back on, which says nothing of its power" {
+test "a box that I step to stays on, behind a hub that's back on and says nothing of its power" {
   var room = watching(second.place, [hub, first, second])
   room.use_remote(first.place)
   room.pass(1m)

@@ -35,7 +35,7 @@ test "with the television off, volume only goes to a sound bar that's on" {
   expect bench.commands() == [:bar_volume(:down)]
 }
 
-test "a press is dropped once it's stale, or the viewer chooses again" {
+test "a volume press is dropped once it's stale, or the viewer chooses again" {
   var bench = Bench.new()
   bench.watch(streamer.place)
   bench.report(:pressed_volume(:up))
@@ -43,7 +43,7 @@ test "a press is dropped once it's stale, or the viewer chooses again" {
   expect not bench.wait(5s).has(:bar_volume(:up))
 }
 
-test "a press just after the viewer turns off isn't sent to the television" {
+test "a volume press just after the viewer turns off isn't sent to the television" {
   var bench = Bench.empty()
   bench.watch(0)
   bench.report(:turned_off)

@@ -52,7 +52,7 @@ test "a bar that takes the sound is told to let go, unless I've just pressed its
   }
 }
 
-test "only the bar's own press counts, for 90 s, and a choice of source doesn't cancel it" {
+test "only a press on the bar lets it keep the sound, for 90 s and through a choice of source" {
   var bench = Bench.new()
   bench.report(:chose_output(:speakers))
   pressed = each(bar, streamer)
@@ -67,7 +67,7 @@ test "only the bar's own press counts, for 90 s, and a choice of source doesn't 
   expect bench.commands().any(sent => sent is :bar_volume(_) | :television_volume(_)) != is_chosen
 }
 
-test "a press that's heard after the report doesn't choose the bar" {
+test "a press that's heard after the bar has taken the sound doesn't choose the bar" {
   var room = on_the_speakers()
   room.take_sound()
   room.report(:pressed_on(bar.address))
@@ -83,7 +83,7 @@ test "a bar that keeps taking the sound back is told six times, and then left pl
   expect room.sent_within(1h).filter(command => command is :release_sound) == releases(6)
 }
 
-test "it's left playing until it lets go or goes off, and its count goes on" {
+test "a bar is left playing until it lets go or goes off, and its count goes on" {
   var room = left_playing()
   match each("lets go", "goes off", "leaves") {
     "lets go" => room.set_sound(false, says_so: true)
@@ -130,7 +130,7 @@ test "a bar that has let go is passed over, and is given the sound when it's tur
   expect room.sent_within(1m) == [:send_sound(streamer.place)] and room.volume_goes_to() == :bar
 }
 
-test "it's passed over until it's given the sound, takes it or comes up again" {
+test "a bar that has let go is passed over until it's given the sound, takes it or comes up again" {
   var bench = Bench.new()
   bench.answer(bar.address, :on)
   bench.report(:bar_let_go)

@@ -1,8 +1,9 @@
 // Bringing up a source, and learning how slow its devices are.
 
-import /src/messages { PowerKey }
+import /src/messages { InputSwitch, PowerKey }
 import ./helpers/bench { Bench, after_the_bar, bar_input, say_on }
-import ./helpers/boxes { bar, console, streamer }
+import ./helpers/boxes { Box, bar, console, hub, streamer }
+import ./helpers/usual_room { with_only }
 
 test "one button wakes and switches from the television outward" {
   var bench = Bench.new()
@@ -18,6 +19,35 @@ test "one button wakes and switches from the television outward" {
   expect bench.commands() == [:power_on(console.address)] and bench.director.status() == :switching
   bench.answer(console.address, :on)
   expect bench.commands() == [:route(console.place)] and bench.director.status() == :watching
+}
+
+test "the deepest tree is brought up from the television outward, and sleeps from the far end" {
+  source = streamer.at(0xFFFE)
+  var room = with_only([
+    Box { ..hub, address: 1, place: 0xF000 },
+    Box { ..hub, address: 2, place: 0xFF00 },
+    Box { ..hub, address: 3, place: 0xFFF0 },
+    source,
+  ])
+
+  room.use_remote(source.place)
+  expect room.orders_within(1m) == [
+    :television_on,
+    :show_input(15),
+    :power_on(1),
+    :switch_input(InputSwitch { address: 1, input: 15 }),
+    :power_on(2),
+    :switch_input(InputSwitch { address: 2, input: 15 }),
+    :power_on(3),
+    :switch_input(InputSwitch { address: 3, input: 14 }),
+    :power_on(4),
+    :route(source.place),
+  ]
+  expect room.director.status() == :watching
+
+  room.use_remote(none)
+  expect room.orders_within(1m)
+    == [:television_off, :standby(4), :standby(3), :standby(2), :standby(1)]
 }
 
 test "a source that never announced itself can be chosen" {

@@ -3,10 +3,10 @@
 
 import ./helpers/bench { Bench }
 import ./helpers/boxes {
-  Box, Echo, bar, console, inner_first, inner_second, inner_switch, plain_switch, player, second,
-  streamer,
+  Box, Echo, bar, console, first, inner_first, inner_second, inner_switch, plain_switch, player,
+  second, streamer,
 }
-import ./helpers/room { Retort }
+import ./helpers/room { InputReport, Retort }
 import ./helpers/usual_room { watching }
 
 test "a chosen hub that's switched by hand brings up its new input" {
@@ -59,6 +59,17 @@ test "a chosen hub that wakes on its last input stays the choice" {
   room.report(:rerouted(player.place))
   room.pass(2m)
   expect room.sent.is_empty() and room.director.status() == :watching
+}
+
+test "a chosen hub that answers every route with its input gets one, and stays the choice" {
+  var room = usual_room.with_boxes([boxes.hub, first])
+  room.unit(boxes.hub).state = :on
+  room.unit(boxes.hub).input_report = InputReport { input: 1 }
+  room.use_remote(boxes.hub.place)
+
+  // The room fails the test if anything is sent to bring up the box on that input.
+  expect room.sent_within(1h).count(command => command is :route(_)) == 1
+  expect room.director.status() == :watching
 }
 
 type Cause = bar_came_up | route | refused_box

@@ -2,6 +2,7 @@
 
 import ./helpers/bench { Bench }
 import ./helpers/boxes { Box, bar, console, hub, streamer }
+import ./helpers/usual_room { watching }
 
 fn layout(bench: Bench) -> List<(u8, u16)> {
   bench.director.devices().map(device => (device.address, device.place))
@@ -55,4 +56,19 @@ test "a device that repeats its announcement disturbs nothing" {
   bench.watch(console.place)
   bench.announce(console, each(:discrete, :toggle))
   expect bench.commands().is_empty() and bench.director.status() == :watching
+}
+
+test "a box keeps its times when it's announced again, unless its power key has changed" {
+  var room = watching(streamer.place, [])
+  room.use_remote(none)
+  room.pass(5m)
+  timed = room.summary(streamer)
+  expect timed.wake_time is not none and timed.reply_time is not none
+  room.announce(streamer)
+  expect room.summary(streamer) == timed
+
+  room.unit(streamer).quirks.has_only_toggle = true
+  room.announce(streamer)
+  untimed = room.summary(streamer)
+  expect untimed.wake_time is none and untimed.reply_time is none and untimed.power == :asleep
 }

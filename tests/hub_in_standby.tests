@@ -1,6 +1,7 @@
 // A hub that's turned off and on by hand, and only says that it's on when it's asked. The room
 // fails any test in which a command isn't for the latest choice.
 
+import /src/messages { Command }
 import ./helpers/boxes { bar, console, first, hub, player, second, streamer }
 import ./helpers/room { Quirks }
 import ./helpers/usual_room
@@ -46,6 +47,23 @@ test "a hub that stays off is only asked, and only for a while, however long its
 
   expect room.sent.size <= 700
   expect room.sent.all(command => command == :ask_power(hub.address) or command is :standby(_))
+}
+
+test "a hub that goes off is asked for 90 s if it was just pressed, and otherwise not at all" {
+  var room = usual_room.watching(first.place, [hub, first])
+  is_pressed = each(true, false)
+  if is_pressed { room.report(:pressed_on(hub.address)) }
+  room.pass(200ms)
+  room.turn_off_by_hand(hub)
+
+  question = Command.ask_power(hub.address)
+  for _ in 0..90 {
+    sent = room.sent_within(1s)
+    expect sent.has(question) == is_pressed and sent.all(command => command == question)
+  }
+
+  expect room.sent_within(1h).all(command => command is :standby(_))
+  expect room.director.status() == :stalled(hub.place)
 }
 
 test "presses that didn't turn a hub on don't stop it from being seen to come up later" {

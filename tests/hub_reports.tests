@@ -48,6 +48,28 @@ test "a bar that only has my sound is followed if I switch it over 10 s after a 
   expect room.shows(console.place) and room.director.status() == :watching
 }
 
+test "a bar that only has my sound is answering 9 s after a route, and is switched by me at 11 s" {
+  var room = watching(streamer.place, [])
+  room.use_remote(streamer.place)
+  while not room.sent_within(100ms).has(:route(streamer.place)) {
+    room.insist("the route is sent", room.now < 3m)
+  }
+
+  is_mine = each(false, true)
+  for _ in 0..if is_mine { 110 } else { 90 } { room.pass(100ms) }
+
+  if is_mine {
+    room.choose_with(bar, 1)
+    room.pass(1m)
+    expect room.unit(console).toggled_at.size == 1
+    expect room.director.status() == :watching and room.shows(console.place)
+  } else {
+    room.report(:rerouted(console.place))
+    expect room.sent_within(1m)
+      == [:show_input(1), :route(streamer.place), :send_sound(streamer.place)]
+  }
+}
+
 // Returns a bench with players on two inputs of a switch, two minutes after `source` was chosen.
 fn with_players(first_place: u16, second_place: u16, source: u16) -> Bench {
   var bench = Bench.new()

@@ -1,7 +1,7 @@
 // When the sound bar, its hubs and its sources may sleep, with the bar on the wire or off it.
 
 import /src/messages { Command, Output }
-import ./helpers/bench { Bench }
+import ./helpers/bench { Bench, say_on }
 import ./helpers/boxes { bar, bar_behind_hub, console, hub_of_bar, streamer }
 
 test "music through the sound bar goes on with the television off" {
@@ -220,6 +220,19 @@ test "the hub of a bar that reports standby and then leaves the wire sleeps ten 
   bench.answer(bar.address, :standby)
   bench.report(:left(bar.address))
   expect bench.wait(599999ms).is_empty() and bench.wait(1m) == [:standby(hub_of_bar.address)]
+}
+
+test "a box that takes the place of an absent bar stays on with its hub, until I turn off" {
+  var bench = behind_a_hub()
+  bench.report(:left(bar.address))
+  expect bench.wait(1m).is_empty()
+  bench.announce(console)
+  bench.answer(console.address, :on)
+  expect bench.run(2h, say_on).is_empty()
+
+  bench.report(:turned_off)
+  expect bench.wait(1m).filter(command => command is :standby(_))
+    == [console, hub_of_bar, streamer].map(box => Command.standby(box.address))
 }
 
 type Step =

@@ -22,6 +22,23 @@ test "an idle box's ten minutes run on when my source goes off" {
   room.expect_sleep([streamer], watching_at + 10m)
 }
 
+// Returns how long after `watching` the streamer sleeps, once I've gone from it to the console.
+fn streamer_sleeps_after(is_console_turned_off: Bool) -> Duration {
+  var room = watching(streamer.place, [])
+  room.use_remote(console.place)
+  watching_at = room.reach(:watching)
+  while not room.sent_within(100ms).has(:standby(streamer.address)) {
+    room.insist("the streamer sleeps", room.now < watching_at + 11m)
+    if is_console_turned_off and room.now == watching_at + 4m { room.turn_off_by_hand(console) }
+  }
+
+  room.now - watching_at
+}
+
+test "an idle box sleeps exactly 1 s later during a stall" {
+  expect streamer_sleeps_after(true) == streamer_sleeps_after(false) + 1s
+}
+
 test "a stall sends only a standby all night, and I can carry on in the morning" {
   var (room, _) = console_turned_off()
   expect room.sent_within(8h) == [:standby(streamer.address)]

@@ -1,7 +1,9 @@
 // Where the volume keys go.
 
+import /src/messages { Command, VolumeKey }
 import ./helpers/bench { Bench }
 import ./helpers/boxes { bar, console, streamer }
+import ./helpers/usual_room { watching }
 
 test "volume goes to the sound bar while it's on, and otherwise to the television" {
   var bench = Bench.new()
@@ -49,4 +51,13 @@ test "a volume press just after the viewer turns off isn't sent to the televisio
   bench.report(:turned_off)
   bench.report(:pressed_volume(:up))
   expect bench.commands() == [:television_off]
+}
+
+test "on the speakers, volume keys that are pressed at once go to the television in order" {
+  var room = watching(streamer.place, [])
+  room.choose_output(:speakers)
+  room.pass(2m)
+  keys: List<VolumeKey> = [:down, :mute, :up]
+  for key in keys { room.report(:pressed_volume(key)) }
+  expect room.sent_within(1m) == keys.map(key => Command.television_volume(key))
 }

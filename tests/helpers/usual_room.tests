@@ -12,13 +12,14 @@ const plain = Quirks {
   route_answer: :nothing,
 }
 
-// Returns a room with those three boxes and these. Each answers at once, begins in standby and has
-// never been timed. The console has only a toggle.
-pub fn with_boxes(others: [Box]) -> Room {
-  var boxes: List<Box> = [streamer, bar, console]
-  boxes.extend(others)
+// Returns a room with just these boxes. Each answers at once, begins in standby and has never been
+// timed. The console has only a toggle.
+pub fn with_only(boxes: [Box]) -> Room {
   Room.new(boxes, boxes.map(box => Quirks { ..plain, has_only_toggle: box == console }))
 }
+
+// Returns a room with the streamer, the bar, the console and these.
+pub fn with_boxes(others: [Box]) -> Room { with_only([streamer, bar, console] + others) }
 
 // Returns such a room, in which this place was chosen two minutes ago.
 pub fn watching(place: u16, others: [Box]) -> Room {

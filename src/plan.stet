@@ -4,71 +4,20 @@
 // tree, and a new choice replaces the whole plan. So nothing can be left over from an earlier one.
 
 import ./answers { Answers }
+import ./attempt { Attempt }
 import ./echoes { Echoes, Order }
 import ./intent { settling_time }
-import ./messages { Command, InputSwitch, Output, PowerKey, Status, retry_pause }
+import ./messages { Command, InputSwitch, Output, Status, retry_pause }
 import ./place { Place, input_toward, path_to }
-import ./power { Power }
+import ./power
 import ./route { Relapses, Route }
 import ./rules { brings_up }
 import ./status_rules
 import ./tree { Device, Tree }
 
-// How many times one choice tries to wake a device. Up to three "power on" keys are sent unchecked,
-// and a device that's turning off or is behind a slow hub may miss them all. So there's a fourth,
-// which waits until it says that it's in standby, as each toggle does.
-table wake_tries(power_key: PowerKey) -> Size {
-  :discrete => 4
-  :toggle   => 3
-}
-
 // A bar that answers a route or the sound by taking the sound, and says "standby" when it's asked,
 // seems to come up again and again. It's only sent those this many times.
 const most_comebacks = 5
-
-// Someone may press a device's keys all evening, and that mustn't keep the questions going. This is
-// enough for one press on the slowest.
-const most_spare_time = 4m
-
-type Attempt {
-  // From then on, the devices behind this one stop waiting for it.
-  overdue_at: MonotonicTime,
-  // From then on, nothing more is sent to it unless it turns up.
-  ends_at: MonotonicTime,
-  tries_left: Size,
-  next_try_at: MonotonicTime,
-  // How much longer presses on the device may still make it last.
-  spare_time: Duration = most_spare_time,
-  // When it last showed a sign of starting, if it's a hub.
-  stirred_at: MonotonicTime = power.long_ago,
-}
-
-fn Attempt.new(device: Power, tries_left: Size, now: MonotonicTime) -> Attempt {
-  Attempt {
-    overdue_at: now + device.wake_allowance(),
-    ends_at: max(now + power.longest_wake, device.next_check_by()),
-    tries_left,
-    next_try_at: now,
-  }
-}
-
-// Returns an attempt that only asks, and that nothing waits for.
-fn Attempt.watching(length: Duration, now: MonotonicTime) -> Attempt {
-  Attempt { overdue_at: now, ends_at: now + length, tries_left: 0, next_try_at: now }
-}
-
-// Returns this attempt, lasting until this time if it can spare that. One that had ended only asks.
-fn Attempt.prolonged(self, until: MonotonicTime, now: MonotonicTime) -> Attempt {
-  from = max(@ends_at, now)
-  if until <= from { return self }
-  extra = min(until - from, @spare_time)
-  Attempt {
-    ..self,
-    ends_at: from + extra,
-    tries_left: if now < @ends_at { @tries_left } else { 0 },
-    spare_time: @spare_time - extra,
-  }
-}
 
 // How far one device has got.
 type Job =
@@ -292,26 +241,6 @@ fn first_command(device: Device) -> Command {
   :ask_power(device.address)
 }
 
-fn Attempt.next_command(self, device: Device, now: MonotonicTime) -> Command? {
-  if now >= @ends_at { return none }
-  if @tries_left > 0 and now >= @next_try_at and @wake_command(device, now) is some(command) {
-    return command
-  }
-
-  if device.power.is_question_due(now) { :ask_power(device.address) } else { none }
-}
-
-fn Attempt.wake_command(self, device: Device, now: MonotonicTime) -> Command? {
-  is_checked = device.power.is_checked(now)
-  match device.power_key {
-    :discrete => {
-      is_due = if @tries_left == 1 { is_checked } else { device.power.needs_power_on(now) }
-      if is_due { :power_on(device.address) } else { none }
-    }
-    :toggle => if is_checked { :toggle_power(device.address) } else { none }
-  }
-}
-
 pub fn Plan.note_input_shown(edit self) { @is_input_shown = true }
 pub fn Plan.note_claim(edit self) { @route.release() }
 pub fn Plan.note_sound_sent(edit self) { @is_sound_sent = true }
@@ -322,9 +251,7 @@ pub fn Plan.note_question(edit self, device: Device, now: MonotonicTime) {
     @note_gone(device, device.power.dispute?.heard_at else now, now)
   }
 
-  if @job(device.place) is :not_started {
-    @jobs[device.place] = :waking(Attempt.new(device.power, wake_tries(device.power_key), now))
-  }
+  if @job(device.place) is :not_started { @jobs[device.place] = :waking(Attempt.new(device, now)) }
 
   // A hold that has begun since shouldn't outlast the attempt, or its next toggle would never come.
   if device.power_key is :toggle and @job(device.place) is :waking(attempt) {
@@ -333,16 +260,12 @@ pub fn Plan.note_question(edit self, device: Device, now: MonotonicTime) {
 }
 
 pub fn Plan.note_wake(edit self, device: Device, now: MonotonicTime) {
-  var attempt = match @job(device.place) {
+  attempt = match @job(device.place) {
     :waking(current) => current
-    else => Attempt.new(device.power, wake_tries(device.power_key), now)
+    else => Attempt.new(device, now)
   }
 
-  if attempt.tries_left == 0 { panic("a device is only woken while it has tries left") }
-  attempt.tries_left -= 1
-  attempt.next_try_at = now + device.power.retry_interval()
-  attempt.ends_at = max(attempt.ends_at, device.power.next_check_by())
-  @jobs[device.place] = :waking(attempt)
+  @jobs[device.place] = :waking(attempt.after_try(device, now))
 }
 
 // A device that's put to sleep for being out of use is woken again if it's needed.
@@ -421,9 +344,9 @@ pub fn Plan.note_gone(edit self, device: Device, heard_at: MonotonicTime, now: M
 
   is_old_news = heard_at < @old_news_until or @was_just_called(device.place, heard_at)
   @jobs[device.place] = if is_old_news {
-    :waking(Attempt.new(device.power, wake_tries(device.power_key), now))
+    :waking(Attempt.new(device, now))
   } else if device.power.belief is :unknown | :waking {
-    :waking(Attempt.new(device.power, 0, now))
+    :waking(Attempt.asking(device, now))
   } else if device.power.belief is :asleep and device.power.was_just_asked(now) {
     // If it came up with no sign, this may be a late answer.
     :waking(Attempt.watching(power.longest_reply, now))
@@ -439,10 +362,8 @@ pub fn Plan.note_arrival(edit self, device: Device, now: MonotonicTime) {
   if device.address == messages.sound_bar { @bar_comebacks = 0 }
   attempt = match @job(device.place) {
     :not_started => return
-    :waking(current) if now < current.ends_at => {
-      Attempt { ..current, ends_at: max(current.ends_at, now + power.longest_wake) }
-    }
-    else => Attempt.new(device.power, 0, now)
+    :waking(current) if now < current.ends_at => current.after_return(now)
+    else => Attempt.asking(device, now)
   }
 
   @jobs[device.place] = :waking(attempt)
@@ -458,10 +379,7 @@ pub fn Plan.note_stirring(edit self, hub: Device, has_switched: Bool, now: Monot
     :dismissed => Attempt.watching(0s, now)
   }
 
-  is_fresh = has_switched or now > attempt.stirred_at + power.longest_wake
-  spare_time = if is_fresh { power.longest_wake + most_spare_time } else { attempt.spare_time }
-  stirred = Attempt { ..attempt, spare_time, stirred_at: now }
-  @jobs[hub.place] = :waking(stirred.prolonged(now + power.longest_wake, now))
+  @jobs[hub.place] = :waking(attempt.after_sign(has_switched, now))
 }
 
 // Drops all that was done or still to do for the sound alone, when the viewer chooses an output.
@@ -510,8 +428,7 @@ fn Plan.try_again(edit self, location: Place, tree: Tree, now: MonotonicTime) {
     return
   }
 
-  fresh = Attempt.new(device.power, wake_tries(device.power_key), now)
-  @jobs[location] = :waking(Attempt { ..fresh, overdue_at })
+  @jobs[location] = :waking(Attempt.new(device, now).overdue_from(overdue_at))
 }
 
 // Sets every input again, since hubs follow whichever box asks for the screen. Nothing is woken.

@@ -376,7 +376,7 @@ export fn Director.next_command(edit self, uptime: Duration) -> Command? fails R
   claim records_signs(@tree, old @tree, none, @now) and keeps_presses(@tree, old @tree)
   claim if succeeds and result is some(:power_on(address) | :toggle_power(address)) {
     old @goal is :watch(current) and any device in (old @tree).devices {
-      device.address == address and current.may_wake(device.place)
+      device.address == address and current.jobs.may_wake(device.place)
     }
   }
 
@@ -791,7 +791,7 @@ fn Director.hear_reroute(edit self, source: Place, now: MonotonicTime) {
     not is_on_way and @answers.is_expected(now)
   }
 
-  was_set_off = current.is_room_changing(now) or is_answer
+  was_set_off = current.jobs.is_room_changing(current.source, now) or is_answer
   is_by_hand = current.is_stepping(hub) or (is_in_use and not was_set_off)
   if is_by_hand {
     @obey(:watch(current.stepped(source, order, now)), now)

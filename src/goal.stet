@@ -69,7 +69,7 @@ pub fn Goal.note_gone(edit self, device: Device, heard_at: MonotonicTime, now: M
 }
 
 pub fn Goal.note_stirring(edit self, hub: Device, has_switched: Bool, now: MonotonicTime) {
-  if edit self is :watch(current) { current.note_stirring(hub, has_switched, now) }
+  if edit self is :watch(current) { current.jobs.note_stirring(hub, has_switched, now) }
 }
 
 pub fn Goal.refuse(edit self, source: Place, needs_route: Bool, now: MonotonicTime) {
@@ -88,11 +88,12 @@ pub fn Goal.note_sent(edit self, command: Command, tree: Tree, now: MonotonicTim
   match command {
     :show_input(_) => current.note_input_shown()
     :ask_power(address) => current.note_question(tree.addressee(address), now)
-    :power_on(address) | :toggle_power(address) => current.note_wake(tree.addressee(address), now)
+    :power_on(address) | :toggle_power(address) =>
+      current.jobs.note_wake(tree.addressee(address), now)
     :switch_input(switch) => current.note_switched(tree.addressee(switch.address).place, now)
     :route(_) => current.note_routed(now)
     :send_sound(_) => current.note_sound_sent()
-    :standby(address) => current.note_standby(tree.addressee(address).place)
+    :standby(address) => current.jobs.note_standby(tree.addressee(address).place)
     :television_on | :television_off | :bar_volume(_) | :television_volume(_) | :release_sound => {}
   }
 }

@@ -4,9 +4,8 @@
 // tree, and a new choice replaces the whole plan. So nothing can be left over from an earlier one.
 
 import ./answers { Answers }
-import ./attempt { Attempt }
 import ./echoes { Echoes, Order }
-import ./intent { settling_time }
+import ./jobs { Jobs, first_command }
 import ./messages { Command, InputSwitch, Output, Status, retry_pause }
 import ./place { Place, input_toward, path_to }
 import ./power
@@ -19,15 +18,6 @@ import ./tree { Device, Tree }
 // seems to come up again and again. It's only sent those this many times.
 const most_comebacks = 5
 
-// How far one device has got.
-type Job =
-  | not_started
-  | waking(Attempt)
-  | awake
-  | switched
-  // It was up and then went off. Someone probably meant that, so it isn't woken again.
-  | dismissed
-
 // A claim that was refused, and that a hub may be following.
 type Rebuff {
   until: MonotonicTime,
@@ -39,9 +29,6 @@ type Rebuff {
 
 pub type Plan {
   pub readonly source: Place,
-  // When the choice was made, or a device other than the source last came up for it.
-  stirred_at: MonotonicTime,
-  source_up_at: MonotonicTime = power.long_ago,
   // The source has been seen off. That's forgotten if the sound bar goes off while it's up.
   was_source_off: Bool = false,
   // Until then, a device that's reported off may have gone off before the viewer asked for it.
@@ -55,7 +42,7 @@ pub type Plan {
   // How many times the bar has come up by taking the sound, while it was being asked.
   bar_comebacks: Int = 0,
   relapses: Relapses = Relapses.new(),
-  jobs: Map<Place, Job> = Map(),
+  pub jobs: Jobs,
   // Where other boxes have been refused the screen, whether or not they've announced themselves.
   rebuffs: Map<Place, Rebuff> = Map(),
   // The viewer chose the source with the button of the hub that it's plugged into, and that hub
@@ -68,13 +55,13 @@ pub type Plan {
 }
 
 pub fn Plan.new(source: Place, now: MonotonicTime) -> Plan {
-  Plan { source, stirred_at: now, old_news_until: now + power.longest_reply }
+  Plan { source, jobs: Jobs.new(now), old_news_until: now + power.longest_reply }
 }
 
 // Makes a plan for a box that has just asked for the screen. If it goes off now, a person meant
 // that.
 pub fn Plan.following(device: Device, now: MonotonicTime) -> Plan {
-  var following = Plan { source: device.place, stirred_at: now }
+  var following = Plan { source: device.place, jobs: Jobs.new(now) }
   following.note_awake(device, now)
   following
 }
@@ -106,10 +93,10 @@ pub fn Plan.stepped(self, input: Place, order: Order?, now: MonotonicTime) -> Pl
 
   // It's there already. If it were told so, it might report that after the viewer's next press. But
   // if it may be echoing an earlier switch, it's told at once, so that its last report is right.
-  is_switch_owed = @job(hub) is :awake and input_toward(hub, @source) is not none
+  is_switch_owed = @jobs.at(hub) is :awake and input_toward(hub, @source) is not none
   is_told = is_switch_owed or (order?.is_switch else false) or @echoes.may_echo_switch(hub)
-  if @is_up(hub) {
-    stepped.jobs[hub] = if is_told { :awake } else { :switched }
+  if @jobs.is_up(hub) {
+    if is_told { stepped.jobs.switch_again(hub) } else { stepped.jobs.note_switched(hub) }
   }
 
   stepped
@@ -132,24 +119,21 @@ pub fn Plan.renewed(self, device: Device, tree: Tree, now: MonotonicTime) -> Pla
   // A viewer who turned only the sound bar off may want the television's speakers.
   may_bar_be_on = tree.sound_bar() is some(bar) and bar.power.belief is not :asleep
   if may_bar_be_on or @was_source_off { return renewed }
-  for location, job in @jobs {
-    if not place.carries(location, @source) { renewed.jobs[location] = job }
-  }
-
+  renewed.jobs.keep_sound_jobs(@jobs, @source)
   renewed
 }
-
-fn Plan.job(self, location: Place) -> Job { @jobs.get(location) else :not_started }
 
 // Returns the command to send now, if there is one. The picture doesn't wait for the sound, unless
 // it has to pass through the sound bar.
 pub fn Plan.next_command(self, tree: Tree, output: Output, now: MonotonicTime) -> Command? {
   claim if result is some(:power_on(address) | :toggle_power(address)) {
-    any device in tree.devices { device.address == address and @may_wake(device.place) }
+    any device in tree.devices { device.address == address and @jobs.may_wake(device.place) }
   }
 
   claim if result is some(:switch_input(switch)) {
-    any device in tree.devices { device.address == switch.address and @is_up(device.place) }
+    any device in tree.devices {
+      device.address == switch.address and @jobs.is_up(device.place)
+    }
   }
 
   claim if result is some(command) { brings_up(command, @source, output, tree) }
@@ -178,7 +162,7 @@ fn Plan.picture_command(self, tree: Tree, now: MonotonicTime) -> Command? {
 fn Plan.sound_command(self, tree: Tree, now: MonotonicTime) -> Command? {
   bar = try tree.sound_bar()
   is_due = not @is_sound_sent and now >= @sound_held_until
-  if @is_up(bar.place) and is_due { return :send_sound(@source) }
+  if @jobs.is_up(bar.place) and is_due { return :send_sound(@source) }
   if @walk_to(bar.place, tree, now) is :send(command) { command } else { none }
 }
 
@@ -192,18 +176,14 @@ fn Plan.walk_to(self, end: Place, tree: Tree, now: MonotonicTime) -> Walk {
       return :send(command)
     }
 
-    if @is_waiting_for(location, now) { return :wait }
+    if @jobs.is_waiting_for(location, now) { return :wait }
   }
 
   :arrived
 }
 
-fn Plan.is_waiting_for(self, location: Place, now: MonotonicTime) -> Bool {
-  @job(location) is :waking(attempt) and now < attempt.overdue_at
-}
-
 fn Plan.command_for(self, device: Device, now: MonotonicTime) -> Command? {
-  match @job(device.place) {
+  match @jobs.at(device.place) {
     :not_started => first_command(device)
     :waking(attempt) => attempt.next_command(device, now)
     :awake => {
@@ -234,45 +214,21 @@ fn Plan.was_just_called(self, location: Place, now: MonotonicTime) -> Bool {
     and place.carries(location, bar)
 }
 
-// A device that was last seen on is still asked, since it may have been turned off without a word.
-fn first_command(device: Device) -> Command {
-  is_asleep = device.power.belief is :asleep
-  if is_asleep and device.power_key is :discrete { return :power_on(device.address) }
-  :ask_power(device.address)
-}
-
 pub fn Plan.note_input_shown(edit self) { @is_input_shown = true }
 pub fn Plan.note_claim(edit self) { @route.release() }
 pub fn Plan.note_sound_sent(edit self) { @is_sound_sent = true }
 pub fn Plan.resend_sound(edit self) { @is_sound_sent = false }
 
 pub fn Plan.note_question(edit self, device: Device, now: MonotonicTime) {
-  if @is_up(device.place) and device.power.belief is not :awake {
+  if @jobs.is_up(device.place) and device.power.belief is not :awake {
     @note_gone(device, device.power.dispute?.heard_at else now, now)
   }
 
-  if @job(device.place) is :not_started { @jobs[device.place] = :waking(Attempt.new(device, now)) }
-
-  // A hold that has begun since shouldn't outlast the attempt, or its next toggle would never come.
-  if device.power_key is :toggle and @job(device.place) is :waking(attempt) {
-    @jobs[device.place] = :waking(attempt.prolonged(device.power.next_check_by(), now))
-  }
+  @jobs.note_question(device, now)
 }
-
-pub fn Plan.note_wake(edit self, device: Device, now: MonotonicTime) {
-  attempt = match @job(device.place) {
-    :waking(current) => current
-    else => Attempt.new(device, now)
-  }
-
-  @jobs[device.place] = :waking(attempt.after_try(device, now))
-}
-
-// A device that's put to sleep for being out of use is woken again if it's needed.
-pub fn Plan.note_standby(edit self, location: Place) { _ = @jobs.swap_remove(location) }
 
 pub fn Plan.note_switched(edit self, location: Place, now: MonotonicTime) {
-  @jobs[location] = :switched
+  @jobs.note_switched(location)
   @note_hub_moved()
   @echoes.note_order(@source, location, now)
 }
@@ -289,7 +245,7 @@ pub fn Plan.note_hub_moved(edit self) {
 }
 
 pub fn Plan.note_awake(edit self, device: Device, now: MonotonicTime, needs_route: Bool = true) {
-  is_wanted = place.carries(device.place, @source) or @job(device.place) is not :not_started
+  is_wanted = place.carries(device.place, @source) or @jobs.at(device.place) is not :not_started
   if is_wanted { @note_up(device, now, needs_route) }
 }
 
@@ -297,11 +253,11 @@ pub fn Plan.note_awake(edit self, device: Device, now: MonotonicTime, needs_rout
 // yet.
 pub fn Plan.note_sound_taken(edit self, bar: Device, output: Output, now: MonotonicTime) {
   if output is :speakers and not place.carries(bar.place, @source) { return }
-  if @job(bar.place) is not :waking(_) {
+  if @jobs.at(bar.place) is not :waking(_) {
     @note_up(bar, now, needs_route: true)
   } else if @bar_comebacks < most_comebacks {
     @note_up(bar, now, needs_route: true)
-    if @is_up(bar.place) { @bar_comebacks += 1 }
+    if @jobs.is_up(bar.place) { @bar_comebacks += 1 }
   } else {
     was_sound_sent = @is_sound_sent
     @note_up(bar, now, needs_route: false)
@@ -310,16 +266,13 @@ pub fn Plan.note_sound_taken(edit self, bar: Device, output: Output, now: Monoto
 }
 
 fn Plan.note_up(edit self, device: Device, now: MonotonicTime, needs_route: Bool) {
-  if device.power.belief is not :awake or @is_up(device.place) { return }
-  @jobs[device.place] = :awake
-  if device.place == @source {
-    @source_up_at = now
+  if device.power.belief is not :awake or @jobs.is_up(device.place) { return }
+  @jobs.note_up(device.place, @source, now)
 
-    // Its claim will say why it's back, and mustn't look like the answer to a route.
+  // The source's claim will say why it's back, and mustn't look like the answer to a route.
+  if device.place == @source and @was_source_off {
     is_explained = device.power.was_just_woken(now) or device.record.was_pressed(now)
-    if @was_source_off and not is_explained { @route.hold_repeat(now) }
-  } else {
-    @stirred_at = now
+    if not is_explained { @route.hold_repeat(now) }
   }
 
   // It may have slept through these.
@@ -332,8 +285,8 @@ fn Plan.note_up(edit self, device: Device, now: MonotonicTime, needs_route: Bool
 pub fn Plan.note_gone(edit self, device: Device, heard_at: MonotonicTime, now: MonotonicTime) {
   if device.place == @source { @was_source_off = true }
   if @is_stepping(device.place) { @is_by_hand = false }
-  if not @is_up(device.place) { return }
-  if device.address == messages.sound_bar and device.place != @source and @is_up(@source) {
+  if not @jobs.is_up(device.place) { return }
+  if device.address == messages.sound_bar and device.place != @source and @jobs.is_up(@source) {
     @was_source_off = false
   }
 
@@ -343,56 +296,23 @@ pub fn Plan.note_gone(edit self, device: Device, heard_at: MonotonicTime, now: M
   }
 
   is_old_news = heard_at < @old_news_until or @was_just_called(device.place, heard_at)
-  @jobs[device.place] = if is_old_news {
-    :waking(Attempt.new(device, now))
-  } else if device.power.belief is :unknown | :waking {
-    :waking(Attempt.asking(device, now))
-  } else if device.power.belief is :asleep and device.power.was_just_asked(now) {
-    // If it came up with no sign, this may be a late answer.
-    :waking(Attempt.watching(power.longest_reply, now))
-  } else {
-    :dismissed
-  }
+  @jobs.note_gone(device, is_old_news, now)
 }
 
-// Records that a device has joined the tree, and may be starting. If the one at that place had come
-// up or been given up on, this may be the same device in standby, so it's watched but not woken.
 pub fn Plan.note_arrival(edit self, device: Device, now: MonotonicTime) {
-  if @is_stepping(device.place) and @job(device.place) is not :not_started { @is_by_hand = false }
+  if @is_stepping(device.place) and @jobs.at(device.place) is not :not_started {
+    @is_by_hand = false
+  }
+
   if device.address == messages.sound_bar { @bar_comebacks = 0 }
-  attempt = match @job(device.place) {
-    :not_started => return
-    :waking(current) if now < current.ends_at => current.after_return(now)
-    else => Attempt.asking(device, now)
-  }
-
-  @jobs[device.place] = :waking(attempt)
-}
-
-// Records that a hub in standby has shown a sign of starting. It may never claim the screen or say
-// unasked that it's on, so it's watched, but isn't woken.
-pub fn Plan.note_stirring(edit self, hub: Device, has_switched: Bool, now: MonotonicTime) {
-  if hub.power.belief is not :asleep { return }
-  attempt = match @job(hub.place) {
-    :not_started | :awake | :switched => return
-    :waking(current) => current
-    :dismissed => Attempt.watching(0s, now)
-  }
-
-  @jobs[hub.place] = :waking(attempt.after_sign(has_switched, now))
+  @jobs.note_arrival(device, now)
 }
 
 // Drops all that was done or still to do for the sound alone, when the viewer chooses an output.
 pub fn Plan.drop_sound(edit self, now: MonotonicTime) {
   claim @has_same_picture(old self)
 
-  source = @source
-  is_starting = @jobs.any((location, _) => {
-    not place.carries(location, source) and @is_waiting_for(location, now)
-  })
-
-  if is_starting { @stirred_at = now }
-  @jobs.retain((location, _) => place.carries(location, source))
+  @jobs.drop_sound_jobs(@source, now)
   @is_sound_sent = false
   @bar_chosen_at = none
   @bar_comebacks = 0
@@ -409,51 +329,19 @@ pub fn Plan.call_bar(edit self, tree: Tree, now: MonotonicTime) {
   for location in path_to(bar) {
     invariant @has_same_picture(old self) and not @is_sound_sent
 
-    @try_again(location, tree, now)
+    @jobs.try_again(location, tree, now)
   }
-}
-
-// Gives a device on the picture's way all its tries again, unless it's up. The picture only goes
-// back to waiting for one that's here and in standby.
-fn Plan.try_again(edit self, location: Place, tree: Tree, now: MonotonicTime) {
-  overdue_at = match @job(location) {
-    :not_started | :awake | :switched => return
-    :waking(attempt) => attempt.overdue_at
-    :dismissed => now
-  }
-
-  device = tree.at(location) else tree.absent.get(location) else return
-  if tree.at(location) is not none and device.power.belief is :asleep {
-    _ = @jobs.swap_remove(location)
-    return
-  }
-
-  @jobs[location] = :waking(Attempt.new(device, now).overdue_from(overdue_at))
 }
 
 // Sets every input again, since hubs follow whichever box asks for the screen. Nothing is woken.
 // Without `needs_route`, the route is only sent if it was already due.
 pub fn Plan.restore(edit self, needs_route: Bool = true) {
-  claim @is_reset_along(path_to(@source), old self)
+  claim @jobs.is_reset_along(path_to(@source), old @jobs)
 
-  path = path_to(@source)
-  for at, location in path {
-    invariant @is_reset_along(path[..at], old self)
-
-    if @job(location) is :switched { @jobs[location] = :awake }
-  }
-
+  @jobs.switch_all_again(@source)
   @is_input_shown = false
   if needs_route { @route.restore() }
   @is_sound_sent = false
-}
-
-// Each of these hubs that was switched in `before` is only awake, and the other jobs are the same.
-spec fn Plan.is_reset_along(self, hubs: [Place], before: Plan) -> Bool {
-  every location: Place {
-    is_reset = hubs.has(location) and before.is_switched(location)
-    @job(location) == if is_reset { :awake } else { before.job(location) }
-  }
 }
 
 // Records a claim that isn't a person's, and takes the screen back if the box is uninvited.
@@ -498,16 +386,6 @@ pub fn Plan.resend_sound_later(edit self, now: MonotonicTime) {
 // Any box can reject a route, and may go on doing so. So the sound doesn't wait for the next one.
 pub fn Plan.reroute_later(edit self, now: MonotonicTime) { @route.restore_at(now + retry_pause) }
 
-// Returns whether the device at this place is in use for this choice, and has come up.
-pub fn Plan.is_up(self, location: Place) -> Bool { @job(location) is :awake | :switched }
-
-// The device at this place is woken if it's needed and isn't on.
-pub spec fn Plan.may_wake(self, location: Place) -> Bool {
-  @job(location) is :not_started or (@job(location) is :waking(attempt) and attempt.tries_left > 0)
-}
-
-pub spec fn Plan.is_switched(self, hub: Place) -> Bool { @job(hub) is :switched }
-
 // All that was done for the picture in `before` still is, and nothing else counts as done.
 pub spec fn Plan.has_same_picture(self, before: Plan) -> Bool {
   @source == before.source
@@ -516,16 +394,13 @@ pub spec fn Plan.has_same_picture(self, before: Plan) -> Bool {
     and @is_by_hand == before.is_by_hand
     and every location: Place {
       is_on_way = place.is_on_the_way(location, @source)
-      @is_up(location) == (is_on_way and before.is_up(location))
-        and @is_switched(location) == (is_on_way and before.is_switched(location))
+      @jobs.is_up(location) == (is_on_way and before.jobs.is_up(location))
+        and @jobs.is_switched(location) == (is_on_way and before.jobs.is_switched(location))
     }
 }
 
 pub spec fn Plan.has_same_progress(self, before: Plan) -> Bool {
-  identical(self, Plan { ..before, jobs: @jobs }) and every location: Place {
-    @is_up(location) == before.is_up(location)
-      and @is_switched(location) == before.is_switched(location)
-  }
+  identical(self, Plan { ..before, jobs: @jobs }) and @jobs.has_same_progress(before.jobs)
 }
 
 pub fn Plan.is_chosen_hub(self, hub: Place) -> Bool { hub == @source and hub != place.television }
@@ -540,7 +415,7 @@ pub spec fn Plan.is_step(self, input: Place, tree: Tree, now: MonotonicTime) -> 
   is_first_step = hub != place.television
     and place.is_on_the_way(hub, @source)
     and not place.is_on_the_way(input, @source)
-    and (@is_up(hub) or (tree.at(hub) is none and @job(hub) is :not_started))
+    and (@jobs.is_up(hub) or (tree.at(hub) is none and @jobs.at(hub) is :not_started))
     and not @could_have_moved(hub, now)
 
   input != @source
@@ -557,7 +432,7 @@ pub spec fn Plan.is_stray_report(self, input: Place, now: MonotonicTime) -> Bool
 }
 
 spec fn Plan.could_have_moved(self, hub: Place, now: MonotonicTime) -> Bool {
-  @is_room_changing(now) or (hub == @source and now <= @route.sent_at + 10s)
+  @jobs.is_room_changing(@source, now) or (hub == @source and now <= @route.sent_at + 10s)
 }
 
 spec fn Plan.has_just_refused(self, input: Place, now: MonotonicTime) -> Bool {
@@ -567,10 +442,12 @@ spec fn Plan.has_just_refused(self, input: Place, now: MonotonicTime) -> Bool {
 // Returns whether the hub at this place is in use, and is on as far as anyone can tell. One that
 // never announces itself, or never answers, is never seen to come up.
 pub fn Plan.is_hub_in_use(self, hub: Place, tree: Tree, now: MonotonicTime) -> Bool {
-  if @is_up(hub) { return true }
+  if @jobs.is_up(hub) { return true }
   if not path_to(@source).has(hub) { return false }
-  device = tree.at(hub) else return @job(hub) is :not_started
-  @job(hub) is :waking(attempt) and now >= attempt.ends_at and device.power.belief is not :asleep
+  device = tree.at(hub) else return @jobs.at(hub) is :not_started
+  @jobs.at(hub) is :waking(attempt)
+    and now >= attempt.ends_at
+    and device.power.belief is not :asleep
 }
 
 // Returns whether a hub that reports this input is following a box that was just refused, and
@@ -603,19 +480,14 @@ pub fn Plan.may_have_strayed(self, hub: Place, now: MonotonicTime) -> Bool {
   })
 }
 
-pub fn Plan.is_room_changing(self, now: MonotonicTime) -> Bool {
-  now < @source_up_at + settling_time or @is_waiting_for(@source, now) or @are_others_changing(now)
-}
-
-fn Plan.are_others_changing(self, now: MonotonicTime) -> Bool {
-  now < @stirred_at + settling_time
-    or @jobs.any((location, _) => location != @source and @is_waiting_for(location, now))
-}
-
 // Returns whether something other than its own start could explain a claim from this place.
 pub fn Plan.may_have_set_off(self, location: Place, now: MonotonicTime) -> Bool {
   if place.may_show(@source, location) and @route.was_just_sent(now) { return true }
-  if location == @source { @are_others_changing(now) } else { @is_room_changing(now) }
+  if location == @source {
+    @jobs.are_others_changing(@source, now)
+  } else {
+    @jobs.is_room_changing(@source, now)
+  }
 }
 
 // Returns whether the device at `location` may be on the screen in place of the source, because the
@@ -628,7 +500,7 @@ pub fn Plan.may_still_show(self, location: Place, tree: Tree) -> Bool {
   if not @is_input_shown { return true }
   for hub in path_to(@source) {
     if not place.carries(hub, location) { return false }
-    if @job(hub) is :switched { continue }
+    if @jobs.at(hub) is :switched { continue }
     if tree.at(hub) is some(device) {
       if device.power.belief is :awake { return true }
       if device.power.belief is :asleep { return device.power.has_stirred() }
@@ -649,11 +521,11 @@ pub fn Plan.status(self, tree: Tree, now: MonotonicTime) -> Status {
   for at, location in path {
     invariant every device in tree.devices {
       if path[..at].has(device.place) {
-        @is_up(device.place) and (device.place == @source or @is_switched(device.place))
+        @jobs.is_up(device.place) and (device.place == @source or @jobs.is_switched(device.place))
       }
     }
 
-    match @job(location) {
+    match @jobs.at(location) {
       :not_started => if tree.at(location) is not none { return :switching }
       :waking(attempt) => return if now < attempt.overdue_at {
         :switching

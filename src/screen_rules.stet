@@ -31,7 +31,7 @@ pub spec fn is_owed_screen(source: u16, tree: Tree, now: MonotonicTime) -> Bool 
 pub spec fn wakes_no_other(address: u8?, after: Goal, before: Goal, tree: Tree) -> Bool {
   :watch(plan) = after else return before is :off(_)
   before is :watch(earlier) and plan.source == earlier.source and every location: Place {
-    if plan.may_wake(location) and not earlier.may_wake(location) {
+    if plan.jobs.may_wake(location) and not earlier.jobs.may_wake(location) {
       any device in tree.devices { address == device.address and device.place == location }
     }
   }
@@ -46,7 +46,7 @@ pub spec fn takes_screen_back(source: Place, goal: Goal, answers: Answers) -> Bo
   if is_invited { return true }
   is_route_dropped = plan.route.is_done() and answers.count(source) <= 5
   not (plan.is_input_shown or is_route_dropped or plan.is_sound_sent) and every hub: Place {
-    if hub != television and is_on_the_way(hub, plan.source) { not plan.is_switched(hub) }
+    if hub != television and is_on_the_way(hub, plan.source) { not plan.jobs.is_switched(hub) }
   }
 }
 

@@ -12,7 +12,8 @@ import ./tree { Tree }
 pub spec fn is_finished(plan: Plan, tree: Tree) -> Bool {
   plan.is_input_shown and plan.route.is_done() and every device in tree.devices {
     if device.place != television and is_on_the_way(device.place, plan.source) {
-      plan.is_up(device.place) and (device.place == plan.source or plan.is_switched(device.place))
+      plan.jobs.is_up(device.place)
+        and (device.place == plan.source or plan.jobs.is_switched(device.place))
     }
   }
 }
@@ -21,7 +22,7 @@ pub spec fn is_finished(plan: Plan, tree: Tree) -> Bool {
 pub spec fn agrees_with_power(goal: Goal, tree: Tree) -> Bool {
   :watch(plan) = goal else return true
   every device in tree.devices {
-    if plan.is_up(device.place) { device.power.belief is :awake }
+    if plan.jobs.is_up(device.place) { device.power.belief is :awake }
   }
 }
 
@@ -49,7 +50,7 @@ pub spec fn is_past_set_hubs(location: Place, plan: Plan, tree: Tree) -> Bool {
   every hub in tree.devices {
     is_shared = is_on_the_way(hub.place, plan.source) and is_on_the_way(hub.place, location)
     if hub.place != television and is_shared and hub.power.belief is :awake {
-      plan.is_switched(hub.place) or any other in tree.devices {
+      plan.jobs.is_switched(hub.place) or any other in tree.devices {
         is_on_the_way(other.place, hub.place) and other.power.belief is :asleep
       }
     }
@@ -72,7 +73,7 @@ pub spec fn fits(command: Command, goal: Goal, tree: Tree, is_television_on: Boo
     :television_off => false
     :show_input(_) => is_television_on
     :switch_input(switch) => every device in tree.devices {
-      if device.address == switch.address { plan.is_up(device.place) }
+      if device.address == switch.address { plan.jobs.is_up(device.place) }
     }
     else => true
   }
@@ -89,7 +90,7 @@ pub spec fn has_only_done(sent: Command?, after: Goal, before: Goal, tree: Tree)
     and (sent is some(:send_sound(_)) or earlier.is_sound_sent or not plan.is_sound_sent)
     and (sent is some(:route(_)) or is_route_kept)
     and every hub: Place {
-      if plan.is_switched(hub) and not earlier.is_switched(hub) {
+      if plan.jobs.is_switched(hub) and not earlier.jobs.is_switched(hub) {
         sent is some(:switch_input(switch)) and any device in tree.devices {
           device.address == switch.address and device.place == hub
         }
@@ -107,9 +108,9 @@ pub spec fn has_done_nothing(after: Goal, before: Goal, input: Place?, now: Mono
     and input == stepped.source
     and stepped.is_stepping(parent(stepped.source))
   are_hubs_kept = every hub: Place {
-    if plan.is_switched(hub)
+    if plan.jobs.is_switched(hub)
         and not (hub == parent(plan.source) and (input == plan.source or is_echo)) {
-      before is :watch(other) and other.source == plan.source and other.is_switched(hub)
+      before is :watch(other) and other.source == plan.source and other.jobs.is_switched(hub)
     }
   }
 

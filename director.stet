@@ -763,20 +763,21 @@ fn Director.hear_reroute(edit self, source: Place, now: MonotonicTime) {
   needs_route = not is_counted or @answers.needs_route(hub)
 
   // Such a report mustn't use up an order, or that order's real echo would look like a sure press.
-  if not is_choice and current.blame_refused_box(source, now) {
+  if not is_choice and current.rebuffs.explains(source, now) {
+    current.rebuffs.note_followed(source, now)
     if not is_hub_chosen {
-      current.restore(needs_route and current.is_route_owed(source, @answers, now))
+      current.restore(needs_route and current.rebuffs.is_route_owed(source, @answers, now))
     }
 
     return
   }
 
-  current.note_hub_moved()
+  current.rebuffs.note_hub_moved()
   order = current.echoes.match_order(source, now)
 
   // A hub that repeats itself is echoing, so its report before may not have been a press either.
   if source == current.source and current.is_stepping(hub) {
-    if current.may_have_strayed(hub, now) { return }
+    if current.rebuffs.may_have_moved(hub, current.source, now) { return }
     pressed = current.echoes.hear_repeat(source, order) else return
     @obey(:watch(current.stepped(pressed, none, now)), now)
     return

@@ -3,12 +3,12 @@
 // There's no queue of commands. Each is worked out when the wire is free, from the plan and the
 // tree, and a new choice replaces the whole plan. So nothing can be left over from an earlier one.
 
-import ./answers { Answers }
 import ./echoes { Echoes, Order }
 import ./jobs { Jobs, first_command }
 import ./messages { Command, InputSwitch, Output, Status, retry_pause }
 import ./place { Place, input_toward, path_to }
 import ./power
+import ./rebuffs { Rebuffs }
 import ./route { Relapses, Route }
 import ./rules { brings_up }
 import ./status_rules
@@ -17,15 +17,6 @@ import ./tree { Device, Tree }
 // A bar that answers a route or the sound by taking the sound, and says "standby" when it's asked,
 // seems to come up again and again. It's only sent those this many times.
 const most_comebacks = 5
-
-// A claim that was refused, and that a hub may be following.
-type Rebuff {
-  until: MonotonicTime,
-  // How many times a hub may yet report that it has followed this box.
-  reports_due: Size = 1,
-  // A hub has been put on another input since, so it can follow the box again.
-  is_undone: Bool = false,
-}
 
 pub type Plan {
   pub readonly source: Place,
@@ -43,8 +34,7 @@ pub type Plan {
   bar_comebacks: Int = 0,
   relapses: Relapses = Relapses.new(),
   pub jobs: Jobs,
-  // Where other boxes have been refused the screen, whether or not they've announced themselves.
-  rebuffs: Map<Place, Rebuff> = Map(),
+  pub rebuffs: Rebuffs = Rebuffs.new(),
   // The viewer chose the source with the button of the hub that it's plugged into, and that hub
   // hasn't gone off since.
   is_by_hand: Bool = false,
@@ -78,11 +68,8 @@ pub fn Plan.stepped(self, input: Place, order: Order?, now: MonotonicTime) -> Pl
     echoes: @echoes,
   }
 
-  // If the hub has already followed a box, it's the viewer who steps on and comes back to it.
   hub = place.parent(input)
-  stepped.rebuffs.retain(
-    (location, rebuff) => rebuff.reports_due > 0 and @may_follow(hub, location)
-  )
+  stepped.rebuffs.note_step(hub, @source)
 
   // The run of presses may have begun on another hub, and two can pass their echoes back and forth.
   if order is some(echoed) and @is_by_hand {
@@ -229,19 +216,15 @@ pub fn Plan.note_question(edit self, device: Device, now: MonotonicTime) {
 
 pub fn Plan.note_switched(edit self, location: Place, now: MonotonicTime) {
   @jobs.note_switched(location)
-  @note_hub_moved()
+  @rebuffs.note_hub_moved()
   @echoes.note_order(@source, location, now)
 }
 
 pub fn Plan.note_routed(edit self, now: MonotonicTime) {
   @route.note_sent(now)
   @relapses.note_route(now)
-  @note_hub_moved()
+  @rebuffs.note_hub_moved()
   @echoes.note_order(@source, none, now)
-}
-
-pub fn Plan.note_hub_moved(edit self) {
-  for _, edit rebuff in @rebuffs { rebuff.is_undone = true }
 }
 
 pub fn Plan.note_awake(edit self, device: Device, now: MonotonicTime, needs_route: Bool = true) {
@@ -349,21 +332,8 @@ pub fn Plan.refuse(edit self, location: Place, needs_route: Bool, now: Monotonic
   claim needs_route or identical(@route, old @route)
 
   if location == @source { return }
-  @rebuffs.retain((_, other) => now <= other.until)
-  var rebuff = Rebuff { until: now + power.longest_reply }
-  if @rebuffs.get(location) is some(earlier) {
-    rebuff.reports_due = max(earlier.reports_due, 1)
-    if earlier.is_undone and earlier.reports_due > 0 { rebuff.reports_due += 1 }
-  }
-
-  @rebuffs[location] = rebuff
+  @rebuffs.note_refusal(location, now)
   if not place.may_show(@source, location) { @restore(needs_route) }
-}
-
-// Returns whether this hub may have been moved by the refused box at `location`. One that's in
-// front of a chosen hub was already on the right input for each box behind that.
-fn Plan.may_follow(self, hub: Place, location: Place) -> Bool {
-  @is_chosen_hub(hub) or not place.may_show(@source, location)
 }
 
 // Sets every input again after a pause, so that a hub that keeps refusing doesn't fill the wire.
@@ -421,22 +391,18 @@ pub spec fn Plan.is_step(self, input: Place, tree: Tree, now: MonotonicTime) -> 
   input != @source
     and input != place.television
     and (@is_stepping(hub) or is_first_step)
-    and not @has_just_refused(input, now)
+    and not @rebuffs.has_just_refused(input, now)
 }
 
 // This is behind the chosen hub, and something other than that hub's button could explain it.
 pub spec fn Plan.is_stray_report(self, input: Place, now: MonotonicTime) -> Bool {
   @source != place.television
     and place.parent(input) == @source
-    and (@could_have_moved(@source, now) or @has_just_refused(input, now))
+    and (@could_have_moved(@source, now) or @rebuffs.has_just_refused(input, now))
 }
 
 spec fn Plan.could_have_moved(self, hub: Place, now: MonotonicTime) -> Bool {
   @jobs.is_room_changing(@source, now) or (hub == @source and now <= @route.sent_at + 10s)
-}
-
-spec fn Plan.has_just_refused(self, input: Place, now: MonotonicTime) -> Bool {
-  any location, rebuff in @rebuffs { now <= rebuff.until and place.is_on_the_way(input, location) }
 }
 
 // Returns whether the hub at this place is in use, and is on as far as anyone can tell. One that
@@ -448,36 +414,6 @@ pub fn Plan.is_hub_in_use(self, hub: Place, tree: Tree, now: MonotonicTime) -> B
   @jobs.at(hub) is :waking(attempt)
     and now >= attempt.ends_at
     and device.power.belief is not :asleep
-}
-
-// Returns whether a hub that reports this input is following a box that was just refused, and
-// records it if so.
-pub fn Plan.blame_refused_box(edit self, input: Place, now: MonotonicTime) -> Bool {
-  claim result == (old self).has_just_refused(input, now)
-
-  var is_following = false
-  for location, edit rebuff in @rebuffs {
-    if now > rebuff.until or not place.carries(input, location) { continue }
-    if rebuff.reports_due > 0 { rebuff.reports_due -= 1 }
-    is_following = true
-  }
-
-  is_following
-}
-
-// Returns whether any box that a hub may have followed to this input still gets a route.
-pub fn Plan.is_route_owed(self, input: Place, answers: Answers, now: MonotonicTime) -> Bool {
-  @rebuffs.any((location, rebuff) => {
-    now <= rebuff.until and place.carries(input, location) and answers.needs_route(location)
-  })
-}
-
-// Returns whether this hub may have left its input to follow a box that was just refused. If it
-// reports that input, it may then have come back to it, and not be repeating itself.
-pub fn Plan.may_have_strayed(self, hub: Place, now: MonotonicTime) -> Bool {
-  @rebuffs.any((location, rebuff) => {
-    now <= rebuff.until and place.carries(hub, location) and @may_follow(hub, location)
-  })
 }
 
 // Returns whether something other than its own start could explain a claim from this place.

@@ -607,7 +607,7 @@ fn Director.hear_power(edit self, index: Size, status: PowerStatus, now: Monoton
   is_settled = disputed_at is not none and device.power.dispute is none
   if is_settled and device.address == messages.sound_bar {
     @sound.note_bar_power(:asleep, device.power.belief, now)
-    if edit @goal is :watch(current) { current.resend_sound() }
+    if edit @goal is :watch(current) { current.handover.repeat() }
   }
 }
 

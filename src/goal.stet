@@ -92,7 +92,7 @@ pub fn Goal.note_sent(edit self, command: Command, tree: Tree, now: MonotonicTim
       current.jobs.note_wake(tree.addressee(address), now)
     :switch_input(switch) => current.note_switched(tree.addressee(switch.address).place, now)
     :route(_) => current.note_routed(now)
-    :send_sound(_) => current.note_sound_sent()
+    :send_sound(_) => current.handover.note_sent()
     :standby(address) => current.jobs.note_standby(tree.addressee(address).place)
     :television_on | :television_off | :bar_volume(_) | :television_volume(_) | :release_sound => {}
   }

@@ -41,7 +41,7 @@ fn is_in_use(location: Place, goal: Goal, sound: Sound, tree: Tree, now: Monoton
 // television off. It forgets what it was told when it goes off.
 fn may_feed_sound_bar(location: Place, goal: Goal, tree: Tree) -> Bool {
   bar = tree.sound_bar() else return false
-  is_told = goal is :watch(current) and current.is_sound_sent and bar.power.belief is :awake
+  is_told = goal is :watch(current) and current.handover.is_sent and bar.power.belief is :awake
   carries(bar.place, location) and bar.power.may_be_on() and not is_told
 }
 

@@ -4,6 +4,7 @@
 // tree, and a new choice replaces the whole plan. So nothing can be left over from an earlier one.
 
 import ./echoes { Echoes, Order }
+import ./handover { Handover }
 import ./jobs { Jobs, first_command }
 import ./messages { Command, InputSwitch, Output, Status, retry_pause }
 import ./place { Place, input_toward, path_to }
@@ -14,34 +15,30 @@ import ./rules { brings_up }
 import ./status_rules
 import ./tree { Device, Tree }
 
-// A bar that answers a route or the sound by taking the sound, and says "standby" when it's asked,
-// seems to come up again and again. It's only sent those this many times.
-const most_comebacks = 5
-
 pub type Plan {
   pub readonly source: Place,
+  // Nothing is sent until then.
+  paused_until: MonotonicTime = power.long_ago,
+
+  // The four steps: the television's input, waking and switching the devices, the route, and the
+  // sound.
+  pub readonly is_input_shown: Bool = false,
+  pub jobs: Jobs,
+  pub readonly route: Route = Route.new(),
+  pub handover: Handover = Handover.new(),
+
   // The source has been seen off. That's forgotten if the sound bar goes off while it's up.
   was_source_off: Bool = false,
   // Until then, a device that's reported off may have gone off before the viewer asked for it.
   old_news_until: MonotonicTime = power.long_ago,
-  paused_until: MonotonicTime = power.long_ago,
-  // When the viewer last chose the sound bar as the output, if that was after this source, and
-  // where the bar then was.
-  bar_chosen_at: MonotonicTime? = none,
-  bar_place: Place? = none,
-  sound_held_until: MonotonicTime = power.long_ago,
-  // How many times the bar has come up by taking the sound, while it was being asked.
-  bar_comebacks: Int = 0,
   relapses: Relapses = Relapses.new(),
-  pub jobs: Jobs,
-  pub rebuffs: Rebuffs = Rebuffs.new(),
+
   // The viewer chose the source with the button of the hub that it's plugged into, and that hub
   // hasn't gone off since.
   is_by_hand: Bool = false,
+  // What else could explain a hub's report. These outlast a choice that's made in that way.
+  pub rebuffs: Rebuffs = Rebuffs.new(),
   pub echoes: Echoes = Echoes.new(),
-  pub readonly is_input_shown: Bool = false,
-  pub readonly route: Route = Route.new(),
-  pub readonly is_sound_sent: Bool = false,
 }
 
 pub fn Plan.new(source: Place, now: MonotonicTime) -> Plan {
@@ -148,8 +145,7 @@ fn Plan.picture_command(self, tree: Tree, now: MonotonicTime) -> Command? {
 
 fn Plan.sound_command(self, tree: Tree, now: MonotonicTime) -> Command? {
   bar = try tree.sound_bar()
-  is_due = not @is_sound_sent and now >= @sound_held_until
-  if @jobs.is_up(bar.place) and is_due { return :send_sound(@source) }
+  if @jobs.is_up(bar.place) and @handover.is_due(now) { return :send_sound(@source) }
   if @walk_to(bar.place, tree, now) is :send(command) { command } else { none }
 }
 
@@ -187,24 +183,13 @@ fn Plan.command_for(self, device: Device, now: MonotonicTime) -> Command? {
 // again, but it stays up meanwhile.
 fn Plan.second_look(self, device: Device, now: MonotonicTime) -> Command? {
   if device.power.is_recheck_due(now) { return :ask_power(device.address) }
-  chosen_at = try @bar_chosen_at
-  if not place.carries(device.place, @source) { return none }
-  is_due = @was_just_called(device.place, now) and device.power.is_answer_owed(chosen_at, now)
+  called_at = try @handover.recent_call(device.place, now)
+  is_due = place.carries(device.place, @source) and device.power.is_answer_owed(called_at, now)
   if is_due { :ask_power(device.address) } else { none }
-}
-
-// Returns whether the viewer has only just chosen the bar, and this is the bar or one of its hubs.
-fn Plan.was_just_called(self, location: Place, now: MonotonicTime) -> Bool {
-  @bar_chosen_at is some(time)
-    and now < time + power.longest_reply
-    and @bar_place is some(bar)
-    and place.carries(location, bar)
 }
 
 pub fn Plan.note_input_shown(edit self) { @is_input_shown = true }
 pub fn Plan.note_claim(edit self) { @route.release() }
-pub fn Plan.note_sound_sent(edit self) { @is_sound_sent = true }
-pub fn Plan.resend_sound(edit self) { @is_sound_sent = false }
 
 pub fn Plan.note_question(edit self, device: Device, now: MonotonicTime) {
   if @jobs.is_up(device.place) and device.power.belief is not :awake {
@@ -229,27 +214,27 @@ pub fn Plan.note_routed(edit self, now: MonotonicTime) {
 
 pub fn Plan.note_awake(edit self, device: Device, now: MonotonicTime, needs_route: Bool = true) {
   is_wanted = place.carries(device.place, @source) or @jobs.at(device.place) is not :not_started
-  if is_wanted { @note_up(device, now, needs_route) }
+  if not (is_wanted and @is_newly_up(device)) { return }
+  @note_up(device, now)
+  @repeat_missed(device, needs_route)
 }
 
 // Records that the bar has shown that it's on by taking the sound, even if it hasn't been asked
 // yet.
 pub fn Plan.note_sound_taken(edit self, bar: Device, output: Output, now: MonotonicTime) {
-  if output is :speakers and not place.carries(bar.place, @source) { return }
-  if @jobs.at(bar.place) is not :waking(_) {
-    @note_up(bar, now, needs_route: true)
-  } else if @bar_comebacks < most_comebacks {
-    @note_up(bar, now, needs_route: true)
-    if @jobs.is_up(bar.place) { @bar_comebacks += 1 }
-  } else {
-    was_sound_sent = @is_sound_sent
-    @note_up(bar, now, needs_route: false)
-    @is_sound_sent = was_sound_sent
-  }
+  is_wanted = output is :bar or place.carries(bar.place, @source)
+  if not (is_wanted and @is_newly_up(bar)) { return }
+  is_comeback = @jobs.at(bar.place) is :waking(_)
+  @note_up(bar, now)
+  if is_comeback and not @handover.note_comeback() { return }
+  @repeat_missed(bar, needs_route: true)
 }
 
-fn Plan.note_up(edit self, device: Device, now: MonotonicTime, needs_route: Bool) {
-  if device.power.belief is not :awake or @jobs.is_up(device.place) { return }
+fn Plan.is_newly_up(self, device: Device) -> Bool {
+  device.power.belief is :awake and not @jobs.is_up(device.place)
+}
+
+fn Plan.note_up(edit self, device: Device, now: MonotonicTime) {
   @jobs.note_up(device.place, @source, now)
 
   // The source's claim will say why it's back, and mustn't look like the answer to a route.
@@ -257,10 +242,12 @@ fn Plan.note_up(edit self, device: Device, now: MonotonicTime, needs_route: Bool
     is_explained = device.power.was_just_woken(now) or device.record.was_pressed(now)
     if not is_explained { @route.hold_repeat(now) }
   }
+}
 
-  // It may have slept through these.
+// Repeats the commands that a device which has just come up may have slept through.
+fn Plan.repeat_missed(edit self, device: Device, needs_route: Bool) {
   if place.carries(device.place, @source) and needs_route { @route.repeat() }
-  if device.address == messages.sound_bar { @is_sound_sent = false }
+  if device.address == messages.sound_bar { @handover.repeat() }
 }
 
 // Records that a device has dropped off the wire, or no longer seems to be on. The first news of
@@ -278,7 +265,8 @@ pub fn Plan.note_gone(edit self, device: Device, heard_at: MonotonicTime, now: M
     @route.reopen()
   }
 
-  is_old_news = heard_at < @old_news_until or @was_just_called(device.place, heard_at)
+  is_old_news =
+    heard_at < @old_news_until or @handover.recent_call(device.place, heard_at) is not none
   @jobs.note_gone(device, is_old_news, now)
 }
 
@@ -287,7 +275,7 @@ pub fn Plan.note_arrival(edit self, device: Device, now: MonotonicTime) {
     @is_by_hand = false
   }
 
-  if device.address == messages.sound_bar { @bar_comebacks = 0 }
+  if device.address == messages.sound_bar { @handover.note_bar_arrival() }
   @jobs.note_arrival(device, now)
 }
 
@@ -296,21 +284,19 @@ pub fn Plan.drop_sound(edit self, now: MonotonicTime) {
   claim @has_same_picture(old self)
 
   @jobs.drop_sound_jobs(@source, now)
-  @is_sound_sent = false
-  @bar_chosen_at = none
-  @bar_comebacks = 0
+  @handover.restart()
 }
 
 // Starts again on the sound bar and its hubs, when the viewer chooses the bar.
 pub fn Plan.call_bar(edit self, tree: Tree, now: MonotonicTime) {
-  claim @has_same_picture(old self) and not @is_sound_sent
+  claim @has_same_picture(old self) and not @handover.is_sent
 
   @drop_sound(now)
-  @bar_chosen_at = now
-  @bar_place = tree.bar_place()
-  bar = @bar_place else return
+  bar_place = tree.bar_place()
+  @handover.note_call(bar_place, now)
+  bar = bar_place else return
   for location in path_to(bar) {
-    invariant @has_same_picture(old self) and not @is_sound_sent
+    invariant @has_same_picture(old self) and not @handover.is_sent
 
     @jobs.try_again(location, tree, now)
   }
@@ -324,7 +310,7 @@ pub fn Plan.restore(edit self, needs_route: Bool = true) {
   @jobs.switch_all_again(@source)
   @is_input_shown = false
   if needs_route { @route.restore() }
-  @is_sound_sent = false
+  @handover.repeat()
 }
 
 // Records a claim that isn't a person's, and takes the screen back if the box is uninvited.
@@ -344,13 +330,7 @@ pub fn Plan.restore_later(edit self, now: MonotonicTime) {
 
 // A change of output sets no input, so after one, it's only the sound that's sent again.
 pub fn Plan.resend_sound_later(edit self, now: MonotonicTime) {
-  if @bar_chosen_at is none {
-    @restore_later(now)
-    return
-  }
-
-  @is_sound_sent = false
-  @sound_held_until = now + retry_pause
+  if @handover.is_bar_called() { @handover.repeat_later(now) } else { @restore_later(now) }
 }
 
 // Any box can reject a route, and may go on doing so. So the sound doesn't wait for the next one.

@@ -57,7 +57,7 @@ pub spec fn is_spare(address: u8, source: Place, tree: Tree) -> Bool {
 // The device with this address isn't the sound bar or in front of it. Nor is it behind it, unless
 // the bar is on and has been told what to play, or is in standby with no sign of having started.
 pub spec fn has_no_part_in_sound(address: u8, goal: Goal, tree: Tree) -> Bool {
-  is_told = goal is :watch(plan) and plan.is_sound_sent
+  is_told = goal is :watch(plan) and plan.handover.is_sent
   every device in tree.devices {
     every bar in tree.devices {
       if device.address == address and bar.address == messages.sound_bar {

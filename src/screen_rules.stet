@@ -45,7 +45,7 @@ pub spec fn takes_screen_back(source: Place, goal: Goal, answers: Answers) -> Bo
     source == plan.source or (plan.source != television and is_on_the_way(plan.source, source))
   if is_invited { return true }
   is_route_dropped = plan.route.is_done() and answers.count(source) <= 5
-  not (plan.is_input_shown or is_route_dropped or plan.is_sound_sent) and every hub: Place {
+  not (plan.is_input_shown or is_route_dropped or plan.handover.is_sent) and every hub: Place {
     if hub != television and is_on_the_way(hub, plan.source) { not plan.jobs.is_switched(hub) }
   }
 }

@@ -87,7 +87,7 @@ pub spec fn has_only_done(sent: Command?, after: Goal, before: Goal, tree: Tree)
     and (earlier.route.is_done() or not plan.route.is_done())
 
   (sent is some(:show_input(_)) or earlier.is_input_shown or not plan.is_input_shown)
-    and (sent is some(:send_sound(_)) or earlier.is_sound_sent or not plan.is_sound_sent)
+    and (sent is some(:send_sound(_)) or earlier.handover.is_sent or not plan.handover.is_sent)
     and (sent is some(:route(_)) or is_route_kept)
     and every hub: Place {
       if plan.jobs.is_switched(hub) and not earlier.jobs.is_switched(hub) {
@@ -117,13 +117,13 @@ pub spec fn has_done_nothing(after: Goal, before: Goal, input: Place?, now: Mono
   are_hubs_kept
     and if before is :watch(earlier) and earlier.source == plan.source {
       (earlier.is_input_shown or not plan.is_input_shown)
-        and (earlier.is_sound_sent or not plan.is_sound_sent)
+        and (earlier.handover.is_sent or not plan.handover.is_sent)
         and (earlier.route.is_done()
           or now <= earlier.route.sent_at + 90s
           or not plan.route.is_done())
         and (plan.route.sent_at == earlier.route.sent_at or plan.route.sent_at == long_ago)
     } else {
-      not (plan.is_input_shown or plan.is_sound_sent or plan.route.is_done())
+      not (plan.is_input_shown or plan.handover.is_sent or plan.route.is_done())
         and plan.route.sent_at == long_ago
     }
 }

@@ -5,6 +5,7 @@ must only panic explicitly
 
 import ./src/answers { Answers }
 import ./src/goal { Goal }
+import ./src/hub_reports
 import ./src/idle
 import ./src/intent { Verdict }
 import ./src/messages {
@@ -309,7 +310,7 @@ export fn Director.report(edit self, event: Event, uptime: Duration) fails Refus
     :rerouted(source) => {
       input = checked_place(source)
       @hear_reroute(input, now)
-      @hear_from_hub(input, now)
+      @note_hub_may_be_on(input, now)
     }
     :undelivered(command) => @hear_undelivered(command, now)
     :pressed_on(address) => @hear_press(@index_of(address), now)
@@ -713,8 +714,31 @@ fn Director.settle_claim(edit self, index: Size, now: MonotonicTime) {
   @goal.refuse(device.place, @answers.needs_route(device.place), now)
 }
 
-// A hub that changes its input may have been turned on, with no word about its power.
-fn Director.hear_from_hub(edit self, input: Place, now: MonotonicTime) {
+// Follows a hub that a person switched by hand, and undoes any other change of its input.
+fn Director.hear_reroute(edit self, input: Place, now: MonotonicTime) {
+  claim (@goal.choice() is none) == ((old @goal).choice() is none)
+  claim @goal.choice() == (old @goal).choice() or is_count_fresh(@answers)
+  claim records_signs(@tree, old @tree, none, now)
+  claim is_same_shutdown(@goal, old @goal, false)
+  claim has_done_nothing(@goal, old @goal, input, now)
+  claim has_same_power(@tree, old @tree)
+  claim if old @goal is :watch(before) and before.is_step(input, old @tree, now) {
+    @goal is :watch(after) and after.source == input and after.is_stepping(place.parent(input))
+  }
+
+  claim if old @goal is :watch(before) and before.is_stray_report(input, now) {
+    @goal.choice() == before.source
+  }
+
+  claim handles_side_report(place.parent(input), @goal, old @goal, @answers, old @answers, now)
+
+  :watch(current) = edit @goal else return
+  stepped = hub_reports.hear(edit current, edit @answers, input, @tree, now) else return
+  @obey(:watch(stepped), now)
+}
+
+// Whatever a hub's report is taken for, the hub may have been turned on with no word about that.
+fn Director.note_hub_may_be_on(edit self, input: Place, now: MonotonicTime) {
   claim follows_event(@tree, old @tree, :rerouted(input), now)
   claim status_rules.has_same_progress(@goal, old @goal)
   claim records_signs(@tree, old @tree, none, now)
@@ -722,83 +746,6 @@ fn Director.hear_from_hub(edit self, input: Place, now: MonotonicTime) {
   index = @tree.find_at(place.parent(input)) else return
   @tree.devices[index].power.note_stirring(now)
   @goal.note_stirring(@tree.devices[index], has_switched: true, now)
-}
-
-// Follows a hub that a person switched by hand. A hub also reports a change when it wakes on its
-// last input or follows a refused box. That's undone, unless the hub itself is the choice, and so
-// has no input to go back to.
-fn Director.hear_reroute(edit self, source: Place, now: MonotonicTime) {
-  claim (@goal.choice() is none) == ((old @goal).choice() is none)
-  claim @goal.choice() == (old @goal).choice() or is_count_fresh(@answers)
-  claim records_signs(@tree, old @tree, none, now)
-  claim is_same_shutdown(@goal, old @goal, false)
-  claim has_done_nothing(@goal, old @goal, source, now)
-  claim has_same_power(@tree, old @tree)
-  claim if old @goal is :watch(before) and before.is_step(source, old @tree, now) {
-    @goal is :watch(after) and after.source == source and after.is_stepping(place.parent(source))
-  }
-
-  claim if old @goal is :watch(before) and before.is_stray_report(source, now) {
-    @goal.choice() == before.source
-  }
-
-  claim handles_side_report(place.parent(source), @goal, old @goal, @answers, old @answers, now)
-
-  :watch(current) = edit @goal else return
-  hub = place.parent(source)
-  is_hub_chosen = current.is_chosen_hub(hub)
-  prove if is_hub_chosen {
-    not current.is_stepping(hub) and not place.carries(source, hub)
-  }
-
-  is_choice = place.carries(source, current.source)
-    or (place.may_show(current.source, source) and not is_hub_chosen)
-
-  // A hub that's in use for the picture is followed once the room has settled. Any other could
-  // answer for ever, so its answers are counted as a box's are.
-  is_on_way = place.carries(hub, current.source)
-  is_in_use = current.is_hub_in_use(hub, @tree, now)
-  is_counted = not (is_choice or is_hub_chosen or (is_on_way and is_in_use))
-  if is_counted { @answers.note_claim(hub, now) }
-  needs_route = not is_counted or @answers.needs_route(hub)
-
-  // Such a report mustn't use up an order, or that order's real echo would look like a sure press.
-  if not is_choice and current.rebuffs.explains(source, now) {
-    current.rebuffs.note_followed(source, now)
-    if not is_hub_chosen {
-      current.restore(needs_route and current.rebuffs.is_route_owed(source, @answers, now))
-    }
-
-    return
-  }
-
-  current.rebuffs.note_hub_moved()
-  order = current.echoes.match_order(source, now)
-
-  // A hub that repeats itself is echoing, so its report before may not have been a press either.
-  if source == current.source and current.is_stepping(hub) {
-    if current.rebuffs.may_have_moved(hub, current.source, now) { return }
-    pressed = current.echoes.hear_repeat(source, order) else return
-    @obey(:watch(current.stepped(pressed, none, now)), now)
-    return
-  }
-
-  if is_choice { return }
-
-  // A hub that the route gives no input may answer it with whichever it's on.
-  is_answer = if is_hub_chosen {
-    current.route.was_just_sent(now)
-  } else {
-    not is_on_way and @answers.is_expected(now)
-  }
-
-  was_set_off = current.jobs.is_room_changing(current.source, now) or is_answer
-  is_by_hand = current.is_stepping(hub) or (is_in_use and not was_set_off)
-  if is_by_hand {
-    @obey(:watch(current.stepped(source, order, now)), now)
-  } else if not is_hub_chosen {
-    current.restore(needs_route)
-  }
 }
 
 // The command itself is never sent again, since the viewer may have chosen something else by now.

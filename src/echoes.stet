@@ -8,8 +8,16 @@ import ./power { longest_reply, longest_wake }
 // A viewer who's still stepping presses again within this time.
 const lull = 2s
 
-// A command that put a hub on an input. It's a route unless it was for that hub alone.
-pub type Order { input: Place, pub readonly is_switch: Bool, sent_at: MonotonicTime }
+pub type Kind =
+  | route
+  | switch
+  // A switch that has been echoed, and stays on the list in place of an older order.
+  | stand_in
+
+// A command that put a hub on an input.
+pub type Order { input: Place, pub readonly kind: Kind, sent_at: MonotonicTime }
+
+fn Order.may_be_echoed(self, now: MonotonicTime) -> Bool { now <= @sent_at + longest_wake }
 
 pub type Echoes {
   // The orders that a hub may yet report, oldest first.
@@ -30,26 +38,39 @@ pub fn Echoes.note_order(edit self, source: Place, hub: Place?, now: MonotonicTi
   @write_off_orders(now)
   for input in path_to(source) {
     if hub is some(only) and only != parent(input) { continue }
-    @orders.push(Order { input, is_switch: hub is not none, sent_at: now })
+    @orders.push(Order { input, kind: if hub is none { :route } else { :switch }, sent_at: now })
   }
 }
 
-// Returns the order that a report of this input may be the echo of. Each explains only one report.
-pub fn Echoes.match_order(edit self, input: Place, now: MonotonicTime) -> Order? {
-  @write_off_orders(now)
-  oldest = @orders.remove(try @orders.find_where(order => order.input == input))
-  if oldest.is_switch { return oldest }
+// Returns the order that a report of this input may be the echo of. A hub may echo its switches and
+// not its routes, so that's the oldest switch if there is one, and otherwise the oldest order.
+pub fn Echoes.order_for(self, input: Place, now: MonotonicTime) -> Order? {
+  var oldest: Order? = none
+  for order in @orders {
+    if order.input != input or not order.may_be_echoed(now) { continue }
+    if order.kind is :switch { return order }
+    if oldest is none { oldest = order }
+  }
 
-  // A hub may echo its switches and not its routes. But it's always the oldest order that goes, or
-  // one that's left could be written off before its echo comes.
-  edit switch =
-    @orders.first_where(order => order.input == input and order.is_switch) else return oldest
-  switch.is_switch = false
-  Order { ..switch, is_switch: true }
+  oldest
+}
+
+// Records a report of this input, since each order explains only one. It's always the oldest order
+// that leaves the list, or one that's left could be written off before its echo comes. So if the
+// report is put down to a later switch, that stands in for the oldest from now on.
+pub fn Echoes.use_up_order(edit self, input: Place, now: MonotonicTime) {
+  @write_off_orders(now)
+  oldest = @orders.find_where(order => order.input == input) else return
+  if edit @orders.first_where(order => order.input == input and order.kind is :switch)
+      is some(echoed) {
+    echoed.kind = :stand_in
+  }
+
+  _ = @orders.remove(oldest)
 }
 
 fn Echoes.write_off_orders(edit self, now: MonotonicTime) {
-  @orders.retain(order => now <= order.sent_at + longest_wake)
+  @orders.retain(order => order.may_be_echoed(now))
 }
 
 pub fn Echoes.note_press(edit self, input: Place) {
@@ -72,7 +93,7 @@ pub fn Echoes.note_doubt(edit self, order: Order, now: MonotonicTime) -> Duratio
 }
 
 pub fn Echoes.may_echo_switch(self, hub: Place) -> Bool {
-  @orders.any(order => order.is_switch and parent(order.input) == hub)
+  @orders.any(order => order.kind is :switch and parent(order.input) == hub)
 }
 
 // Takes in a report of the input that the hub was already on, which no press gives. If the hub has

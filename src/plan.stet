@@ -3,7 +3,7 @@
 // There's no queue of commands. Each is worked out when the wire is free, from the plan and the
 // tree, and a new choice replaces the whole plan. So nothing can be left over from an earlier one.
 
-import ./echoes { Echoes, Order }
+import ./echoes { Echoes }
 import ./handover { Handover }
 import ./jobs { Jobs, first_command }
 import ./messages { Command, InputSwitch, Output, Status, retry_pause }
@@ -35,7 +35,7 @@ pub type Plan {
 
   // The viewer chose the source with the button of the hub that it's plugged into, and that hub
   // hasn't gone off since.
-  is_by_hand: Bool = false,
+  pub readonly is_by_hand: Bool = false,
   // What else could explain a hub's report. These outlast a choice that's made in that way.
   pub rebuffs: Rebuffs = Rebuffs.new(),
   pub echoes: Echoes = Echoes.new(),
@@ -53,37 +53,17 @@ pub fn Plan.following(device: Device, now: MonotonicTime) -> Plan {
   following
 }
 
-// Makes a plan for the input that a hub seems to have been switched to by hand. Its report may only
-// be the echo of `order`.
-pub fn Plan.stepped(self, input: Place, order: Order?, now: MonotonicTime) -> Plan {
+// Makes a plan for the input that a hub was switched to by hand, which begins after `pause`.
+pub fn Plan.stepped(self, input: Place, pause: Duration, now: MonotonicTime) -> Plan {
   claim result.source == input
 
-  var stepped = Plan {
+  Plan {
     ..Plan.new(input, now),
+    paused_until: now + pause,
     is_by_hand: true,
     rebuffs: @rebuffs,
     echoes: @echoes,
   }
-
-  hub = place.parent(input)
-  stepped.rebuffs.note_step(hub, @source)
-
-  // The run of presses may have begun on another hub, and two can pass their echoes back and forth.
-  if order is some(echoed) and @is_by_hand {
-    stepped.paused_until = now + stepped.echoes.note_doubt(echoed, now)
-  } else {
-    stepped.echoes.note_press(input)
-  }
-
-  // It's there already. If it were told so, it might report that after the viewer's next press. But
-  // if it may be echoing an earlier switch, it's told at once, so that its last report is right.
-  is_switch_owed = @jobs.at(hub) is :awake and input_toward(hub, @source) is not none
-  is_told = is_switch_owed or (order?.is_switch else false) or @echoes.may_echo_switch(hub)
-  if @jobs.is_up(hub) {
-    if is_told { stepped.jobs.switch_again(hub) } else { stepped.jobs.note_switched(hub) }
-  }
-
-  stepped
 }
 
 // Makes a plan that checks everything again, for a source that's asked for the screen once more.
@@ -353,8 +333,6 @@ pub spec fn Plan.has_same_progress(self, before: Plan) -> Bool {
   identical(self, Plan { ..before, jobs: @jobs }) and @jobs.has_same_progress(before.jobs)
 }
 
-pub fn Plan.is_chosen_hub(self, hub: Place) -> Bool { hub == @source and hub != place.television }
-
 // Returns whether each change that this hub reports is taken for another press of its button.
 pub fn Plan.is_stepping(self, hub: Place) -> Bool { @is_by_hand and hub == place.parent(@source) }
 
@@ -383,17 +361,6 @@ pub spec fn Plan.is_stray_report(self, input: Place, now: MonotonicTime) -> Bool
 
 spec fn Plan.could_have_moved(self, hub: Place, now: MonotonicTime) -> Bool {
   @jobs.is_room_changing(@source, now) or (hub == @source and now <= @route.sent_at + 10s)
-}
-
-// Returns whether the hub at this place is in use, and is on as far as anyone can tell. One that
-// never announces itself, or never answers, is never seen to come up.
-pub fn Plan.is_hub_in_use(self, hub: Place, tree: Tree, now: MonotonicTime) -> Bool {
-  if @jobs.is_up(hub) { return true }
-  if not path_to(@source).has(hub) { return false }
-  device = tree.at(hub) else return @jobs.at(hub) is :not_started
-  @jobs.at(hub) is :waking(attempt)
-    and now >= attempt.ends_at
-    and device.power.belief is not :asleep
 }
 
 // Returns whether something other than its own start could explain a claim from this place.

@@ -566,7 +566,7 @@ fn Director.disconnect(edit self, index: Size, now: MonotonicTime) {
   claim follows_absent_bar(@sound, old @sound, old @tree, :left((old @tree).devices[index].address))
 
   device = @tree.devices[index]
-  @goal.note_gone(device, device.power.dispute?.heard_at else now, now)
+  @goal.note_gone(device, device.power.first_news_at(now), now)
   if device.address == messages.sound_bar { @sound.note_bar_departure(device) }
   @tree.remove(index)
 }
@@ -587,27 +587,22 @@ fn Director.hear_power(edit self, index: Size, status: PowerStatus, now: Monoton
 
   edit device = @tree.devices[index]
   was_asleep = device.power.belief is :asleep
-  disputed_at = device.power.dispute?.heard_at
-  device.power.hear(status, now)
+  news = device.power.hear(status, now)
 
-  if device.power.belief is not :awake { @goal.note_gone(device, disputed_at else now, now) }
+  if device.power.belief is not :awake { @goal.note_gone(device, news.heard_at, now) }
   if device.power.belief is :asleep {
     if was_asleep { return }
     device.record.note_asleep(now)
-
-    // The news may be older than a press that turned it on again.
-    may_be_restarting = (disputed_at else now) <= device.power.restarted_at + power.longest_reply
-    if may_be_restarting { @watch_if_hub(index, now) }
+    if device.power.may_have_restarted(news.heard_at) { @watch_if_hub(index, now) }
     return
   }
 
   if was_asleep { idle.note_waking(edit device, @goal, now) }
   if status is :on { @goal.note_awake(device, now) }
 
-  // A bar that's on after all may have been off meanwhile, and forgotten what it was told.
-  is_settled = disputed_at is not none and device.power.dispute is none
-  if is_settled and device.address == messages.sound_bar {
-    @sound.note_bar_power(:asleep, device.power.belief, now)
+  // A bar that may have been off meanwhile is told again to play the sound, or to let go of it.
+  if news.ends_dispute and device.address == messages.sound_bar {
+    if device.power.belief is :awake { @sound.note_bar_up(now) }
     if edit @goal is :watch(current) { current.handover.repeat() }
   }
 }
@@ -951,7 +946,11 @@ fn Director.note_sent(edit self, command: Command) {
   match command {
     :television_on => @is_television_on = true
     :television_off => @is_television_on = false
-    :ask_power(address) => @tree.addressee(address).power.note_question(@now)
+    :ask_power(address) => {
+      edit device = @tree.addressee(address)
+      device.power.take_silence_for_standby(@now)
+      device.power.note_question(@now)
+    }
     :power_on(address) => @tree.addressee(address).power.note_power_on(@now)
     :toggle_power(address) => @tree.addressee(address).power.note_toggle(@now)
     :standby(address) => @tree.addressee(address).power.note_standby(@now)

@@ -87,7 +87,11 @@ pub fn Goal.note_sent(edit self, command: Command, tree: Tree, now: MonotonicTim
   :watch(current) = edit self else return
   match command {
     :show_input(_) => current.note_input_shown()
-    :ask_power(address) => current.note_question(tree.addressee(address), now)
+    :ask_power(address) => {
+      device = tree.addressee(address)
+      current.note_silence(device, now)
+      current.jobs.note_question(device, now)
+    }
     :power_on(address) | :toggle_power(address) =>
       current.jobs.note_wake(tree.addressee(address), now)
     :switch_input(switch) => current.note_switched(tree.addressee(switch.address).place, now)

@@ -171,12 +171,11 @@ fn Plan.second_look(self, device: Device, now: MonotonicTime) -> Command? {
 pub fn Plan.note_input_shown(edit self) { @is_input_shown = true }
 pub fn Plan.note_claim(edit self) { @route.release() }
 
-pub fn Plan.note_question(edit self, device: Device, now: MonotonicTime) {
+// Records that a device which was up has gone off, if its silence has just been taken for standby.
+pub fn Plan.note_silence(edit self, device: Device, now: MonotonicTime) {
   if @jobs.is_up(device.place) and device.power.belief is not :awake {
-    @note_gone(device, device.power.dispute?.heard_at else now, now)
+    @note_gone(device, device.power.first_news_at(now), now)
   }
-
-  @jobs.note_question(device, now)
 }
 
 pub fn Plan.note_switched(edit self, location: Place, now: MonotonicTime) {

@@ -1,4 +1,13 @@
 // What's known about one device's power, and how slow the device has turned out to be.
+//
+// A report doesn't say when it was true, and an answer can be 10 s late. So a report is tested in
+// two ways, and a third keeps those tests from hiding a device that has really gone off:
+// 1. `late_until`: has it been overtaken by the device's own "on"? Then it's set aside.
+// 2. `changed_at`: is it from before a press, a claim or a command? Then it's out of date, and only
+//    some of it is believed. Any other report is believed in full.
+// 3. `dispute`: whatever those decide, an "off" from a device that seemed on and was just asked is
+//    put on record. The device is asked again once no earlier answer can be on its way. An "on"
+//    then ends the dispute. If it's off, that counts as heard when it first said so.
 
 import ./messages { PowerKey }
 import ./power_rules
@@ -31,7 +40,18 @@ pub const long_ago = MonotonicTime.distant_past()
 
 // A report that a device is off, while answers to questions may be on their way. Nobody knows
 // whether that or its "on" is the newer news, until it has been heard from after `until`.
-pub data Dispute { heard_at: MonotonicTime, until: MonotonicTime }
+pub type Dispute { heard_at: MonotonicTime, until: MonotonicTime }
+
+// How far a report can be believed. The first that fits wins.
+type Weight = overtaken | out_of_date | current
+
+// What a report means for the rest of the library, besides the new belief.
+pub data News {
+  // If the device no longer seems to be on, when the first news of that came.
+  heard_at: MonotonicTime,
+  // It says that it's on after all. It may have been off meanwhile, and forgotten what it was told.
+  ends_dispute: Bool,
+}
 
 pub type Power {
   pub readonly belief: Belief = :unknown,
@@ -51,10 +71,10 @@ pub type Power {
   pub readonly asked_at: MonotonicTime = long_ago,
   // When it was last sent a command that may have turned it off.
   pub readonly maybe_turned_off_at: MonotonicTime = long_ago,
-  // An answer to a question from before this time is out of date.
-  pub readonly changed_at: MonotonicTime = long_ago,
   // Until then, a report may answer a question from before the device said that it had come up.
   pub readonly late_until: MonotonicTime = long_ago,
+  // An answer to a question from before this time is out of date.
+  pub readonly changed_at: MonotonicTime = long_ago,
   pub readonly dispute: Dispute? = none,
   // The start of a wake that's being timed.
   waking_since: MonotonicTime? = none,
@@ -79,6 +99,20 @@ pub fn Power.wake_allowance(self) -> Duration {
 }
 
 pub fn Power.may_be_on(self) -> Bool { @belief is not :asleep or @started_at is not none }
+
+// Returns whether the device is believed to be on, and hasn't just said otherwise.
+pub fn Power.is_surely_on(self) -> Bool { @belief is :awake and @dispute is none }
+
+// Returns when the first news came that the device is off, if it's found to be off or gone now.
+pub fn Power.first_news_at(self, now: MonotonicTime) -> MonotonicTime {
+  @dispute?.heard_at else now
+}
+
+// Returns whether news of its going off, heard at this time, may be older than a press that turned
+// it on again.
+pub fn Power.may_have_restarted(self, heard_at: MonotonicTime) -> Bool {
+  heard_at <= @restarted_at + longest_reply
+}
 
 // Returns whether the device has shown a sign of starting since the library last tried to wake it.
 pub fn Power.has_stirred(self) -> Bool { @started_at is some(time) and time > @woken_at }
@@ -141,13 +175,16 @@ pub fn Power.was_just_woken(self, now: MonotonicTime) -> Bool { now <= @woken_at
 // Returns how long to wait before trying to wake the device again.
 pub fn Power.retry_interval(self) -> Duration { max(@wake_time else 0s, falling_asleep) }
 
+// Believes a disputed "off" if the device has ignored being asked again, since some answer nothing
+// in standby. This has to come before the next question, which writes the ignored one off.
+pub fn Power.take_silence_for_standby(edit self, now: MonotonicTime) {
+  if @has_ignored_recheck(now) { @belief = :asleep }
+}
+
 pub fn Power.note_question(edit self, now: MonotonicTime) {
   // If nobody was watching, the device may have come up long before it's now seen to.
   watched_at = max(max(@asked_at, @woken_at), @returned_at)
   if now > watched_at + @patience() + longest_reply { @waking_since = none }
-
-  // Some devices answer nothing in standby.
-  if @has_ignored_recheck(now) { @belief = :asleep }
 
   @write_off_questions(now)
   @questions.push(now)
@@ -224,35 +261,48 @@ pub fn Power.note_lost_standby(edit self) {
   @checked_at = none
 }
 
-// Takes in a report of the device's power, unless something has happened since it was asked for.
-pub fn Power.hear(edit self, status: PowerStatus, now: MonotonicTime) {
+// Takes in a report of the device's power.
+pub fn Power.hear(edit self, status: PowerStatus, now: MonotonicTime) -> News {
   claim power_rules.follows_report(self, old self, status, now)
   claim power_rules.keeps_start(self, old self)
 
+  heard_at = @first_news_at(now)
+  was_disputed = @dispute is not none
   asked_at = @match_question(now)
+  as_of = asked_at else now
   @checked_at = none
-  may_be_late = now <= @late_until
-  is_off = status is :standby | :turning_off
-  if is_off { @said_off_at = now }
-  seemed_on = @belief is :awake or (@belief is :unknown and @started_at is none)
-  if is_off and seemed_on and @was_just_asked(now) {
-    @dispute = Dispute { heard_at: now, until: @asked_at + longest_reply }
+  if status is :standby | :turning_off { @note_off(now) }
+
+  match @weigh(status, as_of, now) {
+    :overtaken => {}
+    :out_of_date => @believe_in_part(status, as_of, now)
+    :current => @believe(status, asked_at, now)
   }
 
-  if may_be_late and @belief is :awake and status is not :on { return }
+  News { heard_at, ends_dispute: was_disputed and @dispute is none }
+}
 
-  as_of = asked_at else now
-  if as_of < @changed_at {
-    // A press is no reason to doubt that it's on, though it may still be starting afresh.
-    is_believed = as_of >= @maybe_turned_off_at + falling_asleep
-    if status is :on and (is_believed or @started_at is not none) { @note_on(now) }
-    if status is :on and is_believed { @wake_up(now) }
+// `as_of` is the earliest time that the report may be from.
+fn Power.weigh(self, status: PowerStatus, as_of: MonotonicTime, now: MonotonicTime) -> Weight {
+  if now <= @late_until and @belief is :awake and status is not :on { return :overtaken }
+  if as_of < @changed_at { :out_of_date } else { :current }
+}
 
+fn Power.believe_in_part(edit self, status: PowerStatus, as_of: MonotonicTime, now: MonotonicTime) {
+  if status is not :on {
     // It may not be out of date after all, if the question's real answer was lost.
-    if @belief is :awake and status is not :on { @belief = :unknown }
+    if @belief is :awake { @belief = :unknown }
     return
   }
 
+  // A press is no reason to doubt that it's on, though it may still be starting afresh.
+  is_believed = as_of >= @maybe_turned_off_at + falling_asleep
+  if is_believed or @started_at is not none { @note_on(now) }
+  if is_believed { @wake_up(now) }
+}
+
+// `asked_at` is when the question was asked, if the report is an answer.
+fn Power.believe(edit self, status: PowerStatus, asked_at: MonotonicTime?, now: MonotonicTime) {
   match status {
     :on => {
       @note_on(now)
@@ -272,8 +322,18 @@ pub fn Power.hear(edit self, status: PowerStatus, now: MonotonicTime) {
     :standby => {
       @belief = :asleep
       is_past_hold = asked_at is some(time) and time >= @toggle_hold_until
-      if is_past_hold and not may_be_late { @checked_at = now }
+      if is_past_hold and now > @late_until { @checked_at = now }
     }
+  }
+}
+
+// Records a report of "off", whether or not it's believed. It's disputed if it may be a late
+// answer.
+fn Power.note_off(edit self, now: MonotonicTime) {
+  @said_off_at = now
+  seemed_on = @belief is :awake or (@belief is :unknown and @started_at is none)
+  if seemed_on and @was_just_asked(now) {
+    @dispute = Dispute { heard_at: now, until: @asked_at + longest_reply }
   }
 }
 

@@ -113,15 +113,17 @@ pub fn Sound.note_bar_power(edit self, before: Belief?, after: Belief?, now: Mon
 
   if after is none | some(:asleep | :waking) { @is_left_playing = false }
   if after is some(:asleep) { @release_at = none }
-  if after is some(:awake) and before is not some(:awake) {
-    @grip = :may_have_it
-    @release_from(now)
-  }
+  if after is some(:awake) and before is not some(:awake) { @note_bar_up(now) }
+}
+
+// Records that the bar has come up, or may have, and so remembers nothing that it was told.
+pub fn Sound.note_bar_up(edit self, now: MonotonicTime) {
+  @grip = :may_have_it
+  @release_from(now)
 }
 
 pub fn Sound.note_bar_departure(edit self, bar: Device) {
-  is_on = bar.power.belief is :awake and bar.power.dispute is none
-  if is_on and @output is :bar { @playing_away_at = bar.place }
+  if bar.power.is_surely_on() and @output is :bar { @playing_away_at = bar.place }
 }
 
 pub fn Sound.note_turned_off(edit self) { @playing_away_at = none }

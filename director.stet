@@ -3,7 +3,7 @@
 // A panic would end the daemon.
 must only panic explicitly
 
-import ./src/answers { Answers }
+import ./src/exchanges { Answers }
 import ./src/goal { Goal }
 import ./src/hub_reports
 import ./src/idle
@@ -17,7 +17,7 @@ import ./src/power { Belief, PowerStatus }
 import ./src/power_rules { follows_command, follows_event, has_same_power }
 import ./src/rules { is_same_shutdown, is_spare, suits }
 import ./src/screen_rules {
-  counts_claim, handles_side_report, is_count_fresh, is_owed_screen, is_route_done, keeps_presses,
+  counts_answer, handles_side_report, is_count_fresh, is_owed_screen, is_route_done, keeps_presses,
   records_signs, shows_person, takes_screen_back, wakes_no_other,
 }
 import ./src/shutdown { Shutdown }
@@ -181,7 +181,7 @@ export fn Director.report(edit self, event: Event, uptime: Duration) fails Refus
   claim if succeeds
       and event is :claimed_screen(source)
       and not shows_person(source, old @tree, @now) {
-    counts_claim(source, @answers, old @answers, @now)
+    counts_answer(source, @answers, old @answers, @now)
       and if @answers.count(source) > 5 { is_route_done(@goal) == is_route_done(old @goal) }
   }
 
@@ -643,7 +643,7 @@ fn Director.hear_claim(edit self, source: Place, now: MonotonicTime) {
   }
 
   claim if not shows_person(source, old @tree, now) {
-    counts_claim(source, @answers, old @answers, now)
+    counts_answer(source, @answers, old @answers, now)
       and if @answers.count(source) > 5 { is_route_done(@goal) == is_route_done(old @goal) }
   }
 
@@ -652,7 +652,7 @@ fn Director.hear_claim(edit self, source: Place, now: MonotonicTime) {
   claim has_done_nothing(@goal, old @goal, none, now)
   claim follows_event(@tree, old @tree, :claimed_screen(source), now)
 
-  @answers.note_claim(source, now)
+  @answers.note_claim_or_report(source, now)
   index = @tree.find_at(source) else {
     @goal.refuse(source, @answers.needs_route(source), now)
     prove takes_screen_back(source, @goal, @answers)
@@ -896,7 +896,7 @@ fn Director.follow(edit self, index: Size, now: MonotonicTime) {
   source = @tree.devices[index].place
   if @goal is :watch(current) and current.source == source {
     record = @tree.devices[index].record
-    may_be_answer = current.route.may_be_answered(now) or @answers.is_expected(now)
+    may_be_answer = current.route.rally.may_be_answered(now) or @answers.is_expected(now)
     if @answers.note_renewal(may_be_answer, record.was_pressed(now)) { @sound.note_choice(now) }
     @pursue(:watch(current.renewed(@tree.devices[index], @tree, now)))
 

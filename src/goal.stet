@@ -45,7 +45,11 @@ pub fn Goal.may_show(self, source: Place) -> Bool {
 
 pub fn Goal.standing(self, source: Place, now: MonotonicTime) -> Standing {
   if not @may_show(source) { return :uninvited }
-  if self is :watch(current) and current.route.may_be_answered(now) { :prompted } else { :invited }
+  if self is :watch(current) and current.route.rally.may_be_answered(now) {
+    :prompted
+  } else {
+    :invited
+  }
 }
 
 // Returns whether other devices going on or off, or a route, could explain a claim from `source`.

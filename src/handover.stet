@@ -1,13 +1,10 @@
 // Giving the sound bar the sound of the chosen source. Unlike sound.stet's, this state is part of a
 // plan, and begins again with each choice.
 
+import ./exchanges { Comebacks }
 import ./messages { retry_pause }
 import ./place { Place, carries }
 import ./power { long_ago, longest_reply }
-
-// A bar that answers a route or the sound by taking the sound, and says "standby" when it's asked,
-// seems to come up again and again. It's only sent those this many times.
-const most_comebacks = 5
 
 // Whether the viewer has called for the bar since they chose the source, by making it the output.
 type Call =
@@ -20,8 +17,7 @@ pub type Handover {
   pub readonly is_sent: Bool = false,
   held_until: MonotonicTime = long_ago,
   call: Call = :not_called,
-  // How many times the bar has come up by taking the sound, while it was being asked.
-  comebacks: Int = 0,
+  pub comebacks: Comebacks = Comebacks.new(),
 }
 
 pub fn Handover.new() -> Handover { Handover {} }
@@ -51,11 +47,4 @@ pub fn Handover.note_call(edit self, bar: Place?, now: MonotonicTime) {
   @call = if bar is some(location) { :called(location, now) } else { :called_with_no_bar }
 }
 
-pub fn Handover.note_bar_arrival(edit self) { @comebacks = 0 }
-
-// Counts a comeback, and returns whether the bar still gets the route and the sound for it.
-pub fn Handover.note_comeback(edit self) -> Bool {
-  if @comebacks >= most_comebacks { return false }
-  @comebacks += 1
-  true
-}
+pub fn Handover.note_bar_arrival(edit self) { @comebacks = Comebacks.new() }

@@ -4,8 +4,8 @@
 // claimed the screen, when it wakes on its last input, when it answers a route and when it echoes a
 // command. Only a press should change the choice.
 
-import ./answers { Answers }
 import ./echoes { Order }
+import ./exchanges { Answers }
 import ./place { Place, carries, input_toward, may_show, parent, path_to, television }
 import ./plan { Plan }
 import ./tree { Tree }
@@ -107,7 +107,7 @@ fn may_be_press(hub: Place, plan: Plan, answers: Answers, tree: Tree, now: Monot
 
 // A hub that the route gives no input may answer it with whichever it's on.
 fn may_be_answering(hub: Place, plan: Plan, answers: Answers, now: MonotonicTime) -> Bool {
-  if is_chosen(hub, plan) { return plan.route.was_just_sent(now) }
+  if is_chosen(hub, plan) { return plan.route.rally.expects_answer(now) }
   not carries(hub, plan.source) and answers.is_expected(now)
 }
 
@@ -139,7 +139,7 @@ fn undo(
   if carries(hub, plan.source) and is_in_use(hub, plan, tree, now) {
     plan.restore(wants_route)
   } else {
-    answers.note_claim(hub, now)
+    answers.note_claim_or_report(hub, now)
     plan.restore(wants_route and answers.needs_route(hub))
   }
 }

@@ -10,7 +10,7 @@ import ./messages { Command, InputSwitch, Output, Status, retry_pause }
 import ./place { Place, input_toward, path_to }
 import ./power
 import ./rebuffs { Rebuffs }
-import ./route { Relapses, Route }
+import ./route { Route }
 import ./rules { brings_up }
 import ./status_rules
 import ./tree { Device, Tree }
@@ -31,7 +31,6 @@ pub type Plan {
   was_source_off: Bool = false,
   // Until then, a device that's reported off may have gone off before the viewer asked for it.
   old_news_until: MonotonicTime = power.long_ago,
-  relapses: Relapses = Relapses.new(),
 
   // The viewer chose the source with the button of the hub that it's plugged into, and that hub
   // hasn't gone off since.
@@ -71,14 +70,13 @@ pub fn Plan.renewed(self, device: Device, tree: Tree, now: MonotonicTime) -> Pla
   var renewed = Plan {
     ..Plan.following(device, now),
     route: @route.renewed(now),
-    relapses: @relapses,
     rebuffs: @rebuffs,
     echoes: @echoes,
   }
 
   // A claim that may only be an answer isn't another way of choosing.
   renewed.is_by_hand =
-    @is_by_hand and @route.may_be_answered(now) and not device.record.was_pressed(now)
+    @is_by_hand and @route.rally.may_be_answered(now) and not device.record.was_pressed(now)
 
   // A viewer who turned only the sound bar off may want the television's speakers.
   may_bar_be_on = tree.sound_bar() is some(bar) and bar.power.belief is not :asleep
@@ -186,7 +184,6 @@ pub fn Plan.note_switched(edit self, location: Place, now: MonotonicTime) {
 
 pub fn Plan.note_routed(edit self, now: MonotonicTime) {
   @route.note_sent(now)
-  @relapses.note_route(now)
   @rebuffs.note_hub_moved()
   @echoes.note_order(@source, none, now)
 }
@@ -205,7 +202,7 @@ pub fn Plan.note_sound_taken(edit self, bar: Device, output: Output, now: Monoto
   if not (is_wanted and @is_newly_up(bar)) { return }
   is_comeback = @jobs.at(bar.place) is :waking(_)
   @note_up(bar, now)
-  if is_comeback and not @handover.note_comeback() { return }
+  if is_comeback and not @handover.comebacks.note_another() { return }
   @repeat_missed(bar, needs_route: true)
 }
 
@@ -239,10 +236,7 @@ pub fn Plan.note_gone(edit self, device: Device, heard_at: MonotonicTime, now: M
     @was_source_off = false
   }
 
-  if place.carries(device.place, @source) and @relapses.note_loss(@route, now) {
-    if device.place == @source { @route.forget() }
-    @route.reopen()
-  }
+  if place.carries(device.place, @source) { @route.note_loss(device.place == @source, now) }
 
   is_old_news =
     heard_at < @old_news_until or @handover.recent_call(device.place, heard_at) is not none
@@ -313,7 +307,7 @@ pub fn Plan.resend_sound_later(edit self, now: MonotonicTime) {
 }
 
 // Any box can reject a route, and may go on doing so. So the sound doesn't wait for the next one.
-pub fn Plan.reroute_later(edit self, now: MonotonicTime) { @route.restore_at(now + retry_pause) }
+pub fn Plan.reroute_later(edit self, now: MonotonicTime) { @route.restore(now + retry_pause) }
 
 // All that was done for the picture in `before` still is, and nothing else counts as done.
 pub spec fn Plan.has_same_picture(self, before: Plan) -> Bool {
@@ -359,12 +353,13 @@ pub spec fn Plan.is_stray_report(self, input: Place, now: MonotonicTime) -> Bool
 }
 
 spec fn Plan.could_have_moved(self, hub: Place, now: MonotonicTime) -> Bool {
-  @jobs.is_room_changing(@source, now) or (hub == @source and now <= @route.sent_at + 10s)
+  @jobs.is_room_changing(@source, now)
+    or (hub == @source and now <= @route.rally.prompted_at() + 10s)
 }
 
 // Returns whether something other than its own start could explain a claim from this place.
 pub fn Plan.may_have_set_off(self, location: Place, now: MonotonicTime) -> Bool {
-  if place.may_show(@source, location) and @route.was_just_sent(now) { return true }
+  if place.may_show(@source, location) and @route.rally.expects_answer(now) { return true }
   if location == @source {
     @jobs.are_others_changing(@source, now)
   } else {

@@ -1,7 +1,7 @@
 // Claims that were just refused. A hub follows whichever box claims the screen, and may report that
 // in the same words as a press of its button.
 
-import ./answers { Answers }
+import ./exchanges { Answers }
 import ./place { Place, carries, is_on_the_way, may_show }
 import ./power { longest_reply }
 

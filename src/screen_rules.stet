@@ -1,6 +1,6 @@
 // Who gets the screen, and what a box that wakes by itself can't do. Nothing here is ever built.
 
-import ./answers { Answers }
+import ./exchanges { Answers }
 import ./goal { Goal }
 import ./intent { Record }
 import ./messages { Event }
@@ -50,9 +50,9 @@ pub spec fn takes_screen_back(source: Place, goal: Goal, answers: Answers) -> Bo
   }
 }
 
-// This box's count goes up, as far as six, if it has claimed within 10 s after a route, and
+// The count of this box or hub goes up, as far as six, if it's heard within 10 s after a route, and
 // otherwise starts again. The other counts stay.
-pub spec fn counts_claim(
+pub spec fn counts_answer(
   source: Place,
   after: Answers,
   before: Answers,
@@ -79,7 +79,7 @@ pub spec fn handles_side_report(
     not is_on_the_way(hub, source) and (source == television or not is_on_the_way(source, hub))
   if not is_aside or now > earlier.routed_at + 10s { return true }
   after.choice() == source
-    and counts_claim(hub, answers, earlier, now)
+    and counts_answer(hub, answers, earlier, now)
     and if answers.count(hub) > 5 { is_route_done(after) == is_route_done(before) }
 }
 

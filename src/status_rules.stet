@@ -83,7 +83,8 @@ pub spec fn fits(command: Command, goal: Goal, tree: Tree, is_television_on: Boo
 pub spec fn has_only_done(sent: Command?, after: Goal, before: Goal, tree: Tree) -> Bool {
   :watch(plan) = after else return true
   :watch(earlier) = before else return false
-  is_route_kept = (plan.route.sent_at == earlier.route.sent_at or plan.route.sent_at == long_ago)
+  is_route_kept = (plan.route.rally.prompted_at() == earlier.route.rally.prompted_at()
+      or plan.route.rally.prompted_at() == long_ago)
     and (earlier.route.is_done() or not plan.route.is_done())
 
   (sent is some(:show_input(_)) or earlier.is_input_shown or not plan.is_input_shown)
@@ -119,11 +120,12 @@ pub spec fn has_done_nothing(after: Goal, before: Goal, input: Place?, now: Mono
       (earlier.is_input_shown or not plan.is_input_shown)
         and (earlier.handover.is_sent or not plan.handover.is_sent)
         and (earlier.route.is_done()
-          or now <= earlier.route.sent_at + 90s
+          or now <= earlier.route.rally.prompted_at() + 90s
           or not plan.route.is_done())
-        and (plan.route.sent_at == earlier.route.sent_at or plan.route.sent_at == long_ago)
+        and (plan.route.rally.prompted_at() == earlier.route.rally.prompted_at()
+          or plan.route.rally.prompted_at() == long_ago)
     } else {
       not (plan.is_input_shown or plan.handover.is_sent or plan.route.is_done())
-        and plan.route.sent_at == long_ago
+        and plan.route.rally.prompted_at() == long_ago
     }
 }

@@ -3,9 +3,11 @@
 // A panic would end the daemon.
 must only panic explicitly
 
+import ./src/choice_rules { suits }
 import ./src/exchanges { Answers }
 import ./src/goal { Goal }
 import ./src/hub_reports
+import ./src/hub_rules { handles_side_report, is_step, is_stray_report }
 import ./src/idle
 import ./src/intent { Verdict }
 import ./src/messages {
@@ -15,21 +17,20 @@ import ./src/place { Place }
 import ./src/plan { Plan }
 import ./src/power { Belief, PowerStatus }
 import ./src/power_rules { follows_command, follows_event, has_same_power }
-import ./src/rules { is_same_shutdown, is_spare, suits }
 import ./src/screen_rules {
-  counts_answer, handles_side_report, is_count_fresh, is_owed_screen, is_route_done, keeps_presses,
-  records_signs, shows_person, takes_screen_back, wakes_no_other,
+  counts_answer, is_count_fresh, is_owed_screen, is_route_done, keeps_presses, records_signs,
+  shows_person, takes_screen_back, wakes_no_other,
 }
 import ./src/shutdown { Shutdown }
+import ./src/sleep_rules { is_part_of_shutdown, is_same_shutdown, is_spare, is_switched_away }
 import ./src/sound { Sound }
 import ./src/sound_rules {
-  adds_nothing, carries_bar, chosen_output, counts_taking, follows_absent_bar, has_same_devices,
-  is_off_sound_path, keeps_picture, where_playing,
+  adds_nothing, carries_bar, chosen_output, counts_taking, follows_absent_bar, has_no_part_in_sound,
+  has_same_devices, is_off_sound_path, keeps_picture, volume_command, where_playing,
 }
-import ./src/status_rules {
-  agrees_with_power, has_done_nothing, has_only_done, is_showing, is_switched_away,
-}
+import ./src/status_rules { agrees_with_power, has_done_nothing, has_only_done, is_showing }
 import ./src/tree { Tree }
+import ./src/tree_rules
 import ./src/volume { Presses }
 
 // When the daemon's clock read 0. All that happened `long_ago` is well over by then.
@@ -52,7 +53,7 @@ pub type Director {
 
   // **The tree is as reported.** Only an announcement or a departure changes it.
   claim every method except [report, connect, disconnect] {
-    rules.has_same_wiring(@tree, old @tree)
+    tree_rules.has_same_wiring(@tree, old @tree)
   }
 
   claim every method except [next_command, note_sent] {
@@ -106,24 +107,26 @@ export fn Director.new() -> Director {
 
 // Tells the director what happened. `uptime` is a reading of a monotonic clock.
 export fn Director.report(edit self, event: Event, uptime: Duration) fails Refusal {
-  claim succeeds == (clock_start + uptime >= old @now and rules.makes_sense(event, old @tree))
+  claim succeeds == (clock_start + uptime >= old @now and tree_rules.makes_sense(event, old @tree))
   claim if fails { identical(self, old self) } else { @now == clock_start + uptime }
 
   // **The tree is as reported.**
   claim if succeeds {
     match event {
-      :announced(news) => rules.shows_arrival(@tree, old @tree, news)
-      :left(address) => rules.shows_departure(@tree, old @tree, address)
-      else => rules.has_same_wiring(@tree, old @tree)
+      :announced(news) => tree_rules.shows_arrival(@tree, old @tree, news)
+      :left(address) => tree_rules.shows_departure(@tree, old @tree, address)
+      else => tree_rules.has_same_wiring(@tree, old @tree)
     }
   }
 
   // **A box isn't given another's times.**
-  claim if succeeds and event is :announced(news) { rules.has_own_times(@tree, old @tree, news) }
+  claim if succeeds and event is :announced(news) {
+    tree_rules.has_own_times(@tree, old @tree, news)
+  }
 
   // **Power is as reported.**
   claim if event is :announced(_) | :left(_) {
-    rules.remembers(@tree, old @tree)
+    tree_rules.remembers(@tree, old @tree)
   } else if succeeds {
     follows_event(@tree, old @tree, event, @now)
   }
@@ -233,7 +236,7 @@ export fn Director.report(edit self, event: Event, uptime: Duration) fails Refus
   // **A hub stays where it's stepped to,** even if it's the choice. After its first step, that's so
   // however soon, and whatever is starting.
   claim if succeeds and event is :rerouted(input) and place.is_place(input) {
-    if old @goal is :watch(before) and before.is_step(input, old @tree, @now) {
+    if old @goal is :watch(before) and is_step(before, input, old @tree, @now) {
       @goal is :watch(after) and after.source == input and after.is_stepping(place.parent(input))
     }
   }
@@ -245,7 +248,7 @@ export fn Director.report(edit self, event: Event, uptime: Duration) fails Refus
 
   // A chosen hub that may have moved by itself stays the choice.
   claim if succeeds and event is :rerouted(input) and place.is_place(input) {
-    if old @goal is :watch(before) and before.is_stray_report(input, @now) {
+    if old @goal is :watch(before) and is_stray_report(before, input, @now) {
       @goal.choice() == before.source
     }
   }
@@ -360,7 +363,7 @@ export fn Director.next_command(edit self, uptime: Duration) -> Command? fails R
   // **Volume goes to what's playing,** ahead of all but the television's own power.
   claim if succeeds and result is not some(:television_on | :television_off) {
     playing = where_playing(old @sound, old @tree, @is_television_on)
-    due = rules.volume_command((old @presses).next_key(@now), playing)
+    due = volume_command((old @presses).next_key(@now), playing)
     if due is none {
       result is not some(:bar_volume(_) | :television_volume(_))
     } else {
@@ -424,14 +427,14 @@ export fn Director.next_command(edit self, uptime: Duration) -> Command? fails R
 
   // With the television on or off, only the viewer's turning off stops the sound.
   claim if succeeds and result is some(:standby(address)) {
-    rules.has_no_part_in_sound(address, old @goal, old @tree)
-      or rules.is_part_of_shutdown(address, old @goal, old @tree, @now)
+    has_no_part_in_sound(address, old @goal, old @tree)
+      or is_part_of_shutdown(address, old @goal, old @tree, @now)
       or (old @goal is :watch(_) and is_off_sound_path(old @sound, old @tree))
   }
 
   // That goes for the hubs of a bar that may be playing off the wire, too.
   claim if succeeds and result is some(:standby(address)) and @sound.playing_away_at is some(bar) {
-    rules.is_part_of_shutdown(address, old @goal, old @tree, @now)
+    is_part_of_shutdown(address, old @goal, old @tree, @now)
       or every device in (old @tree).devices {
         device.address != address or not place.is_on_the_way(device.place, bar)
       }
@@ -440,7 +443,7 @@ export fn Director.next_command(edit self, uptime: Duration) -> Command? fails R
   // Whatever the rules for the sound path, a bar that gets the volume keys stays on with its hubs.
   claim if succeeds and result is some(:standby(address)) and carries_bar(address, old @tree) {
     where_playing(old @sound, old @tree, old @is_television_on) is :speakers
-      or rules.is_part_of_shutdown(address, old @goal, old @tree, @now)
+      or is_part_of_shutdown(address, old @goal, old @tree, @now)
   }
 
   // **The bar is told five more times.** Each command to let go was due, and only that tells it.
@@ -529,9 +532,9 @@ fn Director.connect(edit self, announcement: Announcement, now: MonotonicTime) {
   claim wakes_no_other(announcement.address, @goal, old @goal, old @tree)
   claim is_same_shutdown(@goal, old @goal, false)
   claim has_done_nothing(@goal, old @goal, none, now)
-  claim rules.remembers(@tree, old @tree)
-  claim if succeeds { rules.shows_arrival(@tree, old @tree, announcement) }
-  claim if succeeds { rules.has_own_times(@tree, old @tree, announcement) }
+  claim tree_rules.remembers(@tree, old @tree)
+  claim if succeeds { tree_rules.shows_arrival(@tree, old @tree, announcement) }
+  claim if succeeds { tree_rules.has_own_times(@tree, old @tree, announcement) }
   claim follows_absent_bar(@sound, old @sound, old @tree, :announced(announcement))
 
   address = checked_address(announcement.address)
@@ -543,11 +546,11 @@ fn Director.connect(edit self, announcement: Announcement, now: MonotonicTime) {
     @disconnect(index, now)
   }
 
-  prove identical(rules.last_at(@tree, location), rules.last_at(old @tree, location))
+  prove identical(tree_rules.last_at(@tree, location), tree_rules.last_at(old @tree, location))
   spec cleared = @tree
   is_new = @tree.add(address, location, announcement.power_key, now)
-  prove rules.shows_arrival(@tree, cleared, announcement)
-  prove rules.shows_arrival(@tree, old @tree, announcement)
+  prove tree_rules.shows_arrival(@tree, cleared, announcement)
+  prove tree_rules.shows_arrival(@tree, old @tree, announcement)
   if not is_new { return }
   if address == messages.sound_bar { @sound.note_bar_arrival(now) }
   if edit @goal is :watch(current) and @tree.at(location) is some(device) {
@@ -561,8 +564,8 @@ fn Director.disconnect(edit self, index: Size, now: MonotonicTime) {
   claim wakes_no_other((old @tree).devices[index].address, @goal, old @goal, old @tree)
   claim is_same_shutdown(@goal, old @goal, false)
   claim has_done_nothing(@goal, old @goal, none, now)
-  claim rules.remembers(@tree, old @tree)
-  claim rules.shows_departure(@tree, old @tree, (old @tree).devices[index].address)
+  claim tree_rules.remembers(@tree, old @tree)
+  claim tree_rules.shows_departure(@tree, old @tree, (old @tree).devices[index].address)
   claim follows_absent_bar(@sound, old @sound, old @tree, :left((old @tree).devices[index].address))
 
   device = @tree.devices[index]
@@ -717,11 +720,11 @@ fn Director.hear_reroute(edit self, input: Place, now: MonotonicTime) {
   claim is_same_shutdown(@goal, old @goal, false)
   claim has_done_nothing(@goal, old @goal, input, now)
   claim has_same_power(@tree, old @tree)
-  claim if old @goal is :watch(before) and before.is_step(input, old @tree, now) {
+  claim if old @goal is :watch(before) and is_step(before, input, old @tree, now) {
     @goal is :watch(after) and after.source == input and after.is_stepping(place.parent(input))
   }
 
-  claim if old @goal is :watch(before) and before.is_stray_report(input, now) {
+  claim if old @goal is :watch(before) and is_stray_report(before, input, now) {
     @goal.choice() == before.source
   }
 

@@ -3,6 +3,7 @@
 // There's no queue of commands. Each is worked out when the wire is free, from the plan and the
 // tree, and a new choice replaces the whole plan. So nothing can be left over from an earlier one.
 
+import ./choice_rules { brings_up }
 import ./echoes { Echoes }
 import ./handover { Handover }
 import ./jobs { Jobs, first_command }
@@ -11,7 +12,7 @@ import ./place { Place, input_toward, path_to }
 import ./power
 import ./rebuffs { Rebuffs }
 import ./route { Route }
-import ./rules { brings_up }
+import ./sleep_rules
 import ./status_rules
 import ./tree { Device, Tree }
 
@@ -329,34 +330,6 @@ pub spec fn Plan.has_same_progress(self, before: Plan) -> Bool {
 // Returns whether each change that this hub reports is taken for another press of its button.
 pub fn Plan.is_stepping(self, hub: Place) -> Bool { @is_by_hand and hub == place.parent(@source) }
 
-// This is a new input of a hub, and only its button can explain that. The hub is being stepped, or
-// it's the choice or is on the way to it, and has come up or has never announced itself.
-pub spec fn Plan.is_step(self, input: Place, tree: Tree, now: MonotonicTime) -> Bool {
-  hub = place.parent(input)
-  is_first_step = hub != place.television
-    and place.is_on_the_way(hub, @source)
-    and not place.is_on_the_way(input, @source)
-    and (@jobs.is_up(hub) or (tree.at(hub) is none and @jobs.at(hub) is :not_started))
-    and not @could_have_moved(hub, now)
-
-  input != @source
-    and input != place.television
-    and (@is_stepping(hub) or is_first_step)
-    and not @rebuffs.has_just_refused(input, now)
-}
-
-// This is behind the chosen hub, and something other than that hub's button could explain it.
-pub spec fn Plan.is_stray_report(self, input: Place, now: MonotonicTime) -> Bool {
-  @source != place.television
-    and place.parent(input) == @source
-    and (@could_have_moved(@source, now) or @rebuffs.has_just_refused(input, now))
-}
-
-spec fn Plan.could_have_moved(self, hub: Place, now: MonotonicTime) -> Bool {
-  @jobs.is_room_changing(@source, now)
-    or (hub == @source and now <= @route.rally.prompted_at() + 10s)
-}
-
 // Returns whether something other than its own start could explain a claim from this place.
 pub fn Plan.may_have_set_off(self, location: Place, now: MonotonicTime) -> Bool {
   if place.may_show(@source, location) and @route.rally.expects_answer(now) { return true }
@@ -371,7 +344,7 @@ pub fn Plan.may_have_set_off(self, location: Place, now: MonotonicTime) -> Bool 
 // television or a hub hasn't been put on its input.
 pub fn Plan.may_still_show(self, location: Place, tree: Tree) -> Bool {
   claim if tree.has_no_twins() and not result {
-    @is_input_shown and status_rules.is_past_set_hubs(location, self, tree)
+    @is_input_shown and sleep_rules.is_past_set_hubs(location, self, tree)
   }
 
   if not @is_input_shown { return true }

@@ -1,5 +1,5 @@
 // What each event and command must do to what's known of a device's power. The times are
-// NOTES.md's, and are written out so that a slip in the code's constants is noticed. Nothing here
+// README.md's, and are written out so that a slip in the code's constants is noticed. Nothing here
 // is ever built.
 
 import ./messages { Command, Event }
@@ -43,40 +43,69 @@ spec fn has_heard(after: Power, device: Device, event: Event, now: MonotonicTime
   }
 }
 
-// A report is believed unless it may be out of date. Even then, any but "standby" ends a check, and
-// any but "on" ends the belief that the device is on. But nothing undoes the "on" of a device that
-// was starting, or is a check, for 10 s after the last question before that "on".
+// The rules for a report of a device's power. `before` and `after` are what's known of that device.
 pub spec fn follows_report(
   after: Power,
   before: Power,
   status: PowerStatus,
   now: MonotonicTime,
 ) -> Bool {
+  believes_report(after, before, status, now)
+    and protects_new_on(after, before, status)
+    and checks_only_by_standby(after, before, status, now)
+    and adds_no_doubt(after, before)
+}
+
+// A device that's on stays so while its "on" is protected from late answers. Otherwise the report
+// is believed, unless it may be out of date. Then what was believed stays, but "on" becomes
+// unknown.
+spec fn believes_report(
+  after: Power,
+  before: Power,
+  status: PowerStatus,
+  now: MonotonicTime,
+) -> Bool {
+  if now <= before.late_until and before.belief is :awake { return after.belief is :awake }
   reported: Belief = match status {
     :on => :awake
     :turning_on => :waking
     :standby | :turning_off => :asleep
   }
 
-  is_believed = after.belief == reported
-    or (may_be_out_of_date(before, status, now)
-      and after.belief == if before.belief is :awake { :unknown } else { before.belief })
+  in_doubt = if before.belief is :awake { Belief.unknown } else { before.belief }
+  after.belief == reported or (may_be_out_of_date(before, status, now) and after.belief == in_doubt)
+}
 
-  may_be_late = now <= before.late_until
-  is_check = status is :standby and not may_be_late and any asked_at in before.questions {
-    asked_at >= before.toggle_hold_until and now <= asked_at + 10s
-  }
-
+// An "on" may be protected until 10 s after the last question before it. It has to be if it brings
+// up a device that was in standby or starting. No other report changes that time.
+spec fn protects_new_on(after: Power, before: Power, status: PowerStatus) -> Bool {
   was_starting = before.belief is :asleep or before.started_at is not none
   has_come_up = was_starting and before.belief is not :awake and after.belief is :awake
   is_protected = after.late_until == before.asked_at + 10s
+  is_unchanged = after.late_until == before.late_until
 
-  (if may_be_late and before.belief is :awake { after.belief is :awake } else { is_believed })
-    and (is_protected or (after.late_until == before.late_until and not has_come_up))
-    and (status is :on or after.late_until == before.late_until)
-    and after.asked_at == before.asked_at
-    and (after.checked_at is none or (is_check and after.checked_at == now))
+  (is_protected or (is_unchanged and not has_come_up)) and (status is :on or is_unchanged)
+}
+
+// Any report ends the earlier check for a toggle. The only new check is a "standby" that can't be
+// late, while a question from after the hold on toggles is open. Only "on" changes that hold.
+spec fn checks_only_by_standby(
+  after: Power,
+  before: Power,
+  status: PowerStatus,
+  now: MonotonicTime,
+) -> Bool {
+  is_check = status is :standby and now > before.late_until and any asked_at in before.questions {
+    asked_at >= before.toggle_hold_until and now <= asked_at + 10s
+  }
+
+  (after.checked_at is none or (is_check and after.checked_at == now))
     and (status is :on or after.toggle_hold_until == before.toggle_hold_until)
+}
+
+// A report opens no question, and makes no later report out of date.
+spec fn adds_no_doubt(after: Power, before: Power) -> Bool {
+  after.asked_at == before.asked_at
     and after.changed_at == before.changed_at
     and after.maybe_turned_off_at == before.maybe_turned_off_at
     and every asked_at in after.questions { before.questions.has(asked_at) }

@@ -64,25 +64,6 @@ pub spec fn counts_answer(
   }
 }
 
-// If this hub isn't the choice, on its way or behind it, its report within 10 s after a route
-// leaves the choice alone. It's counted as a box's answer is, and past five it makes no route due.
-pub spec fn handles_side_report(
-  hub: Place,
-  after: Goal,
-  before: Goal,
-  answers: Answers,
-  earlier: Answers,
-  now: MonotonicTime,
-) -> Bool {
-  source = before.choice() else return true
-  is_aside =
-    not is_on_the_way(hub, source) and (source == television or not is_on_the_way(source, hub))
-  if not is_aside or now > earlier.routed_at + 10s { return true }
-  after.choice() == source
-    and counts_answer(hub, answers, earlier, now)
-    and if answers.count(hub) > 5 { is_route_done(after) == is_route_done(before) }
-}
-
 pub spec fn is_count_fresh(answers: Answers) -> Bool {
   every location: Place { answers.count(location) == 0 }
 }

@@ -1,7 +1,8 @@
-// Where the sound plays, and what choosing that can't do. Nothing here is ever built.
+// Where the sound plays, what has to stay on for it, and what choosing an output can't do. Nothing
+// here is ever built.
 
 import ./goal { Goal }
-import ./messages { Event, Output, Playing }
+import ./messages { Command, Event, Output, Playing, VolumeKey }
 import ./place { is_on_the_way }
 import ./sound { Sound }
 import ./tree { Device, Tree }
@@ -21,6 +22,32 @@ pub spec fn where_playing(sound: Sound, tree: Tree, is_television_on: Bool) -> P
     :speakers
   } else {
     :nowhere
+  }
+}
+
+// The command that gives this key to whatever is playing the sound, if anything is.
+pub spec fn volume_command(pressed: VolumeKey?, playing: Playing) -> Command? {
+  key = try pressed
+  match playing {
+    :bar => :bar_volume(key)
+    :speakers => :television_volume(key)
+    :nowhere => none
+  }
+}
+
+// The device with this address isn't the sound bar or in front of it. Nor is it behind it, unless
+// the bar is on and has been told what to play, or is in standby with no sign of having started.
+pub spec fn has_no_part_in_sound(address: u8, goal: Goal, tree: Tree) -> Bool {
+  is_told = goal is :watch(plan) and plan.handover.is_sent
+  every device in tree.devices {
+    every bar in tree.devices {
+      if device.address == address and bar.address == messages.sound_bar {
+        is_bar_elsewhere = (is_told and bar.power.belief is :awake)
+          or (bar.power.belief is :asleep and bar.power.started_at is none)
+        not is_on_the_way(device.place, bar.place)
+          and (is_bar_elsewhere or not is_on_the_way(bar.place, device.place))
+      }
+    }
   }
 }
 

@@ -38,25 +38,6 @@ pub spec fn is_showing(goal: Goal, tree: Tree, is_television_on: Bool) -> Bool {
     }
 }
 
-// The television has been put on its input. So has each hub that's believed to be on and leads both
-// to the source and to the device with this address, unless one in front of it is in standby.
-pub spec fn is_switched_away(address: u8, goal: Goal, tree: Tree) -> Bool {
-  goal is :watch(plan) and plan.is_input_shown and every device in tree.devices {
-    if device.address == address { is_past_set_hubs(device.place, plan, tree) }
-  }
-}
-
-pub spec fn is_past_set_hubs(location: Place, plan: Plan, tree: Tree) -> Bool {
-  every hub in tree.devices {
-    is_shared = is_on_the_way(hub.place, plan.source) and is_on_the_way(hub.place, location)
-    if hub.place != television and is_shared and hub.power.belief is :awake {
-      plan.jobs.is_switched(hub.place) or any other in tree.devices {
-        is_on_the_way(other.place, hub.place) and other.power.belief is :asleep
-      }
-    }
-  }
-}
-
 // Nothing has changed, apart from which devices that aren't up are being asked.
 pub spec fn has_same_progress(after: Goal, before: Goal) -> Bool {
   :watch(plan) = after else return identical(after, before)

@@ -4,7 +4,7 @@ import ./intent { Record }
 import ./messages { Address, Announcement, PowerKey }
 import ./place { Place, carries }
 import ./power { Belief, Power, long_ago }
-import ./rules
+import ./tree_rules
 
 pub data Device {
   address: Address,
@@ -123,9 +123,9 @@ pub fn Tree.add(
 
   claim if (old self).has_no_twins() { @has_no_twins() }
   claim @has_no_new_checks(old self)
-  claim if (old self).has_no_twins() { rules.remembers(self, old self) }
-  claim if (old self).has_no_twins() { rules.shows_arrival(self, old self, news) }
-  claim if (old self).has_no_twins() { rules.has_own_times(self, old self, news) }
+  claim if (old self).has_no_twins() { tree_rules.remembers(self, old self) }
+  claim if (old self).has_no_twins() { tree_rules.shows_arrival(self, old self, news) }
+  claim if (old self).has_no_twins() { tree_rules.has_own_times(self, old self, news) }
   claim if result {
     any device in @devices { device.address == address and device.place == place }
   }
@@ -146,7 +146,7 @@ pub fn Tree.add(
     every other in @devices { other.address != address and other.place != place }
   }
 
-  prove if (old self).has_no_twins() { rules.remembers(self, old self) }
+  prove if (old self).has_no_twins() { tree_rules.remembers(self, old self) }
   spec cleared = self
   remembered = @absent.swap_remove(place) else Device { address, place, power_key }
   var arrival = Device { ..remembered, address, place, power_key, used_at: now }
@@ -163,7 +163,9 @@ pub fn Tree.add(
 
   arrival.power.hold_toggles(held_until)
   @devices.push(arrival)
-  prove if (old self).has_no_twins() { rules.memory(self, place) == rules.memory(cleared, place) }
+  prove if (old self).has_no_twins() {
+    tree_rules.memory(self, place) == tree_rules.memory(cleared, place)
+  }
 
   prove every other: Place {
     if other != place { identical(@absent.get(other), cleared.absent.get(other)) }
@@ -176,10 +178,10 @@ pub fn Tree.remove(edit self, index: Size) {
   require index < @devices.size
 
   claim identical(@devices, (old @devices)[..index] + (old @devices)[index + 1..])
-  claim if (old self).has_no_twins() { @has_no_twins() and rules.remembers(self, old self) }
+  claim if (old self).has_no_twins() { @has_no_twins() and tree_rules.remembers(self, old self) }
   claim if (old self).has_no_twins() {
     every location: Place {
-      identical(rules.last_at(self, location), rules.last_at(old self, location))
+      identical(tree_rules.last_at(self, location), tree_rules.last_at(old self, location))
     }
   }
 

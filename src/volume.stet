@@ -1,7 +1,7 @@
 // Presses of the volume keys that are waiting for the wire.
 
 import ./messages { Command, Playing, VolumeKey }
-import ./rules
+import ./sound_rules
 
 // A key that's held can repeat faster than the wire carries it. Older presses are dropped, or the
 // volume would go on rising after the viewer let go.
@@ -37,7 +37,7 @@ pub fn Presses.add(edit self, key: VolumeKey, now: MonotonicTime) {
 pub fn Presses.next_command(edit self, playing: Playing, now: MonotonicTime) -> Command? {
   claim if result is some(command) { command is :bar_volume(_) | :television_volume(_) }
   claim if result is not none { @count() < old @count() }
-  claim result == rules.volume_command(old @next_key(now), playing)
+  claim result == sound_rules.volume_command(old @next_key(now), playing)
   claim if old @is_empty() { result is none and @is_empty() }
 
   @drop_stale(now)

@@ -1,100 +1,10 @@
-// The terms in which the library's main promises are claimed. Nothing here is ever built.
+// Which devices are connected, and what's remembered of them. Nothing here is ever built.
 
-import ./goal { Goal }
 import ./intent { Record }
-import ./messages { Announcement, Command, Event, Output, Playing, VolumeKey }
-import ./place { Place, digit, is_on_the_way, is_place, leads_to }
+import ./messages { Announcement, Event }
+import ./place { Place, is_place }
 import ./power { Belief, Power, long_ago }
 import ./tree { Device, Tree }
-
-// The device carries the picture from `source`, or the sound to a sound bar that's the output.
-pub spec fn is_needed(device: Device, source: Place, output: Output, tree: Tree) -> Bool {
-  is_on_the_way(device.place, source) or any bar in tree.devices {
-    output is :bar and bar.address == messages.sound_bar and is_on_the_way(device.place, bar.place)
-  }
-}
-
-// The command is a step toward watching `source`, with its sound on `output`.
-pub spec fn brings_up(command: Command, source: Place, output: Output, tree: Tree) -> Bool {
-  match command {
-    :television_on => true
-    :show_input(input) => input == digit(source, 1)
-    :ask_power(address) | :power_on(address) | :toggle_power(address) => {
-      any device in tree.devices {
-        device.address == address and is_needed(device, source, output, tree)
-      }
-    }
-    :switch_input(switch) => any device in tree.devices {
-      device.address == switch.address and leads_to(device.place, switch.input, source)
-    }
-    :route(to) => to == source
-    :send_sound(to) => to == source and output is :bar and tree.has(messages.sound_bar)
-    :release_sound => output is :speakers and tree.has(messages.sound_bar)
-    :television_off | :standby(_) | :bar_volume(_) | :television_volume(_) => false
-  }
-}
-
-// The command makes sense if the viewer wants `choice`, or with none, wants the television off.
-pub spec fn suits(command: Command, choice: Place?, output: Output, tree: Tree) -> Bool {
-  if command is :standby(_) | :bar_volume(_) | :television_volume(_) { return true }
-  if choice is some(source) {
-    brings_up(command, source, output, tree)
-  } else {
-    command is :television_off
-  }
-}
-
-// The device with this address has no part in the picture from `source`.
-pub spec fn is_spare(address: u8, source: Place, tree: Tree) -> Bool {
-  every device in tree.devices {
-    if device.address == address {
-      not is_on_the_way(device.place, source)
-        and (source == place.television or not is_on_the_way(source, device.place))
-    }
-  }
-}
-
-// The device with this address isn't the sound bar or in front of it. Nor is it behind it, unless
-// the bar is on and has been told what to play, or is in standby with no sign of having started.
-pub spec fn has_no_part_in_sound(address: u8, goal: Goal, tree: Tree) -> Bool {
-  is_told = goal is :watch(plan) and plan.handover.is_sent
-  every device in tree.devices {
-    every bar in tree.devices {
-      if device.address == address and bar.address == messages.sound_bar {
-        is_bar_elsewhere = (is_told and bar.power.belief is :awake)
-          or (bar.power.belief is :asleep and bar.power.started_at is none)
-        not is_on_the_way(device.place, bar.place)
-          and (is_bar_elsewhere or not is_on_the_way(bar.place, device.place))
-      }
-    }
-  }
-}
-
-// The viewer turned the television off in the last 181 s, and this device is due a standby for
-// that.
-pub spec fn is_part_of_shutdown(address: u8, goal: Goal, tree: Tree, now: MonotonicTime) -> Bool {
-  goal is :off(rest)
-    and now <= rest.began_at + 181s
-    and any device in tree.devices { device.address == address and rest.is_asking(device.place) }
-}
-
-// The shutdown is the one that was under way, and has at most been given a standby to repeat.
-pub spec fn is_same_shutdown(after: Goal, before: Goal, may_repeat: Bool) -> Bool {
-  :off(rest) = after else return true
-  before is :off(earlier) and rest.began_at == earlier.began_at and every location: Place {
-    if rest.is_asking(location) { may_repeat or earlier.is_asking(location) }
-  }
-}
-
-// The command that gives this key to whatever is playing the sound, if anything is.
-pub spec fn volume_command(pressed: VolumeKey?, playing: Playing) -> Command? {
-  key = try pressed
-  match playing {
-    :bar => :bar_volume(key)
-    :speakers => :television_volume(key)
-    :nowhere => none
-  }
-}
 
 // The event's addresses can exist, and any device that it's from has announced itself.
 pub spec fn makes_sense(event: Event, tree: Tree) -> Bool {

@@ -1,4 +1,8 @@
 // Decides which devices behind a television to wake, switch and put to sleep.
+//
+// Each heading in bold names a rule from README.md's "What's proved", and they come in its order.
+// A rule can have claims on the type, on `report` and on `next_command`, with one heading on each.
+// The private methods' claims are only steps toward those.
 
 // A panic would end the daemon.
 must only panic explicitly
@@ -46,18 +50,30 @@ pub type Director {
   is_television_on: Bool = false,
   now: MonotonicTime = clock_start,
 }
-  claim @tree.has_no_twins()
   claim @now >= clock_start
-  claim agrees_with_power(@goal, @tree)
-  claim if @goal is :watch(current) and current.is_input_shown { @is_television_on }
 
   // **The tree is as reported.** Only an announcement or a departure changes it.
+  claim @tree.has_no_twins()
   claim every method except [report, connect, disconnect] {
     tree_rules.has_same_wiring(@tree, old @tree)
   }
 
+  // **`watching` is earned.**
+  claim agrees_with_power(@goal, @tree)
+  claim if @goal is :watch(current) and current.is_input_shown { @is_television_on }
+  claim every method except [next_command, note_sent] { @is_television_on == old @is_television_on }
+
+  // **No blind toggle.**
+  claim every method except [report, hear_power] { @tree.has_no_new_checks(old @tree) }
+
+  // **Five answers get a route.**
   claim every method except [next_command, note_sent] {
-    @is_television_on == old @is_television_on and @answers.routed_at == (old @answers).routed_at
+    @answers.routed_at == (old @answers).routed_at
+  }
+
+  // **The hubs of a bar that's off the wire stay on.**
+  claim every method except [report, connect, disconnect, choose_output] {
+    @sound.playing_away_at == (old @sound).playing_away_at
   }
 
   // **Only the viewer changes the output.**
@@ -68,14 +84,6 @@ pub type Director {
   claim every method except [report, choose_output, hear_sound_taken, hear_press] {
     @sound.pressed_at == (old @sound).pressed_at
   }
-
-  // **Nothing in use sleeps.**
-  claim every method except [report, connect, disconnect, choose_output] {
-    @sound.playing_away_at == (old @sound).playing_away_at
-  }
-
-  // **No blind toggle.**
-  claim every method except [report, hear_power] { @tree.has_no_new_checks(old @tree) }
 
   // **The bar is told five more times.**
   claim every method except [report, hear_sound_taken, next_command, note_sent] {
@@ -107,6 +115,7 @@ export fn Director.new() -> Director {
 
 // Tells the director what happened. `uptime` is a reading of a monotonic clock.
 export fn Director.report(edit self, event: Event, uptime: Duration) fails Refusal {
+  // **A refused call changes nothing.**
   claim succeeds == (clock_start + uptime >= old @now and tree_rules.makes_sense(event, old @tree))
   claim if fails { identical(self, old self) } else { @now == clock_start + uptime }
 
@@ -124,12 +133,21 @@ export fn Director.report(edit self, event: Event, uptime: Duration) fails Refus
     tree_rules.has_own_times(@tree, old @tree, news)
   }
 
-  // **Power is as reported.**
+  // **Power is as reported,** but a late answer doesn't undo an "on". `follows_event` also starts
+  // the hold on toggles after a press or a request.
   claim if event is :announced(_) | :left(_) {
     tree_rules.remembers(@tree, old @tree)
   } else if succeeds {
     follows_event(@tree, old @tree, event, @now)
   }
+
+  // **`watching` is earned.** No event stands in for a command, apart from a hub's own report.
+  claim has_done_nothing(
+    @goal,
+    old @goal,
+    if event is :rerouted(input) { Place.of(input) } else { none },
+    @now,
+  )
 
   // **No leftovers.** The viewer's choice takes effect at once, and only the viewer or a device's
   // request for the screen can change it.
@@ -145,39 +163,50 @@ export fn Director.report(edit self, event: Event, uptime: Duration) fails Refus
     event is :chose(_) | :turned_off | :claimed_screen(_) | :rerouted(_) | :pressed_on(_)
   }
 
-  // **Volume goes to what's playing.** Each press waits its turn, and only a choice drops it.
-  claim if succeeds {
-    match event {
-      :pressed_volume(key) => {
-        @presses.has_last(key, @now)
-          and @presses.next_key(@now) == ((old @presses).next_key(@now) else key)
-      }
-      :chose_output(_) => @presses.is_empty()
-      :bar_took_sound if @sound.output != (old @sound).output => @presses.is_empty()
-      :chose(_) | :turned_off | :claimed_screen(_) | :rerouted(_) | :pressed_on(_) => true
-      else => identical(@presses, old @presses)
+  // **No blind toggle.** Only a device's own report that it's in standby counts as a check.
+  claim every device in @tree.devices {
+    if device.power.checked_at is not none and not (old @tree).is_checked(device.address) {
+      event is :reported_power(report)
+        and report.address == device.address
+        and report.status is :standby
     }
   }
 
-  // **An update wakes nothing,** and leaves the choice alone.
+  // **A box that's pressed gets the screen,** and no claim or press gives it to another box.
+  claim if succeeds and event is :claimed_screen(source) {
+    @goal.choice() == source
+      or (@goal.choice() == (old @goal).choice() and not is_owed_screen(source, old @tree, @now))
+  }
+
+  claim if succeeds and event is :pressed_on(address) {
+    any device in @tree.devices {
+      device.address == address
+        and (@goal.choice() == device.place
+          or (@goal.choice() == (old @goal).choice() and device.record.is_press_waiting()))
+    }
+  }
+
+  // An update, a report of power or a request for the television cancels no press.
   claim if succeeds {
     match event {
       :claimed_screen(source) if not shows_person(source, old @tree, @now) => {
-        wakes_no_other(none, @goal, old @goal, old @tree)
-          and takes_screen_back(source, @goal, @answers)
-          and keeps_presses(@tree, old @tree)
+        keeps_presses(@tree, old @tree)
       }
-      :announced(Announcement { address, .. }) | :left(address) =>
-        wakes_no_other(address, @goal, old @goal, old @tree)
-      :reported_power(PowerReport { address, .. }) | :asked_for_television(address) => {
-        wakes_no_other(address, @goal, old @goal, old @tree) and keeps_presses(@tree, old @tree)
-      }
-      :rerouted(_) => (@goal.choice() is none) == ((old @goal).choice() is none)
-      :bar_took_sound if @sound.output == (old @sound).output => {
-        wakes_no_other(none, @goal, old @goal, old @tree)
-      }
+      :reported_power(_) | :asked_for_television(_) => keeps_presses(@tree, old @tree)
       else => true
     }
+  }
+
+  // **An update wakes nothing,** leaves the choice alone, and loses the screen.
+  claim if succeeds
+      and event is :claimed_screen(source)
+      and not shows_person(source, old @tree, @now) {
+    wakes_no_other(none, @goal, old @goal, old @tree) and takes_screen_back(source, @goal, @answers)
+  }
+
+  // The signs that tell a person from an update are on record for just the box that gave them.
+  claim if succeeds and event is not :announced(_) | :left(_) {
+    records_signs(@tree, old @tree, event, @now)
   }
 
   // **Five answers get a route.** A box's later ones don't, until its count starts again.
@@ -200,37 +229,21 @@ export fn Director.report(edit self, event: Event, uptime: Duration) fails Refus
     identical(@answers, old @answers)
   }
 
-  claim if succeeds and event is not :announced(_) | :left(_) {
-    records_signs(@tree, old @tree, event, @now)
+  // **A hub's answer isn't followed,** and only five get a route.
+  claim if succeeds and event is :rerouted(input) and place.is_place(input) {
+    handles_side_report(place.parent(input), @goal, old @goal, @answers, old @answers, @now)
   }
 
-  // **A box that's pressed gets the screen,** and no claim or press gives it to another box.
-  claim if succeeds and event is :claimed_screen(source) {
-    @goal.choice() == source
-      or (@goal.choice() == (old @goal).choice() and not is_owed_screen(source, old @tree, @now))
-  }
-
-  claim if succeeds and event is :pressed_on(address) {
-    any device in @tree.devices {
-      device.address == address
-        and (@goal.choice() == device.place
-          or (@goal.choice() == (old @goal).choice() and device.record.is_press_waiting()))
+  // **Other news wakes no other device,** and no hub's report turns the television on.
+  claim if succeeds {
+    match event {
+      :announced(Announcement { address, .. }) | :left(address) =>
+        wakes_no_other(address, @goal, old @goal, old @tree)
+      :reported_power(PowerReport { address, .. }) | :asked_for_television(address) =>
+        wakes_no_other(address, @goal, old @goal, old @tree)
+      :rerouted(_) => (@goal.choice() is none) == ((old @goal).choice() is none)
+      else => true
     }
-  }
-
-  // **Watching is earned.** No event stands in for a command, apart from a hub's own report.
-  claim has_done_nothing(
-    @goal,
-    old @goal,
-    if event is :rerouted(input) { Place.of(input) } else { none },
-    @now,
-  )
-
-  // **Nothing in use sleeps.** Only the viewer starts a shutdown.
-  claim if succeeds and event is :turned_off {
-    @goal is :off(rest) and rest.began_at == @now
-  } else {
-    is_same_shutdown(@goal, old @goal, event is :undelivered(:standby(_)))
   }
 
   // **A hub stays where it's stepped to,** even if it's the choice. After its first step, that's so
@@ -241,11 +254,6 @@ export fn Director.report(edit self, event: Event, uptime: Duration) fails Refus
     }
   }
 
-  // **A hub's answer isn't followed,** and only five get a route.
-  claim if succeeds and event is :rerouted(input) and place.is_place(input) {
-    handles_side_report(place.parent(input), @goal, old @goal, @answers, old @answers, @now)
-  }
-
   // A chosen hub that may have moved by itself stays the choice.
   claim if succeeds and event is :rerouted(input) and place.is_place(input) {
     if old @goal is :watch(before) and is_stray_report(before, input, @now) {
@@ -253,17 +261,15 @@ export fn Director.report(edit self, event: Event, uptime: Duration) fails Refus
     }
   }
 
-  // A bar that leaves while it's playing stays on the sound path.
-  claim if succeeds { follows_absent_bar(@sound, old @sound, old @tree, event) }
-
-  // **No blind toggle.** Only a device's own report that it's in standby counts as a check.
-  claim every device in @tree.devices {
-    if device.power.checked_at is not none and not (old @tree).is_checked(device.address) {
-      event is :reported_power(report)
-        and report.address == device.address
-        and report.status is :standby
-    }
+  // **Nothing on the sound's way sleeps,** except in a shutdown, and only the viewer starts one.
+  claim if succeeds and event is :turned_off {
+    @goal is :off(rest) and rest.began_at == @now
+  } else {
+    is_same_shutdown(@goal, old @goal, event is :undelivered(:standby(_)))
   }
+
+  // **The hubs of a bar that's off the wire stay on,** if it left while it was playing.
+  claim if succeeds { follows_absent_bar(@sound, old @sound, old @tree, event) }
 
   // **Only the viewer changes the output,** with the remote or with the bar's own button.
   claim if succeeds {
@@ -295,7 +301,26 @@ export fn Director.report(edit self, event: Event, uptime: Duration) fails Refus
 
   claim if event is :undelivered(:release_sound) and succeeds { not @sound.is_told }
 
-  // **Volume goes to what's playing,** by the bar's own word. Letting go starts nothing.
+  // Taking the sound wakes nothing, unless it changes the output.
+  claim if succeeds and event is :bar_took_sound and @sound.output == (old @sound).output {
+    wakes_no_other(none, @goal, old @goal, old @tree)
+  }
+
+  // **Volume goes to what's playing.** Each press waits its turn, and only a choice drops it.
+  claim if succeeds {
+    match event {
+      :pressed_volume(key) => {
+        @presses.has_last(key, @now)
+          and @presses.next_key(@now) == ((old @presses).next_key(@now) else key)
+      }
+      :chose_output(_) => @presses.is_empty()
+      :bar_took_sound if @sound.output != (old @sound).output => @presses.is_empty()
+      :chose(_) | :turned_off | :claimed_screen(_) | :rerouted(_) | :pressed_on(_) => true
+      else => identical(@presses, old @presses)
+    }
+  }
+
+  // **`playing` follows the output and the bar's word.** Letting go starts nothing.
   claim if succeeds and event is :bar_took_sound { @sound.grip is not :let_go }
   claim if succeeds and event is :bar_let_go {
     @sound.grip is :let_go and not @sound.is_left_playing and identical(@goal, old @goal)
@@ -342,13 +367,24 @@ export fn Director.report(edit self, event: Event, uptime: Duration) fails Refus
 // Returns the command to send now, if there is one, and counts it as sent. Call it whenever the
 // wire is free, and at least ten times a second. Don't queue what it returns.
 export fn Director.next_command(edit self, uptime: Duration) -> Command? fails Refusal {
+  // **A refused call changes nothing.**
   claim succeeds == (clock_start + uptime >= old @now)
   claim if fails { identical(self, old self) } else { @now == clock_start + uptime }
 
-  // **Power is as reported,** or as a command has left it.
+  // **Power is as reported,** or as a command has left it. `follows_command` also starts the hold
+  // on toggles after a toggle.
   claim if succeeds { follows_command(@tree, old @tree, result, @now) }
 
-  // **No leftovers.** Whatever is sent suits the latest choice.
+  // **`watching` is earned.** A step only counts as done once its command has been returned.
+  claim if succeeds { has_only_done(result, @goal, old @goal, @tree) }
+  claim if succeeds {
+    @is_television_on
+      == (result is some(:television_on)
+        or (old @is_television_on and result is not some(:television_off)))
+  }
+
+  // **No leftovers.** Whatever is sent suits the latest choice. `suits` also says that with the
+  // speakers chosen, the bar is never given the sound.
   claim @goal.choice() == (old @goal).choice()
   claim if succeeds and result is some(command) {
     suits(command, @goal.choice(), @sound.output, old @tree)
@@ -359,6 +395,84 @@ export fn Director.next_command(edit self, uptime: Duration) -> Command? fails R
   }
 
   claim if (old @presses).is_empty() { @presses.is_empty() }
+
+  // **No blind toggle.** Each toggle needs a check, and uses it up.
+  claim @tree.has_no_new_checks(old @tree)
+  claim if succeeds and result is some(:toggle_power(address)) {
+    (old @tree).is_checked(address) and not @tree.is_checked(address)
+  }
+
+  // A device that was last known to be on, or starting, is never toggled, and a check lasts 2 s.
+  claim if succeeds and result is some(:toggle_power(address)) {
+    every device in (old @tree).devices {
+      if device.address == address {
+        device.power.belief is :asleep and device.power.checked_at is some(at) and @now <= at + 2s
+      }
+    }
+  }
+
+  // **A box that's pressed gets the screen.** No command cancels its press.
+  claim keeps_presses(@tree, old @tree)
+
+  // **An update wakes nothing.** Only the plan for the viewer's choice does.
+  claim records_signs(@tree, old @tree, none, @now)
+  claim if succeeds and result is some(:power_on(address) | :toggle_power(address)) {
+    old @goal is :watch(current) and any device in (old @tree).devices {
+      device.address == address and current.jobs.may_wake(device.place)
+    }
+  }
+
+  // **Five answers get a route.** Each route is on record, and only an event makes another due.
+  claim every location: Place { @answers.count(location) == (old @answers).count(location) }
+  claim if succeeds {
+    @answers.routed_at == if result is some(:route(_)) { @now } else { (old @answers).routed_at }
+  }
+
+  claim if is_route_done(old @goal) { is_route_done(@goal) }
+  claim if succeeds and result is some(:route(_)) { not is_route_done(old @goal) }
+
+  // **Nothing on the picture's way sleeps,** nor what a stall may leave on the screen, and nothing
+  // at all while the status is `switching`.
+  claim if succeeds and result is some(:standby(address)) and @goal.choice() is some(source) {
+    is_spare(address, source, old @tree) and match (old @goal).status(old @tree, @now) {
+      :watching => is_showing(old @goal, old @tree, old @is_television_on)
+      :stalled(_) => old @is_television_on and is_switched_away(address, old @goal, old @tree)
+      :off | :switching => false
+    }
+  }
+
+  // **Nothing on the sound's way sleeps,** with the television on or off, except in a shutdown.
+  claim if succeeds and result is some(:standby(address)) {
+    has_no_part_in_sound(address, old @goal, old @tree)
+      or is_part_of_shutdown(address, old @goal, old @tree, @now)
+      or (old @goal is :watch(_) and is_off_sound_path(old @sound, old @tree))
+  }
+
+  // Whatever the rules for the sound path, a bar that gets the volume keys stays on with its hubs.
+  claim if succeeds and result is some(:standby(address)) and carries_bar(address, old @tree) {
+    where_playing(old @sound, old @tree, old @is_television_on) is :speakers
+      or is_part_of_shutdown(address, old @goal, old @tree, @now)
+  }
+
+  claim is_same_shutdown(@goal, old @goal, false)
+
+  // **The hubs of a bar that's off the wire stay on,** while it may be playing.
+  claim if succeeds and result is some(:standby(address)) and @sound.playing_away_at is some(bar) {
+    is_part_of_shutdown(address, old @goal, old @tree, @now)
+      or every device in (old @tree).devices {
+        device.address != address or not place.is_on_the_way(device.place, bar)
+      }
+  }
+
+  // **The bar is told five more times.** Each command to let go was due, and only that tells it.
+  claim if succeeds and result is some(:release_sound) {
+    (old @sound).release_at is some(time) and time <= @now and @sound.release_at is none
+  } else {
+    @sound.release_at == (old @sound).release_at and @sound.is_told == (old @sound).is_told
+  }
+
+  claim @sound.retold == (old @sound).retold
+    and @sound.is_left_playing == (old @sound).is_left_playing
 
   // **Volume goes to what's playing,** ahead of all but the television's own power.
   claim if succeeds and result is not some(:television_on | :television_off) {
@@ -376,88 +490,6 @@ export fn Director.next_command(edit self, uptime: Duration) -> Command? fails R
     @presses.count() < (old @presses).count()
   }
 
-  // **An update wakes nothing.** Only the plan for the viewer's choice does.
-  claim records_signs(@tree, old @tree, none, @now) and keeps_presses(@tree, old @tree)
-  claim if succeeds and result is some(:power_on(address) | :toggle_power(address)) {
-    old @goal is :watch(current) and any device in (old @tree).devices {
-      device.address == address and current.jobs.may_wake(device.place)
-    }
-  }
-
-  // **Five answers get a route.** Each route is on record, and only an event makes another due.
-  claim every location: Place { @answers.count(location) == (old @answers).count(location) }
-  claim if succeeds {
-    @answers.routed_at == if result is some(:route(_)) { @now } else { (old @answers).routed_at }
-  }
-
-  claim if is_route_done(old @goal) { is_route_done(@goal) }
-  claim if succeeds and result is some(:route(_)) { not is_route_done(old @goal) }
-
-  // **Watching is earned.** A step only counts as done once its command has been returned.
-  claim if succeeds { has_only_done(result, @goal, old @goal, @tree) }
-  claim if succeeds {
-    @is_television_on
-      == (result is some(:television_on)
-        or (old @is_television_on and result is not some(:television_off)))
-  }
-
-  // **No blind toggle.** Each toggle needs a check, and uses it up.
-  claim @tree.has_no_new_checks(old @tree)
-  claim if succeeds and result is some(:toggle_power(address)) {
-    (old @tree).is_checked(address) and not @tree.is_checked(address)
-  }
-
-  // A device that was last known to be on, or starting, is never toggled, and a check lasts 2 s.
-  claim if succeeds and result is some(:toggle_power(address)) {
-    every device in (old @tree).devices {
-      if device.address == address {
-        device.power.belief is :asleep and device.power.checked_at is some(at) and @now <= at + 2s
-      }
-    }
-  }
-
-  // **Nothing in use sleeps,** and nothing at all while the status is `switching`.
-  claim if succeeds and result is some(:standby(address)) and @goal.choice() is some(source) {
-    is_spare(address, source, old @tree) and match (old @goal).status(old @tree, @now) {
-      :watching => is_showing(old @goal, old @tree, old @is_television_on)
-      :stalled(_) => old @is_television_on and is_switched_away(address, old @goal, old @tree)
-      :off | :switching => false
-    }
-  }
-
-  // With the television on or off, only the viewer's turning off stops the sound.
-  claim if succeeds and result is some(:standby(address)) {
-    has_no_part_in_sound(address, old @goal, old @tree)
-      or is_part_of_shutdown(address, old @goal, old @tree, @now)
-      or (old @goal is :watch(_) and is_off_sound_path(old @sound, old @tree))
-  }
-
-  // That goes for the hubs of a bar that may be playing off the wire, too.
-  claim if succeeds and result is some(:standby(address)) and @sound.playing_away_at is some(bar) {
-    is_part_of_shutdown(address, old @goal, old @tree, @now)
-      or every device in (old @tree).devices {
-        device.address != address or not place.is_on_the_way(device.place, bar)
-      }
-  }
-
-  // Whatever the rules for the sound path, a bar that gets the volume keys stays on with its hubs.
-  claim if succeeds and result is some(:standby(address)) and carries_bar(address, old @tree) {
-    where_playing(old @sound, old @tree, old @is_television_on) is :speakers
-      or is_part_of_shutdown(address, old @goal, old @tree, @now)
-  }
-
-  // **The bar is told five more times.** Each command to let go was due, and only that tells it.
-  claim if succeeds and result is some(:release_sound) {
-    (old @sound).release_at is some(time) and time <= @now and @sound.release_at is none
-  } else {
-    @sound.release_at == (old @sound).release_at and @sound.is_told == (old @sound).is_told
-  }
-
-  claim @sound.retold == (old @sound).retold
-    and @sound.is_left_playing == (old @sound).is_left_playing
-
-  claim is_same_shutdown(@goal, old @goal, false)
-
   @now = @checked_time(uptime)
   next = @goal.television_command(@is_television_on)
     else @presses.next_command(@playing(), @now)
@@ -474,6 +506,7 @@ export fn Director.next_command(edit self, uptime: Duration) -> Command? fails R
 
 // Says how far the viewer's choice had got at the latest call.
 export fn Director.status(self) -> Status {
+  // **`watching` is earned.**
   claim (result is :off) == (@goal.choice() is none)
   claim if result is :watching { is_showing(@goal, @tree, @is_television_on) }
 
@@ -485,6 +518,7 @@ export fn Director.output(self) -> Output { @sound.output }
 
 // Says where the sound is playing now. Mute the television's speakers unless it's there.
 export fn Director.playing(self) -> Playing {
+  // **`playing` follows the output and the bar's word.**
   claim result == where_playing(@sound, @tree, @is_television_on)
 
   @sound.playing(@tree.bar_power(), @is_television_on)
@@ -492,6 +526,7 @@ export fn Director.playing(self) -> Playing {
 
 // Lists the connected devices, each before those that are plugged into it.
 export fn Director.devices(self) -> List<DeviceSummary> {
+  // **The tree is as reported.**
   claim result.size == @tree.devices.size
   claim every device in @tree.devices {
     any summary in result {

@@ -303,6 +303,8 @@ fn Power.believe_in_part(edit self, status: PowerStatus, as_of: MonotonicTime, n
 
 // `asked_at` is when the question was asked, if the report is an answer.
 fn Power.believe(edit self, status: PowerStatus, asked_at: MonotonicTime?, now: MonotonicTime) {
+  proved require @checked_at is none
+
   match status {
     :on => {
       @note_on(now)

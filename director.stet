@@ -133,8 +133,10 @@ export fn Director.report(edit self, event: Event, uptime: Duration) fails Refus
     tree_rules.has_own_times(@tree, old @tree, news)
   }
 
-  // **Power is as reported,** but a late answer doesn't undo an "on". `follows_event` also starts
-  // the hold on toggles after a press or a request.
+  // **A late answer doesn't undo an "on".**
+  // **Power is as reported.**
+  // **A toggle waits for a box that may be starting.**
+  // These three share their claims. power_rules.stet has a term for each part.
   claim if event is :announced(_) | :left(_) {
     tree_rules.remembers(@tree, old @tree)
   } else if succeeds {
@@ -371,8 +373,8 @@ export fn Director.next_command(edit self, uptime: Duration) -> Command? fails R
   claim succeeds == (clock_start + uptime >= old @now)
   claim if fails { identical(self, old self) } else { @now == clock_start + uptime }
 
-  // **Power is as reported,** or as a command has left it. `follows_command` also starts the hold
-  // on toggles after a toggle.
+  // **Power is as reported,** or as a command has left it.
+  // **A toggle waits for a box that may be starting,** since each toggle begins a hold.
   claim if succeeds { follows_command(@tree, old @tree, result, @now) }
 
   // **`watching` is earned.** A step only counts as done once its command has been returned.
@@ -383,8 +385,8 @@ export fn Director.next_command(edit self, uptime: Duration) -> Command? fails R
         or (old @is_television_on and result is not some(:television_off)))
   }
 
-  // **No leftovers.** Whatever is sent suits the latest choice. `suits` also says that with the
-  // speakers chosen, the bar is never given the sound.
+  // **No leftovers.** Whatever is sent suits the latest choice.
+  // **With the speakers chosen, the bar is never given the sound.** `suits` says that too.
   claim @goal.choice() == (old @goal).choice()
   claim if succeeds and result is some(command) {
     suits(command, @goal.choice(), @sound.output, old @tree)
@@ -431,8 +433,8 @@ export fn Director.next_command(edit self, uptime: Duration) -> Command? fails R
   claim if is_route_done(old @goal) { is_route_done(@goal) }
   claim if succeeds and result is some(:route(_)) { not is_route_done(old @goal) }
 
-  // **Nothing on the picture's way sleeps,** nor what a stall may leave on the screen, and nothing
-  // at all while the status is `switching`.
+  // **Nothing on the picture's way sleeps,** and nothing at all while the status is `switching`.
+  // **A stall spares what may still be on the screen.**
   claim if succeeds and result is some(:standby(address)) and @goal.choice() is some(source) {
     is_spare(address, source, old @tree) and match (old @goal).status(old @tree, @now) {
       :watching => is_showing(old @goal, old @tree, old @is_television_on)

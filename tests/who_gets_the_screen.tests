@@ -160,7 +160,7 @@ test "a box that's turned on just after the shutdown gets the screen, if its pre
   expect bench.wait(0s).first_items(2) == [:television_on, :show_input(1)]
 }
 
-// The rest try each time that NOTES.md gives, on both sides of its limit.
+// The rest try each time that NOTES.md gives for who gets the screen, on both sides of its limit.
 
 // Lets this much time pass, and on a second run a little more. Returns whether it was the first.
 fn is_within(edit bench: Bench, limit: Duration) -> Bool {

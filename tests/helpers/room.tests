@@ -614,9 +614,9 @@ pub fn Room.choose_with(edit self, hub: Box, input: u8) {
   @report(:rerouted(hub.behind(input)))
 }
 
-// Presses a hub's input button. NOTES.md has three cases in which the outcome doesn't depend on
-// what the library is still waiting for, so in any other, the viewer first waits for the room to
-// settle.
+// Presses a hub's input button. By NOTES.md, the outcome depends on what the library is still
+// waiting for, except just after a choice with the remote and in a run of presses. So at any other
+// time, the viewer first waits for the room to settle.
 pub fn Room.step_hub(edit self, hub: Box, input: u8) {
   is_just_chosen = @remote_used_at is some(time) and @now < time + 10s
   is_stepping = @stepped_hub == hub and @now > @claimed_at + 10s

@@ -2,6 +2,10 @@
 //
 // There's no queue of commands. Each is worked out when the wire is free, from the plan and the
 // tree, and a new choice replaces the whole plan. So nothing can be left over from an earlier one.
+//
+// This file orders the steps, and says what each event means for them. Waking the devices is in
+// jobs.stet, the route in route.stet and giving the bar the sound in handover.stet. A hub's reports
+// are judged in hub_reports.stet, with the help of rebuffs.stet and echoes.stet.
 
 import ./choice_rules { brings_up }
 import ./echoes { Echoes }

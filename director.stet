@@ -1,8 +1,8 @@
 // Decides which devices behind a television to wake, switch and put to sleep.
 //
-// Each heading in bold names a rule from README.md's "What's proved", and they come in its order.
-// A rule can have claims on the type, on `report` and on `next_command`, with one heading on each.
-// The private methods' claims are only steps toward those.
+// Each heading in bold names a rule from README.md's "What's proved". They come in its order,
+// except where rules share a claim. A rule can have claims on the type, on `report` and on
+// `next_command`, with one heading on each. The private methods' claims are steps toward those.
 
 // A panic would end the daemon.
 must only panic explicitly
